@@ -1,0 +1,67 @@
+// The things that a mail house writes down.
+import json { Json }
+import time { Date }
+
+// Lists, renters, mailboxes, decoys and rentals are never removed from the register, since a copy
+// of a list stays in the world for good. So each is known by its position there.
+pub type ListId = Size
+pub type RenterId = Size
+pub type MailboxId = Size
+pub type DecoyId = Size
+pub type RentalId = Size
+
+// Mailings can be merged and removed, so each has a number that's never used again.
+pub type MailingId = Int
+
+pub data MailingList is Json { name: Text, owner: Text }
+
+pub data Renter is Json { name: Text, contact: Text = "" }
+
+// An address where a member of staff collects the decoys' mail. A closed one gets no new rentals.
+pub data Mailbox is Json { keeper: Text, street: Text, town: Text, is_open: Bool = true }
+
+// An invented person, who is planted in copies of one list.
+pub data Decoy is Json { name: Text, list: ListId, mailbox: MailboxId }
+
+// The renter got the list on `starts`, and may use it once for each of the `mail_dates`, up to and
+// including `ends`. An agreement that has been called off has no mail dates.
+pub data Agreement is Json { renter: RenterId, starts: Date, ends: Date, mail_dates: List<Date> }
+
+pub const decoys_per_rental = 3
+
+pub type Combination = List<DecoyId>
+  where it.size == decoys_per_rental and it[0] != it[1] and it[0] != it[2] and it[1] != it[2]
+
+pub data Rental is Json { list: ListId, agreement: Agreement, decoys: Combination }
+
+// One envelope or catalog that came for a decoy. Most bulk mail has no dated postmark.
+pub data Piece is Json { decoy: DecoyId, arrived: Date, postmark: Date? = none }
+
+pub type Pieces = List<Piece> where it.size > 0
+
+// The pieces that one sender sent to one list in one go. `sender` is only what's printed on them,
+// which anyone can make up, so it's never taken as evidence.
+pub data Mailing is Json { sender: Text, title: Text, pieces: Pieces }
+
+// The last day on which the piece can have been mailed.
+pub fn Piece.sent_by(self) -> Date {
+  claim result <= @arrived
+  claim if @postmark is some(day) and day <= @arrived { result == day } else { result == @arrived }
+
+  if @postmark is some(day) and day < @arrived { day } else { @arrived }
+}
+
+// The last day on which the mailing can have gone out.
+pub fn Mailing.sent_by(self) -> Date {
+  claim every piece in @pieces { result <= piece.sent_by() }
+  claim any piece in @pieces { result == piece.sent_by() }
+
+  var earliest = @pieces[0].sent_by()
+  for piece in @pieces {
+    if piece.sent_by() < earliest { earliest = piece.sent_by() }
+  }
+
+  earliest
+}
+
+pub fn Mailing.reached(self, decoy: DecoyId) -> Bool { @pieces.any(piece => piece.decoy == decoy) }
