@@ -1,0 +1,116 @@
+// Chooses the decoys for a new rental.
+//
+// Rentals of a list share decoys, so that staff have fewer names to watch for. But no two share
+// more than one. So any two of a rental's three decoys point to it alone, and one piece can go
+// astray.
+import ./names
+import ./records {
+  Combination, Decoy, DecoyId, ListId, Mailbox, MailboxId, Rental, decoys_per_rental,
+}
+
+// This is the most candidates that a single piece can leave.
+pub const max_rentals_per_decoy = 3
+
+pub type Shortage = no_open_mailbox | no_names_left
+
+// `decoys` are all those of the register, with any new ones at the end.
+pub data Seeding { decoys: List<Decoy>, combination: Combination }
+
+// Whether the rental has two or more of these decoys.
+pub fn overlaps(rental: Rental, ids: [DecoyId]) -> Bool {
+  ids.any(a => ids.any(b => a != b and rental.has_both(a, b)))
+}
+
+pub fn have_own_names(decoys: [Decoy]) -> Bool {
+  every later in 0..decoys.size {
+    every earlier in 0..later { decoys[earlier].name != decoys[later].name }
+  }
+}
+
+// Whether a new rental of the list may be given this decoy.
+pub fn is_usable(id: DecoyId, list: ListId, decoys: [Decoy], mailboxes: [Mailbox]) -> Bool {
+  decoy = decoys.get(id) else return false
+  decoy.list == list and mailboxes.get(decoy.mailbox)?.is_open == true
+}
+
+pub fn seed_rental(
+  list: ListId,
+  decoys: [Decoy],
+  mailboxes: [Mailbox],
+  rentals: [Rental],
+  seed: u32,
+) -> Seeding {
+  proved require every decoy in decoys { decoy.mailbox < mailboxes.size }
+  proved require every rental in rentals {
+    every id in rental.decoys { id < decoys.size }
+  }
+
+  proved require have_own_names(decoys)
+  claim if succeeds {
+    (every rental in rentals { not overlaps(rental, result.combination) })
+      and (every id in result.combination { is_usable(id, list, result.decoys, mailboxes) })
+      and (every decoy in result.decoys { decoy.mailbox < mailboxes.size })
+      and result.decoys.starts_with(decoys)
+      and have_own_names(result.decoys)
+  }
+
+  var all: List<Decoy> = decoys
+  var chosen = reusable(list, decoys, mailboxes, rentals)
+  while chosen.size < decoys_per_rental {
+    invariant every rental in rentals { not overlaps(rental, chosen) }
+    invariant every id in chosen { is_usable(id, list, all, mailboxes) }
+    invariant every decoy in all { decoy.mailbox < mailboxes.size }
+    invariant all.starts_with(decoys) and have_own_names(all)
+
+    mailbox = quietest_mailbox(mailboxes, all, chosen) else fail Shortage.no_open_mailbox
+    name = names.invent(all, seed) else fail Shortage.no_names_left
+    chosen.push(all.size)
+    all.push(Decoy { name, list, mailbox })
+  }
+
+  Seeding { decoys: all, combination: chosen }
+}
+
+// Picks as many of the list's existing decoys as can go together, each at a different mailbox. The
+// least used come first, since a piece for one of those says the most.
+fn reusable(
+  list: ListId,
+  decoys: [Decoy],
+  mailboxes: [Mailbox],
+  rentals: [Rental],
+) -> List<DecoyId> {
+  claim every rental in rentals { not overlaps(rental, result) }
+  claim every id in result { is_usable(id, list, decoys, mailboxes) }
+
+  var chosen = List<DecoyId>()
+  for times_used in 0..max_rentals_per_decoy {
+    for id, decoy in decoys {
+      if chosen.size == decoys_per_rental { return chosen }
+      if not is_usable(id, list, decoys, mailboxes) { continue }
+      if rentals.count(rental => rental.decoys.has(id)) != times_used { continue }
+      if chosen.any(other => decoys[other].mailbox == decoy.mailbox) { continue }
+      if chosen.any(other => rentals.any(rental => rental.has_both(id, other))) { continue }
+      chosen.push(id)
+    }
+  }
+
+  chosen
+}
+
+// Returns the open mailbox that has the fewest of the chosen decoys, and then the fewest of any.
+fn quietest_mailbox(mailboxes: [Mailbox], decoys: [Decoy], chosen: [DecoyId]) -> MailboxId? {
+  claim if result is some(id) { id < mailboxes.size and mailboxes[id].is_open }
+  claim (result is none) == every mailbox in mailboxes { not mailbox.is_open }
+
+  var open = List<MailboxId>()
+  for id, mailbox in mailboxes {
+    if mailbox.is_open { open.push(id) }
+  }
+
+  open.min_by(
+    id => (
+      chosen.count(other => decoys[other].mailbox == id),
+      decoys.count(decoy => decoy.mailbox == id),
+    )
+  )
+}
