@@ -67,3 +67,5 @@ pub fn Mailing.sent_by(self) -> Date {
 pub fn Mailing.reached(self, decoy: DecoyId) -> Bool { @pieces.any(piece => piece.decoy == decoy) }
 
 pub fn Rental.has_both(self, a: DecoyId, b: DecoyId) -> Bool { @decoys.has(a) and @decoys.has(b) }
+
+pub fn Mailbox.address(self) -> Text { "{@street}, {@town}" }

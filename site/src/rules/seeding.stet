@@ -7,11 +7,10 @@ import ./names
 import ./records {
   Combination, Decoy, DecoyId, ListId, Mailbox, MailboxId, Rental, decoys_per_rental,
 }
+import ./refusal { Refusal }
 
 // This is the most candidates that a single piece can leave.
 pub const max_rentals_per_decoy = 3
-
-pub type Shortage = no_open_mailbox | no_names_left
 
 // `decoys` are all those of the register, with any new ones at the end.
 pub data Seeding { decoys: List<Decoy>, combination: Combination }
@@ -51,6 +50,7 @@ pub fn seed_rental(
       and (every id in result.combination { is_usable(id, list, result.decoys, mailboxes) })
       and (every decoy in result.decoys { decoy.mailbox < mailboxes.size })
       and result.decoys.starts_with(decoys)
+      and (every decoy in result.decoys[decoys.size..] { decoy.list == list })
       and have_own_names(result.decoys)
   }
 
@@ -61,9 +61,10 @@ pub fn seed_rental(
     invariant every id in chosen { is_usable(id, list, all, mailboxes) }
     invariant every decoy in all { decoy.mailbox < mailboxes.size }
     invariant all.starts_with(decoys) and have_own_names(all)
+    invariant every decoy in all[decoys.size..] { decoy.list == list }
 
-    mailbox = quietest_mailbox(mailboxes, all, chosen) else fail Shortage.no_open_mailbox
-    name = names.invent(all, seed) else fail Shortage.no_names_left
+    mailbox = quietest_mailbox(mailboxes, all, chosen) else fail Refusal.no_open_mailbox
+    name = names.invent(all, seed) else fail Refusal.no_names_left
     chosen.push(all.size)
     all.push(Decoy { name, list, mailbox })
   }

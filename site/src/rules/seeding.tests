@@ -46,6 +46,6 @@ test "a closed mailbox gets no new rentals" {
 }
 
 test "a rental needs an open mailbox" {
-  expect rent(1, mailboxes_that_are([false])) fails Shortage.no_open_mailbox
-  expect rent(1, []) fails Shortage.no_open_mailbox
+  expect rent(1, mailboxes_that_are([false])) fails Refusal.no_open_mailbox
+  expect rent(1, []) fails Refusal.no_open_mailbox
 }

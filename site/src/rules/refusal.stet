@@ -1,0 +1,15 @@
+// Why the register wouldn't take an entry, in words for the person who made it.
+pub table Refusal        | message: Str {
+  no_name                | "Enter a name."
+  name_taken             | "That name is already in the register."
+  no_owner               | "Enter the list's owner."
+  no_keeper              | "Enter who collects the mail."
+  no_address             | "Enter the street address and the town."
+  address_taken          | "That address is already in the register."
+  no_open_mailbox        | "Open a mailbox first, so that the decoys have somewhere to live."
+  no_names_left          | "Every name that this page can invent has been used."
+  starts_in_future       | "The list can't have been handed over later than today."
+  ends_before_start      | "The rental can't end before the list is handed over."
+  mail_date_outside_term | "Each agreed mail date has to fall within the rental."
+  not_found              | "That's no longer in the register. It may have been changed in another tab."
+}

@@ -1,0 +1,126 @@
+// The register itself. Only the functions here can change it, and each has to keep its claims.
+// They're tested again whenever a register is read from the browser's storage or from a backup.
+import json { Json }
+import time { Date }
+import unicode
+import ./records {
+  Agreement, Decoy, ListId, Mailbox, MailboxId, MailingList, Rental, RentalId, Renter, RenterId,
+}
+import ./refusal { Refusal }
+import ./seeding
+
+pub type Register {
+  pub readonly lists: List<MailingList>,
+  pub readonly renters: List<Renter>,
+  pub readonly mailboxes: List<Mailbox>,
+  pub readonly decoys: List<Decoy>,
+  pub readonly rentals: List<Rental>,
+}
+  // No two rentals share more than one decoy, and no two decoys have the same name.
+  // allow(slow-guard): The browser's storage only has room for a few thousand rentals.
+  claim every later in 0..@rentals.size {
+    every earlier in 0..later {
+      not seeding.overlaps(@rentals[earlier], @rentals[later].decoys)
+    }
+  }
+  claim seeding.have_own_names(@decoys)
+  // Every id stands for a record that's there.
+  claim every decoy in @decoys { decoy.list < @lists.size and decoy.mailbox < @mailboxes.size }
+  claim every rental in @rentals {
+    rental.list < @lists.size
+      and rental.agreement.renter < @renters.size
+      and (every id in rental.decoys { id < @decoys.size and @decoys[id].list == rental.list })
+  }
+
+pub Register is Json
+
+pub fn Register.new() -> Register {
+  Register { lists: [], renters: [], mailboxes: [], decoys: [], rentals: [] }
+}
+
+pub proof fn no_two_rentals_have_the_same_decoys(register: Register, a: RentalId, b: RentalId) {
+  require a < register.rentals.size and b < register.rentals.size and a != b
+  claim any id in register.rentals[a].decoys { not register.rentals[b].decoys.has(id) }
+}
+
+// This and the next two add a record, or replace the one that `id` stands for.
+pub fn Register.save_list(edit self, list: MailingList, id: ListId? = none) {
+  if list.name.is_blank() { fail Refusal.no_name }
+  if list.owner.is_blank() { fail Refusal.no_owner }
+  if is_taken(list.name, @lists.map(it => it.name), id) { fail Refusal.name_taken }
+  put(edit @lists, list, id)
+}
+
+pub fn Register.save_renter(edit self, renter: Renter, id: RenterId? = none) {
+  if renter.name.is_blank() { fail Refusal.no_name }
+  if is_taken(renter.name, @renters.map(it => it.name), id) { fail Refusal.name_taken }
+  put(edit @renters, renter, id)
+}
+
+pub fn Register.save_mailbox(edit self, mailbox: Mailbox, id: MailboxId? = none) {
+  if mailbox.keeper.is_blank() { fail Refusal.no_keeper }
+  if mailbox.street.is_blank() or mailbox.town.is_blank() { fail Refusal.no_address }
+  addresses = @mailboxes.map(it => it.address())
+  if is_taken(mailbox.address(), addresses, id) { fail Refusal.address_taken }
+  put(edit @mailboxes, mailbox, id)
+}
+
+fn is_taken(name: Str, names: [Text], except: Size?) -> Bool {
+  for id, other in names {
+    if id != except and unicode.name_key(other) == unicode.name_key(name) { return true }
+  }
+
+  false
+}
+
+fn put<T>(edit records: List<T>, take record: T, id: Size?) {
+  position = id else return records.push(record)
+  if position >= records.size { fail Refusal.not_found }
+  records[position] = record
+}
+
+// Records a rental, and plants its decoys. `seed` decides what any new ones are called.
+pub fn Register.add_rental(
+  edit self,
+  list: ListId,
+  agreement: Agreement,
+  today: Date,
+  seed: u32,
+) -> RentalId {
+  claim if fails { identical(self, old self) }
+  claim if succeeds {
+    @rentals == old @rentals + [@rentals[result]] and @decoys.starts_with(old @decoys)
+  }
+
+  claim if succeeds {
+    @rentals[result].list == list and @rentals[result].agreement == agreement
+  }
+
+  if list >= @lists.size or agreement.renter >= @renters.size { fail Refusal.not_found }
+  check_dates(agreement, today)
+  seeded = seeding.seed_rental(list, @decoys, @mailboxes, @rentals, seed)
+  @decoys = seeded.decoys
+  @rentals.push(Rental { list, agreement, decoys: seeded.combination })
+  @rentals.size - 1
+}
+
+// A rental keeps its decoys whatever else is changed, since they're already in the renter's copy.
+pub fn Register.amend(edit self, id: RentalId, agreement: Agreement, today: Date) {
+  claim @rentals.size == old @rentals.size
+  claim every each in 0..@rentals.size { @rentals[each].decoys == (old @rentals)[each].decoys }
+
+  if id >= @rentals.size or agreement.renter >= @renters.size { fail Refusal.not_found }
+  check_dates(agreement, today)
+  @rentals[id].agreement = agreement
+}
+
+// A rental isn't a candidate for mail from before it starts. Its decoys can be copied as soon as
+// it's recorded, so a start in the future would leave a gap in which its mail was put down to
+// another.
+fn check_dates(agreement: Agreement, today: Date) {
+  if agreement.starts > today { fail Refusal.starts_in_future }
+  if agreement.ends < agreement.starts { fail Refusal.ends_before_start }
+  if not agreement.mail_dates.all(date => agreement.starts <= date <= agreement.ends) {
+    fail Refusal.mail_date_outside_term
+  }
+}
