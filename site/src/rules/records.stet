@@ -64,6 +64,10 @@ pub fn Mailing.sent_by(self) -> Date {
   earliest
 }
 
+pub fn Mailing.first_arrival(self) -> Date {
+  @pieces.map(piece => piece.arrived).min() else panic("a mailing has a piece")
+}
+
 pub fn Mailing.reached(self, decoy: DecoyId) -> Bool { @pieces.any(piece => piece.decoy == decoy) }
 
 pub fn Rental.has_both(self, a: DecoyId, b: DecoyId) -> Bool { @decoys.has(a) and @decoys.has(b) }

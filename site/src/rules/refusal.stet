@@ -11,5 +11,10 @@ pub table Refusal        | message: Str {
   starts_in_future       | "The list can't have been handed over later than today."
   ends_before_start      | "The rental can't end before the list is handed over."
   mail_date_outside_term | "Each agreed mail date has to fall within the rental."
+  no_sender              | "Enter the sender, or “Unknown” if the piece doesn't show one."
+  no_title               | "Describe the piece, so that others from its mailing can be matched to it."
+  arrives_in_future      | "A piece can't have arrived later than today."
+  postmark_after_arrival | "The postmark can't be later than the day that the piece arrived."
+  different_lists        | "Those mailings went to different lists, so each is a use of its own list."
   not_found              | "That's no longer in the register. It may have been changed in another tab."
 }

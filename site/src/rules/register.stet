@@ -4,10 +4,13 @@ import json { Json }
 import time { Date }
 import unicode
 import ./records {
-  Agreement, Decoy, ListId, Mailbox, MailboxId, MailingList, Rental, RentalId, Renter, RenterId,
+  Agreement, Decoy, ListId, Mailbox, MailboxId, Mailing, MailingId, MailingList, Piece, Rental,
+  RentalId, Renter, RenterId,
 }
 import ./refusal { Refusal }
 import ./seeding
+
+part register_mail
 
 pub type Register {
   pub readonly lists: List<MailingList>,
@@ -15,6 +18,8 @@ pub type Register {
   pub readonly mailboxes: List<Mailbox>,
   pub readonly decoys: List<Decoy>,
   pub readonly rentals: List<Rental>,
+  pub readonly mailings: Map<MailingId, Mailing>,
+  next_mailing: MailingId,
 }
   // No two rentals share more than one decoy, and no two decoys have the same name.
   // allow(slow-guard): The browser's storage only has room for a few thousand rentals.
@@ -31,11 +36,22 @@ pub type Register {
       and rental.agreement.renter < @renters.size
       and (every id in rental.decoys { id < @decoys.size and @decoys[id].list == rental.list })
   }
+  claim every id, mailing in @mailings {
+    id < @next_mailing and (every piece in mailing.pieces { piece.decoy < @decoys.size })
+  }
 
 pub Register is Json
 
 pub fn Register.new() -> Register {
-  Register { lists: [], renters: [], mailboxes: [], decoys: [], rentals: [] }
+  Register {
+    lists: [],
+    renters: [],
+    mailboxes: [],
+    decoys: [],
+    rentals: [],
+    mailings: Map(),
+    next_mailing: 1,
+  }
 }
 
 pub proof fn no_two_rentals_have_the_same_decoys(register: Register, a: RentalId, b: RentalId) {

@@ -1,0 +1,141 @@
+part of register
+
+// Logs the mail, and keeps the pieces of one mailing together so that they count as one use.
+
+// The pieces of one mailing are expected within this many days of the first.
+pub const mailing_spread_days = 21
+
+// What's written down about a piece as it's logged.
+pub data Intake { sender: Text, title: Text, piece: Piece }
+
+// Whether a piece joins the mailing that it looks like. The dates decide, unless someone who has
+// seen the pieces says otherwise.
+pub type Grouping = by_date | together | apart
+
+pub fn Register.list_of(self, mailing: Mailing) -> ListId { @decoys[mailing.pieces[0].decoy].list }
+
+// A mailing that goes to several rented lists is a use of each, so it's logged once for each.
+fn Register.looks_like(self, mailing: Mailing, intake: Intake) -> Bool {
+  @list_of(mailing) == @decoys[intake.piece.decoy].list
+    and unicode.name_key(mailing.sender) == unicode.name_key(intake.sender)
+    and unicode.name_key(mailing.title) == unicode.name_key(intake.title)
+}
+
+fn days_apart(mailing: Mailing, piece: Piece) -> Int {
+  time.days_between(mailing.first_arrival(), piece.arrived).abs()
+}
+
+// Returns the mailing with the same list, sender and title that's nearest in time.
+pub fn Register.lookalike(self, intake: Intake) -> MailingId? {
+  claim if result is some(id) { @mailings.has(id) and @looks_like(@mailings[id], intake) }
+  claim every _, mailing in @mailings {
+    if @looks_like(mailing, intake) {
+      result is some(id)
+        and days_apart(@mailings[id], intake.piece) <= days_apart(mailing, intake.piece)
+    }
+  }
+
+  alike = @mailings.keys().filter(id => @looks_like(@mailings[id], intake))
+  alike.min_by(id => days_apart(@mailings[id], intake.piece))
+}
+
+// Returns the mailing that a piece would join, or none if it would begin one.
+pub fn Register.destination(self, intake: Intake, grouping: Grouping) -> MailingId? {
+  id = try @lookalike(intake)
+  match grouping {
+    :by_date if days_apart(@mailings[id], intake.piece) <= mailing_spread_days => id
+    :together => id
+    else => none
+  }
+}
+
+pub fn Register.log(
+  edit self,
+  intake: Intake,
+  today: Date,
+  grouping: Grouping = :by_date,
+) -> MailingId {
+  // Another piece of a mailing that's already known doesn't make a second mailing.
+  spec is_known = any _, mailing in old @mailings {
+    (old self).looks_like(mailing, intake)
+      and days_apart(mailing, intake.piece) <= mailing_spread_days
+  }
+
+  claim if succeeds and is_known and grouping != :apart { @mailings.size == old @mailings.size }
+  claim if succeeds {
+    @mailings[result].pieces.has(intake.piece) and @piece_count() == old @piece_count() + 1
+  }
+
+  claim if fails { identical(self, old self) }
+
+  if intake.piece.decoy >= @decoys.size { fail Refusal.not_found }
+  check_piece(intake.piece, today)
+  check_wording(intake.sender, intake.title)
+  if @destination(intake, grouping) is some(id) {
+    @mailings[id].pieces.push(intake.piece)
+    return id
+  }
+
+  @begin_mailing(intake)
+}
+
+spec fn Register.piece_count(self) -> Int { @mailings.values().sum(mailing => mailing.pieces.size) }
+
+fn Register.begin_mailing(edit self, intake: Intake) -> MailingId {
+  require intake.piece.decoy < @decoys.size
+
+  id = @next_mailing
+  @mailings[id] = Mailing { sender: intake.sender, title: intake.title, pieces: [intake.piece] }
+  @next_mailing += 1
+  id
+}
+
+pub fn check_piece(piece: Piece, today: Date) {
+  if piece.arrived > today { fail Refusal.arrives_in_future }
+  if piece.postmark is some(day) and day > piece.arrived { fail Refusal.postmark_after_arrival }
+}
+
+fn check_wording(sender: Str, title: Str) {
+  if sender.is_blank() { fail Refusal.no_sender }
+  if title.is_blank() { fail Refusal.no_title }
+}
+
+pub fn Register.reword(edit self, id: MailingId, sender: Str, title: Str) {
+  check_wording(sender, title)
+  edit mailing = @mailings.get(id) else fail Refusal.not_found
+  mailing.sender = sender
+  mailing.title = title
+}
+
+// Moves all of one mailing's pieces into another.
+pub fn Register.merge(edit self, from: MailingId, into: MailingId) {
+  claim @piece_count() == old @piece_count()
+  claim if succeeds { @mailings.size == old @mailings.size - 1 }
+
+  if from == into or not @mailings.has(from) or not @mailings.has(into) { fail Refusal.not_found }
+  if @list_of(@mailings[from]) != @list_of(@mailings[into]) { fail Refusal.different_lists }
+  merged = @mailings.swap_remove(from) else panic("it was just there")
+  @mailings[into].pieces.extend(merged.pieces)
+}
+
+// A mailing goes when its last piece does.
+pub fn Register.remove_piece(edit self, id: MailingId, piece: Piece) {
+  claim if succeeds { @piece_count() == old @piece_count() - 1 } else { identical(self, old self) }
+
+  position = @mailings.get(id)?.pieces.find(piece) else fail Refusal.not_found
+  if @mailings[id].pieces.size == 1 {
+    _ = @mailings.swap_remove(id)
+  } else {
+    _ = @mailings[id].pieces.remove(position)
+  }
+}
+
+// Takes a piece out of its mailing, to begin one of its own.
+pub fn Register.split_off(edit self, id: MailingId, piece: Piece) -> MailingId {
+  claim @piece_count() == old @piece_count()
+
+  mailing = @mailings.get(id) else fail Refusal.not_found
+  intake = Intake { sender: mailing.sender, title: mailing.title, piece }
+  @remove_piece(id, piece)
+  @begin_mailing(intake)
+}
