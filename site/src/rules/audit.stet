@@ -1,0 +1,129 @@
+// Sets what a rental was allowed against what was traced to it.
+import time { Date }
+import ./pairing { Sighting }
+import ./records { Mailing }
+
+// Bulk mail can take this long to arrive.
+pub const days_in_the_mail = 21
+
+pub table Standing | label: Str       | is_use: Bool | is_late: Bool | is_extra: Bool {
+  allowed          | "Allowed"        | true         | false         | false
+  late             | "Late use"       | true         | true          | false
+  extra            | "Extra use"      | true         | false         | true
+  late_and_extra   | "Late and extra" | true         | true          | true
+  missing          | "Never arrived"  | false        | false         | false
+  unconfirmed      | "Unconfirmed"    | false        | false         | false
+  awaited          | "Awaited"        | false        | false         | false
+}
+
+// One line of a rental's account: an agreed mailing, a mailing that came, or the two together.
+pub data Entry { standing: Standing, agreed: Date? = none, sighting: Sighting? = none }
+
+// Whether the mailing must have gone out after the rental's last day. Without a postmark, it gets
+// the benefit of the doubt for as long as mail can take.
+pub fn is_late(mailing: Mailing, ends: Date) -> Bool {
+  // Nobody is accused if any piece shows that the mailing may have gone out in time.
+  claim if result {
+    every piece in mailing.pieces {
+      piece.arrived > ends and (if piece.postmark is some(day) { day > ends })
+    }
+  }
+
+  claim if every piece in mailing.pieces { piece.postmark is none } {
+    result == every piece in mailing.pieces { time.days_between(ends, piece.arrived) > 21 }
+  }
+
+  claim if any piece in mailing.pieces { piece.postmark is not none } {
+    result == every piece in mailing.pieces { piece.sent_by() > ends }
+  }
+
+  allowance = if mailing.pieces.any(piece => piece.postmark is not none) {
+    0
+  } else {
+    days_in_the_mail
+  }
+
+  mailing.pieces.all(piece => time.days_between(ends, piece.sent_by()) > allowance)
+}
+
+pub fn is_overdue(agreed: Date, today: Date) -> Bool {
+  time.days_between(agreed, today) > days_in_the_mail
+}
+
+// The mailings that bear on one rental. The doubtful ones may be its own, but aren't traced to it.
+pub data Evidence { on_time: List<Sighting>, late: List<Sighting>, doubtful: List<Sighting> }
+
+pub fn tally(entries: [Entry], standing: Standing) -> Int {
+  entries.count(entry => entry.standing == standing)
+}
+
+// The agreed dates go first to the uses that were in time, and then to the late ones. A doubtful
+// mailing is never counted as a use, but it keeps one date from being reported as missing.
+pub fn settle(mail_dates: [Date], evidence: Evidence, today: Date) -> List<Entry> {
+  spec uses = evidence.on_time.size + evidence.late.size
+  spec unused = max(0, mail_dates.size - uses)
+
+  // Each mailing is one use, and the extra ones are just those past the agreed number.
+  claim tally(result, :allowed) + tally(result, :extra) == evidence.on_time.size
+  claim tally(result, :late) + tally(result, :late_and_extra) == evidence.late.size
+  claim tally(result, :extra) + tally(result, :late_and_extra) == max(0, uses - mail_dates.size)
+  claim tally(result, :allowed) == min(evidence.on_time.size, mail_dates.size)
+
+  // Every agreed mailing that's left is listed, and it's awaited just until it's overdue.
+  claim tally(result, :missing) + tally(result, :unconfirmed) + tally(result, :awaited) == unused
+  claim every entry in result { entry.suits(today) }
+
+  // Nothing is said never to have arrived while there's a doubtful mailing left that could be it.
+  claim tally(result, :missing) == 0 or tally(result, :unconfirmed) == evidence.doubtful.size
+  claim tally(result, :unconfirmed) <= evidence.doubtful.size
+
+  first = pairing.pair_up(mail_dates, evidence.on_time)
+  second = pairing.pair_up(first.spare_dates, evidence.late)
+  overdue = second.spare_dates.filter(date => is_overdue(date, today))
+  awaited = second.spare_dates.filter(date => not is_overdue(date, today))
+  third = pairing.pair_up(overdue, evidence.doubtful)
+  prove overdue.size + awaited.size == second.spare_dates.size
+  prove every date in third.dates + third.spare_dates { is_overdue(date, today) }
+
+  var entries = List<Entry>()
+  add(edit entries, :allowed, first.dates, first.sightings)
+  add(edit entries, :extra, [], first.spare_sightings)
+  add(edit entries, :late, second.dates, second.sightings)
+  add(edit entries, :late_and_extra, [], second.spare_sightings)
+  add(edit entries, :unconfirmed, third.dates, third.sightings)
+  add(edit entries, :missing, third.spare_dates, [])
+  add(edit entries, :awaited, awaited, [])
+  entries
+}
+
+// Adds an entry for each of the dates or the sightings, which go together where there are both.
+fn add(edit entries: List<Entry>, standing: Standing, dates: [Date], sightings: [Sighting]) {
+  spec added = max(dates.size, sightings.size)
+  claim every each: Standing {
+    tally(entries, each) == tally(old entries, each) + (if each == standing { added } else { 0 })
+  }
+
+  claim every entry in entries {
+    (old entries).has(entry)
+      or (entry.standing == standing
+        and (sightings.size > dates.size or entry.is_for_one_of(dates)))
+  }
+
+  for i in 0..max(dates.size, sightings.size) {
+    entries.push(Entry { standing, agreed: dates.get(i), sighting: sightings.get(i) })
+  }
+}
+
+spec fn Entry.is_for_one_of(self, dates: [Date]) -> Bool {
+  @agreed is some(date) and dates.has(date)
+}
+
+spec fn Entry.suits(self, today: Date) -> Bool {
+  @standing.is_use or (@agreed is some(date) and (@standing == :awaited) != is_overdue(date, today))
+}
+
+// The day that the entry is listed under.
+pub fn Entry.date(self) -> Date {
+  if @standing.is_use and @sighting is some(seen) { return seen.sent_by }
+  @agreed else panic("an entry that isn't a use has an agreed date")
+}
