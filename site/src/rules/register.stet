@@ -9,6 +9,7 @@ import ./records {
 }
 import ./refusal { Refusal }
 import ./seeding
+import ./tracing
 
 part register_mail
 
@@ -57,6 +58,13 @@ pub fn Register.new() -> Register {
 pub proof fn no_two_rentals_have_the_same_decoys(register: Register, a: RentalId, b: RentalId) {
   require a < register.rentals.size and b < register.rentals.size and a != b
   claim any id in register.rentals[a].decoys { not register.rentals[b].decoys.has(id) }
+}
+
+// One piece can go astray, since the other two are enough to name the rental.
+pub proof fn two_decoys_are_enough(register: Register, source: RentalId, mailing: Mailing) {
+  require source < register.rentals.size and tracing.explains(register.rentals[source], mailing)
+  require any piece in mailing.pieces { piece.decoy != mailing.pieces[0].decoy }
+  claim tracing.trace_mailing(register.rentals, mailing) == :traced(source)
 }
 
 // This and the next two add a record, or replace the one that `id` stands for.

@@ -1,0 +1,129 @@
+// Traces all of a register's mail, and draws up an account for each rental. None of this is saved,
+// so a verdict always rests on everything that has been recorded.
+import time { Date }
+import ./audit { Entry, Evidence, Standing, tally }
+import ./pairing { Sighting }
+import ./records { Mailing, MailingId, Rental, RentalId }
+import ./register { Register }
+import ./tracing { Verdict }
+
+pub data Case { key id: MailingId, mailing: Mailing, verdict: Verdict }
+
+// `cases` has the newest first. Each rental's account is at its id, and has the oldest entry first.
+pub data Review { cases: List<Case>, accounts: List<List<Entry>> }
+
+pub fn review_register(register: Register, today: Date) -> Review {
+  claim result.cases.size == register.mailings.size
+    and result.accounts.size == register.rentals.size
+  claim every case in result.cases {
+    register.mailings.get(case.id) == case.mailing
+      and case.verdict == tracing.trace_mailing(register.rentals, case.mailing)
+  }
+
+  // A rental has one use for each mailing that's traced to it, however many pieces that has.
+  claim every id in 0..register.rentals.size {
+    use_count(result.accounts[id]) == result.cases.count(case => case.is_traced_to(id))
+  }
+
+  cases = open_cases(register)
+  var accounts = List<List<Entry>>()
+  for id, rental in register.rentals { accounts.push(account(id, rental, cases, today)) }
+  Review { cases, accounts }
+}
+
+fn open_cases(register: Register) -> List<Case> {
+  claim result.size == register.mailings.size
+  claim every case in result {
+    register.mailings.get(case.id) == case.mailing
+      and case.verdict == tracing.trace_mailing(register.rentals, case.mailing)
+  }
+
+  var cases = List<Case>()
+  for id, mailing in register.mailings {
+    cases.push(Case { id, mailing, verdict: tracing.trace_mailing(register.rentals, mailing) })
+  }
+
+  cases.sort_by(case => (-case.mailing.first_arrival().day_number(), -case.id))
+  cases
+}
+
+fn account(id: RentalId, rental: Rental, cases: [Case], today: Date) -> List<Entry> {
+  spec uses = cases.count(case => case.is_traced_to(id))
+  claim use_count(result) == uses
+  claim tally(result, :extra) + tally(result, :late_and_extra)
+    == max(0, uses - rental.agreement.mail_dates.size)
+  claim tally(result, :late) + tally(result, :late_and_extra) == cases.count(
+    case => case.is_traced_to(id) and audit.is_late(case.mailing, rental.agreement.ends)
+  )
+
+  entries = audit.settle(rental.agreement.mail_dates, evidence_on(id, rental, cases), today)
+  entries.sorted_by(entry => entry.date())
+}
+
+fn evidence_on(id: RentalId, rental: Rental, cases: [Case]) -> Evidence {
+  claim result.on_time.size + result.late.size == cases.count(case => case.is_traced_to(id))
+  claim result.late.size == cases.count(
+    case => case.is_traced_to(id) and audit.is_late(case.mailing, rental.agreement.ends)
+  )
+
+  var evidence = Evidence { on_time: [], late: [], doubtful: [] }
+  for case in cases {
+    is_traced = case.is_traced_to(id)
+    if not is_traced and not case.may_be_from(id, rental) { continue }
+    sighting = Sighting { mailing: case.id, sent_by: case.mailing.sent_by() }
+    match (is_traced, audit.is_late(case.mailing, rental.agreement.ends)) {
+      (true, false) => evidence.on_time.push(sighting)
+      (true, true) => evidence.late.push(sighting)
+      (false, false) => evidence.doubtful.push(sighting)
+      (false, true) => {}
+    }
+  }
+
+  evidence
+}
+
+pub fn Case.is_traced_to(self, id: RentalId) -> Bool { @verdict is :traced(named) and named == id }
+
+// A mailing that no rental explains may be two copies pooled, so it may be partly from any rental
+// whose decoys it reached.
+pub fn Case.may_be_from(self, id: RentalId, rental: Rental) -> Bool {
+  match @verdict {
+    :traced(_) => false
+    :ambiguous(candidates) => candidates.has(id)
+    :unexplained => @mailing.pieces.any(piece => {
+      rental.decoys.has(piece.decoy) and rental.agreement.starts <= piece.sent_by()
+    })
+  }
+}
+
+pub fn use_count(account: [Entry]) -> Int {
+  tally(account, :allowed)
+    + tally(account, :late)
+    + tally(account, :extra)
+    + tally(account, :late_and_extra)
+}
+
+pub fn Review.case(self, id: MailingId) -> Case? { @cases.first_where(case => case.id == id) }
+
+// Returns the line that a traced mailing has in its rental's account.
+pub fn Review.entry_of(self, case: Case) -> Entry? {
+  :traced(rental) = case.verdict else return none
+  @accounts[rental].first_where(entry => entry.sighting?.mailing == case.id)
+}
+
+pub data Finding { rental: RentalId, entry: Entry }
+
+// Returns the entries of every account that have one of these standings, with the newest first.
+pub fn Review.findings(self, standings: [Standing]) -> List<Finding> {
+  var found = List<Finding>()
+  for rental, entries in @accounts {
+    for entry in entries {
+      if standings.has(entry.standing) { found.push(Finding { rental, entry }) }
+    }
+  }
+
+  found.sort_by(finding => -finding.entry.date().day_number())
+  found
+}
+
+pub fn Review.untraced(self) -> List<Case> { @cases.filter(case => case.verdict is not :traced(_)) }

@@ -1,0 +1,100 @@
+import ./helpers { agreement, day, piece }
+import ./records { Mailbox, MailingList, Piece, Renter }
+import ./register { Intake }
+
+const today = day("2026-12-31")
+
+// Every rental is for one mailing on March 1. The first three have the decoys 0 1 2, 0 3 4 and 1
+// 3 5.
+fn rented(count: Size) -> Register {
+  var register = Register()
+  register.save_list(MailingList { name: "Gardeners", owner: "Seed Club" })
+  register.save_renter(Renter { name: "Acme" })
+  for n in 0..5 {
+    register.save_mailbox(Mailbox { keeper: "Ann", street: "{n} Elm", town: "Lima" })
+  }
+
+  for _ in 0..count {
+    _ = register.add_rental(0, agreement("2026-01-01", "2026-06-30", ["2026-03-01"]), today, 1)
+  }
+
+  register
+}
+
+fn log(edit register: Register, title: Str, piece: Piece) {
+  _ = register.log(Intake { sender: "Acme", title, piece }, today)
+}
+
+fn standings(register: Register) -> List<List<Standing>> {
+  review_register(register, today).accounts.map(entries => entries.map(entry => entry.standing))
+}
+
+test "three pieces of one mailing are one use" {
+  var register = rented(3)
+  for decoy in [0, 3, 4] { log(edit register, "Catalog", piece(decoy, "2026-03-09")) }
+  expect standings(register) == [[:missing], [:allowed], [:missing]]
+}
+
+test "an ambiguous mailing counts against nobody, until a second piece settles it" {
+  var register = rented(3)
+  log(edit register, "Catalog", piece(0, "2026-03-09"))
+  expect standings(register) == [[:unconfirmed], [:unconfirmed], [:missing]]
+  log(edit register, "Catalog", piece(1, "2026-03-10"))
+  expect standings(register) == [[:allowed], [:missing], [:missing]]
+}
+
+test "a rental that's used up isn't passed over for one that has a use left" {
+  var register = rented(2)
+  log(edit register, "Catalog", piece(2, "2026-03-09"))
+  log(edit register, "Postcard", piece(0, "2026-04-09"))
+  expect standings(register) == [[:allowed], [:unconfirmed]]
+  expect review_register(register, today).untraced().map(it => it.verdict) == [:ambiguous([0, 1])]
+}
+
+test "doubtful mail from long after the end doesn't excuse an agreed mailing" {
+  var register = rented(2)
+  log(edit register, "Catalog", piece(0, "2026-11-09"))
+  expect standings(register) == [[:missing], [:missing]]
+}
+
+test "a mailing to two pooled copies is a use of neither" {
+  var register = rented(3)
+  for decoy in [2, 4] { log(edit register, "Catalog", piece(decoy, "2026-03-09")) }
+  expect standings(register) == [[:unconfirmed], [:unconfirmed], [:missing]]
+}
+
+type Source = Int where 0 <= it < 8
+type Week = Int where 0 <= it < 50
+type Lost = nothing | first | last | all_but_one
+
+// This plays the renters and the post office, and so knows the truth that the review has to find.
+test "whatever is mailed and lost, each use is put down to whoever made it" (
+  sent: List<(Source, Week, Lost)>,
+) {
+  var register = rented(8)
+  var sure = List<(Int, Source, Week)>()
+  for n, (source, week, lost) in sent {
+    decoys = copy register.rentals[source].decoys
+    arrived = day("2026-01-01").plus_days(week * 7) else panic("that's in 2026")
+    (from, to) = match lost {
+      :nothing => (0, 3)
+      :first => (1, 3)
+      :last => (0, 2)
+      :all_but_one => (1, 2)
+    }
+
+    for decoy in decoys[from..to] { log(edit register, "Number {n}", Piece { decoy, arrived }) }
+    holders = register.rentals.count(rental => rental.decoys.has(decoys[1]))
+    if lost != :all_but_one or holders == 1 { sure.push((n + 1, source, week)) }
+  }
+
+  for id, entries in review_register(register, today).accounts {
+    made = sure.filter(it => it.1 == id)
+    uses = entries.filter(entry => entry.standing.is_use)
+    expect uses.filter_map(entry => entry.sighting?.mailing).sorted() == made.map(it => it.0)
+    expect uses.count(entry => entry.standing.is_extra) == max(0, made.size - 1)
+
+    // Week 28 begins on July 16, and week 29 on July 23, which is over three weeks past the end.
+    expect uses.count(entry => entry.standing.is_late) == made.count(it => it.2 >= 29)
+  }
+}
