@@ -1,0 +1,33 @@
+// The page's state: the register that's saved in this browser, and what follows from it.
+import json { Json }
+import locale
+import storage
+import time { Date }
+import ./rules/register { Register }
+import ./rules/review { review_register }
+import ./sample
+
+data Saved is Json { register: Register, is_sample: Bool = false }
+
+pub var today = local_today()
+
+// This area is the one that survives a browser's crash.
+live store = storage.slot("register", first_visit(), area: :unsent)
+
+pub live register = @store.value.register
+pub live is_sample = @store.value.is_sample
+pub live review = review_register(@register, @today)
+
+fn local_today() -> Date { locale.local_date(Clock.now()) else time.date(Clock.now()) }
+
+fn first_visit() -> Saved {
+  Saved { register: sample.sample_register(@today), is_sample: true }
+}
+
+// A tab that's left open overnight has to notice that an agreed mailing has become overdue.
+task follow_the_date {
+  loop {
+    await sleep(1m)
+    @today = local_today()
+  }
+}

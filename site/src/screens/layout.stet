@@ -1,0 +1,29 @@
+// The frame around every screen.
+import icons { Icon }
+import router
+
+pub view Layout(children: view()) {
+  <div class="shell side">
+    <header>
+      <a class="brand" href="/"><Icon name={icons.mail_search}/>"Decoy Register"</a>
+      <nav aria-label="Sections">
+        <a href="/rentals" aria-current={current("rentals")}>
+          <Icon name={icons.handshake}/>"Rentals"
+        </a>
+      </nav>
+    </header>
+    <main class="flow">children()</main>
+  </div>
+}
+
+fn current(section: Str) -> Literal? {
+  if (router.segments().first() else "") == section { "page" } else { none }
+}
+
+pub view NotFound(what: Str) {
+  <title>"Not found · Decoy Register"</title>
+  <div class="empty">
+    <h1>"There's no such {what}"</h1>
+    <a class="button" href="/">"Go to the findings"</a>
+  </div>
+}

@@ -1,0 +1,72 @@
+import fields
+import locale
+import time { Date }
+import extra/data_table { DataTable }
+import ../books
+import ../parts/stamps { StateTag }
+import ../rules/records { RentalId }
+import ../rules/review { use_count }
+import ../rules/state { state_of }
+import ../wording
+import ./layout { Layout }
+
+data RentalRow {
+  id: RentalId,
+  code: Text,
+  renter: Text,
+  list: Text,
+  starts: Date,
+  ends: Date,
+  used: Int,
+  agreed: Int,
+  state: Text,
+}
+
+RentalRow is fields.Fields
+
+pub view Rentals() at "/rentals" in Layout {
+  live rows = List.filled_by(books.register.rentals.size, id => row_for(id))
+  live columns = [
+    data_table.column("renter", "Renter", filter: true, also_shows: ["code"]),
+    data_table.column("list", "List", filter: true),
+    data_table.column("starts", "Handed over"),
+    data_table.column("ends", "Ends"),
+    data_table.column("used", "Used"),
+    data_table.column("state", "State", filter: true),
+  ]
+  live table = data_table.table(@rows, row => row.code, @columns, default_sort: "-starts")
+
+  <title>"Rentals · Decoy Register"</title>
+  <header>
+    <hgroup>
+      <h1>"Rentals"</h1><p>"Each has three decoys, in a combination that no other has."</p>
+    </hgroup>
+  </header>
+  <DataTable table={@table} label="Rentals" empty="No rentals have been recorded yet.">
+    view cell(row, field) {
+      match field {
+        "renter" => <span>"{row.renter} " <span class="code">{row.code}</span></span>
+        "starts" => "{locale.date(row.starts)}"
+        "ends" => "{locale.date(row.ends)}"
+        "used" => <span class="used">"{row.used} of {row.agreed}"</span>
+        "state" => <StateTag state={state_of(books.review.accounts[row.id])}/>
+        else => "{@table.cell_text(row, field)}"
+      }
+    }
+  </DataTable>
+}
+
+fn row_for(id: RentalId) -> RentalRow {
+  agreement = books.register.rentals[id].agreement
+  RentalRow {
+    id,
+    code: wording.rental_code(id),
+    renter: wording.renter_of(id),
+    list: wording.list_of(id),
+    starts: agreement.starts,
+    ends: agreement.ends,
+    used: use_count(books.review.accounts[id]),
+    agreed: agreement.mail_dates.size,
+    state: state_of(books.review.accounts[id]).label,
+  }
+}
