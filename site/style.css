@@ -6,8 +6,8 @@
   --radius: 6px;
   --font-heading: "Iowan Old Style", "Palatino Linotype", Georgia, "Liberation Serif", serif;
   --font-typed: "Courier Prime", "Courier New", "Liberation Mono", monospace;
-  --desk: light-dark(#f6f2e9, #191816);
-  --paper: light-dark(#fffefa, #242220);
+  --desk: light-dark(#f1ece0, #0c0b0a);
+  --paper: var(--background);
   --airmail: repeating-linear-gradient(
     -45deg, #c2362b 0 12px, #fffefa 12px 20px, #24498a 20px 32px, #fffefa 32px 40px
   );
@@ -54,3 +54,40 @@ h2 { font-size: 1.35rem }
   font-weight: 600;
   white-space: nowrap;
 }
+
+.stamp {
+  display: inline-block;
+  padding: 0.2em 0.6em;
+  border: 3px double var(--ink);
+  border-radius: 4px;
+  color: var(--ink);
+  font: 700 0.85em var(--font-typed);
+  letter-spacing: 0.06em;
+  text-transform: uppercase;
+  white-space: nowrap;
+  rotate: -3deg;
+}
+
+/* A sheet of paper on the desk. */
+.sheet {
+  min-width: 0;
+  padding: clamp(0.9rem, 2vw, 1.4rem);
+  border: 1px solid var(--border);
+  border-radius: var(--radius);
+  background: var(--paper);
+  box-shadow: 0 1px 3px #0000000f;
+}
+
+main.flow > section { padding-top: 0; border-top: 0 }
+
+.cards {
+  display: grid;
+  grid-template-columns: repeat(auto-fill, minmax(min(19rem, 100%), 1fr));
+  gap: 1rem;
+  margin: 0;
+  padding: 0;
+  list-style: none;
+}
+
+.two-lines { display: grid; padding-block: 0.2rem }
+.two-lines small { color: var(--muted-foreground) }

@@ -4,6 +4,7 @@
 // here has an address. parts/ has the views that screens share.
 import calls { CallError }
 import ./screens/layout { Layout, NotFound }
+import ./screens/mail
 import ./screens/rentals
 
 view Lost(error: CallError) at else in Layout { <NotFound what="page"/> }

@@ -1,6 +1,11 @@
 // What the page calls things.
+import locale
+import time
 import ./books
-import ./rules/records { Agreement, RentalId }
+import ./rules/audit { Entry }
+import ./rules/records { Agreement, MailingId, RentalId }
+import ./rules/review { use_count }
+import ./rules/tracing { Verdict }
 
 pub fn rental_code(id: RentalId) -> Text { "R-{(id + 1).zero_pad(3)}" }
 
@@ -9,3 +14,44 @@ pub fn renter_of(id: RentalId) -> Text {
 }
 
 pub fn list_of(id: RentalId) -> Text { books.register.lists[books.register.rentals[id].list].name }
+
+pub fn rental_address(id: RentalId) -> Href { "/rentals/{id + 1}" }
+
+pub fn mailing_address(id: MailingId) -> Href { "/mail/{id}" }
+
+pub fn name_and_code(id: RentalId) -> Text { "{renter_of(id)} ({rental_code(id)})" }
+
+// Says why an entry of a rental's account stands as it does.
+pub fn explain(id: RentalId, entry: Entry) -> Text {
+  agreement = books.register.rentals[id].agreement
+  agreed = if entry.agreed is some(date) { locale.date(date) } else { "" }
+  match entry.standing {
+    :allowed => "It counts as the mailing agreed for {agreed}."
+    :late => lateness(agreement, entry)
+    :extra => excess(id)
+    :late_and_extra => "{lateness(agreement, entry)} {excess(id)}"
+    :missing => "No decoy arrived for the mailing agreed for {agreed}."
+    :unconfirmed =>
+      "The mailing agreed for {agreed} may have come, but can't be traced to this rental."
+    :awaited => "The mailing agreed for {agreed} isn't overdue yet."
+  }
+}
+
+fn lateness(agreement: Agreement, entry: Entry) -> Text {
+  days = time.days_between(agreement.ends, entry.date())
+  "It's dated {days.with_noun("day", "days")} after the rental ended on {locale.date(agreement.ends)}."
+}
+
+fn excess(id: RentalId) -> Text {
+  agreed = books.register.rentals[id].agreement.mail_dates.size.with_noun("use", "uses")
+  "The agreement is for {agreed}, and the list has had {use_count(books.review.accounts[id])}."
+}
+
+// Says who a mailing is put down to, in a few words.
+pub fn source(verdict: Verdict) -> Text {
+  match verdict {
+    :traced(id) => name_and_code(id)
+    :ambiguous(ids) => locale.list(ids.map(id => name_and_code(id)), list_type: :disjunction)
+    :unexplained => "No recorded rental"
+  }
+}

@@ -7,10 +7,12 @@ pub view Layout(children: view()) {
     <header>
       <a class="brand" href="/"><Icon name={icons.mail_search}/>"Decoy Register"</a>
       <nav aria-label="Sections">
+        <a href="/mail" aria-current={current("mail")}><Icon name={icons.mails}/>"Mail"</a>
         <a href="/rentals" aria-current={current("rentals")}>
           <Icon name={icons.handshake}/>"Rentals"
         </a>
       </nav>
+      <small class="muted wide-only">"Saved in this browser only."</small>
     </header>
     <main class="flow">children()</main>
   </div>

@@ -3,7 +3,7 @@ import locale
 import time { Date }
 import extra/data_table { DataTable }
 import ../books
-import ../parts/stamps { StateTag }
+import ../parts/stamps { Tag }
 import ../rules/records { RentalId }
 import ../rules/review { use_count }
 import ../rules/state { state_of }
@@ -42,18 +42,20 @@ pub view Rentals() at "/rentals" in Layout {
       <h1>"Rentals"</h1><p>"Each has three decoys, in a combination that no other has."</p>
     </hgroup>
   </header>
-  <DataTable table={@table} label="Rentals" empty="No rentals have been recorded yet.">
-    view cell(row, field) {
-      match field {
-        "renter" => <span>"{row.renter} " <span class="code">{row.code}</span></span>
-        "starts" => "{locale.date(row.starts)}"
-        "ends" => "{locale.date(row.ends)}"
-        "used" => <span class="used">"{row.used} of {row.agreed}"</span>
-        "state" => <StateTag state={state_of(books.review.accounts[row.id])}/>
-        else => "{@table.cell_text(row, field)}"
+  <div class="sheet">
+    <DataTable table={@table} label="Rentals" empty="No rentals have been recorded yet.">
+      view cell(row, field) {
+        match field {
+          "renter" => <span>"{row.renter} " <span class="code">{row.code}</span></span>
+          "starts" => "{locale.date(row.starts)}"
+          "ends" => "{locale.date(row.ends)}"
+          "used" => <span class="used">"{row.used} of {row.agreed}"</span>
+          "state" => <Tag mark={stamps.of_state(state_of(books.review.accounts[row.id]))}/>
+          else => "{@table.cell_text(row, field)}"
+        }
       }
-    }
-  </DataTable>
+    </DataTable>
+  </div>
 }
 
 fn row_for(id: RentalId) -> RentalRow {
