@@ -37,7 +37,7 @@
 .shell > header { background: var(--paper) }
 .brand { font-family: var(--font-heading); font-size: 1.2rem }
 h1 { font-size: 2.1rem }
-h2 { font-size: 1.35rem }
+h2 { font-family: var(--font-heading); font-size: 1.45rem }
 
 .code {
   font: 0.8rem var(--font-typed);

@@ -5,6 +5,7 @@
 import calls { CallError }
 import ./screens/layout { Layout, NotFound }
 import ./screens/mail
+import ./screens/mailing
 import ./screens/rentals
 
-view Lost(error: CallError) at else in Layout { <NotFound what="page"/> }
+view Lost(_: CallError) at else in Layout { <NotFound what="page"/> }

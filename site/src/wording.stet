@@ -44,7 +44,7 @@ fn lateness(agreement: Agreement, entry: Entry) -> Text {
 
 fn excess(id: RentalId) -> Text {
   agreed = books.register.rentals[id].agreement.mail_dates.size.with_noun("use", "uses")
-  "The agreement is for {agreed}, and the list has had {use_count(books.review.accounts[id])}."
+  "The agreement is for {agreed}, and the mail shows {use_count(books.review.accounts[id])}."
 }
 
 // Says who a mailing is put down to, in a few words.

@@ -25,8 +25,9 @@ const last_names: List<Text> = words_of("""
 
 const name_count = first_names.size * last_names.size
 
-// This is a prime that doesn't divide name_count, so steps of this size visit every name.
-const stride = 2713
+// This is a prime that does not divide name_count, so steps of this size visit every name. It is
+// near the golden section of the count, which keeps a surname from coming up again soon.
+const stride = 5003
 
 fn words_of(text: Str) -> List<Text> { text.words().list().map(word => Text(word)) }
 

@@ -1,0 +1,48 @@
+// In a page test, today is March 1, 2027.
+import json
+import test_tabs { BrowserTab, css, open_tab }
+import ../rules/helpers { agreement, day }
+import ../rules/records { Mailbox, MailingList, Piece, Renter }
+import ../rules/register { Intake, Register }
+
+pub const today = day("2027-03-01")
+
+// One list, rented three times. The rentals have the decoys 0 1 2, 0 3 4 and 1 3 5.
+pub fn three_rentals() -> Register {
+  var register = Register()
+  register.save_list(MailingList { name: "Gardeners", owner: "Seed Club" })
+  for name in ["Acme", "Bolt", "Cobb"] { register.save_renter(Renter { name }) }
+  for n in 1..=5 {
+    register.save_mailbox(Mailbox { keeper: "Keeper {n}", street: "{n} Elm St", town: "Lima, OH" })
+  }
+
+  for renter, terms in [
+    agreement("2026-10-01", "2026-12-31", ["2026-10-15"]),
+    agreement("2026-12-01", "2027-04-30", ["2027-01-10", "2027-04-01"]),
+    agreement("2027-02-01", "2027-05-31", ["2027-02-20"]),
+  ] {
+    var signed = copy terms
+    signed.renter = renter
+    _ = register.add_rental(0, signed, today, 0)
+  }
+
+  register
+}
+
+pub fn log(edit register: Register, sender: Str, title: Str, piece: Piece) {
+  _ = register.log(Intake { sender, title, piece }, today)
+}
+
+pub fn open_with(register: Register, address: Str) -> BrowserTab {
+  tab = open_tab(address)
+  tab.store(:unsent, "register", "\{\"register\":{json.encode(register)}}")
+  tab.reload()
+  tab
+}
+
+// Returns each row of the table as one text, with bars between its cells.
+pub fn rows(tab: BrowserTab) -> List<Text> {
+  List.filled_by(tab.count(css("tbody tr")), row => {
+    tab.texts(css("tbody tr:nth-child({row + 1}) td")).join(" | ")
+  })
+}

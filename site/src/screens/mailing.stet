@@ -1,0 +1,46 @@
+// One mailing: its verdict, the evidence for that, and its pieces.
+import ../books
+import ../parts/envelope { Envelope }
+import ../parts/evidence_grid { EvidenceGrid }
+import ../parts/verdict { VerdictSheet }
+import ../rules/review { Case }
+import ./layout { Layout, NotFound }
+
+pub view MailingScreen(id: Int) at "/mail/{id}" in Layout {
+  live found = books.review.case(id)
+
+  if @found is some(case) { <CaseFile case={case}/> } else { <NotFound what="mailing"/> }
+}
+
+view CaseFile(case: Case) {
+  mailing = case.mailing
+  list = books.register.lists[books.register.list_of(mailing)]
+
+  <title>"{mailing.title} · Decoy Register"</title>
+  <header>
+    <hgroup><h1>{mailing.title}</h1><p>"From {mailing.sender} to {list.name}"</p></hgroup>
+  </header>
+  <VerdictSheet case={case}/>
+  <section>
+    <hgroup>
+      <h2>"The evidence"</h2>
+      <p>"These are all the rentals whose copy of the list has a decoy that was mailed."</p>
+    </hgroup>
+    <div class="sheet"><EvidenceGrid case={case}/></div>
+  </section>
+  <section>
+    <h2>{mailing.pieces.size.with_noun("piece", "pieces")}</h2>
+    <ul class="cards">
+      for position, piece in mailing.pieces key position {
+        <li>
+          <Envelope
+            sender={mailing.sender}
+            decoy={piece.decoy}
+            arrived={piece.arrived}
+            postmark={piece.postmark}
+          />
+        </li>
+      }
+    </ul>
+  </section>
+}
