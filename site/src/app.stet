@@ -6,6 +6,7 @@ import calls { CallError }
 import ./screens/layout { Layout, NotFound }
 import ./screens/mail
 import ./screens/mailing
+import ./screens/rental
 import ./screens/rentals
 
 view Lost(_: CallError) at else in Layout { <NotFound what="page"/> }

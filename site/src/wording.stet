@@ -55,3 +55,12 @@ pub fn source(verdict: Verdict) -> Text {
     :unexplained => "No recorded rental"
   }
 }
+
+// An entry leads to its mailing, if one came, and otherwise to its rental.
+pub fn entry_address(id: RentalId, entry: Entry) -> Href {
+  if entry.sighting is some(seen) { mailing_address(seen.mailing) } else { rental_address(id) }
+}
+
+pub fn mailing_title(entry: Entry) -> Text? {
+  books.register.mailings.get(try entry.sighting?.mailing)?.title
+}

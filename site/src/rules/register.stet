@@ -4,8 +4,8 @@ import json { Json }
 import time { Date }
 import unicode
 import ./records {
-  Agreement, Decoy, ListId, Mailbox, MailboxId, Mailing, MailingId, MailingList, Piece, Rental,
-  RentalId, Renter, RenterId,
+  Agreement, Decoy, DecoyId, ListId, Mailbox, MailboxId, Mailing, MailingId, MailingList, Piece,
+  Rental, RentalId, Renter, RenterId,
 }
 import ./refusal { Refusal }
 import ./seeding
@@ -148,3 +148,10 @@ fn check_dates(agreement: Agreement, today: Date) {
     fail Refusal.mail_date_outside_term
   }
 }
+
+// Returns the rentals whose copy of the list has this decoy.
+pub fn Register.holders_of(self, decoy: DecoyId) -> List<RentalId> {
+  @rental_ids().filter(id => @rentals[id].decoys.has(decoy))
+}
+
+pub fn Register.rental_ids(self) -> List<RentalId> { List.filled_by(@rentals.size, id => Size(id)) }

@@ -1,6 +1,7 @@
 // The frame around every screen.
 import icons { Icon }
 import router
+import widgets/tooltips
 
 pub view Layout(children: view()) {
   <div class="shell side">
@@ -16,6 +17,7 @@ pub view Layout(children: view()) {
     </header>
     <main class="flow">children()</main>
   </div>
+  <tooltips.Tooltips/>
 }
 
 fn current(section: Str) -> Literal? {

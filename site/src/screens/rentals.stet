@@ -46,7 +46,10 @@ pub view Rentals() at "/rentals" in Layout {
     <DataTable table={@table} label="Rentals" empty="No rentals have been recorded yet.">
       view cell(row, field) {
         match field {
-          "renter" => <span>"{row.renter} " <span class="code">{row.code}</span></span>
+          "renter" => <span>
+            <a class="row-link" href={wording.rental_address(row.id)}>{row.renter}</a> " "
+            <span class="code">{row.code}</span>
+          </span>
           "starts" => "{locale.date(row.starts)}"
           "ends" => "{locale.date(row.ends)}"
           "used" => <span class="used">"{row.used} of {row.agreed}"</span>

@@ -1,0 +1,94 @@
+// One rental: its decoys, and what it was allowed against what it has done.
+import locale
+import ../books
+import ../parts/envelope { Address }
+import ../parts/stamps { Stamp, Tag }
+import ../parts/timeline { Timeline }
+import ../rules/audit { Entry }
+import ../rules/records { RentalId }
+import ../rules/review { use_count }
+import ../rules/span
+import ../rules/state { state_of }
+import ../wording
+import ./layout { Layout, NotFound }
+
+pub view RentalScreen(number: Size) at "/rentals/{number}" in Layout {
+  if 1 <= number <= books.register.rentals.size {
+    <RentalFile id={number - 1}/>
+  } else {
+    <NotFound what="rental"/>
+  }
+}
+
+view RentalFile(id: RentalId) {
+  agreement = books.register.rentals[id].agreement
+  account = books.review.accounts[id]
+
+  <title>"{wording.name_and_code(id)} · Decoy Register"</title>
+  <header>
+    <hgroup>
+      <h1>{wording.renter_of(id)}</h1>
+      <p>"Rental {wording.rental_code(id)} of {wording.list_of(id)}"</p>
+    </hgroup>
+  </header>
+  <div class="sheet terms">
+    <dl>
+      <div><dt>"Handed over"</dt><dd>{locale.date(agreement.starts)}</dd></div>
+      <div><dt>"Last day to mail"</dt><dd>{locale.date(agreement.ends)}</dd></div>
+      <div><dt>"Uses"</dt><dd>"{use_count(account)} of {agreement.mail_dates.size}"</dd></div>
+    </dl>
+    <Stamp mark={stamps.of_state(state_of(account))}/>
+  </div>
+  <Decoys id={id}/>
+  <section>
+    <h2>"Agreed and actual mailings"</h2>
+    <div class="sheet">
+      <Timeline rentals={[id]} shown={span.of_rental(agreement, account)}/>
+      <ul class="account">
+        for position, entry in account key position { <AccountLine id={id} entry={entry}/> }
+        if account.is_empty() {
+          <li class="muted">"No mailings are agreed, and none has come."</li>
+        }
+      </ul>
+    </div>
+  </section>
+}
+
+view Decoys(id: RentalId) {
+  <section>
+    <header>
+      <hgroup>
+        <h2>"Its decoys"</h2>
+        <p>"Add these three to the renter's copy of the list, and no others."</p>
+      </hgroup>
+    </header>
+    <ul class="labels">
+      for decoy in books.register.rentals[id].decoys {
+        others = books.register.holders_of(decoy).filter(other => other != id)
+        <li class="sheet">
+          <Address decoy={decoy}/>
+          <small class="muted">
+            if others.is_empty() {
+              "Only in this copy"
+            } else {
+              "Also in {locale.list(others.map(wording.rental_code))}"
+            }
+          </small>
+        </li>
+      }
+    </ul>
+  </section>
+}
+
+view AccountLine(id: RentalId, entry: Entry) {
+  <li>
+    <span class="date">{locale.date(entry.date())}</span>
+    <div class="two-lines">
+      if wording.mailing_title(entry) is some(title) {
+        <a href={wording.entry_address(id, entry)}>{title}</a>
+      }
+      <span>{wording.explain(id, entry)}</span>
+    </div>
+    <Tag mark={stamps.of_standing(entry.standing)}/>
+  </li>
+}
