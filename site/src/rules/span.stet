@@ -20,6 +20,13 @@ pub fn around(date: Date, before: Size, after: Size) -> Span {
   Span { first: date.plus_days(-before) else date, last: date.plus_days(after) else date }
 }
 
+// Returns the shortest span that has the date and all of the spans.
+pub fn covering(spans: [Span], date: Date) -> Span {
+  var whole = Span { first: date, last: date }
+  for span in spans { whole = whole.reaching(span.first).reaching(span.last) }
+  whole
+}
+
 pub fn Span.has(self, date: Date) -> Bool { @first <= date <= @last }
 
 pub fn Span.reaching(self, date: Date) -> Span {

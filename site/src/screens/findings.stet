@@ -1,0 +1,95 @@
+// The first screen: what needs attention, and the recent rentals on a calendar.
+import icons { Icon }
+import locale
+import ../books
+import ../parts/stamps { Stamp, Tone }
+import ../parts/timeline { Timeline }
+import ../report { Item, Topic }
+import ../rules/records { RentalId }
+import ../rules/span { Span }
+import ./layout { Layout }
+
+const items_at_first = 9
+const max_lanes = 20
+
+pub view Findings() at "/" in Layout {
+  <title>"Findings · Decoy Register"</title>
+  <header>
+    <hgroup>
+      <h1>"Findings"</h1>
+      <p>"What the decoys' mail shows, as of {locale.date(books.today, :long)}."</p>
+    </hgroup>
+  </header>
+  <Report/>
+  <Calendar/>
+}
+
+view Report() {
+  var topic: Topic? = none
+  var shows_all = false
+  live items = report.items.filter(item => @topic is none or @topic == item.topic)
+  live shown = if @shows_all { @items.size } else { min(@items.size, items_at_first) }
+
+  <div class="topics" role="group" aria-label="Show only">
+    for each in Topic.all {
+      count = report.items.count(item => item.topic == each)
+      <button
+        class="plain sheet"
+        data-tone={if count == 0 { Tone.quiet } else { each.tone }}
+        aria-pressed={@topic == each}
+        on.click={@topic = if @topic == each { none } else { each }}
+      >
+        <b>"{count}"</b>
+        <span class="two-lines"><span>{each.label}</span><small>{each.hint}</small></span>
+      </button>
+    }
+  </div>
+  if @items.is_empty() {
+    <p class="sheet all-clear">
+      <Icon name={icons.circle_check}/>
+      if @topic is none { "Nothing needs attention." } else { "There's nothing of this kind." }
+    </p>
+  } else {
+    <ul class="cards">
+      for position in 0..@shown { <Card item={@items[position]}/> }
+    </ul>
+  }
+  if @shown < @items.size {
+    <div><button on.click={@shows_all = true}>"Show all {@items.size}"</button></div>
+  }
+}
+
+view Card(item: Item) {
+  <li class="sheet finding">
+    <div class="top"><Stamp mark={item.mark}/><small>{locale.date(item.date)}</small></div>
+    <h2><a href={item.address}>{item.headline}</a></h2>
+    <p>{item.detail}</p>
+    <small>{item.list}</small>
+  </li>
+}
+
+view Calendar() {
+  live window = span.around(books.today, 365, 120)
+  live in_window = books.register.rental_ids().filter(id => span_of(id).within(@window) is not none)
+  live rentals = @in_window[max(0, @in_window.size - max_lanes)..].reversed()
+
+  if span.covering(@rentals.map(id => span_of(id)), books.today).within(@window) is some(shown)
+      and not @rentals.is_empty() {
+    <section>
+      <hgroup>
+        <h2>"Recent rentals"</h2>
+        <p>
+          "Each bar is a rental's term."
+          if @rentals.size < books.register.rentals.size {
+            " " <a href="/rentals">"See all {books.register.rentals.size}"</a>
+          }
+        </p>
+      </hgroup>
+      <div class="sheet"><Timeline rentals={@rentals} shown={shown}/></div>
+    </section>
+  }
+}
+
+fn span_of(id: RentalId) -> Span {
+  span.of_rental(books.register.rentals[id].agreement, books.review.accounts[id])
+}

@@ -1,0 +1,66 @@
+import test_tabs { css, open_tab, wait }
+import ../rules/helpers { day, piece }
+import ../rules/records { Agreement }
+import ./fixture { log, open_with, three_rentals, today }
+
+with test_tabs
+
+test "the sample has one of each finding, with the newest first" {
+  tab = open_tab("/")
+  expect tab.texts(css(".topics b")) == ["2", "1", "2", "1"]
+  expect tab.texts(css(".finding .stamp"))
+    == ["Undecided", "Late use", "Extra use", "Undecided", "Unconfirmed", "Never arrived"]
+  expect tab.texts(css(".finding h2")) == [
+    "“Showroom invitation”",
+    "Portage Mutual (R-002)",
+    "Tri-County Gutter Guard (R-003)",
+    "“Legacy planning kit”",
+    "Portage Mutual (R-007)",
+    "Lakeshore Cruises (R-004)",
+  ]
+  expect tab.texts(css(".finding p"))[..3] == [
+    "Tri-County Gutter Guard (R-003) or Old Mill Cheese (R-005) could explain it.",
+    "Mailed “Rate review letter”. It's dated 54 days after the rental ended on Dec 21, 2026.",
+    "Mailed “Half-price coupon”. The agreement is for 1 use, and the mail shows 2.",
+  ]
+
+  // There are eleven agreed mailings, and one extra.
+  expect tab.count(css(".lane")) == 7 and tab.count(css(".track .mark")) == 12
+  tab.click("Portage Mutual (R-002)")
+  expect tab.texts(css("h1")) == ["Rate review letter"]
+}
+
+test "a count shows only its own findings, until it's pressed again" {
+  tab = open_tab("/")
+  tab.click(css(".topics button:first-child"))
+  expect tab.texts(css(".finding .stamp")) == ["Late use", "Extra use"]
+  tab.click(css(".topics button:first-child"))
+  expect tab.count(css(".finding")) == 6
+}
+
+test "a long report is cut short until it's asked for, but its counts aren't" {
+  var register = three_rentals()
+  for n in 0..12 {
+    log(edit register, "Bolt", "Flyer {n}", piece(4, "2027-01-20"))
+  }
+
+  tab = open_with(register, "/")
+  expect tab.texts(css(".topics b")) == ["10", "1", "0", "0"] and tab.count(css(".finding")) == 9
+  tab.click("Show all 11")
+  expect tab.count(css(".finding")) == 11
+}
+
+test "a tab that's left open sees a mailing become overdue" {
+  var register = three_rentals()
+  log(edit register, "Acme", "Catalog", piece(2, "2026-10-20"))
+  log(edit register, "Bolt", "Flyer", piece(4, "2027-01-20"))
+
+  // Today is the last day for a mailing that was agreed for February 8, and it's 9 in the morning.
+  terms = Agreement { ..register.rentals[2].agreement, mail_dates: [day("2027-02-08")] }
+  register.amend(2, terms, today)
+  tab = open_with(register, "/")
+  wait(14h)
+  expect tab.is_visible("Nothing needs attention.")
+  wait(2h)
+  expect tab.texts(css(".finding h2")) == ["Cobb (R-003)"]
+}
