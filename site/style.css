@@ -91,3 +91,6 @@ main.flow > section { padding-top: 0; border-top: 0 }
 
 .two-lines { display: grid; padding-block: 0.2rem }
 .two-lines small { color: var(--muted-foreground) }
+
+.field { display: grid; gap: 0.35rem }
+.pair { display: grid; grid-template-columns: repeat(auto-fit, minmax(9.5rem, 1fr)); gap: 1rem }

@@ -3,6 +3,7 @@ import json { Json }
 import locale
 import storage
 import time { Date }
+import ./rules/refusal { Refusal }
 import ./rules/register { Register }
 import ./rules/review { review_register }
 import ./sample
@@ -30,4 +31,10 @@ task follow_the_date {
     await sleep(1m)
     @today = local_today()
   }
+}
+
+// Every change goes through here. It's made to the newest saved register, so two tabs can be used
+// at once, and nothing is saved if it's refused.
+pub fn change<R: Owned>(make: pure fn(edit Register) -> R fails Refusal) -> R fails Refusal {
+  @store.change(saved => make(edit saved.register))
 }

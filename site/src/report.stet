@@ -9,7 +9,7 @@ pub table Topic | label: Str      | hint: Str                   | tone: Tone {
   breach        | "Extra or late" | "Uses that weren't allowed" | :bad
   missing       | "Never arrived" | "Agreed, but no decoy came" | :warning
   untraced      | "Not traced"    | "Mail with nobody named"    | :doubt
-  unconfirmed   | "Unconfirmed"   | "Agreed, and may have come" | :doubt
+  unconfirmed   | "Unconfirmed"   | "Agreed, may have come"     | :doubt
 }
 
 pub data Item {

@@ -11,6 +11,8 @@ pub table Refusal        | message: Str {
   starts_in_future       | "The list can't have been handed over later than today."
   ends_before_start      | "The rental can't end before the list is handed over."
   mail_date_outside_term | "Each agreed mail date has to fall within the rental."
+  unknown_decoy          | "No decoy has that name. Choose one from the list."
+  no_arrival             | "Enter the day that the piece arrived."
   no_sender              | "Enter the sender, or “Unknown” if the piece doesn't show one."
   no_title               | "Describe the piece, so that others from its mailing can be matched to it."
   arrives_in_future      | "A piece can't have arrived later than today."

@@ -155,3 +155,8 @@ pub fn Register.holders_of(self, decoy: DecoyId) -> List<RentalId> {
 }
 
 pub fn Register.rental_ids(self) -> List<RentalId> { List.filled_by(@rentals.size, id => Size(id)) }
+
+pub fn Register.decoy_named(self, name: Str) -> DecoyId? {
+  wanted = unicode.name_key(name)
+  @decoys.find_where(decoy => unicode.name_key(decoy.name) == wanted)
+}

@@ -86,14 +86,15 @@ test "the three weeks are counted from the first piece, so monthly mailings don'
 test "the person can overrule the dates" {
   var register = two_lists_rented()
   expect register.log(catalog(0, "2026-02-01"), today) == 1
-  expect register.log(catalog(1, "2026-03-01"), today, grouping: :together) == 1
-  expect register.log(catalog(0, "2026-02-02"), today, grouping: :apart) == 2
+  expect register.log(catalog(1, "2026-03-01"), today, grouping: :part_of(1)) == 1
+  expect register.log(catalog(0, "2026-02-02"), today, grouping: :apart_from(1)) == 2
+  expect register.log(catalog(2, "2026-02-02"), today, grouping: :part_of(1)) == 1
 }
 
 test "a mailing to two lists is kept as one for each" {
   var register = two_lists_rented()
   expect register.log(catalog(0, "2026-02-01"), today) == 1
-  expect register.log(catalog(3, "2026-02-01"), today, grouping: :together) == 2
+  expect register.log(catalog(3, "2026-02-01"), today, grouping: :part_of(1)) == 2
   expect register.merge(2, 1) fails Refusal.different_lists
 }
 

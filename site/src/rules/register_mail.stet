@@ -10,7 +10,7 @@ pub data Intake { sender: Text, title: Text, piece: Piece }
 
 // Whether a piece joins the mailing that it looks like. The dates decide, unless someone who has
 // seen the pieces says otherwise.
-pub type Grouping = by_date | together | apart
+pub type Grouping = by_date | part_of(MailingId) | apart_from(MailingId)
 
 pub fn Register.list_of(self, mailing: Mailing) -> ListId { @decoys[mailing.pieces[0].decoy].list }
 
@@ -41,12 +41,15 @@ pub fn Register.lookalike(self, intake: Intake) -> MailingId? {
 
 // Returns the mailing that a piece would join, or none if it would begin one.
 pub fn Register.destination(self, intake: Intake, grouping: Grouping) -> MailingId? {
-  id = try @lookalike(intake)
-  match grouping {
-    :by_date if days_apart(@mailings[id], intake.piece) <= mailing_spread_days => id
-    :together => id
-    else => none
+  if grouping is :part_of(chosen)
+      and @mailings.get(chosen) is some(mailing)
+      and @looks_like(mailing, intake) {
+    return chosen
   }
+
+  nearest = try @lookalike(intake)
+  if grouping == :apart_from(nearest) { return none }
+  if days_apart(@mailings[nearest], intake.piece) <= mailing_spread_days { nearest } else { none }
 }
 
 pub fn Register.log(
@@ -61,7 +64,10 @@ pub fn Register.log(
       and days_apart(mailing, intake.piece) <= mailing_spread_days
   }
 
-  claim if succeeds and is_known and grouping != :apart { @mailings.size == old @mailings.size }
+  claim if succeeds and is_known and grouping is not :apart_from(_) {
+    @mailings.size == old @mailings.size
+  }
+
   claim if succeeds {
     @mailings[result].pieces.has(intake.piece) and @piece_count() == old @piece_count() + 1
   }

@@ -18,6 +18,7 @@
 .finding { position: relative; display: flex; flex-direction: column; gap: 0.4rem; padding: 1rem 1.1rem }
 .finding:hover { box-shadow: 0 3px 10px #00000026 }
 .finding .top { display: flex; align-items: center; justify-content: space-between; margin-bottom: 0.3rem }
+.finding > * { margin-block: 0 }
 .finding h2 { font-size: 1.15rem }
 .finding p { flex: 1 }
 .finding small { color: var(--muted-foreground) }

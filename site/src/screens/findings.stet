@@ -19,6 +19,7 @@ pub view Findings() at "/" in Layout {
       <h1>"Findings"</h1>
       <p>"What the decoys' mail shows, as of {locale.date(books.today, :long)}."</p>
     </hgroup>
+    <a class="button primary" href="/log"><Icon name={icons.mail_plus}/>"Log a piece"</a>
   </header>
   <Report/>
   <Calendar/>

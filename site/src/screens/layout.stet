@@ -1,6 +1,7 @@
 // The frame around every screen.
 import icons { Icon }
 import router
+import widgets/toasts
 import widgets/tooltips
 
 pub view Layout(children: view()) {
@@ -19,6 +20,7 @@ pub view Layout(children: view()) {
     <main class="flow">children()</main>
   </div>
   <tooltips.Tooltips/>
+  <toasts.ToastList/>
 }
 
 fn current(section: Str) -> Literal? {

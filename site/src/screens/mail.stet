@@ -1,4 +1,5 @@
 import fields
+import icons { Icon }
 import locale
 import time { Date }
 import extra/data_table { DataTable }
@@ -41,6 +42,7 @@ pub view Mail() at "/mail" in Layout {
       <h1>"Mail"</h1>
       <p>"What has come for the decoys. The pieces of one mailing count as one use."</p>
     </hgroup>
+    <a class="button primary" href="/log"><Icon name={icons.mail_plus}/>"Log a piece"</a>
   </header>
   <div class="sheet">
     <DataTable table={@table} label="Mailings" empty="No mail has been logged yet.">

@@ -1,4 +1,5 @@
 // One mailing: its verdict, the evidence for that, and its pieces.
+import icons { Icon }
 import ../books
 import ../parts/envelope { Envelope }
 import ../parts/evidence_grid { EvidenceGrid }
@@ -19,6 +20,9 @@ view CaseFile(case: Case) {
   <title>"{mailing.title} · Decoy Register"</title>
   <header>
     <hgroup><h1>{mailing.title}</h1><p>"From {mailing.sender} to {list.name}"</p></hgroup>
+    <a class="button primary" href="/log?like={case.id}">
+      <Icon name={icons.mail_plus}/>"Log another piece"
+    </a>
   </header>
   <VerdictSheet case={case}/>
   <section>

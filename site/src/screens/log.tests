@@ -1,0 +1,106 @@
+import test_tabs { BrowserTab, css, open_tab, role }
+import ../rules/helpers { piece }
+import ../rules/register { Register }
+import ./fixture { log, open_with, three_rentals }
+
+with test_tabs
+
+fn fill_in(tab: BrowserTab, name: Str, arrived: Str, sender: Str = "Bolt", title: Str = "Catalog") {
+  tab.type("Addressed to", name)
+  tab.type("Sender, as printed", sender)
+  tab.type("What it is", title)
+  tab.type("Arrived", arrived)
+}
+
+fn with_one_catalog() -> Register {
+  var register = three_rentals()
+  log(edit register, "Bolt", "Catalog", piece(0, "2027-01-18"))
+  register
+}
+
+const joins = "Part of the mailing that first came on Jan 18, 2027"
+
+test "a second piece settles a mailing, and the two are one use" {
+  tab = open_with(three_rentals(), "/log")
+  fill_in(tab, "ADELE ABERNACK", "2027-01-18")
+  expect tab.is_visible("By itself, this piece points to Acme (R-001) or Bolt (R-002).")
+  tab.click("Log it")
+  expect tab.texts(css(".stamp")) == ["Undecided"]
+
+  tab.click("Log another piece")
+  tab.type("Addressed to", "vald")
+  tab.click(role(:option, "Quentin Valdane"))
+  tab.type("Arrived", "2027-01-20")
+  expect tab.is_visible("Together, the 2 pieces point to Bolt (R-002).")
+  tab.click("Log it")
+  expect tab.texts(css(".stamp")) == ["Allowed"] and tab.count(css(".envelope")) == 2
+
+  tab.visit("/rentals/2")
+  tab.reload()
+  expect tab.texts(css(".terms dd"))[2] == "1 of 2"
+}
+
+test "a recent mailing fills in the form" {
+  tab = open_with(with_one_catalog(), "/log")
+  tab.type("Addressed to", "Gilda Larkspur")
+  tab.click("Catalog")
+  expect tab.value("Sender, as printed") == "Bolt" and tab.value("What it is") == "Catalog"
+}
+
+test "a straggler is a separate mailing, unless the person says that it isn't" {
+  tab = open_with(with_one_catalog(), "/log")
+  fill_in(tab, "Gilda Larkspur", "2027-02-25")
+  expect not tab.is_checked(joins)
+  tab.click(joins)
+  tab.click("Log it")
+  expect tab.address() == "/mail/1" and tab.count(css(".envelope")) == 2
+}
+
+test "a repeat to the same decoy is pointed out, and can be kept apart" {
+  tab = open_with(with_one_catalog(), "/log")
+  fill_in(tab, "Adele Abernack", "2027-01-30")
+  expect tab.is_visible("That mailing has already reached this decoy, so this may be a repeat.")
+  tab.click(joins)
+  tab.click("Log it")
+  expect tab.address() == "/mail/2" and tab.count(css(".envelope")) == 1
+}
+
+test "each mistake is explained, and nothing is logged" {
+  tab = open_with(three_rentals(), "/log")
+  for (name, arrived, sender, title, refusal) in [
+    ("Adele", "2027-01-18", "Bolt", "Catalog", Refusal.unknown_decoy),
+    ("Adele Abernack", "", "Bolt", "Catalog", Refusal.no_arrival),
+    ("Adele Abernack", "2027-03-02", "Bolt", "Catalog", Refusal.arrives_in_future),
+    ("Adele Abernack", "2027-01-18", " ", "Catalog", Refusal.no_sender),
+    ("Adele Abernack", "2027-01-18", "Bolt", "", Refusal.no_title),
+  ] {
+    fill_in(tab, name, arrived, sender: sender, title: title)
+    tab.click("Log it")
+    expect tab.texts(css("form [role=alert]")) == [refusal.message]
+  }
+
+  tab.visit("/mail")
+  expect tab.is_visible("No mail has been logged yet.")
+}
+
+test "two tabs that log pieces of one mailing at once make one mailing" {
+  first = open_with(three_rentals(), "/log")
+  second = open_tab("/log")
+  fill_in(first, "Adele Abernack", "2027-01-18")
+  fill_in(second, "Quentin Valdane", "2027-01-19")
+  first.click("Log it")
+  second.click("Log it")
+  for tab in [first, second] {
+    expect tab.address() == "/mail/1" and tab.count(css(".envelope")) == 2
+  }
+}
+
+test "another piece goes to the mailing that it was begun from, though a twin is nearer in time" {
+  var register = with_one_catalog()
+  log(edit register, "Bolt", "Catalog", piece(0, "2027-02-25"))
+  tab = open_with(register, "/mail/1")
+  tab.click("Log another piece")
+  tab.type("Addressed to", "Gilda Larkspur")
+  tab.double_click("Log it")
+  expect tab.address() == "/mail/1" and tab.count(css(".envelope")) == 2
+}
