@@ -94,3 +94,5 @@ main.flow > section { padding-top: 0; border-top: 0 }
 
 .field { display: grid; gap: 0.35rem }
 .pair { display: grid; grid-template-columns: repeat(auto-fit, minmax(9.5rem, 1fr)); gap: 1rem }
+
+@media print { main button, main .button { display: none } }

@@ -7,8 +7,10 @@ import ./screens/findings
 import ./screens/layout { Layout, NotFound }
 import ./screens/log
 import ./screens/mail
+import ./screens/mailboxes
 import ./screens/mailing
 import ./screens/rental
 import ./screens/rentals
+import ./screens/renters
 
 view Lost(_: CallError) at else in Layout { <NotFound what="page"/> }

@@ -3,8 +3,9 @@ import json { Json }
 import locale
 import storage
 import time { Date }
+import ./rules/records { Mailbox, MailboxId, MailingId, Renter, RenterId }
 import ./rules/refusal { Refusal }
-import ./rules/register { Register }
+import ./rules/register { Grouping, Intake, Register }
 import ./rules/review { review_register }
 import ./sample
 
@@ -35,6 +36,17 @@ task follow_the_date {
 
 // Every change goes through here. It's made to the newest saved register, so two tabs can be used
 // at once, and nothing is saved if it's refused.
-pub fn change<R: Owned>(make: pure fn(edit Register) -> R fails Refusal) -> R fails Refusal {
+fn change<R: Owned>(make: pure fn(edit Register) -> R fails Refusal) -> R fails Refusal {
   @store.change(saved => make(edit saved.register))
+}
+
+pub fn save_renter(renter: Renter, id: RenterId?) { change(it => it.save_renter(renter, id: id)) }
+
+pub fn save_mailbox(mailbox: Mailbox, id: MailboxId?) {
+  change(it => it.save_mailbox(mailbox, id: id))
+}
+
+pub fn log(intake: Intake, grouping: Grouping) -> MailingId {
+  date = @today
+  change(it => it.log(intake, date, grouping: grouping))
 }

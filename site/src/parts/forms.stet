@@ -1,6 +1,8 @@
 // What the forms have in common.
+import icons { Icon }
 import text_search
 import widgets/combobox
+import widgets/dialog
 import ../rules/refusal { Refusal }
 
 const max_suggestions = 30
@@ -36,4 +38,39 @@ pub view SuggestingField(
 
 pub view Problem(refusal: Refusal?) {
   if refusal is some(reason) { <p class="alert danger" role="alert">{reason.message}</p> }
+}
+
+// A click outside it does nothing, so that a half-filled form isn't lost by a slip.
+pub view FormDialog(
+  title: Str,
+  refusal: Refusal?,
+  children: view(),
+  on.save,
+  on.close,
+  accept: Str = "Save",
+) {
+  <dialog.AlertDialog aria-label={title} on.close={on.close()}>
+    <form on.submit={on.save()}>
+      <h2>{title}</h2>
+      children()
+      <Problem refusal={refusal}/>
+      <footer>
+        <button type="button" on.click={on.close()}>"Cancel"</button>
+        <button class="primary">{accept}</button>
+      </footer>
+    </form>
+  </dialog.AlertDialog>
+}
+
+// Which record a screen's form is open on.
+pub type Editing = new | existing(Size)
+
+pub fn Editing.id(self) -> Size? {
+  if self is :existing(id) { id } else { none }
+}
+
+pub view EditButton(name: Str, on.click) {
+  <button class="ghost icon" aria-label="Edit {name}" data-tip="Edit" on.click={on.click()}>
+    <Icon name={icons.pencil}/>
+  </button>
 }

@@ -16,6 +16,8 @@ pub table Standing | label: Str       | is_use: Bool | is_late: Bool | is_extra:
   awaited          | "Awaited"        | false        | false         | false
 }
 
+pub fn Standing.is_breach(self) -> Bool { @is_late or @is_extra }
+
 // One line of a rental's account: an agreed mailing, a mailing that came, or the two together.
 pub data Entry { standing: Standing, agreed: Date? = none, sighting: Sighting? = none }
 

@@ -12,7 +12,7 @@ pub table State | label: Str {
 
 // The worst thing in the account decides.
 pub fn state_of(account: [Entry]) -> State {
-  if account.any(entry => entry.standing.is_late or entry.standing.is_extra) { return :in_breach }
+  if account.any(entry => entry.standing.is_breach()) { return :in_breach }
   if account.any(entry => entry.standing == :missing) { return :missing_mail }
   if account.any(entry => entry.standing == :unconfirmed) { return :unconfirmed }
   if account.any(entry => entry.standing == :awaited) { return :awaiting_mail }

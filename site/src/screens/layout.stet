@@ -14,6 +14,10 @@ pub view Layout(children: view()) {
         <a href="/rentals" aria-current={current("rentals")}>
           <Icon name={icons.handshake}/>"Rentals"
         </a>
+        <a href="/renters" aria-current={current("renters")}><Icon name={icons.users}/>"Renters"</a>
+        <a href="/mailboxes" aria-current={current("mailboxes")}>
+          <Icon name={icons.mailbox}/>"Mailboxes"
+        </a>
       </nav>
       <small class="muted wide-only">"Saved in this browser only."</small>
     </header>

@@ -53,8 +53,8 @@ view LogForm(like: MailingId?) {
 
   fn save() {
     if @decoy is none { fail Refusal.unknown_decoy }
-    (entered, chosen, today) = (@intake else fail Refusal.no_arrival, @grouping, books.today)
-    id = books.change(register => register.log(entered, today, grouping: chosen))
+    entered = @intake else fail Refusal.no_arrival
+    id = books.log(entered, @grouping)
 
     // The next screen may take a moment, and a second press mustn't log the piece again.
     @addressee = ""
