@@ -5,6 +5,7 @@
 import calls { CallError }
 import ./screens/findings
 import ./screens/layout { Layout, NotFound }
+import ./screens/lists
 import ./screens/log
 import ./screens/mail
 import ./screens/mailboxes

@@ -3,7 +3,7 @@ import json { Json }
 import locale
 import storage
 import time { Date }
-import ./rules/records { Mailbox, MailboxId, MailingId, Renter, RenterId }
+import ./rules/records { ListId, Mailbox, MailboxId, MailingId, MailingList, Renter, RenterId }
 import ./rules/refusal { Refusal }
 import ./rules/register { Grouping, Intake, Register }
 import ./rules/review { review_register }
@@ -50,3 +50,5 @@ pub fn log(intake: Intake, grouping: Grouping) -> MailingId {
   date = @today
   change(it => it.log(intake, date, grouping: grouping))
 }
+
+pub fn save_list(list: MailingList, id: ListId?) { change(it => it.save_list(list, id: id)) }

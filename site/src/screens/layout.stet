@@ -14,6 +14,7 @@ pub view Layout(children: view()) {
         <a href="/rentals" aria-current={current("rentals")}>
           <Icon name={icons.handshake}/>"Rentals"
         </a>
+        <a href="/lists" aria-current={current("lists")}><Icon name={icons.scroll_text}/>"Lists"</a>
         <a href="/renters" aria-current={current("renters")}><Icon name={icons.users}/>"Renters"</a>
         <a href="/mailboxes" aria-current={current("mailboxes")}>
           <Icon name={icons.mailbox}/>"Mailboxes"
