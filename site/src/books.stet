@@ -3,7 +3,9 @@ import json { Json }
 import locale
 import storage
 import time { Date }
-import ./rules/records { ListId, Mailbox, MailboxId, MailingId, MailingList, Renter, RenterId }
+import ./rules/records {
+  Agreement, ListId, Mailbox, MailboxId, MailingId, MailingList, RentalId, Renter, RenterId,
+}
 import ./rules/refusal { Refusal }
 import ./rules/register { Grouping, Intake, Register }
 import ./rules/review { review_register }
@@ -52,3 +54,13 @@ pub fn log(intake: Intake, grouping: Grouping) -> MailingId {
 }
 
 pub fn save_list(list: MailingList, id: ListId?) { change(it => it.save_list(list, id: id)) }
+
+pub fn add_rental(list: ListId, agreement: Agreement) -> RentalId {
+  (date, seed) = (@today, u32(Random.below(1 << 32)))
+  change(it => it.add_rental(list, agreement, date, seed))
+}
+
+pub fn amend(id: RentalId, agreement: Agreement) {
+  date = @today
+  change(it => it.amend(id, agreement, date))
+}

@@ -8,6 +8,9 @@ pub table Refusal        | message: Str {
   address_taken          | "That address is already in the register."
   no_open_mailbox        | "Open a mailbox first, so that the decoys have somewhere to live."
   no_names_left          | "Every name that this page can invent has been used."
+  no_parties             | "Choose the list and the renter."
+  no_term                | "Enter the day that the list was handed over, and the last day to mail."
+  no_mail_date           | "Enter a date for each agreed mailing."
   starts_in_future       | "The list can't have been handed over later than today."
   ends_before_start      | "The rental can't end before the list is handed over."
   mail_date_outside_term | "Each agreed mail date has to fall within the rental."

@@ -1,4 +1,5 @@
 // One rental: its decoys, and what it was allowed against what it has done.
+import icons { Icon }
 import locale
 import ../books
 import ../parts/envelope { Address }
@@ -11,6 +12,7 @@ import ../rules/span
 import ../rules/state { state_of }
 import ../wording
 import ./layout { Layout, NotFound }
+import ./rental_form { RentalForm }
 
 pub view RentalScreen(number: Size) at "/rentals/{number}" in Layout {
   if 1 <= number <= books.register.rentals.size {
@@ -21,6 +23,7 @@ pub view RentalScreen(number: Size) at "/rentals/{number}" in Layout {
 }
 
 view RentalFile(id: RentalId) {
+  var is_amending = false
   agreement = books.register.rentals[id].agreement
   account = books.review.accounts[id]
 
@@ -30,7 +33,9 @@ view RentalFile(id: RentalId) {
       <h1>{wording.renter_of(id)}</h1>
       <p>"Rental {wording.rental_code(id)} of {wording.list_of(id)}"</p>
     </hgroup>
+    <button on.click={@is_amending = true}><Icon name={icons.pencil}/>"Amend"</button>
   </header>
+  if @is_amending { <RentalForm id={id} on.close={@is_amending = false}/> }
   <div class="sheet terms">
     <dl>
       <div><dt>"Handed over"</dt><dd>{locale.date(agreement.starts)}</dd></div>

@@ -1,4 +1,5 @@
 import fields
+import icons { Icon }
 import locale
 import time { Date }
 import extra/data_table { DataTable }
@@ -9,6 +10,7 @@ import ../rules/review { use_count }
 import ../rules/state { state_of }
 import ../wording
 import ./layout { Layout }
+import ./rental_form { RentalForm }
 
 data RentalRow {
   id: RentalId,
@@ -25,6 +27,7 @@ data RentalRow {
 RentalRow is fields.Fields
 
 pub view Rentals() at "/rentals" in Layout {
+  var is_adding = false
   live rows = List.filled_by(books.register.rentals.size, id => row_for(id))
   live columns = [
     data_table.column("renter", "Renter", filter: true, also_shows: ["code"]),
@@ -41,6 +44,9 @@ pub view Rentals() at "/rentals" in Layout {
     <hgroup>
       <h1>"Rentals"</h1><p>"Each has three decoys, in a combination that no other has."</p>
     </hgroup>
+    <button class="primary" on.click={@is_adding = true}>
+      <Icon name={icons.plus}/>"Record a rental"
+    </button>
   </header>
   <div class="sheet">
     <DataTable table={@table} label="Rentals" empty="No rentals have been recorded yet.">
@@ -59,6 +65,7 @@ pub view Rentals() at "/rentals" in Layout {
       }
     </DataTable>
   </div>
+  if @is_adding { <RentalForm id={none} on.close={@is_adding = false}/> }
 }
 
 fn row_for(id: RentalId) -> RentalRow {

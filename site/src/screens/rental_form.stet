@@ -1,0 +1,139 @@
+// The form that records a rental, or amends one.
+import icons { Icon }
+import locale
+import router
+import time { Date }
+import widgets/toasts
+import ../books
+import ../parts/forms { FormDialog }
+import ../rules/records { Agreement, ListId, RentalId, RenterId }
+import ../rules/refusal { Refusal }
+import ../wording
+
+const usual_term_days = 90
+
+data MailDate { key row: Int, date: Date? }
+
+pub view RentalForm(id: RentalId?, on.close) {
+  var list: ListId? = id.map(saved => books.register.rentals[saved].list)
+  var renter: RenterId? = saved_terms(id)?.renter
+  var starts: Date? = some(saved_terms(id)?.starts else books.today)
+  var ends: Date? = if saved_terms(id) is some(terms) {
+    terms.ends
+  } else {
+    books.today.plus_days(usual_term_days)
+  }
+
+  var mail_dates = first_rows(id)
+  var problem: Refusal? = none
+
+  fn save() {
+    chosen = @list else fail Refusal.no_parties
+    agreement = agreement_from(@renter, @starts, @ends, @mail_dates)
+    if id is some(saved) {
+      books.amend(saved, agreement)
+    } else {
+      added = books.add_rental(chosen, agreement)
+      toasts.show("{wording.rental_code(added)} has its decoys.", kind: :success)
+      router.push(wording.rental_address(added))
+    }
+
+    on.close()
+  }
+
+  <FormDialog
+    title={if id is none { "New rental" } else { "Amend the rental" }}
+    accept={if id is none { "Plant the decoys" } else { "Save" }}
+    refusal={@problem}
+    on.save={save() catch refusal { @problem = refusal }}
+    on.close={on.close()}
+  >
+    <div class="pair">
+      <Choice
+        label="List"
+        names={books.register.lists.map(it => it.name)}
+        chosen={edit @list}
+        disabled={id is not none}
+      />
+      <Choice
+        label="Renter"
+        names={books.register.renters.map(it => it.name)}
+        chosen={edit @renter}
+      />
+      <label>"Handed over on" <input type="date" value={edit @starts}/></label>
+      <label>"Last day to mail" <input type="date" value={edit @ends}/></label>
+    </div>
+    <MailDates rows={edit @mail_dates} can_be_empty={id is not none}/>
+    if id is none {
+      <small class="muted">
+        "A rental stays in the register for good, since its copy of the list may turn up at any time."
+      </small>
+    }
+  </FormDialog>
+}
+
+view Choice(label: Str, names: [Text], edit chosen: Size?, ...select) {
+  live order = locale.ranks(names)
+
+  <label>
+    {label}
+    <select value={edit @chosen} ...>
+      <option value="">
+        if names.is_empty() { "None added yet" } else { "Choose…" }
+      </option>
+      for id in List.filled_by(names.size, id => id).sorted_by(id => @order[id]) {
+        <option value="{id}">{names[id]}</option>
+      }
+    </select>
+  </label>
+}
+
+view MailDates(edit rows: List<MailDate>, can_be_empty: Bool) {
+  <fieldset tabindex="-1">
+    <legend>"Agreed mailings: {@rows.size.with_noun("use", "uses")}"</legend>
+    for position, each in @rows {
+      <div class="row">
+        <input type="date" aria-label="Mail date {position + 1}" value={edit @rows[position].date}/>
+        <button
+          type="button"
+          class="ghost icon"
+          aria-label="Remove mail date {position + 1}"
+          disabled={@rows.size == 1 and not can_be_empty}
+          on.click={@rows.retain(other => other.row != each.row)}
+        >
+          <Icon name={icons.x}/>
+        </button>
+      </div>
+    }
+    if @rows.is_empty() {
+      <small class="muted">
+        "With no mailings the rental is canceled, and any use of it is extra."
+      </small>
+    }
+    <div>
+      <button
+        type="button"
+        class="small"
+        on.click={@rows.push(MailDate { row: (@rows.last()?.row else 0) + 1, date: none })}
+      >
+        <Icon name={icons.plus}/>"Add a mailing"
+      </button>
+    </div>
+  </fieldset>
+}
+
+fn saved_terms(id: RentalId?) -> Agreement? { books.register.rentals[try id].agreement }
+
+fn first_rows(id: RentalId?) -> List<MailDate> {
+  terms = saved_terms(id) else return [MailDate { row: 0, date: none }]
+  List.filled_by(terms.mail_dates.size, row => MailDate { row, date: terms.mail_dates[row] })
+}
+
+fn agreement_from(renter: RenterId?, starts: Date?, ends: Date?, rows: [MailDate]) -> Agreement {
+  Agreement {
+    renter: renter else fail Refusal.no_parties,
+    starts: starts else fail Refusal.no_term,
+    ends: ends else fail Refusal.no_term,
+    mail_dates: rows.map(row => row.date else fail Refusal.no_mail_date).sorted(),
+  }
+}

@@ -1,0 +1,76 @@
+import test_tabs { BrowserTab, css, open_tab }
+import ../rules/helpers { piece }
+import ./fixture { log, open_with, three_rentals }
+
+with test_tabs
+
+fn fill_in(tab: BrowserTab) {
+  tab.click("Record a rental")
+  tab.type("List", "Gardeners")
+  tab.type("Renter", "Cobb")
+  tab.type("Mail date 1", "2027-04-15")
+}
+
+test "a new rental has the terms that were entered, and three decoys" {
+  tab = open_with(three_rentals(), "/rentals")
+  fill_in(tab)
+  for _ in 0..2 { tab.click("Add a mailing") }
+  tab.type("Mail date 2", "2027-05-01")
+  tab.type("Mail date 3", "2027-03-15")
+  tab.click("Remove mail date 2")
+  tab.click("Plant the decoys")
+  expect tab.address() == "/rentals/4" and tab.texts(css("h1")) == ["Cobb"]
+  expect tab.texts(css(".terms dd")) == ["Mar 1, 2027", "May 30, 2027", "0 of 2"]
+  expect tab.texts(css(".account .date")) == ["Mar 15, 2027", "Apr 15, 2027"]
+  expect tab.texts(css("address b")) == ["Delia Ellsworth", "Gilda Larkspur", "Wallace Brandvold"]
+}
+
+test "each mistake is explained, and the form keeps what was entered" {
+  tab = open_with(three_rentals(), "/rentals")
+  tab.click("Record a rental")
+  tab.click("Plant the decoys")
+  expect tab.is_visible("Choose the list and the renter.")
+  tab.click("Cancel")
+  fill_in(tab)
+  for (field, date, refusal) in [
+    ("Mail date 1", "", Refusal.no_mail_date),
+    ("Mail date 1", "2027-06-01", Refusal.mail_date_outside_term),
+    ("Last day to mail", "2027-02-01", Refusal.ends_before_start),
+    ("Handed over on", "2027-03-02", Refusal.starts_in_future),
+    ("Handed over on", "", Refusal.no_term),
+  ] {
+    tab.type(field, date)
+    tab.click("Plant the decoys")
+    expect tab.texts(css("form [role=alert]")) == [refusal.message]
+  }
+
+  expect tab.count(css("tbody tr")) == 3
+}
+
+test "two tabs that record a rental at once get different decoys" {
+  first = open_with(three_rentals(), "/rentals")
+  second = open_tab("/rentals")
+  for tab in [first, second] { fill_in(tab) }
+  for tab in [first, second] { tab.click("Plant the decoys") }
+  expect first.address() == "/rentals/4" and second.address() == "/rentals/5"
+  expect first.texts(css("address b")).count(name => second.texts(css("address b")).has(name)) <= 1
+}
+
+test "a longer term clears a late use, and canceling makes it extra" {
+  var register = three_rentals()
+  log(edit register, "Acme", "Catalog", piece(2, "2027-02-18"))
+  tab = open_with(register, "/rentals/1")
+  decoys = tab.texts(css("address b"))
+  expect tab.texts(css(".account .tag")) == ["Late use"]
+
+  tab.click("Amend")
+  expect tab.is_disabled("List")
+  tab.type("Last day to mail", "2027-02-28")
+  tab.click("Save")
+  expect tab.texts(css(".account .tag")) == ["Allowed"]
+
+  tab.click("Amend")
+  tab.click("Remove mail date 1")
+  tab.click("Save")
+  expect tab.texts(css(".account .tag")) == ["Extra use"] and tab.texts(css("address b")) == decoys
+}
