@@ -4,7 +4,7 @@ import locale
 import storage
 import time { Date }
 import ./rules/records {
-  Agreement, ListId, Mailbox, MailboxId, MailingId, MailingList, RentalId, Renter, RenterId,
+  Agreement, ListId, Mailbox, MailboxId, MailingId, MailingList, Piece, RentalId, Renter, RenterId,
 }
 import ./rules/refusal { Refusal }
 import ./rules/register { Grouping, Intake, Register }
@@ -64,3 +64,11 @@ pub fn amend(id: RentalId, agreement: Agreement) {
   date = @today
   change(it => it.amend(id, agreement, date))
 }
+
+pub fn reword(id: MailingId, sender: Str, title: Str) { change(it => it.reword(id, sender, title)) }
+
+pub fn merge(from: MailingId, into: MailingId) { change(it => it.merge(from, into)) }
+
+pub fn split_off(id: MailingId, piece: Piece) -> MailingId { change(it => it.split_off(id, piece)) }
+
+pub fn remove_piece(id: MailingId, piece: Piece) { change(it => it.remove_piece(id, piece)) }

@@ -1,6 +1,7 @@
 // The frame around every screen.
 import icons { Icon }
 import router
+import widgets/dialog
 import widgets/toasts
 import widgets/tooltips
 
@@ -24,6 +25,7 @@ pub view Layout(children: view()) {
     </header>
     <main class="flow">children()</main>
   </div>
+  <dialog.ConfirmDialog/>
   <tooltips.Tooltips/>
   <toasts.ToastList/>
 }

@@ -5,12 +5,17 @@ import ../parts/envelope { Envelope }
 import ../parts/evidence_grid { EvidenceGrid }
 import ../parts/verdict { VerdictSheet }
 import ../rules/review { Case }
+import ./corrections { CorrectMenu, PieceButtons }
 import ./layout { Layout, NotFound }
 
 pub view MailingScreen(id: Int) at "/mail/{id}" in Layout {
   live found = books.review.case(id)
 
-  if @found is some(case) { <CaseFile case={case}/> } else { <NotFound what="mailing"/> }
+  if @found is some(case) {
+    <CaseFile key={case.id} case={case}/>
+  } else {
+    <NotFound what="mailing"/>
+  }
 }
 
 view CaseFile(case: Case) {
@@ -20,9 +25,12 @@ view CaseFile(case: Case) {
   <title>"{mailing.title} · Decoy Register"</title>
   <header>
     <hgroup><h1>{mailing.title}</h1><p>"From {mailing.sender} to {list.name}"</p></hgroup>
-    <a class="button primary" href="/log?like={case.id}">
-      <Icon name={icons.mail_plus}/>"Log another piece"
-    </a>
+    <div class="row">
+      <CorrectMenu case={case}/>
+      <a class="button primary" href="/log?like={case.id}">
+        <Icon name={icons.mail_plus}/>"Log another piece"
+      </a>
+    </div>
   </header>
   <VerdictSheet case={case}/>
   <section>
@@ -36,13 +44,14 @@ view CaseFile(case: Case) {
     <h2>{mailing.pieces.size.with_noun("piece", "pieces")}</h2>
     <ul class="cards">
       for position, piece in mailing.pieces key position {
-        <li>
+        <li class="piece">
           <Envelope
             sender={mailing.sender}
             decoy={piece.decoy}
             arrived={piece.arrived}
             postmark={piece.postmark}
           />
+          <PieceButtons case={case} piece={piece}/>
         </li>
       }
     </ul>

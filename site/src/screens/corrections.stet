@@ -1,0 +1,141 @@
+// The ways to put right mail that was logged wrongly.
+import icons { Icon }
+import locale
+import router
+import widgets/dialog
+import widgets/menus
+import widgets/toasts
+import ../books
+import ../parts/forms { FormDialog }
+import ../rules/records { MailingId, Piece }
+import ../rules/refusal { Refusal }
+import ../rules/review { Case }
+import ../wording
+
+type Correction = reword | merge
+
+pub view CorrectMenu(case: Case) {
+  var open: Correction? = none
+
+  <menus.Menu>
+    view label() { "Correct" <Icon name={icons.chevron_down}/> }
+    <menus.MenuItem on.click={@open = :reword}>"Change the wording"</menus.MenuItem>
+    <menus.MenuItem on.click={@open = :merge}>"Merge into another mailing"</menus.MenuItem>
+  </menus.Menu>
+  match @open {
+    some(:reword) => <RewordForm case={case} on.close={@open = none}/>
+    some(:merge) => <MergeForm case={case} on.close={@open = none}/>
+    none => {}
+  }
+}
+
+view RewordForm(case: Case, on.close) {
+  var sender = case.mailing.sender
+  var title = case.mailing.title
+  var problem: Refusal? = none
+
+  fn save() {
+    books.reword(case.id, @sender.trim(), @title.trim())
+    on.close()
+  }
+
+  <FormDialog
+    title="Change the wording"
+    refusal={@problem}
+    on.save={save() catch refusal { @problem = refusal }}
+    on.close={on.close()}
+  >
+    <label>"Sender, as printed" <input value={edit @sender}/></label>
+    <label>"What it is" <input value={edit @title}/></label>
+  </FormDialog>
+}
+
+view MergeForm(case: Case, on.close) {
+  var into: MailingId? = none
+  var problem: Refusal? = none
+  live list = books.register.list_of(case.mailing)
+  live others = books.review.cases.filter(
+    other => other.id != case.id and books.register.list_of(other.mailing) == @list
+  )
+
+  fn save() {
+    chosen = @into else fail Refusal.no_other_mailing
+    books.merge(case.id, chosen)
+    toasts.show("The two are now one mailing.", kind: :success)
+    router.replace(wording.mailing_address(chosen))
+  }
+
+  <FormDialog
+    title="Merge into another mailing"
+    accept="Merge"
+    refusal={@problem}
+    on.save={save() catch refusal { @problem = refusal }}
+    on.close={on.close()}
+  >
+    <label>
+      "It's the same mailing as"
+      <select value={edit @into}>
+        <option value="">
+          if @others.is_empty() { "This list has had no other mail" } else { "Choose…" }
+        </option>
+        for other in @others {
+          <option value="{other.id}">
+            "{other.mailing.title}, from {other.mailing.sender}, {locale.date(other.mailing.first_arrival())}"
+          </option>
+        }
+      </select>
+    </label>
+    <small class="muted">"Their pieces will be weighed together, and will count as one use."</small>
+  </FormDialog>
+}
+
+pub view PieceButtons(case: Case, piece: Piece) {
+  name = books.register.decoys[piece.decoy].name
+
+  <div class="row">
+    if case.mailing.pieces.size > 1 {
+      <button
+        class="ghost small"
+        aria-label="Split off the piece for {name}"
+        on.click={await split_off(case.id, piece)}
+      >
+        <Icon name={icons.split}/>"Split off"
+      </button>
+    }
+    <button
+      class="ghost small"
+      aria-label="Remove the piece for {name}"
+      on.click={await remove(case.id, piece)}
+    >
+      <Icon name={icons.eraser}/>"Remove"
+    </button>
+  </div>
+}
+
+fn split_off(id: MailingId, piece: Piece) {
+  detail = "It will become a mailing of its own, which can count as another use."
+  if not await dialog.confirm("Split off this piece?", detail: detail, accept: "Split it off") {
+    return
+  }
+
+  begun = books.split_off(id, piece) catch refusal {
+    return toasts.show(refusal.message, kind: :error)
+  }
+
+  router.push(wording.mailing_address(begun))
+}
+
+fn remove(id: MailingId, piece: Piece) {
+  detail = "The verdict will be worked out again without it."
+  if not await dialog.confirm(
+    "Remove this piece?",
+    detail: detail,
+    accept: "Remove it",
+    is_destructive: true,
+  ) {
+    return
+  }
+
+  books.remove_piece(id, piece) catch refusal { return toasts.show(refusal.message, kind: :error) }
+  if not books.register.mailings.has(id) { router.replace("/mail") }
+}

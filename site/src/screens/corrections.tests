@@ -1,0 +1,59 @@
+import test_tabs { css, open_tab }
+import ../rules/helpers { piece }
+import ../rules/register { Register }
+import ./fixture { log, open_with, three_rentals }
+
+with test_tabs
+
+// One of Acme's mailings has been logged as two, under different titles.
+fn logged_twice() -> Register {
+  var register = three_rentals()
+  log(edit register, "Acme", "Catalog", piece(2, "2026-10-20"))
+  log(edit register, "Acme", "Fall catalog", piece(1, "2026-10-22"))
+  register
+}
+
+test "merging clears a false extra use, and splitting brings it back" {
+  tab = open_with(logged_twice(), "/mail/2")
+  expect tab.texts(css(".stamp")) == ["Extra use"]
+  tab.click("Correct")
+  tab.click("Merge into another mailing")
+  tab.click("Merge")
+  expect tab.is_visible("Choose the mailing to merge this one into.")
+  tab.type("It's the same mailing as", "Catalog, from Acme, Oct 20, 2026")
+  tab.click("Merge")
+  expect tab.address() == "/mail/1" and tab.texts(css(".stamp")) == ["Allowed"]
+  expect tab.texts(css("address b")) == ["Delia Ellsworth", "Marlon Pettibone"]
+
+  tab.click("Split off the piece for Marlon Pettibone")
+  tab.click("Split it off")
+  expect tab.address() == "/mail/3" and tab.texts(css(".stamp")) == ["Extra use"]
+}
+
+test "the wording can be changed" {
+  tab = open_with(logged_twice(), "/mail/1")
+  tab.click("Correct")
+  tab.click("Change the wording")
+  tab.type("What it is", "Postcard")
+  tab.click("Save")
+  expect tab.texts(css("main > header hgroup > *")) == ["Postcard", "From Acme to Gardeners"]
+}
+
+test "a piece is only removed once that's confirmed, and an empty mailing goes with it" {
+  tab = open_with(logged_twice(), "/mail/2")
+  tab.click("Remove the piece for Marlon Pettibone")
+  tab.click("Cancel")
+  expect tab.count(css(".envelope")) == 1
+  tab.click("Remove the piece for Marlon Pettibone")
+  tab.click("Remove it")
+  expect tab.address() == "/mail" and tab.texts(css(".row-link")) == ["Catalog"]
+}
+
+test "a piece that another tab has removed meanwhile doesn't take a second with it" {
+  var register = logged_twice()
+  register.merge(2, 1)
+  tabs = [open_with(register, "/mail/1"), open_tab("/mail/1")]
+  for tab in tabs { tab.click("Remove the piece for Delia Ellsworth") }
+  for tab in tabs { tab.click("Remove it") }
+  for tab in tabs { expect tab.texts(css("address b")) == ["Marlon Pettibone"] }
+}
