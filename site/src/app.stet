@@ -3,6 +3,7 @@
 // rules/ has the rules and their claims, books.stet has the state, and each screen that's imported
 // here has an address. parts/ has the views that screens share.
 import calls { CallError }
+import ./screens/backup
 import ./screens/findings
 import ./screens/layout { Layout, NotFound }
 import ./screens/lists

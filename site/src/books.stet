@@ -11,20 +11,25 @@ import ./rules/register { Grouping, Intake, Register }
 import ./rules/review { review_register }
 import ./sample
 
-data Saved is Json { register: Register, is_sample: Bool = false }
+const storage_key = "register"
+
+// A backup file has the same shape.
+pub data Saved is Json { register: Register, is_sample: Bool = false }
 
 pub var today = local_today()
 
 // This area is the one that survives a browser's crash.
-live store = storage.slot("register", first_visit(), area: :unsent)
+live store = storage.slot(storage_key, first_visit(), area: :unsent, shows_notice: false)
 
 pub live register = @store.value.register
 pub live is_sample = @store.value.is_sample
+pub live is_unreadable = @store.is_unreadable
+pub live has_save_failed = @store.has_failed
 pub live review = review_register(@register, @today)
 
 fn local_today() -> Date { locale.local_date(Clock.now()) else time.date(Clock.now()) }
 
-fn first_visit() -> Saved {
+pub fn first_visit() -> Saved {
   Saved { register: sample.sample_register(@today), is_sample: true }
 }
 
@@ -36,8 +41,17 @@ task follow_the_date {
   }
 }
 
-// Every change goes through here. It's made to the newest saved register, so two tabs can be used
-// at once, and nothing is saved if it's refused.
+pub fn backup() -> Text { json.encode(@store.value) }
+
+// Returns none for a file that's damaged, or that breaks one of the register's rules.
+pub fn read_backup(text: Str) -> Saved? { json.try_decode<Saved>(text) }
+
+pub fn unreadable_text() -> Text { Storage.get(:unsent, storage_key) else "" }
+
+pub fn replace_all(saved: Saved) { @store.set(saved) }
+
+// Every other change goes through here. It's made to the newest saved register, so two tabs can be
+// used at once, and nothing is saved if it's refused.
 fn change<R: Owned>(make: pure fn(edit Register) -> R fails Refusal) -> R fails Refusal {
   @store.change(saved => make(edit saved.register))
 }

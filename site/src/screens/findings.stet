@@ -8,12 +8,17 @@ import ../report { Item, Topic }
 import ../rules/records { RentalId }
 import ../rules/span { Span }
 import ./layout { Layout }
+import ./welcome { Welcome }
 
 const items_at_first = 9
 const max_lanes = 20
 
 pub view Findings() at "/" in Layout {
   <title>"Findings · Decoy Register"</title>
+  if books.register.rentals.is_empty() { <Welcome/> } else { <Overview/> }
+}
+
+view Overview() {
   <header>
     <hgroup>
       <h1>"Findings"</h1>

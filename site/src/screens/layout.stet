@@ -4,6 +4,7 @@ import router
 import widgets/dialog
 import widgets/toasts
 import widgets/tooltips
+import ./backup { ReplaceDialog, StorageNotice }
 
 pub view Layout(children: view()) {
   <div class="shell side">
@@ -21,10 +22,16 @@ pub view Layout(children: view()) {
           <Icon name={icons.mailbox}/>"Mailboxes"
         </a>
       </nav>
-      <small class="muted wide-only">"Saved in this browser only."</small>
+      <div class="row">
+        <a class="button ghost" href="/backup"><Icon name={icons.archive}/>"Backup"</a>
+      </div>
     </header>
-    <main class="flow">children()</main>
+    <main class="flow">
+      <StorageNotice/>
+      children()
+    </main>
   </div>
+  <ReplaceDialog/>
   <dialog.ConfirmDialog/>
   <tooltips.Tooltips/>
   <toasts.ToastList/>

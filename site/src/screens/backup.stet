@@ -1,0 +1,135 @@
+// Where the register is kept, and the ways to copy it or replace it.
+import browser
+import icons { Icon }
+import router
+import uploads
+import widgets/dialog
+import widgets/toasts
+import ../books { Saved }
+import ../rules/register { Register }
+import ./layout { Layout }
+
+data Offer { saved: Saved, question: Text }
+
+// A register that will replace this one, if the person agrees.
+var offered: Offer? = none
+
+pub view Backup() at "/backup" in Layout {
+  <title>"Backup · Decoy Register"</title>
+  <header>
+    <hgroup>
+      <h1>"Backup"</h1>
+      <p>
+        "The register is kept in this browser, and nowhere else. It has {contents(books.register)}."
+      </p>
+    </hgroup>
+  </header>
+  <div class="cards">
+    <div class="sheet stack">
+      <h2>"Keep a copy"</h2>
+      <p>"The file has every decoy's name, so keep it away from renters."</p>
+      <div>
+        <button class="primary" on.click={download_backup()}>
+          <Icon name={icons.download}/>"Download a backup"
+        </button>
+      </div>
+    </div>
+    <div class="sheet stack">
+      <h2>"Restore"</h2>
+      <p>"A backup takes the place of all that's here, once it has been checked."</p>
+      <div>
+        <uploads.FileButton
+          accept=".json"
+          multiple={false}
+          on.files={for file in value { restore(file) }}
+        >
+          <Icon name={icons.upload}/>"Choose a backup"
+        </uploads.FileButton>
+      </div>
+    </div>
+    <div class="sheet stack">
+      <h2>"Start over"</h2>
+      <p>"Erase all that's here, and begin with nothing or with the sample."</p>
+      <div class="row">
+        <button on.click={start_empty()}>"Start empty"</button>
+        <button on.click={offer(books.first_visit(), "Load the sample?")}>"Load the sample"</button>
+      </div>
+    </div>
+  </div>
+}
+
+// This is at the top of every screen, whenever what's shown isn't the person's own saved register.
+pub view StorageNotice() {
+  if books.has_save_failed {
+    <div class="notice" data-tone="bad" role="alert">
+      <span>
+        "This browser couldn't save the last change. Download a backup before you close the page."
+      </span>
+      <button class="small" on.click={download_backup()}>"Download it now"</button>
+    </div>
+  } else if books.is_unreadable {
+    <div class="notice" data-tone="bad" role="alert">
+      <span>
+        "The saved register is damaged, so this is the sample. Keep a copy of it, and then restore a backup."
+      </span>
+      <button
+        class="small"
+        on.click={Files.download(File([books.unreadable_text()], "damaged-register.json"))}
+      >
+        "Download the damaged register"
+      </button>
+    </div>
+  } else if books.is_sample {
+    <div class="notice" data-tone="quiet">
+      <span>"This is a made-up sample, so try anything."</span>
+      <button class="small" on.click={start_empty()}>"Start your own register"</button>
+    </div>
+  }
+}
+
+fn contents(register: Register) -> Text {
+  "{register.rentals.size.with_noun("rental", "rentals")} and {register.mailings.size.with_noun("mailing", "mailings")}"
+}
+
+fn download_backup() {
+  Files.download(File([books.backup()], "decoy-register-{books.today}.json"))
+}
+
+action restore(file: File) {
+  skip if running
+
+  saved = books.read_backup(await Files.read_text(file) else "")
+    else return toasts.show("That isn't a sound backup, so nothing was changed.", kind: :error)
+
+  offer(saved, "Restore {contents(saved.register)}?")
+}
+
+fn start_empty() {
+  offer(Saved { register: Register() }, "Start an empty register?")
+}
+
+fn offer(saved: Saved, question: Str) { @offered = Offer { saved, question } }
+
+// `dialog.confirm` withdraws a question that follows the choice of a file, so this asks in its
+// place.
+pub view ReplaceDialog() {
+  Offer { saved, question } = @offered else return
+
+  <dialog.AlertDialog class="confirm" aria-label={question} on.close={@offered = none}>
+    <h2>{question}</h2>
+    <p>"This erases everything that's here now, including {contents(books.register)}."</p>
+    <div class="confirm-buttons">
+      <button on.click={@offered = none}>"Cancel"</button>
+      <button
+        class="danger"
+        on.click={
+          books.replace_all(saved)
+          @offered = none
+          router.push("/")
+        }
+      >
+        "Erase and go on"
+      </button>
+    </div>
+  </dialog.AlertDialog>
+}

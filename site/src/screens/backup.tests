@@ -1,0 +1,74 @@
+import test_tabs { BrowserTab, css, open_tab, role }
+import ./fixture { open_with, three_rentals }
+
+with test_tabs
+
+fn choose_backup(tab: BrowserTab, bytes: [u8]) {
+  tab.add_file("backup.json", "application/json", bytes)
+  tab.type(css("input[type=file]"), "backup.json")
+}
+
+fn add_renter(tab: BrowserTab) {
+  tab.click("Add a renter")
+  tab.type("Name", "Dunn")
+  tab.click("Save")
+}
+
+test "a backup brings the register to another browser" {
+  tab = open_with(three_rentals(), "/backup")
+  tab.click("Download a backup")
+  other = open_tab("/backup", browser: "laptop")
+  choose_backup(other, tab.downloads()[0].body)
+  expect other.is_visible("Restore 3 rentals and 0 mailings?")
+  expect other.is_visible(
+    "This erases everything that's here now, including 7 rentals and 10 mailings."
+  )
+  other.click("Erase and go on")
+  expect other.texts(css(".lane .two-lines a")) == ["Cobb", "Bolt", "Acme"]
+}
+
+test "a backup in which two rentals have the same decoys is refused" {
+  tab = open_with(three_rentals(), "/backup")
+  tab.click("Download a backup")
+  choose_backup(tab, tab.downloads()[0].body.replace("[0,3,4]", "[0,1,2]"))
+  expect tab.is_visible("That isn't a sound backup, so nothing was changed.")
+}
+
+test "declining to start over keeps the register" {
+  tab = open_with(three_rentals(), "/backup")
+  tab.click("Start empty")
+  tab.click("Cancel")
+  expect tab.has_text(css("hgroup"), "It has 3 rentals and 0 mailings.")
+}
+
+test "a damaged register isn't passed off as the sample, and can be downloaded" {
+  tab = open_tab("/")
+  tab.store(:unsent, "register", "half a regis")
+  tab.reload()
+  tab.click("Download the damaged register")
+  expect tab.downloads()[0].body == "half a regis".bytes
+}
+
+test "a change that couldn't be saved is in the backup that's offered" {
+  tab = open_with(three_rentals(), "/renters")
+  tab.set_storage_full(true)
+  add_renter(tab)
+  tab.click("Download it now")
+  expect tab.downloads()[0].body.contains("Dunn")
+}
+
+test "a tab with a form open survives another tab's erasing the register" {
+  (address, button) =
+    each(("/rentals/2", "Amend"), ("/renters", "Edit Bolt"), ("/mailboxes", "Edit 2 Elm St"))
+  tab = open_with(three_rentals(), address)
+  tab.click(button)
+  other = open_tab("/backup")
+  other.click("Start empty")
+  other.click("Erase and go on")
+  if address == "/rentals/2" {
+    expect tab.is_visible("There's no such rental")
+  } else {
+    tab.click("Save")
+    expect tab.has_text(css("form"), "That's no longer in the register.")
+  }
+}
