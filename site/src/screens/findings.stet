@@ -2,6 +2,7 @@
 import icons { Icon }
 import locale
 import ../books
+import ../exports
 import ../parts/stamps { Stamp, Tone }
 import ../parts/timeline { Timeline }
 import ../report { Item, Topic }
@@ -24,7 +25,15 @@ view Overview() {
       <h1>"Findings"</h1>
       <p>"What the decoys' mail shows, as of {locale.date(books.today, :long)}."</p>
     </hgroup>
-    <a class="button primary" href="/log"><Icon name={icons.mail_plus}/>"Log a piece"</a>
+    <div class="row">
+      <button class="ghost wide-only" on.click={Window.print()}>
+        <Icon name={icons.printer}/>"Print"
+      </button>
+      <button class="ghost" on.click={Files.download(exports.findings_file())}>
+        <Icon name={icons.download}/>"Download"
+      </button>
+      <a class="button primary" href="/log"><Icon name={icons.mail_plus}/>"Log a piece"</a>
+    </div>
   </header>
   <Report/>
   <Calendar/>

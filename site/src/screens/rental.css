@@ -28,3 +28,6 @@
 
 .account .date { width: 6.5rem; color: var(--muted-foreground) }
 .account .two-lines { flex: 1 1 16rem; justify-items: start }
+
+.letter { width: min(42rem, 100% - 2rem); max-width: none }
+.letter textarea { max-height: 60vh; font: 1.05rem / 1.45 var(--font-heading) }

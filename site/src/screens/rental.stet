@@ -1,7 +1,10 @@
 // One rental: its decoys, and what it was allowed against what it has done.
 import icons { Icon }
 import locale
+import widgets/dialog
+import widgets/toasts
 import ../books
+import ../exports
 import ../parts/envelope { Address }
 import ../parts/stamps { Stamp, Tag }
 import ../parts/timeline { Timeline }
@@ -24,6 +27,7 @@ pub view RentalScreen(number: Size) at "/rentals/{number}" in Layout {
 
 view RentalFile(id: RentalId) {
   var is_amending = false
+  var is_writing = false
   agreement = books.register.rentals[id].agreement
   account = books.review.accounts[id]
 
@@ -33,8 +37,18 @@ view RentalFile(id: RentalId) {
       <h1>{wording.renter_of(id)}</h1>
       <p>"Rental {wording.rental_code(id)} of {wording.list_of(id)}"</p>
     </hgroup>
-    <button on.click={@is_amending = true}><Icon name={icons.pencil}/>"Amend"</button>
+    <div class="row">
+      <button on.click={@is_amending = true}><Icon name={icons.pencil}/>"Amend"</button>
+      if state_of(account) == :in_breach {
+        <button class="primary" on.click={@is_writing = true}>
+          <Icon name={icons.pen_line}/>"Draft a letter"
+        </button>
+      }
+    </div>
   </header>
+  if @is_writing {
+    <Letter key={id} id={id} on.close={@is_writing = false}/>
+  }
   if @is_amending { <RentalForm id={id} on.close={@is_amending = false}/> }
   <div class="sheet terms">
     <dl>
@@ -66,6 +80,9 @@ view Decoys(id: RentalId) {
         <h2>"Its decoys"</h2>
         <p>"Add these three to the renter's copy of the list, and no others."</p>
       </hgroup>
+      <button on.click={Files.download(exports.decoys_file(id))}>
+        <Icon name={icons.download}/>"Download as CSV"
+      </button>
     </header>
     <ul class="labels">
       for decoy in books.register.rentals[id].decoys {
@@ -96,4 +113,30 @@ view AccountLine(id: RentalId, entry: Entry) {
     </div>
     <Tag mark={stamps.of_standing(entry.standing)}/>
   </li>
+}
+
+view Letter(id: RentalId, on.close) {
+  var text = exports.letter(id)
+
+  <dialog.AlertDialog class="letter" aria-label="Letter to the renter" on.close={on.close()}>
+    <form on.submit={await copy_letter(@text)}>
+      <h2>"Letter to the renter"</h2>
+      <textarea aria-label="The letter" value={edit @text}></textarea>
+      <small class="muted">
+        "It leaves out the decoys' names, so that they can't be struck from the list."
+      </small>
+      <footer>
+        <button type="button" on.click={on.close()}>"Close"</button>
+        <button class="primary">"Copy the letter"</button>
+      </footer>
+    </form>
+  </dialog.AlertDialog>
+}
+
+fn copy_letter(text: Str) {
+  if await Clipboard.write(text) {
+    toasts.show("The letter is copied.", kind: :success)
+  } else {
+    toasts.show("This browser wouldn't copy it. Select the text and copy that.", kind: :error)
+  }
 }

@@ -1,0 +1,61 @@
+// The files and the letter that the page writes for other people.
+import browser
+import csv
+import locale
+import ./books
+import ./report
+import ./rules/audit { Entry }
+import ./rules/records { RentalId }
+import ./wording
+
+// Nothing in the rows says that they're decoys, since they go into the renter's copy as they are.
+pub fn decoys_file(id: RentalId) -> File {
+  var sheet = csv.Writer.for_people(',')
+  sheet.write_row(["Name", "Street", "Town"])
+  for each in books.register.rentals[id].decoys {
+    decoy = books.register.decoys[each]
+    mailbox = books.register.mailboxes[decoy.mailbox]
+    sheet.write_row([decoy.name, mailbox.street, mailbox.town])
+  }
+
+  File([sheet.take_text()], "decoys-{wording.rental_code(id)}.csv")
+}
+
+pub fn findings_file() -> File {
+  var sheet = csv.Writer.for_people(',')
+  sheet.write_row(["Date", "Finding", "List", "About", "Detail"])
+  for item in report.items {
+    sheet.write_row(["{item.date}", item.mark.label, item.list, item.headline, item.detail])
+  }
+
+  // Excel needs this mark to read the file as UTF-8.
+  File(["\u{feff}{sheet.take_text()}"], "findings-{books.today}.csv")
+}
+
+// The letter has no decoy's name or address, or the renter could strike those from their copy.
+pub fn letter(id: RentalId) -> Text {
+  agreement = books.register.rentals[id].agreement
+  renter = books.register.renters[agreement.renter]
+  breaches = books.review.accounts[id].filter(entry => entry.standing.is_breach())
+  addressee = if renter.contact.is_empty() { renter.name } else { renter.contact }
+  uses = agreement.mail_dates.size.with_noun("use", "uses")
+  (starts, ends) = (locale.date(agreement.starts, :long), locale.date(agreement.ends, :long))
+  cited = breaches.map(entry => "- {cite(entry)}").join("\n")
+
+  """
+    Dear {addressee},
+
+    On {starts} we supplied the list {wording.list_of(id)} to {renter.name}, as rental {wording.rental_code(id)}. The agreement is for {uses}, by {ends}.
+
+    The following mail falls outside that agreement, and no other rental in our records accounts for it:
+
+    {cited}
+
+    Please tell us how this came about, and make no use of the list beyond what was agreed.
+    """
+}
+
+fn cite(entry: Entry) -> Text {
+  mailing = books.register.mailings[entry.sighting?.mailing else panic("a use has a mailing")]
+  "{entry.standing.label}: “{mailing.title}” from {mailing.sender}, first received on {locale.date(mailing.first_arrival(), :long)}."
+}
