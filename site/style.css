@@ -95,4 +95,13 @@ main.flow > section { padding-top: 0; border-top: 0 }
 .field { display: grid; gap: 0.35rem }
 .pair { display: grid; grid-template-columns: repeat(auto-fit, minmax(9.5rem, 1fr)); gap: 1rem }
 
-@media print { main button, main .button { display: none } }
+/* A gray button would be lost against the desk. */
+main :is(header, .notice) button:not(.primary, .ghost, dialog *), .more {
+  background: var(--paper);
+  box-shadow: 0 0 0 1px var(--border), 0 1px 2px #0000001a;
+}
+
+/* A long name breaks sooner than it widens the page. Tables scroll instead. */
+main :is(h1, h2, p, a, .two-lines):not(table *) { overflow-wrap: anywhere }
+
+@media print { main button:not(.plain), main .button { display: none } }

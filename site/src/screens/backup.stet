@@ -81,7 +81,9 @@ pub view StorageNotice() {
     </div>
   } else if books.is_sample {
     <div class="notice" data-tone="quiet">
-      <span>"This is a made-up sample, so try anything."</span>
+      <span>
+        "This is a sample. Each rented copy of a list hides three invented names, and their mail shows who used it."
+      </span>
       <button class="small" on.click={start_empty()}>"Start your own register"</button>
     </div>
   }

@@ -70,7 +70,7 @@ view Report() {
     </ul>
   }
   if @shown < @items.size {
-    <div><button on.click={@shows_all = true}>"Show all {@items.size}"</button></div>
+    <div><button class="more" on.click={@shows_all = true}>"Show all {@items.size}"</button></div>
   }
 }
 

@@ -12,7 +12,9 @@ pub view Layout(children: view()) {
       <a class="brand" href="/"><Icon name={icons.mail_search}/>"Decoy Register"</a>
       <nav aria-label="Sections">
         <a href="/" aria-current={current("")}><Icon name={icons.stamp}/>"Findings"</a>
-        <a href="/mail" aria-current={current("mail")}><Icon name={icons.mails}/>"Mail"</a>
+        <a href="/mail" aria-current={current("mail") else current("log")}>
+          <Icon name={icons.mails}/>"Mail"
+        </a>
         <a href="/rentals" aria-current={current("rentals")}>
           <Icon name={icons.handshake}/>"Rentals"
         </a>

@@ -9,7 +9,6 @@ import ../parts/forms { Problem, SuggestingField }
 import ../rules/records { DecoyId, Mailing, MailingId, Piece }
 import ../rules/refusal { Refusal }
 import ../rules/register { Grouping, Intake }
-import ../rules/review { Case }
 import ../rules/tracing
 import ../wording
 import ./layout { Layout }
@@ -46,8 +45,10 @@ view LogForm(like: MailingId?) {
   live decoy = books.register.decoy_named(@addressee)
   live intake = intake_from(@decoy, @sender, @title, @arrived, @postmark)
 
-  fn copy_from(case: Case) {
-    (@sender, @title, @grouping) = (case.mailing.sender, case.mailing.title, :part_of(case.id))
+  // This only copies the words. The dates still decide, since the piece may be an old one sent
+  // again.
+  fn copy_from(mailing: Mailing) {
+    (@sender, @title) = (mailing.sender, mailing.title)
     Window.focus("title")
   }
 
@@ -114,16 +115,18 @@ view LogForm(like: MailingId?) {
   </div>
 }
 
-view RecentMailings(decoy: DecoyId, on.pick: Case) {
+view RecentMailings(decoy: DecoyId, on.pick: Mailing) {
   live cases = books.review.cases.filter(case => {
     books.register.list_of(case.mailing) == books.register.decoys[decoy].list
   })
 
   if not @cases.is_empty() {
     <div class="recent" role="group" aria-label="Recent mailings">
-      <small class="muted">"Is it from one of this list's recent mailings?"</small>
+      <small class="muted">"Does it look like one of this list's recent mailings?"</small>
       for case in @cases[..min(@cases.size, max_recent_mailings)] {
-        <button type="button" class="small" on.click={on.pick(case)}>{case.mailing.title}</button>
+        <button type="button" class="small" on.click={on.pick(case.mailing)}>
+          {case.mailing.title}
+        </button>
       }
     </div>
   }

@@ -40,11 +40,12 @@ test "a second piece settles a mailing, and the two are one use" {
   expect tab.texts(css(".terms dd"))[2] == "1 of 2"
 }
 
-test "a recent mailing fills in the form" {
+test "a recent mailing fills in the form, but isn't joined six weeks on" {
   tab = open_with(with_one_catalog(), "/log")
   tab.type("Addressed to", "Gilda Larkspur")
   tab.click("Catalog")
   expect tab.value("Sender, as printed") == "Bolt" and tab.value("What it is") == "Catalog"
+  expect not tab.is_checked(joins)
 }
 
 test "a straggler is a separate mailing, unless the person says that it isn't" {

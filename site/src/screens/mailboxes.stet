@@ -41,7 +41,9 @@ view WatchCard(id: MailboxId, mailbox: Mailbox, on.edit) {
   <li class="sheet mailbox">
     <div class="top">
       <Icon name={icons.mailbox}/>
-      <div class="two-lines"><h2>{mailbox.keeper}</h2><small>{mailbox.address()}</small></div>
+      <div class="two-lines">
+        <h2>{mailbox.keeper}</h2><small>{mailbox.street}</small><small>{mailbox.town}</small>
+      </div>
       if not mailbox.is_open { <span class="tag" data-tone="quiet">"Closed"</span> }
       <EditButton name={mailbox.street} on.click={on.edit()}/>
     </div>

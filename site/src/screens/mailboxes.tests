@@ -26,5 +26,5 @@ test "a mailbox needs an address of its own, and can be closed" {
   tab.click("Open for new rentals")
   tab.click("Save")
   expect tab.texts(css(".mailbox:nth-child(6) :is(h2, small, .tag, p)"))
-    == ["Ann", "9 Oak St, Lima, OH", "Closed", "No decoys live here yet."]
+    == ["Ann", "9 Oak St", "Lima, OH", "Closed", "No decoys live here yet."]
 }

@@ -1,4 +1,4 @@
-.terms, .terms dl { display: flex; flex-wrap: wrap; align-items: center; gap: 0.8rem 3rem }
+.terms, .terms dl { display: flex; flex-wrap: wrap; align-items: center; gap: 1rem clamp(1.1rem, 4vw, 3rem) }
 .terms { justify-content: space-between }
 .terms dl, .terms dd { margin: 0 }
 .terms dl > div { display: block }
