@@ -49,6 +49,8 @@ pub fn is_late(mailing: Mailing, ends: Date) -> Bool {
 }
 
 pub fn is_overdue(agreed: Date, today: Date) -> Bool {
+  claim result == (today.day_number() > agreed.day_number() + 21)
+
   time.days_between(agreed, today) > days_in_the_mail
 }
 

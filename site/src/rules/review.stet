@@ -20,6 +20,11 @@ pub fn review_register(register: Register, today: Date) -> Review {
       and case.verdict == tracing.trace_mailing(register.rentals, case.mailing)
   }
 
+  claim is_permutation(result.cases.map(case => case.id), register.mailings.keys())
+  claim every id in 0..register.rentals.size {
+    result.accounts[id] == account(id, register.rentals[id], result.cases, today)
+  }
+
   // A rental has one use for each mailing that's traced to it, however many pieces that has.
   claim every id in 0..register.rentals.size {
     use_count(result.accounts[id]) == result.cases.count(case => case.is_traced_to(id))
@@ -32,7 +37,7 @@ pub fn review_register(register: Register, today: Date) -> Review {
 }
 
 fn open_cases(register: Register) -> List<Case> {
-  claim result.size == register.mailings.size
+  claim is_permutation(result.map(case => case.id), register.mailings.keys())
   claim every case in result {
     register.mailings.get(case.id) == case.mailing
       and case.verdict == tracing.trace_mailing(register.rentals, case.mailing)
@@ -56,8 +61,21 @@ fn account(id: RentalId, rental: Rental, cases: [Case], today: Date) -> List<Ent
     case => case.is_traced_to(id) and audit.is_late(case.mailing, rental.agreement.ends)
   )
 
+  // A renter who kept to the agreement is never accused, whatever other mail has come.
+  claim if uses <= rental.agreement.mail_dates.size and kept_to_the_term(id, rental, cases) {
+    tally(result, :late) + tally(result, :extra) + tally(result, :late_and_extra) == 0
+  }
+
   entries = audit.settle(rental.agreement.mail_dates, evidence_on(id, rental, cases), today)
   entries.sorted_by(entry => entry.date())
+}
+
+spec fn kept_to_the_term(id: RentalId, rental: Rental, cases: [Case]) -> Bool {
+  every case in cases {
+    if case.is_traced_to(id) {
+      any piece in case.mailing.pieces { piece.sent_by() <= rental.agreement.ends }
+    }
+  }
 }
 
 fn evidence_on(id: RentalId, rental: Rental, cases: [Case]) -> Evidence {
