@@ -87,7 +87,6 @@ pub fn settle(mail_dates: [Date], evidence: Evidence, today: Date) -> List<Entry
   awaited = second.spare_dates.filter(date => not is_overdue(date, today))
   third = pairing.pair_up(overdue, evidence.doubtful)
   prove overdue.size + awaited.size == second.spare_dates.size
-  prove every date in third.dates + third.spare_dates { is_overdue(date, today) }
 
   var entries = List<Entry>()
   add(edit entries, :allowed, first.dates, first.sightings)

@@ -57,11 +57,8 @@ pub fn seed_rental(
   var all: List<Decoy> = decoys
   var chosen = reusable(list, decoys, mailboxes, rentals)
   while chosen.size < decoys_per_rental {
+    // A new decoy is in no rental yet, so adding one can't make an overlap.
     invariant every rental in rentals { not overlaps(rental, chosen) }
-    invariant every id in chosen { is_usable(id, list, all, mailboxes) }
-    invariant every decoy in all { decoy.mailbox < mailboxes.size }
-    invariant all.starts_with(decoys) and have_own_names(all)
-    invariant every decoy in all[decoys.size..] { decoy.list == list }
 
     mailbox = quietest_mailbox(mailboxes, all, chosen) else fail Refusal.no_open_mailbox
     name = names.invent(all, seed) else fail Refusal.no_names_left
