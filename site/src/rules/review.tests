@@ -98,3 +98,9 @@ test "whatever is mailed and lost, each use is put down to whoever made it" (
     expect uses.count(entry => entry.standing.is_late) == made.count(it => it.2 >= 29)
   }
 }
+
+test "mail from before a rental began doesn't excuse its agreed mailing" {
+  var register = rented(1)
+  log(edit register, "Catalog", piece(0, "2025-12-31"))
+  expect standings(register) == [[:missing]]
+}

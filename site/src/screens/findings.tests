@@ -1,5 +1,5 @@
 import test_tabs { css, open_tab, wait }
-import ../rules/helpers { day, piece }
+import ../rules/helpers { agreement, day, piece }
 import ../rules/records { Agreement }
 import ./fixture { log, open_with, three_rentals, today }
 
@@ -63,4 +63,30 @@ test "a tab that's left open sees a mailing become overdue" {
   expect tab.is_visible("Nothing needs attention.")
   wait(2h)
   expect tab.texts(css(".finding h2")) == ["Cobb (R-003)"]
+}
+
+test "a use that's both late and extra is one finding" {
+  var register = three_rentals()
+  log(edit register, "Acme", "Catalog", piece(2, "2026-10-20"))
+  log(edit register, "Acme", "Letter", piece(2, "2027-02-18"))
+  tab = open_with(register, "/")
+  expect tab.texts(css(".topics b")) == ["1", "1", "0", "0"]
+  expect tab.texts(css(".finding .stamp")) == ["Late and extra", "Never arrived"]
+}
+
+test "the calendar goes a year back and 120 days on, and leaves out what's beyond" {
+  var register = three_rentals()
+  register.amend(0, agreement("2020-01-01", "2020-12-31", ["2020-06-01"]), today)
+  register.amend(
+    1,
+    agreement("2025-01-01", "9999-12-31", ["2025-02-01", "2026-06-06", "2030-01-01"]),
+    today,
+  )
+  tab = open_with(register, "/")
+  expect tab.texts(css(".lane small")) == ["R-003 · Gardeners", "R-002 · Gardeners"]
+  expect tab.is_visible("See all 3") and tab.count(css(".lane:last-child .mark")) == 1
+
+  // Of the 485 days, 97 come before June 6, and 365 before today.
+  expect tab.attribute("Never arrived, Jun 6, 2026", "style") == "left: 20%;"
+  expect (tab.attribute(css(".lane:last-child .today"), "style") else "").starts_with("left: 75.25")
 }

@@ -105,3 +105,15 @@ test "another piece goes to the mailing that it was begun from, though a twin is
   tab.double_click("Log it")
   expect tab.address() == "/mail/1" and tab.count(css(".envelope")) == 2
 }
+
+test "a postmark shows that a slow piece was mailed in time" {
+  tab = open_with(three_rentals(), "/log")
+  fill_in(tab, "Delia Ellsworth", "2027-02-10", sender: "Acme")
+  tab.type("Postmark, if it has one", "2027-02-11")
+  tab.click("Log it")
+  expect tab.is_visible(Refusal.postmark_after_arrival.message)
+  tab.type("Postmark, if it has one", "2026-12-31")
+  tab.click("Log it")
+  expect tab.texts(css(".stamp")) == ["Allowed"]
+  expect tab.texts(css(".postmark")) == ["Postmarked Dec 31, 2026"]
+}
