@@ -35,7 +35,7 @@ Those claims are in site/src/rules. Everything that's drawn, the Findings' list 
 ## Where the brief was silent
 
 - **A rental explains a mailing** if its copy has every decoy that was reached, and had been handed over by the first piece's date. One that has ended, been used up or been canceled is still a candidate. Two rentals by one renter are two candidates.
-- **The sender's name isn't evidence.** If it isn't the renter's, the verdict points that out, but the use still counts as the renter's.
+- **The sender's name isn't evidence.** If it isn't the renter's, the verdict and the Findings point that out, but the use still counts as the renter's.
 - **Pieces look alike** if they have the same list, sender and description, ignoring case. A mailing to two lists is a use of each. You can overrule the grouping as you log, and merge or split later.
 - **A mailing is late** if it's postmarked after the term. With no postmark, it has 21 more days to arrive.
 - **Uses are counted, and aren't tied to their dates.** Each fills the agreed mailing that fits it best, and those in the term choose first. A late use fills one too, if one is left.

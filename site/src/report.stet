@@ -9,7 +9,7 @@ pub table Topic | label: Str      | hint: Str                   | tone: Tone {
   breach        | "Extra or late" | "Uses that weren't allowed" | :bad
   missing       | "Never arrived" | "Agreed, but no decoy came" | :warning
   untraced      | "Not traced"    | "Mail with nobody named"    | :doubt
-  unconfirmed   | "Unconfirmed"   | "Agreed, may have come"     | :doubt
+  to_check      | "To check"      | "Unconfirmed or odd"        | :doubt
 }
 
 pub data Item {
@@ -27,7 +27,8 @@ pub live items = (
   books.review.findings([:extra, :late, :late_and_extra]).map(it => about_rental(:breach, it))
     + books.review.findings([:missing]).map(it => about_rental(:missing, it))
     + books.review.untraced().map(case => about_mailing(case))
-    + books.review.findings([:unconfirmed]).map(it => about_rental(:unconfirmed, it))
+    + books.review.findings([:unconfirmed]).map(it => about_rental(:to_check, it))
+    + books.review.findings([:allowed]).filter_map(it => about_sender(it))
 ).sorted_by(item => -item.date.day_number())
 
 fn about_rental(topic: Topic, finding: Finding) -> Item {
@@ -61,5 +62,17 @@ fn about_mailing(case: Case) -> Item {
     list: books.register.lists[books.register.list_of(case.mailing)].name,
     detail: "{wording.source(case.verdict)} could explain it.",
     address: wording.mailing_address(case.id),
+  }
+}
+
+// A use that's within the agreement may still be someone else's, if the list was passed on.
+fn about_sender(finding: Finding) -> Item? {
+  mailing = try books.register.mailings.get(try finding.entry.sighting?.mailing)
+  if books.register.is_in_renters_name(mailing, finding.rental) { return none }
+  Item {
+    ..about_rental(:to_check, finding),
+    mark: Mark { label: "Other sender", tone: :doubt },
+    detail: "“{mailing.title}” is within the agreement, but its sender is {mailing.sender}.",
+    address: wording.entry_address(finding.rental, finding.entry),
   }
 }

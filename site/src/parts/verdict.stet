@@ -1,6 +1,5 @@
 // Says where a mailing came from and whether it was allowed.
 import locale
-import unicode
 import ../books
 import ../rules/records { RentalId }
 import ../rules/register { Register }
@@ -33,7 +32,7 @@ view Traced(case: Case, rental: RentalId) {
   if books.review.entry_of(case) is some(entry) {
     <p>"No other recorded rental explains it. {wording.explain(rental, entry)}"</p>
   }
-  if unicode.name_key(case.mailing.sender) != unicode.name_key(wording.renter_of(rental)) {
+  if not books.register.is_in_renters_name(case.mailing, rental) {
     <p class="alert warning">
       "The sender is “{case.mailing.sender}”, which isn't the renter's name. Check whether the list was passed on."
     </p>

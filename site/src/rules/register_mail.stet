@@ -21,6 +21,11 @@ fn Register.looks_like(self, mailing: Mailing, intake: Intake) -> Bool {
     and unicode.name_key(mailing.title) == unicode.name_key(intake.title)
 }
 
+pub fn Register.is_in_renters_name(self, mailing: Mailing, rental: RentalId) -> Bool {
+  renter = @renters[@rentals[rental].agreement.renter]
+  unicode.name_key(mailing.sender) == unicode.name_key(renter.name)
+}
+
 fn days_apart(mailing: Mailing, piece: Piece) -> Int {
   time.days_between(mailing.first_arrival(), piece.arrived).abs()
 }

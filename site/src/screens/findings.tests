@@ -90,3 +90,13 @@ test "the calendar goes a year back and 120 days on, and leaves out what's beyon
   expect tab.attribute("Never arrived, Jun 6, 2026", "style") == "left: 20%;"
   expect (tab.attribute(css(".lane:last-child .today"), "style") else "").starts_with("left: 75.25")
 }
+
+test "an allowed use in a stranger's name is still brought up" {
+  var register = three_rentals()
+  log(edit register, "ACME", "Catalog", piece(2, "2026-10-20"))
+  log(edit register, "Zed", "Flyer", piece(4, "2027-01-20"))
+  tab = open_with(register, "/")
+  expect tab.texts(css(".topics b")) == ["0", "0", "0", "1"]
+  expect tab.texts(css(".finding :is(.stamp, h2, p)"))
+    == ["Other sender", "Bolt (R-002)", "“Flyer” is within the agreement, but its sender is Zed."]
+}
