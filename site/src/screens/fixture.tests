@@ -2,13 +2,22 @@
 import json
 import test_tabs { BrowserTab, css, open_tab }
 import ../rules/helpers { agreement, day }
-import ../rules/records { Mailbox, MailingList, Piece, Renter }
+import ../rules/records { Agreement, Mailbox, MailingList, Piece, Renter }
 import ../rules/register { Intake, Register }
 
 pub const today = day("2027-03-01")
 
 // One list, rented three times. The rentals have the decoys 0 1 2, 0 3 4 and 1 3 5.
 pub fn three_rentals() -> Register {
+  rented([
+    agreement("2026-10-01", "2026-12-31", ["2026-10-15"]),
+    agreement("2026-12-01", "2027-04-30", ["2027-01-10", "2027-04-01"]),
+    agreement("2027-02-01", "2027-05-31", ["2027-02-20"]),
+  ])
+}
+
+// One list, whose agreements are with Acme, Bolt and Cobb in turn.
+pub fn rented(agreements: [Agreement]) -> Register {
   var register = Register()
   register.save_list(MailingList { name: "Gardeners", owner: "Seed Club" })
   for name in ["Acme", "Bolt", "Cobb"] { register.save_renter(Renter { name }) }
@@ -16,11 +25,7 @@ pub fn three_rentals() -> Register {
     register.save_mailbox(Mailbox { keeper: "Keeper {n}", street: "{n} Elm St", town: "Lima, OH" })
   }
 
-  for renter, terms in [
-    agreement("2026-10-01", "2026-12-31", ["2026-10-15"]),
-    agreement("2026-12-01", "2027-04-30", ["2027-01-10", "2027-04-01"]),
-    agreement("2027-02-01", "2027-05-31", ["2027-02-20"]),
-  ] {
+  for renter, terms in agreements {
     var signed = copy terms
     signed.renter = renter
     _ = register.add_rental(0, signed, today, 0)

@@ -1,7 +1,7 @@
 import test_tabs { BrowserTab, css, open_tab, role }
-import ../rules/helpers { piece }
+import ../rules/helpers { agreement, piece }
 import ../rules/register { Register }
-import ./fixture { log, open_with, three_rentals }
+import ./fixture { log, open_with, rented, three_rentals }
 
 with test_tabs
 
@@ -116,4 +116,66 @@ test "a postmark shows that a slow piece was mailed in time" {
   tab.click("Log it")
   expect tab.texts(css(".stamp")) == ["Allowed"]
   expect tab.texts(css(".postmark")) == ["Postmarked Dec 31, 2026"]
+}
+
+// The decoys of the list's only rental, which is Acme's.
+const a = "Adele Abernack"
+const b = "Marlon Pettibone"
+const c = "Delia Ellsworth"
+
+fn open_acme(ends: Str = "2026-12-31", mail_dates: [Str] = ["2026-10-15"]) -> BrowserTab {
+  open_with(rented([agreement("2026-10-01", ends, mail_dates)]), "/log")
+}
+
+fn enter_card(tab: BrowserTab, name: Str, arrived: Str, postmark: Str = "") {
+  tab.visit("/log")
+  fill_in(tab, name, arrived, sender: "Acme", title: "Card")
+  tab.type("Postmark, if it has one", postmark)
+}
+
+// Logs it as the form offers it.
+fn log_card(tab: BrowserTab, name: Str, arrived: Str, postmark: Str = "") {
+  enter_card(tab, name, arrived, postmark: postmark)
+  tab.click("Log it")
+}
+
+fn log_two_drops(tab: BrowserTab) {
+  for (arrived, postmark) in [("2026-10-19", "2026-10-15"), ("2026-11-02", "2026-10-29")] {
+    for name in [a, b, c] { log_card(tab, name, arrived, postmark: postmark) }
+  }
+}
+
+// Returns the number of pieces in each mailing, with the newest first.
+fn mailing_sizes(tab: BrowserTab) -> List<Text> {
+  tab.visit("/mail")
+  tab.texts(css("tbody td:nth-child(4)"))
+}
+
+// Returns the rental's count of uses, and then the standing of each line of its account.
+fn account(tab: BrowserTab) -> List<Text> {
+  tab.visit("/rentals/1")
+  [tab.texts(css(".terms dd"))[2]] + tab.texts(css(".account .tag"))
+}
+
+test "the same card, mailed again two weeks on, is an extra use" {
+  tab = open_acme()
+  log_two_drops(tab)
+  expect account(tab) == ["2 of 1", "Allowed", "Extra use"]
+  expect mailing_sizes(tab) == ["3", "3"]
+  tab.visit("/")
+  expect tab.texts(css(".finding .stamp")) == ["Extra use"]
+}
+
+test "a second drop of the same card fills its own agreed date" {
+  tab = open_acme(mail_dates: ["2026-10-15", "2026-10-29"])
+  log_two_drops(tab)
+  expect account(tab) == ["2 of 2", "Allowed", "Allowed"]
+  tab.visit("/")
+  expect tab.is_visible("Nothing needs attention.")
+}
+
+test "a second drop of the same card, after the term, is late and extra" {
+  tab = open_acme(ends: "2026-10-20")
+  log_two_drops(tab)
+  expect account(tab) == ["2 of 1", "Allowed", "Late and extra"]
 }
