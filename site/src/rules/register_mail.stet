@@ -5,6 +5,9 @@ part of register
 // The pieces of one mailing are expected within this many days of the first.
 pub const mailing_spread_days = 21
 
+// Two pieces for one decoy that are within this many days of each other are duplicates.
+const duplicate_days = 3
+
 // What's written down about a piece as it's logged.
 pub data Intake { sender: Text, title: Text, piece: Piece }
 
@@ -28,6 +31,34 @@ pub fn Register.is_in_renters_name(self, mailing: Mailing, rental: RentalId) -> 
 
 fn days_apart(mailing: Mailing, piece: Piece) -> Int {
   time.days_between(mailing.first_arrival(), piece.arrived).abs()
+}
+
+// Postmarks are the better guide to when two pieces were mailed, but only if both have one.
+fn are_close(a: Piece, b: Piece) -> Bool {
+  claim if a.postmark is some(day) and b.postmark is some(other) {
+    result == (-3 <= day.day_number() - other.day_number() <= 3)
+  } else {
+    result == (-3 <= a.arrived.day_number() - b.arrived.day_number() <= 3)
+  }
+
+  (from, to) = match (a.postmark, b.postmark) {
+    (some(day), some(other)) => (day, other)
+    else => (a.arrived, b.arrived)
+  }
+
+  time.days_between(from, to).abs() <= duplicate_days
+}
+
+// A mailing reaches each decoy once, apart from duplicates, so a repeat was sent separately.
+fn repeats(mailing: Mailing, piece: Piece) -> Bool {
+  mailing.reached(piece.decoy)
+    and not mailing.pieces.any(other => other.decoy == piece.decoy and are_close(other, piece))
+}
+
+fn Register.may_join(self, mailing: Mailing, intake: Intake) -> Bool {
+  days_apart(mailing, intake.piece) <= mailing_spread_days
+    and not repeats(mailing, intake.piece)
+    and @looks_like(mailing, intake)
 }
 
 // Returns the mailing with the same list, sender and title that's nearest in time.
@@ -63,14 +94,26 @@ pub fn Register.log(
   today: Date,
   grouping: Grouping = :by_date,
 ) -> MailingId {
-  // Another piece of a mailing that's already known doesn't make a second mailing.
-  spec is_known = any _, mailing in old @mailings {
-    (old self).looks_like(mailing, intake)
-      and days_apart(mailing, intake.piece) <= mailing_spread_days
+  // Unless the person says otherwise, a piece only joins a mailing that it may join, so never one
+  // that it repeats, and it only begins one if there's none.
+  claim if succeeds and grouping != :part_of(result) and (old @mailings).get(result) is some(joined) {
+    (old self).may_join(joined, intake)
   }
 
+  spec is_known = any _, mailing in old @mailings { (old self).may_join(mailing, intake) }
   claim if succeeds and is_known and grouping is not :apart_from(_) {
     @mailings.size == old @mailings.size
+  }
+
+  // The harm to rule out is a use that goes uncounted. If a decoy has had nothing else at about
+  // that time, then one more mailing has now reached it, whatever the piece looks like.
+  spec decoy = intake.piece.decoy
+  spec stands_alone = every _, mailing in old @mailings {
+    every other in mailing.pieces { other.decoy != decoy or not are_close(other, intake.piece) }
+  }
+
+  claim if succeeds and stands_alone and grouping is not :part_of(_) {
+    @times_reached(decoy) == (old self).times_reached(decoy) + 1
   }
 
   claim if succeeds {
@@ -91,6 +134,10 @@ pub fn Register.log(
 }
 
 spec fn Register.piece_count(self) -> Int { @mailings.values().sum(mailing => mailing.pieces.size) }
+
+spec fn Register.times_reached(self, decoy: DecoyId) -> Int {
+  @mailings.values().count(mailing => mailing.reached(decoy))
+}
 
 fn Register.begin_mailing(edit self, intake: Intake) -> MailingId {
   require intake.piece.decoy < @decoys.size

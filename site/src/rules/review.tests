@@ -1,3 +1,4 @@
+import random
 import ./helpers { agreement, day, piece }
 import ./records { Mailbox, MailingList, Piece, Renter }
 import ./register { Intake }
@@ -97,6 +98,31 @@ test "whatever is mailed and lost, each use is put down to whoever made it" (
     // Week 28 begins on July 16, and week 29 on July 23, which is over three weeks past the end.
     expect uses.count(entry => entry.standing.is_late) == made.count(it => it.2 >= 29)
   }
+}
+
+type Gap = Int where 4 <= it <= 30
+type Gaps = List<Gap> where it.size <= 8
+
+test "a renter who mails the same piece again and again has a use for each time" (
+  gaps: Gaps,
+  is_postmarked: Bool,
+  seed: u32,
+) {
+  var register = rented(1), rng = random.new(seed), mailed = day("2026-01-01")
+  for gap in gaps {
+    mailed = mailed.plus_days(gap) else panic("that's in 2026")
+    var decoys: List<Size> = [0, 1, 2]
+    rng.shuffle(edit decoys)
+    for decoy in decoys {
+      // Only a postmark can tell a slow piece from the next drop's.
+      delay = if is_postmarked { rng.below(10) } else { 5 }
+      arrived = mailed.plus_days(delay) else panic("that's in 2026")
+      postmark = if is_postmarked { some(mailed) } else { none }
+      log(edit register, "Card", Piece { decoy, arrived, postmark })
+    }
+  }
+
+  expect use_count(review_register(register, today).accounts[0]) == gaps.size
 }
 
 test "mail from before a rental began doesn't excuse its agreed mailing" {
