@@ -1,3 +1,4 @@
+import random
 import ./helpers { agreement, day, piece }
 
 const today = day("2026-03-01")
@@ -81,6 +82,99 @@ test "the three weeks are counted from the first piece, so monthly mailings don'
   expect register.log(catalog(1, "2026-02-22"), today) == 1
   expect register.log(catalog(2, "2026-02-23"), today) == 2
   expect register.log(catalog(0, "2026-02-21"), today) == 2
+}
+
+// Logs the pieces in order, and returns the mailing that each went to.
+fn grouped(intakes: [Intake]) -> List<MailingId> {
+  var register = two_lists_rented(), ids = List<MailingId>()
+  for intake in intakes { ids.push(register.log(intake, day("2027-03-01"))) }
+  ids
+}
+
+test "a second piece for a decoy is a duplicate within three days, and otherwise a repeat" {
+  first = catalog(0, "2026-10-19")
+  expect grouped([first, catalog(0, each("2026-10-16", "2026-10-19", "2026-10-22"))]) == [1, 1]
+  expect grouped([first, catalog(0, each("2026-10-15", "2026-10-23"))]) == [1, 2]
+
+  // It only has to be close to one of that decoy's pieces, but another decoy's won't do.
+  expect grouped([first, catalog(0, "2026-10-22"), catalog(0, "2026-10-25")]) == [1, 1, 1]
+  expect grouped([first, catalog(1, "2026-10-22"), catalog(0, "2026-10-25")]) == [1, 1, 2]
+}
+
+test "two pieces are compared by their postmarks, if both have one" {
+  first = catalog(0, "2026-10-19", postmark: "2026-10-15")
+  expect grouped([first, catalog(0, "2026-10-27", postmark: "2026-10-15")]) == [1, 1]
+  early = catalog(0, "2026-10-19", postmark: "2026-10-10")
+  expect grouped([early, catalog(0, "2026-10-20", postmark: "2026-10-17")]) == [1, 2]
+  expect grouped([early, catalog(0, "2026-10-20")]) == [1, 1]
+  expect grouped([catalog(0, "2026-10-20"), early]) == [1, 1]
+}
+
+test "a piece joins the nearest mailing that it doesn't repeat" {
+  expect grouped([
+    catalog(0, "2026-10-19"),
+    catalog(0, "2026-11-02"),
+    catalog(1, "2026-10-28"),
+    catalog(1, "2026-11-03"),
+  ]) == [1, 2, 2, 1]
+}
+
+test "a piece that's midway joins the mailing that first arrived, whichever was logged first" {
+  (earlier, later) = (catalog(0, "2026-10-19"), catalog(0, "2026-10-29"))
+  expect grouped([earlier, later, catalog(1, "2026-10-24")]) == [1, 2, 1]
+  expect grouped([later, earlier, catalog(1, "2026-10-24")]) == [1, 2, 2]
+}
+
+test "a second drop that only reaches another decoy still looks like one mailing" {
+  expect grouped([
+    catalog(0, "2026-10-19", postmark: "2026-10-15"),
+    catalog(1, "2026-11-02", postmark: "2026-10-29"),
+  ]) == [1, 1]
+}
+
+// A piece's dates are days from the start of 2026.
+data Drawn { decoy: Size, arrived: Int, transit: Int? }
+
+fn Drawn.gap(self, other: Drawn) -> Int {
+  lag = if @transit is some(mine) and other.transit is some(theirs) { mine - theirs } else { 0 }
+  (@arrived - other.arrived - lag).abs()
+}
+
+// Returns the position of the group that the piece joins. It shares no code with the register.
+fn plain_choice(groups: [List<Drawn>], drawn: Drawn) -> Size? {
+  for distance in 0..=21 {
+    for first_day in [drawn.arrived - distance, drawn.arrived + distance] {
+      for position, group in groups {
+        gaps = group.filter(it => it.decoy == drawn.decoy).map(it => it.gap(drawn))
+        if group.map(it => it.arrived).min() == first_day
+            and (gaps.is_empty() or gaps.any(gap => gap <= 3)) {
+          return position
+        }
+      }
+    }
+  }
+
+  none
+}
+
+test "pieces are grouped as a plain model groups them, in whatever order they come" (seed: u32) {
+  var rng = random.new(seed), groups = List<List<Drawn>>()
+  var intakes = List<Intake>(), expected = List<MailingId>()
+  for _ in 0..16 {
+    transit: Int? = if rng.below(2) == 0 { rng.below(12) } else { none }
+    drawn = Drawn { decoy: rng.below(3), arrived: rng.below(60), transit }
+    position = plain_choice(groups, drawn) else groups.size
+    if position == groups.size { groups.push([]) }
+    groups[position].push(drawn)
+    expected.push(position + 1)
+
+    arrived = day("2026-01-01").plus_days(drawn.arrived) else panic("that's in 2026")
+    postmark = if transit is some(days) { arrived.plus_days(-days) } else { none }
+    sent = Piece { decoy: drawn.decoy, arrived, postmark }
+    intakes.push(Intake { sender: "Acme", title: "Catalog", piece: sent })
+  }
+
+  expect grouped(intakes) == expected
 }
 
 test "the person can overrule the dates" {

@@ -61,18 +61,37 @@ fn Register.may_join(self, mailing: Mailing, intake: Intake) -> Bool {
     and @looks_like(mailing, intake)
 }
 
-// Returns the mailing with the same list, sender and title that's nearest in time.
+// Returns the mailing with the same list, sender and title that's nearest in time, with those that
+// the piece may join coming first. Of two that are as near, it's the one that first arrived
+// earlier.
 pub fn Register.lookalike(self, intake: Intake) -> MailingId? {
   claim if result is some(id) { @mailings.has(id) and @looks_like(@mailings[id], intake) }
   claim every _, mailing in @mailings {
     if @looks_like(mailing, intake) {
       result is some(id)
-        and days_apart(@mailings[id], intake.piece) <= days_apart(mailing, intake.piece)
+        and (@may_join(@mailings[id], intake) or is_as_near(@mailings[id], mailing, intake.piece))
+    }
+  }
+
+  claim every _, mailing in @mailings {
+    if @may_join(mailing, intake) {
+      result is some(id)
+        and @may_join(@mailings[id], intake)
+        and is_as_near(@mailings[id], mailing, intake.piece)
     }
   }
 
   alike = @mailings.keys().filter(id => @looks_like(@mailings[id], intake))
-  alike.min_by(id => days_apart(@mailings[id], intake.piece))
+  alike.min_by(id => {
+    mailing = @mailings[id]
+    (not @may_join(mailing, intake), days_apart(mailing, intake.piece), mailing.first_arrival())
+  })
+}
+
+spec fn is_as_near(chosen: Mailing, other: Mailing, piece: Piece) -> Bool {
+  days_apart(chosen, piece) < days_apart(other, piece)
+    or (days_apart(chosen, piece) == days_apart(other, piece)
+      and chosen.first_arrival() <= other.first_arrival())
 }
 
 // Returns the mailing that a piece would join, or none if it would begin one.
@@ -85,7 +104,7 @@ pub fn Register.destination(self, intake: Intake, grouping: Grouping) -> Mailing
 
   nearest = try @lookalike(intake)
   if grouping == :apart_from(nearest) { return none }
-  if days_apart(@mailings[nearest], intake.piece) <= mailing_spread_days { nearest } else { none }
+  if @may_join(@mailings[nearest], intake) { nearest } else { none }
 }
 
 pub fn Register.log(
@@ -96,7 +115,9 @@ pub fn Register.log(
 ) -> MailingId {
   // Unless the person says otherwise, a piece only joins a mailing that it may join, so never one
   // that it repeats, and it only begins one if there's none.
-  claim if succeeds and grouping != :part_of(result) and (old @mailings).get(result) is some(joined) {
+  claim if succeeds
+      and grouping != :part_of(result)
+      and (old @mailings).get(result) is some(joined) {
     (old self).may_join(joined, intake)
   }
 

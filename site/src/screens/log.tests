@@ -19,6 +19,7 @@ fn with_one_catalog() -> Register {
 }
 
 const joins = "Part of the mailing that first came on Jan 18, 2027"
+const already_reached = "That mailing has already reached this decoy, so this may be a repeat."
 
 test "a second piece settles a mailing, and the two are one use" {
   tab = open_with(three_rentals(), "/log")
@@ -57,10 +58,10 @@ test "a straggler is a separate mailing, unless the person says that it isn't" {
   expect tab.address() == "/mail/1" and tab.count(css(".envelope")) == 2
 }
 
-test "a repeat to the same decoy is pointed out, and can be kept apart" {
+test "a duplicate for the same decoy is pointed out, and can be kept apart" {
   tab = open_with(with_one_catalog(), "/log")
-  fill_in(tab, "Adele Abernack", "2027-01-30")
-  expect tab.is_visible("That mailing has already reached this decoy, so this may be a repeat.")
+  fill_in(tab, "Adele Abernack", "2027-01-21")
+  expect tab.is_checked(joins) and tab.is_visible(already_reached)
   tab.click(joins)
   tab.click("Log it")
   expect tab.address() == "/mail/2" and tab.count(css(".envelope")) == 1
