@@ -107,6 +107,11 @@ pub fn Register.destination(self, intake: Intake, grouping: Grouping) -> Mailing
   if @may_join(@mailings[nearest], intake) { nearest } else { none }
 }
 
+// Whether the piece came near enough to be part of the mailing, and is only kept out as a repeat.
+pub fn is_kept_out_as_repeat(mailing: Mailing, piece: Piece) -> Bool {
+  days_apart(mailing, piece) <= mailing_spread_days and repeats(mailing, piece)
+}
+
 pub fn Register.log(
   edit self,
   intake: Intake,

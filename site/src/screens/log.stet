@@ -8,7 +8,7 @@ import ../parts/envelope { Envelope }
 import ../parts/forms { Problem, SuggestingField }
 import ../rules/records { DecoyId, Mailing, MailingId, Piece }
 import ../rules/refusal { Refusal }
-import ../rules/register { Grouping, Intake }
+import ../rules/register { Grouping, Intake, is_kept_out_as_repeat }
 import ../rules/tracing
 import ../wording
 import ./layout { Layout }
@@ -159,8 +159,23 @@ view SameMailing(intake: Intake, edit grouping: Grouping) {
       <small class="warning">
         "That mailing has already reached this decoy, so this may be a repeat."
       </small>
+    } else if is_kept_out_as_repeat(mailing, intake.piece) {
+      <small class="warning">
+        "That mailing already reached this decoy on {arrivals(mailing, intake.piece.decoy)}, so this looks like a repeat."
+      </small>
     }
   </div>
+}
+
+// The postmarks are given too, since they can make a repeat of a piece that came the next day.
+fn arrivals(mailing: Mailing, decoy: DecoyId) -> Text {
+  pieces = mailing.pieces.filter(piece => piece.decoy == decoy).sorted_by(piece => piece.arrived)
+  dates = pieces.map(piece => match piece.postmark {
+    some(day) => "{locale.date(piece.arrived)} (postmarked {locale.date(day)})"
+    none => locale.date(piece.arrived)
+  })
+
+  locale.list(Set.of(dates).keys())
 }
 
 fn mailing_at(id: MailingId?) -> Mailing? { books.register.mailings.get(try id) }

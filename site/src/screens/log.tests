@@ -180,3 +180,129 @@ test "a second drop of the same card, after the term, is late and extra" {
   log_two_drops(tab)
   expect account(tab) == ["2 of 1", "Allowed", "Late and extra"]
 }
+
+const joins_first_card = "Part of the mailing that first came on Oct 19, 2026"
+
+// Returns the box's label and the sentences under it, and then the preview.
+fn advice(tab: BrowserTab) -> List<Text> { tab.texts(css(".same > *, .forecast")) }
+
+test "a repeat starts unticked and says why, and is saved as its preview shows" {
+  is_overruled = each(false, true)
+  tab = open_acme()
+  log_card(tab, a, "2026-10-19")
+  enter_card(tab, a, "2026-10-23")
+  expect not tab.is_checked(joins_first_card)
+  expect advice(tab) == [
+    joins_first_card,
+    "This piece will count as a separate mailing.",
+    "That mailing already reached this decoy on Oct 19, 2026, so this looks like a repeat.",
+    "By itself, this piece points to Acme (R-001).",
+  ]
+
+  if is_overruled {
+    tab.click(joins_first_card)
+    expect advice(tab)[1..] == [
+      "Its pieces all count as one use.",
+      already_reached,
+      "Together, the 2 pieces point to Acme (R-001).",
+    ]
+  }
+
+  tab.click("Log it")
+  expect mailing_sizes(tab) == if is_overruled { ["2"] } else { ["1", "1"] }
+}
+
+test "the sentence has each of that decoy's days once, and is only for a repeat in the 21 days" {
+  tab = open_acme()
+  log_card(tab, b, "2026-10-19")
+  log_card(tab, a, "2026-10-22", postmark: "2026-10-10")
+  for _ in 0..2 { log_card(tab, a, "2026-10-20") }
+  enter_card(tab, a, "2026-11-09")
+  expect tab.texts(css(".same .warning")) == [
+    "That mailing already reached this decoy on Oct 20, 2026 and Oct 22, 2026 (postmarked Oct 10, 2026), so this looks like a repeat.",
+  ]
+  tab.type("Arrived", "2026-11-10")
+  expect not tab.is_checked(joins_first_card) and tab.count(css(".same .warning")) == 0
+}
+
+test "a postmark that's typed last still decides the box" {
+  tab = open_acme()
+  log_card(tab, a, "2026-10-19", postmark: "2026-10-15")
+  enter_card(tab, a, "2026-10-27")
+  expect not tab.is_checked(joins_first_card)
+  tab.type("Postmark, if it has one", "2026-10-15")
+  expect tab.is_checked(joins_first_card) and tab.is_visible(already_reached)
+  tab.click("Log it")
+  expect mailing_sizes(tab) == ["2"]
+}
+
+test "another piece starts ticked for its own mailing, with the warning, though it's a repeat" {
+  tab = open_acme()
+  log_card(tab, a, "2026-10-19")
+  tab.click("Log another piece")
+  tab.type("Addressed to", a)
+  tab.type("Arrived", "2026-11-02")
+  expect tab.is_checked(joins_first_card) and tab.is_visible(already_reached)
+  tab.click("Log it")
+  expect mailing_sizes(tab) == ["2"]
+}
+
+// B's next piece, on November 3, repeats the second of these two mailings but not the first.
+fn open_after_two_cards() -> BrowserTab {
+  tab = open_acme()
+  for (name, arrived) in [(a, "2026-10-19"), (a, "2026-11-02"), (b, "2026-10-28")] {
+    log_card(tab, name, arrived)
+  }
+
+  tab
+}
+
+test "the box stays with the mailing that a piece may join, though one that it repeats is nearer" {
+  tab = open_after_two_cards()
+  enter_card(tab, b, "2026-11-03")
+  expect tab.is_checked(joins_first_card)
+  tab.click(joins_first_card)
+  expect not tab.is_checked(joins_first_card) and tab.count(css(".same .warning")) == 0
+  expect tab.is_visible("By itself, this piece points to Acme (R-001).")
+  tab.click(joins_first_card)
+  tab.click("Log it")
+  expect tab.address() == "/mail/1" and mailing_sizes(tab) == ["2", "2"]
+}
+
+test "another piece that's unticked from a mailing that it repeats is offered one that it may join" {
+  tab = open_after_two_cards()
+  tab.click("Log another piece")
+  tab.type("Addressed to", b)
+  tab.type("Arrived", "2026-11-03")
+  tab.click("Part of the mailing that first came on Oct 28, 2026")
+  expect tab.is_checked(joins_first_card) and tab.is_visible("Its pieces all count as one use.")
+  tab.click("Log it")
+  expect tab.address() == "/mail/1"
+}
+
+test "two tabs that log two drops for one decoy at once make two mailings" {
+  tabs = [open_acme(), open_tab("/log")]
+  enter_card(tabs[0], a, "2026-10-19")
+  enter_card(tabs[1], a, "2026-11-02")
+  for tab in tabs { tab.click("Log it") }
+  for tab in tabs { expect mailing_sizes(tab) == ["1", "1"] }
+}
+
+test "a card that no decoy got twice is still one use" {
+  tab = open_acme()
+  log_card(tab, a, "2026-10-19", postmark: "2026-10-15")
+  log_card(tab, b, "2026-11-02", postmark: "2026-10-29")
+  expect account(tab) == ["1 of 1", "Allowed"]
+}
+
+test "a repeat that's already logged in a mailing stays there" {
+  var register = rented([agreement("2026-10-01", "2026-12-31", ["2026-10-15"])])
+  for arrived in ["2026-10-19", "2026-11-02"] {
+    log(edit register, "Acme", "Card", piece(0, arrived))
+  }
+
+  register.merge(2, 1)
+  tab = open_with(register, "/log")
+  log_card(tab, b, "2026-11-02")
+  expect mailing_sizes(tab) == ["3"]
+}
