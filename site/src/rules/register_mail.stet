@@ -96,6 +96,12 @@ spec fn is_as_near(chosen: Mailing, other: Mailing, piece: Piece) -> Bool {
 
 // Returns the mailing that a piece would join, or none if it would begin one.
 pub fn Register.destination(self, intake: Intake, grouping: Grouping) -> MailingId? {
+  claim every _, mailing in @mailings {
+    if grouping is :by_date and @may_join(mailing, intake) {
+      result is some(id) and is_as_near(@mailings[id], mailing, intake.piece)
+    }
+  }
+
   if grouping is :part_of(chosen)
       and @mailings.get(chosen) is some(mailing)
       and @looks_like(mailing, intake) {
@@ -129,6 +135,22 @@ pub fn Register.log(
   spec is_known = any _, mailing in old @mailings { (old self).may_join(mailing, intake) }
   claim if succeeds and is_known and grouping is not :apart_from(_) {
     @mailings.size == old @mailings.size
+  }
+
+  // The piece goes where the form's preview said, and no other piece moves.
+  claim if succeeds {
+    if (old self).destination(intake, grouping) is some(id) {
+      result == id
+    } else {
+      not (old @mailings).has(result)
+    }
+  }
+
+  claim if succeeds {
+    every id, mailing in old @mailings {
+      @mailings[id].pieces
+        == if id == result { mailing.pieces + [intake.piece] } else { mailing.pieces }
+    }
   }
 
   // The harm to rule out is a use that goes uncounted. If a decoy has had nothing else at about
