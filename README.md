@@ -26,11 +26,23 @@ The register is kept in this browser alone, so download a **Backup** now and the
 |-|-|-|
 | **No two rentals get the same decoys.** | No two share more than one decoy, and no two decoys have the same name. So pieces for any two of a rental's decoys are enough to name it. A saved register or a backup is checked for this when it's read. | That a valid rental is accepted, that its decoys are at different mailboxes, and that a decoy is in at most three rentals. |
 | **A renter is named only when no other recorded rental explains the evidence.** | The verdict names a rental just when it's the only one that explains the mailing, and otherwise has all that do. If a mailing came from one rental's copy, after its recorded handover, no other rental is named. | |
-| **Several pieces from one mailing count as one use.** | A rental has one use for each mailing that's traced to it. A piece that looks like a mailing which first came within 21 days of it doesn't begin another, unless you say so. Logging, merging and splitting keep the count of pieces right. | What “looks like” means, and which mailing a piece joins. |
+| **Several pieces from one mailing count as one use, and the same piece mailed again is another.** | A rental has one use for each mailing that's traced to it. Unless you say otherwise, a piece never joins a mailing that it repeats, and never begins one while there's one that it may join. It joins the nearest of those, or the earlier on a tie, and no other piece moves. If its decoy has had nothing else within 3 days, one more mailing has then reached that decoy. Logging, merging and splitting keep the count of pieces right. | What “looks like” means. Telling a repeat and counting the 21 days, which the claims share with the code, and which are compared with a plain model. The form's box and preview. |
 | **Extra and late uses are reported.** | A rental's account has as many extra uses as it has uses past the agreed number, and as many late ones as it has late mailings. A mailing isn't late if any piece arrived or was postmarked in the term. A renter who kept to the number and the term has neither. | Which of the mailings gets each label. |
 | **Agreed mailings that never came are reported.** | The account has a line for each agreed mailing that no use fills. It's awaited for 21 days, and after that is never arrived or unconfirmed. | Which dates those are, and finding the untraced mail that makes one unconfirmed. |
 
 Those claims are in site/src/rules. Everything that's drawn, the Findings' list and counts, the files, the letter and the saving are only tested, by page tests that read the screen back. A register of 1,000 rentals and 6,000 pieces was tried by hand, and no step took over 0.2 seconds.
+
+## Which mailing a piece joins
+
+A piece **repeats** a mailing if that mailing has already reached the same decoy, and never within 3 days of this piece. Two pieces are compared by their postmarks if both have one, and otherwise by arrival.
+
+- **By default a piece joins the nearest mailing** that it looks like, that first arrived within 21 days of it, and that it doesn't repeat. On a tie, that's the one that first arrived earlier. If there's none, it begins a mailing.
+- **If it begins one because it's a repeat,** the form's box starts unticked, and a sentence says when that decoy was reached before. Ticking the box joins them.
+- **A second piece within the 3 days is a duplicate.** It joins, and the form points it out.
+- **Log another piece** starts ticked for its own mailing, with a warning if that has already reached the decoy.
+- **Mail that's already logged is never regrouped,** unless you merge or split it.
+
+The rule has a limit: a second drop that reaches only decoys which the first missed, or comes within 3 days, still looks like one mailing. It can also count a use too many, as when a duplicate with no postmark comes 4 days behind its twin. So look at the envelopes before you write to a renter.
 
 ## Where the brief was silent
 
