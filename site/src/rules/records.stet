@@ -43,6 +43,10 @@ pub type Pieces = List<Piece> where it.size > 0
 // which anyone can make up, so it's never taken as evidence.
 pub data Mailing is Json { sender: Text, title: Text, pieces: Pieces }
 
+pub fn Agreement.is_in_order(self) -> Bool {
+  @starts <= @ends and @mail_dates.all(date => @starts <= date <= @ends)
+}
+
 // The last day on which the piece can have been mailed.
 pub fn Piece.sent_by(self) -> Date {
   claim result <= @arrived

@@ -40,6 +40,16 @@ pub type Register {
   claim every id, mailing in @mailings {
     id < @next_mailing and (every piece in mailing.pieces { piece.decoy < @decoys.size })
   }
+  // A copy of a list stays in the world, so no change forgets a rental or alters its decoys.
+  claim every method {
+    @decoys.starts_with(old @decoys)
+      and @rentals.size >= old @rentals.size
+      and (every id, was in old @rentals {
+        @rentals[id].list == was.list and @rentals[id].decoys == was.decoys
+      })
+  }
+  // A change that's refused leaves nothing behind.
+  claim every pub method { succeeds or identical(self, old self) }
 
 pub Register is Json
 
@@ -69,6 +79,9 @@ pub proof fn two_decoys_are_enough(register: Register, source: RentalId, mailing
 
 // This and the next two add a record, or replace the one that `id` stands for.
 pub fn Register.save_list(edit self, list: MailingList, id: ListId? = none) {
+  claim identical(self, Register { ..old self, lists: @lists })
+  claim if succeeds { @lists == with_record(old @lists, list, id) }
+
   if list.name.is_blank() { fail Refusal.no_name }
   if list.owner.is_blank() { fail Refusal.no_owner }
   if is_taken(list.name, @lists.map(it => it.name), id) { fail Refusal.name_taken }
@@ -76,17 +89,27 @@ pub fn Register.save_list(edit self, list: MailingList, id: ListId? = none) {
 }
 
 pub fn Register.save_renter(edit self, renter: Renter, id: RenterId? = none) {
+  claim identical(self, Register { ..old self, renters: @renters })
+  claim if succeeds { @renters == with_record(old @renters, renter, id) }
+
   if renter.name.is_blank() { fail Refusal.no_name }
   if is_taken(renter.name, @renters.map(it => it.name), id) { fail Refusal.name_taken }
   put(edit @renters, renter, id)
 }
 
 pub fn Register.save_mailbox(edit self, mailbox: Mailbox, id: MailboxId? = none) {
+  claim identical(self, Register { ..old self, mailboxes: @mailboxes })
+  claim if succeeds { @mailboxes == with_record(old @mailboxes, mailbox, id) }
+
   if mailbox.keeper.is_blank() { fail Refusal.no_keeper }
   if mailbox.street.is_blank() or mailbox.town.is_blank() { fail Refusal.no_address }
   addresses = @mailboxes.map(it => it.address())
   if is_taken(mailbox.address(), addresses, id) { fail Refusal.address_taken }
   put(edit @mailboxes, mailbox, id)
+}
+
+spec fn with_record<T>(records: [T], record: T, id: Size?) -> [T] {
+  if id is some(position) { records.with_item_at(position, record) } else { records + [record] }
 }
 
 fn is_taken(name: Str, names: [Text], except: Size?) -> Bool {
@@ -111,9 +134,9 @@ pub fn Register.add_rental(
   today: Date,
   seed: u32,
 ) -> RentalId {
-  claim if fails { identical(self, old self) }
+  claim identical(self, Register { ..old self, rentals: @rentals, decoys: @decoys })
   claim if succeeds {
-    @rentals == old @rentals + [@rentals[result]] and @decoys.starts_with(old @decoys)
+    result == old @rentals.size and @rentals == old @rentals + [@rentals[result]]
   }
 
   claim if succeeds {
@@ -130,12 +153,21 @@ pub fn Register.add_rental(
 
 // A rental keeps its decoys whatever else is changed, since they're already in the renter's copy.
 pub fn Register.amend(edit self, id: RentalId, agreement: Agreement, today: Date) {
-  claim @rentals.size == old @rentals.size
-  claim every each in 0..@rentals.size { @rentals[each].decoys == (old @rentals)[each].decoys }
+  claim succeeds == (id < old @rentals.size and (old self).allows(agreement, today))
+  claim identical(self, Register { ..old self, rentals: @rentals })
+
+  // No other rental's mail is put down to this agreement's renter.
+  claim if succeeds {
+    @rentals == (old @rentals).with_item_at(id, Rental { ..(old @rentals)[id], agreement })
+  }
 
   if id >= @rentals.size or agreement.renter >= @renters.size { fail Refusal.not_found }
   check_dates(agreement, today)
   @rentals[id].agreement = agreement
+}
+
+spec fn Register.allows(self, agreement: Agreement, today: Date) -> Bool {
+  agreement.renter < @renters.size and agreement.starts <= today and agreement.is_in_order()
 }
 
 // A rental isn't a candidate for mail from before it starts. Its decoys can be copied as soon as

@@ -74,3 +74,18 @@ test "a longer term clears a late use, and canceling makes it extra" {
   tab.click("Save")
   expect tab.texts(css(".account .tag")) == ["Extra use"] and tab.texts(css("address b")) == decoys
 }
+
+test "amending one rental leaves the others, and their mail, as they were" {
+  var register = three_rentals()
+  log(edit register, "Acme", "Catalog", piece(2, "2026-10-20"))
+  log(edit register, "Bolt", "Flyer", piece(4, "2027-01-20"))
+  log(edit register, "Cobb", "Letter", piece(5, "2027-02-25"))
+  tab = open_with(register, "/rentals/2")
+  tab.click("Amend")
+  tab.type("Renter", "Cobb")
+  tab.click("Save")
+  for (number, source) in [(1, "Acme (R-001)"), (2, "Cobb (R-002)"), (3, "Cobb (R-003)")] {
+    tab.visit("/mail/{number}")
+    expect tab.texts(css(".verdict h2")) == ["Traced to {source}"]
+  }
+}
