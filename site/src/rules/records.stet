@@ -47,6 +47,8 @@ pub fn Agreement.is_in_order(self) -> Bool {
   @starts <= @ends and @mail_dates.all(date => @starts <= date <= @ends)
 }
 
+pub fn Piece.is_in_order(self) -> Bool { (@postmark else @arrived) <= @arrived }
+
 // The last day on which the piece can have been mailed.
 pub fn Piece.sent_by(self) -> Date {
   claim result <= @arrived

@@ -48,6 +48,11 @@ pub type Register {
         @rentals[id].list == was.list and @rentals[id].decoys == was.decoys
       })
   }
+  // A mailing's number is never used again, so an old link or an open form can't reach another.
+  claim every method {
+    @next_mailing >= old @next_mailing
+      and (every id, _ in @mailings { (old @mailings).has(id) or id >= old @next_mailing })
+  }
   // A change that's refused leaves nothing behind.
   claim every pub method { succeeds or identical(self, old self) }
 

@@ -147,10 +147,15 @@ pub fn Register.log(
   }
 
   claim if succeeds {
-    every id, mailing in old @mailings {
-      @mailings[id].pieces
-        == if id == result { mailing.pieces + [intake.piece] } else { mailing.pieces }
-    }
+    @changes_only(old self, [result])
+      and @mailings.has(result)
+      and if (old @mailings).get(result) is some(joined) {
+        are_worded_alike(@mailings[result], joined)
+          and @mailings[result].pieces == joined.pieces + [intake.piece]
+      } else {
+        @mailings[result]
+          == Mailing { sender: intake.sender, title: intake.title, pieces: [intake.piece] }
+      }
   }
 
   // The harm to rule out is a use that goes uncounted. If a decoy has had nothing else at about
@@ -168,7 +173,12 @@ pub fn Register.log(
     @mailings[result].pieces.has(intake.piece) and @piece_count() == old @piece_count() + 1
   }
 
-  claim if fails { identical(self, old self) }
+  claim succeeds
+    == (intake.piece.decoy < old @decoys.size
+      and intake.piece.is_in_order()
+      and intake.piece.arrived <= today
+      and not intake.sender.is_blank()
+      and not intake.title.is_blank())
 
   if intake.piece.decoy >= @decoys.size { fail Refusal.not_found }
   check_piece(intake.piece, today)
@@ -179,6 +189,33 @@ pub fn Register.log(
   }
 
   @begin_mailing(intake)
+}
+
+// Whether the rentals and the other records are as they were, and so is every mailing but these.
+spec fn Register.changes_only(self, was: Register, ids: [MailingId]) -> Bool {
+  @lists == was.lists
+    and @renters == was.renters
+    and @mailboxes == was.mailboxes
+    and @decoys == was.decoys
+    and @rentals == was.rentals
+    and (every id: MailingId { ids.has(id) or @mailings.get(id) == was.mailings.get(id) })
+}
+
+spec fn are_worded_alike(a: Mailing, b: Mailing) -> Bool {
+  a.sender == b.sender and a.title == b.title
+}
+
+// Whether the mailing is as it was, less one copy of the piece. It goes when its last piece does.
+spec fn Register.has_lost(self, id: MailingId, was: Mailing, piece: Piece) -> Bool {
+  if @mailings.get(id) is some(rest) {
+    are_worded_alike(rest, was) and is_permutation(rest.pieces + [piece], was.pieces)
+  } else {
+    was.pieces == [piece]
+  }
+}
+
+spec fn Register.has_piece(self, id: MailingId, piece: Piece) -> Bool {
+  @mailings.has(id) and @mailings[id].pieces.has(piece)
 }
 
 spec fn Register.piece_count(self) -> Int { @mailings.values().sum(mailing => mailing.pieces.size) }
@@ -207,6 +244,12 @@ fn check_wording(sender: Str, title: Str) {
 }
 
 pub fn Register.reword(edit self, id: MailingId, sender: Str, title: Str) {
+  claim succeeds == ((old @mailings).has(id) and not sender.is_blank() and not title.is_blank())
+  claim @changes_only(old self, [id])
+  claim if succeeds {
+    @mailings.get(id) == Mailing { sender, title, pieces: (old @mailings)[id].pieces }
+  }
+
   check_wording(sender, title)
   edit mailing = @mailings.get(id) else fail Refusal.not_found
   mailing.sender = sender
@@ -215,6 +258,21 @@ pub fn Register.reword(edit self, id: MailingId, sender: Str, title: Str) {
 
 // Moves all of one mailing's pieces into another.
 pub fn Register.merge(edit self, from: MailingId, into: MailingId) {
+  spec was = old self
+  claim succeeds
+    == (from != into
+      and was.mailings.get(from) is some(source)
+      and was.mailings.get(into) is some(target)
+      and was.list_of(source) == was.list_of(target))
+
+  claim @changes_only(was, [from, into])
+  claim if succeeds {
+    not @mailings.has(from)
+      and @mailings.has(into)
+      and are_worded_alike(@mailings[into], was.mailings[into])
+      and @mailings[into].pieces == was.mailings[into].pieces + was.mailings[from].pieces
+  }
+
   claim @piece_count() == old @piece_count()
   claim if succeeds { @mailings.size == old @mailings.size - 1 }
 
@@ -226,7 +284,10 @@ pub fn Register.merge(edit self, from: MailingId, into: MailingId) {
 
 // A mailing goes when its last piece does.
 pub fn Register.remove_piece(edit self, id: MailingId, piece: Piece) {
-  claim if succeeds { @piece_count() == old @piece_count() - 1 } else { identical(self, old self) }
+  claim succeeds == (old self).has_piece(id, piece)
+  claim @changes_only(old self, [id])
+  claim if succeeds { @has_lost(id, (old @mailings)[id], piece) }
+  claim if succeeds { @piece_count() == old @piece_count() - 1 }
 
   position = @mailings.get(id)?.pieces.find(piece) else fail Refusal.not_found
   if @mailings[id].pieces.size == 1 {
@@ -238,6 +299,14 @@ pub fn Register.remove_piece(edit self, id: MailingId, piece: Piece) {
 
 // Takes a piece out of its mailing, to begin one of its own.
 pub fn Register.split_off(edit self, id: MailingId, piece: Piece) -> MailingId {
+  claim succeeds == (old self).has_piece(id, piece)
+  claim if succeeds {
+    not (old @mailings).has(result)
+      and @changes_only(old self, [id, result])
+      and @has_lost(id, (old @mailings)[id], piece)
+      and @mailings.get(result) == Mailing { ..(old @mailings)[id], pieces: [piece] }
+  }
+
   claim @piece_count() == old @piece_count()
 
   mailing = @mailings.get(id) else fail Refusal.not_found
