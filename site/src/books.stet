@@ -7,7 +7,7 @@ import ./rules/records {
   Agreement, ListId, Mailbox, MailboxId, MailingId, MailingList, Piece, RentalId, Renter, RenterId,
 }
 import ./rules/refusal { Refusal }
-import ./rules/register { Grouping, Intake, Register }
+import ./rules/register { Flaw, Grouping, Intake, Register }
 import ./rules/review { review_register }
 import ./sample
 
@@ -43,8 +43,14 @@ task follow_the_date {
 
 pub fn backup() -> Text { json.encode(@store.value) }
 
-// Returns none for a file that's damaged, or that breaks one of the register's rules.
-pub fn read_backup(text: Str) -> Saved? { json.try_decode<Saved>(text) }
+// Refuses a file that's damaged, or that breaks one of the register's rules.
+pub fn read_backup(text: Str) -> Saved {
+  claim if succeeds { result.register.is_sound() }
+
+  saved = json.try_decode<Saved>(text) else fail Flaw.unreadable
+  if saved.register.flaw() is some(flaw) { fail flaw }
+  saved
+}
 
 pub fn unreadable_text() -> Text { Storage.get(:unsent, storage_key) else "" }
 

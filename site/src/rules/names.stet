@@ -1,4 +1,5 @@
 // Invents the decoys' names.
+import unicode
 import ./records { Decoy }
 
 const first_names: List<Text> = words_of("""
@@ -35,15 +36,16 @@ fn name_at(position: Size) -> Text {
   "{first_names[position % first_names.size]} {last_names[position / first_names.size % last_names.size]}"
 }
 
-// Returns a name that none of the decoys has, or none if they've all been used.
+// Returns a name that none of the decoys has, in any case, or none if they've all been used.
 pub fn invent(decoys: [Decoy], seed: u32) -> Text? {
   claim if result is some(name) {
-    every decoy in decoys { decoy.name != name }
+    every decoy in decoys { unicode.name_key(decoy.name) != unicode.name_key(name) }
   }
 
+  taken = decoys.map(decoy => unicode.name_key(decoy.name))
   for step in 0..name_count {
     name = name_at((Int(seed) + step * stride) % name_count)
-    if decoys.all(decoy => decoy.name != name) { return name }
+    if not taken.has(unicode.name_key(name)) { return name }
   }
 
   none
@@ -53,4 +55,9 @@ test "the walk visits every name once" {
   expect name_count == 8100
   expect Set.of(List.filled_by(name_count, step => name_at(step * stride % name_count))).size
     == 8100
+}
+
+test "a name is taken even if a backup has it in another case" {
+  expect invent([], 0) == "Adele Abernack"
+  expect invent([Decoy { name: "ADELE abernack", list: 0, mailbox: 0 }], 0) == "Marlon Pettibone"
 }

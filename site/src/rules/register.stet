@@ -11,6 +11,7 @@ import ./refusal { Refusal }
 import ./seeding
 import ./tracing
 
+part register_flaws
 part register_mail
 
 pub type Register {
@@ -53,12 +54,18 @@ pub type Register {
     @next_mailing >= old @next_mailing
       and (every id, _ in @mailings { (old @mailings).has(id) or id >= old @next_mailing })
   }
+  // No form makes a register whose backup would be refused.
+  claim every pub method {
+    if (old self).is_sound() { @is_sound() }
+  }
   // A change that's refused leaves nothing behind.
   claim every pub method { succeeds or identical(self, old self) }
 
 pub Register is Json
 
 pub fn Register.new() -> Register {
+  claim result.is_sound()
+
   Register {
     lists: [],
     renters: [],

@@ -214,3 +214,55 @@ test "a piece can be split off, merged back and removed" {
   register.remove_piece(1, second.piece)
   expect register.mailings.is_empty()
 }
+
+// Each list has had one mailing, and each kind of record is there twice.
+fn saved_text() -> Text {
+  var register = two_lists_rented()
+  register.save_renter(Renter { name: "Bolt" })
+  register.save_mailbox(Mailbox { keeper: "Bo", street: "2 Oak St", town: "Lima, OH" })
+  for intake in [
+    catalog(0, "2026-02-10"),
+    catalog(1, "2026-02-11", postmark: "2026-02-09"),
+    catalog(3, "2026-02-12"),
+  ] {
+    _ = register.log(intake, today)
+  }
+
+  json.encode(register)
+}
+
+fn flaw_after(was: Str, now: Str) -> Flaw? {
+  expect saved_text().contains(was)
+  json.decode<Register>(saved_text().replace(was, now)).flaw()
+}
+
+test flaw_after {
+  "Bolt", "Cobb"                        => none
+  "Bolt", " "                           => :blank
+  "Anglers", ""                         => :blank
+  "Bait Club", ""                       => :blank
+  `"Bo"`, `""`                          => :blank
+  "2 Oak St", ""                        => :blank
+  "Lima, OH", ""                        => :blank
+  `"sender":"Acme"`, `"sender":""`      => :blank
+  "Catalog", ""                         => :blank
+  "Maxine Pettibone", "ALTON abernack"  => :same_decoy_name
+  "Maxine Pettibone", "Alton Abernack " => :same_decoy_name
+  "Anglers", "gardeners"                => :same_record
+  "Bolt", "ACME"                        => :same_record
+  "2 Oak St", "1 ELM ST"                => :same_record
+  "2026-06-30", "2026-01-31"            => :ends_before_start
+  "2026-06-30", "2026-03-09"            => :mail_date_outside_term
+  "2026-06-30", "2026-03-10"            => none
+  "2026-03-10", "2026-01-31"            => :mail_date_outside_term
+  `"decoy":1`, `"decoy":4`              => :mixed_lists
+  `"decoy":1`, `"decoy":2`              => none
+  "2026-02-09", "2026-02-12"            => :postmark_after_arrival
+  "2026-02-09", "2026-02-11"            => none
+  `[2,{`, `[0,{`                        => :misnumbered
+}
+
+test "a backup's next mailing can't be numbered below 1" {
+  saved = json.encode(furnished()).replace(`"next_mailing":1`, `"next_mailing":0`)
+  expect json.decode<Register>(saved).flaw() == :misnumbered
+}

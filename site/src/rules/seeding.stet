@@ -3,6 +3,7 @@
 // Rentals of a list share decoys, so that staff have fewer names to watch for. But no two share
 // more than one. So any two of a rental's three decoys point to it alone, and one piece can go
 // astray.
+import unicode
 import ./names
 import ./records {
   Combination, Decoy, DecoyId, ListId, Mailbox, MailboxId, Rental, decoys_per_rental,
@@ -52,6 +53,15 @@ pub fn seed_rental(
       and result.decoys.starts_with(decoys)
       and (every decoy in result.decoys[decoys.size..] { decoy.list == list })
       and have_own_names(result.decoys)
+  }
+
+  // The form that logs a piece finds its decoy by name, ignoring case.
+  claim if succeeds {
+    every later in decoys.size..result.decoys.size {
+      every decoy in result.decoys[..later] {
+        unicode.name_key(decoy.name) != unicode.name_key(result.decoys[later].name)
+      }
+    }
   }
 
   var all: List<Decoy> = decoys

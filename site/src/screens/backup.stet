@@ -100,8 +100,10 @@ fn download_backup() {
 action restore(file: File) {
   skip if running
 
-  saved = books.read_backup(await Files.read_text(file) else "")
-    else return toasts.show("That isn't a sound backup, so nothing was changed.", kind: :error)
+  text = await Files.read_text(file) else ""
+  saved = books.read_backup(text) catch flaw {
+    return toasts.show("{flaw.reason}, so nothing was changed.", kind: :error)
+  }
 
   offer(saved, "Restore {contents(saved.register)}?")
 }

@@ -1,3 +1,4 @@
+import json
 import test_tabs { BrowserTab, css, open_tab, role }
 import ./fixture { open_with, three_rentals }
 
@@ -32,6 +33,32 @@ test "a backup in which two rentals have the same decoys is refused" {
   tab.click("Download a backup")
   choose_backup(tab, tab.downloads()[0].body.replace("[0,3,4]", "[0,1,2]"))
   expect tab.is_visible("That isn't a sound backup, so nothing was changed.")
+}
+
+test "a backup with what the forms never make is refused, with the reason" {
+  (was, now, reason) = each(
+    ("Marlon Pettibone", "ADELE ABERNACK", "two decoys with the same name"),
+    ("2026-12-31", "2026-09-30", "a rental that ends before it starts"),
+    ("2026-10-15", "2027-01-01", "a mail date outside its rental's term"),
+  )
+  tab = open_with(three_rentals(), "/backup")
+  tab.click("Download a backup")
+  choose_backup(tab, tab.downloads()[0].body.replace(was, now))
+  expect tab.is_visible("That backup has {reason}, so nothing was changed.")
+  expect not tab.is_visible("Erase and go on")
+}
+
+test "a register that was restored with such a flaw still opens, and can be put right" {
+  flawed = json.decode<Register>(json.encode(three_rentals()).replace("2026-12-31", "2026-09-30"))
+  tab = open_with(flawed, "/rentals/1")
+  expect tab.texts(css(".terms dd")) == ["Oct 1, 2026", "Sep 30, 2026", "0 of 1"]
+  tab.click("Amend")
+  tab.type("Last day to mail", "2026-12-31")
+  tab.click("Save")
+  tab.visit("/backup")
+  tab.click("Download a backup")
+  choose_backup(tab, tab.downloads()[0].body)
+  expect tab.is_visible("Restore 3 rentals and 0 mailings?")
 }
 
 test "declining to start over keeps the register" {

@@ -1,0 +1,92 @@
+part of register
+
+// Checks a backup for what the forms never make.
+//
+// These aren't claims of the type, since a register that's already saved in the browser has to go
+// on opening, even if it came from a backup before they were checked.
+
+// Why a backup is refused, in words for the person who chose it.
+pub table Flaw           | reason: Str {
+  unreadable             | "That isn't a sound backup"
+  blank                  | "That backup has a blank name, address or description"
+  same_decoy_name        | "That backup has two decoys with the same name"
+  same_record            | "That backup has the same list, renter or mailbox twice"
+  ends_before_start      | "That backup has a rental that ends before it starts"
+  mail_date_outside_term | "That backup has a mail date outside its rental's term"
+  mixed_lists            | "That backup has a mailing with pieces from two lists"
+  postmark_after_arrival | "That backup has a piece that's postmarked after it arrived"
+  misnumbered            | "That backup doesn't number its mailings from 1"
+}
+
+pub spec fn Register.is_sound(self) -> Bool {
+  (every list in @lists { not list.name.is_blank() and not list.owner.is_blank() })
+    and (every renter in @renters { not renter.name.is_blank() })
+    and (every box in @mailboxes {
+      not box.keeper.is_blank() and not box.street.is_blank() and not box.town.is_blank()
+    })
+    and differ(@decoys.map(decoy => decoy.name))
+    and differ(@lists.map(list => list.name))
+    and differ(@renters.map(renter => renter.name))
+    and differ(@mailboxes.map(box => box.address()))
+    and (every rental in @rentals { rental.agreement.is_in_order() })
+    and @next_mailing >= 1
+    and (every id, mailing in @mailings {
+      id >= 1
+        and not mailing.sender.is_blank()
+        and not mailing.title.is_blank()
+        and (every piece in mailing.pieces {
+          piece.is_in_order() and @decoys[piece.decoy].list == @list_of(mailing)
+        })
+    })
+}
+
+spec fn differ(names: [Text]) -> Bool {
+  every later in 0..names.size {
+    every earlier in 0..later {
+      unicode.name_key(names[earlier]) != unicode.name_key(names[later])
+    }
+  }
+}
+
+pub fn Register.flaw(self) -> Flaw? {
+  claim (result is none) == @is_sound()
+
+  if @has_blank() { return :blank }
+  if has_twins(@decoys.map(decoy => decoy.name)) { return :same_decoy_name }
+  if has_twins(@lists.map(list => list.name))
+      or has_twins(@renters.map(renter => renter.name))
+      or has_twins(@mailboxes.map(box => box.address())) {
+    return :same_record
+  }
+
+  if @rentals.any(it => it.agreement.ends < it.agreement.starts) { return :ends_before_start }
+  if @rentals.any(it => not it.agreement.is_in_order()) { return :mail_date_outside_term }
+  if @next_mailing < 1 { return :misnumbered }
+  for id, mailing in @mailings {
+    if id < 1 { return :misnumbered }
+    for piece in mailing.pieces {
+      if @decoys[piece.decoy].list != @list_of(mailing) { return :mixed_lists }
+      if not piece.is_in_order() { return :postmark_after_arrival }
+    }
+  }
+
+  none
+}
+
+fn Register.has_blank(self) -> Bool {
+  @lists.any(list => list.name.is_blank() or list.owner.is_blank())
+    or @renters.any(renter => renter.name.is_blank())
+    or @mailboxes.any(box => box.keeper.is_blank() or box.street.is_blank() or box.town.is_blank())
+    or @mailings.any((_, mailing) => mailing.sender.is_blank() or mailing.title.is_blank())
+}
+
+fn has_twins(names: [Text]) -> Bool {
+  claim result == not differ(names)
+
+  var seen = Set<Text>()
+  for name in names {
+    if not seen.add(unicode.name_key(name)) { return true }
+  }
+
+  false
+}
