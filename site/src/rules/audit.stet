@@ -121,7 +121,7 @@ spec fn Entry.is_for_one_of(self, dates: [Date]) -> Bool {
   @agreed is some(date) and dates.has(date)
 }
 
-spec fn Entry.suits(self, today: Date) -> Bool {
+pub spec fn Entry.suits(self, today: Date) -> Bool {
   @standing.is_use or (@agreed is some(date) and (@standing == :awaited) != is_overdue(date, today))
 }
 

@@ -25,6 +25,11 @@ pub fn review_register(register: Register, today: Date) -> Review {
     result.accounts[id] == account(id, register.rentals[id], result.cases, today)
   }
 
+  // An agreed mailing is awaited for 21 days, as of today, and no longer.
+  claim every entries in result.accounts {
+    every entry in entries { entry.suits(today) }
+  }
+
   // A rental has one use for each mailing that's traced to it, however many pieces that has.
   claim every id in 0..register.rentals.size {
     use_count(result.accounts[id]) == result.cases.count(case => case.is_traced_to(id))
@@ -61,6 +66,17 @@ fn account(id: RentalId, rental: Rental, cases: [Case], today: Date) -> List<Ent
     case => case.is_traced_to(id) and audit.is_late(case.mailing, rental.agreement.ends)
   )
 
+  // Every agreed mailing that no use fills is listed, and it's awaited just until it's overdue.
+  claim tally(result, :missing) + tally(result, :unconfirmed) + tally(result, :awaited)
+    == max(0, rental.agreement.mail_dates.size - uses)
+  claim every entry in result { entry.suits(today) }
+
+  // Nothing is said never to have arrived while there's untraced mail left that could be it, and
+  // each such mailing excuses at most one date.
+  spec doubts = cases.count(case => case.raises_doubt(id, rental))
+  claim tally(result, :missing) == 0 or tally(result, :unconfirmed) == doubts
+  claim tally(result, :unconfirmed) <= doubts
+
   // A renter who kept to the agreement is never accused, whatever other mail has come.
   claim if uses <= rental.agreement.mail_dates.size and kept_to_the_term(id, rental, cases) {
     tally(result, :late) + tally(result, :extra) + tally(result, :late_and_extra) == 0
@@ -68,6 +84,19 @@ fn account(id: RentalId, rental: Rental, cases: [Case], today: Date) -> List<Ent
 
   entries = audit.settle(rental.agreement.mail_dates, evidence_on(id, rental, cases), today)
   entries.sorted_by(entry => entry.date())
+}
+
+// Whether the mailing isn't traced, and may be one that this rental made in time.
+spec fn Case.raises_doubt(self, id: RentalId, rental: Rental) -> Bool {
+  could_be = match @verdict {
+    :traced(_) => false
+    :ambiguous(candidates) => any candidate in candidates { candidate == id }
+    :unexplained => any piece in @mailing.pieces {
+      rental.decoys.has(piece.decoy) and rental.agreement.starts <= piece.sent_by()
+    }
+  }
+
+  could_be and not audit.is_late(@mailing, rental.agreement.ends)
 }
 
 spec fn kept_to_the_term(id: RentalId, rental: Rental, cases: [Case]) -> Bool {
@@ -83,6 +112,7 @@ fn evidence_on(id: RentalId, rental: Rental, cases: [Case]) -> Evidence {
   claim result.late.size == cases.count(
     case => case.is_traced_to(id) and audit.is_late(case.mailing, rental.agreement.ends)
   )
+  claim result.doubtful.size == cases.count(case => case.raises_doubt(id, rental))
 
   var evidence = Evidence { on_time: [], late: [], doubtful: [] }
   for case in cases {
