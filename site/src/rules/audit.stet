@@ -1,7 +1,7 @@
 // Sets what a rental was allowed against what was traced to it.
 import time { Date }
-import ./pairing { Sighting }
-import ./records { Mailing }
+import ./pairing { Sighting, sightings_of }
+import ./records { Mailing, MailingId }
 
 // Bulk mail can take this long to arrive.
 pub const days_in_the_mail = 21
@@ -61,6 +61,14 @@ pub fn tally(entries: [Entry], standing: Standing) -> Int {
   entries.count(entry => entry.standing == standing)
 }
 
+pub spec fn lines_for(entries: [Entry], agreed: Date) -> Int {
+  entries.count(entry => entry.agreed == agreed)
+}
+
+pub spec fn citations(entries: [Entry], standing: Standing, id: MailingId) -> Int {
+  entries.count(entry => entry.standing == standing and entry.sighting?.mailing == id)
+}
+
 // The agreed dates go first to the uses that were in time, and then to the late ones. A doubtful
 // mailing is never counted as a use, but it keeps one date from being reported as missing.
 pub fn settle(mail_dates: [Date], evidence: Evidence, today: Date) -> List<Entry> {
@@ -77,6 +85,23 @@ pub fn settle(mail_dates: [Date], evidence: Evidence, today: Date) -> List<Entry
   claim tally(result, :missing) + tally(result, :unconfirmed) + tally(result, :awaited) == unused
   claim every entry in result { entry.suits(today) }
 
+  // Each agreed date has one line, and each line cites a mailing of the kind that its label says.
+  claim every date: Date { lines_for(result, date) == mail_dates.count_of(date) }
+
+  claim every id: MailingId {
+    citations(result, :allowed, id) + citations(result, :extra, id)
+      == sightings_of(evidence.on_time, id)
+  }
+
+  claim every id: MailingId {
+    citations(result, :late, id) + citations(result, :late_and_extra, id)
+      == sightings_of(evidence.late, id)
+  }
+
+  claim every id: MailingId {
+    citations(result, :unconfirmed, id) <= sightings_of(evidence.doubtful, id)
+  }
+
   // Nothing is said never to have arrived while there's a doubtful mailing left that could be it.
   claim tally(result, :missing) == 0 or tally(result, :unconfirmed) == evidence.doubtful.size
   claim tally(result, :unconfirmed) <= evidence.doubtful.size
@@ -86,7 +111,11 @@ pub fn settle(mail_dates: [Date], evidence: Evidence, today: Date) -> List<Entry
   overdue = second.spare_dates.filter(date => is_overdue(date, today))
   awaited = second.spare_dates.filter(date => not is_overdue(date, today))
   third = pairing.pair_up(overdue, evidence.doubtful)
-  prove overdue.size + awaited.size == second.spare_dates.size
+  proof permutation_partition(
+    second.spare_dates,
+    date => is_overdue(date, today),
+    date => not is_overdue(date, today),
+  )
 
   var entries = List<Entry>()
   add(edit entries, :allowed, first.dates, first.sightings)
@@ -112,7 +141,36 @@ fn add(edit entries: List<Entry>, standing: Standing, dates: [Date], sightings: 
         and (sightings.size > dates.size or entry.is_for_one_of(dates)))
   }
 
+  claim every date: Date {
+    lines_for(entries, date) == lines_for(old entries, date) + dates.count_of(date)
+  }
+
+  claim every each: Standing {
+    every id: MailingId {
+      citations(entries, each, id)
+        == citations(old entries, each, id)
+          + (if each == standing { sightings_of(sightings, id) } else { 0 })
+    }
+  }
+
   for i in 0..max(dates.size, sightings.size) {
+    invariant every date: Date {
+      lines_for(entries, date)
+        == lines_for(old entries, date) + dates[..min(i, dates.size)].count_of(date)
+    }
+
+    invariant every each: Standing {
+      every id: MailingId {
+        citations(entries, each, id)
+          == citations(old entries, each, id)
+            + (if each == standing {
+              sightings_of(sightings[..min(i, sightings.size)], id)
+            } else {
+              0
+            })
+      }
+    }
+
     entries.push(Entry { standing, agreed: dates.get(i), sighting: sightings.get(i) })
   }
 }

@@ -15,12 +15,20 @@ pub data Pairing {
   spare_sightings: List<Sighting>,
 } where dates.size == sightings.size
 
+pub spec fn sightings_of(sightings: [Sighting], id: MailingId) -> Int {
+  sightings.count(seen => seen.mailing == id)
+}
+
 // Makes as many pairs as there can be, since a rental is for a number of uses whenever they're
 // made. The dates only decide what's left over.
 pub fn pair_up(dates: [Date], sightings: [Sighting]) -> Pairing {
   claim result.dates.size == min(dates.size, sightings.size)
   claim is_permutation(result.dates + result.spare_dates, dates)
   claim is_permutation(result.sightings + result.spare_sightings, sightings)
+  claim every id: MailingId {
+    sightings_of(result.sightings, id) + sightings_of(result.spare_sightings, id)
+      == sightings_of(sightings, id)
+  }
 
   var spare_dates: List<Date> = dates, spare_sightings: List<Sighting> = sightings
   var paired_dates = List<Date>(), paired_sightings = List<Sighting>()

@@ -1,8 +1,8 @@
 // Traces all of a register's mail, and draws up an account for each rental. None of this is saved,
 // so a verdict always rests on everything that has been recorded.
 import time { Date }
-import ./audit { Entry, Evidence, Standing, tally }
-import ./pairing { Sighting }
+import ./audit { Entry, Evidence, Standing, citations, lines_for, tally }
+import ./pairing { Sighting, sightings_of }
 import ./records { Mailing, MailingId, Rental, RentalId }
 import ./register { Register }
 import ./tracing { Verdict }
@@ -66,6 +66,28 @@ fn account(id: RentalId, rental: Rental, cases: [Case], today: Date) -> List<Ent
     case => case.is_traced_to(id) and audit.is_late(case.mailing, rental.agreement.ends)
   )
 
+  // The lines cite the right mail. Each traced mailing is one use, which is called late just if it
+  // was, and only doubtful mail makes a date unconfirmed.
+  claim every mailing: MailingId {
+    citations(result, :allowed, mailing) + citations(result, :extra, mailing)
+      == uses_by(mailing, id, rental, cases, is_late: false)
+  }
+
+  claim every mailing: MailingId {
+    citations(result, :late, mailing) + citations(result, :late_and_extra, mailing)
+      == uses_by(mailing, id, rental, cases, is_late: true)
+  }
+
+  claim every mailing: MailingId {
+    citations(result, :unconfirmed, mailing)
+      <= cases.count(case => case.id == mailing and case.raises_doubt(id, rental))
+  }
+
+  // Each agreed date has one line, and no line has a date that wasn't agreed.
+  claim every date: Date {
+    lines_for(result, date) == rental.agreement.mail_dates.count_of(date)
+  }
+
   // Every agreed mailing that no use fills is listed, and it's awaited just until it's overdue.
   claim tally(result, :missing) + tally(result, :unconfirmed) + tally(result, :awaited)
     == max(0, rental.agreement.mail_dates.size - uses)
@@ -82,8 +104,34 @@ fn account(id: RentalId, rental: Rental, cases: [Case], today: Date) -> List<Ent
     tally(result, :late) + tally(result, :extra) + tally(result, :late_and_extra) == 0
   }
 
-  entries = audit.settle(rental.agreement.mail_dates, evidence_on(id, rental, cases), today)
+  oldest_first(audit.settle(rental.agreement.mail_dates, evidence_on(id, rental, cases), today))
+}
+
+fn oldest_first(entries: [Entry]) -> List<Entry> {
+  claim is_permutation(result, entries)
+  claim every each: Standing { tally(result, each) == tally(entries, each) }
+  claim every date: Date { lines_for(result, date) == lines_for(entries, date) }
+  claim every each: Standing {
+    every id: MailingId { citations(result, each, id) == citations(entries, each, id) }
+  }
+
   entries.sorted_by(entry => entry.date())
+}
+
+// This is 1 if the mailing is traced to the rental, and is late or in time as asked, and
+// otherwise 0.
+spec fn uses_by(
+  mailing: MailingId,
+  id: RentalId,
+  rental: Rental,
+  cases: [Case],
+  is_late: Bool,
+) -> Int {
+  cases.count(
+    case => case.id == mailing
+      and case.is_traced_to(id)
+      and audit.is_late(case.mailing, rental.agreement.ends) == is_late
+  )
 }
 
 // Whether the mailing isn't traced, and may be one that this rental made in time.
@@ -113,6 +161,18 @@ fn evidence_on(id: RentalId, rental: Rental, cases: [Case]) -> Evidence {
     case => case.is_traced_to(id) and audit.is_late(case.mailing, rental.agreement.ends)
   )
   claim result.doubtful.size == cases.count(case => case.raises_doubt(id, rental))
+  claim every mailing: MailingId {
+    sightings_of(result.on_time, mailing) == uses_by(mailing, id, rental, cases, is_late: false)
+  }
+
+  claim every mailing: MailingId {
+    sightings_of(result.late, mailing) == uses_by(mailing, id, rental, cases, is_late: true)
+  }
+
+  claim every mailing: MailingId {
+    sightings_of(result.doubtful, mailing)
+      == cases.count(case => case.id == mailing and case.raises_doubt(id, rental))
+  }
 
   var evidence = Evidence { on_time: [], late: [], doubtful: [] }
   for case in cases {
