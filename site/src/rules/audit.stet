@@ -16,7 +16,15 @@ pub table Standing | label: Str       | is_use: Bool | is_late: Bool | is_extra:
   awaited          | "Awaited"        | false        | false         | false
 }
 
-pub fn Standing.is_breach(self) -> Bool { @is_late or @is_extra }
+claim every standing: Standing {
+  standing.is_use == (standing is :allowed | :late | :extra | :late_and_extra)
+}
+
+pub fn Standing.is_breach(self) -> Bool {
+  claim result == (self is :late | :extra | :late_and_extra)
+
+  @is_late or @is_extra
+}
 
 // One line of a rental's account: an agreed mailing, a mailing that came, or the two together.
 pub data Entry { standing: Standing, agreed: Date? = none, sighting: Sighting? = none }

@@ -71,10 +71,17 @@ pub fn Mailing.sent_by(self) -> Date {
 }
 
 pub fn Mailing.first_arrival(self) -> Date {
+  claim every piece in @pieces { result <= piece.arrived }
+  claim any piece in @pieces { result == piece.arrived }
+
   @pieces.map(piece => piece.arrived).min() else panic("a mailing has a piece")
 }
 
-pub fn Mailing.reached(self, decoy: DecoyId) -> Bool { @pieces.any(piece => piece.decoy == decoy) }
+pub fn Mailing.reached(self, decoy: DecoyId) -> Bool {
+  claim result == any piece in @pieces { piece.decoy == decoy }
+
+  @pieces.any(piece => piece.decoy == decoy)
+}
 
 pub fn Rental.has_both(self, a: DecoyId, b: DecoyId) -> Bool { @decoys.has(a) and @decoys.has(b) }
 

@@ -30,6 +30,8 @@ pub fn Register.is_in_renters_name(self, mailing: Mailing, rental: RentalId) -> 
 }
 
 fn days_apart(mailing: Mailing, piece: Piece) -> Int {
+  claim result == (piece.arrived.day_number() - mailing.first_arrival().day_number()).abs()
+
   time.days_between(mailing.first_arrival(), piece.arrived).abs()
 }
 
@@ -55,7 +57,19 @@ fn repeats(mailing: Mailing, piece: Piece) -> Bool {
     and not mailing.pieces.any(other => other.decoy == piece.decoy and are_close(other, piece))
 }
 
+// The claims on logging share this with the code, so its own claim spells the rule out.
 fn Register.may_join(self, mailing: Mailing, intake: Intake) -> Bool {
+  spec piece = intake.piece
+  spec is_first_for_decoy = every other in mailing.pieces { other.decoy != piece.decoy }
+  spec is_duplicate = any other in mailing.pieces {
+    other.decoy == piece.decoy and are_close(other, piece)
+  }
+
+  claim result
+    == (days_apart(mailing, piece) <= 21
+      and (is_first_for_decoy or is_duplicate)
+      and @looks_like(mailing, intake))
+
   days_apart(mailing, intake.piece) <= mailing_spread_days
     and not repeats(mailing, intake.piece)
     and @looks_like(mailing, intake)
@@ -101,6 +115,14 @@ pub fn Register.destination(self, intake: Intake, grouping: Grouping) -> Mailing
       result is some(id) and is_as_near(@mailings[id], mailing, intake.piece)
     }
   }
+
+  // The person can overrule the dates, but can't join pieces that don't look alike.
+  claim if grouping is :part_of(id) and @mailings.has(id) and @looks_like(@mailings[id], intake) {
+    result == id
+  }
+
+  claim if grouping is :apart_from(id) { result != id }
+  claim if result is some(id) { @mailings.has(id) and @looks_like(@mailings[id], intake) }
 
   if grouping is :part_of(chosen)
       and @mailings.get(chosen) is some(mailing)

@@ -190,7 +190,11 @@ fn evidence_on(id: RentalId, rental: Rental, cases: [Case]) -> Evidence {
   evidence
 }
 
-pub fn Case.is_traced_to(self, id: RentalId) -> Bool { @verdict is :traced(named) and named == id }
+pub fn Case.is_traced_to(self, id: RentalId) -> Bool {
+  claim result == (@verdict == :traced(id))
+
+  @verdict is :traced(named) and named == id
+}
 
 // A mailing that no rental explains may be two copies pooled, so it may be partly from any rental
 // whose decoys it reached.
@@ -205,6 +209,8 @@ pub fn Case.may_be_from(self, id: RentalId, rental: Rental) -> Bool {
 }
 
 pub fn use_count(account: [Entry]) -> Int {
+  claim result == account.count(entry => entry.standing.is_use)
+
   tally(account, :allowed)
     + tally(account, :late)
     + tally(account, :extra)
@@ -223,9 +229,29 @@ pub data Finding { rental: RentalId, entry: Entry }
 
 // Returns the entries of every account that have one of these standings, with the newest first.
 pub fn Review.findings(self, standings: [Standing]) -> List<Finding> {
+  // No line is dropped, repeated or put under another rental.
+  claim every finding: Finding {
+    result.count_of(finding) == times_listed(finding, @accounts, standings)
+  }
+
   var found = List<Finding>()
   for rental, entries in @accounts {
-    for entry in entries {
+    invariant every finding: Finding {
+      found.count_of(finding) == times_listed(finding, @accounts[..rental], standings)
+    }
+
+    spec earlier = found
+    for at, entry in entries {
+      invariant every finding: Finding {
+        found.count_of(finding)
+          == earlier.count_of(finding)
+            + if finding.rental == rental and standings.has(finding.entry.standing) {
+              entries[..at].count_of(finding.entry)
+            } else {
+              0
+            }
+      }
+
       if standings.has(entry.standing) { found.push(Finding { rental, entry }) }
     }
   }
@@ -234,4 +260,17 @@ pub fn Review.findings(self, standings: [Standing]) -> List<Finding> {
   found
 }
 
-pub fn Review.untraced(self) -> List<Case> { @cases.filter(case => case.verdict is not :traced(_)) }
+spec fn times_listed(finding: Finding, accounts: [List<Entry>], standings: [Standing]) -> Int {
+  if finding.rental >= accounts.size or not standings.has(finding.entry.standing) { return 0 }
+  accounts[finding.rental].count_of(finding.entry)
+}
+
+pub fn Review.untraced(self) -> List<Case> {
+  claim every case in @cases {
+    result.has(case) == (case.verdict is :ambiguous(_) | :unexplained)
+  }
+
+  claim every case in result { @cases.has(case) }
+
+  @cases.filter(case => case.verdict is not :traced(_))
+}

@@ -12,6 +12,16 @@ pub table State | label: Str {
 
 // The worst thing in the account decides.
 pub fn state_of(account: [Entry]) -> State {
+  // A letter is offered just to a renter who's in breach.
+  claim (result == :in_breach)
+    == any entry in account { entry.standing is :late | :extra | :late_and_extra }
+  claim (result == :fulfilled)
+    == (account.size > 0 and every entry in account { entry.standing == :allowed })
+  claim (result == :canceled) == (account.size == 0)
+  claim if any entry in account { entry.standing == :missing } {
+    result is :in_breach | :missing_mail
+  }
+
   if account.any(entry => entry.standing.is_breach()) { return :in_breach }
   if account.any(entry => entry.standing == :missing) { return :missing_mail }
   if account.any(entry => entry.standing == :unconfirmed) { return :unconfirmed }
