@@ -42,7 +42,7 @@ pub fn invent(decoys: [Decoy], seed: u32) -> Text? {
     every decoy in decoys { unicode.name_key(decoy.name) != unicode.name_key(name) }
   }
 
-  taken = decoys.map(decoy => unicode.name_key(decoy.name))
+  taken = Set.of(decoys.map(decoy => unicode.name_key(decoy.name)))
   for step in 0..name_count {
     name = name_at((Int(seed) + step * stride) % name_count)
     if not taken.has(unicode.name_key(name)) { return name }
@@ -60,4 +60,10 @@ test "the walk visits every name once" {
 test "a name is taken even if a backup has it in another case" {
   expect invent([], 0) == "Adele Abernack"
   expect invent([Decoy { name: "ADELE abernack", list: 0, mailbox: 0 }], 0) == "Marlon Pettibone"
+}
+
+test "the last name is found, and then there are none" {
+  all = List.filled_by(name_count, at => Decoy { name: name_at(at), list: 0, mailbox: 0 })
+  expect invent(all[1..], 5003) == "Adele Abernack"
+  expect invent(all, 5003) is none
 }

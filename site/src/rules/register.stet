@@ -155,6 +155,21 @@ pub fn Register.add_rental(
     @rentals[result].list == list and @rentals[result].agreement == agreement
   }
 
+  // A valid rental is accepted, for as long as there are names to give it.
+  spec is_valid = list < old @lists.size
+    and (old self).allows(agreement, today)
+    and (any mailbox in old @mailboxes { mailbox.is_open })
+  claim if is_valid { succeeds or fails Refusal.no_names_left } else { fails }
+
+  // Its decoys are at open mailboxes, spread over as many as can be, and each is in at most two
+  // others.
+  claim if succeeds {
+    seeding.are_spread(@rentals[result].decoys, @decoys, @mailboxes)
+      and (every id in @rentals[result].decoys {
+        @mailboxes[@decoys[id].mailbox].is_open and seeding.holder_count(old @rentals, id) <= 2
+      })
+  }
+
   if list >= @lists.size or agreement.renter >= @renters.size { fail Refusal.not_found }
   check_dates(agreement, today)
   seeded = seeding.seed_rental(list, @decoys, @mailboxes, @rentals, seed)

@@ -55,6 +55,13 @@ pub fn seed_rental(
       and have_own_names(result.decoys)
   }
 
+  claim if any mailbox in mailboxes { mailbox.is_open } { succeeds or fails Refusal.no_names_left }
+  claim if succeeds {
+    every id in result.combination { holder_count(rentals, id) < 3 }
+  }
+
+  claim if succeeds { are_spread(result.combination, result.decoys, mailboxes) }
+
   // The form that logs a piece finds its decoy by name, ignoring case.
   claim if succeeds {
     every later in decoys.size..result.decoys.size {
@@ -79,6 +86,24 @@ pub fn seed_rental(
   Seeding { decoys: all, combination: chosen }
 }
 
+pub spec fn holder_count(rentals: [Rental], id: DecoyId) -> Int {
+  rentals.count(rental => rental.decoys.has(id))
+}
+
+// Two of the decoys only share a mailbox if every open one has one of them.
+pub spec fn are_spread(ids: [DecoyId], decoys: [Decoy], mailboxes: [Mailbox]) -> Bool {
+  are_apart(ids, decoys)
+    or (every box, mailbox in mailboxes {
+      not mailbox.is_open or (any id in ids { decoys[id].mailbox == box })
+    })
+}
+
+spec fn are_apart(ids: [DecoyId], decoys: [Decoy]) -> Bool {
+  every later in 0..ids.size {
+    every earlier in 0..later { decoys[ids[earlier]].mailbox != decoys[ids[later]].mailbox }
+  }
+}
+
 // Picks as many of the list's existing decoys as can go together, each at a different mailbox. The
 // least used come first, since a piece for one of those says the most.
 fn reusable(
@@ -88,7 +113,11 @@ fn reusable(
   rentals: [Rental],
 ) -> List<DecoyId> {
   claim every rental in rentals { not overlaps(rental, result) }
-  claim every id in result { is_usable(id, list, decoys, mailboxes) }
+  claim every id in result {
+    is_usable(id, list, decoys, mailboxes) and holder_count(rentals, id) < 3
+  }
+
+  claim are_apart(result, decoys)
 
   var chosen = List<DecoyId>()
   for times_used in 0..max_rentals_per_decoy {
@@ -109,9 +138,18 @@ fn reusable(
 fn quietest_mailbox(mailboxes: [Mailbox], decoys: [Decoy], chosen: [DecoyId]) -> MailboxId? {
   claim if result is some(id) { id < mailboxes.size and mailboxes[id].is_open }
   claim (result is none) == every mailbox in mailboxes { not mailbox.is_open }
+  claim if result is some(id) and any other in chosen { decoys[other].mailbox == id } {
+    every box, mailbox in mailboxes {
+      not mailbox.is_open or (any other in chosen { decoys[other].mailbox == box })
+    }
+  }
 
   var open = List<MailboxId>()
   for id, mailbox in mailboxes {
+    invariant every box in 0..id {
+      if mailboxes[box].is_open { open.has(box) }
+    }
+
     if mailbox.is_open { open.push(id) }
   }
 
