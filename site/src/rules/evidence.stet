@@ -10,6 +10,16 @@ pub Suspect is fields.Fields
 
 // Returns the rentals that have any of the decoys that were reached, with the candidates first.
 pub fn suspects(rentals: [Rental], mailing: Mailing) -> List<Suspect> {
+  // The grid agrees with the verdict: it has every candidate, and marks no other rental as one.
+  claim every suspect in result {
+    suspect.rental < rentals.size
+      and (suspect.fit == :explains) == tracing.explains(rentals[suspect.rental], mailing)
+  }
+
+  claim every id in 0..rentals.size {
+    if tracing.explains(rentals[id], mailing) { result.has(Suspect { rental: id, fit: :explains }) }
+  }
+
   var found = List<Suspect>()
   for id, rental in rentals {
     if rental.decoys.any(decoy => mailing.reached(decoy)) {

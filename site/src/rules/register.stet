@@ -210,6 +210,10 @@ fn check_dates(agreement: Agreement, today: Date) {
 
 // Returns the rentals whose copy of the list has this decoy.
 pub fn Register.holders_of(self, decoy: DecoyId) -> List<RentalId> {
+  claim every id: RentalId {
+    result.has(id) == (id < @rentals.size and @rentals[id].decoys.has(decoy))
+  }
+
   @rental_ids().filter(id => @rentals[id].decoys.has(decoy))
 }
 

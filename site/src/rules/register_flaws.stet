@@ -90,3 +90,9 @@ fn has_twins(names: [Text]) -> Bool {
 
   false
 }
+
+// The harm in two names that are alike is that a piece is logged for the wrong decoy.
+pub proof fn a_name_finds_its_own_decoy(register: Register, id: DecoyId) {
+  require register.is_sound() and id < register.decoys.size
+  claim register.decoy_named(register.decoys[id].name) == id
+}
