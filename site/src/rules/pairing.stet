@@ -30,6 +30,12 @@ pub fn pair_up(dates: [Date], sightings: [Sighting]) -> Pairing {
       == sightings_of(sightings, id)
   }
 
+  // The pairs don't cross: an earlier mailing never stands for a later date.
+  claim every i in 1..result.dates.size {
+    result.dates[i - 1] <= result.dates[i]
+      and result.sightings[i - 1].sent_by <= result.sightings[i].sent_by
+  }
+
   var spare_dates: List<Date> = dates, spare_sightings: List<Sighting> = sightings
   var paired_dates = List<Date>(), paired_sightings = List<Sighting>()
   while not spare_dates.is_empty() and not spare_sightings.is_empty() {

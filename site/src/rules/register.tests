@@ -72,6 +72,7 @@ test "pieces that look alike are one mailing, however they're typed" {
   var register = two_lists_rented()
   expect register.log(catalog(0, "2026-02-03"), today) == 1
   expect register.log(Intake { ..catalog(1, "2026-02-01"), sender: "ACME " }, today) == 1
+  expect register.log(Intake { ..catalog(2, "2026-02-02"), title: " CATALOG" }, today) == 1
   expect register.log(Intake { ..catalog(2, "2026-02-03"), title: "Postcard" }, today) == 2
   expect register.log(Intake { ..catalog(2, "2026-02-03"), sender: "Bolt" }, today) == 3
 }

@@ -48,6 +48,10 @@ fn open_cases(register: Register) -> List<Case> {
       and case.verdict == tracing.trace_mailing(register.rentals, case.mailing)
   }
 
+  claim every i in 1..result.size {
+    result[i - 1].mailing.first_arrival() >= result[i].mailing.first_arrival()
+  }
+
   var cases = List<Case>()
   for id, mailing in register.mailings {
     cases.push(Case { id, mailing, verdict: tracing.trace_mailing(register.rentals, mailing) })
