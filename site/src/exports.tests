@@ -1,6 +1,6 @@
 import test_tabs { open_tab }
 import ./rules/helpers { piece }
-import ./screens/fixture { log, open_with, three_rentals }
+import ./screens/fixture { log, open_with, three_rentals, with_anglers }
 
 with test_tabs
 
@@ -57,4 +57,44 @@ test "a letter cites only the uses that weren't allowed, and gives away no decoy
 
   tab.visit("/rentals/2")
   expect not tab.is_visible("Draft a letter")
+}
+
+test "a letter goes to its own rental's renter, and cites that rental's mail alone" {
+  var register = with_anglers()
+  for title in ["Catalog", "Postcard"] { log(edit register, "Acme", title, piece(2, "2026-10-20")) }
+  log(edit register, "Dunn", "Lures", piece(6, "2026-08-20"))
+  log(edit register, "Dunn", "Reels", piece(7, "2026-12-09", postmark: "2026-12-01"))
+  log(edit register, "Dunn", "Reels", piece(8, "2026-12-07"))
+  log(edit register, "Zed", "Boats", piece(8, "2027-02-10"))
+  tab = open_with(register, "/rentals/4")
+  tab.click("Draft a letter")
+  expect tab.value("The letter") == """
+    Dear Dee Marsh,
+
+    On August 1, 2026 we supplied the list Anglers to Dunn, as rental R-004. The agreement is for 2 uses, by November 30, 2026.
+
+    The following mail falls outside that agreement, and no other rental in our records accounts for it:
+
+    - Late use: “Reels” from Dunn, first received on December 7, 2026.
+    - Late and extra: “Boats” from Zed, first received on February 10, 2027.
+
+    Please tell us how this came about, and make no use of the list beyond what was agreed.
+    """
+}
+
+test "each row of the findings' file has its own list and reason" {
+  var register = with_anglers()
+  log(edit register, "Acme", "Catalog", piece(2, "2026-10-20"))
+  log(edit register, "Dunn", "Lures", piece(6, "2026-08-20"))
+  log(edit register, "Zed", "Boats", piece(7, "2026-07-20"))
+  log(edit register, "Bolt", "Flyer", piece(3, "2027-02-05"))
+  tab = open_with(register, "/")
+  tab.click("Download")
+  expect tab.downloads()[0].body.utf8_lossy().lines() == [
+    "Date,Finding,List,About,Detail",
+    "2027-02-05,Undecided,Gardeners,“Flyer”,Bolt (R-002) or Cobb (R-003) could explain it.",
+    `2027-01-10,Unconfirmed,Gardeners,Bolt (R-002),"The mailing agreed for Jan 10, 2027 may have come, but can't be traced to this rental."`,
+    `2026-10-01,Never arrived,Anglers,Dunn (R-004),"No decoy arrived for the mailing agreed for Oct 1, 2026."`,
+    "2026-07-20,Unexplained,Anglers,“Boats”,No recorded rental could explain it.",
+  ]
 }

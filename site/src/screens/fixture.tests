@@ -34,6 +34,16 @@ pub fn rented(agreements: [Agreement]) -> Register {
   register
 }
 
+// Adds a second list, Anglers, whose rental R-004 is to Dunn and has the decoys 6 7 8.
+pub fn with_anglers() -> Register {
+  var register = three_rentals()
+  register.save_list(MailingList { name: "Anglers", owner: "Bait Club" })
+  register.save_renter(Renter { name: "Dunn", contact: "Dee Marsh" })
+  terms = agreement("2026-08-01", "2026-11-30", ["2026-08-15", "2026-10-01"])
+  _ = register.add_rental(1, Agreement { ..terms, renter: 3 }, today, 0)
+  register
+}
+
 pub fn log(edit register: Register, sender: Str, title: Str, piece: Piece) {
   _ = register.log(Intake { sender, title, piece }, today)
 }

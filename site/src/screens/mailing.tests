@@ -1,7 +1,7 @@
 import test_tabs { css }
-import ../rules/helpers { piece }
+import ../rules/helpers { agreement, piece }
 import ../rules/records { Piece }
-import ./fixture { log, open_with, rows, three_rentals }
+import ./fixture { log, open_with, rows, three_rentals, today }
 
 with test_tabs
 
@@ -35,6 +35,24 @@ test "a sender's name isn't evidence, so both candidates are shown" {
     "Acme (R-001), if it also comes for Marlon Pettibone or Delia Ellsworth",
     "Bolt (R-002), if it also comes for Quentin Valdane or Gilda Larkspur",
   ]
+}
+
+test "when three rentals could explain a mailing, each screen gives all three" {
+  var register = three_rentals()
+  while register.holders_of(0).size < 3 {
+    _ = register.add_rental(0, agreement("2027-01-01", "2027-06-30"), today, 0)
+  }
+
+  expect register.holders_of(0) == [0, 1, 4]
+  log(edit register, "Bolt", "Catalog", piece(0, "2027-01-18"))
+  tab = open_with(register, "/mail/1")
+  expect tab.texts(css(".verdict h2")) == ["3 rentals could explain it"]
+  expect tab.texts(css(".candidates a")) == ["Acme (R-001)", "Bolt (R-002)", "Acme (R-005)"]
+  expect tab.texts(css("tbody .tag")) == ["Yes", "Yes", "Yes"]
+  tab.visit("/mail")
+  expect tab.is_visible("Acme (R-001), Bolt (R-002), or Acme (R-005)")
+  tab.visit("/")
+  expect tab.is_visible("Acme (R-001), Bolt (R-002), or Acme (R-005) could explain it.")
 }
 
 test "a late use says how late, and a stranger's name on it is pointed out" {
