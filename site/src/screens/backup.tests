@@ -1,6 +1,7 @@
 import json
 import test_tabs { BrowserTab, css, open_tab, role }
-import ./fixture { open_with, three_rentals }
+import ../rules/helpers { piece }
+import ./fixture { log, open_with, three_rentals, with_anglers }
 
 with test_tabs
 
@@ -26,6 +27,24 @@ test "a backup brings the register to another browser" {
   )
   other.click("Erase and go on")
   expect other.texts(css(".lane .two-lines a")) == ["Cobb", "Bolt", "Acme"]
+}
+
+test "a backup keeps the mail with its postmarks and numbers, and isn't taken for the sample" {
+  var register = with_anglers()
+  log(edit register, "Acme", "Catalog", piece(2, "2026-10-20"))
+  log(edit register, "Dunn", "Reels", piece(7, "2026-12-09", postmark: "2026-12-01"))
+  log(edit register, "Dunn", "Reels", piece(8, "2026-12-07"))
+  register.remove_piece(1, piece(2, "2026-10-20"))
+  tab = open_with(register, "/backup")
+  tab.click("Download a backup")
+  other = open_tab("/backup", browser: "laptop")
+  choose_backup(other, tab.downloads()[0].body)
+  other.click("Erase and go on")
+  other.reload()
+  other.visit("/backup")
+  expect not other.is_visible("Start your own register")
+  other.click("Download a backup")
+  expect json.decode<Saved>(other.downloads()[0].body) == Saved { register }
 }
 
 test "a backup in which two rentals have the same decoys is refused" {

@@ -57,3 +57,42 @@ test "a piece that another tab has removed meanwhile doesn't take a second with 
   for tab in tabs { tab.click("Remove it") }
   for tab in tabs { expect tab.texts(css("address b")) == ["Marlon Pettibone"] }
 }
+
+test "a correction touches just the mailing and the piece that were chosen" {
+  var register = logged_twice()
+  log(edit register, "Acme", "Postcard", piece(0, "2026-11-20"))
+  tab = open_with(register, "/mail/2")
+  tab.click("Correct")
+  tab.click("Change the wording")
+  tab.type("What it is", "Flyer")
+  tab.click("Save")
+  tab.visit("/mail")
+  expect tab.texts(css(".row-link")) == ["Postcard", "Flyer", "Catalog"]
+
+  tab.visit("/mail/2")
+  tab.click("Correct")
+  tab.click("Merge into another mailing")
+  tab.type("It's the same mailing as", "Catalog, from Acme, Oct 20, 2026")
+  tab.click("Merge")
+  tab.click("Split off the piece for Delia Ellsworth")
+  tab.click("Split it off")
+  for (id, name) in [(1, "Marlon Pettibone"), (3, "Adele Abernack"), (4, "Delia Ellsworth")] {
+    tab.visit("/mail/{id}")
+    expect tab.texts(css("address b")) == [name]
+  }
+}
+
+test "two tabs that merge the same mailings in opposite ways lose no piece" {
+  tabs = [open_with(logged_twice(), "/mail/1"), open_tab("/mail/2")]
+  for at, other in ["Fall catalog, from Acme, Oct 22, 2026", "Catalog, from Acme, Oct 20, 2026"] {
+    tabs[at].click("Correct")
+    tabs[at].click("Merge into another mailing")
+    tabs[at].type("It's the same mailing as", other)
+  }
+
+  for tab in tabs { tab.click("Merge") }
+  expect tabs[1].has_text(css("form"), "That's no longer in the register.")
+  for tab in tabs {
+    expect tab.texts(css("address b")) == ["Marlon Pettibone", "Delia Ellsworth"]
+  }
+}

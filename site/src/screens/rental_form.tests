@@ -1,6 +1,6 @@
 import test_tabs { BrowserTab, css, open_tab }
 import ../rules/helpers { piece }
-import ./fixture { log, open_with, three_rentals }
+import ./fixture { log, open_with, three_rentals, with_anglers }
 
 with test_tabs
 
@@ -23,6 +23,17 @@ test "a new rental has the terms that were entered, and three decoys" {
   expect tab.texts(css(".terms dd")) == ["Mar 1, 2027", "May 30, 2027", "0 of 2"]
   expect tab.texts(css(".account .date")) == ["Mar 15, 2027", "Apr 15, 2027"]
   expect tab.texts(css("address b")) == ["Delia Ellsworth", "Gilda Larkspur", "Wallace Brandvold"]
+}
+
+test "a new rental is of the list that was chosen, and to the renter that was" {
+  tab = open_with(with_anglers(), "/rentals")
+  fill_in(tab)
+  tab.type("List", "Anglers")
+  tab.type("Renter", "Dunn")
+  tab.click("Plant the decoys")
+  expect tab.texts(css("main > header hgroup > *")) == ["Dunn", "Rental R-005 of Anglers"]
+  expect tab.texts(css(".labels small"))
+    == ["Also in R-004", "Only in this copy", "Only in this copy"]
 }
 
 test "each mistake is explained, and the form keeps what was entered" {
