@@ -32,12 +32,19 @@ const stride = 5003
 
 fn words_of(text: Str) -> List<Text> { text.words().list().map(word => Text(word)) }
 
+// The build works this out, for the proof that no name is blank.
+const has_no_blank: Bool = first_names.all(name => not name.is_blank())
+
 fn name_at(position: Size) -> Text {
+  claim not result.is_blank()
+
+  prove has_no_blank
   "{first_names[position % first_names.size]} {last_names[position / first_names.size % last_names.size]}"
 }
 
 // Returns a name that none of the decoys has, in any case, or none if they've all been used.
 pub fn invent(decoys: [Decoy], seed: u32) -> Text? {
+  claim if result is some(name) { not name.is_blank() }
   claim if result is some(name) {
     every decoy in decoys { unicode.name_key(decoy.name) != unicode.name_key(name) }
   }

@@ -246,6 +246,7 @@ test flaw_after {
   "2 Oak St", ""                        => :blank
   "Lima, OH", ""                        => :blank
   `"sender":"Acme"`, `"sender":""`      => :blank
+  "Maxine Pettibone", ""                => :blank
   "Catalog", ""                         => :blank
   "Maxine Pettibone", "ALTON abernack"  => :same_decoy_name
   "Maxine Pettibone", "Alton Abernack " => :same_decoy_name

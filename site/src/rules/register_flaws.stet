@@ -24,6 +24,7 @@ pub spec fn Register.is_sound(self) -> Bool {
     and (every box in @mailboxes {
       not box.keeper.is_blank() and not box.street.is_blank() and not box.town.is_blank()
     })
+    and (every decoy in @decoys { not decoy.name.is_blank() })
     and differ(@decoys.map(decoy => decoy.name))
     and differ(@lists.map(list => list.name))
     and differ(@renters.map(renter => renter.name))
@@ -77,6 +78,7 @@ fn Register.has_blank(self) -> Bool {
   @lists.any(list => list.name.is_blank() or list.owner.is_blank())
     or @renters.any(renter => renter.name.is_blank())
     or @mailboxes.any(box => box.keeper.is_blank() or box.street.is_blank() or box.town.is_blank())
+    or @decoys.any(decoy => decoy.name.is_blank())
     or @mailings.any((_, mailing) => mailing.sender.is_blank() or mailing.title.is_blank())
 }
 

@@ -51,7 +51,9 @@ pub fn seed_rental(
       and (every id in result.combination { is_usable(id, list, result.decoys, mailboxes) })
       and (every decoy in result.decoys { decoy.mailbox < mailboxes.size })
       and result.decoys.starts_with(decoys)
-      and (every decoy in result.decoys[decoys.size..] { decoy.list == list })
+      and (every decoy in result.decoys[decoys.size..] {
+        decoy.list == list and not decoy.name.is_blank()
+      })
       and have_own_names(result.decoys)
   }
 
