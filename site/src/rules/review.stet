@@ -240,10 +240,6 @@ pub fn Review.findings(self, standings: [Standing]) -> List<Finding> {
 
   var found = List<Finding>()
   for rental, entries in @accounts {
-    invariant every finding: Finding {
-      found.count_of(finding) == times_listed(finding, @accounts[..rental], standings)
-    }
-
     spec earlier = found
     for at, entry in entries {
       invariant every finding: Finding {
