@@ -24,13 +24,30 @@ The register is kept in this browser alone, so download a **Backup** now and the
 
 | Rule | Proved | Only tested |
 |-|-|-|
-| **No two rentals get the same decoys.** | No two share more than one decoy, and no two decoys have the same name. So pieces for any two of a rental's decoys are enough to name it. A saved register or a backup is checked for this when it's read. | That a valid rental is accepted, that its decoys are at different mailboxes, and that a decoy is in at most three rentals. |
-| **A renter is named only when no other recorded rental explains the evidence.** | The verdict names a rental just when it's the only one that explains the mailing, and otherwise has all that do. If a mailing came from one rental's copy, after its recorded handover, no other rental is named. | |
-| **Several pieces from one mailing count as one use, and the same piece mailed again is another.** | A rental has one use for each mailing that's traced to it. Unless you say otherwise, a piece never joins a mailing that it repeats, and never begins one while there's one that it may join. It joins the nearest of those, or the earlier on a tie, and no other piece moves. If its decoy has had nothing else within 3 days, one more mailing has then reached that decoy. Logging, merging and splitting keep the count of pieces right. | What “looks like” means. Telling a repeat and counting the 21 days, which the claims share with the code, and which are compared with a plain model. The form's box and preview. |
-| **Extra and late uses are reported.** | A rental's account has as many extra uses as it has uses past the agreed number, and as many late ones as it has late mailings. A mailing isn't late if any piece arrived or was postmarked in the term. A renter who kept to the number and the term has neither. | Which of the mailings gets each label. |
-| **Agreed mailings that never came are reported.** | The account has a line for each agreed mailing that no use fills. It's awaited for 21 days, and after that is never arrived or unconfirmed. | Which dates those are, and finding the untraced mail that makes one unconfirmed. |
+| **No two rentals get the same decoys.** | No two share more than one decoy, so pieces for any two of a rental's decoys are enough to name it. A new decoy's name differs from every other in more than case. A new rental's decoys are at open mailboxes, which differ if there are enough, and each is in at most two other rentals. A valid rental is only refused for want of a name. | That a name is found for as long as one is left. |
+| **A renter is named only when no other recorded rental explains the evidence.** | The verdict names a rental just when it's the only one that explains the mailing, and otherwise has all that do. If a mailing came from one rental's copy, after its recorded handover, no other rental is named. The evidence grid is given the same candidates. | The grid's reason for ruling a rental out. |
+| **Several pieces from one mailing count as one use, and the same piece mailed again is another.** | A rental has one use for each mailing that's traced to it. Unless you say otherwise, a piece never joins a mailing that it repeats, or one that first arrived over 21 days from it, and never begins one while there's one that it may join. It joins the nearest of those, or the earlier on a tie, and no other piece moves. If its decoy has had nothing else within 3 days, one more mailing has then reached that decoy. | What “looks like” means, which the claims share with the code. The form's box and preview. |
+| **Extra and late uses are reported.** | A rental's account has as many extra uses as it has uses past the agreed number. It cites each traced mailing once, and calls it late just if it's late. A mailing isn't late if any piece arrived or was postmarked in the term. A renter who kept to the number and the term has neither. A rental is “In breach” just if it has one of them. | Which of the uses are the extra ones, and the day that each is listed under. |
+| **Agreed mailings that never came are reported.** | The account has one line for each agreed date. One that no use fills is awaited for 21 days, as of the day that the review is given, and after that is never arrived or unconfirmed. None is never arrived while there's untraced mail left that could be it, and each such mailing makes at most one unconfirmed. | Which date a use or an untraced mailing is set against. That the page gives the review today's date. |
+| **A correction changes only what it's about.** | Amending replaces that rental's agreement. Merging puts all of one mailing's pieces in the other, splitting moves one piece to a new mailing with the same wording, and removing takes away that one piece. Rewording moves none. Each is accepted just when it's valid, and leaves every other mailing and record alone. No change forgets a rental, alters its decoys or uses a mailing's number again, and one that's refused changes nothing. Restoring and starting over replace the whole register, and so are outside this rule. | When a list, a renter or a mailbox is accepted. |
+| **A backup with one of the flaws below is refused.** | Reading a backup never gives a register that has one, and the check finds none in a register that was kept with the forms. | That a backup reads back as it was written, and which reason is given. |
 
-Those claims are in site/src/rules. Everything that's drawn, the Findings' list and counts, the files, the letter and the saving are only tested, by page tests that read the screen back. A register of 1,000 rentals and 6,000 pieces was tried by hand, and no step took over 0.2 seconds.
+Those claims are in site/src/rules, apart from the one on reading a backup, which is in books.stet. They cover calls that return, so they don't rule out a panic.
+
+**The proofs stop at the rules.** That each form passes on the record that was chosen is only tested, by page tests that read the screen back. So are everything that's drawn, the files, the letter and the saving. The Findings are made from lists that are proved to leave out no line of the kinds that they ask for, but the asking, the wording and the counts are only tested. A register of 1,000 rentals and 6,000 pieces was tried by hand, and no step took over 0.2 seconds.
+
+## What's checked as a register is read
+
+These checks are made at run time.
+
+- **Both the browser's saved register and a backup** are refused if two rentals share more than one decoy, two decoys have exactly the same name, or a record refers to one that isn't there.
+- **A backup** is also refused, with the reason, for a flaw that the forms never make:
+  - two decoys, lists, renters or addresses that differ only in case, or not at all
+  - a term that ends before it starts, or a mail date outside its term
+  - a mailing with pieces from two lists, or a postmark after the arrival
+  - a blank where one isn't allowed, or a mailing that's numbered below 1
+- **The saved register isn't checked for those flaws,** so one that was restored before they were refused still opens. But its backups are refused until the flaw is put right, on the page or in the file.
+- **A backup's dates aren't compared with today's,** since a wrong clock would then lock you out of a good one. Nor is it checked for a decoy that's in over three rentals, which only makes for more candidates.
 
 ## Which mailing a piece joins
 
@@ -58,7 +75,7 @@ A verdict is only as good as the record. A copy that was never recorded, or two 
 
 ## The code
 
-site/src/rules has the rules, with no state or views: `seeding` chooses decoys, `tracing` finds the candidates, `audit` settles a rental's account, and `register` holds the records. books.stet has the state, screens/ has the screens, and parts/ has the views that they share. Tests are beside what they test.
+site/src/rules has the rules, with no state or views: `seeding` chooses decoys, `tracing` finds the candidates, `audit` settles a rental's account, and `register` holds the records and checks a backup. books.stet has the state, screens/ has the screens, and parts/ has the views that they share. Tests are beside what they test.
 
 The tables, dialogs, menus, toasts, tooltips, comboboxes, file button and icons are Stet's own. These parts were left:
 
