@@ -28,7 +28,7 @@ The register is kept in this browser alone, so download a **Backup** now and the
 | **A renter is named only when no other recorded rental explains the evidence.** | The verdict names a rental just when it's the only one that explains the mailing, and otherwise has all that do. If a mailing came from one rental's copy, after its recorded handover, no other rental is named. The evidence grid is given the same candidates. | The grid's reason for ruling a rental out. |
 | **Several pieces from one mailing count as one use, and the same piece mailed again is another.** | A rental has one use for each mailing that's traced to it. Unless you say otherwise, a piece never joins a mailing that it repeats, or one that first arrived over 21 days from it, and never begins one while there's one that it may join. It joins the nearest of those, or the earlier on a tie, and no other piece moves. If its decoy has had nothing else within 3 days, one more mailing has then reached that decoy. | What “looks like” means, which the claims share with the code. The form's box and preview. |
 | **Extra and late uses are reported.** | A rental's account has as many extra uses as it has uses past the agreed number. It cites each traced mailing once, and calls it late just if it's late. A mailing isn't late if any piece arrived or was postmarked in the term. A renter who kept to the number and the term has neither. A rental is “In breach” just if it has one of them. | Which of the uses are the extra ones, and the day that each is listed under. |
-| **Agreed mailings that never came are reported.** | The account has one line for each agreed date. One that no use fills is awaited for 21 days, as of the day that the review is given, and after that is never arrived or unconfirmed. None is never arrived while there's untraced mail left that could be it, and each such mailing makes at most one unconfirmed. | Which date a use or an untraced mailing is set against. That the page gives the review today's date. |
+| **Agreed mailings that never came are reported.** | The account has one line for each agreed date. One that no use fills is awaited for 21 days, and after that is “never arrived” or “unconfirmed”. None is called “never arrived” while there's untraced mail left that could be it, and each such mailing excuses at most one of a rental's dates. | Which date a use or an untraced mailing is set against. That the page passes the rules today's date. |
 | **A correction changes only what it's about.** | Amending replaces that rental's agreement. Merging puts all of one mailing's pieces in the other, splitting moves one piece to a new mailing with the same wording, and removing takes away that one piece. Rewording moves none. Each is accepted just when it's valid, and leaves every other mailing and record alone. No change forgets a rental, alters its decoys or uses a mailing's number again, and one that's refused changes nothing. Restoring and starting over replace the whole register, and so are outside this rule. | When a list, a renter or a mailbox is accepted. |
 | **A backup with one of the flaws below is refused.** | Reading a backup never gives a register that has one, and the check finds none in a register that was kept with the forms. | That a backup reads back as it was written, and which reason is given. |
 
