@@ -1,6 +1,7 @@
 import test_tabs { BrowserTab, css, open_tab }
-import ../rules/helpers { piece }
-import ./fixture { log, open_with, three_rentals, with_anglers }
+import ../rules/helpers { agreement, piece }
+import ../rules/register { Register }
+import ./fixture { log, open_with, rented, three_rentals, with_anglers }
 
 with test_tabs
 
@@ -99,4 +100,32 @@ test "amending one rental leaves the others, and their mail, as they were" {
     tab.visit("/mail/{number}")
     expect tab.texts(css(".verdict h2")) == ["Traced to {source}"]
   }
+}
+
+fn verdict_after_new_rental(register: Register, handed_over: Str) -> List<Text> {
+  tab = open_with(register, "/rentals")
+  fill_in(tab)
+  tab.type("Handed over on", handed_over)
+  tab.click("Plant the decoys")
+  expect tab.texts(css("h1")) == ["Cobb"]
+  tab.visit("/mail/1")
+  tab.texts(css(".verdict :is(h2, .stamp)"))
+}
+
+const autumn = agreement("2026-10-01", "2026-12-31", ["2026-10-15"])
+
+test "a late use that came this morning still stands after the list is rented again" {
+  var register = rented([autumn])
+  log(edit register, "Acme", "Card", piece(0, "2027-03-01"))
+  expect verdict_after_new_rental(register, "2027-03-01") == ["Traced to Acme (R-001)", "Late use"]
+}
+
+test "a backdated rental isn't blamed for mail that came before its decoys were chosen" {
+  var register = rented([autumn, autumn])
+  for decoy in [1, 3] {
+    log(edit register, "Zed", "Card", piece(decoy, "2027-02-25"))
+  }
+
+  expect verdict_after_new_rental(register, "2027-02-20")
+    == ["No recorded rental explains it", "Unexplained"]
 }
