@@ -170,6 +170,12 @@ pub fn Register.add_rental(
       })
   }
 
+  // Its decoys are only chosen now, so none of the mail that's been logged came from its copy. It
+  // mustn't be blamed for that mail, or keep another rental from being named.
+  claim if succeeds {
+    every _, mailing in @mailings { not tracing.explains(@rentals[result], mailing) }
+  }
+
   if list >= @lists.size or agreement.renter >= @renters.size { fail Refusal.not_found }
   check_dates(agreement, today)
   seeded = seeding.seed_rental(list, @decoys, @mailboxes, @rentals, seed)
