@@ -178,10 +178,27 @@ pub fn Register.add_rental(
 
   if list >= @lists.size or agreement.renter >= @renters.size { fail Refusal.not_found }
   check_dates(agreement, today)
-  seeded = seeding.seed_rental(list, @decoys, @mailboxes, @rentals, seed)
+  mailed = @decoys_mailed_since(agreement.starts)
+  seeded = seeding.seed_rental(list, @decoys, @mailboxes, @rentals, seed, barred: mailed)
   @decoys = seeded.decoys
   @rentals.push(Rental { list, agreement, decoys: seeded.combination })
   @rentals.size - 1
+}
+
+// Returns the decoys that have had a piece which may have been mailed on that day or later.
+fn Register.decoys_mailed_since(self, day: Date) -> Set<DecoyId> {
+  claim every _, mailing in @mailings {
+    every piece in mailing.pieces { piece.sent_by() < day or result.has(piece.decoy) }
+  }
+
+  var mailed = Set<DecoyId>()
+  for _, mailing in @mailings {
+    for piece in mailing.pieces {
+      if piece.sent_by() >= day { _ = mailed.add(piece.decoy) }
+    }
+  }
+
+  mailed
 }
 
 // A rental keeps its decoys whatever else is changed, since they're already in the renter's copy.

@@ -68,6 +68,14 @@ fn catalog(decoy: Size, arrived: Str, postmark: Str = "") -> Intake {
   Intake { sender: "Acme", title: "Catalog", piece: piece(decoy, arrived, postmark: postmark) }
 }
 
+test "a decoy is reused unless it's had mail since the new rental's handover" {
+  (arrived, decoys) = each(("2026-02-19", [0, 6, 7]), ("2026-02-20", [1, 6, 7]))
+  var register = two_lists_rented()
+  _ = register.log(catalog(0, arrived), today)
+  id = register.add_rental(0, agreement("2026-02-20", "2026-06-30"), today, 1)
+  expect register.rentals[id].decoys == decoys
+}
+
 test "pieces that look alike are one mailing, however they're typed" {
   var register = two_lists_rented()
   expect register.log(catalog(0, "2026-02-03"), today) == 1

@@ -33,12 +33,14 @@ pub fn is_usable(id: DecoyId, list: ListId, decoys: [Decoy], mailboxes: [Mailbox
   decoy.list == list and mailboxes.get(decoy.mailbox)?.is_open == true
 }
 
+// None of the `barred` decoys is reused.
 pub fn seed_rental(
   list: ListId,
   decoys: [Decoy],
   mailboxes: [Mailbox],
   rentals: [Rental],
   seed: u32,
+  barred: Set<DecoyId> = Set(),
 ) -> Seeding {
   proved require every decoy in decoys { decoy.mailbox < mailboxes.size }
   proved require every rental in rentals {
@@ -63,6 +65,9 @@ pub fn seed_rental(
   }
 
   claim if succeeds { are_spread(result.combination, result.decoys, mailboxes) }
+  claim if succeeds {
+    every id in result.combination { id >= decoys.size or not barred.has(id) }
+  }
 
   // The form that logs a piece finds its decoy by name, ignoring case.
   claim if succeeds {
@@ -74,7 +79,7 @@ pub fn seed_rental(
   }
 
   var all: List<Decoy> = decoys
-  var chosen = reusable(list, decoys, mailboxes, rentals)
+  var chosen = reusable(list, decoys, mailboxes, rentals, barred)
   while chosen.size < decoys_per_rental {
     // A new decoy is in no rental yet, so adding one can't make an overlap.
     invariant every rental in rentals { not overlaps(rental, chosen) }
@@ -113,10 +118,11 @@ fn reusable(
   decoys: [Decoy],
   mailboxes: [Mailbox],
   rentals: [Rental],
+  barred: Set<DecoyId>,
 ) -> List<DecoyId> {
   claim every rental in rentals { not overlaps(rental, result) }
   claim every id in result {
-    is_usable(id, list, decoys, mailboxes) and holder_count(rentals, id) < 3
+    is_usable(id, list, decoys, mailboxes) and holder_count(rentals, id) < 3 and not barred.has(id)
   }
 
   claim are_apart(result, decoys)
@@ -125,7 +131,7 @@ fn reusable(
   for times_used in 0..max_rentals_per_decoy {
     for id, decoy in decoys {
       if chosen.size == decoys_per_rental { return chosen }
-      if not is_usable(id, list, decoys, mailboxes) { continue }
+      if not is_usable(id, list, decoys, mailboxes) or barred.has(id) { continue }
       if rentals.count(rental => rental.decoys.has(id)) != times_used { continue }
       if chosen.any(other => decoys[other].mailbox == decoy.mailbox) { continue }
       if chosen.any(other => rentals.any(rental => rental.has_both(id, other))) { continue }
