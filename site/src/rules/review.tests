@@ -1,6 +1,6 @@
 import random
 import ./helpers { agreement, day, piece }
-import ./records { Mailbox, MailingList, Piece, Renter }
+import ./records { Agreement, Mailbox, MailingList, Piece, Renter }
 import ./register { Intake }
 
 const today = day("2026-12-31")
@@ -129,4 +129,38 @@ test "mail from before a rental began doesn't excuse its agreed mailing" {
   var register = rented(1)
   log(edit register, "Catalog", piece(0, "2025-12-31"))
   expect standings(register) == [[:missing]]
+}
+
+fn agreed_for(mail_dates: [Date]) -> Register {
+  var register = rented(1)
+  register.amend(0, Agreement { ..agreement("2026-01-01", "2026-12-31"), mail_dates }, today)
+  register
+}
+
+// Returns each line's standing, with its agreed date and its mailing if it has them.
+fn lines_on(register: Register, date: Str) -> List<(Standing, Date?, MailingId?)> {
+  review_register(register, day(date)).accounts[0]
+    .map(entry => (entry.standing, entry.agreed, entry.sighting?.mailing))
+}
+
+const march_1 = day("2026-03-01")
+const march_15 = day("2026-03-15")
+
+test "a mailing that took 11 days isn't set against a date that was still ahead when it came" {
+  var register = agreed_for([march_1, march_15])
+  log(edit register, "Card", piece(0, "2026-03-12"))
+  expect lines_on(register, "2026-12-31") == [(:allowed, march_1, 1), (:missing, march_15, none)]
+}
+
+test "a mailing that took 16 days isn't said never to have come while the next is on its way" {
+  var register = agreed_for([march_1, march_15])
+  log(edit register, "Card", piece(0, "2026-03-17"))
+  expect lines_on(register, "2026-03-25") == [(:awaited, march_15, none), (:allowed, march_1, 1)]
+}
+
+test "the extra use is the one that came before the agreed date, and not the one a week after" {
+  var register = agreed_for([march_1])
+  log(edit register, "Unagreed", piece(0, "2026-02-26"))
+  log(edit register, "Agreed", piece(0, "2026-03-08"))
+  expect lines_on(register, "2026-12-31") == [(:extra, none, 1), (:allowed, march_1, 2)]
 }
