@@ -164,3 +164,41 @@ test "the extra use is the one that came before the agreed date, and not the one
   log(edit register, "Agreed", piece(0, "2026-03-08"))
   expect lines_on(register, "2026-12-31") == [(:extra, none, 1), (:allowed, march_1, 2)]
 }
+
+type DayOfTerm = Int where 0 <= it <= 60
+type Transit = Int where 0 <= it <= 21
+
+// A mailing that goes out on its agreed date, and reaches a decoy in the time that mail can take.
+data Kept { agreed: DayOfTerm, transit: Transit, is_postmarked: Bool }
+
+type Schedule = List<Kept> where it.size <= 6
+
+fn march(days_on: Int) -> Date { march_1.plus_days(days_on) else panic("that's in 2026") }
+
+// The renter may also have skipped a date before all of those, and one after, by a month.
+test "on any day, what's said never to have arrived is just what was never mailed" (
+  schedule: Schedule,
+) {
+  skipped = [march(-30), march(90)].filter(_ => each(false, true))
+  var register = agreed_for(skipped + schedule.map(kept => march(kept.agreed)))
+  for days_on in 0..=112 {
+    date = march(days_on)
+    for n, kept in schedule {
+      if kept.agreed + kept.transit != days_on { continue }
+      postmark = if kept.is_postmarked { some(march(kept.agreed)) } else { none }
+      log(edit register, "Number {n}", Piece { decoy: 0, arrived: date, postmark })
+    }
+
+    account = review_register(register, date).accounts[0]
+    expect account.filter(entry => entry.standing == :missing).filter_map(entry => entry.agreed)
+      == skipped.filter(agreed => time.days_between(agreed, date) > 21)
+  }
+}
+
+test "a mailing that can have gone out on its date is allowed ahead of one that can't" {
+  (transit, days_before) = (each(0..=21), each(1, 3, 7, 8, 40))
+  var register = agreed_for([march_1])
+  log(edit register, "Unagreed", Piece { decoy: 0, arrived: march(-days_before) })
+  log(edit register, "Agreed", Piece { decoy: 0, arrived: march(transit) })
+  expect lines_on(register, "2026-12-31") == [(:extra, none, 1), (:allowed, march_1, 2)]
+}
