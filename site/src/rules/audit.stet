@@ -1,10 +1,7 @@
 // Sets what a rental was allowed against what was traced to it.
 import time { Date }
 import ./pairing { Sighting, sightings_of }
-import ./records { Mailing, MailingId }
-
-// Bulk mail can take this long to arrive.
-pub const days_in_the_mail = 21
+import ./records { Mailing, MailingId, days_in_the_mail }
 
 pub table Standing | label: Str       | is_use: Bool | is_late: Bool | is_extra: Bool {
   allowed          | "Allowed"        | true         | false         | false
@@ -114,7 +111,8 @@ pub fn settle(mail_dates: [Date], evidence: Evidence, today: Date) -> List<Entry
   claim tally(result, :missing) == 0 or tally(result, :unconfirmed) == evidence.doubtful.size
   claim tally(result, :unconfirmed) <= evidence.doubtful.size
 
-  first = pairing.pair_up(mail_dates, evidence.on_time)
+  all_overdue = mail_dates.filter(date => is_overdue(date, today))
+  first = pairing.pair_up(mail_dates, evidence.on_time, overdue: all_overdue)
   second = pairing.pair_up(first.spare_dates, evidence.late)
   overdue = second.spare_dates.filter(date => is_overdue(date, today))
   awaited = second.spare_dates.filter(date => not is_overdue(date, today))

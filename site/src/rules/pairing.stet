@@ -1,11 +1,22 @@
 // Decides which of the mailings that came stands for which agreed mail date.
 import time { Date }
-import ./records { MailingId }
+import ./records { Mailing, MailingId, days_in_the_mail }
 
 // A mailing may go out this many days ahead of its agreed date without looking odd.
 const days_of_leeway = 7
 
-pub data Sighting { mailing: MailingId, sent_by: Date }
+// `sent_by` is the mailing's postmark, or else the day that it came.
+pub data Sighting { mailing: MailingId, sent_by: Date, is_postmarked: Bool = false }
+
+pub fn sighting_of(id: MailingId, mailing: Mailing) -> Sighting {
+  sent_by = mailing.sent_by()
+  is_postmarked = mailing.pieces.any(piece => piece.postmark == sent_by)
+  Sighting { mailing: id, sent_by, is_postmarked }
+}
+
+fn Sighting.may_have_gone_out_on(self, date: Date) -> Bool {
+  0 <= time.days_between(date, @sent_by) <= if @is_postmarked { 0 } else { days_in_the_mail }
+}
 
 // Each of `dates` goes with the sighting at the same position.
 pub data Pairing {
@@ -20,8 +31,9 @@ pub spec fn sightings_of(sightings: [Sighting], id: MailingId) -> Int {
 }
 
 // Makes as many pairs as there can be, since a rental is for a number of uses whenever they're
-// made. The dates only decide what's left over.
-pub fn pair_up(dates: [Date], sightings: [Sighting]) -> Pairing {
+// made. The dates only decide what's left over. Those that are `overdue` keep the mail that may be
+// theirs, since the others' may be on its way.
+pub fn pair_up(dates: [Date], sightings: [Sighting], overdue: [Date] = []) -> Pairing {
   claim result.dates.size == min(dates.size, sightings.size)
   claim is_permutation(result.dates + result.spare_dates, dates)
   claim is_permutation(result.sightings + result.spare_sightings, sightings)
@@ -36,13 +48,14 @@ pub fn pair_up(dates: [Date], sightings: [Sighting]) -> Pairing {
       and result.sightings[i - 1].sent_by <= result.sightings[i].sent_by
   }
 
+  dues = dues_of(overdue, sightings)
   var spare_dates: List<Date> = dates, spare_sightings: List<Sighting> = sightings
   var paired_dates = List<Date>(), paired_sightings = List<Sighting>()
   while not spare_dates.is_empty() and not spare_sightings.is_empty() {
     invariant is_permutation(paired_dates + spare_dates, dates)
     invariant is_permutation(paired_sightings + spare_sightings, sightings)
 
-    (date_at, sighting_at) = closest_pair(spare_dates, spare_sightings)
+    (date_at, sighting_at) = closest_pair(spare_dates, spare_sightings, dues)
     paired_dates.push(spare_dates.remove(date_at))
     paired_sightings.push(spare_sightings.remove(sighting_at))
   }
@@ -53,14 +66,32 @@ pub fn pair_up(dates: [Date], sightings: [Sighting]) -> Pairing {
   Pairing { dates: paired_dates, sightings: paired_sightings, spare_dates, spare_sightings }
 }
 
-fn closest_pair(dates: [Date], sightings: [Sighting]) -> (Size, Size) {
+// The dates that are overdue, and the mailings that it takes to account for as many as can be.
+data Dues { dates: Set<Date>, mailings: Set<MailingId> }
+
+fn dues_of(overdue: [Date], sightings: [Sighting]) -> Dues {
+  var mailings = Set<MailingId>()
+  for date in overdue.sorted() {
+    free = sightings.filter(it => it.may_have_gone_out_on(date) and not mailings.has(it.mailing))
+
+    // A later date is least likely to need one with this day's postmark, and then the earliest.
+    if free.min_by(it => (not it.is_postmarked, it.sent_by)) is some(earliest) {
+      _ = mailings.add(earliest.mailing)
+    }
+  }
+
+  Dues { dates: Set.of(overdue), mailings }
+}
+
+fn closest_pair(dates: [Date], sightings: [Sighting], dues: Dues) -> (Size, Size) {
   require not dates.is_empty() and not sightings.is_empty()
   claim result.0 < dates.size and result.1 < sightings.size
 
-  var best: (Size, Size) = (0, 0)
+  var best: (Size, Size) = (0, 0), least = misfit(dates[0], sightings[0], dues)
   for i, date in dates {
     for j, sighting in sightings {
-      if misfit(date, sighting) < misfit(dates[best.0], sightings[best.1]) { best = (i, j) }
+      fit = misfit(date, sighting, dues)
+      if fit < least { (best, least) = ((i, j), fit) }
     }
   }
 
@@ -68,8 +99,15 @@ fn closest_pair(dates: [Date], sightings: [Sighting]) -> (Size, Size) {
 }
 
 // Mailings often slip and are seldom brought forward, so any delay fits better than being well
-// early.
-fn misfit(date: Date, sighting: Sighting) -> (Bool, Int) {
+// early. One that had already come by the date may have gone out weeks ahead of it.
+fn misfit(date: Date, sighting: Sighting, dues: Dues) -> (Bool, Bool, Int) {
   delay = time.days_between(date, sighting.sent_by)
-  (delay < -days_of_leeway, delay.abs())
+  is_needed_elsewhere = dues.mailings.has(sighting.mailing) and not dues.dates.has(date)
+  distance = if delay < 0 and not sighting.is_postmarked {
+    days_in_the_mail - delay
+  } else {
+    delay.abs()
+  }
+
+  (is_needed_elsewhere, delay < -days_of_leeway, distance)
 }

@@ -34,6 +34,9 @@ pub type Combination = List<DecoyId>
 
 pub data Rental is Json { list: ListId, agreement: Agreement, decoys: Combination }
 
+// Bulk mail can take this long to arrive.
+pub const days_in_the_mail = 21
+
 // One envelope or catalog that came for a decoy. Most bulk mail has no dated postmark.
 pub data Piece is Json { decoy: DecoyId, arrived: Date, postmark: Date? = none }
 

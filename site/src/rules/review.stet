@@ -182,7 +182,7 @@ fn evidence_on(id: RentalId, rental: Rental, cases: [Case]) -> Evidence {
   for case in cases {
     is_traced = case.is_traced_to(id)
     if not is_traced and not case.may_be_from(id, rental) { continue }
-    sighting = Sighting { mailing: case.id, sent_by: case.mailing.sent_by() }
+    sighting = pairing.sighting_of(case.id, case.mailing)
     match (is_traced, audit.is_late(case.mailing, rental.agreement.ends)) {
       (true, false) => evidence.on_time.push(sighting)
       (true, true) => evidence.late.push(sighting)

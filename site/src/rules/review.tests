@@ -165,6 +165,18 @@ test "the extra use is the one that came before the agreed date, and not the one
   expect lines_on(register, "2026-12-31") == [(:extra, none, 1), (:allowed, march_1, 2)]
 }
 
+test "of two close dates, the one that's missing is the one that the mail fits less well" {
+  var register = agreed_for([march_1, march_15])
+  log(edit register, "Card", piece(0, "2026-03-20"))
+  expect lines_on(register, "2026-12-31") == [(:missing, march_1, none), (:allowed, march_15, 1)]
+}
+
+test "a postmark that's on or just before the second date doesn't excuse the first" {
+  var register = agreed_for([march_1, march_15])
+  log(edit register, "Card", piece(0, "2026-03-17", postmark: each("2026-03-12", "2026-03-15")))
+  expect lines_on(register, "2026-03-25") == [(:missing, march_1, none), (:allowed, march_15, 1)]
+}
+
 type DayOfTerm = Int where 0 <= it <= 60
 type Transit = Int where 0 <= it <= 21
 
