@@ -306,3 +306,21 @@ test "a repeat that's already logged in a mailing stays there" {
   log_card(tab, b, "2026-11-02")
   expect mailing_sizes(tab) == ["3"]
 }
+
+test "a doubled space, which the page doesn't show, doesn't make a second use" {
+  tab = open_acme()
+  for (name, title) in [(a, "Fall catalog"), (b, "Fall  catalog")] {
+    tab.visit("/log")
+    fill_in(tab, name, "2026-10-19", sender: "Acme", title: title)
+    tab.click("Log it")
+  }
+
+  expect account(tab) == ["1 of 1", "Allowed"]
+}
+
+test "a sender's mailings are suggested, in whatever case the sender is typed" {
+  tab = open_with(with_one_catalog(), "/log")
+  tab.type("Sender, as printed", "BOLT")
+  tab.type("What it is", "Cat")
+  expect tab.texts(role(:option)) == ["Catalog"]
+}
