@@ -85,6 +85,35 @@ test "pieces that look alike are one mailing, however they're typed" {
   expect register.log(Intake { ..catalog(2, "2026-02-03"), sender: "Bolt" }, today) == 3
 }
 
+// Types the words as a person might, in either case and with any spaces around them.
+fn typed(words: [Str], edit rng: random.Rng) -> Text {
+  spaces: List<Text> = [" ", "  ", "\t", "\u{a0}", " \u{2009}"]
+  var text = " ".repeat(rng.below(2))
+  for word in words {
+    text.add(if rng.below(2) == 0 { word.upper_ascii() } else { word })
+    text.add(spaces[rng.below(spaces.size)])
+  }
+
+  text
+}
+
+test "pieces are one mailing just if they have the same words" (seed: u32) {
+  var rng = random.new(seed), register = two_lists_rented()
+  register.save_renter(Renter { name: "Acme Seed Co" }, id: 0)
+  for decoy in 0..3 {
+    for (title, id) in [("Fall sale card", 1), ("Fall salecard", 2), ("Fall sale", 3)] {
+      intake = Intake {
+        sender: typed(["Acme", "Seed", "Co"], edit rng),
+        title: typed(title.words().list(), edit rng),
+        piece: piece(decoy, "2026-02-03"),
+      }
+
+      expect register.log(intake, today) == id
+      expect register.is_in_renters_name(register.mailings[id], 0)
+    }
+  }
+}
+
 test "the three weeks are counted from the first piece, so monthly mailings don't run together" {
   var register = two_lists_rented()
   expect register.log(catalog(0, "2026-02-01"), today) == 1
