@@ -17,16 +17,19 @@ pub type Grouping = by_date | part_of(MailingId) | apart_from(MailingId)
 
 pub fn Register.list_of(self, mailing: Mailing) -> ListId { @decoys[mailing.pieces[0].decoy].list }
 
+// Senders and titles are compared by this, since neither case nor spacing tells two pieces apart.
+pub fn wording_key(text: Str) -> Text { unicode.name_key(unicode.words(text).join(" ")) }
+
 // A mailing that goes to several rented lists is a use of each, so it's logged once for each.
 fn Register.looks_like(self, mailing: Mailing, intake: Intake) -> Bool {
   @list_of(mailing) == @decoys[intake.piece.decoy].list
-    and unicode.name_key(mailing.sender) == unicode.name_key(intake.sender)
-    and unicode.name_key(mailing.title) == unicode.name_key(intake.title)
+    and wording_key(mailing.sender) == wording_key(intake.sender)
+    and wording_key(mailing.title) == wording_key(intake.title)
 }
 
 pub fn Register.is_in_renters_name(self, mailing: Mailing, rental: RentalId) -> Bool {
   renter = @renters[@rentals[rental].agreement.renter]
-  unicode.name_key(mailing.sender) == unicode.name_key(renter.name)
+  wording_key(mailing.sender) == wording_key(renter.name)
 }
 
 fn days_apart(mailing: Mailing, piece: Piece) -> Int {

@@ -8,7 +8,7 @@ import ../parts/envelope { Envelope }
 import ../parts/forms { Problem, SuggestingField }
 import ../rules/records { DecoyId, Mailing, MailingId, Piece }
 import ../rules/refusal { Refusal }
-import ../rules/register { Grouping, Intake, is_kept_out_as_repeat }
+import ../rules/register { Grouping, Intake, is_kept_out_as_repeat, wording_key }
 import ../rules/tracing
 import ../wording
 import ./layout { Layout }
@@ -206,8 +206,9 @@ fn known_senders() -> List<Text> {
 }
 
 fn titles_from(sender: Str) -> List<Text> {
+  wanted = wording_key(sender)
   books.review.cases
-    .filter(case => case.mailing.sender == sender.trim())
+    .filter(case => wording_key(case.mailing.sender) == wanted)
     .map(case => case.mailing.title)
 }
 
