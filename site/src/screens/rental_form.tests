@@ -129,3 +129,14 @@ test "a backdated rental isn't blamed for mail that came before its decoys were 
   expect verdict_after_new_rental(register, "2027-02-20")
     == ["No recorded rental explains it", "Unexplained"]
 }
+
+test "a form that was left open doesn't take away a mailing that another tab has agreed" {
+  (tab, other) = (open_with(three_rentals(), "/rentals/2"), open_tab("/rentals/2"))
+  for each in [tab, other] { each.click("Amend") }
+  other.click("Add a mailing")
+  other.type("Mail date 3", "2027-04-20")
+  other.click("Save")
+  tab.type("Last day to mail", "2027-05-30")
+  tab.click("Save")
+  expect other.texts(css(".terms dd"))[2] == "0 of 3"
+}
