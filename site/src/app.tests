@@ -1,4 +1,4 @@
-import test_tabs { css, open_tab }
+import test_tabs { BrowserTab, css, open_tab }
 import ./rules/helpers { piece }
 import ./rules/records { Renter }
 import ./rules/register { Register }
@@ -39,6 +39,65 @@ test "an unknown address leads back to the findings" {
   tab = open_tab("/nowhere")
   tab.click("Go to the findings")
   expect tab.texts(css("h1")) == ["Findings"]
+}
+
+// A form that edits a record, with the buttons that open it, a field, and two things to type there.
+data Edit { address: Text, buttons: List<Text>, field: Text, values: (Text, Text) }
+
+fn Edit.open(self, tab: BrowserTab) {
+  tab.visit(@address)
+  for button in @buttons { tab.click(button) }
+}
+
+const edits: List<Edit> = [
+  Edit { address: "/lists", buttons: ["Edit Gardeners"], field: "Owner", values: ("Ann", "Bo") },
+  Edit {
+    address: "/renters",
+    buttons: ["Edit Bolt"],
+    field: "Contact, if you have one",
+    values: ("Ann", "Bo"),
+  },
+  Edit {
+    address: "/mailboxes",
+    buttons: ["Edit 2 Elm St"],
+    field: "Who collects the mail",
+    values: ("Ann", "Bo"),
+  },
+  Edit {
+    address: "/rentals/2",
+    buttons: ["Amend"],
+    field: "Last day to mail",
+    values: ("2027-05-01", "2027-05-02"),
+  },
+  Edit {
+    address: "/mail/1",
+    buttons: ["Correct", "Change the wording"],
+    field: "What it is",
+    values: ("Card", "Letter"),
+  },
+]
+
+test "of two open forms, the second to save is refused just if they're for the same record" {
+  (first, second) = (edits[each(0..edits.size)], edits[each(0..edits.size)])
+  var register = three_rentals()
+  log(edit register, "Acme", "Catalog", piece(2, "2026-10-20"))
+  (tab, other) = (open_with(register, "/"), open_tab("/"))
+  first.open(tab)
+  second.open(other)
+  tab.type(first.field, first.values.0)
+  other.type(second.field, second.values.1)
+  tab.click("Save")
+  other.click("Save")
+  if first == second {
+    expect other.has_text(css("form"), "changed in another tab")
+    expect other.value(second.field) == second.values.1
+  } else {
+    second.open(other)
+    expect other.value(second.field) == second.values.1
+  }
+
+  first.open(tab)
+  expect tab.value(first.field) == first.values.0
 }
 
 test "clicking and typing at random never breaks the page" {
