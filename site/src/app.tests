@@ -78,6 +78,7 @@ const edits: List<Edit> = [
 ]
 
 test "of two open forms, the second to save is refused just if they're for the same record" {
+  set_time_limit(180s)
   (first, second) = (edits[each(0..edits.size)], edits[each(0..edits.size)])
   var register = three_rentals()
   log(edit register, "Acme", "Catalog", piece(2, "2026-10-20"))

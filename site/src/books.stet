@@ -4,7 +4,8 @@ import locale
 import storage
 import time { Date }
 import ./rules/records {
-  Agreement, ListId, Mailbox, MailboxId, MailingId, MailingList, Piece, RentalId, Renter, RenterId,
+  Agreement, ListId, Mailbox, MailboxId, Mailing, MailingId, MailingList, Piece, Rental, RentalId,
+  Renter, RenterId,
 }
 import ./rules/refusal { Refusal }
 import ./rules/register { Flaw, Grouping, Intake, Register }
@@ -62,10 +63,24 @@ fn change<R: Owned>(make: pure fn(edit Register) -> R fails Refusal) -> R fails 
   @store.change(saved => make(edit saved.register))
 }
 
-pub fn save_renter(renter: Renter, id: RenterId?) { change(it => it.save_renter(renter, id: id)) }
+// A form saves all of its fields, which would undo anything that another tab has done to them. So
+// each edit says what its record `was` when the form opened. The register reports one that's gone.
+fn check_unchanged<T: Equal>(now: T?, was: T?) {
+  if now is not none and now != was { fail Refusal.changed_elsewhere }
+}
 
-pub fn save_mailbox(mailbox: Mailbox, id: MailboxId?) {
-  change(it => it.save_mailbox(mailbox, id: id))
+pub fn save_renter(renter: Renter, id: RenterId?, was: Renter?) {
+  change(it => {
+    if id is some(saved) { check_unchanged(it.renters.get(saved), was) }
+    it.save_renter(renter, id: id)
+  })
+}
+
+pub fn save_mailbox(mailbox: Mailbox, id: MailboxId?, was: Mailbox?) {
+  change(it => {
+    if id is some(saved) { check_unchanged(it.mailboxes.get(saved), was) }
+    it.save_mailbox(mailbox, id: id)
+  })
 }
 
 pub fn log(intake: Intake, grouping: Grouping) -> MailingId {
@@ -73,19 +88,33 @@ pub fn log(intake: Intake, grouping: Grouping) -> MailingId {
   change(it => it.log(intake, date, grouping: grouping))
 }
 
-pub fn save_list(list: MailingList, id: ListId?) { change(it => it.save_list(list, id: id)) }
+pub fn save_list(list: MailingList, id: ListId?, was: MailingList?) {
+  change(it => {
+    if id is some(saved) { check_unchanged(it.lists.get(saved), was) }
+    it.save_list(list, id: id)
+  })
+}
 
 pub fn add_rental(list: ListId, agreement: Agreement) -> RentalId {
   (date, seed) = (@today, u32(Random.below(1 << 32)))
   change(it => it.add_rental(list, agreement, date, seed))
 }
 
-pub fn amend(id: RentalId, agreement: Agreement) {
+pub fn amend(id: RentalId, agreement: Agreement, was: Rental?) {
   date = @today
-  change(it => it.amend(id, agreement, date))
+  change(it => {
+    check_unchanged(it.rentals.get(id), was)
+    it.amend(id, agreement, date)
+  })
 }
 
-pub fn reword(id: MailingId, sender: Str, title: Str) { change(it => it.reword(id, sender, title)) }
+pub fn reword(id: MailingId, sender: Str, title: Str, was: Mailing) {
+  change(it => {
+    check_unchanged(it.mailings.get(id)?.sender, was.sender)
+    check_unchanged(it.mailings.get(id)?.title, was.title)
+    it.reword(id, sender, title)
+  })
+}
 
 pub fn merge(from: MailingId, into: MailingId) { change(it => it.merge(from, into)) }
 

@@ -30,12 +30,13 @@ pub view CorrectMenu(case: Case) {
 }
 
 view RewordForm(case: Case, on.close) {
+  var was = case.mailing
   var sender = case.mailing.sender
   var title = case.mailing.title
   var problem: Refusal? = none
 
   fn save() {
-    books.reword(case.id, @sender.trim(), @title.trim())
+    books.reword(case.id, @sender.trim(), @title.trim(), @was)
     on.close()
   }
 

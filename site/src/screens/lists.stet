@@ -78,16 +78,12 @@ fn whereabouts(id: DecoyId) -> Text {
 }
 
 pub view ListForm(id: ListId?, on.close) {
-  var draft = if id is some(saved) {
-    books.register.lists[saved]
-  } else {
-    MailingList { name: "", owner: "" }
-  }
-
+  var was: MailingList? = id.map(saved => books.register.lists[saved])
+  var draft = @was else MailingList { name: "", owner: "" }
   var problem: Refusal? = none
 
   fn save() {
-    books.save_list(MailingList { name: @draft.name.trim(), owner: @draft.owner.trim() }, id)
+    books.save_list(MailingList { name: @draft.name.trim(), owner: @draft.owner.trim() }, id, @was)
     on.close()
   }
 

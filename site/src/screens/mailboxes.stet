@@ -58,12 +58,8 @@ view WatchCard(id: MailboxId, mailbox: Mailbox, on.edit) {
 }
 
 pub view MailboxForm(id: MailboxId?, on.close) {
-  var draft = if id is some(saved) {
-    books.register.mailboxes[saved]
-  } else {
-    Mailbox { keeper: "", street: "", town: "" }
-  }
-
+  var was: Mailbox? = id.map(saved => books.register.mailboxes[saved])
+  var draft = @was else Mailbox { keeper: "", street: "", town: "" }
   var problem: Refusal? = none
 
   fn save() {
@@ -74,7 +70,7 @@ pub view MailboxForm(id: MailboxId?, on.close) {
       town: @draft.town.trim(),
     }
 
-    books.save_mailbox(mailbox, id)
+    books.save_mailbox(mailbox, id, @was)
     on.close()
   }
 

@@ -6,7 +6,7 @@ import time { Date }
 import widgets/toasts
 import ../books
 import ../parts/forms { FormDialog }
-import ../rules/records { Agreement, ListId, RentalId, RenterId }
+import ../rules/records { Agreement, ListId, Rental, RentalId, RenterId }
 import ../rules/refusal { Refusal }
 import ../wording
 
@@ -15,23 +15,24 @@ const usual_term_days = 90
 data MailDate { key row: Int, date: Date? }
 
 pub view RentalForm(id: RentalId?, on.close) {
-  var list: ListId? = id.map(saved => books.register.rentals[saved].list)
-  var renter: RenterId? = saved_terms(id)?.renter
-  var starts: Date? = some(saved_terms(id)?.starts else books.today)
-  var ends: Date? = if saved_terms(id) is some(terms) {
+  var was: Rental? = id.map(saved => books.register.rentals[saved])
+  var list: ListId? = @was?.list
+  var renter: RenterId? = @was?.agreement.renter
+  var starts: Date? = some(@was?.agreement.starts else books.today)
+  var ends: Date? = if @was?.agreement is some(terms) {
     terms.ends
   } else {
     books.today.plus_days(usual_term_days)
   }
 
-  var mail_dates = first_rows(id)
+  var mail_dates = first_rows(@was)
   var problem: Refusal? = none
 
   fn save() {
     chosen = @list else fail Refusal.no_parties
     agreement = agreement_from(@renter, @starts, @ends, @mail_dates)
     if id is some(saved) {
-      books.amend(saved, agreement)
+      books.amend(saved, agreement, @was)
     } else {
       added = books.add_rental(chosen, agreement)
       toasts.show("{wording.rental_code(added)} has its decoys.", kind: :success)
@@ -122,10 +123,8 @@ view MailDates(edit rows: List<MailDate>, can_be_empty: Bool) {
   </fieldset>
 }
 
-fn saved_terms(id: RentalId?) -> Agreement? { books.register.rentals[try id].agreement }
-
-fn first_rows(id: RentalId?) -> List<MailDate> {
-  terms = saved_terms(id) else return [MailDate { row: 0, date: none }]
+fn first_rows(rental: Rental?) -> List<MailDate> {
+  terms = rental?.agreement else return [MailDate { row: 0, date: none }]
   List.filled_by(terms.mail_dates.size, row => MailDate { row, date: terms.mail_dates[row] })
 }
 

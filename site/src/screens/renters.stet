@@ -72,12 +72,13 @@ fn row_for(id: RenterId) -> RenterRow {
 }
 
 pub view RenterForm(id: RenterId?, on.close) {
-  var draft = if id is some(saved) { books.register.renters[saved] } else { Renter { name: "" } }
+  var was: Renter? = id.map(saved => books.register.renters[saved])
+  var draft = @was else Renter { name: "" }
   var problem: Refusal? = none
 
   fn save() {
     renter = Renter { name: @draft.name.trim(), contact: @draft.contact.trim() }
-    books.save_renter(renter, id)
+    books.save_renter(renter, id, @was)
     on.close()
   }
 
