@@ -118,3 +118,13 @@ test "a tab with a form open survives another tab's erasing the register" {
     expect tab.has_text(css("form"), "That's no longer in the register.")
   }
 }
+
+test "a change to the sample that stands in for a damaged register doesn't replace that" {
+  tab = open_tab("/renters")
+  tab.store(:unsent, "register", "half a regis")
+  tab.reload()
+  add_renter(tab)
+  tab.reload()
+  tab.click("Download the damaged register")
+  expect tab.downloads()[0].body == "half a regis".bytes
+}
