@@ -95,6 +95,45 @@ test "a damaged register isn't passed off as the sample, and can be downloaded" 
   expect tab.downloads()[0].body == "half a regis".bytes
 }
 
+fn press_all(tab: BrowserTab, address: Str, buttons: [Str]) {
+  tab.visit(address)
+  for button in buttons { tab.click(button) }
+}
+
+test "nothing but restoring or starting over replaces a damaged register" {
+  tab = open_tab("/")
+  tab.store(:unsent, "register", "half a regis")
+  always(
+    () => tab.stored(:unsent, "register") == "half a regis",
+    () => {
+      press_all(tab, "/lists", ["Edit Buckeye Anglers", "Save"])
+      press_all(tab, "/renters", ["Edit Portage Mutual", "Save"])
+      press_all(tab, "/mailboxes", ["Edit PO Box 2207", "Save"])
+      press_all(tab, "/rentals/1", ["Amend", "Save"])
+      press_all(tab, "/mail/1", ["Correct", "Change the wording", "Save"])
+      press_all(tab, "/mail/1", ["Correct", "Merge into another mailing"])
+      tab.type(css("select"), "Dahlia catalog, from Harrow & Finch Bulbs, Dec 4, 2026")
+      tab.click("Merge")
+      name = tab.texts(css("address b"))[0]
+      press_all(tab, "/mail/1", ["Split off the piece for {name}", "Split it off"])
+      press_all(tab, "/mail/1", ["Remove the piece for {name}", "Remove it"])
+      press_all(tab, "/mail/1", ["Log another piece"])
+      tab.type("Addressed to", name)
+      tab.click("Log it")
+      press_all(tab, "/rentals", ["Record a rental"])
+      tab.type("List", "Buckeye Anglers")
+      tab.type("Renter", "Portage Mutual")
+      tab.type("Mail date 1", "2027-04-15")
+      tab.click("Plant the decoys")
+      expect tab.has_text(css("form"), "The saved register is damaged.")
+    },
+  )
+
+  press_all(tab, "/backup", ["Start empty", "Erase and go on", "Renters"])
+  add_renter(tab)
+  expect tab.texts(css("tbody td:first-child")) == ["Dunn"]
+}
+
 test "a change that couldn't be saved is in the backup that's offered" {
   tab = open_with(three_rentals(), "/renters")
   tab.set_storage_full(true)
