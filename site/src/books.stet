@@ -60,6 +60,8 @@ pub fn replace_all(saved: Saved) { @store.set(saved) }
 // Every other change goes through here. It's made to the newest saved register, so two tabs can be
 // used at once, and nothing is saved if it's refused.
 fn change<R: Owned>(make: pure fn(edit Register) -> R fails Refusal) -> R fails Refusal {
+  // The sample is standing in for the person's own records, and mustn't be saved over them.
+  if @is_unreadable { fail Refusal.damaged }
   @store.change(saved => make(edit saved.register))
 }
 

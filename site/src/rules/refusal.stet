@@ -22,6 +22,7 @@ pub table Refusal        | message: Str {
   postmark_after_arrival | "The postmark can't be later than the day that the piece arrived."
   no_other_mailing       | "Choose the mailing to merge this one into."
   different_lists        | "Those mailings went to different lists, so each is a use of its own list."
+  damaged                | "The saved register is damaged. Restore a backup or start over first."
   changed_elsewhere      | "This was changed in another tab. Cancel, and open it again to see how."
   not_found              | "That's no longer in the register. It may have been changed in another tab."
 }
