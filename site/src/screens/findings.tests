@@ -1,4 +1,4 @@
-import test_tabs { css, open_tab, wait }
+import test_tabs { BrowserTab, css, open_tab, wait }
 import ../rules/helpers { agreement, day, piece }
 import ../rules/records { Agreement }
 import ./fixture { log, open_with, three_rentals, today }
@@ -38,16 +38,27 @@ test "a count shows only its own findings, until it's pressed again" {
   expect tab.count(css(".finding")) == 6
 }
 
-test "a long report is cut short until it's asked for, but its counts aren't" {
+// Bolt has two uses, and Acme's one mailing never came.
+fn open_after_flyers(count: Int) -> BrowserTab {
   var register = three_rentals()
-  for n in 0..12 {
+  for n in 0..count {
     log(edit register, "Bolt", "Flyer {n}", piece(4, "2027-01-20"))
   }
 
-  tab = open_with(register, "/")
+  open_with(register, "/")
+}
+
+test "a long report is cut short until it's asked for, but its counts aren't" {
+  tab = open_after_flyers(12)
   expect tab.texts(css(".topics b")) == ["10", "1", "0", "0"] and tab.count(css(".finding")) == 9
   tab.click("Show all 11")
   expect tab.count(css(".finding")) == 11
+}
+
+test "a long report is printed to its end" {
+  tab = open_after_flyers(12)
+  tab.set_printing(true)
+  expect tab.texts(css(".finding h2")).last() == "Acme (R-001)"
 }
 
 test "a tab that's left open sees a mailing become overdue" {
