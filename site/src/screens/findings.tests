@@ -61,6 +61,18 @@ test "a long report is printed to its end" {
   expect tab.texts(css(".finding h2")).last() == "Acme (R-001)"
 }
 
+test "the paper has as many findings as are counted on it, of any length or of one kind" {
+  set_time_limit(120s)
+  tab = open_after_flyers(each(2, 10, 11, 30))
+  counts = tab.texts(css(".topics b")).filter_map(count => count.to_int())
+  tab.set_printing(true)
+  expect tab.texts(css(".finding")).size == counts.sum()
+  tab.set_printing(false)
+  tab.click(css(".topics button:first-child"))
+  tab.set_printing(true)
+  expect tab.texts(css(".finding")).size == counts[0]
+}
+
 test "a tab that's left open sees a mailing become overdue" {
   var register = three_rentals()
   log(edit register, "Acme", "Catalog", piece(2, "2026-10-20"))
