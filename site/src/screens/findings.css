@@ -23,6 +23,8 @@
 .finding p { flex: 1 }
 .finding small { color: var(--muted-foreground) }
 
+@media screen { .finding.folded { display: none } }
+
 /* The headline's link covers the whole card. */
 .finding a { color: inherit; text-decoration: none }
 .finding a::after { content: ""; position: absolute; inset: 0 }

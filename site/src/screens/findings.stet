@@ -66,7 +66,9 @@ view Report() {
     </p>
   } else {
     <ul class="cards">
-      for position in 0..@shown { <Card item={@items[position]}/> }
+      for position, item in @items key position {
+        <Card item={item} is_folded={position >= @shown}/>
+      }
     </ul>
   }
   if @shown < @items.size {
@@ -74,8 +76,9 @@ view Report() {
   }
 }
 
-view Card(item: Item) {
-  <li class="sheet finding">
+// One that's folded away is still printed, since paper has no button to show it.
+view Card(item: Item, is_folded: Bool) {
+  <li class="sheet finding" class.folded={is_folded}>
     <div class="top"><Stamp mark={item.mark}/><small>{locale.date(item.date)}</small></div>
     <h2><a href={item.address}>{item.headline}</a></h2>
     <p>{item.detail}</p>

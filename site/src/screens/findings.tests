@@ -50,9 +50,10 @@ fn open_after_flyers(count: Int) -> BrowserTab {
 
 test "a long report is cut short until it's asked for, but its counts aren't" {
   tab = open_after_flyers(12)
-  expect tab.texts(css(".topics b")) == ["10", "1", "0", "0"] and tab.count(css(".finding")) == 9
+  expect tab.texts(css(".topics b")) == ["10", "1", "0", "0"]
+  expect tab.texts(css(".finding")).size == 9
   tab.click("Show all 11")
-  expect tab.count(css(".finding")) == 11
+  expect tab.texts(css(".finding")).size == 11
 }
 
 test "a long report is printed to its end" {
