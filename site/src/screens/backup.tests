@@ -68,8 +68,7 @@ test "a backup with what the forms never make is refused, with the reason" {
 }
 
 test "a register that was restored with such a flaw still opens, and can be put right" {
-  flawed = json.decode<Register>(json.encode(three_rentals()).replace("2026-12-31", "2026-09-30"))
-  tab = open_with(flawed, "/rentals/1")
+  tab = open_with(edited("2026-12-31", "2026-09-30"), "/rentals/1")
   expect tab.texts(css(".terms dd")) == ["Oct 1, 2026", "Sep 30, 2026", "0 of 1"]
   tab.click("Amend")
   tab.type("Last day to mail", "2026-12-31")
@@ -78,6 +77,19 @@ test "a register that was restored with such a flaw still opens, and can be put 
   tab.click("Download a backup")
   choose_backup(tab, tab.downloads()[0].body)
   expect tab.is_visible("Restore 3 rentals and 0 mailings?")
+}
+
+fn edited(was: Str, now: Str) -> Register {
+  json.decode<Register>(json.encode(three_rentals()).replace(was, now))
+}
+
+test "a backup that couldn't be restored says so as it's downloaded" {
+  tab = open_with(edited("2026-12-31", "2026-09-30"), "/backup")
+  tab.click("Download a backup")
+  expect tab.downloads().size == 1
+  expect tab.is_visible(
+    "That backup has a rental that ends before it starts, so it can't be restored until that's put right."
+  )
 }
 
 test "declining to start over keeps the register" {
