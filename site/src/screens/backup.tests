@@ -92,6 +92,22 @@ test "a backup that couldn't be restored says so as it's downloaded" {
   )
 }
 
+test "a download has a warning just if another browser would refuse it" {
+  (was, now) = each(
+    ("Bolt", "Dunn"),
+    ("Bolt", "ACME"),
+    ("Seed Club", ""),
+    ("Marlon Pettibone", "ADELE ABERNACK"),
+    ("2026-10-15", "2027-01-01"),
+    (`"next_mailing":1`, `"next_mailing":0`),
+  )
+  tab = open_with(edited(was, now), "/backup")
+  tab.click("Download a backup")
+  other = open_tab("/backup", browser: "laptop")
+  choose_backup(other, tab.downloads()[0].body)
+  expect tab.has_text(css("body"), "can't be restored") != other.is_visible("Erase and go on")
+}
+
 test "declining to start over keeps the register" {
   tab = open_with(three_rentals(), "/backup")
   tab.click("Start empty")
