@@ -93,8 +93,13 @@ fn contents(register: Register) -> Text {
   "{register.rentals.size.with_noun("rental", "rentals")} and {register.mailings.size.with_noun("mailing", "mailings")}"
 }
 
+// One with a flaw is still downloaded, since it may be the only copy and can be mended by hand.
 fn download_backup() {
-  Files.download(File([books.backup()], "decoy-register-{books.today}.json"))
+  text = books.backup()
+  Files.download(File([text], "decoy-register-{books.today}.json"))
+  _ = books.read_backup(text) catch flaw {
+    toasts.show("{flaw.reason}, so it can't be restored until that's put right.", kind: :error)
+  }
 }
 
 action restore(file: File) {
