@@ -225,6 +225,17 @@ pub fn Review.case(self, id: MailingId) -> Case? { @cases.first_where(case => ca
 
 // Returns the line that a traced mailing has in its rental's account.
 pub fn Review.entry_of(self, case: Case) -> Entry? {
+  // The stamp on a mailing comes from this, so it mustn't be another mailing's line.
+  claim if case.verdict is :traced(id) and id < @accounts.size {
+    if result is some(entry) {
+      @accounts[id].has(entry) and entry.sighting?.mailing == case.id
+    } else {
+      every entry in @accounts[id] { entry.sighting?.mailing != case.id }
+    }
+  }
+
+  claim if case.verdict is not :traced(_) { result is none }
+
   :traced(rental) = case.verdict else return none
   @accounts[rental].first_where(entry => entry.sighting?.mailing == case.id)
 }
