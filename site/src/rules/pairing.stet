@@ -74,10 +74,8 @@ fn dues_of(overdue: [Date], sightings: [Sighting]) -> Dues {
   for date in overdue.sorted() {
     free = sightings.filter(it => it.may_have_gone_out_on(date) and not mailings.has(it.mailing))
 
-    // A later date is least likely to need one with this day's postmark, and then the earliest.
-    if free.min_by(it => (not it.is_postmarked, it.sent_by)) is some(earliest) {
-      _ = mailings.add(earliest.mailing)
-    }
+    // The earliest is the one that a later date has least use for.
+    if free.min_by(it => it.sent_by) is some(earliest) { _ = mailings.add(earliest.mailing) }
   }
 
   Dues { dates: Set.of(overdue), mailings }

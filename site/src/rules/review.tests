@@ -174,6 +174,7 @@ test "of two close dates, the one that's missing is the one that the mail fits l
 test "a postmark that's on or just before the second date doesn't excuse the first" {
   var register = agreed_for([march_1, march_15])
   log(edit register, "Card", piece(0, "2026-03-17", postmark: each("2026-03-12", "2026-03-15")))
+  if each(false, true) { log(edit register, "Card", piece(1, "2026-03-18")) }
   expect lines_on(register, "2026-03-25") == [(:missing, march_1, none), (:allowed, march_15, 1)]
 }
 

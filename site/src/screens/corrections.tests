@@ -39,6 +39,26 @@ test "the wording can be changed" {
   expect tab.texts(css("main > header hgroup > *")) == ["Postcard", "From Acme to Gardeners"]
 }
 
+test "a rewording is refused if another tab changed the sender, but not if it removed a piece" {
+  is_sender_changed = each(false, true)
+  var register = logged_twice()
+  register.merge(2, 1)
+  (tab, other) = (open_with(register, "/mail/1"), open_tab("/mail/1"))
+  for button in ["Correct", "Change the wording"] { tab.click(button) }
+  if is_sender_changed {
+    for button in ["Correct", "Change the wording"] { other.click(button) }
+    other.type("Sender, as printed", "Zed")
+    other.click("Save")
+  } else {
+    for button in ["Remove the piece for Delia Ellsworth", "Remove it"] { other.click(button) }
+  }
+
+  tab.type("What it is", "Postcard")
+  tab.click("Save")
+  (title, sender) = if is_sender_changed { ("Catalog", "Zed") } else { ("Postcard", "Acme") }
+  expect other.texts(css("main > header hgroup > *")) == [title, "From {sender} to Gardeners"]
+}
+
 test "a piece is only removed once that's confirmed, and an empty mailing goes with it" {
   tab = open_with(logged_twice(), "/mail/2")
   tab.click("Remove the piece for Marlon Pettibone")
