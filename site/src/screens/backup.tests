@@ -1,7 +1,8 @@
 import json
 import test_tabs { BrowserTab, css, open_tab, role }
 import ../rules/helpers { piece }
-import ./fixture { log, open_with, three_rentals, with_anglers }
+import ../rules/records { Renter }
+import ./fixture { autumn, log, open_with, rented, three_rentals, with_anglers }
 
 with test_tabs
 
@@ -194,4 +195,79 @@ test "a change to the sample that stands in for a damaged register doesn't repla
   tab.reload()
   tab.click("Download the damaged register")
   expect tab.downloads()[0].body == "half a regis".bytes
+}
+
+// Records a rental for the autumn, and returns its decoys' names.
+fn record_rental(tab: BrowserTab, renter: Str, list: Str = "Gardeners") -> List<Text> {
+  press_all(tab, "/rentals", ["Record a rental"])
+  tab.type("List", list)
+  tab.type("Renter", renter)
+  tab.type("Handed over on", "2026-10-01")
+  tab.type("Last day to mail", "2026-12-31")
+  tab.type("Mail date 1", "2026-10-15")
+  tab.click("Plant the decoys")
+  names = tab.texts(css("address b"))
+  expect names.size == 3
+  names
+}
+
+fn take_backup(tab: BrowserTab) -> List<u8> {
+  press_all(tab, "/backup", ["Download a backup"])
+  tab.downloads().last()?.body else panic("nothing was downloaded")
+}
+
+// Returns the rentals that the question says the backup lacks.
+fn ask_to_restore(tab: BrowserTab, bytes: [u8]) -> List<Text> {
+  tab.visit("/backup")
+  choose_backup(tab, bytes)
+  expect tab.is_visible("Erase and go on")
+  tab.texts(css("dialog li"))
+}
+
+fn count_in(bytes: [u8], names: [Text]) -> Int { names.count(name => bytes.contains(name)) }
+
+// R-001 to R-003, which have six decoys between them. Dunn has no rental yet.
+fn before_dunn() -> Register {
+  var register = rented([autumn, autumn, autumn])
+  register.save_renter(Renter { name: "Dunn" })
+  register
+}
+
+test "after a restore, no rental gets a decoy from the backup, and later decoys are shared" {
+  tab = open_with(before_dunn(), "/")
+  backup = take_backup(tab)
+  _ = record_rental(tab, "Dunn")
+  _ = ask_to_restore(tab, backup)
+  tab.click("Erase and go on")
+  tab.reload()
+  (first, second) = (record_rental(tab, "Cobb"), record_rental(tab, "Bolt"))
+  expect count_in(backup, first) == 0 and count_in(backup, second) == 0
+  expect second.count(name => first.has(name)) == 1
+  tab.visit("/rentals/1")
+  expect tab.texts(css("address b")) == ["Adele Abernack", "Marlon Pettibone", "Delia Ellsworth"]
+}
+
+test "a browser that never knew the later rentals doesn't reuse the backup's decoys either" {
+  backup = take_backup(open_with(before_dunn(), "/"))
+  other = open_tab("/", browser: "laptop")
+  expect ask_to_restore(other, backup) == []
+  other.click("Erase and go on")
+  expect count_in(backup, record_rental(other, "Cobb")) == 0
+}
+
+// R-001 to R-003, as a register and a backup were written before restores were recorded.
+const saved_long_ago: Str = embed "old_backup.json"
+
+test "an old register goes on sharing its decoys, unless it's restored as a backup" {
+  is_restored = each(false, true)
+  tab = open_tab("/")
+  if is_restored {
+    _ = ask_to_restore(tab, saved_long_ago)
+    tab.click("Erase and go on")
+  } else {
+    tab.store(:unsent, "register", saved_long_ago)
+    tab.reload()
+  }
+
+  expect count_in(saved_long_ago, record_rental(tab, "Cobb")) == if is_restored { 0 } else { 3 }
 }

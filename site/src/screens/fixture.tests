@@ -6,6 +6,7 @@ import ../rules/records { Agreement, Mailbox, MailingList, Piece, Renter }
 import ../rules/register { Intake, Register }
 
 pub const today = day("2027-03-01")
+pub const autumn = agreement("2026-10-01", "2026-12-31", ["2026-10-15"])
 
 // One list, rented three times. The rentals have the decoys 0 1 2, 0 3 4 and 1 3 5.
 pub fn three_rentals() -> Register {

@@ -1,7 +1,7 @@
 import test_tabs { BrowserTab, css, open_tab }
-import ../rules/helpers { agreement, piece }
+import ../rules/helpers { piece }
 import ../rules/register { Register }
-import ./fixture { log, open_with, rented, three_rentals, with_anglers }
+import ./fixture { autumn, log, open_with, rented, three_rentals, with_anglers }
 
 with test_tabs
 
@@ -111,8 +111,6 @@ fn verdict_after_new_rental(register: Register, handed_over: Str) -> List<Text> 
   tab.visit("/mail/1")
   tab.texts(css(".verdict :is(h2, .stamp)"))
 }
-
-const autumn = agreement("2026-10-01", "2026-12-31", ["2026-10-15"])
 
 test "a late use that came this morning still stands after the list is rented again" {
   var register = rented([autumn])
