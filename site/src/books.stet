@@ -47,6 +47,9 @@ pub fn backup() -> Text { json.encode(@store.value) }
 // Refuses a file that's damaged, or that breaks one of the register's rules.
 pub fn read_backup(text: Str) -> Saved {
   claim if succeeds { result.register.is_sound() }
+  claim if succeeds {
+    every decoy in result.register.decoys { decoy.is_restored }
+  }
 
   saved = json.try_decode<Saved>(text) else fail Flaw.unreadable
   if saved.register.flaw() is some(flaw) { fail flaw }

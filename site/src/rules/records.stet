@@ -20,8 +20,9 @@ pub data Renter is Json { name: Text, contact: Text = "" }
 // An address where a member of staff collects the decoys' mail. A closed one gets no new rentals.
 pub data Mailbox is Json { keeper: Text, street: Text, town: Text, is_open: Bool = true }
 
-// An invented person, who is planted in copies of one list.
-pub data Decoy is Json { name: Text, list: ListId, mailbox: MailboxId }
+// An invented person, who is planted in copies of one list. One that's restored from a backup may
+// also be in copies that were handed over after the backup was taken.
+pub data Decoy is Json { name: Text, list: ListId, mailbox: MailboxId, is_restored: Bool = false }
 
 // The renter got the list on `starts`, and may use it once for each of the `mail_dates`, up to and
 // including `ends`. An agreement that has been called off has no mail dates.

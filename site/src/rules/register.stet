@@ -49,6 +49,12 @@ pub type Register {
         @rentals[id].list == was.list and @rentals[id].decoys == was.decoys
       })
   }
+  // A restored decoy may be in a copy that the register has forgotten, so no new rental gets one.
+  claim every method {
+    every id, rental in @rentals {
+      id < old @rentals.size or (every decoy in rental.decoys { not @decoys[decoy].is_restored })
+    }
+  }
   // A mailing's number is never used again, so an old link or an open form can't reach another.
   claim every method {
     @next_mailing >= old @next_mailing
