@@ -53,7 +53,7 @@ pub fn read_backup(text: Str) -> Saved {
 
   saved = json.try_decode<Saved>(text) else fail Flaw.unreadable
   if saved.register.flaw() is some(flaw) { fail flaw }
-  saved
+  Saved { ..saved, register: saved.register.restored() }
 }
 
 pub fn unreadable_text() -> Text { Storage.get(:unsent, storage_key) else "" }

@@ -83,6 +83,16 @@ pub fn Register.new() -> Register {
   }
 }
 
+// Returns the register that a backup of this one is restored as.
+pub fn Register.restored(self) -> Register {
+  claim identical(result, Register { ..self, decoys: result.decoys })
+  claim result.decoys.size == @decoys.size
+  claim every id, decoy in @decoys { result.decoys[id] == Decoy { ..decoy, is_restored: true } }
+  claim if @is_sound() { result.is_sound() }
+
+  Register { ..self, decoys: @decoys.map(decoy => Decoy { ..decoy, is_restored: true }) }
+}
+
 pub proof fn no_two_rentals_have_the_same_decoys(register: Register, a: RentalId, b: RentalId) {
   require a < register.rentals.size and b < register.rentals.size and a != b
   claim any id in register.rentals[a].decoys { not register.rentals[b].decoys.has(id) }

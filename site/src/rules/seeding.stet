@@ -30,7 +30,7 @@ pub fn have_own_names(decoys: [Decoy]) -> Bool {
 // Whether a new rental of the list may be given this decoy.
 pub fn is_usable(id: DecoyId, list: ListId, decoys: [Decoy], mailboxes: [Mailbox]) -> Bool {
   decoy = decoys.get(id) else return false
-  decoy.list == list and mailboxes.get(decoy.mailbox)?.is_open == true
+  decoy.list == list and not decoy.is_restored and mailboxes.get(decoy.mailbox)?.is_open == true
 }
 
 // None of the `barred` decoys is reused.

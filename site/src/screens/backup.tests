@@ -45,7 +45,7 @@ test "a backup keeps the mail with its postmarks and numbers, and isn't taken fo
   other.visit("/backup")
   expect not other.is_visible("Start your own register")
   other.click("Download a backup")
-  expect json.decode<Saved>(other.downloads()[0].body) == Saved { register }
+  expect json.decode<Saved>(other.downloads()[0].body) == Saved { register: register.restored() }
 }
 
 test "a backup in which two rentals have the same decoys is refused" {
