@@ -271,3 +271,15 @@ test "an old register goes on sharing its decoys, unless it's restored as a back
 
   expect count_in(saved_long_ago, record_rental(tab, "Cobb")) == if is_restored { 0 } else { 3 }
 }
+
+const forgetting = "The backup lacks these rentals, so their mail may be put down to someone else:"
+
+test "the question before a restore names the rental that would be forgotten" {
+  tab = open_with(before_dunn(), "/")
+  backup = take_backup(tab)
+  _ = record_rental(tab, "Dunn")
+  expect ask_to_restore(tab, backup) == ["Dunn (R-004)"] and tab.is_visible(forgetting)
+  tab.click("Cancel")
+  expect tab.has_text(css("hgroup"), "It has 4 rentals and 0 mailings.")
+  expect ask_to_restore(tab, take_backup(tab)) == [] and not tab.is_visible(forgetting)
+}
