@@ -283,3 +283,36 @@ test "the question before a restore names the rental that would be forgotten" {
   expect tab.has_text(css("hgroup"), "It has 4 rentals and 0 mailings.")
   expect ask_to_restore(tab, take_backup(tab)) == [] and not tab.is_visible(forgetting)
 }
+
+test "a rental is listed as lacking just if none in the backup has its three names" {
+  (was, now, lacking) = each<(Text, Text, List<Text>)>(
+    ("Bolt", "Dunn", []),
+    ("Gilda Larkspur", "GILDA LARKSPUR", []),
+    ("[0,3,4]", "[4,0,3]", []),
+    ("Gilda Larkspur", "Gilda Redfern", ["Bolt (R-002)"]),
+    ("Adele Abernack", "Adele Redfern", ["Acme (R-001)", "Bolt (R-002)"]),
+    ("[1,3,5]", "[2,3,5]", ["Cobb (R-003)"]),
+  )
+  tab = open_with(three_rentals(), "/")
+  expect ask_to_restore(tab, take_backup(tab).replace(was, now)) == lacking
+}
+
+test "a rental isn't lacking for having another code in the backup" {
+  tab = open_with(three_rentals(), "/")
+  swapped =
+    take_backup(tab).replace("[0,1,2]", "@").replace("[1,3,5]", "[0,1,2]").replace("@", "[1,3,5]")
+  expect ask_to_restore(tab, swapped) == []
+}
+
+test "a rental that another tab records while the question is open is listed too" {
+  tab = open_with(before_dunn(), "/")
+  expect ask_to_restore(tab, take_backup(tab)) == []
+  _ = record_rental(open_tab("/"), "Dunn")
+  expect tab.texts(css("dialog li")) == ["Dunn (R-004)"]
+}
+
+test "the sample's rentals aren't listed as lacking, but one that was added to them is" {
+  tab = open_tab("/")
+  _ = record_rental(tab, "Portage Mutual", list: "Buckeye Anglers")
+  expect ask_to_restore(tab, saved_long_ago) == ["Portage Mutual (R-008)"]
+}
