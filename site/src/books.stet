@@ -56,6 +56,11 @@ pub fn read_backup(text: Str) -> Saved {
   Saved { ..saved, register: saved.register.restored() }
 }
 
+// Returns the person's own rentals that restoring this would forget.
+pub fn rentals_lacking_from(restored: Register) -> List<RentalId> {
+  @register.rentals_lacking_from(restored).filter(id => not @is_sample or id >= sample.rental_count)
+}
+
 pub fn unreadable_text() -> Text { Storage.get(:unsent, storage_key) else "" }
 
 pub fn replace_all(saved: Saved) { @store.set(saved) }

@@ -39,6 +39,9 @@ const deals = [
   Deal { list: 2, renter: 3, starts: -75, ends: 30, mail_dates: [-52] },
 ]
 
+// The sample can be added to, and any later rental is the person's own.
+pub const rental_count = deals.size
+
 // Each has the rental, the sender, the title, the day that it began to arrive, and which of the
 // rental's decoys it reached. The pieces come a day apart.
 const drops: List<(Size, Text, Text, Int, List<Size>)> = [

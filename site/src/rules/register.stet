@@ -93,6 +93,32 @@ pub fn Register.restored(self) -> Register {
   Register { ..self, decoys: @decoys.map(decoy => Decoy { ..decoy, is_restored: true }) }
 }
 
+// Returns the rentals that restoring the backup would forget. A rental is known by its decoys'
+// names, since a code can stand for another rental after an earlier restore.
+pub fn Register.rentals_lacking_from(self, backup: Register) -> List<RentalId> {
+  claim every id: RentalId {
+    result.has(id)
+      == (id < @rentals.size
+        and (every other in backup.rentals {
+          not are_same_names(@name_keys(@rentals[id]), backup.name_keys(other))
+        }))
+  }
+
+  kept = backup.rentals.map(rental => backup.name_keys(rental))
+  @rental_ids().filter(id => {
+    names = @name_keys(@rentals[id])
+    not kept.any(others => are_same_names(names, others))
+  })
+}
+
+fn Register.name_keys(self, rental: Rental) -> List<Text> {
+  rental.decoys.map(id => unicode.name_key(@decoys[id].name))
+}
+
+fn are_same_names(a: [Text], b: [Text]) -> Bool {
+  a.all(name => b.has(name)) and b.all(name => a.has(name))
+}
+
 pub proof fn no_two_rentals_have_the_same_decoys(register: Register, a: RentalId, b: RentalId) {
   require a < register.rentals.size and b < register.rentals.size and a != b
   claim any id in register.rentals[a].decoys { not register.rentals[b].decoys.has(id) }

@@ -13,3 +13,8 @@
   border-radius: var(--radius);
   color: var(--ink);
 }
+
+/* A long list scrolls by itself, so that the warning and the buttons stay in sight. */
+.lacking { margin-block: 0.5rem; overflow-wrap: anywhere }
+
+@media screen { .lacking { max-height: 35dvh; overflow-y: auto } }

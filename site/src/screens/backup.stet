@@ -7,9 +7,10 @@ import widgets/dialog
 import widgets/toasts
 import ../books { Saved }
 import ../rules/register { Register }
+import ../wording
 import ./layout { Layout }
 
-data Offer { saved: Saved, question: Text }
+data Offer { saved: Saved, question: Text, is_backup: Bool }
 
 // A register that will replace this one, if the person agrees.
 var offered: Offer? = none
@@ -110,25 +111,28 @@ action restore(file: File) {
     return toasts.show("{flaw.reason}, so nothing was changed.", kind: :error)
   }
 
-  offer(saved, "Restore {contents(saved.register)}?")
+  offer(saved, "Restore {contents(saved.register)}?", is_backup: true)
 }
 
 fn start_empty() {
   offer(Saved { register: Register() }, "Start an empty register?")
 }
 
-fn offer(saved: Saved, question: Str) { @offered = Offer { saved, question } }
+fn offer(saved: Saved, question: Str, is_backup: Bool = false) {
+  @offered = Offer { saved, question, is_backup }
+}
 
 // `dialog.confirm` withdraws a question that follows the choice of a file, so this asks in its
 // place.
 pub view ReplaceDialog() {
-  Offer { saved, question } = @offered else return
+  Offer { saved, question, is_backup } = @offered else return
 
   <dialog.AlertDialog class="confirm" aria-label={question} on.close={@offered = none}>
     <h2>{question}</h2>
     <p>"This erases everything that's here now, including {contents(books.register)}."</p>
+    if is_backup { <LackingRentals backup={saved.register}/> }
     <div class="confirm-buttons">
-      <button on.click={@offered = none}>"Cancel"</button>
+      <button autofocus on.click={@offered = none}>"Cancel"</button>
       <button
         class="danger"
         on.click={
@@ -141,4 +145,17 @@ pub view ReplaceDialog() {
       </button>
     </div>
   </dialog.AlertDialog>
+}
+
+view LackingRentals(backup: Register) {
+  live lacking = books.rentals_lacking_from(backup)
+
+  if not @lacking.is_empty() {
+    <p class="alert warning">
+      "The backup lacks these rentals, so their mail may be put down to someone else:"
+    </p>
+    <ul class="lacking">
+      for id in @lacking { <li>{wording.name_and_code(id)}</li> }
+    </ul>
+  }
 }
