@@ -138,3 +138,63 @@ test "a form that was left open doesn't take away a mailing that another tab has
   tab.click("Save")
   expect other.texts(css(".terms dd"))[2] == "0 of 3"
 }
+
+// Acme's R-001 and Bolt's R-002 both explain the card. Only R-001 has decoy 1.
+fn with_shared_card() -> Register {
+  var register = rented([autumn, autumn])
+  log(edit register, "Acme", "Card", piece(0, "2026-10-10"))
+  register
+}
+
+fn amend(tab: BrowserTab, field: Str, date: Str) {
+  tab.click("Amend")
+  tab.type(field, date)
+  tab.click("Save")
+}
+
+// Returns each mailing in the question, with its verdict now and afterwards.
+fn listed(tab: BrowserTab) -> List<Text> {
+  tab.texts(css(".shifts :is(b, dd)")).chunks(3).map(parts => parts.join(" | "))
+}
+
+fn handover(tab: BrowserTab) -> Text { tab.texts(css(".terms dd"))[0] }
+
+const card_to_bolt = "Card | Acme (R-001) or Bolt (R-002) | Bolt (R-002)"
+const letter_to_nobody = "Letter | Acme (R-001) | Unexplained"
+
+test "a handover that moves past a piece, either way, is only saved once that's agreed" {
+  (tab, other) = (open_with(with_shared_card(), "/rentals/1"), open_tab("/mail/1"))
+  amend(tab, "Handed over on", "2026-10-12")
+  expect listed(tab) == [card_to_bolt] and tab.is_visible("From Acme, first arrived Oct 10, 2026")
+  if each(false, true) { tab.click("Go back") } else { tab.press("escape") }
+  expect listed(tab) == [] and tab.value("Handed over on") == "2026-10-12"
+  expect other.texts(css(".verdict h2")) == ["2 rentals could explain it"]
+
+  tab.click("Save")
+  tab.click("Amend it anyway")
+  expect handover(tab) == "Oct 12, 2026" and tab.count(css("dialog")) == 0
+  expect other.texts(css(".verdict h2")) == ["Traced to Bolt (R-002)"]
+
+  amend(tab, "Handed over on", "2026-10-01")
+  expect listed(tab) == ["Card | Bolt (R-002) | Acme (R-001) or Bolt (R-002)"]
+  tab.click("Amend it anyway")
+  amend(tab, "Handed over on", "2026-10-10")
+  amend(tab, "Last day to mail", "2026-12-30")
+  expect tab.texts(css(".terms dd"))[..2] == ["Oct 10, 2026", "Dec 30, 2026"]
+}
+
+test "mail that another tab logs while the question is open has to be agreed to as well" {
+  (tab, other) = (open_with(with_shared_card(), "/rentals/1"), open_tab("/log"))
+  amend(tab, "Handed over on", "2026-10-12")
+  other.type("Addressed to", "Marlon Pettibone")
+  other.type("Sender, as printed", "Acme")
+  other.type("What it is", "Letter")
+  other.type("Arrived", "2026-10-11")
+  other.click("Log it")
+  expect listed(tab) == [card_to_bolt]
+  tab.click("Amend it anyway")
+  expect listed(tab) == [card_to_bolt, letter_to_nobody]
+  expect other.texts(css(".verdict h2")) == ["Traced to Acme (R-001)"]
+  tab.click("Amend it anyway")
+  expect other.texts(css(".verdict h2")) == ["No recorded rental explains it"]
+}
