@@ -9,7 +9,7 @@ import ./records {
 }
 import ./refusal { Refusal }
 import ./seeding
-import ./tracing
+import ./tracing { Verdict }
 
 part register_flaws
 part register_mail
@@ -49,6 +49,8 @@ pub type Register {
         @rentals[id].list == was.list and @rentals[id].decoys == was.decoys
       })
   }
+  // Only an amendment alters an agreement, so nothing else can move mail off a rental or onto it.
+  claim every method except [amend] { @rentals.starts_with(old @rentals) }
   // A restored decoy may be in a copy that the register has forgotten, so no new rental gets one.
   claim every method {
     every id, rental in @rentals {
@@ -243,14 +245,42 @@ fn Register.decoys_mailed_since(self, day: Date) -> Set<DecoyId> {
   mailed
 }
 
+// What an amendment would do to one mailing's verdict, as the person is shown it.
+pub data Shift {
+  mailing: MailingId,
+  sender: Text,
+  title: Text,
+  first_arrival: Date,
+  before: Verdict,
+  after: Verdict,
+}
+
 // A rental keeps its decoys whatever else is changed, since they're already in the renter's copy.
-pub fn Register.amend(edit self, id: RentalId, agreement: Agreement, today: Date) {
+pub fn Register.amend(
+  edit self,
+  id: RentalId,
+  agreement: Agreement,
+  today: Date,
+  agreed: [Shift] = [],
+) {
   claim succeeds == (id < old @rentals.size and (old self).allows(agreement, today))
   claim identical(self, Register { ..old self, rentals: @rentals })
 
   // No other rental's mail is put down to this agreement's renter.
   claim if succeeds {
     @rentals == (old @rentals).with_item_at(id, Rental { ..(old @rentals)[id], agreement })
+  }
+
+  // No mailing gains or loses a candidate, unless the person has agreed to that very change.
+  claim every number, mailing in @mailings {
+    (every other, was in old @rentals {
+      tracing.explains(@rentals[other], mailing) == tracing.explains(was, mailing)
+    })
+      or (any shift in agreed {
+        shift.mailing == number
+          and shift.before == tracing.trace_mailing(old @rentals, mailing)
+          and shift.after == tracing.trace_mailing(@rentals, mailing)
+      })
   }
 
   if id >= @rentals.size or agreement.renter >= @renters.size { fail Refusal.not_found }
