@@ -8,7 +8,7 @@ import ./rules/records {
   Renter, RenterId,
 }
 import ./rules/refusal { Refusal }
-import ./rules/register { Flaw, Grouping, Intake, Register }
+import ./rules/register { Flaw, Grouping, Intake, Register, Shift }
 import ./rules/review { review_register }
 import ./sample
 
@@ -110,11 +110,11 @@ pub fn add_rental(list: ListId, agreement: Agreement) -> RentalId {
   change(it => it.add_rental(list, agreement, date, seed))
 }
 
-pub fn amend(id: RentalId, agreement: Agreement, was: Rental?) {
+pub fn amend(id: RentalId, agreement: Agreement, was: Rental?, agreed: [Shift]) {
   date = @today
   change(it => {
     check_unchanged(it.rentals.get(id), was)
-    it.amend(id, agreement, date)
+    it.amend(id, agreement, date, agreed: agreed)
   })
 }
 

@@ -255,6 +255,41 @@ pub data Shift {
   after: Verdict,
 }
 
+// Returns the mailings that the rental would begin or cease to explain, if it had that agreement.
+pub fn Register.shifts(self, id: RentalId, agreement: Agreement) -> List<Shift> {
+  require id < @rentals.size
+  spec after = @rentals.with_item_at(id, Rental { ..@rentals[id], agreement })
+  claim every number, mailing in @mailings {
+    if tracing.explains(@rentals[id], mailing) != tracing.explains(after[id], mailing) {
+      any shift in result { shift.mailing == number }
+    }
+  }
+
+  claim every shift in result {
+    @mailings.get(shift.mailing) is some(mailing)
+      and tracing.explains(@rentals[id], mailing) != tracing.explains(after[id], mailing)
+      and shift.before == tracing.trace_mailing(@rentals, mailing)
+      and shift.after == tracing.trace_mailing(after, mailing)
+  }
+
+  var amended = copy @rentals
+  amended[id].agreement = agreement
+  var shifts = List<Shift>()
+  for number, mailing in @mailings {
+    if tracing.explains(@rentals[id], mailing) == tracing.explains(amended[id], mailing) { continue }
+    shifts.push(Shift {
+      mailing: number,
+      sender: mailing.sender,
+      title: mailing.title,
+      first_arrival: mailing.first_arrival(),
+      before: tracing.trace_mailing(@rentals, mailing),
+      after: tracing.trace_mailing(amended, mailing),
+    })
+  }
+
+  shifts
+}
+
 // A rental keeps its decoys whatever else is changed, since they're already in the renter's copy.
 pub fn Register.amend(
   edit self,
@@ -263,7 +298,11 @@ pub fn Register.amend(
   today: Date,
   agreed: [Shift] = [],
 ) {
-  claim succeeds == (id < old @rentals.size and (old self).allows(agreement, today))
+  claim succeeds
+    == (id < old @rentals.size
+      and (old self).allows(agreement, today)
+      and (every shift in (old self).shifts(id, agreement) { agreed.has(shift) }))
+
   claim identical(self, Register { ..old self, rentals: @rentals })
 
   // No other rental's mail is put down to this agreement's renter.
@@ -285,6 +324,7 @@ pub fn Register.amend(
 
   if id >= @rentals.size or agreement.renter >= @renters.size { fail Refusal.not_found }
   check_dates(agreement, today)
+  if not @shifts(id, agreement).all(shift => agreed.has(shift)) { fail Refusal.not_agreed }
   @rentals[id].agreement = agreement
 }
 

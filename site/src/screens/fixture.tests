@@ -49,9 +49,11 @@ pub fn log(edit register: Register, sender: Str, title: Str, piece: Piece) {
   _ = register.log(Intake { sender, title, piece }, today)
 }
 
+pub fn saved_text(register: Register) -> Text { "\{\"register\":{json.encode(register)}}" }
+
 pub fn open_with(register: Register, address: Str) -> BrowserTab {
   tab = open_tab(address)
-  tab.store(:unsent, "register", "\{\"register\":{json.encode(register)}}")
+  tab.store(:unsent, "register", saved_text(register))
   tab.reload()
   tab
 }

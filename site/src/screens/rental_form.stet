@@ -8,7 +8,9 @@ import ../books
 import ../parts/forms { FormDialog }
 import ../rules/records { Agreement, ListId, Rental, RentalId, RenterId }
 import ../rules/refusal { Refusal }
+import ../rules/register { Shift }
 import ../wording
+import ./amendment { AmendmentQuestion, Question }
 
 const usual_term_days = 90
 
@@ -27,12 +29,17 @@ pub view RentalForm(id: RentalId?, on.close) {
 
   var mail_dates = first_rows(@was)
   var problem: Refusal? = none
+  var question: Question? = none
 
-  fn save() {
+  fn save(agreed: [Shift]) {
+    (@problem, @question) = (none, none)
     chosen = @list else fail Refusal.no_parties
     agreement = agreement_from(@renter, @starts, @ends, @mail_dates)
     if id is some(saved) {
-      books.amend(saved, agreement, @was)
+      books.amend(saved, agreement, @was, agreed) catch :not_agreed {
+        @question = Question(saved, agreement, is_asked_again: not agreed.is_empty())
+        return
+      }
     } else {
       added = books.add_rental(chosen, agreement)
       toasts.show("{wording.rental_code(added)} has its decoys.", kind: :success)
@@ -46,7 +53,7 @@ pub view RentalForm(id: RentalId?, on.close) {
     title={if id is none { "New rental" } else { "Amend the rental" }}
     accept={if id is none { "Plant the decoys" } else { "Save" }}
     refusal={@problem}
-    on.save={save() catch refusal { @problem = refusal }}
+    on.save={save([]) catch refusal { @problem = refusal }}
     on.close={on.close()}
   >
     <div class="pair">
@@ -71,6 +78,15 @@ pub view RentalForm(id: RentalId?, on.close) {
       </small>
     }
   </FormDialog>
+  if @question is some(asked) {
+    // Each list gets a dialog of its own, so a press that was meant for the last can't agree to it.
+    <AmendmentQuestion
+      key={asked}
+      question={asked}
+      on.agree={save(value) catch refusal { @problem = refusal }}
+      on.close={@question = none}
+    />
+  }
 }
 
 view Choice(label: Str, names: [Text], edit chosen: Size?, ...select) {

@@ -1,7 +1,7 @@
-import test_tabs { BrowserTab, css, open_tab }
-import ../rules/helpers { piece }
+import test_tabs { BrowserTab, css, open_tab, wait }
+import ../rules/helpers { day, piece }
 import ../rules/register { Register }
-import ./fixture { autumn, log, open_with, rented, three_rentals, with_anglers }
+import ./fixture { autumn, log, open_with, rented, saved_text, three_rentals, with_anglers }
 
 with test_tabs
 
@@ -197,4 +197,67 @@ test "mail that another tab logs while the question is open has to be agreed to 
   expect other.texts(css(".verdict h2")) == ["Traced to Acme (R-001)"]
   tab.click("Amend it anyway")
   expect other.texts(css(".verdict h2")) == ["No recorded rental explains it"]
+}
+
+test "new mail is asked about, with the focus on going back, even if this tab hadn't heard of it" {
+  var register = with_shared_card()
+  tab = open_with(register, "/rentals/1")
+  amend(tab, "Handed over on", "2026-10-12")
+  log(edit register, "Acme", "Letter", piece(1, "2026-10-11"))
+  saved = saved_text(register)
+  tab.store(:unsent, "register", saved, is_heard: each(true, false))
+  tab.click("Amend it anyway")
+  expect listed(tab) == [card_to_bolt, letter_to_nobody] and tab.is_focused("Go back")
+  expect tab.is_visible(
+    "Another tab has changed what this would do, so it wasn't saved. Look again."
+  )
+  expect tab.stored(:unsent, "register") == saved
+}
+
+test "the question has just the mailings whose candidates change, and the renter that was typed" {
+  var register = rented([Agreement { ..autumn, starts: day("2026-10-12") }, autumn])
+  log(edit register, "Acme", "Card", piece(0, "2026-10-10"))
+  log(edit register, "Acme", "On the day", piece(1, "2026-10-12"))
+  log(edit register, "Acme", "Slow", piece(1, "2026-10-20", postmark: "2026-10-11"))
+  log(edit register, "Bolt", "Bolt's own", piece(3, "2026-10-05"))
+  tab = open_with(register, "/rentals/1")
+  tab.click("Amend")
+  tab.type("Renter", "Cobb")
+  tab.type("Handed over on", "2026-10-01")
+  tab.click("Save")
+  expect listed(tab)
+    == ["Card | Bolt (R-002) | Cobb (R-001) or Bolt (R-002)", "Slow | Unexplained | Cobb (R-001)"]
+}
+
+test "a yes isn't taken for a verdict that has changed, or for a rental that another tab amended" {
+  number = each(1, 2)
+  (tab, other) = (open_with(with_shared_card(), "/rentals/1"), open_tab("/rentals/{number}"))
+  amend(tab, "Handed over on", "2026-10-12")
+  amend(other, "Handed over on", "2026-10-11")
+  other.click("Amend it anyway")
+  tab.click("Amend it anyway")
+  if number == 1 {
+    expect listed(tab) == [] and tab.has_text(css("form"), "changed in another tab")
+  } else {
+    expect listed(tab) == ["Card | Acme (R-001) | Unexplained"] and handover(tab) == "Oct 1, 2026"
+  }
+}
+
+// Once the list scrolls and has its warning, the next one's button is in the very same place.
+test "a double click doesn't agree to a list that its first half brought up" {
+  set_time_limit(120s)
+  var register = with_shared_card()
+  for n in 0..12 {
+    log(edit register, "Acme", "Flyer {n}", piece(1, "2026-10-11"))
+  }
+
+  tab = open_with(register, "/rentals/1")
+  amend(tab, "Handed over on", "2026-10-12")
+  for title in ["Letter", "Catalog"] {
+    log(edit register, "Acme", title, piece(1, "2026-10-11"))
+    tab.store(:unsent, "register", saved_text(register))
+    wait(1s)
+    tab.double_click("Amend it anyway")
+    expect listed(tab).size == register.mailings.size and handover(tab) == "Oct 1, 2026"
+  }
 }
