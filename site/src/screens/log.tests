@@ -324,3 +324,54 @@ test "a sender's mailings are suggested, in whatever case the sender is typed" {
   tab.type("What it is", "Cat")
   expect tab.texts(role(:option)) == ["Catalog"]
 }
+
+test "a straggler with the mailing's postmark is the same use, and with another isn't" {
+  (postmark, is_same) = each(("2026-10-15", true), ("2026-10-16", false))
+  tab = open_acme()
+  log_card(tab, a, "2026-10-17", postmark: "2026-10-15")
+  enter_card(tab, b, "2026-11-10", postmark: postmark)
+  expect tab.is_checked("Part of the mailing that first came on Oct 17, 2026") == is_same
+  expect tab.is_visible("Together, the 2 pieces point to Acme (R-001).") == is_same
+  tab.click("Log it")
+  expect mailing_sizes(tab) == if is_same { ["2"] } else { ["1", "1"] }
+  expect account(tab)[0] == if is_same { "1 of 1" } else { "2 of 1" }
+  tab.visit("/")
+  expect tab.is_visible("Nothing needs attention.") == is_same
+}
+
+test "the box still keeps a piece out of the mailing that has its postmark" {
+  tab = open_acme()
+  log_card(tab, a, "2026-10-17", postmark: "2026-10-15")
+  enter_card(tab, b, "2026-11-10", postmark: "2026-10-15")
+  tab.click("Part of the mailing that first came on Oct 17, 2026")
+  expect tab.is_visible("By itself, this piece points to Acme (R-001).")
+  tab.click("Log it")
+  expect mailing_sizes(tab) == ["1", "1"]
+}
+
+test "a repeat is kept out, and says why, though the mailing has its postmark" {
+  tab = open_acme()
+  log_card(tab, a, "2026-10-17")
+  log_card(tab, b, "2026-10-18", postmark: "2026-10-15")
+  enter_card(tab, a, each("2026-10-30", "2026-11-30"), postmark: "2026-10-15")
+  expect tab.texts(css(".same .warning"))
+    == ["That mailing already reached this decoy on Oct 17, 2026, so this looks like a repeat."]
+  tab.click("Log it")
+  expect mailing_sizes(tab) == ["1", "2"]
+}
+
+test "each piece of two drops goes to the one with its postmark, though the other is nearer" {
+  tab = open_acme(mail_dates: ["2026-10-15", "2026-10-29"])
+  log_card(tab, a, "2026-10-19", postmark: "2026-10-15")
+  log_card(tab, a, "2026-11-02", postmark: "2026-10-29")
+  log_card(tab, b, "2026-10-28", postmark: "2026-10-15")
+  log_card(tab, b, "2026-11-15", postmark: "2026-10-29")
+  for (id, postmark) in [(1, "Postmarked Oct 15, 2026"), (2, "Postmarked Oct 29, 2026")] {
+    tab.visit("/mail/{id}")
+    expect tab.texts(css(".postmark")) == [postmark, postmark]
+  }
+
+  expect account(tab) == ["2 of 2", "Allowed", "Allowed"]
+  tab.visit("/")
+  expect tab.is_visible("Nothing needs attention.")
+}
