@@ -276,7 +276,10 @@ pub fn Register.shifts(self, id: RentalId, agreement: Agreement) -> List<Shift> 
   amended[id].agreement = agreement
   var shifts = List<Shift>()
   for number, mailing in @mailings {
-    if tracing.explains(@rentals[id], mailing) == tracing.explains(amended[id], mailing) { continue }
+    if tracing.explains(@rentals[id], mailing) == tracing.explains(amended[id], mailing) {
+      continue
+    }
+
     shifts.push(Shift {
       mailing: number,
       sender: mailing.sender,

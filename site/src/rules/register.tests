@@ -178,11 +178,22 @@ fn Drawn.gap(self, other: Drawn) -> Int {
   (@arrived - other.arrived - lag).abs()
 }
 
+fn Drawn.postmark(self) -> Int? { @arrived - try @transit }
+
 // Returns the position of the group that the piece joins. It shares no code with the register.
 fn plain_choice(groups: [List<Drawn>], drawn: Drawn) -> Size? {
-  for distance in 0..=21 {
+  if drawn.postmark() is some(day) and nearest(groups, drawn, 60, day) is some(position) {
+    return position
+  }
+
+  nearest(groups, drawn, 21, none)
+}
+
+fn nearest(groups: [List<Drawn>], drawn: Drawn, reach: Int, postmark: Int?) -> Size? {
+  for distance in 0..=reach {
     for first_day in [drawn.arrived - distance, drawn.arrived + distance] {
       for position, group in groups {
+        if postmark is not none and group.all(it => it.postmark() != postmark) { continue }
         gaps = group.filter(it => it.decoy == drawn.decoy).map(it => it.gap(drawn))
         if group.map(it => it.arrived).min() == first_day
             and (gaps.is_empty() or gaps.any(gap => gap <= 3)) {
@@ -198,16 +209,20 @@ fn plain_choice(groups: [List<Drawn>], drawn: Drawn) -> Size? {
 test "pieces are grouped as a plain model groups them, in whatever order they come" (seed: u32) {
   var rng = random.new(seed), groups = List<List<Drawn>>()
   var intakes = List<Intake>(), expected = List<MailingId>()
+  has_stragglers = each(false, true)
   for _ in 0..16 {
-    transit: Int? = if rng.below(2) == 0 { rng.below(12) } else { none }
-    drawn = Drawn { decoy: rng.below(3), arrived: rng.below(60), transit }
+    // Stragglers were mailed on one of a few days, so that their postmarks often match.
+    came = rng.below(60)
+    days = if has_stragglers { came + rng.below(6) } else { rng.below(12) }
+    transit: Int? = if rng.below(2) == 0 { days } else { none }
+    drawn = Drawn { decoy: rng.below(3), arrived: came, transit }
     position = plain_choice(groups, drawn) else groups.size
     if position == groups.size { groups.push([]) }
     groups[position].push(drawn)
     expected.push(position + 1)
 
     arrived = day("2026-01-01").plus_days(drawn.arrived) else panic("that's in 2026")
-    postmark = if transit is some(days) { arrived.plus_days(-days) } else { none }
+    postmark = if transit is not none { arrived.plus_days(-days) } else { none }
     sent = Piece { decoy: drawn.decoy, arrived, postmark }
     intakes.push(Intake { sender: "Acme", title: "Catalog", piece: sent })
   }

@@ -54,6 +54,13 @@ fn are_close(a: Piece, b: Piece) -> Bool {
   time.days_between(from, to).abs() <= duplicate_days
 }
 
+fn has_postmark_of(mailing: Mailing, piece: Piece) -> Bool {
+  claim result
+    == (piece.postmark is some(day) and any other in mailing.pieces { other.postmark == some(day) })
+
+  piece.postmark is not none and mailing.pieces.any(other => other.postmark == piece.postmark)
+}
+
 // A mailing reaches each decoy once, apart from duplicates, so a repeat was sent separately.
 fn repeats(mailing: Mailing, piece: Piece) -> Bool {
   mailing.reached(piece.decoy)
@@ -69,7 +76,7 @@ fn Register.may_join(self, mailing: Mailing, intake: Intake) -> Bool {
   }
 
   claim result
-    == (days_apart(mailing, piece) <= 21
+    == ((days_apart(mailing, piece) <= 21 or has_postmark_of(mailing, piece))
       and (is_first_for_decoy or is_duplicate)
       and @looks_like(mailing, intake))
 
@@ -160,6 +167,16 @@ pub fn Register.log(
   spec is_known = any _, mailing in old @mailings { (old self).may_join(mailing, intake) }
   claim if succeeds and is_known and grouping is not :apart_from(_) {
     @mailings.size == old @mailings.size
+  }
+
+  // Nor does it pass over a mailing that it may join and that has its postmark.
+  claim every _, mailing in old @mailings {
+    if succeeds
+        and grouping is :by_date
+        and (old self).may_join(mailing, intake)
+        and has_postmark_of(mailing, intake.piece) {
+      (old @mailings).get(result) is some(joined) and has_postmark_of(joined, intake.piece)
+    }
   }
 
   // The piece goes where the form's preview said, and no other piece moves.

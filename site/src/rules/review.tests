@@ -125,6 +125,31 @@ test "a renter who mails the same piece again and again has a use for each time"
   expect use_count(review_register(register, today).accounts[0]) == gaps.size
 }
 
+test "however late postmarked pieces come, each drop is one use, and has its own pieces" (
+  gaps: Gaps,
+  seed: u32,
+) {
+  var register = rented(1), rng = random.new(seed), mailed = day("2026-01-01")
+  var stragglers = List<Piece>()
+  for gap in gaps {
+    mailed = mailed.plus_days(gap) else panic("that's in 2026")
+    for decoy in 0..3 {
+      arrived = mailed.plus_days(rng.below(100)) else panic("that's in 2026")
+      piece = Piece { decoy, arrived, postmark: mailed }
+
+      // One decoy gets every drop first, since drops that reach different ones can look like one.
+      if decoy == 0 { log(edit register, "Card", piece) } else { stragglers.push(piece) }
+    }
+  }
+
+  rng.shuffle(edit stragglers)
+  for straggler in stragglers { log(edit register, "Card", straggler) }
+  expect use_count(review_register(register, today).accounts[0]) == gaps.size
+  for _, mailing in register.mailings {
+    expect mailing.pieces.map(it => it.postmark) == [mailing.pieces[0].postmark; 3]
+  }
+}
+
 test "mail from before a rental began doesn't excuse its agreed mailing" {
   var register = rented(1)
   log(edit register, "Catalog", piece(0, "2025-12-31"))
