@@ -2,7 +2,8 @@ part of register
 
 // Logs the mail, and keeps the pieces of one mailing together so that they count as one use.
 
-// The pieces of one mailing are expected within this many days of the first.
+// The pieces of one mailing are expected within this many days of the first, unless a postmark
+// shows that they belong.
 pub const mailing_spread_days = 21
 
 // Two pieces for one decoy that are within this many days of each other are duplicates.
@@ -61,6 +62,10 @@ fn has_postmark_of(mailing: Mailing, piece: Piece) -> Bool {
   piece.postmark is not none and mailing.pieces.any(other => other.postmark == piece.postmark)
 }
 
+fn is_within_reach(mailing: Mailing, piece: Piece) -> Bool {
+  days_apart(mailing, piece) <= mailing_spread_days or has_postmark_of(mailing, piece)
+}
+
 // A mailing reaches each decoy once, apart from duplicates, so a repeat was sent separately.
 fn repeats(mailing: Mailing, piece: Piece) -> Bool {
   mailing.reached(piece.decoy)
@@ -80,20 +85,24 @@ fn Register.may_join(self, mailing: Mailing, intake: Intake) -> Bool {
       and (is_first_for_decoy or is_duplicate)
       and @looks_like(mailing, intake))
 
-  days_apart(mailing, intake.piece) <= mailing_spread_days
+  is_within_reach(mailing, intake.piece)
     and not repeats(mailing, intake.piece)
     and @looks_like(mailing, intake)
 }
 
-// Returns the mailing with the same list, sender and title that's nearest in time, with those that
-// the piece may join coming first. Of two that are as near, it's the one that first arrived
-// earlier.
+// Returns the mailing with the same list, sender and title that fits the piece best. First come
+// those that it may join and that have its postmark, then others that it may join, and then those
+// that it's only kept out of as a repeat. Among equals it's the nearest in time, and then the one
+// that first arrived earlier.
 pub fn Register.lookalike(self, intake: Intake) -> MailingId? {
   claim if result is some(id) { @mailings.has(id) and @looks_like(@mailings[id], intake) }
   claim every _, mailing in @mailings {
     if @looks_like(mailing, intake) {
       result is some(id)
-        and (@may_join(@mailings[id], intake) or is_as_near(@mailings[id], mailing, intake.piece))
+        and (@may_join(@mailings[id], intake)
+          or is_as_near(@mailings[id], mailing, intake.piece)
+          or (is_kept_out_as_repeat(@mailings[id], intake.piece)
+            and not is_kept_out_as_repeat(mailing, intake.piece)))
     }
   }
 
@@ -101,15 +110,30 @@ pub fn Register.lookalike(self, intake: Intake) -> MailingId? {
     if @may_join(mailing, intake) {
       result is some(id)
         and @may_join(@mailings[id], intake)
-        and is_as_near(@mailings[id], mailing, intake.piece)
+        and fits_as_well(@mailings[id], mailing, intake.piece)
     }
   }
 
   alike = @mailings.keys().filter(id => @looks_like(@mailings[id], intake))
   alike.min_by(id => {
     mailing = @mailings[id]
-    (not @may_join(mailing, intake), days_apart(mailing, intake.piece), mailing.first_arrival())
+    joins = @may_join(mailing, intake)
+    (
+      not joins,
+      not (joins and has_postmark_of(mailing, intake.piece)),
+      not is_within_reach(mailing, intake.piece),
+      days_apart(mailing, intake.piece),
+      mailing.first_arrival(),
+    )
   })
+}
+
+spec fn fits_as_well(chosen: Mailing, other: Mailing, piece: Piece) -> Bool {
+  if has_postmark_of(chosen, piece) == has_postmark_of(other, piece) {
+    is_as_near(chosen, other, piece)
+  } else {
+    has_postmark_of(chosen, piece)
+  }
 }
 
 spec fn is_as_near(chosen: Mailing, other: Mailing, piece: Piece) -> Bool {
@@ -122,7 +146,7 @@ spec fn is_as_near(chosen: Mailing, other: Mailing, piece: Piece) -> Bool {
 pub fn Register.destination(self, intake: Intake, grouping: Grouping) -> MailingId? {
   claim every _, mailing in @mailings {
     if grouping is :by_date and @may_join(mailing, intake) {
-      result is some(id) and is_as_near(@mailings[id], mailing, intake.piece)
+      result is some(id) and fits_as_well(@mailings[id], mailing, intake.piece)
     }
   }
 
@@ -145,9 +169,9 @@ pub fn Register.destination(self, intake: Intake, grouping: Grouping) -> Mailing
   if @may_join(@mailings[nearest], intake) { nearest } else { none }
 }
 
-// Whether the piece came near enough to be part of the mailing, and is only kept out as a repeat.
+// Whether the piece's dates would make it part of the mailing, and it's only kept out as a repeat.
 pub fn is_kept_out_as_repeat(mailing: Mailing, piece: Piece) -> Bool {
-  days_apart(mailing, piece) <= mailing_spread_days and repeats(mailing, piece)
+  is_within_reach(mailing, piece) and repeats(mailing, piece)
 }
 
 pub fn Register.log(
@@ -172,7 +196,8 @@ pub fn Register.log(
   // Nor does it pass over a mailing that it may join and that has its postmark.
   claim every _, mailing in old @mailings {
     if succeeds
-        and grouping is :by_date
+        and grouping != :part_of(result)
+        and grouping is not :apart_from(_)
         and (old self).may_join(mailing, intake)
         and has_postmark_of(mailing, intake.piece) {
       (old @mailings).get(result) is some(joined) and has_postmark_of(joined, intake.piece)

@@ -375,3 +375,13 @@ test "each piece of two drops goes to the one with its postmark, though the othe
   tab.visit("/")
   expect tab.is_visible("Nothing needs attention.")
 }
+
+test "a repeat that's only in reach by its postmark is pointed out, ahead of a nearer mailing" {
+  tab = open_acme()
+  log_card(tab, a, "2026-10-17")
+  log_card(tab, b, "2026-10-18", postmark: "2026-10-15")
+  log_card(tab, c, "2026-11-15")
+  enter_card(tab, a, "2026-12-20", postmark: "2026-10-15")
+  expect not tab.is_checked("Part of the mailing that first came on Oct 17, 2026")
+  expect tab.count(css(".same .warning")) == 1
+}
