@@ -11,9 +11,9 @@ fn choose_backup(tab: BrowserTab, bytes: [u8]) {
   tab.type(css("input[type=file]"), "backup.json")
 }
 
-fn add_renter(tab: BrowserTab) {
+fn add_renter(tab: BrowserTab, name: Str = "Dunn") {
   tab.click("Add a renter")
-  tab.type("Name", "Dunn")
+  tab.type("Name", name)
   tab.click("Save")
 }
 
@@ -169,6 +169,22 @@ test "a change that couldn't be saved is in the backup that's offered" {
   add_renter(tab)
   tab.click("Download it now")
   expect tab.downloads()[0].body.contains("Dunn")
+}
+
+test "a reload asks first while a change is unsaved, and doesn't once a save has succeeded" {
+  is_room_made = each(false, true)
+  tab = open_with(three_rentals(), "/renters")
+  tab.set_storage_full(true)
+  add_renter(tab)
+  if is_room_made {
+    tab.set_storage_full(false)
+    add_renter(tab, name: "Eads")
+  }
+
+  tab.reload()
+  expect tab.browser_messages() == if is_room_made { [] } else { ["Leave site?"] }
+  expect tab.texts(css("tbody td:first-child"))[3..]
+    == if is_room_made { ["Dunn", "Eads"] } else { [] }
 }
 
 test "a tab with a form open survives another tab's erasing the register" {
