@@ -187,6 +187,30 @@ test "a reload asks first while a change is unsaved, and doesn't once a save has
     == if is_room_made { ["Dunn", "Eads"] } else { [] }
 }
 
+test "leaving asks just if it would lose a change, of any kind, and a link never asks" {
+  set_time_limit(120s)
+  (is_full, is_closed) = each((false, false), (true, false), (true, true))
+  tab = open_with(three_rentals(), "/renters")
+  tab.set_storage_full(is_full)
+  match each("add", "add, and be refused", "restore", "start over") {
+    "add" => add_renter(tab)
+    "add, and be refused" => {
+      for _ in 0..2 { add_renter(tab) }
+      tab.click("Cancel")
+    }
+    "restore" => {
+      _ = ask_to_restore(tab, saved_long_ago)
+      tab.click("Erase and go on")
+    }
+    else => press_all(tab, "/backup", ["Load the sample", "Erase and go on"])
+  }
+
+  for link in ["Mail", "Backup"] { tab.click(link) }
+  expect tab.address() == "/backup" and tab.browser_messages() == []
+  if is_closed { tab.close() } else { tab.reload() }
+  expect open_tab("/").browser_messages() == if is_full { ["Leave site?"] } else { [] }
+}
+
 test "a tab with a form open survives another tab's erasing the register" {
   (address, button) =
     each(("/rentals/2", "Amend"), ("/renters", "Edit Bolt"), ("/mailboxes", "Edit 2 Elm St"))
