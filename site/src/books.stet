@@ -1,4 +1,5 @@
 // The page's state: the register that's saved in this browser, and what follows from it.
+import browser
 import json { Json }
 import locale
 import storage
@@ -40,6 +41,14 @@ task follow_the_date {
     await sleep(1m)
     @today = local_today()
   }
+}
+
+// A change that couldn't be saved is only in this page. `router.ask_before_leaving` would also ask
+// at each link, which loses nothing.
+task ask_before_losing_a_change {
+  run while @has_save_failed
+
+  window.on_beforeunload(event => event.prevent_default())
 }
 
 pub fn backup() -> Text { json.encode(@store.value) }
