@@ -2,7 +2,7 @@ import json
 import test_tabs { BrowserTab, css, open_tab, role }
 import ../rules/helpers { piece }
 import ../rules/records { Renter }
-import ./fixture { autumn, log, open_with, rented, three_rentals, with_anglers }
+import ./fixture { autumn, log, open_with, rented, saved_text, three_rentals, with_anglers }
 
 with test_tabs
 
@@ -355,4 +355,33 @@ test "the sample's rentals aren't listed as lacking, but one that was added to t
   tab = open_tab("/")
   _ = record_rental(tab, "Portage Mutual", list: "Buckeye Anglers")
   expect ask_to_restore(tab, saved_long_ago) == ["Portage Mutual (R-008)"]
+}
+
+test "with no mailing number left, a new mailing is refused, but a piece can still join one" {
+  var register = rented([autumn])
+  for decoy in 0..2 {
+    log(edit register, "Acme", "Card", piece(decoy, "2026-10-19"))
+  }
+
+  tab = open_tab("/")
+  backup = saved_text(register).replace(`"next_mailing":2`, `"next_mailing":9223372036854775807`)
+  _ = ask_to_restore(tab, backup)
+  tab.click("Erase and go on")
+  restored = tab.stored(:unsent, "register")
+  refusal = "The register has run out of mailing numbers, so it can't begin another mailing."
+  press_all(tab, "/mail/1", ["Split off the piece for Marlon Pettibone", "Split it off"])
+  expect tab.is_visible(refusal) and tab.count(css(".envelope")) == 2
+
+  tab.visit("/log")
+  tab.type("Addressed to", "Delia Ellsworth")
+  tab.type("Sender, as printed", "Acme")
+  tab.type("What it is", "Letter")
+  tab.type("Arrived", "2026-10-20")
+  tab.click("Log it")
+  expect tab.texts(css("form [role=alert]")) == [refusal]
+  expect tab.stored(:unsent, "register") == restored
+
+  tab.type("What it is", "Card")
+  tab.click("Log it")
+  expect tab.address() == "/mail/1" and tab.count(css(".envelope")) == 3
 }
