@@ -320,3 +320,31 @@ test "a backup's next mailing can't be numbered below 1" {
   saved = json.encode(furnished()).replace(`"next_mailing":1`, `"next_mailing":0`)
   expect json.decode<Register>(saved).flaw() == :misnumbered
 }
+
+type Numbering = log_anew | log_alike | split
+
+test "the last numbers are each used once, and then what needs one changes nothing" (
+  steps: List<Numbering>,
+) {
+  var left = each(0..3), register = two_lists_rented()
+  for decoy in 0..3 { _ = register.log(catalog(decoy, "2026-02-01"), today) }
+  next = `"next_mailing":` + "{Int.max_value() - left}"
+  register = json.decode<Register>(json.encode(register).replace(`"next_mailing":2`, next))
+  for n, step in steps {
+    was = copy register
+    intake = catalog(0, "2026-02-01")
+    id = match step {
+      :log_anew => register.log(Intake { ..intake, title: "Number {n}" }, today)
+      :log_alike => register.log(intake, today)
+      :split => register.split_off(1, register.mailings[1].pieces[0])
+    } catch _ {
+      expect step != :log_alike and left == 0 and register == was
+      continue
+    }
+
+    if step != :log_alike {
+      expect left > 0 and id == Int.max_value() - left
+      left -= 1
+    }
+  }
+}

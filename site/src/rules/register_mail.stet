@@ -294,6 +294,9 @@ spec fn Register.times_reached(self, decoy: DecoyId) -> Int {
 fn Register.begin_mailing(edit self, intake: Intake) -> MailingId {
   require intake.piece.decoy < @decoys.size
 
+  // The count can come from a backup, so it may be anywhere.
+  claim never panics
+
   id = @next_mailing
   @mailings[id] = Mailing { sender: intake.sender, title: intake.title, pieces: [intake.piece] }
   @next_mailing += 1
