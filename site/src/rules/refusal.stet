@@ -21,6 +21,7 @@ pub table Refusal        | message: Str {
   no_title               | "Describe the piece, so that others from its mailing can be matched to it."
   arrives_in_future      | "A piece can't have arrived later than today."
   postmark_after_arrival | "The postmark can't be later than the day that the piece arrived."
+  no_numbers_left        | "The register has run out of mailing numbers, so it can't begin another mailing."
   no_other_mailing       | "Choose the mailing to merge this one into."
   different_lists        | "Those mailings went to different lists, so each is a use of its own list."
   damaged                | "The saved register is damaged. Restore a backup or start over first."

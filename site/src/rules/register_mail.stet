@@ -245,7 +245,8 @@ pub fn Register.log(
       and intake.piece.is_in_order()
       and intake.piece.arrived <= today
       and not intake.sender.is_blank()
-      and not intake.title.is_blank())
+      and not intake.title.is_blank()
+      and ((old self).has_number_left() or (old self).destination(intake, grouping) is not none))
 
   if intake.piece.decoy >= @decoys.size { fail Refusal.not_found }
   check_piece(intake.piece, today)
@@ -255,6 +256,7 @@ pub fn Register.log(
     return id
   }
 
+  if not @has_number_left() { fail Refusal.no_numbers_left }
   @begin_mailing(intake)
 }
 
@@ -291,10 +293,12 @@ spec fn Register.times_reached(self, decoy: DecoyId) -> Int {
   @mailings.values().count(mailing => mailing.reached(decoy))
 }
 
+// The count can come from a backup, so it may be anywhere.
+fn Register.has_number_left(self) -> Bool { @next_mailing < Int.max_value() }
+
 fn Register.begin_mailing(edit self, intake: Intake) -> MailingId {
   require intake.piece.decoy < @decoys.size
-
-  // The count can come from a backup, so it may be anywhere.
+  proved require @has_number_left()
   claim never panics
 
   id = @next_mailing
@@ -369,7 +373,7 @@ pub fn Register.remove_piece(edit self, id: MailingId, piece: Piece) {
 
 // Takes a piece out of its mailing, to begin one of its own.
 pub fn Register.split_off(edit self, id: MailingId, piece: Piece) -> MailingId {
-  claim succeeds == (old self).has_piece(id, piece)
+  claim succeeds == ((old self).has_piece(id, piece) and (old self).has_number_left())
   claim if succeeds {
     not (old @mailings).has(result)
       and @changes_only(old self, [id, result])
@@ -380,6 +384,7 @@ pub fn Register.split_off(edit self, id: MailingId, piece: Piece) -> MailingId {
   claim @piece_count() == old @piece_count()
 
   mailing = @mailings.get(id) else fail Refusal.not_found
+  if not @has_number_left() { fail Refusal.no_numbers_left }
   intake = Intake { sender: mailing.sender, title: mailing.title, piece }
   @remove_piece(id, piece)
   @begin_mailing(intake)
