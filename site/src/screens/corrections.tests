@@ -1,7 +1,7 @@
-import test_tabs { css, open_tab }
+import test_tabs { BrowserTab, css, open_tab }
 import ../rules/helpers { piece }
 import ../rules/register { Register }
-import ./fixture { log, open_with, three_rentals }
+import ./fixture { log, open_with, shown_choices, three_rentals }
 
 with test_tabs
 
@@ -115,4 +115,24 @@ test "two tabs that merge the same mailings in opposite ways lose no piece" {
   for tab in tabs {
     expect tab.texts(css("address b")) == ["Marlon Pettibone", "Delia Ellsworth"]
   }
+}
+
+const same_as = "It's the same mailing as"
+
+// Opens the first of three mailings' merge form, and chooses the second.
+fn choose_second_of_three() -> BrowserTab {
+  var register = logged_twice()
+  log(edit register, "Acme", "Postcard", piece(0, "2026-11-20"))
+  tab = open_with(register, "/mail/1")
+  for button in ["Correct", "Merge into another mailing"] { tab.click(button) }
+  tab.type(same_as, "Fall catalog, from Acme, Oct 22, 2026")
+  tab
+}
+
+test "the merge form returns to its prompt if another tab removes the mailing that was chosen" {
+  (tab, other) = (choose_second_of_three(), open_tab("/mail/2"))
+  for button in ["Remove the piece for Marlon Pettibone", "Remove it"] { other.click(button) }
+  expect shown_choices(tab) == ["Choose…"]
+  tab.click("Merge")
+  expect tab.texts(css("form [role=alert]")) == ["Choose the mailing to merge this one into."]
 }

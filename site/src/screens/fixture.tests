@@ -64,3 +64,6 @@ pub fn rows(tab: BrowserTab) -> List<Text> {
     tab.texts(css("tbody tr:nth-child({row + 1}) td")).join(" | ")
   })
 }
+
+// Returns what each select in the open form reads, leaving out any that's blank.
+pub fn shown_choices(tab: BrowserTab) -> List<Text> { tab.texts(css("dialog option:checked")) }
