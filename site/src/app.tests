@@ -2,7 +2,7 @@ import test_tabs { BrowserTab, css, open_tab }
 import ./rules/helpers { piece }
 import ./rules/records { Renter }
 import ./rules/register { Register }
-import ./screens/fixture { log, open_with, three_rentals }
+import ./screens/fixture { log, open_with, saved_text, shown_choices, three_rentals, with_anglers }
 
 with test_tabs
 
@@ -99,6 +99,50 @@ test "of two open forms, the second to save is refused just if they're for the s
 
   first.open(tab)
   expect tab.value(first.field) == first.values.0
+}
+
+// A select, with the buttons that open its form, and two of its options.
+data Pick { address: Text, buttons: List<Text>, field: Text, lost: Text, kept: Text }
+
+const picks: List<Pick> = [
+  Pick {
+    address: "/rentals",
+    buttons: ["Record a rental"],
+    field: "List",
+    lost: "Anglers",
+    kept: "Gardeners",
+  },
+  Pick {
+    address: "/rentals",
+    buttons: ["Record a rental"],
+    field: "Renter",
+    lost: "Dunn",
+    kept: "Cobb",
+  },
+  Pick { address: "/rentals/1", buttons: ["Amend"], field: "Renter", lost: "Dunn", kept: "Cobb" },
+  Pick {
+    address: "/mail/1",
+    buttons: ["Correct", "Merge into another mailing"],
+    field: "It's the same mailing as",
+    lost: "Flyer, from Acme, Oct 20, 2026",
+    kept: "Letter, from Acme, Oct 20, 2026",
+  },
+]
+
+test "every select keeps its choice while that's there, and is then at its prompt for good" {
+  set_time_limit(120s)
+  (pick, is_lost) = (picks[each(0..picks.size)], each(false, true))
+  var fewer = three_rentals(), more = with_anglers()
+  for title in ["Card", "Letter"] { log(edit fewer, "Acme", title, piece(2, "2026-10-20")) }
+  for title in ["Card", "Letter", "Flyer"] { log(edit more, "Acme", title, piece(2, "2026-10-20")) }
+  tab = open_with(more, pick.address)
+  for button in pick.buttons { tab.click(button) }
+  tab.type(pick.field, if is_lost { pick.lost } else { pick.kept })
+  for register in [fewer, more] {
+    tab.store(:unsent, "register", saved_text(register))
+    expect shown_choices(tab).size == tab.count(css("dialog select"))
+    expect if is_lost { tab.value(pick.field) == "" } else { shown_choices(tab).has(pick.kept) }
+  }
 }
 
 test "clicking and typing at random never breaks the page" {
