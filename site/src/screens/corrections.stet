@@ -59,6 +59,12 @@ view MergeForm(case: Case, on.close) {
     other => other.id != case.id and books.register.list_of(other.mailing) == @list
   )
 
+  task drop_a_choice_that_has_gone {
+    run while @into is some(id) and not @others.any(other => other.id == id)
+
+    @into = none
+  }
+
   fn save() {
     chosen = @into else fail Refusal.no_other_mailing
     books.merge(case.id, chosen)

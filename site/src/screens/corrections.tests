@@ -1,7 +1,7 @@
 import test_tabs { BrowserTab, css, open_tab }
 import ../rules/helpers { piece }
 import ../rules/register { Register }
-import ./fixture { log, open_with, shown_choices, three_rentals }
+import ./fixture { log, open_with, saved_text, shown_choices, three_rentals }
 
 with test_tabs
 
@@ -111,7 +111,7 @@ test "two tabs that merge the same mailings in opposite ways lose no piece" {
   }
 
   for tab in tabs { tab.click("Merge") }
-  expect tabs[1].has_text(css("form"), "That's no longer in the register.")
+  expect tabs[1].has_text(css("form"), "Choose the mailing to merge this one into.")
   for tab in tabs {
     expect tab.texts(css("address b")) == ["Marlon Pettibone", "Delia Ellsworth"]
   }
@@ -135,4 +135,14 @@ test "the merge form returns to its prompt if another tab removes the mailing th
   expect shown_choices(tab) == ["Choose…"]
   tab.click("Merge")
   expect tab.texts(css("form [role=alert]")) == ["Choose the mailing to merge this one into."]
+}
+
+test "a merge is refused if its choice has gone and this tab hadn't heard" {
+  tab = choose_second_of_three()
+  var register = logged_twice()
+  register.merge(2, 1)
+  tab.store(:unsent, "register", saved_text(register), is_heard: false)
+  tab.click("Merge")
+  expect tab.has_text(css("form"), "That's no longer in the register.")
+  expect tab.stored(:unsent, "register") == saved_text(register)
 }

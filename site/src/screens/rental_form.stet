@@ -92,6 +92,13 @@ pub view RentalForm(id: RentalId?, on.close) {
 view Choice(label: Str, names: [Text], edit chosen: Size?, ...select) {
   live order = locale.ranks(names)
 
+  // Another tab can replace the register with one that has fewer records.
+  task drop_a_choice_that_has_gone {
+    run while @chosen is some(id) and id >= names.size
+
+    @chosen = none
+  }
+
   <label>
     {label}
     <select value={edit @chosen} ...>
