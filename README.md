@@ -9,16 +9,6 @@ It's written in Stet, whose pages are experimental. It has only been tried in Ch
     stet prove          # proves the claims
     stet release        # writes the site to site/dist
 
-## Questions for the owner
-
-Each of these can give a wrong verdict today, and the spec doesn't settle it.
-
-1. **Should a renter be named on two of their three decoys?** Pieces from two other copies can reach just those two, if the copies were pooled or both mailings were logged as “Unknown”, “Catalog”. The innocent rental is then named. Giving every rental three decoys of its own would rule that out, but staff would have about three times as many names to watch for.
-2. **Should a piece join a mailing if no rental would then explain it?** It does, so a renter who mails the same card under two rentals within 21 days can turn a traced mailing into “Unexplained”. Keeping it apart would make a mailing to pooled copies look like a use of each.
-3. **Should two pieces with the same postmark always be one mailing?** One that arrives over 21 days after the first is a separate use, unless the box is ticked.
-4. **Should a handover date be allowed to move past mail that the rental explains?** Amending it does that without a warning, as does a backup with a handover in the future, and the mail can then be put down to another renter. The page could ask first.
-5. **Should restoring a backup keep the rentals that were recorded after it?** They're forgotten, and the next rental can get the very decoys that one of them has, and the blame for its mail. The page could refuse such a backup, or stop reusing the decoys that were in it.
-
 ## Using it
 
 1. Press **Start your own register**, and add the staff's mailboxes, a list and a renter.
@@ -28,23 +18,25 @@ Each of these can give a wrong verdict today, and the spec doesn't settle it.
 
 To see it work in the sample, open “Showroom invitation”, and log another piece for one of the names that it suggests.
 
-The register is kept in this browser alone, so download a **Backup** now and then.
+The register is kept in this browser alone, so download a **Backup** now and then. If a change can't be saved, the page says so, and the browser asks before you reload or close it, until a save succeeds.
 
 ## The rules that it keeps
 
 | Rule | Proved | Only tested |
 |-|-|-|
 | **No two rentals get the same decoys.** | No two share more than one decoy, so pieces for any two of a rental's decoys are enough to name it. A new decoy's name differs from every other in more than case. A new rental's decoys are at open mailboxes, which differ if there are enough, and each is in at most two other rentals. A valid rental is only refused for want of a name. | That a name is found for as long as one is left. |
+| **A rental that's recorded after a restore has no decoy from that backup.** | Reading a backup marks all of its decoys, and marking changes nothing else. No later change takes a mark off, or gives a new rental a marked decoy. The rentals that a backup lacks are found exactly. | That Restore saves what was read, and that the marks outlast a reload. How names are compared, which the claim shares with the code. The question's list, and that it leaves out the sample. |
 | **A renter is named only when no other recorded rental explains the evidence.** | The verdict names a rental just when it's the only one that explains the mailing, and otherwise has all that do. If a mailing came from one rental's copy, after its recorded handover, no other rental is named. A rental that's just been recorded explains none of the mail that was already logged. The evidence grid is given the same candidates. | The grid's reason for ruling a rental out. |
-| **Several pieces from one mailing count as one use, and the same piece mailed again is another.** | A rental has one use for each mailing that's traced to it. Unless you say otherwise, a piece never joins a mailing that it repeats, or one that first arrived over 21 days from it, and never begins one while there's one that it may join. It joins the nearest of those, or the earlier on a tie, and no other piece moves. If its decoy has had nothing else within 3 days, one more mailing has then reached that decoy. | What “looks like” means, which the claims share with the code. The form's box and preview. |
+| **An amendment only changes which rentals explain a mailing if you agreed to that.** | It's refused unless each such mailing's verdict, before and after, is among those that were agreed. The changes to ask about are just those mailings, and a valid amendment that has none is accepted. Nothing else alters an agreement. | That the question shows what's passed on as agreed, and that it's checked against mail from other tabs. |
+| **Several pieces from one mailing count as one use, and the same piece mailed again is another.** | A rental has one use for each mailing that's traced to it. Unless you say otherwise, a piece never joins a mailing that it repeats, or one that first arrived over 21 days from it and lacks its postmark, and never begins one while there's one that it may join. If any of those has its postmark, it joins one that does. It takes the nearest, or the earlier on a tie, and no other piece moves. If its decoy has had nothing else within 3 days, one more mailing has then reached that decoy. | What “looks like” means, which the claims share with the code. The form's box and preview. |
 | **Extra and late uses are reported.** | A rental's account has as many extra uses as it has uses past the agreed number. It cites each traced mailing once, and calls it late just if it's late. A mailing isn't late if any piece arrived or was postmarked in the term. So a rental has no extra or late use if every mailing that's traced to it has such a piece, and there are no more of them than were agreed. It's “In breach” just if it has such a use, and a mailing is only given its own line of the account. | Which of the uses are the extra ones, and the day that each is listed under. |
 | **Agreed mailings that never came are reported.** | The account has one line for each agreed date. One that no use fills is awaited for 21 days, and after that is “never arrived” or “unconfirmed”. None is called “never arrived” while there's untraced mail left that could be it, and each such mailing excuses at most one of a rental's dates. | Which date a use or an untraced mailing is set against, and so that mail which went out on its date and came within 21 days isn't called “never arrived”. That the page passes the rules today's date. |
-| **A correction changes only what it's about.** | Amending replaces that rental's agreement. Merging puts all of one mailing's pieces in the other, splitting moves one piece to a new mailing with the same wording, and removing takes away that one piece. Rewording moves none. Each is accepted just when it's valid, and leaves every other mailing and record alone. No change forgets a rental, alters its decoys or uses a mailing's number again, and one that's refused changes nothing. Restoring and starting over replace the whole register, and so are outside this rule. | When a list, a renter or a mailbox is accepted. That a form is refused if another tab has changed its record since it opened. |
+| **A correction changes only what it's about.** | Amending replaces that rental's agreement. Merging puts all of one mailing's pieces in the other, splitting moves one piece to a new mailing with the same wording, and removing takes away that one piece. Rewording moves none. Each is accepted just when it's valid, has any consent that it needs and, for a split, has a mailing number left. Each leaves every other mailing and record alone. No change forgets a rental, alters its decoys or uses a mailing's number again, and one that's refused changes nothing. Restoring and starting over replace the whole register, and so are outside this rule. | When a list, a renter or a mailbox is accepted. That a form is refused if another tab has changed its record since it opened. |
 | **A backup with one of the flaws below is refused.** | Reading a backup never gives a register that has one, and the check finds none in a register that was kept with the forms. | That a backup reads back as it was written, and which reason is given. |
 
-Those claims are in site/src/rules, apart from the one on reading a backup, which is in books.stet. They cover calls that return, so they don't rule out a panic.
+Those claims are in site/src/rules, apart from those on reading a backup, which are in books.stet. They cover calls that return, so they don't rule out a panic, except in numbering a mailing.
 
-**The proofs stop at the rules.** That each form passes on the record that was chosen is only tested, by page tests that read the screen back. So are everything that's drawn, the files, the letter and the saving. The Findings are made from lists that are proved to leave out no line of the kinds that they ask for, but the asking, the wording and the counts are only tested. A register of 1,000 rentals and 6,000 pieces was tried in Chromium, and no step took over 0.2 seconds. One rental with 365 mailings makes each change take about 0.7 seconds.
+**The proofs stop at the rules.** That each form passes on the record that was chosen is only tested, by page tests that read the screen back. So are everything that's drawn, the files, the letter, the saving and the question before leaving. The Findings are made from lists that are proved to leave out no line of the kinds that they ask for, but the asking, the wording and the counts are only tested. A register of 1,000 rentals and 6,000 pieces, in which one rental has 365 mailings, was tried in Chromium. A change took about 0.4 seconds, and a restore up to 0.8.
 
 ## What's checked as a register is read
 
@@ -58,13 +50,29 @@ These checks are made at run time.
   - a mailing with pieces from two lists, or a postmark after the arrival
   - a blank where one isn't allowed, or a mailing that's numbered below 1
 - **The saved register isn't checked for those flaws,** so one that was restored before they were refused still opens. But its backups are refused until the flaw is put right, on the page or in the file, and the page says so as each is downloaded.
-- **A backup's dates aren't compared with today's,** since a wrong clock would then lock you out of a good one. Nor is it checked for a decoy that's in over three rentals, which only makes for more candidates.
+- **A backup's dates aren't compared with today's,** since a wrong clock would then lock you out of a good one. So one with a handover in the future is restored without a warning, and that rental's mail can be put down to someone else until it's amended. Nor is it checked for a decoy that's in over three rentals, which only makes for more candidates.
+
+## Restoring a backup
+
+- **The question names each rental that the backup lacks,** by renter and code, and warns that its mail may be put down to someone else. The backup lacks a rental if none in it has the same three names, in any order or case. The sample's own seven aren't listed, but a rental that you added to the sample is.
+- **No new rental is given a decoy that came from a backup,** since a rental that the backup never knew may have it. Restored rentals keep theirs, and decoys that are invented afterwards are shared as usual. A register that's simply opened goes on sharing its decoys.
+- **A forgotten rental's mail can still reach a decoy that it shared,** and is then put down to the restored rentals that have that decoy. The names that it alone had are forgotten too, so one could be invented again by chance.
+- **A backup can leave no mailing number to use.** Logging or splitting that needs one is then refused, and a piece can still join a mailing.
+
+## Amending a rental
+
+- **An amendment asks first if it would change which rentals explain any logged mailing,** whether the handover moves earlier or later. It lists just those mailings, each with its verdict now and afterwards. Going back saves nothing, and keeps what you typed.
+- **If another tab adds to those changes or alters one meanwhile,** going on saves nothing, and asks again with the new list.
+- **Every other amendment saves at once,** even one that changes the renter or makes a use late.
 
 ## Which mailing a piece joins
 
 A piece **repeats** a mailing if that mailing has already reached the same decoy, and never within 3 days of this piece. Two pieces are compared by their postmarks if both have one, and otherwise by arrival.
 
-- **By default a piece joins the nearest mailing** that it looks like, that first arrived within 21 days of it, and that it doesn't repeat. On a tie, that's the one that first arrived earlier. If there's none, it begins a mailing.
+- **By default a piece joins a mailing that has a piece with exactly its postmark,** if it looks like that mailing and doesn't repeat it, however far apart they arrived.
+- **Otherwise it joins a mailing that first arrived within 21 days of it,** if it looks like that and doesn't repeat it. If there's none, it begins a mailing.
+- **Among several, it takes the nearest,** and on a tie the one that first arrived earlier.
+- **It joins even if no rental then explains the mailing,** since “Unexplained” accuses nobody. So a renter who mails the same card under two rentals, within 21 days or with one postmark, can turn a traced mailing into “Unexplained” until you split it.
 - **If it begins one because it's a repeat,** the form's box starts unticked, and a sentence says when that decoy was reached before. Ticking the box joins them.
 - **A second piece within the 3 days is a duplicate.** It joins, and the form points it out.
 - **Log another piece** starts ticked for its own mailing, with a warning if that has already reached the decoy.
@@ -75,12 +83,14 @@ The rule has a limit: a second drop that reaches only decoys which the first mis
 ## Where the brief was silent
 
 - **A rental explains a mailing** if its copy has every decoy that was reached, and had been handed over by the first piece's date. One that has ended, been used up or been canceled is still a candidate. Two rentals by one renter are two candidates.
+- **Two of a rental's three decoys name it,** since pieces do go astray. But pieces from two other copies can reach just those two, if the copies were pooled or both mailings were logged as “Unknown”, “Catalog”, and the innocent rental is then named.
 - **A new rental isn't given a decoy that's had mail since its handover date,** since that mail came before its decoys were chosen.
 - **The sender's name isn't evidence.** If it isn't the renter's, the verdict and the Findings point that out, but the use still counts as the renter's.
 - **Pieces look alike** if they have the same list, sender and description, ignoring case and spacing. A mailing to two lists is a use of each. You can overrule the grouping as you log, and merge or split later.
 - **A mailing is late** if it's postmarked after the term. With no postmark, it has 21 more days to arrive.
 - **Uses are counted, and aren't tied to their dates.** Each fills the agreed mailing that fits it best, and those in the term choose first. A late use fills one too, if one is left. A piece with no postmark may have gone out up to 21 days before it came, and an overdue date keeps the mail that may be its own. When agreed dates are within four weeks of each other, which one is missing is a best guess.
 - **Mail that isn't traced counts against nobody.** But each such mailing can turn one “never arrived” into “unconfirmed” for each rental that it may be from, unless it would be late for that rental.
+- **A form's choice returns to its prompt** if another tab removes the mailing, list or renter that was chosen.
 - **Only mail can be deleted.** A rental's copy stays in the world, so forgetting it could put its mail down to someone else. To cancel a rental, amend it to have no mailings. Lists, renters and mailboxes can be corrected, and a mailbox can be closed.
 
 A verdict is only as good as the record. A copy that was never recorded, or two copies that were pooled, can reach just the decoys that one innocent rental has. The page can invent 8,100 names, and refuses a rental that needs more.
@@ -91,8 +101,8 @@ site/src/rules has the rules, with no state or views: `seeding` chooses decoys, 
 
 The tables, dialogs, menus, toasts, tooltips, comboboxes, file button and icons are Stet's own. These parts were left:
 
-- **extra/data_table**, for a rental's account and a list's copies, which are short runs of sentences and buttons with nothing to sort.
+- **extra/data_table**, for a rental's account, a list's copies and the lists in the two questions, which are short runs of sentences and buttons with nothing to sort.
 - **SearchableSelect**, for choosing a list or a renter, since a plain select is enough for a mail house's few dozen.
-- **dialog.confirm**, for replacing the register. It withdrew the question when that followed the choice of a file, so an AlertDialog asks.
+- **dialog.confirm**, for replacing the register. It withdrew the question when that followed the choice of a file, so an AlertDialog asks. One asks about an amendment too, since `confirm` can't show a list.
 - **extra/undo**, since undoing a rental would free decoys that may already be in a renter's hands.
 - **widgets/tabs**, since each section has an address of its own.

@@ -49,7 +49,7 @@ pub type Register {
         @rentals[id].list == was.list and @rentals[id].decoys == was.decoys
       })
   }
-  // Only an amendment alters an agreement, so nothing else can move mail off a rental or onto it.
+  // Only an amendment alters an agreement, so no other change can move a handover unasked.
   claim every method except [amend] { @rentals.starts_with(old @rentals) }
   // A restored decoy may be in a copy that the register has forgotten, so no new rental gets one.
   claim every method {

@@ -27,7 +27,8 @@ pub fn Question.new(id: RentalId, agreement: Agreement, is_asked_again: Bool) ->
 fn verdict_text(verdict: Verdict, amended: RentalId, renter: RenterId) -> Text {
   if verdict is :unexplained { return "Unexplained" }
   own = "{books.register.renters[renter].name} ({wording.rental_code(amended)})"
-  names = verdict.candidates().map(id => if id == amended { own } else { wording.name_and_code(id) })
+  names =
+    verdict.candidates().map(id => if id == amended { own } else { wording.name_and_code(id) })
   locale.list(names, list_type: :disjunction)
 }
 
@@ -47,7 +48,9 @@ pub view AmendmentQuestion(question: Question, on.agree: List<Shift>, on.close) 
         <li>
           <div class="two-lines">
             <b>{line.shift.title}</b>
-            <small>"From {line.shift.sender}, first arrived {locale.date(line.shift.first_arrival)}"</small>
+            <small>
+              "From {line.shift.sender}, first arrived {locale.date(line.shift.first_arrival)}"
+            </small>
           </div>
           <dl>
             <dt>"Now"</dt><dd>{line.before}</dd>
