@@ -65,6 +65,36 @@ These checks are made at run time.
 - **If another tab adds to those changes or alters one meanwhile,** going on saves nothing, and asks again with the new list.
 - **Every other amendment saves at once,** even one that changes the renter or makes a use late.
 
+## Following up a finding
+
+A follow-up is given from a finding's card. It has a date that's no later than today, a note and one step.
+
+| Step | It's for | It needs | The finding is then |
+|-|-|-|-|
+| **Written to** | a finding that names one renter, which is any but untraced mail | | Waiting for 30 days, and from the 31st Open, marked “No reply” |
+| **Billed** | an extra or late use | whole cents, from $0.01 to $1,000,000.00 | Settled |
+| **Closed** | any finding | a note | Settled |
+
+- **The latest follow-up decides,** by date and then by order of entry. With none, a finding is Open.
+- **A follow-up covers one finding, as it stood.** It's the same finding while it keeps its label and what's listed here. Otherwise it's a new one, which starts Open, and if it changes back its follow-ups count again.
+  - An extra or late use: its rental, renter and mailing.
+  - “Other sender”: those and the sender, ignoring case and spacing.
+  - “Never arrived” and “Unconfirmed”: its rental, renter and agreed date.
+  - Untraced mail: its mailing and candidates.
+  - “Check the bill”: its bill.
+- **No correction or amendment removes a follow-up or moves it** to another mailing. You can remove one, after a question, on the page of its rental or its mailing. Those list it even when its finding has gone.
+- **A bill stands** while its mailing is an extra or late use of that rental and renter, under any of the three labels. While it doesn't, it has a “Check the bill” of its own. A renter's total has every bill, whether it stands or not.
+- **Saving is refused if another tab has changed the finding or its follow-ups** since the form opened. That includes rewording its mailing, so that a bill has the description that you saw. Another piece, other mail or a corrected renter's name doesn't count, unless it makes the finding a new one.
+- **The letter cites the breaches that aren't Settled,** with when you last wrote about each, and has no notes or amounts. **Record as sent** gives Written to, dated today, to the findings that the draft cited as it opened, or to none if any is refused. Copying records nothing.
+
+These rules have limits:
+
+- **A date that's agreed twice can have two findings that look the same.** They're told apart by their order, so if only one is left, it has the first one's follow-ups.
+- **A use that's billed and then changes its label is Open again,** though its bill stands, so look at its mailing's page before you bill it twice. The same goes for a piece that's split off from a billed mailing.
+- **Editing the letter's text doesn't change what's recorded** as sent.
+- **A follow-up that a backup dates in the future** outranks any that you give before that day, until you remove it.
+- **An older build of the page drops the follow-ups** when it saves.
+
 ## Which mailing a piece joins
 
 A piece **repeats** a mailing if that mailing has already reached the same decoy, and never within 3 days of this piece. Two pieces are compared by their postmarks if both have one, and otherwise by arrival.
