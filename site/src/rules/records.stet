@@ -13,6 +13,9 @@ pub type RentalId = Size
 // Mailings can be merged and removed, so each has a number that's never used again.
 pub type MailingId = Int
 
+// A follow-up is known by its place in the order of entry, which stays empty once it's removed.
+pub type FollowUpId = Size
+
 pub data MailingList is Json { name: Text, owner: Text }
 
 pub data Renter is Json { name: Text, contact: Text = "" }

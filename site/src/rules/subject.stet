@@ -1,0 +1,64 @@
+// Says which finding is which. Findings aren't saved, so a follow-up keeps its finding's subject, and
+// counts whenever a finding has that subject.
+import json { Json }
+import time { Date }
+import ./records { FollowUpId, MailingId, RentalId, RenterId }
+import ./register { wording_key }
+
+// A mailing that's traced to a rental, while that rental is this renter's.
+pub data Use is Json { rental: RentalId, renter: RenterId, mailing: MailingId }
+
+// An agreed mailing that no use fills. A date can be agreed twice, so `twin` counts the earlier
+// findings that are the same in every other way.
+pub data Gap is Json { rental: RentalId, renter: RenterId, agreed: Date, twin: Size = 0 }
+
+// Each label has a case, apart from the two for untraced mail, which its candidates tell apart.
+pub type Subject =
+  | late(Use)
+  | extra(Use)
+  | late_and_extra(Use)
+  | other_sender(use: Use, sender: Text)
+  | missing(Gap)
+  | unconfirmed(Gap)
+  | untraced(mailing: MailingId, candidates: List<RentalId>)
+  | bill(use: Use, id: FollowUpId)
+
+pub Subject is Json
+
+// Two findings are the same just if their keys are.
+pub fn Subject.key(self) -> Subject {
+  claim if self is :other_sender(use, sender) {
+    result == :other_sender(use, wording_key(sender))
+  } else {
+    result == self
+  }
+
+  if self is :other_sender(use, sender) { :other_sender(use, wording_key(sender)) } else { self }
+}
+
+// Returns the use, if the finding is that it was extra or late.
+pub fn Subject.breach(self) -> Use? {
+  match self {
+    :late(use) | :extra(use) | :late_and_extra(use) => use
+    else => none
+  }
+}
+
+// Returns the one rental and renter that the finding names, if it does.
+pub fn Subject.party(self) -> (RentalId, RenterId)? {
+  match self {
+    :late(use) | :extra(use) | :late_and_extra(use) => (use.rental, use.renter)
+    :other_sender(use, _) | :bill(use, _) => (use.rental, use.renter)
+    :missing(gap) | :unconfirmed(gap) => (gap.rental, gap.renter)
+    :untraced(_, _) => none
+  }
+}
+
+pub fn Subject.mailing(self) -> MailingId? {
+  match self {
+    :late(use) | :extra(use) | :late_and_extra(use) => use.mailing
+    :other_sender(use, _) | :bill(use, _) => use.mailing
+    :missing(_) | :unconfirmed(_) => none
+    :untraced(id, _) => id
+  }
+}
