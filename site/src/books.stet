@@ -4,6 +4,7 @@ import json { Json }
 import locale
 import storage
 import time { Date }
+import ./rules/docket { docket_of }
 import ./rules/records {
   Agreement, ListId, Mailbox, MailboxId, Mailing, MailingId, MailingList, Piece, Rental, RentalId,
   Renter, RenterId,
@@ -28,6 +29,7 @@ pub live is_sample = @store.value.is_sample
 pub live is_unreadable = @store.is_unreadable
 pub live has_save_failed = @store.has_failed
 pub live review = review_register(@register, @today)
+pub live docket = docket_of(@register, @review)
 
 fn local_today() -> Date { locale.local_date(Clock.now()) else time.date(Clock.now()) }
 

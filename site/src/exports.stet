@@ -25,7 +25,7 @@ pub fn findings_file() -> File {
   var sheet = csv.Writer.for_people(',')
   sheet.write_row(["Date", "Finding", "List", "About", "Detail"])
   for item in report.items {
-    sheet.write_row(["{item.date}", item.mark.label, item.list, item.headline, item.detail])
+    sheet.write_row(["{item.matter.date}", item.mark.label, item.list, item.headline, item.detail])
   }
 
   // Excel needs this mark to read the file as UTF-8.

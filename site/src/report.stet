@@ -1,8 +1,9 @@
 // Puts everything that needs attention into words.
-import time { Date }
 import ./books
 import ./parts/stamps { Mark, Tone }
-import ./rules/review { Case, Finding }
+import ./rules/docket { Matter }
+import ./rules/records { RentalId }
+import ./rules/subject { Subject }
 import ./wording
 
 pub table Topic | label: Str      | hint: Str                   | tone: Tone {
@@ -12,10 +13,17 @@ pub table Topic | label: Str      | hint: Str                   | tone: Tone {
   to_check      | "To check"      | "Unconfirmed or odd"        | :doubt
 }
 
+table topic_of(subject: Subject) -> Topic {
+  :late(_) or :extra(_) or :late_and_extra(_) => :breach
+  :missing(_) => :missing
+  :untraced(_, _) => :untraced
+  :unconfirmed(_) or :other_sender(_, _) or :bill(_, _) => :to_check
+}
+
 pub data Item {
+  matter: Matter,
   topic: Topic,
   mark: Mark,
-  date: Date,
   headline: Text,
   list: Text,
   detail: Text,
@@ -23,56 +31,50 @@ pub data Item {
 }
 
 // The newest is first.
-pub live items = (
-  books.review.findings([:extra, :late, :late_and_extra]).map(it => about_rental(:breach, it))
-    + books.review.findings([:missing]).map(it => about_rental(:missing, it))
-    + books.review.untraced().map(case => about_mailing(case))
-    + books.review.findings([:unconfirmed]).map(it => about_rental(:to_check, it))
-    + books.review.findings([:allowed]).filter_map(it => about_sender(it))
-).sorted_by(item => -item.date.day_number())
+pub live items = books.docket.map(matter => item_for(matter))
 
-fn about_rental(topic: Topic, finding: Finding) -> Item {
-  Finding { rental, entry } = finding
-  why = wording.explain(rental, entry)
+fn item_for(matter: Matter) -> Item {
+  subject = matter.subject
+  (headline, list) = if subject.party() is some((rental, renter)) {
+    (wording.party(rental, renter), wording.list_of(rental))
+  } else {
+    mailing = books.register.mailings[subject.mailing() else panic("untraced mail has a mailing")]
+    ("“{matter.title}”", books.register.lists[books.register.list_of(mailing)].name)
+  }
+
   Item {
-    topic,
-    mark: stamps.of_standing(entry.standing),
-    date: entry.date(),
-    headline: wording.name_and_code(rental),
-    list: wording.list_of(rental),
-    detail: if topic == :breach and wording.mailing_title(entry) is some(title) {
-      "Mailed “{title}”. {why}"
-    } else {
-      why
-    },
-    address: if topic == :breach {
-      wording.entry_address(rental, entry)
-    } else {
-      wording.rental_address(rental)
-    },
+    matter,
+    topic: topic_of(subject),
+    mark: stamps.of_subject(subject),
+    headline,
+    list,
+    detail: detail_of(matter),
+    address: address_of(subject),
   }
 }
 
-fn about_mailing(case: Case) -> Item {
-  Item {
-    topic: :untraced,
-    mark: stamps.of_case(books.review, case),
-    date: case.mailing.sent_by(),
-    headline: "“{case.mailing.title}”",
-    list: books.register.lists[books.register.list_of(case.mailing)].name,
-    detail: "{wording.source(case.verdict)} could explain it.",
-    address: wording.mailing_address(case.id),
+fn detail_of(matter: Matter) -> Text {
+  match matter.subject {
+    :late(use) | :extra(use) | :late_and_extra(use) =>
+      "Mailed “{matter.title}”. {explain(use.rental, matter)}"
+    :missing(gap) | :unconfirmed(gap) => explain(gap.rental, matter)
+    :other_sender(_, sender) =>
+      "“{matter.title}” is within the agreement, but its sender is {sender}."
+    :untraced(_, candidates) => "{wording.any_of(candidates)} could explain it."
+    :bill(_, _) => "“{matter.title}” was billed."
   }
 }
 
-// A use that's within the agreement may still be someone else's, if the list was passed on.
-fn about_sender(finding: Finding) -> Item? {
-  mailing = try books.register.mailings.get(try finding.entry.sighting?.mailing)
-  if books.register.is_in_renters_name(mailing, finding.rental) { return none }
-  Item {
-    ..about_rental(:to_check, finding),
-    mark: Mark { label: "Other sender", tone: :doubt },
-    detail: "“{mailing.title}” is within the agreement, but its sender is {mailing.sender}.",
-    address: wording.entry_address(finding.rental, finding.entry),
+fn explain(rental: RentalId, matter: Matter) -> Text {
+  wording.explain(rental, matter.entry else panic("it's about a line of the account"))
+}
+
+fn address_of(subject: Subject) -> Href {
+  match subject {
+    :late(use) | :extra(use) | :late_and_extra(use) | :other_sender(use, _) =>
+      wording.mailing_address(use.mailing)
+    :missing(gap) | :unconfirmed(gap) => wording.rental_address(gap.rental)
+    :untraced(id, _) => wording.mailing_address(id)
+    :bill(use, _) => wording.rental_address(use.rental)
   }
 }

@@ -3,7 +3,7 @@ import locale
 import time
 import ./books
 import ./rules/audit { Entry }
-import ./rules/records { Agreement, MailingId, RentalId }
+import ./rules/records { Agreement, MailingId, RentalId, RenterId }
 import ./rules/review { use_count }
 import ./rules/tracing { Verdict }
 
@@ -19,7 +19,12 @@ pub fn rental_address(id: RentalId) -> Href { "/rentals/{id + 1}" }
 
 pub fn mailing_address(id: MailingId) -> Href { "/mail/{id}" }
 
-pub fn name_and_code(id: RentalId) -> Text { "{renter_of(id)} ({rental_code(id)})" }
+pub fn name_and_code(id: RentalId) -> Text { party(id, books.register.rentals[id].agreement.renter) }
+
+// The rental may since have been amended to be another renter's.
+pub fn party(rental: RentalId, renter: RenterId) -> Text {
+  "{books.register.renters[renter].name} ({rental_code(rental)})"
+}
 
 // Says why an entry of a rental's account stands as it does.
 pub fn explain(id: RentalId, entry: Entry) -> Text {
@@ -48,12 +53,11 @@ fn excess(id: RentalId) -> Text {
 }
 
 // Says who a mailing is put down to, in a few words.
-pub fn source(verdict: Verdict) -> Text {
-  match verdict {
-    :traced(id) => name_and_code(id)
-    :ambiguous(ids) => locale.list(ids.map(id => name_and_code(id)), list_type: :disjunction)
-    :unexplained => "No recorded rental"
-  }
+pub fn source(verdict: Verdict) -> Text { any_of(verdict.candidates()) }
+
+pub fn any_of(candidates: [RentalId]) -> Text {
+  if candidates.is_empty() { return "No recorded rental" }
+  locale.list(candidates.map(id => name_and_code(id)), list_type: :disjunction)
 }
 
 // An entry leads to its mailing, if one came, and otherwise to its rental.

@@ -2,6 +2,7 @@
 import ../rules/audit { Standing }
 import ../rules/review { Case, Review }
 import ../rules/state { State }
+import ../rules/subject { Subject }
 
 pub type Tone = good | bad | warning | doubt | quiet
 
@@ -31,9 +32,20 @@ pub fn of_standing(standing: Standing) -> Mark {
 
 pub fn of_case(review: Review, case: Case) -> Mark {
   if review.entry_of(case) is some(entry) { return of_standing(entry.standing) }
-  Mark {
-    label: if case.verdict is :unexplained { "Unexplained" } else { "Undecided" },
-    tone: :doubt,
+  of_subject(:untraced(case.id, case.verdict.candidates()))
+}
+
+pub fn of_subject(subject: Subject) -> Mark {
+  match subject {
+    :late(_) => of_standing(:late)
+    :extra(_) => of_standing(:extra)
+    :late_and_extra(_) => of_standing(:late_and_extra)
+    :missing(_) => of_standing(:missing)
+    :unconfirmed(_) => of_standing(:unconfirmed)
+    :other_sender(_, _) => Mark { label: "Other sender", tone: :doubt }
+    :untraced(_, []) => Mark { label: "Unexplained", tone: :doubt }
+    :untraced(_, _) => Mark { label: "Undecided", tone: :doubt }
+    :bill(_, _) => Mark { label: "Check the bill", tone: :doubt }
   }
 }
 

@@ -79,7 +79,7 @@ view Report() {
 // One that's folded away is still printed, since paper has no button to show it.
 view Card(item: Item, is_folded: Bool) {
   <li class="sheet finding" class.folded={is_folded}>
-    <div class="top"><Stamp mark={item.mark}/><small>{locale.date(item.date)}</small></div>
+    <div class="top"><Stamp mark={item.mark}/><small>{locale.date(item.matter.date)}</small></div>
     <h2><a href={item.address}>{item.headline}</a></h2>
     <p>{item.detail}</p>
     <small>{item.list}</small>

@@ -1,0 +1,69 @@
+// Lists every finding of a review, each with the subject that tells it from the others.
+import time { Date }
+import ./audit { Entry }
+import ./records { RentalId }
+import ./register { Register }
+import ./review { Case, Finding, Review }
+import ./subject { Gap, Subject, Use }
+
+// A finding of any kind. `title` describes its mailing, and is empty if it has none. `entry` is its
+// line in a rental's account, if it's about one.
+pub data Matter { subject: Subject, title: Text, date: Date, entry: Entry? = none }
+
+// The newest is first.
+pub fn docket_of(register: Register, review: Review) -> List<Matter> {
+  (
+    review.findings([:extra, :late, :late_and_extra]).filter_map(it => about_use(register, it))
+      + about_gaps(register, review.findings([:missing]))
+      + review.untraced().map(case => about_case(case))
+      + about_gaps(register, review.findings([:unconfirmed]))
+      + review.findings([:allowed]).filter_map(it => about_use(register, it))
+  ).sorted_by(matter => -matter.date.day_number())
+}
+
+// A use that's within the agreement may still be someone else's, if the list was passed on.
+fn about_use(register: Register, finding: Finding) -> Matter? {
+  Finding { rental, entry } = finding
+  id = entry.sighting?.mailing else panic("a use has a mailing")
+  mailing = register.mailings[id]
+  use = Use { rental, renter: register.rentals[rental].agreement.renter, mailing: id }
+  subject: Subject = match entry.standing {
+    :late => :late(use)
+    :extra => :extra(use)
+    :late_and_extra => :late_and_extra(use)
+    :allowed if not register.is_in_renters_name(mailing, rental) =>
+      :other_sender(use, mailing.sender)
+    else => return none
+  }
+
+  Matter { subject, title: mailing.title, date: entry.date(), entry }
+}
+
+// The findings are either all missing or all unconfirmed.
+fn about_gaps(register: Register, findings: [Finding]) -> List<Matter> {
+  // A follow-up to one of two findings for the same date mustn't cover the other.
+  claim result.size == findings.size
+  claim every later in 0..result.size {
+    every earlier in 0..later { result[earlier].subject != result[later].subject }
+  }
+
+  var matters = List<Matter>(), twins = Map<(RentalId, Date), Size>()
+  for Finding { rental, entry } in findings {
+    agreed = entry.date()
+    twin = twins.get((rental, agreed)) else 0
+    twins[(rental, agreed)] = twin + 1
+    gap = Gap { rental, renter: register.rentals[rental].agreement.renter, agreed, twin }
+    subject: Subject = if entry.standing == :missing { :missing(gap) } else { :unconfirmed(gap) }
+    matters.push(Matter { subject, title: "", date: agreed, entry })
+  }
+
+  matters
+}
+
+fn about_case(case: Case) -> Matter {
+  Matter {
+    subject: :untraced(case.id, case.verdict.candidates()),
+    title: case.mailing.title,
+    date: case.mailing.sent_by(),
+  }
+}
