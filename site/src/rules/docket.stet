@@ -1,24 +1,66 @@
 // Lists every finding of a review, each with the subject that tells it from the others.
 import time { Date }
 import ./audit { Entry }
+import ./follow_ups { Filed, FollowUp, Status, Step, status_of }
 import ./records { RentalId }
 import ./register { Register }
 import ./review { Case, Finding, Review }
 import ./subject { Gap, Subject, Use }
 
 // A finding of any kind. `title` describes its mailing, and is empty if it has none. `entry` is its
-// line in a rental's account, if it's about one.
-pub data Matter { subject: Subject, title: Text, date: Date, entry: Entry? = none }
+// line in a rental's account, if it's about one, and `history` has its follow-ups.
+pub data Matter {
+  subject: Subject,
+  title: Text,
+  date: Date,
+  entry: Entry? = none,
+  history: List<Filed> = [],
+}
+
+pub fn Matter.status(self, today: Date) -> Status { status_of(@history, today) }
+
+pub fn Matter.follow_up(self, date: Date, step: Step, note: Str) -> FollowUp {
+  FollowUp { subject: @subject, title: @title, date, step, note }
+}
+
+// Its date and its line of the account can move without making it another finding.
+pub fn Matter.is_as_seen(self, seen: Matter) -> Bool {
+  @subject == seen.subject and @title == seen.title and @history == seen.history
+}
 
 // The newest is first.
 pub fn docket_of(register: Register, review: Review) -> List<Matter> {
-  (
-    review.findings([:extra, :late, :late_and_extra]).filter_map(it => about_use(register, it))
-      + about_gaps(register, review.findings([:missing]))
-      + review.untraced().map(case => about_case(case))
-      + about_gaps(register, review.findings([:unconfirmed]))
-      + review.findings([:allowed]).filter_map(it => about_use(register, it))
-  ).sorted_by(matter => -matter.date.day_number())
+  // A finding has all of the follow-ups that were given to it, and no others.
+  claim every matter in result {
+    matter.history
+      == register.filed().filter(it => it.follow_up.subject.key() == matter.subject.key())
+  }
+
+  histories = by_subject(register.filed())
+  matters_of(register, review)
+    .map(matter => Matter { ..matter, history: histories.get(matter.subject.key()) else [] })
+    .sorted_by(matter => -matter.date.day_number())
+}
+
+fn by_subject(filed: [Filed]) -> Map<Subject, List<Filed>> {
+  claim every key: Subject {
+    (result.get(key) else []) == filed.filter(it => it.follow_up.subject.key() == key)
+  }
+
+  var histories = Map<Subject, List<Filed>>()
+  for it in filed {
+    histories.get_or_insert(it.follow_up.subject.key(), []).push(it)
+  }
+
+  histories
+}
+
+fn matters_of(register: Register, review: Review) -> List<Matter> {
+  review.findings([:extra, :late, :late_and_extra]).filter_map(it => about_use(register, it))
+    + about_gaps(register, review.findings([:missing]))
+    + review.untraced().map(case => about_case(case))
+    + about_gaps(register, review.findings([:unconfirmed]))
+    + review.findings([:allowed]).filter_map(it => about_use(register, it))
 }
 
 // A use that's within the agreement may still be someone else's, if the list was passed on.

@@ -1,10 +1,9 @@
-import ../screens/fixture { autumn, log, rented, today }
+import ../screens/fixture { autumn, follow_up, log, matters, rented, today, usual_start }
 import ./helpers { agreement, day, piece }
-import ./review { review_register }
+import ./records { Agreement, Renter }
+import ./refusal { Refusal }
 
-fn subjects(register: Register) -> List<Subject> {
-  docket_of(register, review_register(register, today)).map(it => it.subject)
-}
+fn subjects(register: Register) -> List<Subject> { matters(register).map(it => it.subject) }
 
 test "each kind of finding has its subject, and the newest is first" {
   var register = rented([autumn, autumn, autumn])
@@ -34,4 +33,83 @@ test "twins are counted for each rental, date and label" {
     :unconfirmed(gap),
     :unconfirmed(Gap { ..gap, rental: 1, renter: 1 }),
   ]
+}
+
+fn statuses(register: Register) -> List<Status> { matters(register).map(it => it.status(today)) }
+
+test "another piece, a new description or a corrected name leaves a finding as it was" {
+  var register = usual_start()
+  follow_up(edit register, 0, :billed(250))
+  log(edit register, "Acme", "Letter", piece(2, "2026-11-28"))
+  register.reword(2, "Acme", "Winter letter")
+  register.save_renter(Renter { name: "ACME" }, id: 0)
+  expect statuses(register) == [:settled]
+}
+
+test "a finding with a new label or renter starts open, and is settled again if it changes back" {
+  var register = usual_start()
+  follow_up(edit register, 0, :closed)
+  changed = each(Agreement { ..autumn, ends: day("2026-11-01") }, Agreement { ..autumn, renter: 1 })
+  register.amend(0, changed, today)
+  expect statuses(register)[0] == :open
+  register.amend(0, autumn, today)
+  expect statuses(register) == [:settled]
+}
+
+fn status_with_sender(sender: Str) -> List<Status> {
+  var register = rented([autumn])
+  log(edit register, "Zed Co", "Card", piece(0, "2026-10-19"))
+  follow_up(edit register, 0, :closed)
+  register.reword(1, sender, "Card")
+  statuses(register)
+}
+
+expect status_with_sender("ZED  co") == [:settled]
+expect status_with_sender("Yew Co") == [:open]
+
+test "untraced mail is a new finding when its candidates change" {
+  var register = rented([autumn, autumn])
+  log(edit register, "Acme", "Card", piece(0, "2026-10-19"))
+  follow_up(edit register, 0, :closed)
+  log(edit register, "Acme", "Card", piece(0, "2026-10-20"))
+  expect statuses(register)[0] == :settled
+  for decoy in [2, 4] {
+    log(edit register, "Acme", "Card", piece(decoy, "2026-10-20"))
+  }
+
+  expect subjects(register)[0] == :untraced(1, []) and statuses(register)[0] == :open
+}
+
+test "a mailing that takes in another doesn't take its follow-ups" {
+  var register = usual_start()
+  follow_up(edit register, 0, :closed)
+  log(edit register, "Acme", "Coupon", piece(2, "2026-12-20"))
+  register.merge(2, 3)
+  expect statuses(register) == [:open] and register.filed().size == 1
+}
+
+test "if one of several findings has changed, none is followed up" {
+  var register = usual_start()
+  log(edit register, "Acme", "Coupon", piece(2, "2026-12-20"))
+  seen = matters(register)
+  match each(0..3) {
+    0 => follow_up(edit register, 1, :written_to)
+    1 => register.reword(2, "Acme", "Winter letter")
+    else => register.merge(2, 1)
+  }
+
+  was = copy register
+  expect register.follow_up(seen, today, :written_to, "", today) fails Refusal.finding_changed
+  expect register == was
+}
+
+test "a follow-up is only removed once, and doesn't take a later one with it" {
+  var register = usual_start()
+  follow_up(edit register, 0, :closed)
+  first = copy register.filed()[0]
+  register.remove_follow_up(first)
+  expect statuses(register) == [:open]
+  follow_up(edit register, 0, :closed)
+  expect register.remove_follow_up(first) fails Refusal.not_found
+  expect statuses(register) == [:settled]
 }

@@ -3,15 +3,19 @@
 import json { Json }
 import time { Date }
 import unicode
+import ./docket { Matter, docket_of }
+import ./follow_ups { Filed, FollowUp, Step }
 import ./records {
   Agreement, Decoy, DecoyId, ListId, Mailbox, MailboxId, Mailing, MailingId, MailingList, Piece,
   Rental, RentalId, Renter, RenterId,
 }
 import ./refusal { Refusal }
+import ./review { review_register }
 import ./seeding
 import ./tracing { Verdict }
 
 part register_flaws
+part register_follow_ups
 part register_mail
 
 pub type Register {
@@ -22,6 +26,7 @@ pub type Register {
   pub readonly rentals: List<Rental>,
   pub readonly mailings: Map<MailingId, Mailing>,
   next_mailing: MailingId,
+  pub readonly follow_ups: List<FollowUp?> = [],
 }
   // No two rentals share more than one decoy, and no two decoys have the same name.
   // allow(slow-guard): The browser's storage only has room for a few thousand rentals.
@@ -62,6 +67,8 @@ pub type Register {
     @next_mailing >= old @next_mailing
       and (every id, _ in @mailings { (old @mailings).has(id) or id >= old @next_mailing })
   }
+  // No correction or amendment removes a follow-up, or moves it to another finding.
+  claim every method except [follow_up, remove_follow_up] { @follow_ups == old @follow_ups }
   // No form makes a register whose backup would be refused.
   claim every pub method {
     if (old self).is_sound() { @is_sound() }

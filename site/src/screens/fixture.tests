@@ -1,9 +1,12 @@
 // In a page test, today is March 1, 2027.
 import json
 import test_tabs { BrowserTab, css, open_tab }
-import ../rules/helpers { agreement, day }
+import ../rules/docket { Matter, docket_of }
+import ../rules/follow_ups { Step }
+import ../rules/helpers { agreement, day, piece }
 import ../rules/records { Agreement, Mailbox, MailingList, Piece, Renter }
 import ../rules/register { Intake, Register }
+import ../rules/review { review_register }
 
 pub const today = day("2027-03-01")
 pub const autumn = agreement("2026-10-01", "2026-12-31", ["2026-10-15"])
@@ -43,6 +46,25 @@ pub fn with_anglers() -> Register {
   terms = agreement("2026-08-01", "2026-11-30", ["2026-08-15", "2026-10-01"])
   _ = register.add_rental(1, Agreement { ..terms, renter: 3 }, today, 0)
   register
+}
+
+// Acme's R-001 has had Card, which is mailing 1, and Letter, which is mailing 2 and an extra use.
+pub fn usual_start() -> Register {
+  var register = rented([autumn])
+  for (title, arrived) in [("Card", "2026-10-19"), ("Letter", "2026-12-01")] {
+    for decoy in 0..2 { log(edit register, "Acme", title, piece(decoy, arrived)) }
+  }
+
+  register
+}
+
+pub fn matters(register: Register) -> List<Matter> {
+  docket_of(register, review_register(register, today))
+}
+
+// Follows up the finding at that position, counting from the newest.
+pub fn follow_up(edit register: Register, position: Size, step: Step, date: Str = "2027-03-01") {
+  register.follow_up([matters(register)[position]], day(date), step, "As agreed", today)
 }
 
 pub fn log(edit register: Register, sender: Str, title: Str, piece: Piece) {
