@@ -61,7 +61,10 @@ fn detail_of(matter: Matter) -> Text {
     :other_sender(_, sender) =>
       "“{matter.title}” is within the agreement, but its sender is {sender}."
     :untraced(_, candidates) => "{wording.any_of(candidates)} could explain it."
-    :bill(_, _) => "“{matter.title}” was billed."
+    :bill(_, id) => {
+      amount = books.register.follow_ups[id]?.amount() else panic("a bill that's checked is there")
+      "Billed {wording.money(amount)} for “{matter.title}”, which is no longer an extra or late use of theirs."
+    }
   }
 }
 

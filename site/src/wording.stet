@@ -3,6 +3,7 @@ import locale
 import time
 import ./books
 import ./rules/audit { Entry }
+import ./rules/follow_ups { Usd }
 import ./rules/records { Agreement, MailingId, RentalId, RenterId }
 import ./rules/review { use_count }
 import ./rules/tracing { Verdict }
@@ -68,3 +69,5 @@ pub fn entry_address(id: RentalId, entry: Entry) -> Href {
 pub fn mailing_title(entry: Entry) -> Text? {
   books.register.mailings.get(try entry.sighting?.mailing)?.title
 }
+
+pub fn money(amount: Usd) -> Text { locale.money(amount, "USD") }

@@ -61,6 +61,7 @@ fn matters_of(register: Register, review: Review) -> List<Matter> {
     + review.untraced().map(case => about_case(case))
     + about_gaps(register, review.findings([:unconfirmed]))
     + review.findings([:allowed]).filter_map(it => about_use(register, it))
+    + register.filed().filter_map(it => about_bill(register, review, it))
 }
 
 // A use that's within the agreement may still be someone else's, if the list was passed on.
@@ -108,4 +109,20 @@ fn about_case(case: Case) -> Matter {
     title: case.mailing.title,
     date: case.mailing.sent_by(),
   }
+}
+
+// Returns the "Check the bill" for a follow-up, if that's a bill which no longer stands.
+fn about_bill(register: Register, review: Review, filed: Filed) -> Matter? {
+  Filed { id, follow_up } = filed
+  use = try follow_up.billed_use()
+  if is_breach(use, register, review) { return none }
+  Matter { subject: :bill(use, id), title: follow_up.title, date: follow_up.date }
+}
+
+// Whether the mailing is an extra or late use of that rental and renter, under whichever label.
+fn is_breach(use: Use, register: Register, review: Review) -> Bool {
+  register.rentals[use.rental].agreement.renter == use.renter
+    and review.accounts[use.rental].any(
+      entry => entry.standing.is_breach() and entry.sighting?.mailing == use.mailing
+    )
 }

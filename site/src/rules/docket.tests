@@ -113,3 +113,54 @@ test "a follow-up is only removed once, and doesn't take a later one with it" {
   expect register.remove_follow_up(first) fails Refusal.not_found
   expect statuses(register) == [:settled]
 }
+
+const letter = Use { rental: 0, renter: 0, mailing: 2 }
+
+fn bills_to_check(register: Register) -> List<Matter> {
+  matters(register).filter(it => it.subject is :bill(_, _))
+}
+
+test "each bill is to be checked, however its mailing ceases to be that renter's breach" {
+  var register = usual_start()
+  follow_up(edit register, 0, :billed(250), date: "2027-01-05")
+  follow_up(edit register, 0, :billed(40), date: "2027-02-05")
+  register.reword(2, "Acme", "Winter letter")
+  expect bills_to_check(register) == []
+  match each(0..6) {
+    0 => register.merge(2, 1)
+    1 => register.merge(1, 2)
+    2 => for decoy in 0..2 { register.remove_piece(2, piece(decoy, "2026-12-01")) }
+    3 => register.amend(0, Agreement { ..autumn, renter: 1 }, today)
+    4 => register.amend(0, Agreement { ..autumn, mail_dates: [autumn.starts, autumn.ends] }, today)
+    else => {
+      later = agreement("2026-12-05", "2026-12-31")
+      register.amend(0, later, today, agreed: register.shifts(0, later))
+    }
+  }
+
+  expect bills_to_check(register) == [
+    Matter { subject: :bill(letter, 1), title: "Letter", date: day("2027-02-05") },
+    Matter { subject: :bill(letter, 0), title: "Letter", date: day("2027-01-05") },
+  ]
+}
+
+test "a bill stands while its mailing is a breach under another label" {
+  var register = usual_start()
+  follow_up(edit register, 0, :billed(250))
+  register.amend(0, Agreement { ..autumn, ends: day("2026-11-01") }, today)
+  expect subjects(register) == [:late_and_extra(letter)] and statuses(register) == [:open]
+}
+
+test "closing one bill's check doesn't close that of a bill which takes its place" {
+  var register = usual_start()
+  bolts = Agreement { ..autumn, renter: 1 }
+  follow_up(edit register, 0, :billed(250))
+  register.amend(0, bolts, today)
+  follow_up(edit register, 0, :closed)
+  expect bills_to_check(register).map(it => it.status(today)) == [:settled]
+  register.remove_follow_up(copy register.filed()[0])
+  register.amend(0, autumn, today)
+  follow_up(edit register, 0, :billed(250))
+  register.amend(0, bolts, today)
+  expect bills_to_check(register).map(it => it.status(today)) == [:open]
+}

@@ -3,7 +3,7 @@ import json { Json }
 import time { Date }
 import ./records { FollowUpId }
 import ./refusal { Refusal }
-import ./subject { Subject }
+import ./subject { Subject, Use }
 
 const days_to_reply = 30
 
@@ -46,6 +46,14 @@ pub fn FollowUp.fault(self) -> Refusal? {
     :closed if @note.is_blank() => :no_note
     else => none
   }
+}
+
+pub fn FollowUp.amount(self) -> Usd? {
+  if @step is :billed(amount) { amount } else { none }
+}
+
+pub fn FollowUp.billed_use(self) -> Use? {
+  if @step is :billed(_) { @subject.breach() } else { none }
 }
 
 pub fn latest(history: [Filed]) -> Filed? {
