@@ -12,6 +12,7 @@ import ./records {
 import ./refusal { Refusal }
 import ./review { review_register }
 import ./seeding
+import ./subject { Subject }
 import ./tracing { Verdict }
 
 part register_flaws
@@ -45,6 +46,12 @@ pub type Register {
   }
   claim every id, mailing in @mailings {
     id < @next_mailing and (every piece in mailing.pieces { piece.decoy < @decoys.size })
+  }
+  // A follow-up's mailing or bill may have gone, but can't be one that's still to come.
+  claim every id, place in @follow_ups {
+    if place is some(it) {
+      it.subject.is_among(@rentals.size, @renters.size, @next_mailing, id)
+    }
   }
   // A copy of a list stays in the world, so no change forgets a rental or alters its decoys.
   claim every method {

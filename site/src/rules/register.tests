@@ -1,4 +1,5 @@
 import random
+import ../screens/fixture
 import ./helpers { agreement, day, piece }
 
 const today = day("2026-03-01")
@@ -319,6 +320,54 @@ test flaw_after {
 test "a backup's next mailing can't be numbered below 1" {
   saved = json.encode(furnished()).replace(`"next_mailing":1`, `"next_mailing":0`)
   expect json.decode<Register>(saved).flaw() == :misnumbered
+}
+
+// Mailing 2 was billed and has gone. There's also a follow-up to its check, and to one finding of
+// each other shape. R-004 is of another list.
+fn followed_up_text() -> Text {
+  var register = fixture.with_anglers()
+  fixture.log(edit register, "Zed", "Card", piece(2, "2026-10-19"))
+  fixture.log(edit register, "Acme", "Letter", piece(2, "2026-12-01"))
+  fixture.follow_up(edit register, 1, :billed(250), date: "2027-02-25")
+  register.merge(2, 1)
+  fixture.log(edit register, "Bolt", "Flyer", piece(3, "2027-02-05"))
+  for position in 0..5 { fixture.follow_up(edit register, position, :closed) }
+  json.encode(register)
+}
+
+fn follow_up_flaw_after(was: Str, now: Str) -> Flaw? {
+  expect followed_up_text().contains(was)
+  register = json.try_decode<Register>(followed_up_text().replace(was, now)) else return :unreadable
+  register.flaw()
+}
+
+test follow_up_flaw_after {
+  "250.00", "0.01"                             => none
+  "2027-02-25", "2099-01-01"                   => none
+  "250.00", "0"                                => :unfit_follow_up
+  "250.00", "-1"                               => :unfit_follow_up
+  "250.00", "1000000.01"                       => :unfit_follow_up
+  "250.00", "12.345"                           => :unreadable
+  "As agreed", " "                             => :unfit_follow_up
+  `"closed"`, `"written_to"`                   => :unfit_follow_up
+  `"extra"`, `"late"`                          => none
+  `"closed"`, `{"billed":5}`                   => :unfit_follow_up
+  `"rental":3`, `"rental":4`                   => :unreadable
+  `"renter":3,"agreed"`, `"renter":4,"agreed"` => :unreadable
+  `"mailing":2`, `"mailing":4`                 => :unreadable
+  `"mailing":2`, `"mailing":0`                 => :impossible_finding
+  `"rental":0,"renter":0,"mailing":1`, `"rental":3,"renter":0,"mailing":1` => :impossible_finding
+  `"Letter"`, `""`                             => :impossible_finding
+  `"title":""`, `"title":"Card"`               => :impossible_finding
+  `},"Zed"]`, `},""]`                          => :impossible_finding
+  "[3,[1,2]]", "[3,[]]"                        => none
+  "[3,[1,2]]", "[3,[1]]"                       => :impossible_finding
+  "[3,[1,2]]", "[3,[2,1]]"                     => :impossible_finding
+  "[3,[1,2]]", "[3,[0,1,2]]"                   => :impossible_finding
+  "[3,[1,2]]", "[3,[1,4]]"                     => :unreadable
+  `"mailing":2},0]`, `"mailing":2},1]`         => :unreadable
+  `"mailing":2},0]`, `"mailing":1},0]`         => :impossible_finding
+  `{"billed":250.00}`, `"closed"`              => :impossible_finding
 }
 
 type Numbering = log_anew | log_alike | split

@@ -16,6 +16,8 @@ pub table Flaw           | reason: Str {
   mixed_lists            | "That backup has a mailing with pieces from two lists"
   postmark_after_arrival | "That backup has a piece that's postmarked after it arrived"
   misnumbered            | "That backup doesn't number its mailings from 1"
+  unfit_follow_up        | "That backup has a follow-up with the wrong step, amount or note"
+  impossible_finding     | "That backup has a follow-up to a finding that there can't have been"
 }
 
 pub spec fn Register.is_sound(self) -> Bool {
@@ -38,6 +40,11 @@ pub spec fn Register.is_sound(self) -> Bool {
         and (every piece in mailing.pieces {
           piece.is_in_order() and @decoys[piece.decoy].list == @list_of(mailing)
         })
+    })
+    and (every place in @follow_ups {
+      if place is some(it) {
+        it.fault() is none and @could_have_found(it.subject, it.title)
+      }
     })
 }
 
@@ -71,7 +78,40 @@ pub fn Register.flaw(self) -> Flaw? {
     }
   }
 
+  for place in @follow_ups {
+    follow_up = place else continue
+    if follow_up.fault() is not none { return :unfit_follow_up }
+    if not @could_have_found(follow_up.subject, follow_up.title) { return :impossible_finding }
+  }
+
   none
+}
+
+// The finding may have gone, so this only goes by what no correction or amendment can alter.
+fn Register.could_have_found(self, subject: Subject, title: Str) -> Bool {
+  id = subject.mailing() else return title.is_empty()
+  if id < 1 or title.is_blank() { return false }
+  if @mailings.get(id) is some(mailing)
+      and subject.rentals().any(rental => @rentals[rental].list != @list_of(mailing)) {
+    return false
+  }
+
+  match subject {
+    :other_sender(_, sender) => not sender.is_blank()
+    :untraced(_, candidates) => candidates.is_empty() or could_be_undecided(candidates, @rentals)
+    :bill(use, bill) if @follow_ups[bill] is some(it) =>
+      it.billed_use() == use and it.title == title
+    else => true
+  }
+}
+
+// A verdict has its candidates in order, and they all have the decoy that was reached.
+fn could_be_undecided(candidates: [RentalId], rentals: [Rental]) -> Bool {
+  candidates.size >= 2
+    and (every i in 1..candidates.size { candidates[i - 1] < candidates[i] })
+    and rentals[candidates[0]].decoys.any(
+      decoy => candidates.all(id => rentals[id].decoys.has(decoy))
+    )
 }
 
 fn Register.has_blank(self) -> Bool {

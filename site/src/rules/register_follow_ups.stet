@@ -52,7 +52,9 @@ pub fn Register.follow_up(
 pub fn Register.remove_follow_up(edit self, filed: Filed) {
   claim succeeds == (old self).filed().has(filed)
   claim identical(self, Register { ..old self, follow_ups: @follow_ups })
-  claim if succeeds { @follow_ups == (old @follow_ups).with_item_at(filed.id, none) }
+  claim if succeeds {
+    @follow_ups == (old @follow_ups).with_item_at(filed.id, none)
+  }
 
   if filed.id >= @follow_ups.size or @follow_ups[filed.id] != some(filed.follow_up) {
     fail Refusal.not_found

@@ -62,3 +62,26 @@ pub fn Subject.mailing(self) -> MailingId? {
     :untraced(id, _) => id
   }
 }
+
+// Returns the rental that the finding names, or else its candidates.
+pub fn Subject.rentals(self) -> List<RentalId> {
+  if @party() is some((rental, _)) { return [rental] }
+  if self is :untraced(_, candidates) { candidates } else { [] }
+}
+
+// Whether each id that it has is below the count for its kind.
+pub fn Subject.is_among(
+  self,
+  rentals: Size,
+  renters: Size,
+  mailings: MailingId,
+  follow_ups: Size,
+) -> Bool {
+  (if @party() is some((rental, renter)) { rental < rentals and renter < renters } else { true })
+    and (if @mailing() is some(id) { id < mailings } else { true })
+    and match self {
+      :untraced(_, candidates) => candidates.all(id => id < rentals)
+      :bill(_, id) => id < follow_ups
+      else => true
+    }
+}
