@@ -2,6 +2,7 @@
 import ./books
 import ./parts/stamps { Mark, Tone }
 import ./rules/docket { Matter }
+import ./rules/follow_ups { Status }
 import ./rules/records { RentalId }
 import ./rules/subject { Subject }
 import ./wording
@@ -22,6 +23,7 @@ table topic_of(subject: Subject) -> Topic {
 
 pub data Item {
   matter: Matter,
+  status: Status,
   topic: Topic,
   mark: Mark,
   headline: Text,
@@ -44,6 +46,7 @@ fn item_for(matter: Matter) -> Item {
 
   Item {
     matter,
+    status: matter.status(books.today),
     topic: topic_of(subject),
     mark: stamps.of_subject(subject),
     headline,

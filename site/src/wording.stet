@@ -3,7 +3,7 @@ import locale
 import time
 import ./books
 import ./rules/audit { Entry }
-import ./rules/follow_ups { Usd }
+import ./rules/follow_ups { Step, Usd }
 import ./rules/records { Agreement, MailingId, RentalId, RenterId }
 import ./rules/review { use_count }
 import ./rules/tracing { Verdict }
@@ -71,3 +71,11 @@ pub fn mailing_title(entry: Entry) -> Text? {
 }
 
 pub fn money(amount: Usd) -> Text { locale.money(amount, "USD") }
+
+pub fn step(taken: Step) -> Text {
+  match taken {
+    :written_to => "Written to"
+    :billed(amount) => "Billed {money(amount)}"
+    :closed => "Closed"
+  }
+}

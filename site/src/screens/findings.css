@@ -23,6 +23,12 @@
 .finding p { flex: 1 }
 .finding small { color: var(--muted-foreground) }
 
+.latest { display: flex; flex-wrap: wrap; align-items: center; gap: 0.2rem 0.6rem; padding-top: 0.5rem; border-top: 1px solid var(--border) }
+.latest .note { flex-basis: 100%; overflow-wrap: anywhere }
+
+/* Paper has to say which findings it has. */
+@media print { .statuses :global([aria-selected="true"]) { display: block } }
+
 @media screen { .finding.folded { display: none } }
 
 /* The headline's link covers the whole card. */

@@ -1,13 +1,16 @@
 // The first screen: what needs attention, and the recent rentals on a calendar.
 import icons { Icon }
 import locale
+import widgets/tabs
 import ../books
 import ../exports
-import ../parts/stamps { Stamp, Tone }
+import ../parts/stamps { Mark, Stamp, Tag, Tone }
 import ../parts/timeline { Timeline }
 import ../report { Item, Topic }
+import ../rules/follow_ups { Status, latest }
 import ../rules/records { RentalId }
 import ../rules/span { Span }
+import ../wording
 import ./layout { Layout }
 import ./welcome { Welcome }
 
@@ -40,14 +43,39 @@ view Overview() {
 }
 
 view Report() {
+  var status = Status.open
+
+  <tabs.Tabs
+    id="statuses"
+    class="statuses"
+    aria-label="Status"
+    items={Status.all}
+    selected={@status}
+    on.select={@status = value}
+  >
+    view label(each) {
+      "{each.label} {report.items.count(item => item.status == each)}"
+    }
+  </tabs.Tabs>
+  <tabs.Panel id="statuses" class="stack"><Cards status={@status}/></tabs.Panel>
+}
+
+table when_empty(status: Status) -> Str {
+  :open    => "Nothing needs attention."
+  :waiting => "Nothing is waiting for a reply."
+  :settled => "Nothing is settled."
+}
+
+view Cards(status: Status) {
   var topic: Topic? = none
   var shows_all = false
-  live items = report.items.filter(item => @topic is none or @topic == item.topic)
+  live of_status = report.items.filter(item => item.status == status)
+  live items = @of_status.filter(item => @topic is none or @topic == item.topic)
   live shown = if @shows_all { @items.size } else { min(@items.size, items_at_first) }
 
   <div class="topics" role="group" aria-label="Show only">
     for each in Topic.all {
-      count = report.items.count(item => item.topic == each)
+      count = @of_status.count(item => item.topic == each)
       <button
         class="plain sheet"
         data-tone={if count == 0 { Tone.quiet } else { each.tone }}
@@ -62,7 +90,7 @@ view Report() {
   if @items.is_empty() {
     <p class="sheet all-clear">
       <Icon name={icons.circle_check}/>
-      if @topic is none { "Nothing needs attention." } else { "There's nothing of this kind." }
+      if @topic is none { {when_empty(status)} } else { "There's nothing of this kind." }
     </p>
   } else {
     <ul class="cards">
@@ -83,6 +111,13 @@ view Card(item: Item, is_folded: Bool) {
     <h2><a href={item.address}>{item.headline}</a></h2>
     <p>{item.detail}</p>
     <small>{item.list}</small>
+    if latest(item.matter.history)?.follow_up is some(last) {
+      <div class="latest">
+        <b>"{wording.step(last.step)} on {locale.date(last.date)}"</b>
+        if item.status == :open { <Tag mark={Mark { label: "No reply", tone: :warning }}/> }
+        if not last.note.is_empty() { <span class="note">{last.note}</span> }
+      </div>
+    }
   </li>
 }
 

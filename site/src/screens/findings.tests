@@ -1,7 +1,7 @@
 import test_tabs { BrowserTab, css, open_tab, wait }
 import ../rules/helpers { agreement, day, piece }
 import ../rules/records { Agreement }
-import ./fixture { log, open_with, three_rentals, today }
+import ./fixture { counts, follow_up, log, open_with, switch_to, three_rentals, today, usual_start }
 
 with test_tabs
 
@@ -123,4 +123,55 @@ test "an allowed use in a stranger's name is still brought up" {
   expect tab.texts(css(".topics b")) == ["0", "0", "0", "1"]
   expect tab.texts(css(".finding :is(.stamp, h2, p)"))
     == ["Other sender", "Bolt (R-002)", "“Flyer” is within the agreement, but its sender is Zed."]
+}
+
+// Bolt has five extra uses, and Acme's one mailing never came.
+fn open_followed_up() -> BrowserTab {
+  var register = three_rentals()
+  for n in 0..7 {
+    log(edit register, "Bolt", "Flyer {n}", piece(4, "2027-01-20"))
+  }
+
+  follow_up(edit register, 0, :written_to, date: "2027-01-29")
+  follow_up(edit register, 1, :written_to, date: "2027-01-30")
+  follow_up(edit register, 2, :billed(1250.5), date: "2027-02-10")
+  follow_up(edit register, 2, :written_to, date: "2027-02-01")
+  follow_up(edit register, 5, :closed)
+  open_with(register, "/")
+}
+
+test "the cards and the topics' counts follow the switch, and a card has its latest follow-up" {
+  tab = open_followed_up()
+  expect tab.texts(css("[role=tab]")) == ["Open 3", "Waiting 1", "Settled 2"]
+  expect tab.texts(css(".topics b")) == ["3", "0", "0", "0"]
+  expect tab.texts(css(".latest > *")) == ["Written to on Jan 29, 2027", "No reply", "As agreed"]
+  tab.click("Waiting 1")
+  expect tab.texts(css(".topics b")) == ["1", "0", "0", "0"]
+  expect tab.texts(css(".latest > *")) == ["Written to on Jan 30, 2027", "As agreed"]
+  tab.click("Settled 2")
+  expect tab.texts(css(".topics b")) == ["1", "1", "0", "0"]
+  expect tab.texts(css(".latest b"))
+    == ["Billed $1,250.50 on Feb 10, 2027", "Closed on Mar 1, 2027"]
+  tab.click(css(".topics button:nth-child(2)"))
+  expect tab.texts(css(".finding .stamp")) == ["Never arrived"]
+}
+
+test "the paper has the findings of the chosen status, and says which that is" {
+  tab = open_followed_up()
+  tab.click("Settled 2")
+  tab.set_printing(true)
+  expect tab.texts(css("[role=tab]")) == ["Settled 2"]
+  expect tab.texts(css(".finding .stamp")) == ["Extra use", "Never arrived"]
+}
+
+test "a tab that's left open sees a reply become overdue" {
+  var register = usual_start()
+  follow_up(edit register, 0, :written_to, date: "2027-01-30")
+  tab = open_with(register, "/")
+  wait(14h)
+  expect counts(tab) == [0, 1, 0]
+  wait(2h)
+  expect tab.is_visible("No reply") and counts(tab) == [1, 0, 0]
+  switch_to(tab, :waiting)
+  expect tab.is_visible("Nothing is waiting for a reply.")
 }

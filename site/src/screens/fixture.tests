@@ -2,7 +2,7 @@
 import json
 import test_tabs { BrowserTab, css, open_tab }
 import ../rules/docket { Matter, docket_of }
-import ../rules/follow_ups { Step }
+import ../rules/follow_ups { Status, Step }
 import ../rules/helpers { agreement, day, piece }
 import ../rules/records { Agreement, Mailbox, MailingList, Piece, Renter }
 import ../rules/register { Intake, Register }
@@ -85,6 +85,17 @@ pub fn rows(tab: BrowserTab) -> List<Text> {
   List.filled_by(tab.count(css("tbody tr")), row => {
     tab.texts(css("tbody tr:nth-child({row + 1}) td")).join(" | ")
   })
+}
+
+// Returns how many findings are open, waiting and settled.
+pub fn counts(tab: BrowserTab) -> List<Int> {
+  tab.visit("/")
+  tab.texts(css("[role=tab]")).filter_map(label => label.cut(' ').1?.to_int())
+}
+
+pub fn switch_to(tab: BrowserTab, status: Status) {
+  tab.visit("/")
+  tab.click(css("[role=tab]:nth-child({Int(status) + 1})"))
 }
 
 // Returns what each select in the open form reads, leaving out any that's blank.
