@@ -4,7 +4,8 @@ import json { Json }
 import locale
 import storage
 import time { Date }
-import ./rules/docket { docket_of }
+import ./rules/docket { Matter, docket_of }
+import ./rules/follow_ups { Step }
 import ./rules/records {
   Agreement, ListId, Mailbox, MailboxId, Mailing, MailingId, MailingList, Piece, Rental, RentalId,
   Renter, RenterId,
@@ -142,3 +143,8 @@ pub fn merge(from: MailingId, into: MailingId) { change(it => it.merge(from, int
 pub fn split_off(id: MailingId, piece: Piece) -> MailingId { change(it => it.split_off(id, piece)) }
 
 pub fn remove_piece(id: MailingId, piece: Piece) { change(it => it.remove_piece(id, piece)) }
+
+pub fn follow_up(seen: [Matter], date: Date, step: Step, note: Str) {
+  now = @today
+  change(it => it.follow_up(seen, date, step, note, now))
+}

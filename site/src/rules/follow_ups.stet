@@ -9,6 +9,19 @@ const days_to_reply = 30
 
 pub type Usd = Decimal(2)
 
+// Reads an amount such as 250, 12.50 or $1,250.00. A comma is only taken between thousands, since
+// 12,50 doesn't mean $1,250.
+pub fn read_amount(text: Str) -> Usd? {
+  number = text.trim().strip_prefix("$") else text.trim()
+  (dollars, cents) = number.cut('.')
+  if dollars.has(',') and dollars.replace(",", "").to_int()?.with_commas() != dollars {
+    return none
+  }
+
+  if cents is some(digits) and digits.has(',') { return none }
+  Usd.read(number.replace(",", ""))
+}
+
 pub type Step = written_to | billed(Usd) | closed
 
 pub Step is Json

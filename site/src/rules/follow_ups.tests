@@ -61,3 +61,19 @@ test steps_for {
   :untraced(2, [0, 1])      => (false, false, true)
   :untraced(2, [])          => (false, false, true)
 }
+
+test read_amount {
+  "250"                  => 250
+  " $1,250.5 "           => 1250.50
+  "1,000,000.00"         => 1_000_000
+  ".50"                  => 0.50
+  "12.345"               => none
+  "12,50"                => none
+  "0,500"                => none
+  ",500"                 => none
+  "1250,000"             => none
+  "1.5,0"                => none
+  "99999999999999999999" => none
+  "ten"                  => none
+  ""                     => none
+}

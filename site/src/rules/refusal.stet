@@ -24,6 +24,7 @@ pub table Refusal        | message: Str {
   no_numbers_left        | "The register has run out of mailing numbers, so it can't begin another mailing."
   no_other_mailing       | "Choose the mailing to merge this one into."
   different_lists        | "Those mailings went to different lists, so each is a use of its own list."
+  no_date | "Enter the follow-up's date."
   dated_in_future | "A follow-up can't be dated later than today."
   wrong_step | "This finding can't be given that step."
   bad_amount | "Enter an amount in whole cents, from $0.01 to $1,000,000.00."

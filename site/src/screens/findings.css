@@ -31,7 +31,10 @@
 
 @media screen { .finding.folded { display: none } }
 
-/* The headline's link covers the whole card. */
+.foot { display: flex; align-items: center; justify-content: space-between; gap: 0.6rem; overflow-wrap: anywhere }
+
+/* The headline's link covers the whole card, apart from its button. */
+.foot button { position: relative; flex: none }
 .finding a { color: inherit; text-decoration: none }
 .finding a::after { content: ""; position: absolute; inset: 0 }
 

@@ -11,6 +11,7 @@ import ../rules/follow_ups { Status, latest }
 import ../rules/records { RentalId }
 import ../rules/span { Span }
 import ../wording
+import ./follow_up_form { FollowUpForm }
 import ./layout { Layout }
 import ./welcome { Welcome }
 
@@ -69,6 +70,7 @@ table when_empty(status: Status) -> Str {
 view Cards(status: Status) {
   var topic: Topic? = none
   var shows_all = false
+  var following: Item? = none
   live of_status = report.items.filter(item => item.status == status)
   live items = @of_status.filter(item => @topic is none or @topic == item.topic)
   live shown = if @shows_all { @items.size } else { min(@items.size, items_at_first) }
@@ -95,22 +97,32 @@ view Cards(status: Status) {
   } else {
     <ul class="cards">
       for position, item in @items key position {
-        <Card item={item} is_folded={position >= @shown}/>
+        <Card item={item} is_folded={position >= @shown} on.follow_up={@following = item}/>
       }
     </ul>
   }
   if @shown < @items.size {
     <div><button class="more" on.click={@shows_all = true}>"Show all {@items.size}"</button></div>
   }
+  if @following is some(item) { <FollowUpForm item={item} on.close={@following = none}/> }
 }
 
 // One that's folded away is still printed, since paper has no button to show it.
-view Card(item: Item, is_folded: Bool) {
+view Card(item: Item, is_folded: Bool, on.follow_up) {
   <li class="sheet finding" class.folded={is_folded}>
     <div class="top"><Stamp mark={item.mark}/><small>{locale.date(item.matter.date)}</small></div>
     <h2><a href={item.address}>{item.headline}</a></h2>
     <p>{item.detail}</p>
-    <small>{item.list}</small>
+    <div class="foot">
+      <small>{item.list}</small>
+      <button
+        class="small"
+        aria-label="Follow up: {item.mark.label}, {item.headline}, {locale.date(item.matter.date)}"
+        on.click={on.follow_up()}
+      >
+        "Follow up"
+      </button>
+    </div>
     if latest(item.matter.history)?.follow_up is some(last) {
       <div class="latest">
         <b>"{wording.step(last.step)} on {locale.date(last.date)}"</b>

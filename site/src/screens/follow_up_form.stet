@@ -1,0 +1,60 @@
+// The form that follows up a finding.
+import time { Date }
+import widgets/toasts
+import ../books
+import ../parts/forms { FormDialog }
+import ../parts/stamps { Tag }
+import ../report { Item }
+import ../rules/follow_ups { Step, read_amount }
+import ../rules/refusal { Refusal }
+
+// The amount has a field of its own, so the one in `step` only stands in for it.
+table Choice | label: Str   | step: Step {
+  written_to | "Written to" | :written_to
+  billed     | "Billed"     | :billed(0)
+  closed     | "Closed"     | :closed
+}
+
+// `item` is the finding as it was when the form opened, since another tab may change it.
+pub view FollowUpForm(item: Item, on.close) {
+  live choices = Choice.all.filter(it => it.step.suits(item.matter.subject))
+  var choice = @choices[0]
+  var date: Date? = some(books.today)
+  var amount = ""
+  var note = ""
+  var problem: Refusal? = none
+
+  fn save() {
+    step: Step = if @choice == :billed {
+      :billed(read_amount(@amount) else fail Refusal.bad_amount)
+    } else {
+      @choice.step
+    }
+
+    books.follow_up([item.matter], @date else fail Refusal.no_date, step, @note.trim())
+    toasts.show("The follow-up is recorded.", kind: :success)
+    on.close()
+  }
+
+  <FormDialog
+    title="Follow up"
+    refusal={@problem}
+    on.save={save() catch refusal { @problem = refusal }}
+    on.close={on.close()}
+  >
+    <p><Tag mark={item.mark}/> " " <b>{item.headline}</b><br/>{item.detail}</p>
+    <div class="pair">
+      <label>
+        "Step"
+        <select value={edit @choice}>
+          for each in @choices { <option value={each.name}>{each.label}</option> }
+        </select>
+      </label>
+      <label>"Date" <input type="date" value={edit @date}/></label>
+    </div>
+    if @choice == :billed {
+      <label>"Amount, in dollars" <input inputmode="decimal" value={edit @amount}/></label>
+    }
+    <label>"Note" <textarea value={edit @note}></textarea></label>
+  </FormDialog>
+}
