@@ -5,7 +5,7 @@ import locale
 import storage
 import time { Date }
 import ./rules/docket { Matter, docket_of }
-import ./rules/follow_ups { Step }
+import ./rules/follow_ups { Filed, Step }
 import ./rules/records {
   Agreement, ListId, Mailbox, MailboxId, Mailing, MailingId, MailingList, Piece, Rental, RentalId,
   Renter, RenterId,
@@ -148,3 +148,5 @@ pub fn follow_up(seen: [Matter], date: Date, step: Step, note: Str) {
   now = @today
   change(it => it.follow_up(seen, date, step, note, now))
 }
+
+pub fn remove_follow_up(filed: Filed) { change(it => it.remove_follow_up(filed)) }

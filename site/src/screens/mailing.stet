@@ -6,6 +6,7 @@ import ../parts/evidence_grid { EvidenceGrid }
 import ../parts/verdict { VerdictSheet }
 import ../rules/review { Case }
 import ./corrections { CorrectMenu, PieceButtons }
+import ./follow_up_list { FollowUpList }
 import ./layout { Layout, NotFound }
 
 pub view MailingScreen(id: Int) at "/mail/{id}" in Layout {
@@ -16,6 +17,8 @@ pub view MailingScreen(id: Int) at "/mail/{id}" in Layout {
   } else {
     <NotFound what="mailing"/>
   }
+  // These outlast the mailing.
+  <FollowUpList filed={books.register.filed().filter(it => it.follow_up.subject.mailing() == id)}/>
 }
 
 view CaseFile(case: Case) {

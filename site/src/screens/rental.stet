@@ -14,6 +14,7 @@ import ../rules/review { use_count }
 import ../rules/span
 import ../rules/state { state_of }
 import ../wording
+import ./follow_up_list { FollowUpList }
 import ./layout { Layout, NotFound }
 import ./rental_form { RentalForm }
 
@@ -71,6 +72,7 @@ view RentalFile(id: RentalId) {
       </ul>
     </div>
   </section>
+  <FollowUpList filed={books.register.filed().filter(it => it.follow_up.subject.rentals().has(id))}/>
 }
 
 view Decoys(id: RentalId) {
