@@ -5,6 +5,7 @@ import locale
 import ./books
 import ./report
 import ./rules/audit { Entry }
+import ./rules/follow_ups { total_billed }
 import ./rules/records { RentalId }
 import ./wording
 
@@ -23,9 +24,17 @@ pub fn decoys_file(id: RentalId) -> File {
 
 pub fn findings_file() -> File {
   var sheet = csv.Writer.for_people(',')
-  sheet.write_row(["Date", "Finding", "List", "About", "Detail"])
+  sheet.write_row(["Date", "Finding", "List", "About", "Detail", "Status", "Billed"])
   for item in report.items {
-    sheet.write_row(["{item.matter.date}", item.mark.label, item.list, item.headline, item.detail])
+    sheet.write_row([
+      "{item.matter.date}",
+      item.mark.label,
+      item.list,
+      item.headline,
+      item.detail,
+      item.status.label,
+      total_billed(item.matter.history)?.text() else "",
+    ])
   }
 
   // Excel needs this mark to read the file as UTF-8.

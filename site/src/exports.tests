@@ -1,6 +1,8 @@
-import test_tabs { open_tab }
-import ./rules/helpers { piece }
-import ./screens/fixture { log, open_with, three_rentals, with_anglers }
+import test_tabs { BrowserTab, open_tab }
+import ./rules/helpers { agreement, piece }
+import ./screens/fixture {
+  follow_up, log, open_with, rented, three_rentals, usual_start, with_anglers,
+}
 
 with test_tabs
 
@@ -91,10 +93,49 @@ test "each row of the findings' file has its own list and reason" {
   tab = open_with(register, "/")
   tab.click("Download")
   expect tab.downloads()[0].body.utf8_lossy().lines() == [
-    "Date,Finding,List,About,Detail",
-    "2027-02-05,Undecided,Gardeners,“Flyer”,Bolt (R-002) or Cobb (R-003) could explain it.",
-    `2027-01-10,Unconfirmed,Gardeners,Bolt (R-002),"The mailing agreed for Jan 10, 2027 may have come, but can't be traced to this rental."`,
-    `2026-10-01,Never arrived,Anglers,Dunn (R-004),"No decoy arrived for the mailing agreed for Oct 1, 2026."`,
-    "2026-07-20,Unexplained,Anglers,“Boats”,No recorded rental could explain it.",
+    "Date,Finding,List,About,Detail,Status,Billed",
+    "2027-02-05,Undecided,Gardeners,“Flyer”,Bolt (R-002) or Cobb (R-003) could explain it.,Open,",
+    `2027-01-10,Unconfirmed,Gardeners,Bolt (R-002),"The mailing agreed for Jan 10, 2027 may have come, but can't be traced to this rental.",Open,`,
+    `2026-10-01,Never arrived,Anglers,Dunn (R-004),"No decoy arrived for the mailing agreed for Oct 1, 2026.",Open,`,
+    "2026-07-20,Unexplained,Anglers,“Boats”,No recorded rental could explain it.,Open,",
   ]
+}
+
+// Returns the finding, the status and the amount in each row.
+fn downloaded(tab: BrowserTab) -> List<Text> {
+  tab.click("Download")
+  tab.downloads()[0].body.utf8_lossy().lines()[1..].map(row => {
+    cells = row.split(',').list()
+    "{cells[1]},{cells[cells.size - 2..].join(",")}"
+  })
+}
+
+test "the file has findings of every status, each with the sum of its own bills" {
+  var register = usual_start()
+  for (title, arrived) in [
+    ("Coupon", "2026-12-20"), ("Flyer", "2026-12-28"), ("Gift", "2026-12-30"),
+  ] {
+    log(edit register, "Acme", title, piece(2, arrived))
+  }
+
+  follow_up(edit register, 3, :billed(250))
+  follow_up(edit register, 2, :billed(1200), date: "2027-02-01")
+  follow_up(edit register, 2, :billed(0.5), date: "2027-02-02")
+  follow_up(edit register, 2, :written_to)
+  follow_up(edit register, 0, :billed(9), date: "2027-01-05")
+  register.merge(5, 1)
+  tab = open_with(register, "/")
+  tab.click("Waiting 1")
+  expect downloaded(tab) == [
+    "Check the bill,Open,",
+    "Extra use,Open,",
+    "Extra use,Waiting,1200.50",
+    "Extra use,Settled,250.00",
+  ]
+}
+
+test "the file has both findings for a date that was agreed twice" {
+  var register = rented([agreement("2026-10-01", "2026-12-31", ["2026-10-15", "2026-10-15"])])
+  follow_up(edit register, 0, :closed)
+  expect downloaded(open_with(register, "/")) == ["Never arrived,Settled,", "Never arrived,Open,"]
 }

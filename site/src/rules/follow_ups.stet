@@ -69,6 +69,14 @@ pub fn FollowUp.billed_use(self) -> Use? {
   if @step is :billed(_) { @subject.breach() } else { none }
 }
 
+// Returns none if there's no bill among them.
+pub fn total_billed(filed: [Filed]) -> Usd? {
+  claim (result is none) == every it in filed { it.follow_up.step is not :billed(_) }
+
+  amounts = filed.filter_map(it => it.follow_up.amount())
+  if amounts.is_empty() { none } else { amounts.sum() }
+}
+
 pub fn latest(history: [Filed]) -> Filed? {
   claim (result is none) == history.is_empty()
   claim if result is some(last) { history.has(last) and is_latest(last, history) }

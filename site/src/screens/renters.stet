@@ -3,8 +3,10 @@ import icons { Icon }
 import extra/data_table { DataTable }
 import ../books
 import ../parts/forms { EditButton, Editing, FormDialog }
+import ../rules/follow_ups { Filed, Usd, total_billed }
 import ../rules/records { Renter, RenterId }
 import ../rules/refusal { Refusal }
+import ../wording
 import ./layout { Layout }
 
 data RenterRow {
@@ -14,19 +16,22 @@ data RenterRow {
   rentals: Int,
   breaches: Int,
   missing: Int,
+  billed: Usd,
 }
 
 RenterRow is fields.Fields
 
 pub view Renters() at "/renters" in Layout {
   var editing: Editing? = none
-  live rows = List.filled_by(books.register.renters.size, id => row_for(id))
+  live filed = books.register.filed()
+  live rows = List.filled_by(books.register.renters.size, id => row_for(id, @filed))
   live columns = [
     data_table.column("name", "Renter"),
     data_table.column("contact", "Contact"),
     data_table.column("rentals", "Rentals"),
     data_table.column("breaches", "Extra or late"),
     data_table.column("missing", "Never arrived"),
+    data_table.column("billed", "Billed"),
     data_table.actions_column("Edit"),
   ]
   live table = data_table.table(@rows, row => "{row.id}", @columns, default_sort: "name")
@@ -49,6 +54,7 @@ pub view Renters() at "/renters" in Layout {
           "missing" if row.missing > 0 => <span class="tag" data-tone="warning">
             "{row.missing}"
           </span>
+          "billed" => "{wording.money(row.billed)}"
           else => "{@table.cell_text(row, field)}"
         }
       }
@@ -57,7 +63,7 @@ pub view Renters() at "/renters" in Layout {
   if @editing is some(open) { <RenterForm id={open.id()} on.close={@editing = none}/> }
 }
 
-fn row_for(id: RenterId) -> RenterRow {
+fn row_for(id: RenterId, filed: [Filed]) -> RenterRow {
   rentals =
     books.register.rental_ids().filter(it => books.register.rentals[it].agreement.renter == id)
   entries = rentals.flat_map(rental => books.review.accounts[rental])
@@ -68,6 +74,7 @@ fn row_for(id: RenterId) -> RenterRow {
     rentals: rentals.size,
     breaches: entries.count(entry => entry.standing.is_breach()),
     missing: entries.count(entry => entry.standing == :missing),
+    billed: total_billed(filed.filter(it => it.follow_up.billed_use()?.renter == id)) else 0,
   }
 }
 
