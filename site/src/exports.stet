@@ -3,9 +3,10 @@ import browser
 import csv
 import locale
 import ./books
+import ./parts/stamps
 import ./report
-import ./rules/audit { Entry }
-import ./rules/follow_ups { total_billed }
+import ./rules/docket { Matter }
+import ./rules/follow_ups { last_written, total_billed }
 import ./rules/records { RentalId }
 import ./wording
 
@@ -42,14 +43,13 @@ pub fn findings_file() -> File {
 }
 
 // The letter has no decoy's name or address, or the renter could strike those from their copy.
-pub fn letter(id: RentalId) -> Text {
+pub fn letter(id: RentalId, breaches: [Matter]) -> Text {
   agreement = books.register.rentals[id].agreement
   renter = books.register.renters[agreement.renter]
-  breaches = books.review.accounts[id].filter(entry => entry.standing.is_breach())
   addressee = if renter.contact.is_empty() { renter.name } else { renter.contact }
   uses = agreement.mail_dates.size.with_noun("use", "uses")
   (starts, ends) = (locale.date(agreement.starts, :long), locale.date(agreement.ends, :long))
-  cited = breaches.map(entry => "- {cite(entry)}").join("\n")
+  cited = breaches.map(breach => "- {cite(breach)}").join("\n")
 
   """
     Dear {addressee},
@@ -64,7 +64,13 @@ pub fn letter(id: RentalId) -> Text {
     """
 }
 
-fn cite(entry: Entry) -> Text {
-  mailing = books.register.mailings[entry.sighting?.mailing else panic("a use has a mailing")]
-  "{entry.standing.label}: “{mailing.title}” from {mailing.sender}, first received on {locale.date(mailing.first_arrival(), :long)}."
+fn cite(breach: Matter) -> Text {
+  mailing = books.register.mailings[breach.subject.mailing() else panic("a use has a mailing")]
+  reminder = if last_written(breach.history) is some(date) {
+    " We last wrote to you about this on {locale.date(date, :long)}."
+  } else {
+    ""
+  }
+
+  "{stamps.of_subject(breach.subject).label}: “{mailing.title}” from {mailing.sender}, first received on {locale.date(mailing.first_arrival(), :long)}.{reminder}"
 }

@@ -42,6 +42,20 @@ pub fn docket_of(register: Register, review: Review) -> List<Matter> {
     .sorted_by(matter => -matter.date.day_number())
 }
 
+// Returns what a letter about the rental cites, with the oldest first.
+pub fn unsettled_breaches(docket: [Matter], rental: RentalId, today: Date) -> List<Matter> {
+  claim every matter: Matter {
+    result.has(matter)
+      == (docket.has(matter)
+        and matter.subject.breach()?.rental == rental
+        and matter.status(today) != :settled)
+  }
+
+  docket
+    .filter(it => it.subject.breach()?.rental == rental and it.status(today) != :settled)
+    .sorted_by(it => it.date)
+}
+
 fn by_subject(filed: [Filed]) -> Map<Subject, List<Filed>> {
   claim every key: Subject {
     (result.get(key) else []) == filed.filter(it => it.follow_up.subject.key() == key)

@@ -77,6 +77,18 @@ pub fn total_billed(filed: [Filed]) -> Usd? {
   if amounts.is_empty() { none } else { amounts.sum() }
 }
 
+pub fn last_written(history: [Filed]) -> Date? {
+  claim every it in history {
+    if it.follow_up.step == :written_to { result is some(date) and it.follow_up.date <= date }
+  }
+
+  claim if result is some(date) {
+    any it in history { it.follow_up.step == :written_to and it.follow_up.date == date }
+  }
+
+  history.filter(it => it.follow_up.step == :written_to).map(it => it.follow_up.date).max()
+}
+
 pub fn latest(history: [Filed]) -> Filed? {
   claim (result is none) == history.is_empty()
   claim if result is some(last) { history.has(last) and is_latest(last, history) }

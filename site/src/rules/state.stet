@@ -12,7 +12,7 @@ pub table State | label: Str {
 
 // The worst thing in the account decides.
 pub fn state_of(account: [Entry]) -> State {
-  // A letter is offered just to a renter who's in breach.
+  // A breach stays on the record, even once it's settled.
   claim (result == :in_breach)
     == any entry in account { entry.standing is :late | :extra | :late_and_extra }
   claim (result == :fulfilled)

@@ -6,10 +6,13 @@ import widgets/toasts
 import ../books
 import ../exports
 import ../parts/envelope { Address }
+import ../parts/forms { Problem }
 import ../parts/stamps { Stamp, Tag }
 import ../parts/timeline { Timeline }
 import ../rules/audit { Entry }
+import ../rules/docket { unsettled_breaches }
 import ../rules/records { RentalId }
+import ../rules/refusal { Refusal }
 import ../rules/review { use_count }
 import ../rules/span
 import ../rules/state { state_of }
@@ -40,7 +43,7 @@ view RentalFile(id: RentalId) {
     </hgroup>
     <div class="row">
       <button on.click={@is_amending = true}><Icon name={icons.pencil}/>"Amend"</button>
-      if state_of(account) == :in_breach {
+      if not unsettled_breaches(books.docket, id, books.today).is_empty() {
         <button class="primary" on.click={@is_writing = true}>
           <Icon name={icons.pen_line}/>"Draft a letter"
         </button>
@@ -72,7 +75,9 @@ view RentalFile(id: RentalId) {
       </ul>
     </div>
   </section>
-  <FollowUpList filed={books.register.filed().filter(it => it.follow_up.subject.rentals().has(id))}/>
+  <FollowUpList
+    filed={books.register.filed().filter(it => it.follow_up.subject.rentals().has(id))}
+  />
 }
 
 view Decoys(id: RentalId) {
@@ -118,7 +123,16 @@ view AccountLine(id: RentalId, entry: Entry) {
 }
 
 view Letter(id: RentalId, on.close) {
-  var text = exports.letter(id)
+  // More can come up while the draft is open, and isn't in it.
+  var cited = unsettled_breaches(books.docket, id, books.today)
+  var text = exports.letter(id, @cited)
+  var problem: Refusal? = none
+
+  fn record_as_sent() {
+    books.follow_up(@cited, books.today, :written_to, "")
+    toasts.show("The letter is recorded as sent.", kind: :success)
+    on.close()
+  }
 
   <dialog.AlertDialog class="letter" aria-label="Letter to the renter" on.close={on.close()}>
     <form on.submit={await copy_letter(@text)}>
@@ -127,8 +141,12 @@ view Letter(id: RentalId, on.close) {
       <small class="muted">
         "It leaves out the decoys' names, so that they can't be struck from the list."
       </small>
+      <Problem refusal={@problem}/>
       <footer>
         <button type="button" on.click={on.close()}>"Close"</button>
+        <button type="button" on.click={record_as_sent() catch refusal { @problem = refusal }}>
+          "Record as sent"
+        </button>
         <button class="primary">"Copy the letter"</button>
       </footer>
     </form>

@@ -1,6 +1,8 @@
-import test_tabs { css }
+import test_tabs { BrowserTab, css, open_tab }
 import ../rules/helpers { piece }
-import ./fixture { log, open_with, three_rentals }
+import ./fixture {
+  counts, follow_up, give, log, log_on_page, open_with, switch_to, three_rentals, usual_start,
+}
 
 with test_tabs
 
@@ -38,4 +40,65 @@ test "the account and the timeline have each use on its day" {
 
 test "an address that has no rental says so" {
   expect open_with(three_rentals(), "/rentals/{each(0, 4)}").is_visible("There's no such rental")
+}
+
+// Opens a draft for R-001, and returns what it cites.
+fn draft(tab: BrowserTab) -> List<Text> {
+  tab.visit("/rentals/1")
+  tab.click("Draft a letter")
+  tab.value("The letter").lines().filter(line => line.starts_with("- ")).map(line => Text(line))
+}
+
+const coupon = "- Extra use: “Coupon” from Acme, first received on December 20, 2026."
+
+test "a letter is only offered while a breach isn't settled" {
+  var register = usual_start()
+  follow_up(edit register, 0, each(:billed(250), :closed))
+  tab = open_with(register, "/rentals/1")
+  expect tab.is_visible("In breach") and not tab.is_visible("Draft a letter")
+}
+
+test "a letter is recorded for just what its draft cited, and the next says when that was" {
+  var register = usual_start()
+  follow_up(edit register, 0, :billed(250))
+  for decoy in 0..2 {
+    log(edit register, "Acme", "Coupon", piece(decoy, "2026-12-20"))
+  }
+
+  (tab, other) = (open_with(register, "/"), open_tab("/"))
+  expect draft(tab) == [coupon]
+  tab.click("Copy the letter")
+  expect counts(other) == [1, 0, 1]
+  log_on_page(other, "Flyer", "Adele Abernack", "2026-12-28")
+  tab.click("Record as sent")
+  expect counts(tab) == [1, 1, 1] and tab.has_text(css(".finding"), "Flyer")
+  switch_to(tab, :waiting)
+  expect tab.has_text(css(".finding"), "Coupon")
+  expect draft(tab) == [
+    "{coupon} We last wrote to you about this on March 1, 2027.",
+    "- Extra use: “Flyer” from Acme, first received on December 28, 2026.",
+  ]
+}
+
+test "a letter gives the last day that a breach was written about, but no note or amount" {
+  var register = usual_start()
+  follow_up(edit register, 0, :written_to, date: "2027-01-20")
+  follow_up(edit register, 0, :written_to, date: "2027-01-10")
+  follow_up(edit register, 0, :billed(777), date: "2027-01-15")
+  tab = open_with(register, "/")
+  expect draft(tab) == [
+    "- Extra use: “Letter” from Acme, first received on December 1, 2026. We last wrote to you about this on January 20, 2027.",
+  ]
+  expect not ["777", "As agreed"].any(secret => tab.value("The letter").contains(secret))
+}
+
+test "a letter is recorded for nothing if another tab has followed up one of its findings" {
+  var register = usual_start()
+  log(edit register, "Acme", "Coupon", piece(0, "2026-12-20"))
+  (tab, other) = (open_with(register, "/"), open_tab("/"))
+  expect draft(tab).size == 2
+  give(other, each(1, 2), "Billed", amount: "250")
+  tab.click("Record as sent")
+  expect tab.has_text(css("form"), "changed in another tab, so nothing was saved.")
+  expect counts(other) == [1, 0, 1]
 }
