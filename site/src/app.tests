@@ -2,7 +2,9 @@ import test_tabs { BrowserTab, css, open_tab }
 import ./rules/helpers { piece }
 import ./rules/records { Renter }
 import ./rules/register { Register }
-import ./screens/fixture { log, open_with, saved_text, shown_choices, three_rentals, with_anglers }
+import ./screens/fixture {
+  follow_up, log, open_with, saved_text, shown_choices, three_rentals, with_anglers,
+}
 
 with test_tabs
 
@@ -17,6 +19,7 @@ test "every screen fits a phone, even with long names" {
   var register = three_rentals()
   register.save_renter(Renter { name: long_name }, id: 0)
   log(edit register, long_name, long_name, piece(2, "2027-02-18"))
+  follow_up(edit register, 0, :written_to, date: "2027-01-01", note: long_name)
   tab = open_with(register, "/")
   tab.resize(360, 740)
   too_wide = addresses.filter(address => {

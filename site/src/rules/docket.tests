@@ -1,7 +1,11 @@
+import json
+import random
 import ../screens/fixture { autumn, follow_up, log, matters, rented, today, usual_start }
 import ./helpers { agreement, day, piece }
-import ./records { Agreement, Renter }
+import ./follow_ups { Usd }
+import ./records { Agreement, Piece, Renter }
 import ./refusal { Refusal }
+import ./review { review_register }
 
 fn subjects(register: Register) -> List<Subject> { matters(register).map(it => it.subject) }
 
@@ -163,4 +167,141 @@ test "closing one bill's check doesn't close that of a bill which takes its plac
   follow_up(edit register, 0, :billed(250))
   register.amend(0, bolts, today)
   expect bills_to_check(register).map(it => it.status(today)) == [:open]
+}
+
+// A plain model, in which a finding is known by a sentence, and a day is so many before today.
+data Given { finding: Text, days_ago: Int, step: Step, is_removed: Bool = false }
+
+fn plain_findings(register: Register, given: [Given]) -> List<Text> {
+  now = review_register(register, today)
+  var found = List<Text>(), breaches = List<Text>()
+  for rental, account in now.accounts {
+    renter = register.rentals[rental].agreement.renter
+    for entry in account {
+      label = entry.standing.label
+      if entry.standing is :missing | :unconfirmed {
+        var name = "{label}: {rental} {renter} {entry.date()}"
+        while found.has(name) { name.add(" again") }
+        found.push(name)
+      } else if entry.sighting is some(seen) {
+        use = "{rental} {renter} {seen.mailing}"
+        sender = register.mailings[seen.mailing].sender.lower_ascii()
+        if entry.standing != :allowed {
+          found.push("{label}: {use}")
+          breaches.push(use)
+        } else if sender != register.renters[renter].name.lower_ascii() {
+          found.push("Other sender: {use} {sender}")
+        }
+      }
+    }
+  }
+
+  for case in now.cases {
+    if case.verdict is not :traced(_) {
+      found.push("Untraced: {case.id} {json.encode(case.verdict.candidates())}")
+    }
+  }
+
+  for n, it in given {
+    if it.step is not :billed(_) or it.is_removed { continue }
+    if not breaches.any(use => it.finding.ends_with(": {use}")) { found.push("Check: {n}") }
+  }
+
+  found
+}
+
+fn plain_status(finding: Str, given: [Given]) -> Status {
+  var status = Status.open, fewest_days = 1000
+  for it in given {
+    if it.is_removed or it.finding != finding or it.days_ago > fewest_days { continue }
+    fewest_days = it.days_ago
+    status = match it.step {
+      :written_to if it.days_ago > 30 => :open
+      :written_to => :waiting
+      else => :settled
+    }
+  }
+
+  status
+}
+
+fn sentence(subject: Subject) -> Text {
+  again = match subject {
+    :missing(gap) | :unconfirmed(gap) => " again".repeat(gap.twin)
+    else => ""
+  }
+
+  match subject {
+    :late(use) => "Late use: {use.rental} {use.renter} {use.mailing}"
+    :extra(use) => "Extra use: {use.rental} {use.renter} {use.mailing}"
+    :late_and_extra(use) => "Late and extra: {use.rental} {use.renter} {use.mailing}"
+    :other_sender(use, sender) =>
+      "Other sender: {use.rental} {use.renter} {use.mailing} {sender.lower_ascii()}"
+    :missing(gap) => "Never arrived: {gap.rental} {gap.renter} {gap.agreed}{again}"
+    :unconfirmed(gap) => "Unconfirmed: {gap.rental} {gap.renter} {gap.agreed}{again}"
+    :untraced(id, candidates) => "Untraced: {id} {json.encode(candidates)}"
+    :bill(_, id) => "Check: {id}"
+  }
+}
+
+fn days_ago(days: Int) -> Date { today.plus_days(-days) else panic("that's this century") }
+
+// Logs, corrects or amends something.
+fn change_at_random(edit register: Register, edit rng: random.Rng) {
+  senders: List<Text> = ["Acme", "Bolt", "Zed", "ZED"]
+  sender = senders[rng.below(4)]
+  ids = register.mailings.keys()
+  kind = if ids.size < 2 { 0 } else { rng.below(8) }
+  if kind < 2 {
+    came = Piece { decoy: rng.below(6), arrived: days_ago(rng.below(150)) }
+    return log(edit register, sender, "Card", came)
+  }
+
+  id = ids[rng.below(ids.size)]
+  first = register.mailings[id].pieces[0]
+  match kind {
+    2 => register.merge(id, ids.first_where(other => other != id) else panic("there are two"))
+    3 => _ = register.split_off(id, first)
+    4 => register.remove_piece(id, first)
+    5 => register.reword(id, sender, "Letter")
+    else => {
+      terms = Agreement {
+        renter: rng.below(2),
+        starts: autumn.starts,
+        ends: days_ago(60 + 60 * rng.below(2)),
+        mail_dates: List.filled(rng.below(3), day("2026-10-15")),
+      }
+
+      register.amend(rng.below(3), terms, today)
+    }
+  }
+}
+
+test "whatever is changed, the findings and their statuses are those of a plain model" (seed: u32) {
+  set_time_limit(120s)
+  var rng = random.new(seed), register = rented([autumn, autumn, autumn]), given = List<Given>()
+  for _ in 0..40 {
+    (was, found, filed) = (review_register(register, today), matters(register), register.filed())
+    kind = rng.below(8)
+    if kind < 3 and not found.is_empty() {
+      matter = found[rng.below(found.size)]
+      steps: List<Step> = [:written_to, :billed(Usd.units(1 + rng.below(999))), :closed]
+      offered = steps.filter(it => it.suits(matter.subject))
+      (step, days) = (offered[rng.below(offered.size)], 29 + rng.below(4))
+      register.follow_up([matter], days_ago(days), step, "Note", today)
+      given.push(Given { finding: sentence(matter.subject), days_ago: days, step })
+      expect review_register(register, today) == was
+    } else if kind == 3 and not filed.is_empty() {
+      removed = filed[rng.below(filed.size)]
+      register.remove_follow_up(removed)
+      given[removed.id].is_removed = true
+    } else {
+      change_at_random(edit register, edit rng)
+    }
+
+    expect matters(register).map(it => (sentence(it.subject), it.status(today).name)).sorted()
+      == plain_findings(register, given).map(it => (it, plain_status(it, given).name)).sorted()
+  }
+
+  expect register.flaw() is none and json.try_decode<Register>(json.encode(register)) == register
 }

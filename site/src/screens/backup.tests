@@ -2,7 +2,10 @@ import json
 import test_tabs { BrowserTab, css, open_tab, role }
 import ../rules/helpers { piece }
 import ../rules/records { Renter }
-import ./fixture { autumn, log, open_with, rented, saved_text, three_rentals, with_anglers }
+import ./fixture {
+  autumn, counts, follow_up, give, log, open_with, rented, saved_text, three_rentals, usual_start,
+  with_anglers,
+}
 
 with test_tabs
 
@@ -149,6 +152,9 @@ test "nothing but restoring or starting over replaces a damaged register" {
       press_all(tab, "/mail/1", ["Log another piece"])
       tab.type("Addressed to", name)
       tab.click("Log it")
+      tab.visit("/")
+      give(tab, 1, "Closed", note: "Done")
+      press_all(tab, "/rentals/3", ["Draft a letter", "Record as sent"])
       press_all(tab, "/rentals", ["Record a rental"])
       tab.type("List", "Buckeye Anglers")
       tab.type("Renter", "Portage Mutual")
@@ -384,4 +390,41 @@ test "with no mailing number left, a new mailing is refused, but a piece can sti
   tab.type("What it is", "Card")
   tab.click("Log it")
   expect tab.address() == "/mail/1" and tab.count(css(".envelope")) == 3
+}
+
+fn billed_backup() -> List<u8> {
+  var register = usual_start()
+  follow_up(edit register, 0, :billed(250))
+  take_backup(open_with(register, "/"))
+}
+
+test "a backup brings the follow-ups to another browser" {
+  other = open_tab("/", browser: "laptop")
+  _ = ask_to_restore(other, billed_backup())
+  other.click("Erase and go on")
+  expect counts(other) == [0, 0, 1]
+}
+
+test "a backup with a bill of nothing, or a follow-up for a rental that isn't there, is refused" {
+  (was, now, reason) = each(
+    ("250.00", "0", "That backup has a follow-up with the wrong step, amount or note"),
+    (`"rental":0`, `"rental":1`, "That isn't a sound backup"),
+  )
+  tab = open_tab("/backup", browser: "laptop")
+  choose_backup(tab, billed_backup().replace(was, now))
+  expect tab.is_visible("{reason}, so nothing was changed.")
+  expect not tab.is_visible("Erase and go on")
+}
+
+test "a register or a backup from before follow-ups opens with every finding open" {
+  tab = open_tab("/")
+  if each(false, true) {
+    _ = ask_to_restore(tab, saved_long_ago)
+    tab.click("Erase and go on")
+  } else {
+    tab.store(:unsent, "register", saved_long_ago)
+    tab.reload()
+  }
+
+  expect counts(tab) == [3, 0, 0]
 }

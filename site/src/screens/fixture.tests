@@ -63,8 +63,8 @@ pub fn matters(register: Register) -> List<Matter> {
 }
 
 // Follows up the finding at that position, counting from the newest.
-pub fn follow_up(edit register: Register, position: Size, step: Step, date: Str = "2027-03-01") {
-  register.follow_up([matters(register)[position]], day(date), step, "As agreed", today)
+pub fn follow_up(edit register: Register, position: Size, step: Step, date: Str = "2027-03-01", note: Str = "As agreed") {
+  register.follow_up([matters(register)[position]], day(date), step, note, today)
 }
 
 pub fn log(edit register: Register, sender: Str, title: Str, piece: Piece) {
