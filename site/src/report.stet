@@ -16,8 +16,8 @@ pub table Topic | label: Str      | hint: Str                   | tone: Tone {
 
 table topic_of(subject: Subject) -> Topic {
   :late(_) or :extra(_) or :late_and_extra(_) => :breach
-  :missing(_) => :missing
-  :untraced(_, _) => :untraced
+  :missing(_)                                 => :missing
+  :untraced(_, _)                             => :untraced
   :unconfirmed(_) or :other_sender(_, _) or :bill(_, _) => :to_check
 }
 

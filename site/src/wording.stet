@@ -20,7 +20,9 @@ pub fn rental_address(id: RentalId) -> Href { "/rentals/{id + 1}" }
 
 pub fn mailing_address(id: MailingId) -> Href { "/mail/{id}" }
 
-pub fn name_and_code(id: RentalId) -> Text { party(id, books.register.rentals[id].agreement.renter) }
+pub fn name_and_code(id: RentalId) -> Text {
+  party(id, books.register.rentals[id].agreement.renter)
+}
 
 // The rental may since have been amended to be another renter's.
 pub fn party(rental: RentalId, renter: RenterId) -> Text {

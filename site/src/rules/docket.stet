@@ -1,11 +1,12 @@
 // Lists every finding of a review, each with the subject that tells it from the others.
 import time { Date }
-import ./audit { Entry }
+import ./audit { Entry, Standing }
 import ./follow_ups { Filed, FollowUp, Status, Step, status_of }
-import ./records { RentalId }
+import ./records { FollowUpId, RentalId }
 import ./register { Register }
-import ./review { Case, Finding, Review }
+import ./review { Case, Finding, Review, review_register }
 import ./subject { Gap, Subject, Use }
+import ./tracing
 
 // A finding of any kind. `title` describes its mailing, and is empty if it has none. `entry` is its
 // line in a rental's account, if it's about one, and `history` has its follow-ups.
@@ -36,10 +37,77 @@ pub fn docket_of(register: Register, review: Review) -> List<Matter> {
       == register.filed().filter(it => it.follow_up.subject.key() == matter.subject.key())
   }
 
+  claim checks_just_the_fallen_bills(result, register, review)
+  claim if review.is_grounded_in(register) {
+    every matter in result { register.accounts_for(matter) }
+  }
+
   histories = by_subject(register.filed())
-  matters_of(register, review)
+  (about_mail(register, review) + about_bills(register, review))
     .map(matter => Matter { ..matter, history: histories.get(matter.subject.key()) else [] })
     .sorted_by(matter => -matter.date.day_number())
+}
+
+// A bill is to be checked just if it no longer stands.
+spec fn checks_just_the_fallen_bills(
+  matters: [Matter],
+  register: Register,
+  review: Review,
+) -> Bool {
+  every id, place in register.follow_ups {
+    if place is some(bill) and bill.billed_use() is some(use) {
+      if stands(use, register, review) {
+        every matter in matters { matter.subject != :bill(use, id) }
+      } else {
+        any matter in matters { matter.is_check_of(id, use, bill) }
+      }
+    }
+  }
+}
+
+spec fn stands(use: Use, register: Register, review: Review) -> Bool {
+  use.rental < register.rentals.size
+    and register.rentals[use.rental].agreement.renter == use.renter
+    and use.rental < review.accounts.size
+    and (any entry in review.accounts[use.rental] {
+      entry.standing is :late | :extra | :late_and_extra
+        and entry.sighting is some(seen)
+        and seen.mailing == use.mailing
+    })
+}
+
+spec fn Matter.is_check_of(self, id: FollowUpId, use: Use, bill: FollowUp) -> Bool {
+  @subject == :bill(use, id) and @title == bill.title and @date == bill.date
+}
+
+// The harm is that a renter stays billed, unnoticed, for mail that isn't put down to them.
+pub proof fn no_wrong_bill_goes_unnoticed(register: Register, id: FollowUpId, today: Date) {
+  require id < register.follow_ups.size
+  claim if review_register(register, today) returns review {
+    if docket_of(register, review) returns matters {
+      if register.follow_ups[id]?.billed_use() is some(use) {
+        (register.is_traced(use.mailing, use.rental)
+            and register.rentals[use.rental].agreement.renter == use.renter)
+          or (any matter in matters { matter.subject == :bill(use, id) })
+      }
+    }
+  }
+}
+
+// The harm is that a finding leaves the Open ones though nothing was done about it.
+pub proof fn only_its_own_follow_up_quiets_a_finding(
+  register: Register,
+  review: Review,
+  today: Date,
+) {
+  claim every matter in docket_of(register, review) {
+    matter.status(today) == :open
+      or (any place in register.follow_ups {
+        place is some(it)
+          and it.subject.key() == matter.subject.key()
+          and (it.step == :written_to) == (matter.status(today) == :waiting)
+      })
+  }
 }
 
 // Returns what a letter about the rental cites, with the oldest first.
@@ -69,17 +137,51 @@ fn by_subject(filed: [Filed]) -> Map<Subject, List<Filed>> {
   histories
 }
 
-fn matters_of(register: Register, review: Review) -> List<Matter> {
-  review.findings([:extra, :late, :late_and_extra]).filter_map(it => about_use(register, it))
+fn about_mail(register: Register, review: Review) -> List<Matter> {
+  claim every matter in result { matter.subject is not :bill(_, _) }
+  claim if review.is_grounded_in(register) {
+    every matter in result { register.accounts_for(matter) }
+  }
+
+  about_uses(register, review, [:extra, :late, :late_and_extra])
     + about_gaps(register, review.findings([:missing]))
-    + review.untraced().map(case => about_case(case))
+    + about_cases(register, review)
     + about_gaps(register, review.findings([:unconfirmed]))
-    + review.findings([:allowed]).filter_map(it => about_use(register, it))
-    + register.filed().filter_map(it => about_bill(register, review, it))
+    + about_uses(register, review, [:allowed])
+}
+
+fn about_uses(register: Register, review: Review, standings: [Standing]) -> List<Matter> {
+  claim every matter in result { matter.subject is not :bill(_, _) }
+  claim if review.is_grounded_in(register) {
+    every matter in result { register.accounts_for(matter) }
+  }
+
+  findings = review.findings(standings)
+  prove every it in findings {
+    if review.is_grounded_in(register)
+        and it.entry.standing.is_use
+        and it.entry.sighting is some(seen) {
+      register.is_traced(seen.mailing, it.rental)
+    }
+  }
+
+  findings.filter_map(it => about_use(register, it))
 }
 
 // A use that's within the agreement may still be someone else's, if the list was passed on.
 fn about_use(register: Register, finding: Finding) -> Matter? {
+  claim if result is some(matter) {
+    matter.subject is not :bill(_, _)
+      and finding.entry.standing.is_use
+      and finding.entry.sighting is not none
+  }
+
+  claim if result is some(matter)
+      and finding.entry.sighting is some(seen)
+      and register.is_traced(seen.mailing, finding.rental) {
+    register.accounts_for(matter)
+  }
+
   Finding { rental, entry } = finding
   id = entry.sighting?.mailing else panic("a use has a mailing")
   mailing = register.mailings[id]
@@ -98,14 +200,24 @@ fn about_use(register: Register, finding: Finding) -> Matter? {
 
 // The findings are either all missing or all unconfirmed.
 fn about_gaps(register: Register, findings: [Finding]) -> List<Matter> {
-  // A follow-up to one of two findings for the same date mustn't cover the other.
   claim result.size == findings.size
+
+  // A follow-up to one of two findings for the same date mustn't cover the other.
   claim every later in 0..result.size {
     every earlier in 0..later { result[earlier].subject != result[later].subject }
   }
 
+  claim every matter in result {
+    matter.subject is :missing(_) | :unconfirmed(_) and register.accounts_for(matter)
+  }
+
   var matters = List<Matter>(), twins = Map<(RentalId, Date), Size>()
   for Finding { rental, entry } in findings {
+    invariant every matter in matters {
+      matter.subject is :missing(gap) | :unconfirmed(gap)
+        and gap.twin < (twins.get((gap.rental, gap.agreed)) else 0)
+    }
+
     agreed = entry.date()
     twin = twins.get((rental, agreed)) else 0
     twins[(rental, agreed)] = twin + 1
@@ -117,7 +229,25 @@ fn about_gaps(register: Register, findings: [Finding]) -> List<Matter> {
   matters
 }
 
+fn about_cases(register: Register, review: Review) -> List<Matter> {
+  claim every matter in result { matter.subject is :untraced(_, _) }
+  claim if review.is_grounded_in(register) {
+    every matter in result { register.accounts_for(matter) }
+  }
+
+  review.untraced().map(case => about_case(case))
+}
+
 fn about_case(case: Case) -> Matter {
+  claim result.subject is :untraced(_, _)
+  claim every register: Register {
+    if register.mailings.get(case.id) == case.mailing
+        and case.verdict == tracing.trace_mailing(register.rentals, case.mailing)
+        and case.verdict is not :traced(_) {
+      register.accounts_for(result)
+    }
+  }
+
   Matter {
     subject: :untraced(case.id, case.verdict.candidates()),
     title: case.mailing.title,
@@ -125,8 +255,28 @@ fn about_case(case: Case) -> Matter {
   }
 }
 
+fn about_bills(register: Register, review: Review) -> List<Matter> {
+  claim checks_just_the_fallen_bills(result, register, review)
+  claim every matter in result { register.accounts_for(matter) }
+
+  filed = register.filed()
+  prove every id, place in register.follow_ups {
+    if place is some(follow_up) { filed.has(Filed { id, follow_up }) }
+  }
+
+  filed.filter_map(it => about_bill(register, review, it))
+}
+
 // Returns the "Check the bill" for a follow-up, if that's a bill which no longer stands.
 fn about_bill(register: Register, review: Review, filed: Filed) -> Matter? {
+  claim if filed.follow_up.billed_use() is some(use) and not stands(use, register, review) {
+    result is some(matter) and matter.is_check_of(filed.id, use, filed.follow_up)
+  } else {
+    result is none
+  }
+
+  claim if result is some(matter) and register.filed().has(filed) { register.accounts_for(matter) }
+
   Filed { id, follow_up } = filed
   use = try follow_up.billed_use()
   if is_breach(use, register, review) { return none }
@@ -135,6 +285,8 @@ fn about_bill(register: Register, review: Review, filed: Filed) -> Matter? {
 
 // Whether the mailing is an extra or late use of that rental and renter, under whichever label.
 fn is_breach(use: Use, register: Register, review: Review) -> Bool {
+  claim result == stands(use, register, review)
+
   register.rentals[use.rental].agreement.renter == use.renter
     and review.accounts[use.rental].any(
       entry => entry.standing.is_breach() and entry.sighting?.mailing == use.mailing

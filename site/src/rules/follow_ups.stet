@@ -66,6 +66,12 @@ pub fn FollowUp.amount(self) -> Usd? {
 }
 
 pub fn FollowUp.billed_use(self) -> Use? {
+  claim every use: Use {
+    (result == some(use))
+      == (@step is :billed(_)
+        and (@subject == :late(use) or @subject == :extra(use) or @subject == :late_and_extra(use)))
+  }
+
   if @step is :billed(_) { @subject.breach() } else { none }
 }
 
@@ -83,7 +89,9 @@ pub fn last_written(history: [Filed]) -> Date? {
   }
 
   claim if result is some(date) {
-    any it in history { it.follow_up.step == :written_to and it.follow_up.date == date }
+    any it in history {
+      it.follow_up.step == :written_to and it.follow_up.date == date
+    }
   }
 
   history.filter(it => it.follow_up.step == :written_to).map(it => it.follow_up.date).max()

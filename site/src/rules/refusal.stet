@@ -24,13 +24,13 @@ pub table Refusal        | message: Str {
   no_numbers_left        | "The register has run out of mailing numbers, so it can't begin another mailing."
   no_other_mailing       | "Choose the mailing to merge this one into."
   different_lists        | "Those mailings went to different lists, so each is a use of its own list."
-  no_date | "Enter the follow-up's date."
-  dated_in_future | "A follow-up can't be dated later than today."
-  wrong_step | "This finding can't be given that step."
-  bad_amount | "Enter an amount in whole cents, from $0.01 to $1,000,000.00."
-  no_note | "Enter a note to say why it's closed."
+  no_date                | "Enter the follow-up's date."
+  dated_in_future        | "A follow-up can't be dated later than today."
+  wrong_step             | "This finding can't be given that step."
+  bad_amount             | "Enter an amount in whole cents, from $0.01 to $1,000,000.00."
+  no_note                | "Enter a note to say why it's closed."
   damaged                | "The saved register is damaged. Restore a backup or start over first."
   changed_elsewhere      | "This was changed in another tab. Cancel, and open it again to see how."
-  finding_changed | "A finding or its follow-ups changed in another tab, so nothing was saved. Close this, and look again."
+  finding_changed        | "A finding or its follow-ups changed in another tab, so nothing was saved. Close this, and look again."
   not_found              | "That's no longer in the register. It may have been changed in another tab."
 }

@@ -42,10 +42,36 @@ pub spec fn Register.is_sound(self) -> Bool {
         })
     })
     and (every place in @follow_ups {
-      if place is some(it) {
-        it.fault() is none and @could_have_found(it.subject, it.title)
-      }
+      if place is some(it) { it.fault() is none and @is_possible(it.subject, it.title) }
     })
+}
+
+// The finding may have gone, so this only goes by what no correction or amendment can alter.
+pub spec fn Register.is_possible(self, subject: Subject, title: Str) -> Bool {
+  (if subject.mailing() is some(id) { id >= 1 and not title.is_blank() } else { title.is_empty() })
+    and (if subject is :other_sender(_, sender) { not sender.is_blank() })
+    and (if subject is :untraced(_, candidates) and candidates.size > 0 {
+      are_in_order(candidates) and share_a_decoy(candidates, @rentals)
+    })
+    and (if subject is :bill(use, id) and id < @follow_ups.size and @follow_ups[id] is some(bill) {
+      bill.billed_use() == use and bill.title == title
+    })
+    and (if subject.mailing() is some(id)
+        and @mailings.get(id) is some(mailing)
+        and subject.first_rental() is some(rental)
+        and rental < @rentals.size {
+          @rentals[rental].list == @list_of(mailing)
+        })
+}
+
+spec fn are_in_order(candidates: [RentalId]) -> Bool {
+  candidates.size >= 2 and (every i in 1..candidates.size { candidates[i - 1] < candidates[i] })
+}
+
+spec fn share_a_decoy(candidates: [RentalId], rentals: [Rental]) -> Bool {
+  any decoy: DecoyId {
+    every id in candidates { id < rentals.size and rentals[id].decoys.has(decoy) }
+  }
 }
 
 spec fn differ(names: [Text]) -> Bool {
@@ -87,12 +113,15 @@ pub fn Register.flaw(self) -> Flaw? {
   none
 }
 
-// The finding may have gone, so this only goes by what no correction or amendment can alter.
 fn Register.could_have_found(self, subject: Subject, title: Str) -> Bool {
+  require subject.is_among(@rentals.size, @renters.size, @next_mailing, @follow_ups.size)
+  claim result == @is_possible(subject, title)
+
   id = subject.mailing() else return title.is_empty()
   if id < 1 or title.is_blank() { return false }
   if @mailings.get(id) is some(mailing)
-      and subject.rentals().any(rental => @rentals[rental].list != @list_of(mailing)) {
+      and subject.first_rental() is some(rental)
+      and @rentals[rental].list != @list_of(mailing) {
     return false
   }
 
@@ -105,8 +134,10 @@ fn Register.could_have_found(self, subject: Subject, title: Str) -> Bool {
   }
 }
 
-// A verdict has its candidates in order, and they all have the decoy that was reached.
 fn could_be_undecided(candidates: [RentalId], rentals: [Rental]) -> Bool {
+  require every id in candidates { id < rentals.size }
+  claim result == (are_in_order(candidates) and share_a_decoy(candidates, rentals))
+
   candidates.size >= 2
     and (every i in 1..candidates.size { candidates[i - 1] < candidates[i] })
     and rentals[candidates[0]].decoys.any(

@@ -62,3 +62,10 @@ pub fn Register.remove_follow_up(edit self, filed: Filed) {
 
   @follow_ups[filed.id] = none
 }
+
+// Whether a follow-up to the finding would leave the register readable, and as sound as it was.
+pub spec fn Register.accounts_for(self, matter: Matter) -> Bool {
+  opaque
+  matter.subject.is_among(@rentals.size, @renters.size, @next_mailing, @follow_ups.size)
+    and (if @is_sound() { @is_possible(matter.subject, matter.title) })
+}

@@ -33,6 +33,10 @@ pub fn Register.is_in_renters_name(self, mailing: Mailing, rental: RentalId) -> 
   wording_key(mailing.sender) == wording_key(renter.name)
 }
 
+pub spec fn Register.is_traced(self, id: MailingId, rental: RentalId) -> Bool {
+  @mailings.get(id) is some(mailing) and tracing.trace_mailing(@rentals, mailing) == :traced(rental)
+}
+
 fn days_apart(mailing: Mailing, piece: Piece) -> Int {
   claim result == (piece.arrived.day_number() - mailing.first_arrival().day_number()).abs()
 

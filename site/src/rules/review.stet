@@ -35,17 +35,83 @@ pub fn review_register(register: Register, today: Date) -> Review {
     use_count(result.accounts[id]) == result.cases.count(case => case.is_traced_to(id))
   }
 
-  cases = open_cases(register)
+  claim result.cases == open_cases(register.rentals, register.mailings)
+  claim result.is_grounded_in(register)
+
+  cases = open_cases(register.rentals, register.mailings)
   var accounts = List<List<Entry>>()
-  for id, rental in register.rentals { accounts.push(account(id, rental, cases, today)) }
+  for id, rental in register.rentals {
+    invariant every done, entries in accounts {
+      every entry in entries { rests_on(entry, done, cases) }
+    }
+
+    entries = account(id, rental, cases, today)
+    prove every entry in entries { rests_on(entry, id, cases) } by {
+      a_use_is_traced(entry, entries, id, rental, cases)
+    }
+
+    accounts.push(entries)
+  }
+
   Review { cases, accounts }
 }
 
-fn open_cases(register: Register) -> List<Case> {
-  claim is_permutation(result.map(case => case.id), register.mailings.keys())
+// Whether each verdict is that of a mailing which is there, and each use is traced to its rental.
+pub spec fn Review.is_grounded_in(self, register: Register) -> Bool {
+  @accounts.size == register.rentals.size
+    and (every case in @cases {
+      register.mailings.get(case.id) == case.mailing
+        and case.verdict == tracing.trace_mailing(register.rentals, case.mailing)
+    })
+    and (every id, entries in @accounts {
+      every entry in entries {
+        if entry.standing.is_use and entry.sighting is some(seen) {
+          register.is_traced(seen.mailing, id)
+        }
+      }
+    })
+}
+
+spec fn rests_on(entry: Entry, id: RentalId, cases: [Case]) -> Bool {
+  if entry.standing.is_use and entry.sighting is some(seen) {
+    any case in cases { case.id == seen.mailing and case.is_traced_to(id) }
+  }
+}
+
+proof fn a_use_is_traced(
+  entry: Entry,
+  entries: [Entry],
+  id: RentalId,
+  rental: Rental,
+  cases: [Case],
+) {
+  require entries.has(entry)
+  require if entry.sighting?.mailing is some(mailing) {
+    citations(entries, :allowed, mailing) + citations(entries, :extra, mailing)
+        == uses_by(mailing, id, rental, cases, is_late: false)
+      and citations(entries, :late, mailing) + citations(entries, :late_and_extra, mailing)
+        == uses_by(mailing, id, rental, cases, is_late: true)
+  }
+
+  claim rests_on(entry, id, cases)
+
+  if entry.standing.is_use and entry.sighting is some(seen) {
+    prove citations(entries, entry.standing, seen.mailing) >= 1
+    prove uses_by(seen.mailing, id, rental, cases, is_late: entry.standing.is_late) >= 1
+  }
+}
+
+// So a follow-up never changes a verdict, or a rental's uses and how they stand.
+pub proof fn only_rentals_and_mail_are_evidence(a: Register, b: Register, today: Date) {
+  require identical(a.rentals, b.rentals) and identical(a.mailings, b.mailings)
+  claim review_register(a, today) == review_register(b, today)
+}
+
+fn open_cases(rentals: [Rental], mailings: Map<MailingId, Mailing>) -> List<Case> {
+  claim is_permutation(result.map(case => case.id), mailings.keys())
   claim every case in result {
-    register.mailings.get(case.id) == case.mailing
-      and case.verdict == tracing.trace_mailing(register.rentals, case.mailing)
+    mailings.get(case.id) == case.mailing
+      and case.verdict == tracing.trace_mailing(rentals, case.mailing)
   }
 
   claim every i in 1..result.size {
@@ -53,8 +119,8 @@ fn open_cases(register: Register) -> List<Case> {
   }
 
   var cases = List<Case>()
-  for id, mailing in register.mailings {
-    cases.push(Case { id, mailing, verdict: tracing.trace_mailing(register.rentals, mailing) })
+  for id, mailing in mailings {
+    cases.push(Case { id, mailing, verdict: tracing.trace_mailing(rentals, mailing) })
   }
 
   cases.sort_by(case => (-case.mailing.first_arrival().day_number(), -case.id))
@@ -249,6 +315,12 @@ pub fn Review.findings(self, standings: [Standing]) -> List<Finding> {
     result.count_of(finding) == times_listed(finding, @accounts, standings)
   }
 
+  claim every finding in result {
+    standings.has(finding.entry.standing)
+      and finding.rental < @accounts.size
+      and @accounts[finding.rental].has(finding.entry)
+  }
+
   var found = List<Finding>()
   for rental, entries in @accounts {
     spec earlier = found
@@ -281,7 +353,7 @@ pub fn Review.untraced(self) -> List<Case> {
     result.has(case) == (case.verdict is :ambiguous(_) | :unexplained)
   }
 
-  claim every case in result { @cases.has(case) }
+  claim every case in result { @cases.has(case) and case.verdict is not :traced(_) }
 
   @cases.filter(case => case.verdict is not :traced(_))
 }

@@ -1,5 +1,5 @@
-// Says which finding is which. Findings aren't saved, so a follow-up keeps its finding's subject, and
-// counts whenever a finding has that subject.
+// Says which finding is which. Findings aren't saved, so a follow-up keeps its finding's subject,
+// and counts whenever a finding has that subject.
 import json { Json }
 import time { Date }
 import ./records { FollowUpId, MailingId, RentalId, RenterId }
@@ -67,6 +67,10 @@ pub fn Subject.mailing(self) -> MailingId? {
 pub fn Subject.rentals(self) -> List<RentalId> {
   if @party() is some((rental, _)) { return [rental] }
   if self is :untraced(_, candidates) { candidates } else { [] }
+}
+
+pub fn Subject.first_rental(self) -> RentalId? {
+  if self is :untraced(_, candidates) { candidates.first() } else { @party()?.0 }
 }
 
 // Whether each id that it has is below the count for its kind.

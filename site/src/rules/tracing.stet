@@ -39,6 +39,11 @@ pub fn trace_mailing(rentals: [Rental], mailing: Mailing) -> Verdict {
     if explains(rentals[id], mailing) { result.candidates().has(id) }
   }
 
+  // They're in order, so the same candidates always make the same finding.
+  claim if result is :ambiguous(ids) {
+    every i in 1..ids.size { ids[i - 1] < ids[i] }
+  }
+
   var found = List<RentalId>()
   for id, rental in rentals {
     if explains(rental, mailing) { found.push(id) }

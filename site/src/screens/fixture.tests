@@ -63,7 +63,13 @@ pub fn matters(register: Register) -> List<Matter> {
 }
 
 // Follows up the finding at that position, counting from the newest.
-pub fn follow_up(edit register: Register, position: Size, step: Step, date: Str = "2027-03-01", note: Str = "As agreed") {
+pub fn follow_up(
+  edit register: Register,
+  position: Size,
+  step: Step,
+  date: Str = "2027-03-01",
+  note: Str = "As agreed",
+) {
   register.follow_up([matters(register)[position]], day(date), step, note, today)
 }
 
@@ -107,11 +113,16 @@ pub fn cards(tab: BrowserTab) -> List<Text> {
 }
 
 // Opens the follow-up form of one of the cards that are showing, which count from 1.
-pub fn open_form(tab: BrowserTab, card: Int) {
-  tab.click(css(".finding:nth-child({card}) button"))
-}
+pub fn open_form(tab: BrowserTab, card: Int) { tab.click(css(".finding:nth-child({card}) button")) }
 
-pub fn give(tab: BrowserTab, card: Int, step: Str, date: Str = "", amount: Str = "", note: Str = "") {
+pub fn give(
+  tab: BrowserTab,
+  card: Int,
+  step: Str,
+  date: Str = "",
+  amount: Str = "",
+  note: Str = "",
+) {
   open_form(tab, card)
   tab.type("Step", step)
   if not date.is_empty() { tab.type("Date", date) }

@@ -17,6 +17,7 @@ pub view MailingScreen(id: Int) at "/mail/{id}" in Layout {
   } else {
     <NotFound what="mailing"/>
   }
+
   // These outlast the mailing.
   <FollowUpList filed={books.register.filed().filter(it => it.follow_up.subject.mailing() == id)}/>
 }
