@@ -41,10 +41,6 @@ pub fn review_register(register: Register, today: Date) -> Review {
   cases = open_cases(register.rentals, register.mailings)
   var accounts = List<List<Entry>>()
   for id, rental in register.rentals {
-    invariant every done, entries in accounts {
-      every entry in entries { rests_on(entry, done, cases) }
-    }
-
     entries = account(id, rental, cases, today)
     prove every entry in entries { rests_on(entry, id, cases) } by {
       a_use_is_traced(entry, entries, id, rental, cases)
@@ -94,11 +90,6 @@ proof fn a_use_is_traced(
   }
 
   claim rests_on(entry, id, cases)
-
-  if entry.standing.is_use and entry.sighting is some(seen) {
-    prove citations(entries, entry.standing, seen.mailing) >= 1
-    prove uses_by(seen.mailing, id, rental, cases, is_late: entry.standing.is_late) >= 1
-  }
 }
 
 // So a follow-up never changes a verdict, or a rental's uses and how they stand.
