@@ -14,7 +14,8 @@ It's written in Stet, whose pages are experimental. It has only been tried in Ch
 1. Press **Start your own register**, and add the staff's mailboxes, a list and a renter.
 2. **Record a rental**, with a date for each agreed mailing. Put its three decoys in the renter's copy of the list.
 3. **Log a piece** whenever something comes for a decoy. You get a verdict, with the evidence for it.
-4. Read the **Findings**: extra uses, late uses, agreed mailings that never arrived, and mail that can't be traced. A rental that's in breach offers a letter to its renter.
+4. Read the **Findings**: extra uses, late uses, agreed mailings that never arrived, and mail that can't be traced. A rental with a breach that isn't settled offers a letter to its renter.
+5. **Follow up** each finding, by recording that you wrote, billed or closed it. It's then Waiting or Settled, and the Findings open on those that are still Open.
 
 To see it work in the sample, open “Showroom invitation”, and log another piece for one of the names that it suggests.
 
@@ -32,23 +33,28 @@ The register is kept in this browser alone, so download a **Backup** now and the
 | **Extra and late uses are reported.** | A rental's account has as many extra uses as it has uses past the agreed number. It cites each traced mailing once, and calls it late just if it's late. A mailing isn't late if any piece arrived or was postmarked in the term. So a rental has no extra or late use if every mailing that's traced to it has such a piece, and there are no more of them than were agreed. It's “In breach” just if it has such a use, and a mailing is only given its own line of the account. | Which of the uses are the extra ones, and the day that each is listed under. |
 | **Agreed mailings that never came are reported.** | The account has one line for each agreed date. One that no use fills is awaited for 21 days, and after that is “never arrived” or “unconfirmed”. None is called “never arrived” while there's untraced mail left that could be it, and each such mailing excuses at most one of a rental's dates. | Which date a use or an untraced mailing is set against, and so that mail which went out on its date and came within 21 days isn't called “never arrived”. That the page passes the rules today's date. |
 | **A correction changes only what it's about.** | Amending replaces that rental's agreement. Merging puts all of one mailing's pieces in the other, splitting moves one piece to a new mailing with the same wording, and removing takes away that one piece. Rewording moves none. Each is accepted just when it's valid, has any consent that it needs and, for a split, has a mailing number left. Each leaves every other mailing and record alone. No change forgets a rental, alters its decoys or uses a mailing's number again, and one that's refused changes nothing. Restoring and starting over replace the whole register, and so are outside this rule. | When a list, a renter or a mailbox is accepted. That a form is refused if another tab has changed its record since it opened. |
+| **A finding is only Waiting or Settled through a follow-up that was given to that same finding.** | A finding has just the follow-ups whose subject is its own, and the latest of them gives its status. Follow-ups are accepted just when they're valid and each finding is as it was seen, and otherwise none is. Removing takes away that one, and no other change to the register touches any. Two “Never arrived”, or two “Unconfirmed”, never have the same subject. A rental's letter is given just its breaches that aren't Settled. | That each finding gets the right subject, which is compared with a plain model. How senders are compared, and what “as it was seen” means, which the claims share with the code. How a typed amount is read. |
+| **A bill that no longer stands always has its “Check the bill”.** | A bill has one, with its own date and description, just if that rental's account has no extra or late use by that mailing, or the rental is now another renter's. So it has one whenever its mailing has gone, or isn't traced to that rental. | The card's wording and amount, and the totals. |
+| **A follow-up never changes a verdict, or a rental's uses and how they stand.** | Giving or removing one changes nothing else in the register, and two registers with the same rentals and mail have the same verdicts and accounts. | |
 | **A backup with one of the flaws below is refused.** | Reading a backup never gives a register that has one, and the check finds none in a register that was kept with the forms. | That a backup reads back as it was written, and which reason is given. |
 
 Those claims are in site/src/rules, apart from those on reading a backup, which are in books.stet. They cover calls that return, so they don't rule out a panic, except in numbering a mailing.
 
-**The proofs stop at the rules.** That each form passes on the record that was chosen is only tested, by page tests that read the screen back. So are everything that's drawn, the files, the letter, the saving and the question before leaving. The Findings are made from lists that are proved to leave out no line of the kinds that they ask for, but the asking, the wording and the counts are only tested. A register of 1,000 rentals and 6,000 pieces, in which one rental has 365 mailings, was tried in Chromium. A change took about 0.4 seconds, and a restore up to 0.8.
+**The proofs stop at the rules.** That each form passes on the record that was chosen is only tested, by page tests that read the screen back. So are everything that's drawn, the files, the letter, the saving and the question before leaving. The Findings are made from lists that are proved to leave out no line of the kinds that they ask for, but the asking, the wording and the counts are only tested. A register of 1,000 rentals and 6,000 pieces, in which one rental has 365 mailings, was tried in Chromium with 5,000 follow-ups. A change took 0.3 to 0.6 seconds, and a restore about 0.9.
 
 ## What's checked as a register is read
 
 These checks are made at run time.
 
-- **Both the browser's saved register and a backup** are refused if two rentals share more than one decoy, two decoys have exactly the same name, or a record refers to one that isn't there.
+- **Both the browser's saved register and a backup** are refused if two rentals share more than one decoy, two decoys have exactly the same name, or a record refers to one that isn't there. A follow-up's mailing or bill may have gone, but can't be one that's still to come, and a bill can't have a fraction of a cent.
 - **While the saved register can't be read,** the sample is shown, and takes no changes. The damaged text can be downloaded until you restore a backup or start over.
 - **A backup** is also refused, with the reason, for a flaw that the forms never make:
   - two decoys, lists, renters or addresses that differ only in case, or not at all
   - a term that ends before it starts, or a mail date outside its term
   - a mailing with pieces from two lists, or a postmark after the arrival
   - a blank where one isn't allowed, or a mailing that's numbered below 1
+  - a follow-up with a step that its finding doesn't take, an amount that's out of range, or Closed with no note
+  - a follow-up to a finding that there can't have been, such as a use by another list's mailing, candidates that share no decoy, or a check that doesn't match its bill. Since findings come and go, it isn't asked whether the finding is there now
 - **The saved register isn't checked for those flaws,** so one that was restored before they were refused still opens. But its backups are refused until the flaw is put right, on the page or in the file, and the page says so as each is downloaded.
 - **A backup's dates aren't compared with today's,** since a wrong clock would then lock you out of a good one. So one with a handover in the future is restored without a warning, and that rental's mail can be put down to someone else until it's amended. Nor is it checked for a decoy that's in over three rentals, which only makes for more candidates.
 
@@ -82,15 +88,17 @@ A follow-up is given from a finding's card. It has a date that's no later than t
   - “Never arrived” and “Unconfirmed”: its rental, renter and agreed date.
   - Untraced mail: its mailing and candidates.
   - “Check the bill”: its bill.
-- **No correction or amendment removes a follow-up or moves it** to another mailing. You can remove one, after a question, on the page of its rental or its mailing. Those list it even when its finding has gone.
+- **No correction or amendment removes a follow-up or moves it** to another mailing. You can remove one, after a question, on the page of its rental or its mailing. Those list it even when its finding has gone. One for untraced mail is on each candidate's page too.
 - **A bill stands** while its mailing is an extra or late use of that rental and renter, under any of the three labels. While it doesn't, it has a “Check the bill” of its own. A renter's total has every bill, whether it stands or not.
 - **Saving is refused if another tab has changed the finding or its follow-ups** since the form opened. That includes rewording its mailing, so that a bill has the description that you saw. Another piece, other mail or a corrected renter's name doesn't count, unless it makes the finding a new one.
+- **The counts and Print follow the switch** between Open, Waiting and Settled. The download has every finding, with its status and the sum of its own bills.
 - **The letter cites the breaches that aren't Settled,** with when you last wrote about each, and has no notes or amounts. **Record as sent** gives Written to, dated today, to the findings that the draft cited as it opened, or to none if any is refused. Copying records nothing.
 
 These rules have limits:
 
 - **A date that's agreed twice can have two findings that look the same.** They're told apart by their order, so if only one is left, it has the first one's follow-ups.
 - **A use that's billed and then changes its label is Open again,** though its bill stands, so look at its mailing's page before you bill it twice. The same goes for a piece that's split off from a billed mailing.
+- **A follow-up to an “Unexplained” mailing that has gone** has no rental, so it's only listed at that mailing's old address.
 - **Editing the letter's text doesn't change what's recorded** as sent.
 - **A follow-up that a backup dates in the future** outranks any that you give before that day, until you remove it.
 - **An older build of the page drops the follow-ups** when it saves.
@@ -121,18 +129,18 @@ The rule has a limit: a second drop that reaches only decoys which the first mis
 - **Uses are counted, and aren't tied to their dates.** Each fills the agreed mailing that fits it best, and those in the term choose first. A late use fills one too, if one is left. A piece with no postmark may have gone out up to 21 days before it came, and an overdue date keeps the mail that may be its own. When agreed dates are within four weeks of each other, which one is missing is a best guess.
 - **Mail that isn't traced counts against nobody.** But each such mailing can turn one “never arrived” into “unconfirmed” for each rental that it may be from, unless it would be late for that rental.
 - **A form's choice returns to its prompt** if another tab removes the mailing, list or renter that was chosen.
-- **Only mail can be deleted.** A rental's copy stays in the world, so forgetting it could put its mail down to someone else. To cancel a rental, amend it to have no mailings. Lists, renters and mailboxes can be corrected, and a mailbox can be closed.
+- **Only mail and follow-ups can be deleted.** A rental's copy stays in the world, so forgetting it could put its mail down to someone else. To cancel a rental, amend it to have no mailings. Lists, renters and mailboxes can be corrected, and a mailbox can be closed.
 
 A verdict is only as good as the record. A copy that was never recorded, or two copies that were pooled, can reach just the decoys that one innocent rental has. The page can invent 8,100 names, and refuses a rental that needs more.
 
 ## The code
 
-site/src/rules has the rules, with no state or views: `seeding` chooses decoys, `tracing` finds the candidates, `audit` settles a rental's account, and `register` holds the records and checks a backup. books.stet has the state, screens/ has the screens, and parts/ has the views that they share. Tests are beside what they test.
+site/src/rules has the rules, with no state or views: `seeding` chooses decoys, `tracing` finds the candidates, `audit` settles a rental's account, `docket` lists the findings, `subject` tells them apart, `follow_ups` gives their status, and `register` holds the records and checks a backup. books.stet has the state, screens/ has the screens, and parts/ has the views that they share. Tests are beside what they test.
 
-The tables, dialogs, menus, toasts, tooltips, comboboxes, file button and icons are Stet's own. These parts were left:
+The tables, tabs, dialogs, menus, toasts, tooltips, comboboxes, file button and icons are Stet's own. These parts were left:
 
 - **extra/data_table**, for a rental's account, a list's copies and the lists in the two questions, which are short runs of sentences and buttons with nothing to sort.
 - **SearchableSelect**, for choosing a list or a renter, since a plain select is enough for a mail house's few dozen.
 - **dialog.confirm**, for replacing the register. It withdrew the question when that followed the choice of a file, so an AlertDialog asks. One asks about an amendment too, since `confirm` can't show a list.
 - **extra/undo**, since undoing a rental would free decoys that may already be in a renter's hands.
-- **widgets/tabs**, since each section has an address of its own.
+- **widgets/tabs**, for the sections, since each has an address of its own.
