@@ -16,6 +16,7 @@ It's written in Stet, whose pages are experimental. It has only been tried in Ch
 3. **Log a piece** whenever something comes for a decoy. You get a verdict, with the evidence for it.
 4. Read the **Findings**: extra uses, late uses, agreed mailings that never arrived, and mail that can't be traced. A rental with a breach that isn't settled offers a letter to its renter.
 5. **Follow up** each finding, by recording that you wrote, billed or closed it. It's then Waiting or Settled, and the Findings open on those that are still Open.
+6. **Archive** a rental that's over, to put it away and free its decoys.
 
 To see it work in the sample, open “Showroom invitation”, and log another piece for one of the names that it suggests.
 
@@ -56,7 +57,7 @@ These checks are made at run time.
   - a follow-up with a step that its finding doesn't take, an amount that's out of range, or Closed with no note
   - a follow-up to a finding that there can't have been, such as a use by another list's mailing, candidates that share no decoy, or a check that doesn't match its bill. Since findings come and go, it isn't asked whether the finding is there now
 - **The saved register isn't checked for those flaws,** so one that was restored before they were refused still opens. But its backups are refused until the flaw is put right, on the page or in the file, and the page says so as each is downloaded.
-- **A backup's dates aren't compared with today's,** since a wrong clock would then lock you out of a good one. So one with a handover in the future is restored without a warning, and that rental's mail can be put down to someone else until it's amended. Nor is it checked for a decoy that's in over three rentals, which only makes for more candidates.
+- **A backup's dates aren't compared with today's,** since a wrong clock would then lock you out of a good one. So one with a handover in the future is restored without a warning, and that rental's mail can be put down to someone else until it's amended. Nor is it checked for a decoy that has over three places taken, or an archived rental that hasn't ended, since the page can make both.
 
 ## Restoring a backup
 
@@ -70,6 +71,24 @@ These checks are made at run time.
 - **An amendment asks first if it would change which rentals explain any logged mailing,** whether the handover moves earlier or later. It lists just those mailings, each with its verdict now and afterwards. Going back saves nothing, and keeps what you typed.
 - **If another tab adds to those changes or alters one meanwhile,** going on saves nothing, and asks again with the new list.
 - **Every other amendment saves at once,** even one that changes the renter or makes a use late.
+
+## Archiving a rental
+
+- **A rental's page offers Archive once its last day to mail is before today,** and asks no question. It's refused with a message if another tab has meanwhile moved that day to today or later.
+- **An archived rental's page is marked “Archived”, and offers Bring back,** which is always allowed, and leaves the register as it was before.
+- **It can still be amended, and stays archived,** even if its last day moves into the future. Archiving or bringing it back in another tab doesn't refuse an amendment that's open.
+- **Rentals, the rows on Lists and the Findings' calendar leave it out,** and so do their “Show all” and “See all” counts. A list's heading counts them apart, as “1 rental, 2 archived”.
+- **While any is archived, Rentals has a switch, “Show archived”.** It starts off, and adds them, each marked “Archived”.
+- **Archiving frees its decoys for later rentals of that list.** A decoy has three places, and each rental that has it takes one, unless it's archived. Bringing a rental back may leave a decoy with over three taken.
+- **Decoys with the fewest places taken are given out first.** On a tie, it's the one that's in the fewest copies, archived or not, and then the oldest.
+- **Its copy is still in the world,** so it's still a candidate for mail, and no new rental shares two of its decoys. Its findings and follow-ups, its letter, the Renters' counts and the names on Mailboxes stay as they are.
+- **Backups keep which rentals are archived.** Older registers and backups open with none archived.
+
+These rules have limits:
+
+- **A freed decoy still isn't given out** if it came from a backup, is at a closed mailbox, or has had mail since the new rental's handover.
+- **One piece can leave more than three candidates,** since a decoy can be in any number of archived copies. A piece for a second decoy still settles it.
+- **An older build of the page brings every rental back** when it saves.
 
 ## Following up a finding
 
