@@ -36,7 +36,13 @@ pub const decoys_per_rental = 3
 pub type Combination = List<DecoyId>
   where it.size == decoys_per_rental and it[0] != it[1] and it[0] != it[2] and it[1] != it[2]
 
-pub data Rental is Json { list: ListId, agreement: Agreement, decoys: Combination }
+// An archived rental has been put away, but its copy is still in the world, and can explain mail.
+pub data Rental is Json {
+  list: ListId,
+  agreement: Agreement,
+  decoys: Combination,
+  is_archived: Bool = false,
+}
 
 // Bulk mail can take this long to arrive.
 pub const days_in_the_mail = 21
@@ -53,6 +59,8 @@ pub data Mailing is Json { sender: Text, title: Text, pieces: Pieces }
 pub fn Agreement.is_in_order(self) -> Bool {
   @starts <= @ends and @mail_dates.all(date => @starts <= date <= @ends)
 }
+
+pub fn Agreement.is_over(self, today: Date) -> Bool { @ends < today }
 
 pub fn Piece.is_in_order(self) -> Bool { (@postmark else @arrived) <= @arrived }
 

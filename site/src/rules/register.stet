@@ -15,6 +15,7 @@ import ./seeding
 import ./subject { Subject }
 import ./tracing { Verdict }
 
+part register_archive
 part register_flaws
 part register_follow_ups
 part register_mail
@@ -62,7 +63,15 @@ pub type Register {
       })
   }
   // Only an amendment alters an agreement, so no other change can move a handover unasked.
-  claim every method except [amend] { @rentals.starts_with(old @rentals) }
+  claim every method except [amend] {
+    every id, was in old @rentals { @rentals[id].agreement == was.agreement }
+  }
+  // No other change archives a rental, or brings one back.
+  claim every method except [archive, bring_back] {
+    every id, rental in @rentals {
+      rental.is_archived == (id < old @rentals.size and (old @rentals)[id].is_archived)
+    }
+  }
   // A restored decoy may be in a copy that the register has forgotten, so no new rental gets one.
   claim every method {
     every id, rental in @rentals {

@@ -397,3 +397,29 @@ test "the last numbers are each used once, and then what needs one changes nothi
     }
   }
 }
+
+test "a rental can only be archived after its last day to mail" {
+  var register = two_lists_rented()
+  expect register.archive(0, day(each("2026-03-01", "2026-06-30"))) fails Refusal.not_over
+  expect register.archive(2, day("2026-07-01")) fails Refusal.not_found
+  expect register == two_lists_rented()
+  register.archive(1, day("2026-07-01"))
+  expect register.rentals.map(it => it.is_archived) == [false, true]
+}
+
+test "archiving a rental and bringing it back leaves the saved text as it was" {
+  var register = json.decode<Register>(followed_up_text())
+  id = each(0..4)
+  for _ in 0..each(1, 2) { register.archive(id, day("2027-06-01")) }
+  expect json.encode(register) != followed_up_text()
+  register.bring_back(id)
+  expect json.encode(register) == followed_up_text()
+}
+
+test "an archived rental stays so when it's amended, and its backup is sound" {
+  var register = two_lists_rented()
+  register.archive(0, day("2026-07-01"))
+  register.amend(0, agreement("2026-02-01", "2027-06-30"), day("2026-07-01"))
+  read = json.decode<Register>(json.encode(register))
+  expect read.rentals[0].is_archived and read.flaw() is none
+}
