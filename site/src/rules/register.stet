@@ -229,11 +229,11 @@ pub fn Register.add_rental(
   claim if is_valid { succeeds or fails Refusal.no_names_left } else { fails }
 
   // Its decoys are at open mailboxes, spread over as many as can be, and each is in at most two
-  // others.
+  // others that aren't archived.
   claim if succeeds {
     seeding.are_spread(@rentals[result].decoys, @decoys, @mailboxes)
       and (every id in @rentals[result].decoys {
-        @mailboxes[@decoys[id].mailbox].is_open and seeding.holder_count(old @rentals, id) <= 2
+        @mailboxes[@decoys[id].mailbox].is_open and seeding.places_taken(old @rentals, id) <= 2
       })
   }
 

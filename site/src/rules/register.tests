@@ -423,3 +423,15 @@ test "an archived rental stays so when it's amended, and its backup is sound" {
   read = json.decode<Register>(json.encode(register))
   expect read.rentals[0].is_archived and read.flaw() is none
 }
+
+test "archiving doesn't free a decoy that came from a backup, or has had mail since the handover" {
+  (is_restored, is_mailed) = each((false, false), (true, false), (false, true))
+  var register = if is_restored { two_lists_rented().restored() } else { two_lists_rented() }
+  if is_mailed {
+    for decoy in 0..3 { _ = register.log(catalog(decoy, "2026-02-10"), today) }
+  }
+
+  register.archive(0, day("2026-07-01"))
+  id = register.add_rental(0, spring, day("2026-07-01"), 1)
+  expect register.rentals[id].decoys == if is_restored or is_mailed { [6, 7, 8] } else { [0, 6, 7] }
+}

@@ -1,8 +1,8 @@
 // Chooses the decoys for a new rental.
 //
 // Rentals of a list share decoys, so that staff have fewer names to watch for. But no two share
-// more than one. So any two of a rental's three decoys point to it alone, and one piece can go
-// astray.
+// more than one, even if they're archived. So any two of a rental's three decoys point to it alone,
+// and one piece can go astray.
 import unicode
 import ./names
 import ./records {
@@ -10,8 +10,8 @@ import ./records {
 }
 import ./refusal { Refusal }
 
-// This is the most candidates that a single piece can leave.
-pub const max_rentals_per_decoy = 3
+// Each rental that has a decoy takes one of its places, until it's archived.
+pub const places_per_decoy = 3
 
 // `decoys` are all those of the register, with any new ones at the end.
 pub data Seeding { decoys: List<Decoy>, combination: Combination }
@@ -61,7 +61,7 @@ pub fn seed_rental(
 
   claim if any mailbox in mailboxes { mailbox.is_open } { succeeds or fails Refusal.no_names_left }
   claim if succeeds {
-    every id in result.combination { holder_count(rentals, id) < 3 }
+    every id in result.combination { places_taken(rentals, id) < 3 }
   }
 
   claim if succeeds { are_spread(result.combination, result.decoys, mailboxes) }
@@ -93,8 +93,8 @@ pub fn seed_rental(
   Seeding { decoys: all, combination: chosen }
 }
 
-pub spec fn holder_count(rentals: [Rental], id: DecoyId) -> Int {
-  rentals.count(rental => rental.decoys.has(id))
+pub spec fn places_taken(rentals: [Rental], id: DecoyId) -> Int {
+  rentals.count(rental => rental.decoys.has(id) and not rental.is_archived)
 }
 
 // Two of the decoys only share a mailbox if every open one has one of them.
@@ -111,8 +111,7 @@ spec fn are_apart(ids: [DecoyId], decoys: [Decoy]) -> Bool {
   }
 }
 
-// Picks as many of the list's existing decoys as can go together, each at a different mailbox. The
-// least used come first, since a piece for one of those says the most.
+// Picks as many of the list's existing decoys as can go together, each at a different mailbox.
 fn reusable(
   list: ListId,
   decoys: [Decoy],
@@ -122,24 +121,45 @@ fn reusable(
 ) -> List<DecoyId> {
   claim every rental in rentals { not overlaps(rental, result) }
   claim every id in result {
-    is_usable(id, list, decoys, mailboxes) and holder_count(rentals, id) < 3 and not barred.has(id)
+    is_usable(id, list, decoys, mailboxes) and places_taken(rentals, id) < 3 and not barred.has(id)
   }
 
   claim are_apart(result, decoys)
 
   var chosen = List<DecoyId>()
-  for times_used in 0..max_rentals_per_decoy {
-    for id, decoy in decoys {
-      if chosen.size == decoys_per_rental { return chosen }
-      if not is_usable(id, list, decoys, mailboxes) or barred.has(id) { continue }
-      if rentals.count(rental => rental.decoys.has(id)) != times_used { continue }
-      if chosen.any(other => decoys[other].mailbox == decoy.mailbox) { continue }
-      if chosen.any(other => rentals.any(rental => rental.has_both(id, other))) { continue }
-      chosen.push(id)
-    }
+  for offer in offers(list, decoys, mailboxes, rentals, barred) {
+    id = offer.decoy
+    if chosen.size == decoys_per_rental { return chosen }
+    if chosen.any(other => decoys[other].mailbox == decoys[id].mailbox) { continue }
+    if chosen.any(other => rentals.any(rental => rental.has_both(id, other))) { continue }
+    chosen.push(id)
   }
 
   chosen
+}
+
+data Offer { decoy: DecoyId, places_taken: Int, copies: Int }
+
+// Returns the decoys that have a place free, with the fewest places taken first. On a tie it's the
+// one in the fewest copies, since a piece for that says the most. It has also been with the fewest
+// others, whereas one that kept coming first would need two new names beside it each time.
+fn offers(
+  list: ListId,
+  decoys: [Decoy],
+  mailboxes: [Mailbox],
+  rentals: [Rental],
+  barred: Set<DecoyId>,
+) -> List<Offer> {
+  var found = List<Offer>()
+  for id in 0..decoys.size {
+    if not is_usable(id, list, decoys, mailboxes) or barred.has(id) { continue }
+    taken = rentals.count(rental => rental.decoys.has(id) and not rental.is_archived)
+    if taken >= places_per_decoy { continue }
+    copies = rentals.count(rental => rental.decoys.has(id))
+    found.push(Offer { decoy: id, places_taken: taken, copies })
+  }
+
+  found.sorted_by(offer => (offer.places_taken, offer.copies))
 }
 
 // Returns the open mailbox that has the fewest of the chosen decoys, and then the fewest of any.
