@@ -125,10 +125,20 @@ pub fn add_rental(list: ListId, agreement: Agreement) -> RentalId {
 pub fn amend(id: RentalId, agreement: Agreement, was: Rental?, agreed: [Shift]) {
   date = @today
   change(it => {
-    check_unchanged(it.rentals.get(id), was)
+    // The form doesn't save whether the rental is archived, so it can't undo that.
+    check_unchanged(it.rentals.get(id).map(unarchived), was.map(unarchived))
     it.amend(id, agreement, date, agreed: agreed)
   })
 }
+
+fn unarchived(rental: Rental) -> Rental { Rental { ..rental, is_archived: false } }
+
+pub fn archive(id: RentalId) {
+  date = @today
+  change(it => it.archive(id, date))
+}
+
+pub fn bring_back(id: RentalId) { change(it => it.bring_back(id)) }
 
 pub fn reword(id: MailingId, sender: Str, title: Str, was: Mailing) {
   change(it => {

@@ -24,6 +24,8 @@ table standing_tone(standing: Standing) -> Tone {
 
 pub data Mark { label: Text, tone: Tone }
 
+pub const archived = Mark { label: "Archived", tone: :quiet }
+
 pub fn of_state(state: State) -> Mark { Mark { label: state.label, tone: state_tone(state) } }
 
 pub fn of_standing(standing: Standing) -> Mark {

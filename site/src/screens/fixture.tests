@@ -58,6 +58,13 @@ pub fn usual_start() -> Register {
   register
 }
 
+// Acme's R-001 is over, and has had Card at the decoys 1 and 2. Bolt's R-002 is still running.
+pub fn one_over() -> Register {
+  var register = rented([autumn, agreement("2027-02-01", "2027-05-31", ["2027-04-01"])])
+  for decoy in 1..3 { log(edit register, "Acme", "Card", piece(decoy, "2026-10-19")) }
+  register
+}
+
 pub fn matters(register: Register) -> List<Matter> {
   docket_of(register, review_register(register, today))
 }
@@ -153,4 +160,9 @@ pub fn amend(tab: BrowserTab, field: Str, value: Str) {
   tab.click("Amend")
   tab.type(field, value)
   tab.click("Save")
+}
+
+pub fn press_on_rental(tab: BrowserTab, number: Int, button: Str) {
+  tab.visit("/rentals/{number}")
+  tab.click(button)
 }

@@ -33,15 +33,28 @@ view RentalFile(id: RentalId) {
   var is_amending = false
   var is_writing = false
   agreement = books.register.rentals[id].agreement
+  is_archived = books.register.rentals[id].is_archived
   account = books.review.accounts[id]
 
   <title>"{wording.name_and_code(id)} · Decoy Register"</title>
   <header>
     <hgroup>
       <h1>{wording.renter_of(id)}</h1>
-      <p>"Rental {wording.rental_code(id)} of {wording.list_of(id)}"</p>
+      <p>
+        "Rental {wording.rental_code(id)} of {wording.list_of(id)}"
+        if is_archived { " " <Tag mark={stamps.archived}/> }
+      </p>
     </hgroup>
     <div class="row">
+      if is_archived {
+        <button id="archiving" on.click={set_archived(id, false)}>
+          <Icon name={icons.archive_restore}/>"Bring back"
+        </button>
+      } else if agreement.is_over(books.today) {
+        <button id="archiving" on.click={set_archived(id, true)}>
+          <Icon name={icons.archive}/>"Archive"
+        </button>
+      }
       <button on.click={@is_amending = true}><Icon name={icons.pencil}/>"Amend"</button>
       if not unsettled_breaches(books.docket, id, books.today).is_empty() {
         <button class="primary" on.click={@is_writing = true}>
@@ -78,6 +91,15 @@ view RentalFile(id: RentalId) {
   <FollowUpList
     filed={books.register.filed().filter(it => it.follow_up.subject.rentals().has(id))}
   />
+}
+
+// Each way has its own button, so that a double click can't undo itself. The focus has to follow.
+fn set_archived(id: RentalId, is_archived: Bool) {
+  (if is_archived { books.archive(id) } else { books.bring_back(id) }) catch refusal {
+    return toasts.show(refusal.message, kind: :error)
+  }
+
+  Window.focus("archiving")
 }
 
 view Decoys(id: RentalId) {
