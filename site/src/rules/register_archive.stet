@@ -25,3 +25,10 @@ pub fn Register.bring_back(edit self, id: RentalId) {
   if id >= @rentals.size { fail Refusal.not_found }
   @rentals[id].is_archived = false
 }
+
+// Returns the rentals that aren't archived, with the oldest first.
+pub fn Register.current_ids(self) -> List<RentalId> {
+  claim every id: RentalId { result.has(id) == (id < @rentals.size and not @rentals[id].is_archived) }
+
+  @rental_ids().filter(id => not @rentals[id].is_archived)
+}

@@ -135,7 +135,8 @@ view Card(item: Item, is_folded: Bool, on.follow_up) {
 
 view Calendar() {
   live window = span.around(books.today, 365, 120)
-  live in_window = books.register.rental_ids().filter(id => span_of(id).within(@window) is not none)
+  live current = books.register.current_ids()
+  live in_window = @current.filter(id => span_of(id).within(@window) is not none)
   live rentals = @in_window[max(0, @in_window.size - max_lanes)..].reversed()
 
   if span.covering(@rentals.map(id => span_of(id)), books.today).within(@window) is some(shown)
@@ -145,8 +146,8 @@ view Calendar() {
         <h2>"Recent rentals"</h2>
         <p>
           "Each bar is a rental's term."
-          if @rentals.size < books.register.rentals.size {
-            " " <a href="/rentals">"See all {books.register.rentals.size}"</a>
+          if @rentals.size < @current.size {
+            " " <a href="/rentals">"See all {@current.size}"</a>
           }
         </p>
       </hgroup>

@@ -1,7 +1,10 @@
 import test_tabs { BrowserTab, css, open_tab, wait }
 import ../rules/helpers { agreement, day, piece }
 import ../rules/records { Agreement }
-import ./fixture { counts, follow_up, log, open_with, switch_to, three_rentals, today, usual_start }
+import ./fixture {
+  autumn, counts, follow_up, log, one_over, open_with, press_on_rental, switch_to, three_rentals,
+  today, usual_start,
+}
 
 with test_tabs
 
@@ -174,4 +177,21 @@ test "a tab that's left open sees a reply become overdue" {
   expect tab.is_visible("No reply") and counts(tab) == [1, 0, 0]
   switch_to(tab, :waiting)
   expect tab.is_visible("Nothing is waiting for a reply.")
+}
+
+test "the calendar leaves out an archived rental, which isn't one more to see" {
+  tab = open_with(one_over(), "/")
+  press_on_rental(tab, 1, "Archive")
+  tab.click("Findings")
+  expect tab.texts(css(".lane small")) == ["R-002 · Gardeners"]
+  expect not tab.has_text(css("main"), "See all")
+}
+
+test "archived rentals take none of the calendar's twenty lanes" {
+  var register = three_rentals()
+  for _ in 0..21 { _ = register.add_rental(0, autumn, today, 0) }
+  for id in 21..24 { register.archive(id, today) }
+  tab = open_with(register, "/")
+  lanes = tab.texts(css(".lane small"))
+  expect lanes.size == 20 and lanes[0] == "R-021 · Gardeners" and tab.is_visible("See all 21")
 }

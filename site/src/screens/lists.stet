@@ -34,8 +34,9 @@ view ListSheet(id: ListId, list: MailingList, on.edit) {
   var picked: DecoyId? = none
   var shows_all = false
   live rentals =
-    books.register.rental_ids().filter(it => books.register.rentals[it].list == id).reversed()
+    books.register.current_ids().filter(it => books.register.rentals[it].list == id).reversed()
   live shown = if @shows_all { @rentals.size } else { min(@rentals.size, copies_at_first) }
+  live archived = books.register.rentals.count(rental => rental.list == id and rental.is_archived)
   live decoy_count = books.register.decoys.count(decoy => decoy.list == id)
 
   <article class="sheet" aria-label={list.name}>
@@ -43,7 +44,7 @@ view ListSheet(id: ListId, list: MailingList, on.edit) {
       <div class="two-lines">
         <h2>{list.name}</h2>
         <small>
-          "Owned by {list.owner} · {@rentals.size.with_noun("rental", "rentals")} · {@decoy_count} decoys"
+          "Owned by {list.owner} · {rental_count(@rentals.size, @archived)} · {@decoy_count} decoys"
         </small>
       </div>
       <EditButton name={list.name} on.click={on.edit()}/>
@@ -69,6 +70,11 @@ view ListSheet(id: ListId, list: MailingList, on.edit) {
       if @picked is some(decoy) { {whereabouts(decoy)} }
     </p>
   </article>
+}
+
+fn rental_count(current: Int, archived: Int) -> Text {
+  counted = current.with_noun("rental", "rentals")
+  if archived == 0 { counted } else { "{counted}, {archived} archived" }
 }
 
 fn whereabouts(id: DecoyId) -> Text {

@@ -22,13 +22,22 @@ data RentalRow {
   used: Int,
   agreed: Int,
   state: Text,
+  is_archived: Bool,
 }
 
 RentalRow is fields.Fields
 
 pub view Rentals() at "/rentals" in Layout {
   var is_adding = false
-  live rows = List.filled_by(books.register.rentals.size, id => row_for(id))
+  var shows_archived = false
+  live has_archived = books.register.rentals.any(rental => rental.is_archived)
+  live ids = if @shows_archived {
+    books.register.rental_ids()
+  } else {
+    books.register.current_ids()
+  }
+
+  live rows = @ids.map(id => row_for(id))
   live columns = [
     data_table.column("renter", "Renter", filter: true, also_shows: ["code"]),
     data_table.column("list", "List", filter: true),
@@ -38,6 +47,13 @@ pub view Rentals() at "/rentals" in Layout {
     data_table.column("state", "State", filter: true),
   ]
   live table = data_table.table(@rows, row => row.code, @columns, default_sort: "-starts")
+
+  // Another tab can take the switch away, and it starts off when it next appears.
+  task turn_off_a_switch_that_has_gone {
+    run while not @has_archived
+
+    @shows_archived = false
+  }
 
   <title>"Rentals · Decoy Register"</title>
   <header>
@@ -49,12 +65,30 @@ pub view Rentals() at "/rentals" in Layout {
     </button>
   </header>
   <div class="sheet">
-    <DataTable table={@table} label="Rentals" empty="No rentals have been recorded yet.">
+    <DataTable
+      table={@table}
+      label="Rentals"
+      empty={
+        if @has_archived {
+          "Every rental is archived."
+        } else {
+          "No rentals have been recorded yet."
+        }
+      }
+    >
+      view filters() {
+        if @has_archived {
+          <label>
+            <input type="checkbox" role="switch" checked={edit @shows_archived}/>"Show archived"
+          </label>
+        }
+      }
       view cell(row, field) {
         match field {
           "renter" => <span>
             <a class="row-link" href={wording.rental_address(row.id)}>{row.renter}</a> " "
             <span class="code">{row.code}</span>
+            if row.is_archived { " " <Tag mark={stamps.archived}/> }
           </span>
           "starts" => "{locale.date(row.starts)}"
           "ends" => "{locale.date(row.ends)}"
@@ -80,5 +114,6 @@ fn row_for(id: RentalId) -> RentalRow {
     used: use_count(books.review.accounts[id]),
     agreed: agreement.mail_dates.size,
     state: state_of(books.review.accounts[id]).label,
+    is_archived: books.register.rentals[id].is_archived,
   }
 }
