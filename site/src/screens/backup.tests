@@ -1,10 +1,10 @@
 import json
 import test_tabs { BrowserTab, css, open_tab, role }
 import ../rules/helpers { piece }
-import ../rules/records { Renter }
+import ../rules/records { Mailbox, Renter }
 import ./fixture {
-  autumn, counts, follow_up, give, log, open_with, rented, saved_text, three_rentals, usual_start,
-  with_anglers,
+  autumn, counts, follow_up, give, log, one_over, open_with, press_on_rental, rented, saved_text,
+  three_rentals, today, usual_start, with_anglers,
 }
 
 with test_tabs
@@ -427,4 +427,92 @@ test "a register or a backup from before follow-ups opens with every finding ope
   }
 
   expect counts(tab) == [3, 0, 0]
+}
+
+test "archiving leaves the uses, names and counts, and bringing back leaves the backup, as they were" {
+  tab = open_with(one_over(), "/")
+  before = take_backup(tab)
+  press_on_rental(tab, 1, "Archive")
+  expect tab.texts(css(".terms dd"))[2] == "1 of 1"
+  tab.visit("/mailboxes")
+  expect tab.count(css(".names li")) == 5
+  tab.visit("/renters")
+  expect tab.texts(css("tbody td:nth-child(3)")) == ["1", "1", "0"]
+  expect take_backup(tab) != before
+  press_on_rental(tab, 1, "Bring back")
+  expect take_backup(tab) == before
+}
+
+test "a rental is still archived after a reload, and after a restore in another browser" {
+  (tab, other) = (open_with(one_over(), "/"), open_tab("/", browser: "laptop"))
+  press_on_rental(tab, 1, "Archive")
+  tab.reload()
+  expect tab.is_visible("Archived")
+  _ = ask_to_restore(other, take_backup(tab))
+  other.click("Erase and go on")
+  other.visit("/rentals")
+  other.click("Show archived")
+  expect other.texts(css("tbody td:first-child")) == ["Bolt R-002", "Acme R-001 Archived"]
+}
+
+test "a register or a backup from before archiving opens with nothing archived" {
+  saved =
+    each(Text(saved_long_ago), saved_text(three_rentals()).replace(`,"is_archived":false`, ""))
+  expect not saved.contains("archived")
+  tab = open_tab("/")
+  if each(false, true) {
+    _ = ask_to_restore(tab, saved)
+    tab.click("Erase and go on")
+  } else {
+    tab.store(:unsent, "register", saved)
+    tab.reload()
+  }
+
+  tab.visit("/rentals")
+  expect tab.count(css("tbody .code")) == 3 and not tab.is_visible("Show archived")
+}
+
+// R-001 to R-003 are over, and all have Adele Abernack. Their other decoys' mailboxes are closed.
+fn one_full_decoy() -> Register {
+  var register = rented([])
+  for id in [3, 4] {
+    register.save_mailbox(Mailbox { ..register.mailboxes[id], is_open: false }, id: id)
+  }
+
+  // Mail keeps the other decoys from being reused, and is then removed.
+  for _ in 0..3 {
+    id = register.add_rental(0, autumn, today, 0)
+    for at in 1..3 {
+      log(edit register, "Acme", "Card", piece(register.rentals[id].decoys[at], "2026-10-19"))
+    }
+  }
+
+  for decoy in 1..7 { register.remove_piece(1, piece(decoy, "2026-10-19")) }
+  for id in 1..5 {
+    register.save_mailbox(Mailbox { ..register.mailboxes[id], is_open: id >= 3 }, id: id)
+  }
+
+  expect register.rentals.map(it => it.decoys) == [[0, 1, 2], [0, 3, 4], [0, 5, 6]]
+  expect register.mailings.is_empty()
+  register
+}
+
+test "a decoy whose three places are taken isn't given out" {
+  register = one_full_decoy()
+  expect count_in(saved_text(register), record_rental(open_with(register, "/"), "Bolt")) == 0
+}
+
+test "archiving frees a place, and a decoy that then has four taken can be restored" {
+  register = one_full_decoy()
+  tab = open_with(register, "/")
+  press_on_rental(tab, 1, "Archive")
+  names = record_rental(tab, "Bolt")
+  expect names[0] == "Adele Abernack" and count_in(saved_text(register), names) == 1
+  press_on_rental(tab, 1, "Bring back")
+  other = open_tab("/", browser: "laptop")
+  _ = ask_to_restore(other, take_backup(tab))
+  other.click("Erase and go on")
+  other.visit("/rentals/1")
+  expect other.texts(css(".labels small"))[0] == "Also in R-002, R-003, and R-004"
+  expect other.is_visible("Archive")
 }
