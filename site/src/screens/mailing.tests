@@ -1,7 +1,7 @@
 import test_tabs { css }
 import ../rules/helpers { agreement, piece }
 import ../rules/records { Piece }
-import ./fixture { log, open_with, rows, three_rentals, today }
+import ./fixture { autumn, log, open_with, rented, rows, three_rentals, today }
 
 with test_tabs
 
@@ -72,4 +72,28 @@ test "decoys from two copies name nobody" {
 
 test "an address that has no mailing says so" {
   expect open_with(three_rentals(), "/mail/4").is_visible("There's no such mailing")
+}
+
+test "the evidence has every rental, however many archived copies have the decoys" {
+  set_time_limit(120s)
+  var register = rented([])
+  for _ in 0..90 {
+    register.archive(register.add_rental(0, autumn, today, 0), today)
+  }
+
+  decoys = copy register.rentals[0].decoys
+  for decoy in decoys {
+    log(edit register, "Acme", "Catalog", piece(decoy, "2026-10-19"))
+  }
+
+  log(edit register, "Acme", "Card", piece(decoys[0], "2026-10-19"))
+  holders = register.rentals.count(rental => rental.decoys.any(decoy => decoys.has(decoy)))
+  expect holders > 25
+  tab = open_with(register, "/mail/1")
+  expect tab.texts(css(".verdict h2")) == ["Traced to Acme (R-001)"]
+  expect tab.count(css("tbody tr")) == holders
+
+  // Archived rentals are still candidates, so one piece names nobody.
+  tab.visit("/mail/2")
+  expect tab.count(css(".candidates li")) == register.holders_of(decoys[0]).size
 }
