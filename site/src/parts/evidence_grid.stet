@@ -14,6 +14,7 @@ pub view EvidenceGrid(case: Case) {
   live columns = [data_table.column("name", "Rental", has_data: false)]
     + @decoys.map(id => data_table.column("{id}", books.register.decoys[id].name, has_data: false))
     + [data_table.column("fit", "Could it be?", sortable: false)]
+
   // A decoy can be in any number of archived copies, and the one page has to hold them all.
   live query = data_table.Query { page_size: max(1, @suspects.size) }
   live table = data_table.table(@suspects, suspect => "{suspect.rental}", @columns, query: @query)

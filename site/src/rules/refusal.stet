@@ -15,7 +15,7 @@ pub table Refusal        | message: Str {
   ends_before_start      | "The rental can't end before the list is handed over."
   mail_date_outside_term | "Each agreed mail date has to fall within the rental."
   not_agreed             | "That would change a mailing's verdict, which you haven't agreed to."
-  not_over | "Its last day to mail hasn't passed, so it can't be archived. It may have been amended in another tab."
+  not_over               | "Its last day to mail hasn't passed, so it can't be archived. It may have been amended in another tab."
   unknown_decoy          | "No decoy has that name. Choose one from the list."
   no_arrival             | "Enter the day that the piece arrived."
   no_sender              | "Enter the sender, or “Unknown” if the piece doesn't show one."

@@ -61,7 +61,10 @@ pub fn usual_start() -> Register {
 // Acme's R-001 is over, and has had Card at the decoys 1 and 2. Bolt's R-002 is still running.
 pub fn one_over() -> Register {
   var register = rented([autumn, agreement("2027-02-01", "2027-05-31", ["2027-04-01"])])
-  for decoy in 1..3 { log(edit register, "Acme", "Card", piece(decoy, "2026-10-19")) }
+  for decoy in 1..3 {
+    log(edit register, "Acme", "Card", piece(decoy, "2026-10-19"))
+  }
+
   register
 }
 
