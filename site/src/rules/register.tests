@@ -435,3 +435,15 @@ test "archiving doesn't free a decoy that came from a backup, or has had mail si
   id = register.add_rental(0, spring, day("2026-07-01"), 1)
   expect register.rentals[id].decoys == if is_restored or is_mailed { [6, 7, 8] } else { [0, 6, 7] }
 }
+
+test "archiving any of the rentals changes no verdict, account, finding or follow-up" {
+  was = json.decode<Register>(followed_up_text())
+  var register = copy was
+  chosen = each(1..16)
+  for id in 0..4 {
+    if (chosen >> id) & 1 == 1 { register.archive(id, day("2027-06-01")) }
+  }
+
+  expect review_register(register, fixture.today) == review_register(was, fixture.today)
+  expect fixture.matters(register) == fixture.matters(was)
+}

@@ -28,7 +28,41 @@ pub fn Register.bring_back(edit self, id: RentalId) {
 
 // Returns the rentals that aren't archived, with the oldest first.
 pub fn Register.current_ids(self) -> List<RentalId> {
-  claim every id: RentalId { result.has(id) == (id < @rentals.size and not @rentals[id].is_archived) }
+  claim every id: RentalId {
+    result.has(id) == (id < @rentals.size and not @rentals[id].is_archived)
+  }
 
   @rental_ids().filter(id => not @rentals[id].is_archived)
+}
+
+pub proof fn bringing_back_undoes_archiving(register: Register, id: RentalId, today: Date) {
+  require id < register.rentals.size and not register.rentals[id].is_archived
+  require register.rentals[id].agreement.ends < today
+  claim there_and_back(register, id, today) is some(after) and identical(after, register)
+}
+
+// A claim can't call a method that edits, so the proof above goes through this.
+fn there_and_back(take register: Register, id: RentalId, today: Date) -> Register? {
+  register.archive(id, today) catch _ { return none }
+  register.bring_back(id) catch _ { return none }
+  register
+}
+
+// The harm would be that an archived rental's mail is put down to a later one that has its decoy.
+pub proof fn archiving_changes_no_verdict(
+  rentals: [Rental],
+  id: RentalId,
+  is_archived: Bool,
+  mailing: Mailing,
+) {
+  require id < rentals.size
+
+  spec before = tracing.trace_mailing(rentals, mailing)
+  spec after =
+    tracing.trace_mailing(rentals.with_item_at(id, Rental { ..rentals[id], is_archived }), mailing)
+  claim every other: RentalId {
+    after.candidates().has(other) == before.candidates().has(other)
+  }
+
+  claim if before is :traced(_) or after is :traced(_) { after == before }
 }

@@ -69,6 +69,15 @@ pub fn seed_rental(
     every id in result.combination { id >= decoys.size or not barred.has(id) }
   }
 
+  // No name is invented, and no busier decoy reused, while one that has a place free would do.
+  claim if succeeds {
+    every id in 0..decoys.size {
+      if is_free(id, list, decoys, mailboxes, rentals) and not barred.has(id) {
+        had_its_turn(id, result.combination.filter(it => it < decoys.size), decoys, rentals)
+      }
+    }
+  }
+
   // The form that logs a piece finds its decoy by name, ignoring case.
   claim if succeeds {
     every later in decoys.size..result.decoys.size {
@@ -95,6 +104,33 @@ pub fn seed_rental(
 
 pub spec fn places_taken(rentals: [Rental], id: DecoyId) -> Int {
   rentals.count(rental => rental.decoys.has(id) and not rental.is_archived)
+}
+
+pub spec fn is_free(
+  id: DecoyId,
+  list: ListId,
+  decoys: [Decoy],
+  mailboxes: [Mailbox],
+  rentals: [Rental],
+) -> Bool {
+  is_usable(id, list, decoys, mailboxes) and places_taken(rentals, id) < 3
+}
+
+// A decoy is only passed over for ones with no more places taken: three of them, or one that's at
+// its mailbox or has been in a copy with it.
+pub spec fn had_its_turn(
+  id: DecoyId,
+  chosen: [DecoyId],
+  decoys: [Decoy],
+  rentals: [Rental],
+) -> Bool {
+  (chosen.size == 3
+      and (every other in chosen { places_taken(rentals, other) <= places_taken(rentals, id) }))
+    or (any other in chosen {
+      places_taken(rentals, other) <= places_taken(rentals, id)
+        and (decoys[other].mailbox == decoys[id].mailbox
+          or (any rental in rentals { rental.has_both(id, other) }))
+    })
 }
 
 // Two of the decoys only share a mailbox if every open one has one of them.
@@ -125,9 +161,21 @@ fn reusable(
   }
 
   claim are_apart(result, decoys)
+  claim every id in 0..decoys.size {
+    if is_free(id, list, decoys, mailboxes, rentals) and not barred.has(id) {
+      had_its_turn(id, result, decoys, rentals)
+    }
+  }
 
   var chosen = List<DecoyId>()
-  for offer in offers(list, decoys, mailboxes, rentals, barred) {
+  queue = offers(list, decoys, mailboxes, rentals, barred)
+  for at, offer in queue {
+    invariant every other in chosen {
+      any earlier in queue[..at] { earlier.decoy == other }
+    }
+
+    invariant every earlier in queue[..at] { had_its_turn(earlier.decoy, chosen, decoys, rentals) }
+
     id = offer.decoy
     if chosen.size == decoys_per_rental { return chosen }
     if chosen.any(other => decoys[other].mailbox == decoys[id].mailbox) { continue }
@@ -150,6 +198,22 @@ fn offers(
   rentals: [Rental],
   barred: Set<DecoyId>,
 ) -> List<Offer> {
+  claim every offer in result {
+    is_free(offer.decoy, list, decoys, mailboxes, rentals)
+      and not barred.has(offer.decoy)
+      and offer.places_taken == places_taken(rentals, offer.decoy)
+  }
+
+  claim every id in 0..decoys.size {
+    if is_free(id, list, decoys, mailboxes, rentals) and not barred.has(id) {
+      any offer in result { offer.decoy == id }
+    }
+  }
+
+  claim every later in 0..result.size {
+    every earlier in 0..later { result[earlier].places_taken <= result[later].places_taken }
+  }
+
   var found = List<Offer>()
   for id in 0..decoys.size {
     if not is_usable(id, list, decoys, mailboxes) or barred.has(id) { continue }
