@@ -26,7 +26,7 @@ The register is kept in this browser alone, so download a **Backup** now and the
 
 | Rule | Proved | Only tested |
 |-|-|-|
-| **No two rentals get the same decoys.** | No two share more than one decoy, so pieces for any two of a rental's decoys are enough to name it. A new decoy's name differs from every other in more than case. A new rental's decoys are at open mailboxes, which differ if there are enough, and each is in at most two other rentals. A valid rental is only refused for want of a name. | That a name is found for as long as one is left. |
+| **No two rentals get the same decoys.** | No two share more than one decoy, archived or not, so pieces for any two of a rental's decoys are enough to name it. A new decoy's name differs from every other in more than case. A new rental's decoys are at open mailboxes, which differ if there are enough, and each is in at most two other rentals that aren't archived. A valid rental is only refused for want of a name. | That a name is found for as long as one is left. |
 | **A rental that's recorded after a restore has no decoy from that backup.** | Reading a backup marks all of its decoys, and marking changes nothing else. No later change takes a mark off, or gives a new rental a marked decoy. The rentals that a backup lacks are found exactly. | That Restore saves what was read, and that the marks outlast a reload. How names are compared, which the claim shares with the code. The question's list, and that it leaves out the sample. |
 | **A renter is named only when no other recorded rental explains the evidence.** | The verdict names a rental just when it's the only one that explains the mailing, and otherwise has all that do. If a mailing came from one rental's copy, after its recorded handover, no other rental is named. A rental that's just been recorded explains none of the mail that was already logged. The evidence grid is given the same candidates. | The grid's reason for ruling a rental out. |
 | **An amendment only changes which rentals explain a mailing if you agreed to that.** | It's refused unless each such mailing's verdict, before and after, is among those that were agreed. The changes to ask about are just those mailings, and a valid amendment that has none is accepted. Nothing else alters an agreement. | That the question shows what's passed on as agreed, and that it's checked against mail from other tabs. |
@@ -37,11 +37,14 @@ The register is kept in this browser alone, so download a **Backup** now and the
 | **A finding is only Waiting or Settled through a follow-up that was given to that same finding.** | A finding has just the follow-ups whose subject is its own, and the latest of them gives its status. Follow-ups are accepted just when they're valid and each finding is as it was seen, and otherwise none is. Removing takes away that one, and no other change to the register touches any. Two “Never arrived”, or two “Unconfirmed”, never have the same subject. A rental's letter is given just its breaches that aren't Settled. | That each finding gets the right subject, which is compared with a plain model. How senders are compared, and what “as it was seen” means, which the claims share with the code. How a typed amount is read. |
 | **A bill that no longer stands always has its “Check the bill”.** | A bill has one, with its own date and description, just if that rental's account has no extra or late use by that mailing, or the rental is now another renter's. So it has one whenever its mailing has gone, or isn't traced to that rental. | The card's wording and amount, and the totals. |
 | **A follow-up never changes a verdict, or a rental's uses and how they stand.** | Giving or removing one changes nothing else in the register, and two registers with the same rentals and mail have the same verdicts and accounts. | |
+| **A rental can only be archived after its last day to mail.** | Archiving is accepted just if that day is before today, and no other change to the register archives a rental or brings one back. | That the page passes today's date, and when it offers the button. |
+| **Archiving a rental and then bringing it back leaves the register as it was.** | Both are accepted for a rental that's over and isn't archived, and the register is then identical. Each changes only that rental's mark, and bringing back is accepted for any rental that's there. The mark changes no mailing's candidates, or who is named. | That it changes no account or finding, and outlasts a reload and a restore. Which screens leave the rental out, and their counts. |
+| **Archiving frees a rental's decoys, and those with the fewest places taken go first.** | A decoy that has a place free, and isn't withheld, is only passed over for reused ones with no more places taken: three of them, or one that's at its mailbox or has been in a copy with it. | That no more are withheld than should be. How ties are broken, which is compared with a plain model, and how many names that saves. |
 | **A backup with one of the flaws below is refused.** | Reading a backup never gives a register that has one, and the check finds none in a register that was kept with the forms. | That a backup reads back as it was written, and which reason is given. |
 
 Those claims are in site/src/rules, apart from those on reading a backup, which are in books.stet. They cover calls that return, so they don't rule out a panic, except in numbering a mailing.
 
-**The proofs stop at the rules.** That each form passes on the record that was chosen is only tested, by page tests that read the screen back. So are everything that's drawn, the files, the letter, the saving and the question before leaving. The Findings are made from lists that are proved to leave out no line of the kinds that they ask for, but the asking, the wording and the counts are only tested. A register of 1,000 rentals and 6,000 pieces, in which one rental has 365 mailings, was tried in Chromium with 5,000 follow-ups. A change took 0.3 to 0.6 seconds, and a restore about 0.9.
+**The proofs stop at the rules.** That each form passes on the record that was chosen is only tested, by page tests that read the screen back. So are everything that's drawn, the files, the letter, the saving and the question before leaving. The Findings are made from lists that are proved to leave out no line of the kinds that they ask for, but the asking, the wording and the counts are only tested. A register of 1,000 rentals and 6,000 pieces, in which one rental has 365 mailings, was tried in Chromium with 5,000 follow-ups. A change took 0.3 to 0.6 seconds, and a restore about 0.9. In another of that size, with 980 rentals archived, archiving or recording one took about 0.1.
 
 ## What's checked as a register is read
 
@@ -80,14 +83,15 @@ These checks are made at run time.
 - **Rentals, the rows on Lists and the Findings' calendar leave it out,** and so do their “Show all” and “See all” counts. A list's heading counts them apart, as “1 rental, 2 archived”.
 - **While any is archived, Rentals has a switch, “Show archived”.** It starts off, and adds them, each marked “Archived”.
 - **Archiving frees its decoys for later rentals of that list.** A decoy has three places, and each rental that has it takes one, unless it's archived. Bringing a rental back may leave a decoy with over three taken.
-- **Decoys with the fewest places taken are given out first.** On a tie, it's the one that's in the fewest copies, archived or not, and then the oldest.
+- **Decoys with the fewest places taken are given out first.** On a tie, it's the one that's in the fewest copies, archived or not, and then the oldest. In a trial with no mail, 180 rentals of eight lists took 198 names with none archived, and 123 when each was archived before the next.
 - **Its copy is still in the world,** so it's still a candidate for mail, and no new rental shares two of its decoys. Its findings and follow-ups, its letter, the Renters' counts and the names on Mailboxes stay as they are.
 - **Backups keep which rentals are archived.** Older registers and backups open with none archived.
 
 These rules have limits:
 
 - **A freed decoy still isn't given out** if it came from a backup, is at a closed mailbox, or has had mail since the new rental's handover.
-- **One piece can leave more than three candidates,** since a decoy can be in any number of archived copies. A piece for a second decoy still settles it.
+- **One piece can leave more than three candidates,** since a decoy can be in any number of archived copies. A piece for a second decoy still settles it. With fewer names, it's also likelier that pieces from two pooled copies reach two decoys of a third rental.
+- **Its names still have to be watched for,** so archiving slows the growth of the Mailboxes' lists, and doesn't shorten them.
 - **An older build of the page brings every rental back** when it saves.
 
 ## Following up a finding
