@@ -24,27 +24,37 @@ The register is kept in this browser alone, so download a **Backup** now and the
 
 ## The rules that it keeps
 
+A rental's **account** sets the mailings that were traced to it against its agreed dates. REVIEWS.md has the known bugs, which are all in what's only tested.
+
 | Rule | Proved | Only tested |
 |-|-|-|
-| **No two rentals get the same decoys.** | No two share more than one decoy, archived or not, so pieces for any two of a rental's decoys are enough to name it. A new decoy's name differs from every other in more than case. A new rental's decoys are at open mailboxes, which differ if there are enough, and each is in at most two other rentals that aren't archived. A valid rental is only refused for want of a name. | That a name is found for as long as one is left. |
-| **A rental that's recorded after a restore has no decoy from that backup.** | Reading a backup marks all of its decoys, and marking changes nothing else. No later change takes a mark off, or gives a new rental a marked decoy. The rentals that a backup lacks are found exactly. | That Restore saves what was read, and that the marks outlast a reload. How names are compared, which the claim shares with the code. The question's list, and that it leaves out the sample. |
-| **A renter is named only when no other recorded rental explains the evidence.** | The verdict names a rental just when it's the only one that explains the mailing, and otherwise has all that do. If a mailing came from one rental's copy, after its recorded handover, no other rental is named. A rental that's just been recorded explains none of the mail that was already logged. The evidence grid is given the same candidates. | The grid's reason for ruling a rental out. |
-| **An amendment only changes which rentals explain a mailing if you agreed to that.** | It's refused unless each such mailing's verdict, before and after, is among those that were agreed. The changes to ask about are just those mailings, and a valid amendment that has none is accepted. Nothing else alters an agreement. | That the question shows what's passed on as agreed, and that it's checked against mail from other tabs. |
-| **Several pieces from one mailing count as one use, and the same piece mailed again is another.** | A rental has one use for each mailing that's traced to it. Unless you say otherwise, a piece never joins a mailing that it repeats, or one that first arrived over 21 days from it and lacks its postmark, and never begins one while there's one that it may join. If any of those has its postmark, it joins one that does. It takes the nearest, or the earlier on a tie, and no other piece moves. If its decoy has had nothing else within 3 days, one more mailing has then reached that decoy. | What “looks like” means, which the claims share with the code. The form's box and preview. |
-| **Extra and late uses are reported.** | A rental's account has as many extra uses as it has uses past the agreed number. It cites each traced mailing once, and calls it late just if it's late. A mailing isn't late if any piece arrived or was postmarked in the term. So a rental has no extra or late use if every mailing that's traced to it has such a piece, and there are no more of them than were agreed. It's “In breach” just if it has such a use, and a mailing is only given its own line of the account. | Which of the uses are the extra ones, and the day that each is listed under. |
-| **Agreed mailings that never came are reported.** | The account has one line for each agreed date. One that no use fills is awaited for 21 days, and after that is “never arrived” or “unconfirmed”. None is called “never arrived” while there's untraced mail left that could be it, and each such mailing excuses at most one of a rental's dates. | Which date a use or an untraced mailing is set against, and so that mail which went out on its date and came within 21 days isn't called “never arrived”. That the page passes the rules today's date. |
-| **A correction changes only what it's about.** | Amending replaces that rental's agreement. Merging puts all of one mailing's pieces in the other, splitting moves one piece to a new mailing with the same wording, and removing takes away that one piece. Rewording moves none. Each is accepted just when it's valid, has any consent that it needs and, for a split, has a mailing number left. Each leaves every other mailing and record alone. No change forgets a rental, alters its decoys or uses a mailing's number again, and one that's refused changes nothing. Restoring and starting over replace the whole register, and so are outside this rule. | When a list, a renter or a mailbox is accepted. That a form is refused if another tab has changed its record since it opened. |
-| **A finding is only Waiting or Settled through a follow-up that was given to that same finding.** | A finding has just the follow-ups whose subject is its own, and the latest of them gives its status. Follow-ups are accepted just when they're valid and each finding is as it was seen, and otherwise none is. Removing takes away that one, and no other change to the register touches any. Two “Never arrived”, or two “Unconfirmed”, never have the same subject. A rental's letter is given just its breaches that aren't Settled. | That each finding gets the right subject, which is compared with a plain model. How senders are compared, and what “as it was seen” means, which the claims share with the code. How a typed amount is read. |
-| **A bill that no longer stands always has its “Check the bill”.** | A bill has one, with its own date and description, just if that rental's account has no extra or late use by that mailing, or the rental is now another renter's. So it has one whenever its mailing has gone, or isn't traced to that rental. | The card's wording and amount, and the totals. |
-| **A follow-up never changes a verdict, or a rental's uses and how they stand.** | Giving or removing one changes nothing else in the register, and two registers with the same rentals and mail have the same verdicts and accounts. | |
-| **A rental can only be archived after its last day to mail.** | Archiving is accepted just if that day is before today, and no other change to the register archives a rental or brings one back. | That the page passes today's date, and when it offers the button. |
-| **Archiving a rental and then bringing it back leaves the register as it was.** | Both are accepted for a rental that's over and isn't archived, and the register is then identical. Each changes only that rental's mark, and bringing back is accepted for any rental that's there. The mark changes no mailing's candidates, or who is named. | That it changes no account or finding, and outlasts a reload and a restore. Which screens leave the rental out, and their counts. |
-| **Archiving frees a rental's decoys, and those with the fewest places taken go first.** | A decoy that has a place free, and isn't withheld, is only passed over for reused ones with no more places taken: three of them, or one that's at its mailbox or has been in a copy with it. | That no more are withheld than should be. How ties are broken, which is compared with a plain model, and how many names that saves. |
-| **A backup with one of the flaws below is refused.** | Reading a backup never gives a register that has one, and the check finds none in a register that was kept with the forms. | That a backup reads back as it was written, and which reason is given. |
+| **No two rentals get the same decoys.** | No two share more than one decoy, archived or not. So if a rental explains a mailing that reached two of its decoys, it's named. A new decoy's name is unlike any other. A new rental's decoys are at open mailboxes, which differ if there are enough, and each is in at most two other rentals that aren't archived. A valid rental is only refused if no name is found for it. | That a name is found for as long as one is left. |
+| **A rental that's recorded after a restore has no decoy from that backup.** | Reading a backup marks all of its decoys. No later change takes a mark off, or gives a new rental a marked decoy. The rentals that a backup lacks are found exactly, among those that this tab knows. | That the question lists them, apart from the sample's. |
+| **A renter is named only when no other recorded rental explains the evidence.** | The verdict names a rental just when it's the only one that explains the mailing, and otherwise gives all that do. If all of a mailing's pieces came from one rental's copy, after its recorded handover, no other rental is named. A new rental explains none of the mail that was already logged. The evidence grid has the same candidates as the verdict. | The grid's reason for ruling a rental out. |
+| **An amendment only changes which rentals explain a mailing if you agreed to that.** | It's refused unless you agreed to each such mailing's old and new verdict. A valid amendment that affects no mailing in this way needs no question. Nothing else alters an agreement. | That what counts as agreed is what the question showed you. |
+| **Several pieces from one mailing count as one use, and the same piece mailed again is another.** | Each logged mailing that's traced to a rental is one use. Unless you overrule it, a piece goes where “Which mailing a piece joins” says, below, and no other piece moves. So if its decoy has had nothing else within 3 days, that decoy has been reached by one more mailing. | That this puts together the pieces that really went out together. It doesn't always, and the order in which you log them can hide a late use or add an extra one. |
+| **Extra and late uses are reported.** | An account lists each traced mailing once, and has as many extra uses as there are uses past the agreed number. A mailing is late just if all of its pieces are dated after the term, or over 21 days after if none has a postmark. A rental is “In breach” just if it has an extra or late use. | Which of the uses are the extra ones. When agreed dates are close, that can be wrong, and can change as days pass. |
+| **Agreed mailings that never came are reported.** | An account has one line for each agreed date. A date that no use fills is awaited for 21 days, and is then “never arrived” or “unconfirmed”. None is “never arrived” while there's an untraced mailing left that may be the rental's own and wouldn't be late. Each such mailing excuses at most one of its dates. | Which date each mailing fills. When agreed dates are close, the wrong one can be called “never arrived”. |
+| **A correction changes only what it's about.** | Amending, rewording, merging, splitting and removing each make their own change, and leave every other mailing and record alone. Each is accepted just when it's valid and has any consent or mailing number that it needs. No change forgets a rental, alters its decoys or uses a mailing's number again, and one that's refused changes nothing. | When a list, a renter or a mailbox is accepted. That a form is refused if another tab has changed its record. |
+| **A finding is only Waiting or Settled through a follow-up that was given to that same finding.** | A finding has just the follow-ups that were filed under it, and the latest gives its status. Follow-ups are saved just when they're valid and their findings haven't changed, and otherwise none is. Only your removing one takes it away. Two “Never arrived”, or two “Unconfirmed”, never share one. The findings that are chosen for a rental's letter are just its breaches that aren't Settled. | What makes two findings the same, and what counts as a change to one. How a typed amount is read. |
+| **A bill that no longer stands always has its “Check the bill”.** | A bill has one just if its mailing is no longer an extra or late use of that rental, or the rental is now another renter's. That includes a mailing that has gone, or is no longer traced to it. | The amount on the card, and the totals. |
+| **A follow-up never changes a verdict, or a rental's uses and how they stand.** | Giving or removing one changes nothing else in the register, and verdicts and accounts depend only on the rentals, the mail and today's date. | |
+| **A rental can only be archived after its last day to mail.** | Archiving is accepted just if that day is before today. No other change archives a rental or brings one back. | When the button is offered. |
+| **Archiving a rental and then bringing it back leaves the register as it was.** | The register is then identical, and bringing back is always accepted. Archiving changes no mailing's candidates, or who is named. | That it changes no account or finding. Which screens leave the rental out. |
+| **Archiving frees a rental's decoys, and those with the fewest places taken go first.** | An archived rental takes no place. A decoy that may be given out is only passed over for reused ones with no more places taken. Either three of those were chosen, or one of them shares its mailbox or has been in a copy with it. | That decoys are only held back for the reasons under “Archiving a rental”. How ties are broken, and how many names that saves. |
+| **A backup with one of the flaws below is refused.** | Reading a backup never gives a register that has one, and the forms never put one into a register. | That a good backup is accepted and reads back as it was written, and which reason is given for a bad one. |
 
-Those claims are in site/src/rules, apart from those on reading a backup, which are in books.stet. They cover calls that return, so they don't rule out a panic, except in numbering a mailing.
+**The proofs stop at the rules.** These gaps are common to them all:
 
-**The proofs stop at the rules.** That each form passes on the record that was chosen is only tested, by page tests that read the screen back. So are everything that's drawn, the files, the letter, the saving and the question before leaving. The Findings are made from lists that are proved to leave out no line of the kinds that they ask for, but the asking, the wording and the counts are only tested. A register of 1,000 rentals and 6,000 pieces, in which one rental has 365 mailings, was tried in Chromium with 5,000 follow-ups. A change took 0.3 to 0.6 seconds, and a restore about 0.9. In another of that size, with 980 rentals archived, archiving or recording one took about 0.1.
+- **The Findings and the letter aren't proved to be complete.** That every breach, missing mailing and untraced mailing gets its card is only tested. “Check the bill” is the exception.
+- **The page is only tested.** That covers what's drawn, the files, the letter's text, the saving and the question before leaving, and that each form passes on what you chose, with today's date.
+- **Each proof is about one register.** Restoring and starting over replace it, and keeping two tabs in step is only tested. A tab whose save has failed can fall out of step, and then give out the same decoys as another tab.
+- **How names, senders and descriptions are compared is only tested,** since the claims use the code's own comparison.
+- **A crash isn't ruled out,** except in numbering a mailing.
+
+The claims are in site/src/rules, apart from those on reading a backup, which are in books.stet.
+
+A register of 1,000 rentals and 6,000 pieces, in which one rental has 365 mailings, was tried in Chromium with 5,000 follow-ups. A change took 0.3 to 0.6 seconds, and a restore about 0.9. In another of that size, with 980 rentals archived, archiving or recording one took about 0.1.
 
 ## What's checked as a register is read
 
