@@ -50,3 +50,49 @@ I also saw these limits, which earlier tickets accept:
 - One card to two copies is Unexplained.
 - Mail from a rental that the register lacks, or whose handover a backup puts in the future, goes to another rental that has its decoy.
 - A billed use that changes its label can be billed again, and its form doesn't mention the first bill.
+
+## January 9, 2027, at bd0e3a2
+
+This second review looked where the first didn't, again in Chromium on Ohio time. The program hasn't changed since, so the three bugs above are still open. These went as they should:
+
+- Print, for the Findings and the Mailboxes, both CSV downloads, and searching Rentals and Mail
+- double clicks on Remove, Split off, Merge and a follow-up's Save, and where a question's “Amend it anyway” or “Erase and go on” comes up under the pointer
+- a postmark that's half typed, or has a year of two or five digits
+- a backup from a tab that was frozen, or that came back by the Back button, while another tab saved
+- backups with a byte order mark, Windows line ends, another encoding or one mailing number twice
+- a browser with no storage, and a tab of an older build that was left open, which said that it couldn't save and erased nothing
+- every section, typing and logging, with 1,000 rentals and 9,000 pieces
+
+I found two more bugs. Neither loses data. Cases start from Acme's R-001, as above, with October 15 agreed.
+
+### Bugs, worst first
+
+**4. The Findings don't point out a stranger's mailing if it's extra or late.**
+
+- **Input:** A and B get “Flyer” from Zed Loans on October 25. Look at the Findings. Then log Acme's own “Card” for A and B, arrived October 19, and look again.
+- **Right answer:** The Findings still say that Flyer's sender is Zed Loans. README.md says that if the sender isn't the renter's, “the verdict and the Findings point that out”. It's the sign that a list was passed on or stolen.
+- **What it did:** At first there was an Open “Other sender”, which named Zed Loans. After Card it had gone, with no follow-up, and “To check” was 0. The only card was an Extra use: “Acme (R-001). Mailed “Flyer”. The agreement is for 1 use, and the mail shows 2.” Zed Loans was nowhere on the Findings or in their download. A Late use and a Late and extra hide the sender too. So from its card you can bill Acme for one more use and settle it, and never learn that someone else has the list. The mailing's own page does warn, and the letter has the sender.
+
+**5. A form's choice turns into another record when a second tab restores a backup.**
+
+- **Input:** The renters are Acme, Bolt and Cobb. Fill in a new rental for Cobb. In another tab, restore a backup whose renters are Acme, Bolt and Dunn. In the first, press “Plant the decoys”.
+- **Right answer:** The choice goes back to “Choose…”, and the form is refused. README.md says that it returns to its prompt if another tab removes the mailing, list or renter that was chosen.
+- **What it did:** The choice changed to Dunn with no message, and R-002 was recorded as Dunn's. A list's choice changed in the same way, from Gardeners to Anglers, and a rental's list can't be amended. So did the merge form's, from “Letter” to the backup's “Coupon”.
+
+### For the owner to decide
+
+Each follows the rules as they're written, and each gave a result that could hurt.
+
+8. **Should one decoy's name give away the other two?** When a rental gets three new names, the second and third nearly always follow from the first by a fixed step through the page's own table of names. That held in all eight rentals that I checked. So a renter who has the page and finds one decoy can strike out all three. It also means that a forgotten rental's whole set can be invented again after a restore, where README.md only speaks of one name. The chance is about 1 in 8,100 for each pair of such rentals. I restored one backup 27 times, and recorded eight rentals each time. Two got the same three names, for the same list and at the same mailboxes, and seven more pairs shared two names.
+9. **While the saved register is damaged, should “Download a backup” give the sample?** The notice says “Keep a copy of it”, and the Backup screen's card “Keep a copy” then downloads the sample, under a backup's usual name. Only the notice's own button gives your records. The question before a restore counts the sample's “7 rentals and 10 mailings”, and doesn't say that the damaged register will go.
+10. **Should drops that are 3 days apart add up to one use?** A and B each got “Card” five times, postmarked October 15, 18, 21, 24 and 27. Each passed as a duplicate of the last, so the rental was “1 of 1” and Fulfilled, though the first and last were 12 days apart.
+11. **Should mail that's a breach under every candidate be only Undecided?** Acme's two rentals share A, and both were used up and ended in 2025. A piece for A in December 2026 is Acme's, and late and extra, whichever it came from. It isn't counted under “Extra or late”, and Undecided mail can't be billed or cited in a letter.
+12. **Should untraced mail excuse a date that's ten months later?** Two rentals that share A were handed over on January 5, 2026. Bolt's has February 1 agreed, and Acme's December 10. One piece for A on February 5 made Acme's December mailing “Unconfirmed”, which “may have come”, in place of “Never arrived”.
+13. **Should a refunded bill still settle its finding?** Bill an Extra use $250, amend the rental to allow it, and close the “Check the bill” as “Refunded”. Undo the amendment, and the Extra use is Settled as “Billed $250.00”, with nothing Open and no letter.
+14. **Should a follow-up be dated before its mail came?** Written to on January 8, 2026, a slip for 2027, was accepted for mail of December 1, 2026. The card at once had “No reply”, and the letter told Acme that you last wrote about it on January 8, 2026.
+
+I also saw these limits, which README.md gives or implies:
+
+- **Log another piece** started ticked, with no warning, for a piece to C that was postmarked a year after its mailing and nine months after the term. The rental stayed Fulfilled.
+- Once a billed use changes its label, its $250 is in no row of the download, though Renters still counts it.
+- With the site put back to the build at 4e54bfe, adding a renter erased a bill and brought an archived rental back, with no warning.
