@@ -4,7 +4,7 @@ import ../rules/helpers { piece }
 import ../rules/records { Mailbox, Renter }
 import ./fixture {
   autumn, counts, follow_up, give, log, one_over, open_with, press_on_rental, rented, saved_text,
-  three_rentals, today, usual_start, with_anglers,
+  shown_choices, three_rentals, today, usual_start, with_anglers,
 }
 
 with test_tabs
@@ -243,8 +243,8 @@ test "a change to the sample that stands in for a damaged register doesn't repla
   expect tab.downloads()[0].body == "half a regis".bytes
 }
 
-// Records a rental for the autumn, and returns its decoys' names.
-fn record_rental(tab: BrowserTab, renter: Str, list: Str = "Gardeners") -> List<Text> {
+// Tries to record a rental for the autumn, and returns the decoys' names that are then shown.
+fn try_rental(tab: BrowserTab, renter: Str, list: Str = "Gardeners") -> List<Text> {
   press_all(tab, "/rentals", ["Record a rental"])
   tab.type("List", list)
   tab.type("Renter", renter)
@@ -252,7 +252,11 @@ fn record_rental(tab: BrowserTab, renter: Str, list: Str = "Gardeners") -> List<
   tab.type("Last day to mail", "2026-12-31")
   tab.type("Mail date 1", "2026-10-15")
   tab.click("Plant the decoys")
-  names = tab.texts(css("address b"))
+  tab.texts(css("address b"))
+}
+
+fn record_rental(tab: BrowserTab, renter: Str, list: Str = "Gardeners") -> List<Text> {
+  names = try_rental(tab, renter, list: list)
   expect names.size == 3
   names
 }
@@ -515,4 +519,65 @@ test "archiving frees a place, and a decoy that then has four taken can be resto
   other.visit("/rentals/1")
   expect other.texts(css(".labels small"))[0] == "Also in R-002, R-003, and R-004"
   expect other.is_visible("Archive")
+}
+
+fn erasing(rentals: Int) -> Text {
+  "This erases everything that's here now, including {rentals.with_noun("rental", "rentals")} and 0 mailings."
+}
+
+fn says_out_of_step(tab: BrowserTab) -> Bool { tab.has_text(css(".notice"), "out of step") }
+
+// Adds Dunn while the storage is full, and then makes room.
+fn open_with_unsaved_renter(register: Register) -> BrowserTab {
+  tab = open_with(register, "/renters")
+  tab.set_storage_full(true)
+  add_renter(tab)
+  tab.set_storage_full(false)
+  tab
+}
+
+test "a tab with an unsaved change is out of step once another saves, until it's reloaded" {
+  tab = open_with_unsaved_renter(three_rentals())
+  expect not says_out_of_step(tab)
+  _ = record_rental(open_tab("/"), "Bolt")
+  expect says_out_of_step(tab)
+  expect try_rental(tab, "Cobb") == [] and tab.has_text(css("form"), "out of step")
+  for button in ["Cancel", "Download it now"] { tab.click(button) }
+  backup = tab.downloads()[0].body
+  expect backup.contains("Dunn")
+  expect ask_to_restore(tab, backup) == ["Bolt (R-004)"] and tab.is_visible(erasing(4))
+  tab.click("Cancel")
+  tab.reload()
+  expect tab.has_text(css("hgroup"), "It has 4 rentals") and not take_backup(tab).contains("Dunn")
+  _ = record_rental(tab, "Cobb")
+  expect tab.address() == "/rentals/5"
+}
+
+test "a rental that can't be saved is refused, and can be recorded once there's room" {
+  tab = open_with_unsaved_renter(rented([autumn]))
+  tab.set_storage_full(true)
+  expect try_rental(tab, "Bolt") == [] and tab.has_text(css("form"), "couldn't save the rental")
+  expect shown_choices(tab) == ["Gardeners", "Bolt"] and tab.value("Mail date 1") == "2026-10-15"
+  if each(false, true) {
+    for button in ["Cancel", "Download it now"] { tab.click(button) }
+    kept = json.decode<Saved>(tab.downloads()[0].body).register
+    expect kept.renters[3].name == "Dunn" and kept.rentals.size == 1 and kept.decoys.size == 3
+    return
+  }
+
+  tab.set_storage_full(false)
+  tab.click("Plant the decoys")
+  tab.reload()
+  expect tab.is_visible("Rental R-002 of Gardeners") and take_backup(tab).contains("Dunn")
+  expect tab.browser_messages() == []
+}
+
+test "a refused rental leaves nothing unsaved, so its tab goes on following the others" {
+  tab = open_with(three_rentals(), "/")
+  tab.set_storage_full(true)
+  expect try_rental(tab, "Cobb") == [] and tab.count(css(".notice")) == 0
+  tab.set_storage_full(false)
+  _ = record_rental(open_tab("/"), "Bolt")
+  tab.click("Plant the decoys")
+  expect tab.address() == "/rentals/5"
 }
