@@ -127,9 +127,39 @@ test "a damaged register isn't passed off as the sample, and can be downloaded" 
   expect tab.downloads()[0].body == "half a regis".bytes
 }
 
-fn press_all(tab: BrowserTab, address: Str, buttons: [Str]) {
-  tab.visit(address)
+// Goes by links, since `visit` loads the page again, which loses whatever is unsaved.
+fn press_all(tab: BrowserTab, address: Str, buttons: [Str] = []) {
+  if tab.count(css("dialog")) > 0 { tab.press("escape") }
+  section = "/{address[1..].cut('/').0}"
+  tab.click(css(".shell > header a[href='{section}']:not(.brand)"))
+  if address != section { tab.click(css("main a[href='{address}']")) }
   for button in buttons { tab.click(button) }
+}
+
+// Tries each kind of change on the sample, and ends in the form for a new rental.
+fn try_every_change(tab: BrowserTab) {
+  press_all(tab, "/lists", ["Edit Buckeye Anglers", "Save"])
+  press_all(tab, "/renters", ["Edit Portage Mutual", "Save"])
+  press_all(tab, "/mailboxes", ["Edit PO Box 2207", "Save"])
+  press_all(tab, "/rentals/1", ["Amend", "Save"])
+  press_all(tab, "/mail/1", ["Correct", "Change the wording", "Save"])
+  press_all(tab, "/mail/1", ["Correct", "Merge into another mailing"])
+  tab.type(css("select"), "Dahlia catalog, from Harrow & Finch Bulbs, Dec 4, 2026")
+  tab.click("Merge")
+  name = tab.texts(css("address b"))[0]
+  press_all(tab, "/mail/1", ["Split off the piece for {name}", "Split it off"])
+  press_all(tab, "/mail/1", ["Remove the piece for {name}", "Remove it"])
+  press_all(tab, "/mail/1", ["Log another piece"])
+  tab.type("Addressed to", name)
+  tab.click("Log it")
+  press_all(tab, "/")
+  give(tab, 1, "Closed", note: "Done")
+  press_all(tab, "/rentals/3", ["Draft a letter", "Record as sent"])
+  press_all(tab, "/rentals", ["Record a rental"])
+  tab.type("List", "Buckeye Anglers")
+  tab.type("Renter", "Portage Mutual")
+  tab.type("Mail date 1", "2027-04-15")
+  tab.click("Plant the decoys")
 }
 
 test "nothing but restoring or starting over replaces a damaged register" {
@@ -138,28 +168,7 @@ test "nothing but restoring or starting over replaces a damaged register" {
   always(
     () => tab.stored(:unsent, "register") == "half a regis",
     () => {
-      press_all(tab, "/lists", ["Edit Buckeye Anglers", "Save"])
-      press_all(tab, "/renters", ["Edit Portage Mutual", "Save"])
-      press_all(tab, "/mailboxes", ["Edit PO Box 2207", "Save"])
-      press_all(tab, "/rentals/1", ["Amend", "Save"])
-      press_all(tab, "/mail/1", ["Correct", "Change the wording", "Save"])
-      press_all(tab, "/mail/1", ["Correct", "Merge into another mailing"])
-      tab.type(css("select"), "Dahlia catalog, from Harrow & Finch Bulbs, Dec 4, 2026")
-      tab.click("Merge")
-      name = tab.texts(css("address b"))[0]
-      press_all(tab, "/mail/1", ["Split off the piece for {name}", "Split it off"])
-      press_all(tab, "/mail/1", ["Remove the piece for {name}", "Remove it"])
-      press_all(tab, "/mail/1", ["Log another piece"])
-      tab.type("Addressed to", name)
-      tab.click("Log it")
-      tab.visit("/")
-      give(tab, 1, "Closed", note: "Done")
-      press_all(tab, "/rentals/3", ["Draft a letter", "Record as sent"])
-      press_all(tab, "/rentals", ["Record a rental"])
-      tab.type("List", "Buckeye Anglers")
-      tab.type("Renter", "Portage Mutual")
-      tab.type("Mail date 1", "2027-04-15")
-      tab.click("Plant the decoys")
+      try_every_change(tab)
       expect tab.has_text(css("form"), "The saved register is damaged.")
     },
   )
@@ -268,7 +277,7 @@ fn take_backup(tab: BrowserTab) -> List<u8> {
 
 // Returns the rentals that the question says the backup lacks.
 fn ask_to_restore(tab: BrowserTab, bytes: [u8]) -> List<Text> {
-  tab.visit("/backup")
+  press_all(tab, "/backup")
   choose_backup(tab, bytes)
   expect tab.is_visible("Erase and go on")
   tab.texts(css("dialog li"))
@@ -525,7 +534,9 @@ fn erasing(rentals: Int) -> Text {
   "This erases everything that's here now, including {rentals.with_noun("rental", "rentals")} and 0 mailings."
 }
 
-fn says_out_of_step(tab: BrowserTab) -> Bool { tab.has_text(css(".notice"), "out of step") }
+fn says_out_of_step(tab: BrowserTab) -> Bool {
+  tab.count(css(".notice"), showing: "out of step") > 0
+}
 
 // Adds Dunn while the storage is full, and then makes room.
 fn open_with_unsaved_renter(register: Register) -> BrowserTab {
@@ -580,4 +591,100 @@ test "a refused rental leaves nothing unsaved, so its tab goes on following the 
   _ = record_rental(open_tab("/"), "Bolt")
   tab.click("Plant the decoys")
   expect tab.address() == "/rentals/5"
+}
+
+test "a tab that's out of step, even unawares, takes no change but restoring or starting over" {
+  set_time_limit(120s)
+  tab = open_tab("/renters")
+  tab.set_storage_full(true)
+  add_renter(tab)
+  tab.set_storage_full(false)
+  (unsaved, saved) = (take_backup(tab), saved_text(three_rentals()))
+  tab.store(:unsent, "register", saved, is_heard: each(true, false))
+  try_every_change(tab)
+  press_all(tab, "/rentals/1", ["Archive"])
+  expect says_out_of_step(tab) and take_backup(tab) == unsaved
+  expect tab.stored(:unsent, "register") == saved
+
+  tab.click("Start empty")
+  expect tab.is_visible(erasing(3))
+  for button in ["Erase and go on", "Renters"] { tab.click(button) }
+  add_renter(tab)
+  tab.reload()
+  expect tab.texts(css("tbody td:first-child")) == ["Dunn"]
+}
+
+test "the question is about what's saved, even if this tab hadn't heard of it" {
+  tab = open_with(rented([autumn]), "/renters")
+  backup = take_backup(tab)
+  tab.set_storage_full(each(true, false))
+  press_all(tab, "/backup", ["Start empty", "Erase and go on"])
+  tab.store(:unsent, "register", saved_text(with_anglers()), is_heard: false)
+  expect ask_to_restore(tab, backup) == ["Bolt (R-002)", "Cobb (R-003)", "Dunn (R-004)"]
+  expect tab.is_visible(erasing(4))
+}
+
+type Act = add_renter | add_rental | restore_own_backup | reload
+data Turn { is_second_tab: Bool, act: Act, is_full: Bool }
+type Turns = List<Turn> where it.size <= 8
+
+fn saved_decoys(tab: BrowserTab) -> List<List<Text>> {
+  register = json.decode<Saved>(tab.stored(:unsent, "register") else "").register
+  register.rentals.map(rental => rental.decoys.map(id => register.decoys[id].name))
+}
+
+// Decoys that have been shown may be in a renter's copy. The saved register keeps its rentals'
+// decoys apart, so the harm is that it lacks such a rental, and the person was never told.
+test "whichever saves fail, each rental that was shown stays saved until a question names it" (
+  turns: Turns,
+) {
+  set_time_limit(180s)
+  tabs = [open_with(rented([autumn]), "/"), open_tab("/")]
+  var shown = saved_decoys(tabs[0]), has_unsaved = [false, false], is_behind = [false, false]
+  for n, turn in turns {
+    at = if turn.is_second_tab { 1 } else { 0 }
+    (tab, before) = (tabs[at], tabs[at].stored(:unsent, "register"))
+    tab.set_storage_full(turn.is_full)
+    match turn.act {
+      :add_renter => {
+        press_all(tab, "/renters")
+        add_renter(tab, name: "Renter {n}")
+        if not is_behind[at] { has_unsaved[at] = turn.is_full }
+      }
+      :add_rental => {
+        names = try_rental(tab, "Bolt")
+        expect names.is_empty() == (turn.is_full or is_behind[at])
+        if not names.is_empty() {
+          shown.push(names)
+          has_unsaved[at] = false
+        }
+      }
+      :restore_own_backup => {
+        saved = saved_decoys(tab)
+        named = ask_to_restore(tab, take_backup(tab))
+        expect tab.is_visible(erasing(saved.size))
+        for id, names in saved {
+          if named.any(it => it.contains(wording.rental_code(id))) {
+            shown.retain(other => other != names)
+          }
+        }
+
+        tab.click("Erase and go on")
+        has_unsaved[at] = tab.count(css(".notice")) > 0
+        is_behind[at] = false
+      }
+      :reload => {
+        tab.reload()
+        has_unsaved[at] = false
+        is_behind[at] = false
+      }
+    }
+
+    if has_unsaved[1 - at] and tab.stored(:unsent, "register") != before {
+      is_behind[1 - at] = true
+    }
+
+    expect tabs.map(it => says_out_of_step(it)) == is_behind
+    expect shown.all(names => saved_decoys(tab).has(names))
+  }
 }
