@@ -29,7 +29,8 @@ A rental's **account** sets the mailings that were traced to it against its agre
 | Rule | Proved | Only tested |
 |-|-|-|
 | **No two rentals get the same decoys.** | No two share more than one decoy, archived or not. So if a rental explains a mailing that reached two of its decoys, it's named. A new decoy's name is unlike any other. A new rental's decoys are at open mailboxes, which differ if there are enough, and each is in at most two other rentals that aren't archived. A valid rental is only refused if no name is found for it. | That a name is found for as long as one is left. |
-| **A rental that's recorded after a restore has no decoy from that backup.** | Reading a backup marks all of its decoys. No later change takes a mark off, or gives a new rental a marked decoy. The rentals that a backup lacks are found exactly, among those that this tab knows. | That the question lists them, apart from the sample's. |
+| **A failed save never lets two rentals get the same decoys.** | A new rental is only accepted after a write to the browser's storage has succeeded. | That the write has the rental, and that a tab that's out of step can't save over it. |
+| **A rental that's recorded after a restore has no decoy from that backup.** | Reading a backup marks all of its decoys. No later change takes a mark off, or gives a new rental a marked decoy. The rentals that a backup lacks are found exactly. | That the question lists those of the saved register, apart from the sample's. |
 | **A renter is named only when no other recorded rental explains the evidence.** | The verdict names a rental just when it's the only one that explains the mailing, and otherwise gives all that do. If all of a mailing's pieces came from one rental's copy, after its recorded handover, no other rental is named. A new rental explains none of the mail that was already logged. The evidence grid has the same candidates as the verdict. | The grid's reason for ruling a rental out. |
 | **An amendment only changes which rentals explain a mailing if you agreed to that.** | It's refused unless you agreed to each such mailing's old and new verdict. A valid amendment that affects no mailing in this way needs no question. Nothing else alters an agreement. | That what counts as agreed is what the question showed you. |
 | **Several pieces from one mailing count as one use, and the same piece mailed again is another.** | Each logged mailing that's traced to a rental is one use. Unless you overrule it, a piece goes where “Which mailing a piece joins” says, below, and no other piece moves. So if its decoy has had nothing else within 3 days, that decoy has been reached by one more mailing. | That this puts together the pieces that really went out together. It doesn't always, and the order in which you log them can hide a late use or add an extra one. |
@@ -48,11 +49,11 @@ A rental's **account** sets the mailings that were traced to it against its agre
 
 - **The Findings and the letter aren't proved to be complete.** That every breach, missing mailing and untraced mailing gets its card is only tested. “Check the bill” is the exception.
 - **The page is only tested.** That covers what's drawn, the files, the letter's text, the saving and the question before leaving, and that each form passes on what you chose, with today's date.
-- **Each proof is about one register.** Restoring and starting over replace it, and keeping two tabs in step is only tested. A tab whose save has failed can fall out of step, and then give out the same decoys as another tab.
+- **Each proof is about one register.** Restoring and starting over replace it, and keeping two tabs in step is only tested. A browser has no lock on its storage, so if two tabs save at the same instant, one change can be lost.
 - **How names, senders and descriptions are compared is only tested,** since the claims use the code's own comparison.
 - **A crash isn't ruled out,** except in numbering a mailing.
 
-The claims are in site/src/rules, apart from those on reading a backup, which are in books.stet.
+The claims are in site/src/rules, apart from those on reading a backup and saving a rental, which are in books.stet.
 
 A register of 1,000 rentals and 6,000 pieces, in which one rental has 365 mailings, was tried in Chromium with 5,000 follow-ups. A change took 0.3 to 0.6 seconds, and a restore about 0.9. In another of that size, with 980 rentals archived, archiving or recording one took about 0.1.
 
@@ -72,9 +73,16 @@ These checks are made at run time.
 - **The saved register isn't checked for those flaws,** so one that was restored before they were refused still opens. But its backups are refused until the flaw is put right, on the page or in the file, and the page says so as each is downloaded.
 - **A backup's dates aren't compared with today's,** since a wrong clock would then lock you out of a good one. So one with a handover in the future is restored without a warning, and that rental's mail can be put down to someone else until it's amended. Nor is it checked for a decoy that has over three places taken, or an archived rental that hasn't ended, since the page can make both.
 
+## When a save fails
+
+- **A new rental that can't be saved is refused,** and shows no decoys. The form keeps what you typed.
+- **Any other change is kept in its tab,** and is in that tab's backup. It's saved with the next change that can be.
+- **Once another tab has saved, a tab with unsaved changes is out of step,** and says that it needs reloading, which loses them. It still offers its backup, and refuses every change except restoring and starting over.
+
 ## Restoring a backup
 
-- **The question names each rental that the backup lacks,** by renter and code, and warns that its mail may be put down to someone else. The backup lacks a rental if none in it has the same three names, in any order or case. The sample's own seven aren't listed, but a rental that you added to the sample is.
+- **The question before restoring or starting over counts the saved register's rentals and mailings,** even in a tab that's showing something else because a save failed.
+- **A restore's question names each of those rentals that the backup lacks,** by renter and code, and warns that its mail may be put down to someone else. The backup lacks a rental if none in it has the same three names, in any order or case. The sample's own seven aren't listed, but a rental that you added to the sample is.
 - **No new rental is given a decoy that came from a backup,** since a rental that the backup never knew may have it. Restored rentals keep theirs, and decoys that are invented afterwards are shared as usual. A register that's simply opened goes on sharing its decoys.
 - **A forgotten rental's mail can still reach a decoy that it shared,** and is then put down to the restored rentals that have that decoy. The names that it alone had are forgotten too, so one could be invented again by chance.
 - **A backup can leave no mailing number to use.** Logging or splitting that needs one is then refused, and a piece can still join a mailing.

@@ -25,10 +25,17 @@ pub var today = local_today()
 // This area is the one that survives a browser's crash.
 live store = storage.slot(storage_key, first_visit(), area: :unsent, shows_notice: false)
 
+// Once a save has failed, the slot keeps its own value and hears no other tab. So the saved text is
+// followed here, along with what it was when this tab's latest change began.
+var saved_text: Text? = none
+var built_on: Text? = none
+live other_tabs = storage.watch(storage_key, on.outside_change: catch_up())
+
 pub live register = @store.value.register
 pub live is_sample = @store.value.is_sample
 pub live is_unreadable = @store.is_unreadable
 pub live has_save_failed = @store.has_failed
+pub live is_out_of_step = @has_save_failed and @saved_text != @built_on
 pub live review = review_register(@register, @today)
 pub live docket = docket_of(@register, @review)
 
@@ -68,20 +75,46 @@ pub fn read_backup(text: Str) -> Saved {
   Saved { ..saved, register: saved.register.restored() }
 }
 
-// Returns the person's own rentals that restoring this would forget.
-pub fn rentals_lacking_from(restored: Register) -> List<RentalId> {
-  @register.rentals_lacking_from(restored).filter(id => not @is_sample or id >= sample.rental_count)
+// Returns the person's own rentals that restoring the backup would forget.
+pub fn Saved.rentals_lacking_from(self, backup: Register) -> List<RentalId> {
+  @register.rentals_lacking_from(backup).filter(id => not @is_sample or id >= sample.rental_count)
+}
+
+// Returns what restoring or starting over would erase, which a tab with unsaved changes isn't
+// showing.
+pub fn last_saved() -> Saved {
+  if not @has_save_failed { return @store.value }
+  json.try_decode<Saved>(@saved_text else "") else @store.value
+}
+
+// A tab that was frozen may not have heard of another's save.
+pub fn catch_up() {
+  @saved_text = Storage.get(:unsent, storage_key)
+  @store.read_again()
 }
 
 pub fn unreadable_text() -> Text { Storage.get(:unsent, storage_key) else "" }
 
-pub fn replace_all(saved: Saved) { @store.set(saved) }
+pub fn replace_all(saved: Saved) {
+  catch_up()
+  @built_on = @saved_text
+  @store.set(saved)
+}
 
-// Every other change goes through here. It's made to the newest saved register, so two tabs can be
-// used at once, and nothing is saved if it's refused.
-fn change<R: Owned>(make: pure fn(edit Register) -> R fails Refusal) -> R fails Refusal {
+// Every other change begins here. It's made to the newest saved register, so two tabs can be used
+// at once.
+fn begin_change() {
+  catch_up()
+  if @is_out_of_step { fail Refusal.out_of_step }
+
   // The sample is standing in for the person's own records, and mustn't be saved over them.
   if @is_unreadable { fail Refusal.damaged }
+  @built_on = @saved_text
+}
+
+// Nothing is saved if the change is refused. If it can't be saved, it's kept in this tab.
+fn change<R: Owned>(make: pure fn(edit Register) -> R fails Refusal) -> R fails Refusal {
+  begin_change()
   @store.change(saved => make(edit saved.register))
 }
 
@@ -117,9 +150,20 @@ pub fn save_list(list: MailingList, id: ListId?, was: MailingList?) {
   })
 }
 
+// Another tab could give out an unsaved rental's decoys again. The slot would keep and show such a
+// rental, so it's only given one that has been written.
 pub fn add_rental(list: ListId, agreement: Agreement) -> RentalId {
-  (date, seed) = (@today, u32(Random.below(1 << 32)))
-  change(it => it.add_rental(list, agreement, date, seed))
+  claim if succeeds { Storage.set_if_unchanged returned true }
+
+  begin_change()
+  var saved = copy @store.value
+  id = saved.register.add_rental(list, agreement, @today, u32(Random.below(1 << 32)))
+  if not Storage.set_if_unchanged(:unsent, storage_key, @built_on, json.encode(saved)) {
+    fail Refusal.rental_not_saved
+  }
+
+  replace_all(saved)
+  id
 }
 
 pub fn amend(id: RentalId, agreement: Agreement, was: Rental?, agreed: [Shift]) {

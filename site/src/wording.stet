@@ -5,6 +5,7 @@ import ./books
 import ./rules/audit { Entry }
 import ./rules/follow_ups { Step, Usd }
 import ./rules/records { Agreement, MailingId, RentalId, RenterId }
+import ./rules/register { Register }
 import ./rules/review { use_count }
 import ./rules/tracing { Verdict }
 
@@ -25,8 +26,10 @@ pub fn name_and_code(id: RentalId) -> Text {
 }
 
 // The rental may since have been amended to be another renter's.
-pub fn party(rental: RentalId, renter: RenterId) -> Text {
-  "{books.register.renters[renter].name} ({rental_code(rental)})"
+pub fn party(rental: RentalId, renter: RenterId) -> Text { party_in(books.register, rental, renter) }
+
+pub fn party_in(register: Register, rental: RentalId, renter: RenterId) -> Text {
+  "{register.renters[renter].name} ({rental_code(rental)})"
 }
 
 // Says why an entry of a rental's account stands as it does.

@@ -31,6 +31,8 @@ pub table Refusal        | message: Str {
   bad_amount             | "Enter an amount in whole cents, from $0.01 to $1,000,000.00."
   no_note                | "Enter a note to say why it's closed."
   damaged                | "The saved register is damaged. Restore a backup or start over first."
+  out_of_step            | "This tab is out of step with another, and needs reloading before it can change anything."
+  rental_not_saved       | "This browser couldn't save the rental, so it wasn't recorded. Make room in its storage, and try again."
   changed_elsewhere      | "This was changed in another tab. Cancel, and open it again to see how."
   finding_changed        | "A finding or its follow-ups changed in another tab, so nothing was saved. Close this, and look again."
   not_found              | "That's no longer in the register. It may have been changed in another tab."

@@ -64,7 +64,11 @@ pub view StorageNotice() {
   if books.has_save_failed {
     <div class="notice" data-tone="bad" role="alert">
       <span>
-        "This browser couldn't save the last change. Download a backup before you close the page."
+        if books.is_out_of_step {
+          "This tab is out of step with another, and needs reloading. That will lose its unsaved changes, so download a backup first."
+        } else {
+          "This browser couldn't save the last change. Download a backup before you close the page."
+        }
       </span>
       <button class="small" on.click={download_backup()}>"Download it now"</button>
     </div>
@@ -119,6 +123,7 @@ fn start_empty() {
 }
 
 fn offer(saved: Saved, question: Str, is_backup: Bool = false) {
+  books.catch_up()
   @offered = Offer { saved, question, is_backup }
 }
 
@@ -126,11 +131,14 @@ fn offer(saved: Saved, question: Str, is_backup: Bool = false) {
 // place.
 pub view ReplaceDialog() {
   Offer { saved, question, is_backup } = @offered else return
+  erased = books.last_saved()
 
   <dialog.AlertDialog class="confirm" aria-label={question} on.close={@offered = none}>
     <h2>{question}</h2>
-    <p>"This erases everything that's here now, including {contents(books.register)}."</p>
-    if is_backup { <LackingRentals backup={saved.register}/> }
+    <p>"This erases everything that's here now, including {contents(erased.register)}."</p>
+    if is_backup {
+      <LackingRentals erased={erased} backup={saved.register}/>
+    }
     <div class="confirm-buttons">
       <button autofocus on.click={@offered = none}>"Cancel"</button>
       <button
@@ -147,15 +155,19 @@ pub view ReplaceDialog() {
   </dialog.AlertDialog>
 }
 
-view LackingRentals(backup: Register) {
-  live lacking = books.rentals_lacking_from(backup)
+view LackingRentals(erased: Saved, backup: Register) {
+  live lacking = erased.rentals_lacking_from(backup)
 
   if not @lacking.is_empty() {
     <p class="alert warning">
       "The backup lacks these rentals, so their mail may be put down to someone else:"
     </p>
     <ul class="lacking">
-      for id in @lacking { <li>{wording.name_and_code(id)}</li> }
+      for id in @lacking {
+        <li>
+          {wording.party_in(erased.register, id, erased.register.rentals[id].agreement.renter)}
+        </li>
+      }
     </ul>
   }
 }
