@@ -240,3 +240,33 @@ test "a mailing that can have gone out on its date is allowed ahead of one that 
   log(edit register, "Agreed", Piece { decoy: 0, arrived: march(transit) })
   expect lines_on(register, "2026-12-31") == [(:extra, none, 1), (:allowed, march_1, 2)]
 }
+
+// Logs a mailing for each of the days, numbered from 1, with no postmark.
+fn mailed(agreed: [Str], arrived: [Str]) -> Register {
+  var register = agreed_for(agreed.map(day))
+  for n, date in arrived { log(edit register, "Number {n}", piece(0, date)) }
+  register
+}
+
+test "the extra use stays the one that came before both dates, as they fall overdue" {
+  register = mailed(["2026-10-15", "2026-10-29"], ["2026-10-12", "2026-10-31", "2026-11-15"])
+  expect lines_on(register, each("2026-11-16", "2026-11-19", "2026-11-20", "2027-03-01"))
+    == [(:extra, none, 1), (:allowed, day("2026-10-15"), 2), (:allowed, day("2026-10-29"), 3)]
+}
+
+test "two mailings keep the dates that they came in time for when a third falls overdue" {
+  register = mailed(["2026-10-15", "2026-10-29", "2026-11-12"], ["2026-10-31", "2026-11-11"])
+  (date, third) = each(("2026-12-03", Standing.awaited), ("2026-12-04", Standing.missing))
+  expect lines_on(register, date) == [
+    (:allowed, day("2026-10-15"), 1),
+    (:allowed, day("2026-10-29"), 2),
+    (third, day("2026-11-12"), none),
+  ]
+}
+
+test "of two mailings that are on schedule, one postmarked a day early is allowed" {
+  var register = agreed_for([day("2026-10-15")])
+  log(edit register, "Card", piece(0, "2026-10-18", postmark: "2026-10-14"))
+  log(edit register, "Letter", piece(0, "2026-11-04"))
+  expect lines_on(register, "2027-03-01") == [(:allowed, day("2026-10-15"), 1), (:extra, none, 2)]
+}

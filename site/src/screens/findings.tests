@@ -1,9 +1,10 @@
+import clock { FakeClock }
 import test_tabs { BrowserTab, css, open_tab, wait }
 import ../rules/helpers { agreement, day, piece }
 import ../rules/records { Agreement }
 import ./fixture {
-  autumn, counts, follow_up, log, one_over, open_with, press_on_rental, switch_to, three_rentals,
-  today, usual_start,
+  autumn, counts, follow_up, give, log, rented, one_over, open_with, press_on_rental, switch_to,
+  three_rentals, today, usual_start,
 }
 
 with test_tabs
@@ -194,4 +195,28 @@ test "archived rentals take none of the calendar's twenty lanes" {
   tab = open_with(register, "/")
   lanes = tab.texts(css(".lane small"))
   expect lanes.size == 20 and lanes[0] == "R-021 · Gardeners" and tab.is_visible("See all 21")
+}
+
+// It's noon on November 16, 2026.
+test "a bill for an extra use stands as the days pass"
+    with Clock = FakeClock { ms: 1_794_830_400_000 } {
+  var register = rented([agreement("2026-10-01", "2026-12-31", ["2026-10-15", "2026-10-29"])])
+  for (title, arrived) in [
+    ("Flyer", "2026-10-12"), ("Card", "2026-10-31"), ("Catalog", "2026-11-15"),
+  ] {
+    for decoy in 0..2 { log(edit register, "Acme", title, piece(decoy, arrived)) }
+  }
+
+  tab = open_with(register, "/")
+  expect tab.has_text(css("hgroup"), "November 16, 2026") and tab.has_text(css(".finding"), "Flyer")
+  give(tab, 1, "Billed", amount: "250")
+  tab.close()
+  for (days, date) in [(3, "November 19, 2026"), (1, "November 20, 2026"), (101, "March 1, 2027")] {
+    wait(24h * days)
+    later = open_tab("/")
+    expect later.has_text(css("hgroup"), date) and counts(later) == [0, 0, 1]
+    later.visit("/rentals/1")
+    expect later.is_visible("Amend") and not later.is_visible("Draft a letter")
+    later.close()
+  }
 }
