@@ -1,3 +1,4 @@
+import random
 import ./helpers { day, mailing, piece }
 
 const ends = day("2026-06-30")
@@ -58,4 +59,48 @@ test "a doubtful mailing excuses one overdue date, and is never a use" {
     == ["2026-03-01 missing", "2026-06-01 unconfirmed"]
   expect account_on("2026-07-01", on_time: ["2026-03-05", "2026-06-05"], doubtful: ["2026-04-10"])
     == ["2026-03-05 allowed", "2026-06-05 allowed"]
+}
+
+// The slow model: the most dates that can each have a mailing on schedule, by trying every way.
+fn most_by_trial(dates: [Date], seen: [Sighting]) -> Int {
+  date = dates.first() else return 0
+  var most = most_by_trial(dates[1..], seen)
+  for at, it in seen {
+    days = it.sent_by.day_number() - date.day_number()
+    if 0 <= days <= 21 or (it.is_postmarked and -7 <= days < 0) {
+      most = max(most, 1 + most_by_trial(dates[1..], seen[..at] + seen[at + 1..]))
+    }
+  }
+
+  most
+}
+
+fn may(days_on: Int) -> Date {
+  day("2026-05-01").plus_days(days_on) else panic("that's in 2026")
+}
+
+fn most_among(entries: [Entry], standing: Standing) -> Int {
+  lines = entries.filter(entry => entry.standing == standing)
+  most_by_trial(lines.filter_map(it => it.agreed), lines.filter_map(it => it.sighting))
+}
+
+test "on any day, the dates and the mail that are left over leave the most on schedule" (
+  seed: u32,
+) {
+  var rng = random.new(seed)
+  for _ in 0..20 {
+    dates = List.filled_by(rng.below(5) + 1, _ => may(rng.below(60)))
+    seen = List.filled_by(rng.below(5) + 1, mailing => Sighting {
+      mailing,
+      sent_by: may(rng.below(80) - 10),
+      is_postmarked: rng.below(3) == 0,
+    })
+
+    today = may(rng.below(100))
+    traced = settle(dates, Evidence { on_time: seen, late: [], doubtful: [] }, today)
+    expect most_among(traced, :allowed) == most_by_trial(dates, seen)
+    untraced = settle(dates, Evidence { on_time: [], late: [], doubtful: seen }, today)
+    expect most_among(untraced, :unconfirmed)
+      == most_by_trial(dates.filter(date => is_overdue(date, today)), seen)
+  }
 }

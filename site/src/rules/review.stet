@@ -98,6 +98,27 @@ pub proof fn only_rentals_and_mail_are_evidence(a: Register, b: Register, today:
   claim review_register(a, today) == review_register(b, today)
 }
 
+// The harm is that a right bill is upset, or a letter accuses other mail, with no record changed.
+pub proof fn passing_days_change_no_extra_use(
+  register: Register,
+  id: RentalId,
+  mailing: MailingId,
+  today: Date,
+  other_day: Date,
+) {
+  require id < register.rentals.size
+  claim if review_register(register, today) returns now {
+    if review_register(register, other_day) returns then {
+      every standing: Standing {
+        if standing.is_use {
+          citations(now.accounts[id], standing, mailing)
+            == citations(then.accounts[id], standing, mailing)
+        }
+      }
+    }
+  }
+}
+
 fn open_cases(rentals: [Rental], mailings: Map<MailingId, Mailing>) -> List<Case> {
   claim is_permutation(result.map(case => case.id), mailings.keys())
   claim every case in result {
