@@ -34,8 +34,9 @@ A rental's **account** sets the mailings that were traced to it against its agre
 | **A renter is named only when no other recorded rental explains the evidence.** | The verdict names a rental just when it's the only one that explains the mailing, and otherwise gives all that do. If all of a mailing's pieces came from one rental's copy, after its recorded handover, no other rental is named. A new rental explains none of the mail that was already logged. The evidence grid has the same candidates as the verdict. | The grid's reason for ruling a rental out. |
 | **An amendment only changes which rentals explain a mailing if you agreed to that.** | It's refused unless you agreed to each such mailing's old and new verdict. A valid amendment that affects no mailing in this way needs no question. Nothing else alters an agreement. | That what counts as agreed is what the question showed you. |
 | **Several pieces from one mailing count as one use, and the same piece mailed again is another.** | Each logged mailing that's traced to a rental is one use. Unless you overrule it, a piece goes where “Which mailing a piece joins” says, below, and no other piece moves. So if its decoy has had nothing else within 3 days, that decoy has been reached by one more mailing. | That this puts together the pieces that really went out together. It doesn't always, and the order in which you log them can hide a late use or add an extra one. |
-| **Extra and late uses are reported.** | An account lists each traced mailing once, and has as many extra uses as there are uses past the agreed number. A mailing is late just if all of its pieces are dated after the term, or over 21 days after if none has a postmark. A rental is “In breach” just if it has an extra or late use. | Which of the uses are the extra ones. When agreed dates are close, that can be wrong, and can change as days pass. |
-| **Agreed mailings that never came are reported.** | An account has one line for each agreed date. A date that no use fills is awaited for 21 days, and is then “never arrived” or “unconfirmed”. None is “never arrived” while there's an untraced mailing left that may be the rental's own and wouldn't be late. Each such mailing excuses at most one of its dates. | Which date each mailing fills. When agreed dates are close, the wrong one can be called “never arrived”. |
+| **Extra and late uses are reported.** | An account lists each traced mailing once, and has as many extra uses as there are uses past the agreed number. A mailing is late just if all of its pieces are dated after the term, or over 21 days after if none has a postmark. A rental is “In breach” just if it has an extra or late use. | That the extra ones are chosen as “Which date a mailing fills” says, below. |
+| **Which uses are extra depends on the records alone.** | On any two days, a register's accounts give each use the same label. | |
+| **Agreed mailings that never came are reported.** | An account has one line for each agreed date. A date that no use fills is awaited for 21 days, and is then “never arrived” or “unconfirmed”. None is “never arrived” while there's an untraced mailing left that may be the rental's own and wouldn't be late. Each such mailing excuses at most one of its dates. | That the unfilled dates are chosen as “Which date a mailing fills” says. |
 | **A correction changes only what it's about.** | Amending, rewording, merging, splitting and removing each make their own change, and leave every other mailing and record alone. Each is accepted just when it's valid and has any consent or mailing number that it needs. No change forgets a rental, alters its decoys or uses a mailing's number again, and one that's refused changes nothing. | When a list, a renter or a mailbox is accepted. That a form is refused if another tab has changed its record. |
 | **A finding is only Waiting or Settled through a follow-up that was given to that same finding.** | A finding has just the follow-ups that were filed under it, and the latest gives its status. Follow-ups are saved just when they're valid and their findings haven't changed, and otherwise none is. Only your removing one takes it away. Two “Never arrived”, or two “Unconfirmed”, never share one. The findings that are chosen for a rental's letter are just its breaches that aren't Settled. | What makes two findings the same, and what counts as a change to one. How a typed amount is read. |
 | **A bill that no longer stands always has its “Check the bill”.** | A bill has one just if its mailing is no longer an extra or late use of that rental, or the rental is now another renter's. That includes a mailing that has gone, or is no longer traced to it. | The amount on the card, and the totals. |
@@ -159,6 +160,16 @@ A piece **repeats** a mailing if that mailing has already reached the same decoy
 
 The rule has a limit: a second drop that reaches only decoys which the first missed, or comes within 3 days, still looks like one mailing. It can also count a use too many, as when a duplicate with no postmark comes 4 days behind its twin. So look at the envelopes before you write to a renter.
 
+## Which date a mailing fills
+
+A mailing is **on schedule** for an agreed date if it's dated on it or up to 21 days after, by its postmark or else its arrival. A postmark may also be up to 7 days before. Its earliest piece gives its date.
+
+- **Uses are counted, and aren't tied to their dates.** Those that aren't late go first, and a late use fills a date too, if one is left.
+- **The extra uses and the unfilled dates are chosen so that as many dates as possible can each have a mailing on schedule.** The rest are then paired in order of date. Which overdue dates are “unconfirmed” is chosen in the same way.
+- **Where that leaves a choice, the closest fit decides,** and any delay fits better than being over 7 days early. An overdue date keeps the mail that may be its own, so passing days can change which date is unfilled. They never change which uses are extra.
+
+This is still a guess, since a piece doesn't say which agreed mailing it is. When agreed dates are within four weeks of each other, the wrong use can be called extra, or the wrong date “never arrived”.
+
 ## Where the brief was silent
 
 - **A rental explains a mailing** if its copy has every decoy that was reached, and had been handed over by the first piece's date. One that has ended, been used up or been canceled is still a candidate. Two rentals by one renter are two candidates.
@@ -167,7 +178,6 @@ The rule has a limit: a second drop that reaches only decoys which the first mis
 - **The sender's name isn't evidence.** If it isn't the renter's, the verdict and the Findings point that out, but the use still counts as the renter's.
 - **Pieces look alike** if they have the same list, sender and description, ignoring case and spacing. A mailing to two lists is a use of each. You can overrule the grouping as you log, and merge or split later.
 - **A mailing is late** if it's postmarked after the term. With no postmark, it has 21 more days to arrive.
-- **Uses are counted, and aren't tied to their dates.** Each fills the agreed mailing that fits it best, and those in the term choose first. A late use fills one too, if one is left. A piece with no postmark may have gone out up to 21 days before it came, and an overdue date keeps the mail that may be its own. When agreed dates are within four weeks of each other, which one is missing is a best guess.
 - **Mail that isn't traced counts against nobody.** But each such mailing can turn one “never arrived” into “unconfirmed” for each rental that it may be from, unless it would be late for that rental.
 - **A form's choice returns to its prompt** if another tab removes the mailing, list or renter that was chosen.
 - **Only mail and follow-ups can be deleted.** A rental's copy stays in the world, so forgetting it could put its mail down to someone else. To cancel a rental, amend it to have no mailings. Lists, renters and mailboxes can be corrected, and a mailbox can be closed.

@@ -26,7 +26,9 @@ pub fn name_and_code(id: RentalId) -> Text {
 }
 
 // The rental may since have been amended to be another renter's.
-pub fn party(rental: RentalId, renter: RenterId) -> Text { party_in(books.register, rental, renter) }
+pub fn party(rental: RentalId, renter: RenterId) -> Text {
+  party_in(books.register, rental, renter)
+}
 
 pub fn party_in(register: Register, rental: RentalId, renter: RenterId) -> Text {
   "{register.renters[renter].name} ({rental_code(rental)})"

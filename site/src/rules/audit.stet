@@ -74,6 +74,22 @@ pub spec fn citations(entries: [Entry], standing: Standing, id: MailingId) -> In
   entries.count(entry => entry.standing == standing and entry.sighting?.mailing == id)
 }
 
+// Whether the extra uses are those that the records give, with no regard to the day.
+pub spec fn has_the_extras_of(entries: [Entry], mail_dates: [Date], evidence: Evidence) -> Bool {
+  if evidence.on_time.size + evidence.late.size <= mail_dates.size {
+    return every id: MailingId {
+      citations(entries, :extra, id) == 0 and citations(entries, :late_and_extra, id) == 0
+    }
+  }
+
+  first = pairing.pair_up(mail_dates, evidence.on_time)
+  second = pairing.pair_up(first.spare_dates, evidence.late)
+  every id: MailingId {
+    citations(entries, :extra, id) == sightings_of(first.spare_sightings, id)
+      and citations(entries, :late_and_extra, id) == sightings_of(second.spare_sightings, id)
+  }
+}
+
 // The agreed dates go first to the uses that were in time, and then to the late ones. A doubtful
 // mailing is never counted as a use, but it keeps one date from being reported as missing.
 pub fn settle(mail_dates: [Date], evidence: Evidence, today: Date) -> List<Entry> {
@@ -111,8 +127,16 @@ pub fn settle(mail_dates: [Date], evidence: Evidence, today: Date) -> List<Entry
   claim tally(result, :missing) == 0 or tally(result, :unconfirmed) == evidence.doubtful.size
   claim tally(result, :unconfirmed) <= evidence.doubtful.size
 
-  all_overdue = mail_dates.filter(date => is_overdue(date, today))
-  first = pairing.pair_up(mail_dates, evidence.on_time, overdue: all_overdue)
+  claim has_the_extras_of(result, mail_dates, evidence)
+
+  // The day can only decide which dates go unfilled, and if there's an extra use, none does.
+  first = if evidence.on_time.size + evidence.late.size > mail_dates.size {
+    pairing.pair_up(mail_dates, evidence.on_time)
+  } else {
+    all_overdue = mail_dates.filter(date => is_overdue(date, today))
+    pairing.pair_up(mail_dates, evidence.on_time, overdue: all_overdue)
+  }
+
   second = pairing.pair_up(first.spare_dates, evidence.late)
   overdue = second.spare_dates.filter(date => is_overdue(date, today))
   awaited = second.spare_dates.filter(date => not is_overdue(date, today))

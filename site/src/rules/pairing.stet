@@ -18,6 +18,26 @@ fn Sighting.may_have_gone_out_on(self, date: Date) -> Bool {
   0 <= time.days_between(date, @sent_by) <= if @is_postmarked { 0 } else { days_in_the_mail }
 }
 
+// The mailing is on schedule for these two days, by their numbers, and for those between.
+fn Sighting.schedule(self) -> (Int, Int) {
+  day = @sent_by.day_number()
+  (day - days_in_the_mail, if @is_postmarked { day + days_of_leeway } else { day })
+}
+
+// Returns how many of the dates can each have a mailing of its own that's on schedule.
+fn most_on_schedule(dates: [Date], sightings: [Sighting]) -> Int {
+  var free = dates.map(date => date.day_number()).sorted()
+
+  // The mailing whose days end first chooses first, and takes the date that's least use to the
+  // rest.
+  for (first, last) in sightings.map(it => it.schedule()).sorted_by(days => days.1) {
+    at = free.partition_point(day => day < first)
+    if at < free.size and free[at] <= last { _ = free.remove(at) }
+  }
+
+  dates.size - free.size
+}
+
 // Each of `dates` goes with the sighting at the same position.
 pub data Pairing {
   dates: List<Date>,
@@ -31,8 +51,9 @@ pub spec fn sightings_of(sightings: [Sighting], id: MailingId) -> Int {
 }
 
 // Makes as many pairs as there can be, since a rental is for a number of uses whenever they're
-// made. The dates only decide what's left over. Those that are `overdue` keep the mail that may be
-// theirs, since the others' may be on its way.
+// made. The dates only decide what's left over, which is chosen so that the most can be on
+// schedule. Where that leaves a choice, the closest go together, and dates that are `overdue` keep
+// the mail that may be theirs, since the others' may be on its way.
 pub fn pair_up(dates: [Date], sightings: [Sighting], overdue: [Date] = []) -> Pairing {
   claim result.dates.size == min(dates.size, sightings.size)
   claim is_permutation(result.dates + result.spare_dates, dates)
@@ -49,16 +70,43 @@ pub fn pair_up(dates: [Date], sightings: [Sighting], overdue: [Date] = []) -> Pa
   }
 
   dues = dues_of(overdue, sightings)
-  var spare_dates: List<Date> = dates, spare_sightings: List<Sighting> = sightings
+  most = most_on_schedule(dates, sightings)
+  var open_dates: List<Date> = dates, open_sightings: List<Sighting> = sightings
   var paired_dates = List<Date>(), paired_sightings = List<Sighting>()
-  while not spare_dates.is_empty() and not spare_sightings.is_empty() {
-    invariant is_permutation(paired_dates + spare_dates, dates)
-    invariant is_permutation(paired_sightings + spare_sightings, sightings)
+  var spare_dates = List<Date>(), spare_sightings = List<Sighting>()
+  while not open_dates.is_empty() and not open_sightings.is_empty() {
+    invariant is_permutation(paired_dates + (spare_dates + open_dates), dates)
+    invariant is_permutation(paired_sightings + (spare_sightings + open_sightings), sightings)
+    invariant every id: MailingId {
+      sightings_of(paired_sightings, id)
+          + sightings_of(spare_sightings, id)
+          + sightings_of(open_sightings, id)
+        == sightings_of(sightings, id)
+    }
 
-    (date_at, sighting_at) = closest_pair(spare_dates, spare_sightings, dues)
-    paired_dates.push(spare_dates.remove(date_at))
-    paired_sightings.push(spare_sightings.remove(sighting_at))
+    invariant paired_dates.size + min(open_dates.size, open_sightings.size)
+      == min(dates.size, sightings.size)
+
+    (date_at, sighting_at) = closest_pair(open_dates, open_sightings, dues)
+
+    // Each later pair can put one more on schedule, so this many have to be by now. Only the side
+    // that has some to spare has a choice, and one that falls short now always would.
+    needed = most - (min(open_dates.size, open_sightings.size) - 1)
+    if open_dates.size > open_sightings.size
+        and most_on_schedule(copy paired_dates + [open_dates[date_at]], sightings) < needed {
+      spare_dates.push(open_dates.remove(date_at))
+    } else if open_sightings.size > open_dates.size
+        and most_on_schedule(dates, copy paired_sightings + [open_sightings[sighting_at]])
+          < needed {
+      spare_sightings.push(open_sightings.remove(sighting_at))
+    } else {
+      paired_dates.push(open_dates.remove(date_at))
+      paired_sightings.push(open_sightings.remove(sighting_at))
+    }
   }
+
+  spare_dates.append(open_dates)
+  spare_sightings.append(open_sightings)
 
   // Taking the closest first can cross two pairs over, which this puts right.
   paired_dates.sort()

@@ -165,6 +165,8 @@ fn account(id: RentalId, rental: Rental, cases: [Case], today: Date) -> List<Ent
       <= cases.count(case => case.id == mailing and case.raises_doubt(id, rental))
   }
 
+  claim audit.has_the_extras_of(result, rental.agreement.mail_dates, evidence_on(id, rental, cases))
+
   // Each agreed date has one line, and no line has a date that wasn't agreed.
   claim every date: Date {
     lines_for(result, date) == rental.agreement.mail_dates.count_of(date)
