@@ -1,7 +1,8 @@
-import test_tabs { BrowserTab, open_tab }
+import test_tabs { BrowserTab, css, open_tab }
 import ./rules/helpers { agreement, piece }
+import ./rules/register { Register }
 import ./screens/fixture {
-  follow_up, log, open_with, rented, three_rentals, usual_start, with_anglers,
+  autumn, follow_up, log, open_with, rented, three_rentals, usual_start, with_anglers,
 }
 
 with test_tabs
@@ -14,12 +15,13 @@ DecoyRow is csv.Csv {
   town as "Town"
 }
 
-data FindingRow { date: Text, finding: Text, about: Text }
+data FindingRow { date: Text, finding: Text, about: Text, detail: Text }
 
 FindingRow is csv.Csv {
   date as "Date"
   finding as "Finding"
   about as "About"
+  detail as "Detail"
 }
 
 test "a rental's file has its own three decoys" {
@@ -38,8 +40,12 @@ test "the findings' file has every finding" {
   tab.click("Download")
   found = csv.decode<FindingRow>(tab.downloads()[0].body.utf8_lossy(), ',')
   expect found.size == 6
-  expect found[1]
-    == FindingRow { date: "2027-02-13", finding: "Late use", about: "Portage Mutual (R-002)" }
+  expect found[1] == FindingRow {
+    date: "2027-02-13",
+    finding: "Late use",
+    about: "Portage Mutual (R-002)",
+    detail: "Mailed “Rate review letter”. It's dated 54 days after the rental ended on Dec 21, 2026.",
+  }
 }
 
 test "a letter cites only the uses that weren't allowed, and gives away no decoy" {
@@ -138,4 +144,36 @@ test "the file has both findings for a date that was agreed twice" {
   var register = rented([agreement("2026-10-01", "2026-12-31", ["2026-10-15", "2026-10-15"])])
   follow_up(edit register, 0, :closed)
   expect downloaded(open_with(register, "/")) == ["Never arrived,Settled,", "Never arrived,Open,"]
+}
+
+// Returns the label and the sentences on each card, once the download is seen to have the same.
+fn details(register: Register) -> List<(Text, Text)> {
+  tab = open_with(register, "/")
+  tab.click("Download")
+  rows = csv.decode<FindingRow>(tab.downloads()[0].body.utf8_lossy(), ',')
+  expect rows.map(row => row.finding) == tab.texts(css(".finding .stamp"))
+  expect rows.map(row => row.detail) == tab.texts(css(".finding p"))
+  rows.map(row => (row.finding, row.detail))
+}
+
+test "an extra or late use ends with its sender, if that isn't the renter" {
+  var register = rented([autumn])
+  for (sender, title, arrived) in [
+    ("Acme", "Card", "2026-10-19"),
+    ("Zed Loans", "Flyer", "2026-10-25"),
+    ("ACME", "Letter", "2026-12-01"),
+    ("Zed Loans", "Coupon", "2027-02-10"),
+  ] {
+    for decoy in 0..2 { log(edit register, sender, title, piece(decoy, arrived)) }
+  }
+
+  excess = "The agreement is for 1 use, and the mail shows 4."
+  expect details(register) == [
+    (
+      "Late and extra",
+      "Mailed “Coupon”. It's dated 41 days after the rental ended on Dec 31, 2026. {excess} Its sender is Zed Loans.",
+    ),
+    ("Extra use", "Mailed “Letter”. {excess}"),
+    ("Extra use", "Mailed “Flyer”. {excess} Its sender is Zed Loans."),
+  ]
 }
