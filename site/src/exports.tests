@@ -177,3 +177,30 @@ test "an extra or late use ends with its sender, if that isn't the renter" {
     ("Extra use", "Mailed “Flyer”. {excess} Its sender is Zed Loans."),
   ]
 }
+
+data Drop { is_strangers: Bool, is_late: Bool }
+type Drops = List<Drop> where it.size <= 4
+
+test "however a use stands, one finding names its sender just if that's a stranger" (drops: Drops) {
+  set_time_limit(120s)
+  var register = rented([autumn])
+  for n, drop in drops {
+    sender = if drop.is_strangers { "Zed {n}" } else { "aCME" }
+    log(
+      edit register,
+      sender,
+      "Number {n}",
+      piece(0, if drop.is_late { "2027-02-10" } else { "2026-10-19" }),
+    )
+  }
+
+  found = details(register).map(it => it.1)
+  for n, drop in drops {
+    own = found.filter(detail => detail.contains("“Number {n}”"))
+    if drop.is_strangers {
+      expect own.size == 1 and own[0].ends_with("ts sender is Zed {n}.")
+    } else {
+      expect own.all(detail => not detail.contains("sender"))
+    }
+  }
+}
