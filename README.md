@@ -175,7 +175,7 @@ This is still a guess, since a piece doesn't say which agreed mailing it is. Whe
 - **A rental explains a mailing** if its copy has every decoy that was reached, and had been handed over by the first piece's date. One that has ended, been used up or been canceled is still a candidate. Two rentals by one renter are two candidates.
 - **Two of a rental's three decoys name it,** since pieces do go astray. But pieces from two other copies can reach just those two, if the copies were pooled or both mailings were logged as “Unknown”, “Catalog”, and the innocent rental is then named.
 - **A new rental isn't given a decoy that's had mail since its handover date,** since that mail came before its decoys were chosen.
-- **The sender's name isn't evidence.** If it isn't the renter's, the verdict and the Findings point that out, but the use still counts as the renter's.
+- **The sender's name isn't evidence.** If it isn't the renter's, the verdict and the Findings point that out, but the use still counts as the renter's. An allowed use gets an “Other sender”. An extra or late one is still one finding, whose card and row in the download end “Its sender is …”.
 - **Pieces look alike** if they have the same list, sender and description, ignoring case and spacing. A mailing to two lists is a use of each. You can overrule the grouping as you log, and merge or split later.
 - **A mailing is late** if it's postmarked after the term. With no postmark, it has 21 more days to arrive.
 - **Mail that isn't traced counts against nobody.** But each such mailing can turn one “never arrived” into “unconfirmed” for each rental that it may be from, unless it would be late for that rental.

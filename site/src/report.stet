@@ -4,7 +4,7 @@ import ./parts/stamps { Mark, Tone }
 import ./rules/docket { Matter }
 import ./rules/follow_ups { Status }
 import ./rules/records { RentalId }
-import ./rules/subject { Subject }
+import ./rules/subject { Subject, Use }
 import ./wording
 
 pub table Topic | label: Str      | hint: Str                   | tone: Tone {
@@ -59,7 +59,7 @@ fn item_for(matter: Matter) -> Item {
 fn detail_of(matter: Matter) -> Text {
   match matter.subject {
     :late(use) | :extra(use) | :late_and_extra(use) =>
-      "Mailed “{matter.title}”. {explain(use.rental, matter)}"
+      "Mailed “{matter.title}”. {explain(use.rental, matter)}{other_sender(use)}"
     :missing(gap) | :unconfirmed(gap) => explain(gap.rental, matter)
     :other_sender(_, sender) =>
       "“{matter.title}” is within the agreement, but its sender is {sender}."
@@ -73,6 +73,13 @@ fn detail_of(matter: Matter) -> Text {
 
 fn explain(rental: RentalId, matter: Matter) -> Text {
   wording.explain(rental, matter.entry else panic("it's about a line of the account"))
+}
+
+// A stranger's name is the sign that a list was passed on, so a breach mustn't hide it.
+fn other_sender(use: Use) -> Text {
+  mailing = books.register.mailings[use.mailing]
+  if books.register.is_in_renters_name(mailing, use.rental) { return "" }
+  " Its sender is {mailing.sender}."
 }
 
 fn address_of(subject: Subject) -> Href {
