@@ -204,3 +204,24 @@ test "however a use stands, one finding names its sender just if that's a strang
     }
   }
 }
+
+// Returns the lines that R-001's letter has for a piece that came on December 1, after its Card.
+fn cited(take register: Register, sender: Str, title: Str) -> (BrowserTab, List<Text>) {
+  log(edit register, "Acme", "Card", piece(2, "2026-10-19"))
+  log(edit register, sender, title, piece(2, "2026-12-01"))
+  tab = open_with(register, "/rentals/1")
+  tab.click("Draft a letter")
+  (tab, tab.value("The letter").lines().filter(line => line.starts_with("- ")).map(it => Text(it)))
+}
+
+test "a letter hides a decoy's name in a description, whichever rental has it" {
+  title = "Postcard for {each("ADELE  abernack", "Gilda Larkspur")}"
+  (tab, lines) = cited(three_rentals(), "Acme", title)
+  expect lines
+    == ["- Extra use: “Postcard for [name]” from Acme, first received on December 1, 2026."]
+  tab.visit("/mail/2")
+  expect tab.texts(css("h1")) == [title.replace("  ", " ")]
+  tab.visit("/")
+  tab.click("Download")
+  expect tab.downloads()[0].body.contains("Mailed “{title}”.")
+}
