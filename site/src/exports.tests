@@ -1,3 +1,4 @@
+import random
 import test_tabs { BrowserTab, css, open_tab }
 import ./rules/helpers { agreement, piece }
 import ./rules/register { Register }
@@ -224,4 +225,37 @@ test "a letter hides a decoy's name in a description, whichever rental has it" {
   tab.visit("/")
   tab.click("Download")
   expect tab.downloads()[0].body.contains("Mailed “{title}”.")
+}
+
+// Writes the name with each letter in either case, and with any spaces between its letters.
+fn scrawled(name: Str, edit rng: random.Rng) -> Text {
+  var text = ""
+  for at, letter in name.replace(" ", "").bytes {
+    if at > 0 and rng.below(4) == 0 { text.add([" ", "  ", "\t", "\u{a0}"][rng.below(4)]) }
+    plain = "{Char(letter)}"
+    text.add(if rng.below(2) == 0 { plain.upper_ascii() } else { plain.lower_ascii() })
+  }
+
+  text
+}
+
+// Returns some wording with decoys' names in it, and how a letter should quote that.
+fn wording_with_names(register: Register, edit rng: random.Rng) -> (Text, Text) {
+  var logged = "For ", quoted = "For "
+  for _ in 0..rng.below(4) {
+    filler = ["", "'s  Card ", " or ", "s, ", " Adele ", " Éß "][rng.below(6)]
+    logged.add(scrawled(register.decoys[rng.below(register.decoys.size)].name, edit rng) + filler)
+    quoted.add("[name]{filler}")
+  }
+
+  (logged, quoted)
+}
+
+test "a letter quotes the mail as it was logged, apart from any decoy's whole name" (seed: u32) {
+  set_time_limit(120s)
+  var rng = random.new(seed)
+  register = with_anglers()
+  (sender, title) = (wording_with_names(register, edit rng), wording_with_names(register, edit rng))
+  expect cited(register, sender.0, title.0).1
+    == ["- Extra use: “{title.1}” from {sender.1}, first received on December 1, 2026."]
 }
