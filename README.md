@@ -39,6 +39,7 @@ A rental's **account** sets the mailings that were traced to it against its agre
 | **Agreed mailings that never came are reported.** | An account has one line for each agreed date. A date that no use fills is awaited for 21 days, and is then “never arrived” or “unconfirmed”. None is “never arrived” while there's an untraced mailing left that may be the rental's own and wouldn't be late. Each such mailing excuses at most one of its dates. | That the unfilled dates are chosen as “Which date a mailing fills” says. |
 | **A correction changes only what it's about.** | Amending, rewording, merging, splitting and removing each make their own change, and leave every other mailing and record alone. Each is accepted just when it's valid and has any consent or mailing number that it needs. No change forgets a rental, alters its decoys or uses a mailing's number again, and one that's refused changes nothing. | When a list, a renter or a mailbox is accepted. That a form is refused if another tab has changed its record. |
 | **A finding is only Waiting or Settled through a follow-up that was given to that same finding.** | A finding has just the follow-ups that were filed under it, and the latest gives its status. Follow-ups are saved just when they're valid and their findings haven't changed, and otherwise none is. Only your removing one takes it away. Two “Never arrived”, or two “Unconfirmed”, never share one. The findings that are chosen for a rental's letter are just its breaches that aren't Settled. | What makes two findings the same, and what counts as a change to one. How a typed amount is read. |
+| **A drafted letter quotes no decoy's whole name from the mail.** | | All of it, on names in any case and spacing. |
 | **A bill that no longer stands always has its “Check the bill”.** | A bill has one just if its mailing is no longer an extra or late use of that rental, or the rental is now another renter's. That includes a mailing that has gone, or is no longer traced to it. | The amount on the card, and the totals. |
 | **A follow-up never changes a verdict, or a rental's uses and how they stand.** | Giving or removing one changes nothing else in the register, and verdicts and accounts depend only on the rentals, the mail and today's date. | |
 | **A rental can only be archived after its last day to mail.** | Archiving is accepted just if that day is before today. No other change archives a rental or brings one back. | When the button is offered. |
@@ -135,12 +136,14 @@ A follow-up is given from a finding's card. It has a date that's no later than t
 - **Saving is refused if another tab has changed the finding or its follow-ups** since the form opened. That includes rewording its mailing, so that a bill has the description that you saw. Another piece, other mail or a corrected renter's name doesn't count, unless it makes the finding a new one.
 - **The counts and Print follow the switch** between Open, Waiting and Settled. The download has every finding, with its status and the sum of its own bills.
 - **The letter cites the breaches that aren't Settled,** with when you last wrote about each, and has no notes or amounts. **Record as sent** gives Written to, dated today, to the findings that the draft cited as it opened, or to none if any is refused. Copying records nothing.
+- **Any decoy's whole name reads “[name]” in the draft,** in a description or a sender that it quotes. That's in any case or spacing, even inside a longer word, and whichever rental has the decoy. The logged wording stays.
 
 These rules have limits:
 
 - **A date that's agreed twice can have two findings that look the same.** They're told apart by their order, so if only one is left, it has the first one's follow-ups.
 - **A use that's billed and then changes its label is Open again,** though its bill stands, so look at its mailing's page before you bill it twice. The same goes for a piece that's split off from a billed mailing.
 - **A follow-up to an “Unexplained” mailing that has gone** has no rental, so it's only listed at that mailing's old address.
+- **Part of a name isn't caught in the letter,** and nor is one that's misspelled or has its surname first, or a decoy's address. So read the draft before you send it.
 - **Editing the letter's text doesn't change what's recorded** as sent.
 - **A follow-up that a backup dates in the future** outranks any that you give before that day, until you remove it.
 - **An older build of the page drops the follow-ups** when it saves.
@@ -186,7 +189,7 @@ A verdict is only as good as the record. A copy that was never recorded, or two 
 
 ## The code
 
-site/src/rules has the rules, with no state or views: `seeding` chooses decoys, `tracing` finds the candidates, `audit` settles a rental's account, `docket` lists the findings, `subject` tells them apart, `follow_ups` gives their status, and `register` holds the records and checks a backup. books.stet has the state, screens/ has the screens, and parts/ has the views that they share. Tests are beside what they test.
+site/src/rules has the rules, with no state or views: `seeding` chooses decoys, `tracing` finds the candidates, `audit` settles a rental's account, `docket` lists the findings, `subject` tells them apart, `follow_ups` gives their status, `redaction` hides names in a letter, and `register` holds the records and checks a backup. books.stet has the state, screens/ has the screens, and parts/ has the views that they share. Tests are beside what they test.
 
 The tables, tabs, dialogs, menus, toasts, tooltips, comboboxes, file button and icons are Stet's own. These parts were left:
 

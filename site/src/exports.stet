@@ -8,6 +8,7 @@ import ./report
 import ./rules/docket { Matter }
 import ./rules/follow_ups { last_written, total_billed }
 import ./rules/records { RentalId }
+import ./rules/redaction { Redactor }
 import ./wording
 
 // Nothing in the rows says that they're decoys, since they go into the renter's copy as they are.
@@ -42,14 +43,15 @@ pub fn findings_file() -> File {
   File(["\u{feff}{sheet.take_text()}"], "findings-{books.today}.csv")
 }
 
-// The letter has no decoy's name or address, or the renter could strike those from their copy.
+// The letter has no decoy's name, or the renter could strike that from their copy.
 pub fn letter(id: RentalId, breaches: [Matter]) -> Text {
   agreement = books.register.rentals[id].agreement
   renter = books.register.renters[agreement.renter]
   addressee = if renter.contact.is_empty() { renter.name } else { renter.contact }
   uses = agreement.mail_dates.size.with_noun("use", "uses")
   (starts, ends) = (locale.date(agreement.starts, :long), locale.date(agreement.ends, :long))
-  cited = breaches.map(breach => "- {cite(breach)}").join("\n")
+  redactor = Redactor(books.register.decoys.map(decoy => decoy.name))
+  cited = breaches.map(breach => "- {cite(breach, redactor)}").join("\n")
 
   """
     Dear {addressee},
@@ -64,13 +66,14 @@ pub fn letter(id: RentalId, breaches: [Matter]) -> Text {
     """
 }
 
-fn cite(breach: Matter) -> Text {
+fn cite(breach: Matter, redactor: Redactor) -> Text {
   mailing = books.register.mailings[breach.subject.mailing() else panic("a use has a mailing")]
+  (title, sender) = (redactor.redact(mailing.title), redactor.redact(mailing.sender))
   reminder = if last_written(breach.history) is some(date) {
     " We last wrote to you about this on {locale.date(date, :long)}."
   } else {
     ""
   }
 
-  "{stamps.of_subject(breach.subject).label}: “{mailing.title}” from {mailing.sender}, first received on {locale.date(mailing.first_arrival(), :long)}.{reminder}"
+  "{stamps.of_subject(breach.subject).label}: “{title}” from {sender}, first received on {locale.date(mailing.first_arrival(), :long)}.{reminder}"
 }
