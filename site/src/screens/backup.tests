@@ -688,3 +688,39 @@ test "whichever saves fail, each rental that was shown stays saved until a quest
     expect shown.all(names => saved_decoys(tab).has(names))
   }
 }
+
+fn restore_in_another_tab(was: Str, now: Str) {
+  other = open_tab("/")
+  _ = ask_to_restore(other, take_backup(other).replace(was, now))
+  other.click("Erase and go on")
+}
+
+test "a new rental's choice returns to its prompt if a restore puts another in its place" {
+  (was, now, choices) = each<(Text, Text, List<Text>)>(
+    ("Cobb", "Dunn", ["Gardeners", "Choose…"]),
+    ("Gardeners", "Anglers", ["Choose…", "Cobb"]),
+  )
+  tab = open_with(rented([autumn]), "/rentals")
+  tab.click("Record a rental")
+  tab.type("List", "Gardeners")
+  tab.type("Renter", "Cobb")
+  tab.type("Mail date 1", "2027-04-15")
+  restore_in_another_tab(was, now)
+  expect shown_choices(tab) == choices
+  tab.click("Plant the decoys")
+  expect tab.is_visible("Choose the list and the renter.") and saved_decoys(tab).size == 1
+
+  tab.type(if was == "Cobb" { "Renter" } else { "List" }, now)
+  tab.click("Plant the decoys")
+  expect tab.address() == "/rentals/2" and tab.has_text(css("main > header"), now)
+}
+
+test "a merge's choice returns to its prompt if a restore has another mailing under its number" {
+  tab = open_with(usual_start(), "/mail/1")
+  for button in ["Correct", "Merge into another mailing"] { tab.click(button) }
+  tab.type("It's the same mailing as", "Letter, from Acme, Dec 1, 2026")
+  restore_in_another_tab("Letter", "Coupon")
+  expect shown_choices(tab) == ["Choose…"]
+  tab.click("Merge")
+  expect tab.is_visible("Choose the mailing to merge this one into.") and tab.address() == "/mail/1"
+}
