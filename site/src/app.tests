@@ -135,9 +135,9 @@ const picks: List<Pick> = [
 test "every select keeps its choice while that's there, and is then at its prompt for good" {
   set_time_limit(120s)
   (pick, is_lost) = (picks[each(0..picks.size)], each(false, true))
-  var fewer = three_rentals(), more = with_anglers()
+  var fewer = three_rentals()
+  more = with_three_mailings()
   for title in ["Card", "Letter"] { log(edit fewer, "Acme", title, piece(2, "2026-10-20")) }
-  for title in ["Card", "Letter", "Flyer"] { log(edit more, "Acme", title, piece(2, "2026-10-20")) }
   tab = open_with(more, pick.address)
   for button in pick.buttons { tab.click(button) }
   tab.type(pick.field, if is_lost { pick.lost } else { pick.kept })
@@ -146,6 +146,66 @@ test "every select keeps its choice while that's there, and is then at its promp
     expect shown_choices(tab).size == tab.count(css("dialog select"))
     expect if is_lost { tab.value(pick.field) == "" } else { shown_choices(tab).has(pick.kept) }
   }
+}
+
+fn with_three_mailings() -> Register {
+  var register = with_anglers()
+  for title in ["Card", "Letter", "Flyer"] {
+    log(edit register, "Acme", title, piece(2, "2026-10-20"))
+  }
+
+  register
+}
+
+// Fills in the pick's form, so that it would be accepted.
+fn Pick.fill_in(self, tab: BrowserTab) {
+  for button in @buttons { tab.click(button) }
+  if @address == "/rentals" {
+    tab.type("List", "Gardeners")
+    tab.type("Renter", "Acme")
+    tab.type("Mail date 1", "2027-04-15")
+  }
+
+  tab.type(@field, @kept)
+}
+
+test "a form is refused just if another record has taken its choice's place, heard or not" {
+  set_time_limit(120s)
+  (pick, is_heard, is_replaced) = (picks[each(0..picks.size)], each(true, false), each(true, false))
+  var register = with_three_mailings()
+  tab = open_with(register, pick.address)
+  pick.fill_in(tab)
+  register.save_renter(Renter { name: "Abel" })
+  register.save_renter(Renter { name: "Cobb", contact: "Cy" }, id: 2)
+  log(edit register, "Acme", "Letter", piece(1, "2026-10-18"))
+  name = pick.kept.cut(',').0
+  saved = saved_text(register).replace(name, if is_replaced { "Other" } else { name })
+  tab.store(:unsent, "register", saved, is_heard: is_heard)
+  tab.click(css("dialog .primary"))
+  expect (tab.stored(:unsent, "register") == saved) == is_replaced
+  if is_replaced {
+    expect tab.value(pick.field) == "" and tab.count(css("form [role=alert]")) == 1
+  }
+}
+
+test "a merge is refused if either mailing is now another, even one with the same wording" {
+  (id, is_heard) = (each(1, 2), each(true, false))
+  tab = open_with(with_three_mailings(), "/mail/1")
+  picks[3].fill_in(tab)
+  var register = with_anglers()
+  for at, title in ["Card", "Letter"] {
+    log(
+      edit register,
+      "Acme",
+      title,
+      piece(2, if at + 1 == id { "2026-12-01" } else { "2026-10-20" }),
+    )
+  }
+
+  tab.store(:unsent, "register", saved_text(register), is_heard: is_heard)
+  tab.click("Merge")
+  expect tab.stored(:unsent, "register") == saved_text(register)
+  expect tab.count(css("form [role=alert]")) == 1
 }
 
 test "clicking and typing at random never breaks the page" {
