@@ -182,7 +182,7 @@ This is still a guess, since a piece doesn't say which agreed mailing it is. Whe
 - **Pieces look alike** if they have the same list, sender and description, ignoring case and spacing. A mailing to two lists is a use of each. You can overrule the grouping as you log, and merge or split later.
 - **A mailing is late** if it's postmarked after the term. With no postmark, it has 21 more days to arrive.
 - **Mail that isn't traced counts against nobody.** But each such mailing can turn one “never arrived” into “unconfirmed” for each rental that it may be from, unless it would be late for that rental.
-- **A form's choice returns to its prompt** if another tab removes the mailing, list or renter that was chosen.
+- **A form's choice returns to its prompt** if another tab removes the mailing, list or renter that was chosen, or restores a backup with another in its place. The form is refused until you choose again. A list or a renter is known by its name, and a mailing by its wording and any piece that it had, so renaming or rewording one does the same. A merge is also refused if the mailing that's being merged is no longer the same.
 - **Only mail and follow-ups can be deleted.** A rental's copy stays in the world, so forgetting it could put its mail down to someone else. To cancel a rental, amend it to have no mailings. Lists, renters and mailboxes can be corrected, and a mailbox can be closed.
 
 A verdict is only as good as the record. A copy that was never recorded, or two copies that were pooled, can reach just the decoys that one innocent rental has. The page can invent 8,100 names, and refuses a rental that needs more.

@@ -4,6 +4,7 @@ import json { Json }
 import locale
 import storage
 import time { Date }
+import ./rules/choices { Chosen, ChosenMailing }
 import ./rules/docket { Matter, docket_of }
 import ./rules/follow_ups { Filed, Step }
 import ./rules/records {
@@ -124,6 +125,12 @@ fn check_unchanged<T: Equal>(now: T?, was: T?) {
   if now is not none and now != was { fail Refusal.changed_elsewhere }
 }
 
+// The agreement has the renter's id, and `name` is the one that the person chose.
+fn check_renter(register: Register, agreement: Agreement, name: Str) {
+  renter = Chosen { id: agreement.renter, name }
+  if not renter.is_among(register.renters.map(it => it.name)) { fail Refusal.not_found }
+}
+
 pub fn save_renter(renter: Renter, id: RenterId?, was: Renter?) {
   change(it => {
     if id is some(saved) { check_unchanged(it.renters.get(saved), was) }
@@ -152,12 +159,14 @@ pub fn save_list(list: MailingList, id: ListId?, was: MailingList?) {
 
 // Another tab could give out an unsaved rental's decoys again. The slot would keep and show such a
 // rental, so it's only given one that has been written.
-pub fn add_rental(list: ListId, agreement: Agreement) -> RentalId {
+pub fn add_rental(list: Chosen, agreement: Agreement, renter_name: Str) -> RentalId {
   claim if succeeds { Storage.set_if_unchanged returned true }
 
   begin_change()
+  if not list.is_among(@register.lists.map(it => it.name)) { fail Refusal.not_found }
+  check_renter(@register, agreement, renter_name)
   var saved = copy @store.value
-  id = saved.register.add_rental(list, agreement, @today, u32(Random.below(1 << 32)))
+  id = saved.register.add_rental(list.id, agreement, @today, u32(Random.below(1 << 32)))
   if not Storage.set_if_unchanged(:unsent, storage_key, @built_on, json.encode(saved)) {
     fail Refusal.rental_not_saved
   }
@@ -166,11 +175,12 @@ pub fn add_rental(list: ListId, agreement: Agreement) -> RentalId {
   id
 }
 
-pub fn amend(id: RentalId, agreement: Agreement, was: Rental?, agreed: [Shift]) {
+pub fn amend(id: RentalId, agreement: Agreement, renter_name: Str, was: Rental?, agreed: [Shift]) {
   date = @today
   change(it => {
     // The form doesn't save whether the rental is archived, so it can't undo that.
     check_unchanged(it.rentals.get(id).map(unarchived), was.map(unarchived))
+    check_renter(it, agreement, renter_name)
     it.amend(id, agreement, date, agreed: agreed)
   })
 }
@@ -192,7 +202,13 @@ pub fn reword(id: MailingId, sender: Str, title: Str, was: Mailing) {
   })
 }
 
-pub fn merge(from: MailingId, into: MailingId) { change(it => it.merge(from, into)) }
+pub fn merge(from: ChosenMailing, into: ChosenMailing) {
+  change(it => {
+    if not into.is_among(it.mailings) { fail Refusal.not_found }
+    if not from.is_among(it.mailings) { fail Refusal.changed_elsewhere }
+    it.merge(from.id, into.id)
+  })
+}
 
 pub fn split_off(id: MailingId, piece: Piece) -> MailingId { change(it => it.split_off(id, piece)) }
 

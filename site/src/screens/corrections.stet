@@ -7,6 +7,7 @@ import widgets/menus
 import widgets/toasts
 import ../books
 import ../parts/forms { FormDialog }
+import ../rules/choices { ChosenMailing }
 import ../rules/records { MailingId, Piece }
 import ../rules/refusal { Refusal }
 import ../rules/review { Case }
@@ -52,7 +53,8 @@ view RewordForm(case: Case, on.close) {
 }
 
 view MergeForm(case: Case, on.close) {
-  var into: MailingId? = none
+  var from = ChosenMailing { id: case.id, was: case.mailing }
+  var into: ChosenMailing? = none
   var problem: Refusal? = none
   live list = books.register.list_of(case.mailing)
   live others = books.review.cases.filter(
@@ -60,16 +62,22 @@ view MergeForm(case: Case, on.close) {
   )
 
   task drop_a_choice_that_has_gone {
-    run while @into is some(id) and not @others.any(other => other.id == id)
+    run while @into is some(it)
+      and not (it.is_among(books.register.mailings) and @others.any(other => other.id == it.id))
 
     @into = none
   }
 
+  fn choose(id: MailingId?) {
+    @into =
+      @others.first_where(it => it.id == id).map(it => ChosenMailing { id: it.id, was: it.mailing })
+  }
+
   fn save() {
     chosen = @into else fail Refusal.no_other_mailing
-    books.merge(case.id, chosen)
+    books.merge(@from, chosen)
     toasts.show("The two are now one mailing.", kind: :success)
-    router.replace(wording.mailing_address(chosen))
+    router.replace(wording.mailing_address(chosen.id))
   }
 
   <FormDialog
@@ -81,7 +89,7 @@ view MergeForm(case: Case, on.close) {
   >
     <label>
       "It's the same mailing as"
-      <select value={edit @into}>
+      <select value={@into?.id} on.change={choose(value)}>
         <option value="">
           if @others.is_empty() { "This list has had no other mail" } else { "Choose…" }
         </option>

@@ -6,7 +6,8 @@ import time { Date }
 import widgets/toasts
 import ../books
 import ../parts/forms { FormDialog }
-import ../rules/records { Agreement, ListId, Rental, RentalId, RenterId }
+import ../rules/choices { Chosen }
+import ../rules/records { Agreement, Rental, RentalId, RenterId }
 import ../rules/refusal { Refusal }
 import ../rules/register { Shift }
 import ../wording
@@ -18,8 +19,12 @@ data MailDate { key row: Int, date: Date? }
 
 pub view RentalForm(id: RentalId?, on.close) {
   var was: Rental? = id.map(saved => books.register.rentals[saved])
-  var list: ListId? = @was?.list
-  var renter: RenterId? = @was?.agreement.renter
+  var list: Chosen? = none
+  var renter: Chosen? = id.map(saved => Chosen {
+    id: books.register.rentals[saved].agreement.renter,
+    name: wording.renter_of(saved),
+  })
+
   var starts: Date? = some(@was?.agreement.starts else books.today)
   var ends: Date? = if @was?.agreement is some(terms) {
     terms.ends
@@ -33,15 +38,17 @@ pub view RentalForm(id: RentalId?, on.close) {
 
   fn save(agreed: [Shift]) {
     (@problem, @question) = (none, none)
-    chosen = @list else fail Refusal.no_parties
-    agreement = agreement_from(@renter, @starts, @ends, @mail_dates)
+    party = @renter else fail Refusal.no_parties
     if id is some(saved) {
-      books.amend(saved, agreement, @was, agreed) catch :not_agreed {
+      agreement = agreement_from(party.id, @starts, @ends, @mail_dates)
+      books.amend(saved, agreement, party.name, @was, agreed) catch :not_agreed {
         @question = Question(saved, agreement, is_asked_again: not agreed.is_empty())
         return
       }
     } else {
-      added = books.add_rental(chosen, agreement)
+      chosen = @list else fail Refusal.no_parties
+      agreement = agreement_from(party.id, @starts, @ends, @mail_dates)
+      added = books.add_rental(chosen, agreement, party.name)
       toasts.show("{wording.rental_code(added)} has its decoys.", kind: :success)
       router.push(wording.rental_address(added))
     }
@@ -57,12 +64,11 @@ pub view RentalForm(id: RentalId?, on.close) {
     on.close={on.close()}
   >
     <div class="pair">
-      <Choice
-        label="List"
-        names={books.register.lists.map(it => it.name)}
-        chosen={edit @list}
-        disabled={id is not none}
-      />
+      if id is some(saved) {
+        <label>"List" <select disabled><option>{wording.list_of(saved)}</option></select></label>
+      } else {
+        <Choice label="List" names={books.register.lists.map(it => it.name)} chosen={edit @list}/>
+      }
       <Choice
         label="Renter"
         names={books.register.renters.map(it => it.name)}
@@ -89,19 +95,22 @@ pub view RentalForm(id: RentalId?, on.close) {
   }
 }
 
-view Choice(label: Str, names: [Text], edit chosen: Size?, ...select) {
+view Choice(label: Str, names: [Text], edit chosen: Chosen?) {
   live order = locale.ranks(names)
 
-  // Another tab can replace the register with one that has fewer records.
+  // Another tab can replace the register with one that has other records.
   task drop_a_choice_that_has_gone {
-    run while @chosen is some(id) and id >= names.size
+    run while @chosen is some(it) and not it.is_among(names)
 
     @chosen = none
   }
 
   <label>
     {label}
-    <select value={edit @chosen} ...>
+    <select
+      value={@chosen?.id}
+      on.change={@chosen = value.map(id => Chosen { id, name: names[id] })}
+    >
       <option value="">
         if names.is_empty() { "None added yet" } else { "Choose…" }
       </option>
@@ -151,9 +160,9 @@ fn first_rows(rental: Rental?) -> List<MailDate> {
   List.filled_by(terms.mail_dates.size, row => MailDate { row, date: terms.mail_dates[row] })
 }
 
-fn agreement_from(renter: RenterId?, starts: Date?, ends: Date?, rows: [MailDate]) -> Agreement {
+fn agreement_from(renter: RenterId, starts: Date?, ends: Date?, rows: [MailDate]) -> Agreement {
   Agreement {
-    renter: renter else fail Refusal.no_parties,
+    renter,
     starts: starts else fail Refusal.no_term,
     ends: ends else fail Refusal.no_term,
     mail_dates: rows.map(row => row.date else fail Refusal.no_mail_date).sorted(),
