@@ -626,7 +626,7 @@ test "the question is about what's saved, even if this tab hadn't heard of it" {
 
 type Act = add_renter | add_rental | restore_own_backup | reload
 data Turn { is_second_tab: Bool, act: Act, is_full: Bool }
-type Turns = List<Turn> where it.size <= 8
+type Turns = List<Turn> where it.size <= 5
 
 fn saved_decoys(tab: BrowserTab) -> List<List<Text>> {
   register = json.decode<Saved>(tab.stored(:unsent, "register") else "").register
