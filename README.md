@@ -24,7 +24,7 @@ The register is kept in this browser alone, so download a **Backup** now and the
 
 ## The rules that it keeps
 
-A rental's **account** sets the mailings that were traced to it against its agreed dates. REVIEWS.md has the known bugs, which are all in what's only tested.
+A rental's **account** sets the mailings that were traced to it against its agreed dates.
 
 | Rule | Proved | Only tested |
 |-|-|-|
@@ -64,7 +64,7 @@ A register of 1,000 rentals and 6,000 pieces, in which one rental has 365 mailin
 These checks are made at run time.
 
 - **Both the browser's saved register and a backup** are refused if two rentals share more than one decoy, two decoys have exactly the same name, or a record refers to one that isn't there. A follow-up's mailing or bill may have gone, but can't be one that's still to come, and a bill can't have a fraction of a cent.
-- **While the saved register can't be read,** the sample is shown, and takes no changes. The damaged text can be downloaded until you restore a backup or start over.
+- **While the saved register can't be read,** the sample is shown, and takes no changes. The damaged text can be downloaded from the notice until you restore a backup or start over. “Download a backup” gives the sample meanwhile, and the question before a restore counts the sample's rentals.
 - **A backup** is also refused, with the reason, for a flaw that the forms never make:
   - two decoys, lists, renters or addresses that differ only in case, or not at all
   - a term that ends before it starts, or a mail date outside its term
@@ -85,8 +85,8 @@ These checks are made at run time.
 
 - **The question before restoring or starting over counts the saved register's rentals and mailings,** even in a tab that's showing something else because a save failed.
 - **A restore's question names each of those rentals that the backup lacks,** by renter and code, and warns that its mail may be put down to someone else. The backup lacks a rental if none in it has the same three names, in any order or case. The sample's own seven aren't listed, but a rental that you added to the sample is.
-- **No new rental is given a decoy that came from a backup,** since a rental that the backup never knew may have it. Restored rentals keep theirs, and decoys that are invented afterwards are shared as usual. A register that's simply opened goes on sharing its decoys.
-- **A forgotten rental's mail can still reach a decoy that it shared,** and is then put down to the restored rentals that have that decoy. The names that it alone had are forgotten too, so one could be invented again by chance.
+- **No new rental is given a decoy that came from a backup,** since a rental that the backup never knew may have it. Restored rentals keep theirs, and decoys that are invented afterwards are shared as usual. So archiving never frees those decoys, and a restore uses up names. A register that's simply opened goes on sharing its decoys.
+- **A forgotten rental's mail can still reach a decoy that it shared,** and is then put down to the restored rentals that have that decoy. The names that it alone had are forgotten too, so they could be invented again by chance, and rarely all three together.
 - **A backup can leave no mailing number to use.** Logging or splitting that needs one is then refused, and a piece can still join a mailing.
 
 ## Amending a rental
@@ -142,6 +142,8 @@ These rules have limits:
 
 - **A date that's agreed twice can have two findings that look the same.** They're told apart by their order, so if only one is left, it has the first one's follow-ups.
 - **A use that's billed and then changes its label is Open again,** though its bill stands, so look at its mailing's page before you bill it twice. The same goes for a piece that's split off from a billed mailing.
+- **A refunded bill still settles its finding** if that comes back, until you remove the bill.
+- **A follow-up can be dated before its mail came,** so a slip in the year can give “No reply” at once, and goes into the letter.
 - **A follow-up to an “Unexplained” mailing that has gone** has no rental, so it's only listed at that mailing's old address.
 - **Part of a name isn't caught in the letter,** and nor is one that's misspelled or has its surname first, or a decoy's address. So read the draft before you send it.
 - **Editing the letter's text doesn't change what's recorded** as sent.
@@ -161,7 +163,12 @@ A piece **repeats** a mailing if that mailing has already reached the same decoy
 - **Log another piece** starts ticked for its own mailing, with a warning if that has already reached the decoy.
 - **Mail that's already logged is never regrouped,** unless you merge or split it.
 
-The rule has a limit: a second drop that reaches only decoys which the first missed, or comes within 3 days, still looks like one mailing. It can also count a use too many, as when a duplicate with no postmark comes 4 days behind its twin. So look at the envelopes before you write to a renter.
+The rule has limits, so look at the envelopes before you write to a renter:
+
+- **A second drop can look like the same mailing,** if it reaches only decoys which the first missed, or comes within 3 days. A run of drops that are each 3 days apart is one use.
+- **It can count a use too many,** as when a duplicate with no postmark comes 4 days behind its twin. Punctuation counts, so “A&B” and “A & B” are two senders, and so are two kinds of apostrophe.
+- **The order of logging matters,** so log pieces in order of arrival. A piece can join a mailing whose postmark is weeks from its own, which can hide a late use, and logging one keeper's mail at a time can add an extra one.
+- **A tick in the form's box stays** if another tab restores a backup that has another mailing with that number and wording. The box shows when that one first came.
 
 ## Which date a mailing fills
 
@@ -171,7 +178,7 @@ A mailing is **on schedule** for an agreed date if it's dated on it or up to 21 
 - **The extra uses and the unfilled dates are chosen so that as many dates as possible can each have a mailing on schedule.** The rest are then paired in order of date. Which overdue dates are “unconfirmed” is chosen in the same way.
 - **Where that leaves a choice, the closest fit decides,** and any delay fits better than being over 7 days early. An overdue date keeps the mail that may be its own, so passing days can change which date is unfilled. They never change which uses are extra.
 
-This is still a guess, since a piece doesn't say which agreed mailing it is. When agreed dates are within four weeks of each other, the wrong use can be called extra, or the wrong date “never arrived”.
+This is still a guess, since a piece doesn't say which agreed mailing it is. When agreed dates are within four weeks of each other, the wrong use can be called extra, or the wrong date “never arrived”. A mailing that's 8 days early can fill a date from months before. The sender plays no part, so a stranger's mailing can be allowed and the renter's own be extra.
 
 ## Where the brief was silent
 
@@ -181,15 +188,15 @@ This is still a guess, since a piece doesn't say which agreed mailing it is. Whe
 - **The sender's name isn't evidence.** If it isn't the renter's, the verdict and the Findings point that out, but the use still counts as the renter's. An allowed use gets an “Other sender”. An extra or late one is still one finding, whose card and row in the download end “Its sender is …”.
 - **Pieces look alike** if they have the same list, sender and description, ignoring case and spacing. A mailing to two lists is a use of each. You can overrule the grouping as you log, and merge or split later.
 - **A mailing is late** if it's postmarked after the term. With no postmark, it has 21 more days to arrive.
-- **Mail that isn't traced counts against nobody.** But each such mailing can turn one “never arrived” into “unconfirmed” for each rental that it may be from, unless it would be late for that rental.
+- **Mail that isn't traced counts against nobody.** But each such mailing can turn one “never arrived” into “unconfirmed” for each rental that it may be from, unless it would be late for that rental. That date can be months after the mail came. Mail that would be a breach under every candidate is still only Undecided, even if they're all one renter's, and can't be billed or cited.
 - **A form's choice returns to its prompt** if another tab removes the mailing, list or renter that was chosen, or restores a backup with another in its place. The form is refused until you choose again. A list or a renter is known by its name, and a mailing by its wording and any piece that it had, so renaming or rewording one does the same. A merge is also refused if the mailing that's being merged is no longer the same.
 - **Only mail and follow-ups can be deleted.** A rental's copy stays in the world, so forgetting it could put its mail down to someone else. To cancel a rental, amend it to have no mailings. Lists, renters and mailboxes can be corrected, and a mailbox can be closed.
 
-A verdict is only as good as the record. A copy that was never recorded, or two copies that were pooled, can reach just the decoys that one innocent rental has. The page can invent 8,100 names, and refuses a rental that needs more.
+A verdict is only as good as the record. A copy that was never recorded, or two copies that were pooled, can reach just the decoys that one innocent rental has. The page can invent 8,100 names, and refuses a rental that needs more. A rental's new names follow from one another, so a renter who has this page and finds one decoy could work out the others.
 
 ## The code
 
-site/src/rules has the rules, with no state or views: `seeding` chooses decoys, `tracing` finds the candidates, `audit` settles a rental's account, `docket` lists the findings, `subject` tells them apart, `follow_ups` gives their status, `redaction` hides names in a letter, and `register` holds the records and checks a backup. books.stet has the state, screens/ has the screens, and parts/ has the views that they share. Tests are beside what they test.
+site/src/rules has the rules, with no state or views: `seeding` chooses decoys, `tracing` finds the candidates, `audit` settles a rental's account, `docket` lists the findings, `subject` tells them apart, `follow_ups` gives their status, `redaction` hides names in a letter, `choices` tells whether a form's choice is still there, and `register` holds the records and checks a backup. books.stet has the state, screens/ has the screens, and parts/ has the views that they share. Tests are beside what they test.
 
 The tables, tabs, dialogs, menus, toasts, tooltips, comboboxes, file button and icons are Stet's own. These parts were left:
 

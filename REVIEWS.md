@@ -1,5 +1,7 @@
 # Reviews
 
+The five bugs below have since been fixed, and so has question 6. The other questions are settled as the page answers them, and README.md gives those limits.
+
 ## January 9, 2027, at 2ae076a
 
 I read the code and its claims, and tried the built page in Chromium, on Ohio time. These went as they should:
