@@ -77,7 +77,7 @@ These checks are made at run time.
 
 ## When a save fails
 
-- **A new rental that can't be saved is refused,** and shows no decoys. The form keeps what you typed.
+- **A new rental that can't be saved is refused,** and shows no decoys. The form keeps what you typed. So a browser that allows no storage can't record a rental, even in the sample.
 - **Any other change is kept in its tab,** and is in that tab's backup. It's saved with the next change that can be.
 - **Once another tab has saved, a tab with unsaved changes is out of step,** and says that it needs reloading, which loses them. It still offers its backup, and refuses every change except restoring and starting over.
 
@@ -142,6 +142,7 @@ These rules have limits:
 
 - **A date that's agreed twice can have two findings that look the same.** They're told apart by their order, so if only one is left, it has the first one's follow-ups.
 - **A use that's billed and then changes its label is Open again,** though its bill stands, so look at its mailing's page before you bill it twice. The same goes for a piece that's split off from a billed mailing.
+- **An open follow-up form takes a restored renter in the same place for a corrected name,** so it still saves, and the follow-up is then that renter's.
 - **A refunded bill still settles its finding** if that comes back, until you remove the bill.
 - **A follow-up can be dated before its mail came,** so a slip in the year can give “No reply” at once, and goes into the letter.
 - **A follow-up to an “Unexplained” mailing that has gone** has no rental, so it's only listed at that mailing's old address.
