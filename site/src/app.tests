@@ -2,9 +2,8 @@ import test_tabs { BrowserTab, css, open_tab }
 import ./rules/helpers { piece }
 import ./rules/records { Renter }
 import ./rules/register { Register }
-import ./screens/fixture {
-  follow_up, log, open_with, saved_text, shown_choices, three_rentals, with_anglers,
-}
+import ./rules/registers { follow_up, log, three_rentals, with_anglers }
+import ./screens/fixture { open_with, saved_text, shown_choices }
 
 with test_tabs
 

@@ -2,9 +2,10 @@ import random
 import test_tabs { BrowserTab, css, open_tab }
 import ./rules/helpers { agreement, piece }
 import ./rules/register { Register }
-import ./screens/fixture {
-  autumn, follow_up, log, open_with, rented, three_rentals, usual_start, with_anglers,
+import ./rules/registers {
+  autumn, follow_up, log, rented, three_rentals, usual_start, with_anglers,
 }
+import ./screens/fixture { open_with }
 
 with test_tabs
 

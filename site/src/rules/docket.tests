@@ -1,10 +1,10 @@
 import json
 import random
-import ../screens/fixture { autumn, follow_up, log, matters, rented, today, usual_start }
-import ./helpers { agreement, day, piece }
 import ./follow_ups { Usd }
+import ./helpers { agreement, day, piece }
 import ./records { Agreement, Piece, Renter }
 import ./refusal { Refusal }
+import ./registers { autumn, follow_up, log, matters, rented, today, usual_start }
 import ./review { review_register }
 
 fn subjects(register: Register) -> List<Subject> { matters(register).map(it => it.subject) }

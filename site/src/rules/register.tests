@@ -1,28 +1,21 @@
 import random
-import ../screens/fixture
 import ./helpers { agreement, day, piece }
+import ./registers { follow_up, log, matters, rented, with_anglers }
 
 const today = day("2026-03-01")
 const spring = agreement("2026-02-01", "2026-06-30", ["2026-03-10"])
 
-fn furnished() -> Register {
-  var register = Register()
-  register.save_list(MailingList { name: "Gardeners", owner: "Seed Club" })
-  register.save_renter(Renter { name: "Acme" })
-  register.save_mailbox(Mailbox { keeper: "Ann", street: "1 Elm St", town: "Lima, OH" })
-  register
-}
-
 test "a name can't be entered twice, but its own record can be corrected" {
-  var register = furnished()
+  var register = rented([], mailboxes: 1)
   expect register.save_renter(Renter { name: " ACME" }) fails Refusal.name_taken
   register.save_renter(Renter { name: "ACME" }, id: 0)
-  expect register.renters == [Renter { name: "ACME" }]
-  expect register.save_renter(Renter { name: "Bolt" }, id: 1) fails Refusal.not_found
+  expect register.renters
+    == [Renter { name: "ACME" }, Renter { name: "Bolt" }, Renter { name: "Cobb" }]
+  expect register.save_renter(Renter { name: "Dunn" }, id: 3) fails Refusal.not_found
 }
 
 test "an agreement's dates have to make sense" {
-  var register = furnished()
+  var register = rented([], mailboxes: 1)
   for (wrong, refusal) in [
     (agreement("2026-03-02", "2026-06-30"), Refusal.starts_in_future),
     (agreement("2026-02-01", "2026-01-31"), Refusal.ends_before_start),
@@ -42,13 +35,13 @@ test "an agreement's dates have to make sense" {
 }
 
 test "a register reads back as it was saved" {
-  var register = furnished()
+  var register = rented([], mailboxes: 1)
   for seed in 0..5 { _ = register.add_rental(0, spring, today, u32(seed)) }
   expect json.try_decode<Register>(json.encode(register)) == register
 }
 
 test "a file in which two rentals have the same decoys isn't a register" {
-  var register = furnished()
+  var register = rented([], mailboxes: 1)
   for seed in 0..2 { _ = register.add_rental(0, spring, today, u32(seed)) }
   saved = json.encode(register)
   expect saved.contains("[0,3,4]")
@@ -59,7 +52,7 @@ test "a file in which two rentals have the same decoys isn't a register" {
 
 // Decoys 0 to 2 are in the first list, and 3 to 5 in the second.
 fn two_lists_rented() -> Register {
-  var register = furnished()
+  var register = rented([], mailboxes: 1)
   register.save_list(MailingList { name: "Anglers", owner: "Bait Club" })
   for list in 0..2 { _ = register.add_rental(list, spring, today, 1) }
   register
@@ -269,10 +262,9 @@ test "a piece can be split off, merged back and removed" {
   expect register.mailings.is_empty()
 }
 
-// Each list has had one mailing, and each kind of record is there twice.
+// Each list has had one mailing, and each kind of record is there at least twice.
 fn saved_text() -> Text {
   var register = two_lists_rented()
-  register.save_renter(Renter { name: "Bolt" })
   register.save_mailbox(Mailbox { keeper: "Bo", street: "2 Oak St", town: "Lima, OH" })
   for intake in [
     catalog(0, "2026-02-10"),
@@ -291,7 +283,7 @@ fn flaw_after(was: Str, now: Str) -> Flaw? {
 }
 
 test flaw_after {
-  "Bolt", "Cobb"                        => none
+  "Bolt", "Dunn"                        => none
   "Bolt", " "                           => :blank
   "Anglers", ""                         => :blank
   "Bait Club", ""                       => :blank
@@ -318,20 +310,20 @@ test flaw_after {
 }
 
 test "a backup's next mailing can't be numbered below 1" {
-  saved = json.encode(furnished()).replace(`"next_mailing":1`, `"next_mailing":0`)
+  saved = json.encode(rented([], mailboxes: 1)).replace(`"next_mailing":1`, `"next_mailing":0`)
   expect json.decode<Register>(saved).flaw() == :misnumbered
 }
 
 // Mailing 2 was billed and has gone. There's also a follow-up to its check, and to one finding of
 // each other shape. R-004 is of another list.
 fn followed_up_text() -> Text {
-  var register = fixture.with_anglers()
-  fixture.log(edit register, "Zed", "Card", piece(2, "2026-10-19"))
-  fixture.log(edit register, "Acme", "Letter", piece(2, "2026-12-01"))
-  fixture.follow_up(edit register, 1, :billed(250), date: "2027-02-25")
+  var register = with_anglers()
+  log(edit register, "Zed", "Card", piece(2, "2026-10-19"))
+  log(edit register, "Acme", "Letter", piece(2, "2026-12-01"))
+  follow_up(edit register, 1, :billed(250), date: "2027-02-25")
   register.merge(2, 1)
-  fixture.log(edit register, "Bolt", "Flyer", piece(3, "2027-02-05"))
-  for position in 0..5 { fixture.follow_up(edit register, position, :closed) }
+  log(edit register, "Bolt", "Flyer", piece(3, "2027-02-05"))
+  for position in 0..5 { follow_up(edit register, position, :closed) }
   json.encode(register)
 }
 
@@ -444,6 +436,6 @@ test "archiving any of the rentals changes no verdict, account, finding or follo
     if (chosen >> id) & 1 == 1 { register.archive(id, day("2027-06-01")) }
   }
 
-  expect review_register(register, fixture.today) == review_register(was, fixture.today)
-  expect fixture.matters(register) == fixture.matters(was)
+  expect review_register(register, registers.today) == review_register(was, registers.today)
+  expect matters(register) == matters(was)
 }

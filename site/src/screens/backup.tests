@@ -2,10 +2,10 @@ import json
 import test_tabs { BrowserTab, css, open_tab, role }
 import ../rules/helpers { piece }
 import ../rules/records { Mailbox, Renter }
-import ./fixture {
-  autumn, counts, follow_up, give, log, one_over, open_with, press_on_rental, rented, saved_text,
-  shown_choices, three_rentals, today, usual_start, with_anglers,
+import ../rules/registers {
+  autumn, follow_up, log, one_over, rented, three_rentals, today, usual_start, with_anglers,
 }
+import ./fixture { counts, give, open_with, press_on_rental, saved_text, shown_choices }
 
 with test_tabs
 

@@ -1,7 +1,8 @@
 import test_tabs { BrowserTab, css, open_tab }
 import ../rules/helpers { piece }
 import ../rules/register { Register }
-import ./fixture { log, open_with, saved_text, shown_choices, three_rentals }
+import ../rules/registers { log, three_rentals }
+import ./fixture { open_with, saved_text, shown_choices }
 
 with test_tabs
 

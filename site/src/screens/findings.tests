@@ -2,10 +2,10 @@ import clock { FakeClock }
 import test_tabs { BrowserTab, css, open_tab, wait }
 import ../rules/helpers { agreement, day, piece }
 import ../rules/records { Agreement }
-import ./fixture {
-  autumn, counts, follow_up, give, log, rented, one_over, open_with, press_on_rental, switch_to,
-  three_rentals, today, usual_start,
+import ../rules/registers {
+  autumn, follow_up, log, one_over, rented, three_rentals, today, usual_start,
 }
+import ./fixture { counts, give, open_with, press_on_rental, switch_to }
 
 with test_tabs
 

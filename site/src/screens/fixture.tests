@@ -1,91 +1,8 @@
-// In a page test, today is March 1, 2027.
+// The steps that page tests share. Their registers come from rules/registers.tests.
 import json
 import test_tabs { BrowserTab, css, open_tab }
-import ../rules/docket { Matter, docket_of }
-import ../rules/follow_ups { Status, Step }
-import ../rules/helpers { agreement, day, piece }
-import ../rules/records { Agreement, Mailbox, MailingList, Piece, Renter }
-import ../rules/register { Intake, Register }
-import ../rules/review { review_register }
-
-pub const today = day("2027-03-01")
-pub const autumn = agreement("2026-10-01", "2026-12-31", ["2026-10-15"])
-
-// One list, rented three times. The rentals have the decoys 0 1 2, 0 3 4 and 1 3 5.
-pub fn three_rentals() -> Register {
-  rented([
-    agreement("2026-10-01", "2026-12-31", ["2026-10-15"]),
-    agreement("2026-12-01", "2027-04-30", ["2027-01-10", "2027-04-01"]),
-    agreement("2027-02-01", "2027-05-31", ["2027-02-20"]),
-  ])
-}
-
-// One list, whose agreements are with Acme, Bolt and Cobb in turn.
-pub fn rented(agreements: [Agreement]) -> Register {
-  var register = Register()
-  register.save_list(MailingList { name: "Gardeners", owner: "Seed Club" })
-  for name in ["Acme", "Bolt", "Cobb"] { register.save_renter(Renter { name }) }
-  for n in 1..=5 {
-    register.save_mailbox(Mailbox { keeper: "Keeper {n}", street: "{n} Elm St", town: "Lima, OH" })
-  }
-
-  for renter, terms in agreements {
-    var signed = copy terms
-    signed.renter = renter
-    _ = register.add_rental(0, signed, today, 0)
-  }
-
-  register
-}
-
-// Adds a second list, Anglers, whose rental R-004 is to Dunn and has the decoys 6 7 8.
-pub fn with_anglers() -> Register {
-  var register = three_rentals()
-  register.save_list(MailingList { name: "Anglers", owner: "Bait Club" })
-  register.save_renter(Renter { name: "Dunn", contact: "Dee Marsh" })
-  terms = agreement("2026-08-01", "2026-11-30", ["2026-08-15", "2026-10-01"])
-  _ = register.add_rental(1, Agreement { ..terms, renter: 3 }, today, 0)
-  register
-}
-
-// Acme's R-001 has had Card, which is mailing 1, and Letter, which is mailing 2 and an extra use.
-pub fn usual_start() -> Register {
-  var register = rented([autumn])
-  for (title, arrived) in [("Card", "2026-10-19"), ("Letter", "2026-12-01")] {
-    for decoy in 0..2 { log(edit register, "Acme", title, piece(decoy, arrived)) }
-  }
-
-  register
-}
-
-// Acme's R-001 is over, and has had Card at the decoys 1 and 2. Bolt's R-002 is still running.
-pub fn one_over() -> Register {
-  var register = rented([autumn, agreement("2027-02-01", "2027-05-31", ["2027-04-01"])])
-  for decoy in 1..3 {
-    log(edit register, "Acme", "Card", piece(decoy, "2026-10-19"))
-  }
-
-  register
-}
-
-pub fn matters(register: Register) -> List<Matter> {
-  docket_of(register, review_register(register, today))
-}
-
-// Follows up the finding at that position, counting from the newest.
-pub fn follow_up(
-  edit register: Register,
-  position: Size,
-  step: Step,
-  date: Str = "2027-03-01",
-  note: Str = "As agreed",
-) {
-  register.follow_up([matters(register)[position]], day(date), step, note, today)
-}
-
-pub fn log(edit register: Register, sender: Str, title: Str, piece: Piece) {
-  _ = register.log(Intake { sender, title, piece }, today)
-}
+import ../rules/follow_ups { Status }
+import ../rules/register { Register }
 
 pub fn saved_text(register: Register) -> Text { "\{\"register\":{json.encode(register)}}" }
 

@@ -1,8 +1,8 @@
 import test_tabs { BrowserTab, css, open_tab }
 import ../rules/helpers { agreement, piece }
+import ../rules/registers { autumn, log, rented, today, usual_start }
 import ./fixture {
-  amend, autumn, cards, counts, give, log, log_on_page, open_form, open_with, rented, reword,
-  switch_to, usual_start,
+  amend, cards, counts, give, log_on_page, open_form, open_with, reword, switch_to,
 }
 
 with test_tabs

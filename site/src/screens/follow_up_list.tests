@@ -1,8 +1,7 @@
 import test_tabs { BrowserTab, css, open_tab }
 import ../rules/helpers { piece }
-import ./fixture {
-  amend, autumn, cards, counts, follow_up, give, log, open_with, rented, usual_start,
-}
+import ../rules/registers { autumn, follow_up, log, rented, usual_start }
+import ./fixture { amend, cards, counts, give, open_with }
 
 with test_tabs
 

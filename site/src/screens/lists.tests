@@ -1,7 +1,6 @@
 import test_tabs { css }
-import ./fixture {
-  autumn, one_over, open_with, press_on_rental, three_rentals, today, with_anglers,
-}
+import ../rules/registers { autumn, one_over, three_rentals, today, with_anglers }
+import ./fixture { open_with, press_on_rental }
 
 with test_tabs
 

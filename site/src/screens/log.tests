@@ -1,7 +1,8 @@
 import test_tabs { BrowserTab, css, open_tab, role }
 import ../rules/helpers { agreement, piece }
 import ../rules/register { Register }
-import ./fixture { log, open_with, rented, three_rentals }
+import ../rules/registers { log, rented, three_rentals }
+import ./fixture { open_with }
 
 with test_tabs
 

@@ -1,5 +1,6 @@
 import test_tabs { css }
-import ./fixture { open_with, three_rentals }
+import ../rules/registers { three_rentals }
+import ./fixture { open_with }
 
 with test_tabs
 

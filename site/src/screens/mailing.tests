@@ -1,7 +1,8 @@
 import test_tabs { css }
 import ../rules/helpers { agreement, piece }
 import ../rules/records { Piece }
-import ./fixture { autumn, log, open_with, rented, rows, three_rentals, today }
+import ../rules/registers { autumn, log, rented, three_rentals, today }
+import ./fixture { open_with, rows }
 
 with test_tabs
 

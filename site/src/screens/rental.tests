@@ -1,8 +1,8 @@
 import test_tabs { BrowserTab, css, open_tab }
 import ../rules/helpers { agreement, piece }
+import ../rules/registers { follow_up, log, one_over, three_rentals, today, usual_start }
 import ./fixture {
-  amend, cards, counts, follow_up, give, log, log_on_page, one_over, open_with, press_on_rental,
-  saved_text, switch_to, three_rentals, today, usual_start,
+  amend, cards, counts, give, log_on_page, open_with, press_on_rental, saved_text, switch_to,
 }
 
 with test_tabs

@@ -1,7 +1,8 @@
 import test_tabs { BrowserTab, css, open_tab, wait }
 import ../rules/helpers { day, piece }
 import ../rules/register { Register }
-import ./fixture { autumn, log, open_with, rented, saved_text, three_rentals, with_anglers }
+import ../rules/registers { autumn, log, rented, three_rentals, with_anglers }
+import ./fixture { open_with, saved_text }
 
 with test_tabs
 

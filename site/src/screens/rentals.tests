@@ -1,6 +1,7 @@
 import test_tabs { css, open_tab }
 import ../rules/register { Register }
-import ./fixture { autumn, one_over, open_with, press_on_rental, rented, today }
+import ../rules/registers { autumn, one_over, rented, today }
+import ./fixture { open_with, press_on_rental }
 
 with test_tabs
 

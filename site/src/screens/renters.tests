@@ -1,6 +1,7 @@
 import test_tabs { css, open_tab }
 import ../rules/helpers { piece }
-import ./fixture { amend, follow_up, log, open_with, rows, three_rentals, usual_start }
+import ../rules/registers { follow_up, log, three_rentals, usual_start }
+import ./fixture { amend, open_with, rows }
 
 with test_tabs
 
