@@ -3,7 +3,7 @@ import ./rules/helpers { piece }
 import ./rules/records { Renter }
 import ./rules/register { Register }
 import ./rules/registers { follow_up, log, three_rentals, with_anglers }
-import ./screens/fixture { open_with, saved_text, shown_choices }
+import ./screens/fixture { enter_rental, open_with, saved_text, shown_choices }
 
 with test_tabs
 
@@ -158,11 +158,10 @@ fn with_three_mailings() -> Register {
 
 // Fills in the pick's form, so that it would be accepted.
 fn Pick.fill_in(self, tab: BrowserTab) {
-  for button in @buttons { tab.click(button) }
   if @address == "/rentals" {
-    tab.type("List", "Gardeners")
-    tab.type("Renter", "Acme")
-    tab.type("Mail date 1", "2027-04-15")
+    enter_rental(tab, renter: "Acme")
+  } else {
+    for button in @buttons { tab.click(button) }
   }
 
   tab.type(@field, @kept)

@@ -5,7 +5,10 @@ import ../rules/records { Mailbox, Renter }
 import ../rules/registers {
   autumn, follow_up, log, one_over, rented, three_rentals, today, usual_start, with_anglers,
 }
-import ./fixture { counts, give, open_with, press_on_rental, saved_text, shown_choices }
+import ./fixture {
+  counts, enter_rental, give, log_piece, open_saved, open_with, press_all, press_on_rental,
+  saved_text, shown_choices,
+}
 
 with test_tabs
 
@@ -120,20 +123,9 @@ test "declining to start over keeps the register" {
 }
 
 test "a damaged register isn't passed off as the sample, and can be downloaded" {
-  tab = open_tab("/")
-  tab.store(:unsent, "register", "half a regis")
-  tab.reload()
+  tab = open_saved("half a regis", "/")
   tab.click("Download the damaged register")
   expect tab.downloads()[0].body == "half a regis".bytes
-}
-
-// Goes by links, since `visit` loads the page again, which loses whatever is unsaved.
-fn press_all(tab: BrowserTab, address: Str, buttons: [Str] = []) {
-  if tab.count(css("dialog")) > 0 { tab.press("escape") }
-  section = "/{address[1..].cut('/').0}"
-  tab.click(css(".shell > header a[href='{section}']:not(.brand)"))
-  if address != section { tab.click(css("main a[href='{address}']")) }
-  for button in buttons { tab.click(button) }
 }
 
 // Tries each kind of change on the sample, and ends in the form for a new rental.
@@ -155,10 +147,7 @@ fn try_every_change(tab: BrowserTab) {
   press_all(tab, "/")
   give(tab, 1, "Closed", note: "Done")
   press_all(tab, "/rentals/3", ["Draft a letter", "Record as sent"])
-  press_all(tab, "/rentals", ["Record a rental"])
-  tab.type("List", "Buckeye Anglers")
-  tab.type("Renter", "Portage Mutual")
-  tab.type("Mail date 1", "2027-04-15")
+  enter_rental(tab, renter: "Portage Mutual", list: "Buckeye Anglers")
   tab.click("Plant the decoys")
 }
 
@@ -213,10 +202,7 @@ test "leaving asks just if it would lose a change, of any kind, and a link never
       for _ in 0..2 { add_renter(tab) }
       tab.click("Cancel")
     }
-    "restore" => {
-      _ = ask_to_restore(tab, saved_long_ago)
-      tab.click("Erase and go on")
-    }
+    "restore" => { restore_backup(tab, saved_long_ago) }
     else => press_all(tab, "/backup", ["Load the sample", "Erase and go on"])
   }
 
@@ -243,9 +229,7 @@ test "a tab with a form open survives another tab's erasing the register" {
 }
 
 test "a change to the sample that stands in for a damaged register doesn't replace that" {
-  tab = open_tab("/renters")
-  tab.store(:unsent, "register", "half a regis")
-  tab.reload()
+  tab = open_saved("half a regis", "/renters")
   add_renter(tab)
   tab.reload()
   tab.click("Download the damaged register")
@@ -254,9 +238,7 @@ test "a change to the sample that stands in for a damaged register doesn't repla
 
 // Tries to record a rental for the autumn, and returns the decoys' names that are then shown.
 fn try_rental(tab: BrowserTab, renter: Str, list: Str = "Gardeners") -> List<Text> {
-  press_all(tab, "/rentals", ["Record a rental"])
-  tab.type("List", list)
-  tab.type("Renter", renter)
+  enter_rental(tab, renter: renter, list: list)
   tab.type("Handed over on", "2026-10-01")
   tab.type("Last day to mail", "2026-12-31")
   tab.type("Mail date 1", "2026-10-15")
@@ -283,6 +265,11 @@ fn ask_to_restore(tab: BrowserTab, bytes: [u8]) -> List<Text> {
   tab.texts(css("dialog li"))
 }
 
+fn restore_backup(tab: BrowserTab, bytes: [u8]) {
+  _ = ask_to_restore(tab, bytes)
+  tab.click("Erase and go on")
+}
+
 fn count_in(bytes: [u8], names: [Text]) -> Int { names.count(name => bytes.contains(name)) }
 
 // R-001 to R-003, which have six decoys between them. Dunn has no rental yet.
@@ -296,8 +283,7 @@ test "after a restore, no rental gets a decoy from the backup, and later decoys 
   tab = open_with(before_dunn(), "/")
   backup = take_backup(tab)
   _ = record_rental(tab, "Dunn")
-  _ = ask_to_restore(tab, backup)
-  tab.click("Erase and go on")
+  restore_backup(tab, backup)
   tab.reload()
   (first, second) = (record_rental(tab, "Cobb"), record_rental(tab, "Bolt"))
   expect count_in(backup, first) == 0 and count_in(backup, second) == 0
@@ -317,17 +303,17 @@ test "a browser that never knew the later rentals doesn't reuse the backup's dec
 // R-001 to R-003, as a register and a backup were written before restores were recorded.
 const saved_long_ago: Str = embed "old_backup.json"
 
+// Opens what an older build wrote, either as a backup or as the browser's saved register.
+fn open_old(saved: Str, is_restored: Bool) -> BrowserTab {
+  if not is_restored { return open_saved(saved, "/") }
+  tab = open_tab("/")
+  restore_backup(tab, saved)
+  tab
+}
+
 test "an old register goes on sharing its decoys, unless it's restored as a backup" {
   is_restored = each(false, true)
-  tab = open_tab("/")
-  if is_restored {
-    _ = ask_to_restore(tab, saved_long_ago)
-    tab.click("Erase and go on")
-  } else {
-    tab.store(:unsent, "register", saved_long_ago)
-    tab.reload()
-  }
-
+  tab = open_old(saved_long_ago, is_restored: is_restored)
   expect count_in(saved_long_ago, record_rental(tab, "Cobb")) == if is_restored { 0 } else { 3 }
 }
 
@@ -384,19 +370,13 @@ test "with no mailing number left, a new mailing is refused, but a piece can sti
 
   tab = open_tab("/")
   backup = saved_text(register).replace(`"next_mailing":2`, `"next_mailing":9223372036854775807`)
-  _ = ask_to_restore(tab, backup)
-  tab.click("Erase and go on")
+  restore_backup(tab, backup)
   restored = tab.stored(:unsent, "register")
   refusal = "The register has run out of mailing numbers, so it can't begin another mailing."
   press_all(tab, "/mail/1", ["Split off the piece for Marlon Pettibone", "Split it off"])
   expect tab.is_visible(refusal) and tab.count(css(".envelope")) == 2
 
-  tab.visit("/log")
-  tab.type("Addressed to", "Delia Ellsworth")
-  tab.type("Sender, as printed", "Acme")
-  tab.type("What it is", "Letter")
-  tab.type("Arrived", "2026-10-20")
-  tab.click("Log it")
+  log_piece(tab, "Delia Ellsworth", "2026-10-20", title: "Letter")
   expect tab.texts(css("form [role=alert]")) == [refusal]
   expect tab.stored(:unsent, "register") == restored
 
@@ -413,8 +393,7 @@ fn billed_backup() -> List<u8> {
 
 test "a backup brings the follow-ups to another browser" {
   other = open_tab("/", browser: "laptop")
-  _ = ask_to_restore(other, billed_backup())
-  other.click("Erase and go on")
+  restore_backup(other, billed_backup())
   expect counts(other) == [0, 0, 1]
 }
 
@@ -430,15 +409,7 @@ test "a backup with a bill of nothing, or a follow-up for a rental that isn't th
 }
 
 test "a register or a backup from before follow-ups opens with every finding open" {
-  tab = open_tab("/")
-  if each(false, true) {
-    _ = ask_to_restore(tab, saved_long_ago)
-    tab.click("Erase and go on")
-  } else {
-    tab.store(:unsent, "register", saved_long_ago)
-    tab.reload()
-  }
-
+  tab = open_old(saved_long_ago, is_restored: each(false, true))
   expect counts(tab) == [3, 0, 0]
 }
 
@@ -461,8 +432,7 @@ test "a rental is still archived after a reload, and after a restore in another 
   press_on_rental(tab, 1, "Archive")
   tab.reload()
   expect tab.is_visible("Archived")
-  _ = ask_to_restore(other, take_backup(tab))
-  other.click("Erase and go on")
+  restore_backup(other, take_backup(tab))
   other.visit("/rentals")
   other.click("Show archived")
   expect other.texts(css("tbody td:first-child")) == ["Bolt R-002", "Acme R-001 Archived"]
@@ -472,15 +442,7 @@ test "a register or a backup from before archiving opens with nothing archived" 
   saved =
     each(Text(saved_long_ago), saved_text(three_rentals()).replace(`,"is_archived":false`, ""))
   expect not saved.contains("archived")
-  tab = open_tab("/")
-  if each(false, true) {
-    _ = ask_to_restore(tab, saved)
-    tab.click("Erase and go on")
-  } else {
-    tab.store(:unsent, "register", saved)
-    tab.reload()
-  }
-
+  tab = open_old(saved, is_restored: each(false, true))
   tab.visit("/rentals")
   expect tab.count(css("tbody .code")) == 3 and not tab.is_visible("Show archived")
 }
@@ -523,8 +485,7 @@ test "archiving frees a place, and a decoy that then has four taken can be resto
   expect names[0] == "Adele Abernack" and count_in(saved_text(register), names) == 1
   press_on_rental(tab, 1, "Bring back")
   other = open_tab("/", browser: "laptop")
-  _ = ask_to_restore(other, take_backup(tab))
-  other.click("Erase and go on")
+  restore_backup(other, take_backup(tab))
   other.visit("/rentals/1")
   expect other.texts(css(".labels small"))[0] == "Also in R-002, R-003, and R-004"
   expect other.is_visible("Archive")
@@ -691,8 +652,7 @@ test "whichever saves fail, each rental that was shown stays saved until a quest
 
 fn restore_in_another_tab(was: Str, now: Str) {
   other = open_tab("/")
-  _ = ask_to_restore(other, take_backup(other).replace(was, now))
-  other.click("Erase and go on")
+  restore_backup(other, take_backup(other).replace(was, now))
 }
 
 test "a new rental's choice returns to its prompt if a restore puts another in its place" {
@@ -701,10 +661,7 @@ test "a new rental's choice returns to its prompt if a restore puts another in i
     ("Gardeners", "Anglers", ["Choose…", "Cobb"]),
   )
   tab = open_with(rented([autumn]), "/rentals")
-  tab.click("Record a rental")
-  tab.type("List", "Gardeners")
-  tab.type("Renter", "Cobb")
-  tab.type("Mail date 1", "2027-04-15")
+  enter_rental(tab)
   restore_in_another_tab(was, now)
   expect shown_choices(tab) == choices
   tab.click("Plant the decoys")

@@ -1,9 +1,7 @@
 import test_tabs { BrowserTab, css, open_tab }
 import ../rules/helpers { agreement, piece }
 import ../rules/registers { autumn, log, rented, today, usual_start }
-import ./fixture {
-  amend, cards, counts, give, log_on_page, open_form, open_with, reword, switch_to,
-}
+import ./fixture { amend, cards, counts, give, log_piece, open_form, open_with, reword, switch_to }
 
 with test_tabs
 
@@ -35,7 +33,7 @@ test "a billed use stays settled through another piece, a new description and a 
   tab = open_with(usual_start(), "/")
   give(tab, 1, "Billed", amount: "250")
   expect counts(tab) == [0, 0, 1]
-  log_on_page(tab, "Letter", "Delia Ellsworth", "2026-12-03")
+  log_piece(tab, "Delia Ellsworth", "2026-12-03", title: "Letter")
   reword(tab, 2, "Winter letter")
   tab.reload()
   expect counts(tab) == [0, 0, 1]
@@ -68,7 +66,7 @@ test "a finding only offers its own steps, and what follows it starts open" {
   for card in [2, 3] { expect steps_offered(tab, card) == ["Written to", "Closed"] }
   for _ in 0..3 { give(tab, 1, "Closed", note: "Can't tell") }
   expect counts(tab) == [0, 0, 3]
-  log_on_page(tab, "Card", "Marlon Pettibone", "2026-10-20")
+  log_piece(tab, "Marlon Pettibone", "2026-10-20")
   expect counts(tab) == [1, 0, 0] and cards(tab) == ["Never arrived: Bolt (R-002)"]
 }
 
@@ -93,8 +91,8 @@ test "saving is refused just if another tab has changed the finding or its follo
     "renter" => amend(other, "Renter", "Bolt")
     "follow-up" => give(other, 1, "Written to")
     "description" => reword(other, 2, "Winter letter")
-    "piece" => log_on_page(other, "Letter", "Delia Ellsworth", "2026-11-29")
-    else => log_on_page(other, "Flyer", "Delia Ellsworth", "2026-12-28")
+    "piece" => log_piece(other, "Delia Ellsworth", "2026-11-29", title: "Letter")
+    else => log_piece(other, "Delia Ellsworth", "2026-12-28", title: "Flyer")
   }
 
   saved = other.stored(:unsent, "register")

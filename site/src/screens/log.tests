@@ -2,16 +2,9 @@ import test_tabs { BrowserTab, css, open_tab, role }
 import ../rules/helpers { agreement, piece }
 import ../rules/register { Register }
 import ../rules/registers { log, rented, three_rentals }
-import ./fixture { open_with }
+import ./fixture { enter_piece, log_piece, open_with }
 
 with test_tabs
-
-fn fill_in(tab: BrowserTab, name: Str, arrived: Str, sender: Str = "Bolt", title: Str = "Catalog") {
-  tab.type("Addressed to", name)
-  tab.type("Sender, as printed", sender)
-  tab.type("What it is", title)
-  tab.type("Arrived", arrived)
-}
 
 fn with_one_catalog() -> Register {
   var register = three_rentals()
@@ -24,7 +17,7 @@ const already_reached = "That mailing has already reached this decoy, so this ma
 
 test "a second piece settles a mailing, and the two are one use" {
   tab = open_with(three_rentals(), "/log")
-  fill_in(tab, "ADELE ABERNACK", "2027-01-18")
+  enter_piece(tab, "ADELE ABERNACK", "2027-01-18", sender: "Bolt", title: "Catalog")
   expect tab.is_visible("By itself, this piece points to Acme (R-001) or Bolt (R-002).")
   tab.click("Log it")
   expect tab.texts(css(".stamp")) == ["Undecided"]
@@ -52,7 +45,7 @@ test "a recent mailing fills in the form, but isn't joined six weeks on" {
 
 test "a straggler is a separate mailing, unless the person says that it isn't" {
   tab = open_with(with_one_catalog(), "/log")
-  fill_in(tab, "Gilda Larkspur", "2027-02-25")
+  enter_piece(tab, "Gilda Larkspur", "2027-02-25", sender: "Bolt", title: "Catalog")
   expect not tab.is_checked(joins)
   tab.click(joins)
   tab.click("Log it")
@@ -61,7 +54,7 @@ test "a straggler is a separate mailing, unless the person says that it isn't" {
 
 test "a duplicate for the same decoy is pointed out, and can be kept apart" {
   tab = open_with(with_one_catalog(), "/log")
-  fill_in(tab, "Adele Abernack", "2027-01-21")
+  enter_piece(tab, "Adele Abernack", "2027-01-21", sender: "Bolt", title: "Catalog")
   expect tab.is_checked(joins) and tab.is_visible(already_reached)
   tab.click(joins)
   tab.click("Log it")
@@ -77,7 +70,7 @@ test "each mistake is explained, and nothing is logged" {
     ("Adele Abernack", "2027-01-18", " ", "Catalog", Refusal.no_sender),
     ("Adele Abernack", "2027-01-18", "Bolt", "", Refusal.no_title),
   ] {
-    fill_in(tab, name, arrived, sender: sender, title: title)
+    enter_piece(tab, name, arrived, sender: sender, title: title)
     tab.click("Log it")
     expect tab.texts(css("form [role=alert]")) == [refusal.message]
   }
@@ -89,8 +82,8 @@ test "each mistake is explained, and nothing is logged" {
 test "two tabs that log pieces of one mailing at once make one mailing" {
   first = open_with(three_rentals(), "/log")
   second = open_tab("/log")
-  fill_in(first, "Adele Abernack", "2027-01-18")
-  fill_in(second, "Quentin Valdane", "2027-01-19")
+  enter_piece(first, "Adele Abernack", "2027-01-18", sender: "Bolt", title: "Catalog")
+  enter_piece(second, "Quentin Valdane", "2027-01-19", sender: "Bolt", title: "Catalog")
   first.click("Log it")
   second.click("Log it")
   for tab in [first, second] {
@@ -110,9 +103,7 @@ test "another piece goes to the mailing that it was begun from, though a twin is
 
 test "a postmark shows that a slow piece was mailed in time" {
   tab = open_with(three_rentals(), "/log")
-  fill_in(tab, "Delia Ellsworth", "2027-02-10", sender: "Acme")
-  tab.type("Postmark, if it has one", "2027-02-11")
-  tab.click("Log it")
+  log_piece(tab, "Delia Ellsworth", "2027-02-10", postmark: "2027-02-11", title: "Catalog")
   expect tab.is_visible(Refusal.postmark_after_arrival.message)
   tab.type("Postmark, if it has one", "2026-12-31")
   tab.click("Log it")
@@ -129,21 +120,9 @@ fn open_acme(ends: Str = "2026-12-31", mail_dates: [Str] = ["2026-10-15"]) -> Br
   open_with(rented([agreement("2026-10-01", ends, mail_dates)]), "/log")
 }
 
-fn enter_card(tab: BrowserTab, name: Str, arrived: Str, postmark: Str = "") {
-  tab.visit("/log")
-  fill_in(tab, name, arrived, sender: "Acme", title: "Card")
-  tab.type("Postmark, if it has one", postmark)
-}
-
-// Logs it as the form offers it.
-fn log_card(tab: BrowserTab, name: Str, arrived: Str, postmark: Str = "") {
-  enter_card(tab, name, arrived, postmark: postmark)
-  tab.click("Log it")
-}
-
 fn log_two_drops(tab: BrowserTab) {
   for (arrived, postmark) in [("2026-10-19", "2026-10-15"), ("2026-11-02", "2026-10-29")] {
-    for name in [a, b, c] { log_card(tab, name, arrived, postmark: postmark) }
+    for name in [a, b, c] { log_piece(tab, name, arrived, postmark: postmark) }
   }
 }
 
@@ -190,8 +169,8 @@ fn advice(tab: BrowserTab) -> List<Text> { tab.texts(css(".same > *, .forecast")
 test "a repeat starts unticked and says why, and is saved as its preview shows" {
   is_overruled = each(false, true)
   tab = open_acme()
-  log_card(tab, a, "2026-10-19")
-  enter_card(tab, a, "2026-10-23")
+  log_piece(tab, a, "2026-10-19")
+  enter_piece(tab, a, "2026-10-23")
   expect not tab.is_checked(joins_first_card)
   expect advice(tab) == [
     joins_first_card,
@@ -215,10 +194,10 @@ test "a repeat starts unticked and says why, and is saved as its preview shows" 
 
 test "the sentence has each of that decoy's days once, and is only for a repeat in the 21 days" {
   tab = open_acme()
-  log_card(tab, b, "2026-10-19")
-  log_card(tab, a, "2026-10-22", postmark: "2026-10-10")
-  for _ in 0..2 { log_card(tab, a, "2026-10-20") }
-  enter_card(tab, a, "2026-11-09")
+  log_piece(tab, b, "2026-10-19")
+  log_piece(tab, a, "2026-10-22", postmark: "2026-10-10")
+  for _ in 0..2 { log_piece(tab, a, "2026-10-20") }
+  enter_piece(tab, a, "2026-11-09")
   expect tab.texts(css(".same .warning")) == [
     "That mailing already reached this decoy on Oct 20, 2026 and Oct 22, 2026 (postmarked Oct 10, 2026), so this looks like a repeat.",
   ]
@@ -228,8 +207,8 @@ test "the sentence has each of that decoy's days once, and is only for a repeat 
 
 test "a postmark that's typed last still decides the box" {
   tab = open_acme()
-  log_card(tab, a, "2026-10-19", postmark: "2026-10-15")
-  enter_card(tab, a, "2026-10-27")
+  log_piece(tab, a, "2026-10-19", postmark: "2026-10-15")
+  enter_piece(tab, a, "2026-10-27")
   expect not tab.is_checked(joins_first_card)
   tab.type("Postmark, if it has one", "2026-10-15")
   expect tab.is_checked(joins_first_card) and tab.is_visible(already_reached)
@@ -239,7 +218,7 @@ test "a postmark that's typed last still decides the box" {
 
 test "another piece starts ticked for its own mailing, with the warning, though it's a repeat" {
   tab = open_acme()
-  log_card(tab, a, "2026-10-19")
+  log_piece(tab, a, "2026-10-19")
   tab.click("Log another piece")
   tab.type("Addressed to", a)
   tab.type("Arrived", "2026-11-02")
@@ -252,7 +231,7 @@ test "another piece starts ticked for its own mailing, with the warning, though 
 fn open_after_two_cards() -> BrowserTab {
   tab = open_acme()
   for (name, arrived) in [(a, "2026-10-19"), (a, "2026-11-02"), (b, "2026-10-28")] {
-    log_card(tab, name, arrived)
+    log_piece(tab, name, arrived)
   }
 
   tab
@@ -260,7 +239,7 @@ fn open_after_two_cards() -> BrowserTab {
 
 test "the box stays with the mailing that a piece may join, though one that it repeats is nearer" {
   tab = open_after_two_cards()
-  enter_card(tab, b, "2026-11-03")
+  enter_piece(tab, b, "2026-11-03")
   expect tab.is_checked(joins_first_card)
   tab.click(joins_first_card)
   expect not tab.is_checked(joins_first_card) and tab.count(css(".same .warning")) == 0
@@ -283,16 +262,16 @@ test "another piece that's unticked from a mailing that it repeats is offered on
 
 test "two tabs that log two drops for one decoy at once make two mailings" {
   tabs = [open_acme(), open_tab("/log")]
-  enter_card(tabs[0], a, "2026-10-19")
-  enter_card(tabs[1], a, "2026-11-02")
+  enter_piece(tabs[0], a, "2026-10-19")
+  enter_piece(tabs[1], a, "2026-11-02")
   for tab in tabs { tab.click("Log it") }
   for tab in tabs { expect mailing_sizes(tab) == ["1", "1"] }
 }
 
 test "a card that no decoy got twice is still one use" {
   tab = open_acme()
-  log_card(tab, a, "2026-10-19", postmark: "2026-10-15")
-  log_card(tab, b, "2026-11-02", postmark: "2026-10-29")
+  log_piece(tab, a, "2026-10-19", postmark: "2026-10-15")
+  log_piece(tab, b, "2026-11-02", postmark: "2026-10-29")
   expect account(tab) == ["1 of 1", "Allowed"]
 }
 
@@ -304,16 +283,14 @@ test "a repeat that's already logged in a mailing stays there" {
 
   register.merge(2, 1)
   tab = open_with(register, "/log")
-  log_card(tab, b, "2026-11-02")
+  log_piece(tab, b, "2026-11-02")
   expect mailing_sizes(tab) == ["3"]
 }
 
 test "a doubled space, which the page doesn't show, doesn't make a second use" {
   tab = open_acme()
   for (name, title) in [(a, "Fall catalog"), (b, "Fall  catalog")] {
-    tab.visit("/log")
-    fill_in(tab, name, "2026-10-19", sender: "Acme", title: title)
-    tab.click("Log it")
+    log_piece(tab, name, "2026-10-19", title: title)
   }
 
   expect account(tab) == ["1 of 1", "Allowed"]
@@ -329,8 +306,8 @@ test "a sender's mailings are suggested, in whatever case the sender is typed" {
 test "a straggler with the mailing's postmark is the same use, and with another isn't" {
   (postmark, is_same) = each(("2026-10-15", true), ("2026-10-16", false))
   tab = open_acme()
-  log_card(tab, a, "2026-10-17", postmark: "2026-10-15")
-  enter_card(tab, b, "2026-11-10", postmark: postmark)
+  log_piece(tab, a, "2026-10-17", postmark: "2026-10-15")
+  enter_piece(tab, b, "2026-11-10", postmark: postmark)
   expect tab.is_checked("Part of the mailing that first came on Oct 17, 2026") == is_same
   expect tab.is_visible("Together, the 2 pieces point to Acme (R-001).") == is_same
   tab.click("Log it")
@@ -342,8 +319,8 @@ test "a straggler with the mailing's postmark is the same use, and with another 
 
 test "the box still keeps a piece out of the mailing that has its postmark" {
   tab = open_acme()
-  log_card(tab, a, "2026-10-17", postmark: "2026-10-15")
-  enter_card(tab, b, "2026-11-10", postmark: "2026-10-15")
+  log_piece(tab, a, "2026-10-17", postmark: "2026-10-15")
+  enter_piece(tab, b, "2026-11-10", postmark: "2026-10-15")
   tab.click("Part of the mailing that first came on Oct 17, 2026")
   expect tab.is_visible("By itself, this piece points to Acme (R-001).")
   tab.click("Log it")
@@ -352,9 +329,9 @@ test "the box still keeps a piece out of the mailing that has its postmark" {
 
 test "a repeat is kept out, and says why, though the mailing has its postmark" {
   tab = open_acme()
-  log_card(tab, a, "2026-10-17")
-  log_card(tab, b, "2026-10-18", postmark: "2026-10-15")
-  enter_card(tab, a, each("2026-10-30", "2026-11-30"), postmark: "2026-10-15")
+  log_piece(tab, a, "2026-10-17")
+  log_piece(tab, b, "2026-10-18", postmark: "2026-10-15")
+  enter_piece(tab, a, each("2026-10-30", "2026-11-30"), postmark: "2026-10-15")
   expect tab.texts(css(".same .warning"))
     == ["That mailing already reached this decoy on Oct 17, 2026, so this looks like a repeat."]
   tab.click("Log it")
@@ -363,10 +340,10 @@ test "a repeat is kept out, and says why, though the mailing has its postmark" {
 
 test "each piece of two drops goes to the one with its postmark, though the other is nearer" {
   tab = open_acme(mail_dates: ["2026-10-15", "2026-10-29"])
-  log_card(tab, a, "2026-10-19", postmark: "2026-10-15")
-  log_card(tab, a, "2026-11-02", postmark: "2026-10-29")
-  log_card(tab, b, "2026-10-28", postmark: "2026-10-15")
-  log_card(tab, b, "2026-11-15", postmark: "2026-10-29")
+  log_piece(tab, a, "2026-10-19", postmark: "2026-10-15")
+  log_piece(tab, a, "2026-11-02", postmark: "2026-10-29")
+  log_piece(tab, b, "2026-10-28", postmark: "2026-10-15")
+  log_piece(tab, b, "2026-11-15", postmark: "2026-10-29")
   for (id, postmark) in [(1, "Postmarked Oct 15, 2026"), (2, "Postmarked Oct 29, 2026")] {
     tab.visit("/mail/{id}")
     expect tab.texts(css(".postmark")) == [postmark, postmark]
@@ -379,10 +356,10 @@ test "each piece of two drops goes to the one with its postmark, though the othe
 
 test "a repeat that's only in reach by its postmark is pointed out, ahead of a nearer mailing" {
   tab = open_acme()
-  log_card(tab, a, "2026-10-17")
-  log_card(tab, b, "2026-10-18", postmark: "2026-10-15")
-  log_card(tab, c, "2026-11-15")
-  enter_card(tab, a, "2026-12-20", postmark: "2026-10-15")
+  log_piece(tab, a, "2026-10-17")
+  log_piece(tab, b, "2026-10-18", postmark: "2026-10-15")
+  log_piece(tab, c, "2026-11-15")
+  enter_piece(tab, a, "2026-12-20", postmark: "2026-10-15")
   expect not tab.is_checked("Part of the mailing that first came on Oct 17, 2026")
   expect tab.count(css(".same .warning")) == 1
 }

@@ -2,7 +2,7 @@ import test_tabs { BrowserTab, css, open_tab }
 import ../rules/helpers { agreement, piece }
 import ../rules/registers { follow_up, log, one_over, three_rentals, today, usual_start }
 import ./fixture {
-  amend, cards, counts, give, log_on_page, open_with, press_on_rental, saved_text, switch_to,
+  amend, cards, counts, give, log_piece, open_with, press_on_rental, saved_text, switch_to,
 }
 
 with test_tabs
@@ -70,7 +70,7 @@ test "a letter is recorded for just what its draft cited, and the next says when
   expect draft(tab) == [coupon]
   tab.click("Copy the letter")
   expect counts(other) == [1, 0, 1]
-  log_on_page(other, "Flyer", "Adele Abernack", "2026-12-28")
+  log_piece(other, "Adele Abernack", "2026-12-28", title: "Flyer")
   tab.click("Record as sent")
   expect counts(tab) == [1, 1, 1] and tab.has_text(css(".finding"), "Flyer")
   switch_to(tab, :waiting)

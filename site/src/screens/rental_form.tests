@@ -2,20 +2,13 @@ import test_tabs { BrowserTab, css, open_tab, wait }
 import ../rules/helpers { day, piece }
 import ../rules/register { Register }
 import ../rules/registers { autumn, log, rented, three_rentals, with_anglers }
-import ./fixture { open_with, saved_text }
+import ./fixture { amend, enter_rental, log_piece, open_with, saved_text }
 
 with test_tabs
 
-fn fill_in(tab: BrowserTab) {
-  tab.click("Record a rental")
-  tab.type("List", "Gardeners")
-  tab.type("Renter", "Cobb")
-  tab.type("Mail date 1", "2027-04-15")
-}
-
 test "a new rental has the terms that were entered, and three decoys" {
   tab = open_with(three_rentals(), "/rentals")
-  fill_in(tab)
+  enter_rental(tab)
   for _ in 0..2 { tab.click("Add a mailing") }
   tab.type("Mail date 2", "2027-05-01")
   tab.type("Mail date 3", "2027-03-15")
@@ -29,9 +22,7 @@ test "a new rental has the terms that were entered, and three decoys" {
 
 test "a new rental is of the list that was chosen, and to the renter that was" {
   tab = open_with(with_anglers(), "/rentals")
-  fill_in(tab)
-  tab.type("List", "Anglers")
-  tab.type("Renter", "Dunn")
+  enter_rental(tab, renter: "Dunn", list: "Anglers")
   tab.click("Plant the decoys")
   expect tab.texts(css("main > header hgroup > *")) == ["Dunn", "Rental R-005 of Anglers"]
   expect tab.texts(css(".labels small"))
@@ -44,7 +35,7 @@ test "each mistake is explained, and the form keeps what was entered" {
   tab.click("Plant the decoys")
   expect tab.is_visible("Choose the list and the renter.")
   tab.click("Cancel")
-  fill_in(tab)
+  enter_rental(tab)
   for (field, date, refusal) in [
     ("Mail date 1", "", Refusal.no_mail_date),
     ("Mail date 1", "2027-06-01", Refusal.mail_date_outside_term),
@@ -63,7 +54,7 @@ test "each mistake is explained, and the form keeps what was entered" {
 test "two tabs that record a rental at once get different decoys" {
   first = open_with(three_rentals(), "/rentals")
   second = open_tab("/rentals")
-  for tab in [first, second] { fill_in(tab) }
+  for tab in [first, second] { enter_rental(tab) }
   for tab in [first, second] { tab.click("Plant the decoys") }
   expect first.address() == "/rentals/4" and second.address() == "/rentals/5"
   expect first.texts(css("address b")).count(name => second.texts(css("address b")).has(name)) <= 1
@@ -105,7 +96,7 @@ test "amending one rental leaves the others, and their mail, as they were" {
 
 fn verdict_after_new_rental(register: Register, handed_over: Str) -> List<Text> {
   tab = open_with(register, "/rentals")
-  fill_in(tab)
+  enter_rental(tab)
   tab.type("Handed over on", handed_over)
   tab.click("Plant the decoys")
   expect tab.texts(css("h1")) == ["Cobb"]
@@ -147,12 +138,6 @@ fn with_shared_card() -> Register {
   register
 }
 
-fn amend(tab: BrowserTab, field: Str, date: Str) {
-  tab.click("Amend")
-  tab.type(field, date)
-  tab.click("Save")
-}
-
 // Returns each mailing in the question, with its verdict now and afterwards.
 fn listed(tab: BrowserTab) -> List<Text> {
   tab.texts(css(".shifts :is(b, dd)")).chunks(3).map(parts => parts.join(" | "))
@@ -187,11 +172,7 @@ test "a handover that moves past a piece, either way, is only saved once that's 
 test "mail that another tab logs while the question is open has to be agreed to as well" {
   (tab, other) = (open_with(with_shared_card(), "/rentals/1"), open_tab("/log"))
   amend(tab, "Handed over on", "2026-10-12")
-  other.type("Addressed to", "Marlon Pettibone")
-  other.type("Sender, as printed", "Acme")
-  other.type("What it is", "Letter")
-  other.type("Arrived", "2026-10-11")
-  other.click("Log it")
+  log_piece(other, "Marlon Pettibone", "2026-10-11", title: "Letter")
   expect listed(tab) == [card_to_bolt]
   tab.click("Amend it anyway")
   expect listed(tab) == [card_to_bolt, letter_to_nobody]
@@ -234,7 +215,7 @@ test "a yes isn't taken for a verdict that has changed, or for a rental that ano
   number = each(1, 2)
   (tab, other) = (open_with(with_shared_card(), "/rentals/1"), open_tab("/rentals/{number}"))
   amend(tab, "Handed over on", "2026-10-12")
-  amend(other, "Handed over on", "2026-10-11")
+  amend(other, "Handed over on", "2026-10-11", number: number)
   other.click("Amend it anyway")
   tab.click("Amend it anyway")
   if number == 1 {
