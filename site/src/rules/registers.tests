@@ -65,6 +65,14 @@ pub fn one_over() -> Register {
   register
 }
 
+// One of Acme's mailings has been logged as two, under different titles.
+pub fn logged_twice() -> Register {
+  var register = three_rentals()
+  log(edit register, "Acme", "Catalog", piece(2, "2026-10-20"))
+  log(edit register, "Acme", "Fall catalog", piece(1, "2026-10-22"))
+  register
+}
+
 pub fn log(edit register: Register, sender: Str, title: Str, piece: Piece) {
   _ = register.log(Intake { sender, title, piece }, today)
 }

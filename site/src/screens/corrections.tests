@@ -1,18 +1,9 @@
-import test_tabs { BrowserTab, css, open_tab }
+import test_tabs { css, open_tab }
 import ../rules/helpers { piece }
-import ../rules/register { Register }
-import ../rules/registers { log, three_rentals }
-import ./fixture { open_with, saved_text, shown_choices }
+import ../rules/registers { log, logged_twice }
+import ./fixture { open_with }
 
 with test_tabs
-
-// One of Acme's mailings has been logged as two, under different titles.
-fn logged_twice() -> Register {
-  var register = three_rentals()
-  log(edit register, "Acme", "Catalog", piece(2, "2026-10-20"))
-  log(edit register, "Acme", "Fall catalog", piece(1, "2026-10-22"))
-  register
-}
 
 test "merging clears a false extra use, and splitting brings it back" {
   tab = open_with(logged_twice(), "/mail/2")
@@ -116,34 +107,4 @@ test "two tabs that merge the same mailings in opposite ways lose no piece" {
   for tab in tabs {
     expect tab.texts(css("address b")) == ["Marlon Pettibone", "Delia Ellsworth"]
   }
-}
-
-const same_as = "It's the same mailing as"
-
-// Opens the first of three mailings' merge form, and chooses the second.
-fn choose_second_of_three() -> BrowserTab {
-  var register = logged_twice()
-  log(edit register, "Acme", "Postcard", piece(0, "2026-11-20"))
-  tab = open_with(register, "/mail/1")
-  for button in ["Correct", "Merge into another mailing"] { tab.click(button) }
-  tab.type(same_as, "Fall catalog, from Acme, Oct 22, 2026")
-  tab
-}
-
-test "the merge form returns to its prompt if another tab removes the mailing that was chosen" {
-  (tab, other) = (choose_second_of_three(), open_tab("/mail/2"))
-  for button in ["Remove the piece for Marlon Pettibone", "Remove it"] { other.click(button) }
-  expect shown_choices(tab) == ["Choose…"]
-  tab.click("Merge")
-  expect tab.texts(css("form [role=alert]")) == ["Choose the mailing to merge this one into."]
-}
-
-test "a merge is refused if its choice has gone and this tab hadn't heard" {
-  tab = choose_second_of_three()
-  var register = logged_twice()
-  register.merge(2, 1)
-  tab.store(:unsent, "register", saved_text(register), is_heard: false)
-  tab.click("Merge")
-  expect tab.has_text(css("form"), "That's no longer in the register.")
-  expect tab.stored(:unsent, "register") == saved_text(register)
 }

@@ -1,6 +1,7 @@
 // The steps that page tests share. Their registers come from rules/registers.tests.
 import json
 import test_tabs { BrowserTab, css, open_tab }
+import ../books { Saved }
 import ../rules/follow_ups { Status }
 import ../rules/register { Register }
 
@@ -131,4 +132,74 @@ pub fn amend(tab: BrowserTab, field: Str, value: Str, number: Int = 1) {
   tab.click("Amend")
   tab.type(field, value)
   tab.click("Save")
+}
+
+pub fn add_renter(tab: BrowserTab, name: Str = "Dunn") {
+  tab.click("Add a renter")
+  tab.type("Name", name)
+  tab.click("Save")
+}
+
+// Tries to record a rental for the autumn, and returns the decoys' names that are then shown.
+pub fn try_rental(tab: BrowserTab, renter: Str, list: Str = "Gardeners") -> List<Text> {
+  enter_rental(tab, renter: renter, list: list)
+  tab.type("Handed over on", "2026-10-01")
+  tab.type("Last day to mail", "2026-12-31")
+  tab.type("Mail date 1", "2026-10-15")
+  tab.click("Plant the decoys")
+  tab.texts(css("address b"))
+}
+
+pub fn record_rental(tab: BrowserTab, renter: Str, list: Str = "Gardeners") -> List<Text> {
+  names = try_rental(tab, renter, list: list)
+  expect names.size == 3
+  names
+}
+
+pub fn saved_decoys(tab: BrowserTab) -> List<List<Text>> {
+  register = json.decode<Saved>(tab.stored(:unsent, "register") else "").register
+  register.rentals.map(rental => rental.decoys.map(id => register.decoys[id].name))
+}
+
+pub fn take_backup(tab: BrowserTab) -> List<u8> {
+  press_all(tab, "/backup", ["Download a backup"])
+  tab.downloads().last()?.body else panic("nothing was downloaded")
+}
+
+pub fn choose_backup(tab: BrowserTab, bytes: [u8]) {
+  tab.add_file("backup.json", "application/json", bytes)
+  tab.type(css("input[type=file]"), "backup.json")
+}
+
+// Returns the rentals that the question says the backup lacks.
+pub fn ask_to_restore(tab: BrowserTab, bytes: [u8]) -> List<Text> {
+  press_all(tab, "/backup")
+  choose_backup(tab, bytes)
+  expect tab.is_visible("Erase and go on")
+  tab.texts(css("dialog li"))
+}
+
+pub fn restore_backup(tab: BrowserTab, bytes: [u8]) {
+  _ = ask_to_restore(tab, bytes)
+  tab.click("Erase and go on")
+}
+
+pub fn count_in(bytes: [u8], names: [Text]) -> Int { names.count(name => bytes.contains(name)) }
+
+// R-001 to R-003, as a register and a backup were written before restores were recorded.
+pub const saved_long_ago: Str = embed "old_backup.json"
+
+// Opens what an older build wrote, either as a backup or as the browser's saved register.
+pub fn open_old(saved: Str, is_restored: Bool) -> BrowserTab {
+  if not is_restored { return open_saved(saved, "/") }
+  tab = open_tab("/")
+  restore_backup(tab, saved)
+  tab
+}
+
+// Opens a draft for R-001, and returns what it cites.
+pub fn draft(tab: BrowserTab) -> List<Text> {
+  tab.visit("/rentals/1")
+  tab.click("Draft a letter")
+  tab.value("The letter").lines().filter(line => line.starts_with("- ")).map(line => Text(line))
 }
