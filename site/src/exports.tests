@@ -3,9 +3,9 @@ import test_tabs { BrowserTab, css, open_tab }
 import ./rules/helpers { agreement, piece }
 import ./rules/register { Register }
 import ./rules/registers {
-  autumn, follow_up, log, rented, three_rentals, usual_start, with_anglers,
+  autumn, follow_up, log, log_pair, rented, three_rentals, usual_start, with_anglers,
 }
-import ./screens/fixture { open_with }
+import ./screens/fixture { draft, open_with }
 
 with test_tabs
 
@@ -178,6 +178,18 @@ test "an extra or late use ends with its sender, if that isn't the renter" {
     ("Extra use", "Mailed “Letter”. {excess}"),
     ("Extra use", "Mailed “Flyer”. {excess} Its sender is Zed Loans."),
   ]
+}
+
+test "a stranger's mailing that fits the date better is allowed, and the renter's own is extra" {
+  var register = rented([autumn])
+  log_pair(edit register, "Zed Loans", "Flyer", "2026-10-17")
+  log_pair(edit register, "Acme", "Card", "2026-10-22")
+  expect details(register) == [
+    ("Extra use", "Mailed “Card”. The agreement is for 1 use, and the mail shows 2."),
+    ("Other sender", "“Flyer” is within the agreement, but its sender is Zed Loans."),
+  ]
+  expect draft(open_tab("/"))
+    == ["- Extra use: “Card” from Acme, first received on October 22, 2026."]
 }
 
 data Drop { is_strangers: Bool, is_late: Bool }

@@ -5,12 +5,17 @@ import ./books { Saved }
 import ./rules/register { Register }
 import ./rules/registers { autumn, rented, three_rentals, with_anglers }
 import ./screens/fixture {
-  add_renter, ask_to_restore, enter_rental, give, open_saved, open_with, press_all, record_rental,
-  restore_backup, saved_decoys, saved_long_ago, saved_text, shown_choices, take_backup, try_rental,
+  add_renter, ask_to_restore, enter_rental, give, log_piece, open_saved, open_with, press_all,
+  record_rental, restore_backup, saved_decoys, saved_long_ago, saved_text, shown_choices,
+  take_backup, try_rental,
 }
 import ./wording
 
 with test_tabs
+
+fn erasing(rentals: Int, mailings: Int = 0) -> Text {
+  "This erases everything that's here now, including {rentals.with_noun("rental", "rentals")} and {mailings.with_noun("mailing", "mailings")}."
+}
 
 test "a damaged register isn't passed off as the sample, and can be downloaded" {
   tab = open_saved("half a regis", "/")
@@ -24,6 +29,15 @@ test "a change to the sample that stands in for a damaged register doesn't repla
   tab.reload()
   tab.click("Download the damaged register")
   expect tab.downloads()[0].body == "half a regis".bytes
+}
+
+test "while the register is damaged, the backup and the question are the sample's" {
+  sample = take_backup(open_tab("/", browser: "laptop"))
+  tab = open_saved("half a regis", "/")
+  expect take_backup(tab) == sample
+  tab.click("Start empty")
+  expect tab.is_visible(erasing(7, mailings: 10))
+  expect tab.stored(:unsent, "register") == "half a regis"
 }
 
 // Tries each kind of change on the sample, and ends in the form for a new rental.
@@ -110,10 +124,6 @@ test "leaving asks just if it would lose a change, of any kind, and a link never
   expect open_tab("/").browser_messages() == if is_full { ["Leave site?"] } else { [] }
 }
 
-fn erasing(rentals: Int) -> Text {
-  "This erases everything that's here now, including {rentals.with_noun("rental", "rentals")} and 0 mailings."
-}
-
 fn says_out_of_step(tab: BrowserTab) -> Bool {
   tab.count(css(".notice"), showing: "out of step") > 0
 }
@@ -142,6 +152,15 @@ test "a tab with an unsaved change is out of step once another saves, until it's
   expect tab.has_text(css("hgroup"), "It has 4 rentals") and not take_backup(tab).contains("Dunn")
   _ = record_rental(tab, "Cobb")
   expect tab.address() == "/rentals/5"
+}
+
+test "a tab that's out of step counts its own mail, but its question counts what's saved" {
+  tab = open_with_unsaved_renter(rented([autumn]))
+  log_piece(open_tab("/"), "Adele Abernack", "2026-10-19")
+  press_all(tab, "/backup")
+  expect says_out_of_step(tab) and tab.has_text(css("hgroup"), "It has 1 rental and 0 mailings.")
+  tab.click("Start empty")
+  expect tab.is_visible(erasing(1, mailings: 1))
 }
 
 test "a rental that can't be saved is refused, and can be recorded once there's room" {

@@ -48,10 +48,8 @@ pub fn with_anglers() -> Register {
 // Acme's R-001 has had Card, which is mailing 1, and Letter, which is mailing 2 and an extra use.
 pub fn usual_start() -> Register {
   var register = rented([autumn])
-  for (title, arrived) in [("Card", "2026-10-19"), ("Letter", "2026-12-01")] {
-    for decoy in 0..2 { log(edit register, "Acme", title, piece(decoy, arrived)) }
-  }
-
+  log_pair(edit register, "Acme", "Card", "2026-10-19")
+  log_pair(edit register, "Acme", "Letter", "2026-12-01")
   register
 }
 
@@ -75,6 +73,19 @@ pub fn logged_twice() -> Register {
 
 pub fn log(edit register: Register, sender: Str, title: Str, piece: Piece) {
   _ = register.log(Intake { sender, title, piece }, today)
+}
+
+// Logs a mailing that reached the decoys 0 and 1, which name R-001.
+pub fn log_pair(
+  edit register: Register,
+  sender: Str,
+  title: Str,
+  arrived: Str,
+  postmark: Str = "",
+) {
+  for decoy in 0..2 {
+    log(edit register, sender, title, piece(decoy, arrived, postmark: postmark))
+  }
 }
 
 pub fn matters(register: Register) -> List<Matter> {

@@ -7,7 +7,8 @@ import ../rules/registers {
   autumn, log, logged_twice, rented, three_rentals, usual_start, with_anglers,
 }
 import ./fixture {
-  enter_rental, open_with, restore_backup, saved_decoys, saved_text, shown_choices, take_backup,
+  enter_rental, open_with, restore_backup, reword, rows, saved_decoys, saved_text, shown_choices,
+  take_backup,
 }
 
 with test_tabs
@@ -175,4 +176,41 @@ test "a merge is refused if its choice has gone and this tab hadn't heard" {
   tab.click("Merge")
   expect tab.has_text(css("form"), "That's no longer in the register.")
   expect tab.stored(:unsent, "register") == saved_text(register)
+}
+
+test "a chosen renter stays chosen if another tab only changes the case of its name" {
+  (name, is_kept) = each(("COBB", true), ("Cobb Bros", false))
+  (tab, other) = (open_with(rented([autumn]), "/"), open_tab("/renters"))
+  enter_rental(tab, renter: "Cobb")
+  other.click("Edit Cobb")
+  other.type("Name", name)
+  other.click("Save")
+  expect shown_choices(tab) == ["Gardeners", if is_kept { "COBB" } else { "Choose…" }]
+  tab.click("Plant the decoys")
+  if is_kept {
+    expect tab.texts(css("main > header hgroup > *")) == ["COBB", "Rental R-002 of Gardeners"]
+  } else {
+    expect tab.texts(css("form [role=alert]")) == ["Choose the list and the renter."]
+    expect saved_decoys(tab).size == 1
+  }
+}
+
+test "a chosen mailing stays chosen if another tab only changes the case of its wording" {
+  (title, is_kept) = each(("LETTER", true), ("Coupon", false))
+  var register = rented([autumn])
+  log(edit register, "Acme", "Card", piece(0, "2026-10-20"))
+  log(edit register, "Acme", "Letter", piece(1, "2026-10-20"))
+  (tab, other) = (open_with(register, "/mail/1"), open_tab("/"))
+  for button in ["Correct", "Merge into another mailing"] { tab.click(button) }
+  tab.type(same_as, "Letter, from Acme, Oct 20, 2026")
+  reword(other, 2, title)
+  expect shown_choices(tab) == [if is_kept { "LETTER, from Acme, Oct 20, 2026" } else { "Choose…" }]
+  tab.click("Merge")
+  other.visit("/mail")
+  if is_kept {
+    expect rows(other) == ["LETTER Acme | Gardeners | Oct 20, 2026 | 2 | Acme (R-001) | Allowed"]
+  } else {
+    expect tab.texts(css("form [role=alert]")) == ["Choose the mailing to merge this one into."]
+    expect other.texts(css(".row-link")).sorted() == ["Card", "Coupon"]
+  }
 }

@@ -1,7 +1,7 @@
 import test_tabs { BrowserTab, css, open_tab }
 import ../rules/helpers { piece }
 import ../rules/registers { autumn, follow_up, log, rented, usual_start }
-import ./fixture { amend, cards, counts, give, open_with }
+import ./fixture { amend, cards, counts, give, open_with, press_all }
 
 with test_tabs
 
@@ -79,6 +79,23 @@ test "a bill stays with the renter who was billed, and with the label that it wa
   amend(tab, "Last day to mail", "2026-11-01")
   expect counts(tab) == [1, 0, 0] and cards(tab) == ["Late and extra: Acme (R-001)"]
   expect listed(tab, "/mail/2") == [gone_bill]
+}
+
+test "a bill whose check was closed still settles its finding when that comes back" {
+  tab = open_with(usual_start(), "/")
+  give(tab, 1, "Billed", amount: "250")
+  press_all(tab, "/rentals/1", ["Amend", "Add a mailing"])
+  tab.type("Mail date 2", "2026-11-27")
+  tab.click("Save")
+  expect counts(tab) == [1, 0, 0] and cards(tab) == ["Check the bill: Acme (R-001)"]
+  give(tab, 1, "Closed", note: "Refunded")
+  press_all(tab, "/rentals/1", ["Amend", "Remove mail date 2", "Save"])
+  expect counts(tab) == [0, 0, 1]
+  expect listed(tab, "/rentals/1") == [
+    "Mar 1, 2027 | Closed | Check the bill (no longer a finding) “Letter” · Acme (R-001) | Refunded | ",
+    "Mar 1, 2027 | Billed $250.00 | Extra use “Letter” · Acme (R-001) |  | ",
+  ]
+  expect tab.is_visible("Amend") and not tab.is_visible("Draft a letter")
 }
 
 test "a page lists its own follow-ups, and those of untraced mail are on each candidate's" {

@@ -1,6 +1,6 @@
-import test_tabs { css, open_tab }
-import ../rules/helpers { piece }
-import ../rules/registers { follow_up, log, three_rentals, usual_start }
+import test_tabs { BrowserTab, css, open_tab }
+import ../rules/helpers { agreement, piece }
+import ../rules/registers { follow_up, log, log_pair, rented, three_rentals, usual_start }
 import ./fixture { counts, draft, give, log_piece, open_with, switch_to }
 
 with test_tabs
@@ -35,6 +35,45 @@ test "the account and the timeline have each use on its day" {
   expect tab.attribute("Extra use, Dec 10, 2026", "style") == "left: 50%;"
   tab.click("Late and extra, Feb 18, 2027")
   expect tab.texts(css("h1")) == ["Letter"]
+}
+
+// Returns each line of a rental's account, with bars between its parts.
+fn account_lines(tab: BrowserTab, number: Int) -> List<Text> {
+  tab.visit("/rentals/{number}")
+  List.filled_by(tab.count(css(".account li")), line => {
+    tab.texts(css(".account li:nth-child({line + 1}) :is(.two-lines > *, .tag)")).join(" | ")
+  })
+}
+
+test "a postmark that's 7 days early fills its date, and one that's 8 early fills an earlier one" {
+  (postmark, filled, missing) =
+    each(("2026-12-08", "Dec 15", "Oct 15"), ("2026-12-07", "Oct 15", "Dec 15"))
+  var register = rented([agreement("2026-10-01", "2026-12-31", ["2026-10-15", "2026-12-15"])])
+  log_pair(edit register, "Acme", "Card", "2026-12-10", postmark: postmark)
+  expect account_lines(open_with(register, "/"), 1).sorted() == [
+    "Card | It counts as the mailing agreed for {filled}, 2026. | Allowed",
+    "No decoy arrived for the mailing agreed for {missing}, 2026. | Never arrived",
+  ]
+}
+
+fn unconfirmed(title: Str, agreed: Str) -> Text {
+  "{title} | The mailing agreed for {agreed}, 2026 may have come, but can't be traced to this rental. | Unconfirmed"
+}
+
+test "untraced mail excuses the dates that it's on schedule for, and one of each candidate's" {
+  var register = rented([
+    agreement("2026-10-01", "2026-12-31", ["2026-10-15", "2026-10-29", "2026-11-12"]),
+    agreement("2026-10-01", "2026-12-31", ["2026-12-20"]),
+  ])
+  log(edit register, "Acme", "Card", piece(0, "2026-10-31"))
+  log(edit register, "Acme", "Catalog", piece(0, "2026-11-11"))
+  tab = open_with(register, "/")
+  expect account_lines(tab, 1) == [
+    unconfirmed("Card", "Oct 15"),
+    unconfirmed("Catalog", "Oct 29"),
+    "No decoy arrived for the mailing agreed for Nov 12, 2026. | Never arrived",
+  ]
+  expect account_lines(tab, 2) == [unconfirmed("Catalog", "Dec 20")]
 }
 
 test "an address that has no rental says so" {
