@@ -1,7 +1,8 @@
 // A mail house's register of rented lists and the decoys that are planted in them.
 //
-// rules/ has the rules and their claims, books.stet has the state, and each screen that's imported
-// here has an address. parts/ has the views that screens share.
+// rules/ has the rules and their claims. Screens read books.stet and change it through
+// changes.stet, and saving.stet keeps it in the browser. Each screen that's imported here has an
+// address, and parts/ has the views that screens share.
 import calls { CallError }
 import ./screens/backup
 import ./screens/findings

@@ -3,6 +3,7 @@ import browser
 import csv
 import locale
 import ./books
+import ./calendar
 import ./parts/stamps
 import ./report
 import ./rules/docket { Matter }
@@ -40,7 +41,7 @@ pub fn findings_file() -> File {
   }
 
   // Excel needs this mark to read the file as UTF-8.
-  File(["\u{feff}{sheet.take_text()}"], "findings-{books.today}.csv")
+  File(["\u{feff}{sheet.take_text()}"], "findings-{calendar.today}.csv")
 }
 
 // The letter has no decoy's name, or the renter could strike that from their copy.

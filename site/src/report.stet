@@ -1,5 +1,6 @@
 // Puts everything that needs attention into words.
 import ./books
+import ./calendar
 import ./parts/stamps { Mark, Tone }
 import ./rules/docket { Matter }
 import ./rules/follow_ups { Status }
@@ -46,7 +47,7 @@ fn item_for(matter: Matter) -> Item {
 
   Item {
     matter,
-    status: matter.status(books.today),
+    status: matter.status(calendar.today),
     topic: topic_of(subject),
     mark: stamps.of_subject(subject),
     headline,

@@ -1,8 +1,5 @@
 // What happens when the saved register is damaged, a save fails, or two tabs fall out of step.
-import json
 import test_tabs { BrowserTab, css, open_tab }
-import ./books { Saved }
-import ./rules/register { Register }
 import ./rules/registers { autumn, rented, three_rentals, with_anglers }
 import ./screens/fixture {
   add_renter, ask_to_restore, enter_rental, give, log_piece, open_saved, open_with, press_all,

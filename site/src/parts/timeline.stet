@@ -2,6 +2,7 @@
 import icons { Icon }
 import locale
 import ../books
+import ../calendar
 import ../rules/audit { Entry, Standing }
 import ../rules/records { RentalId }
 import ../rules/span { Span }
@@ -62,8 +63,8 @@ view Lane(id: RentalId, shown: Span) {
       if agreement.ends >= shown.first {
         <i class="term" style.left="{from}%" style.width="{to - from}%"></i>
       }
-      if shown.has(books.today) {
-        <i class="today" style.left="{shown.percent(books.today)}%"></i>
+      if shown.has(calendar.today) {
+        <i class="today" style.left="{shown.percent(calendar.today)}%"></i>
       }
       for position, entry in books.review.accounts[id] if shown.has(entry.date()) key position {
         <Pin id={id} entry={entry} at={shown.percent(entry.date())}/>

@@ -5,8 +5,10 @@ import router
 import uploads
 import widgets/dialog
 import widgets/toasts
-import ../books { Saved }
+import ../books
+import ../calendar
 import ../rules/register { Register }
+import ../saving { Saved }
 import ../wording
 import ./layout { Layout }
 
@@ -53,7 +55,9 @@ pub view Backup() at "/backup" in Layout {
       <p>"Erase all that's here, and begin with nothing or with the sample."</p>
       <div class="row">
         <button on.click={start_empty()}>"Start empty"</button>
-        <button on.click={offer(books.first_visit(), "Load the sample?")}>"Load the sample"</button>
+        <button on.click={offer(saving.first_visit(), "Load the sample?")}>
+          "Load the sample"
+        </button>
       </div>
     </div>
   </div>
@@ -61,10 +65,10 @@ pub view Backup() at "/backup" in Layout {
 
 // This is at the top of every screen, whenever what's shown isn't the person's own saved register.
 pub view StorageNotice() {
-  if books.has_save_failed {
+  if saving.has_failed {
     <div class="notice" data-tone="bad" role="alert">
       <span>
-        if books.is_out_of_step {
+        if saving.is_out_of_step {
           "This tab is out of step with another, and needs reloading. That will lose its unsaved changes, so download a backup first."
         } else {
           "This browser couldn't save the last change. Download a backup before you close the page."
@@ -72,19 +76,19 @@ pub view StorageNotice() {
       </span>
       <button class="small" on.click={download_backup()}>"Download it now"</button>
     </div>
-  } else if books.is_unreadable {
+  } else if saving.is_unreadable {
     <div class="notice" data-tone="bad" role="alert">
       <span>
         "The saved register is damaged, so this is the sample. Keep a copy of it, and then restore a backup."
       </span>
       <button
         class="small"
-        on.click={Files.download(File([books.unreadable_text()], "damaged-register.json"))}
+        on.click={Files.download(File([saving.unreadable_text()], "damaged-register.json"))}
       >
         "Download the damaged register"
       </button>
     </div>
-  } else if books.is_sample {
+  } else if saving.current.is_sample {
     <div class="notice" data-tone="quiet">
       <span>
         "This is a sample. Each rented copy of a list hides three invented names, and their mail shows who used it."
@@ -100,9 +104,9 @@ fn contents(register: Register) -> Text {
 
 // One with a flaw is still downloaded, since it may be the only copy and can be mended by hand.
 fn download_backup() {
-  text = books.backup()
-  Files.download(File([text], "decoy-register-{books.today}.json"))
-  _ = books.read_backup(text) catch flaw {
+  text = saving.backup()
+  Files.download(File([text], "decoy-register-{calendar.today}.json"))
+  _ = saving.read_backup(text) catch flaw {
     toasts.show("{flaw.reason}, so it can't be restored until that's put right.", kind: :error)
   }
 }
@@ -111,7 +115,7 @@ action restore(file: File) {
   skip if running
 
   text = await Files.read_text(file) else ""
-  saved = books.read_backup(text) catch flaw {
+  saved = saving.read_backup(text) catch flaw {
     return toasts.show("{flaw.reason}, so nothing was changed.", kind: :error)
   }
 
@@ -123,7 +127,7 @@ fn start_empty() {
 }
 
 fn offer(saved: Saved, question: Str, is_backup: Bool = false) {
-  books.catch_up()
+  saving.catch_up()
   @offered = Offer { saved, question, is_backup }
 }
 
@@ -131,7 +135,7 @@ fn offer(saved: Saved, question: Str, is_backup: Bool = false) {
 // place.
 pub view ReplaceDialog() {
   Offer { saved, question, is_backup } = @offered else return
-  erased = books.last_saved()
+  erased = saving.last_saved()
 
   <dialog.AlertDialog class="confirm" aria-label={question} on.close={@offered = none}>
     <h2>{question}</h2>
@@ -144,7 +148,7 @@ pub view ReplaceDialog() {
       <button
         class="danger"
         on.click={
-          books.replace_all(saved)
+          saving.replace_all(saved)
           @offered = none
           router.push("/")
         }

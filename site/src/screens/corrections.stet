@@ -6,6 +6,7 @@ import widgets/dialog
 import widgets/menus
 import widgets/toasts
 import ../books
+import ../changes
 import ../parts/forms { FormDialog }
 import ../rules/choices { ChosenMailing }
 import ../rules/records { MailingId, Piece }
@@ -37,7 +38,7 @@ view RewordForm(case: Case, on.close) {
   var problem: Refusal? = none
 
   fn save() {
-    books.reword(case.id, @sender.trim(), @title.trim(), @was)
+    changes.reword(case.id, @sender.trim(), @title.trim(), @was)
     on.close()
   }
 
@@ -75,7 +76,7 @@ view MergeForm(case: Case, on.close) {
 
   fn save() {
     chosen = @into else fail Refusal.no_other_mailing
-    books.merge(@from, chosen)
+    changes.merge(@from, chosen)
     toasts.show("The two are now one mailing.", kind: :success)
     router.replace(wording.mailing_address(chosen.id))
   }
@@ -133,7 +134,7 @@ fn split_off(id: MailingId, piece: Piece) {
     return
   }
 
-  begun = books.split_off(id, piece) catch refusal {
+  begun = changes.split_off(id, piece) catch refusal {
     return toasts.show(refusal.message, kind: :error)
   }
 
@@ -151,6 +152,9 @@ fn remove(id: MailingId, piece: Piece) {
     return
   }
 
-  books.remove_piece(id, piece) catch refusal { return toasts.show(refusal.message, kind: :error) }
+  changes.remove_piece(id, piece) catch refusal {
+    return toasts.show(refusal.message, kind: :error)
+  }
+
   if not books.register.mailings.has(id) { router.replace("/mail") }
 }

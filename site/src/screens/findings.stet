@@ -3,6 +3,7 @@ import icons { Icon }
 import locale
 import widgets/tabs
 import ../books
+import ../calendar
 import ../exports
 import ../parts/stamps { Mark, Stamp, Tag, Tone }
 import ../parts/timeline { Timeline }
@@ -27,7 +28,7 @@ view Overview() {
   <header>
     <hgroup>
       <h1>"Findings"</h1>
-      <p>"What the decoys' mail shows, as of {locale.date(books.today, :long)}."</p>
+      <p>"What the decoys' mail shows, as of {locale.date(calendar.today, :long)}."</p>
     </hgroup>
     <div class="row">
       <button class="ghost wide-only" on.click={Window.print()}>
@@ -134,12 +135,12 @@ view Card(item: Item, is_folded: Bool, on.follow_up) {
 }
 
 view Calendar() {
-  live window = span.around(books.today, 365, 120)
+  live window = span.around(calendar.today, 365, 120)
   live current = books.register.current_ids()
   live in_window = @current.filter(id => span_of(id).within(@window) is not none)
   live rentals = @in_window[max(0, @in_window.size - max_lanes)..].reversed()
 
-  if span.covering(@rentals.map(id => span_of(id)), books.today).within(@window) is some(shown)
+  if span.covering(@rentals.map(id => span_of(id)), calendar.today).within(@window) is some(shown)
       and not @rentals.is_empty() {
     <section>
       <hgroup>

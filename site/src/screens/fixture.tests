@@ -1,9 +1,9 @@
 // The steps that page tests share. Their registers come from rules/registers.tests.
 import json
 import test_tabs { BrowserTab, css, open_tab }
-import ../books { Saved }
 import ../rules/follow_ups { Status }
 import ../rules/register { Register }
+import ../saving { Saved }
 
 pub fn saved_text(register: Register) -> Text { "\{\"register\":{json.encode(register)}}" }
 

@@ -1,7 +1,8 @@
 // The form that follows up a finding.
 import time { Date }
 import widgets/toasts
-import ../books
+import ../calendar
+import ../changes
 import ../parts/forms { FormDialog }
 import ../parts/stamps { Tag }
 import ../report { Item }
@@ -19,7 +20,7 @@ table Choice | label: Str   | step: Step {
 pub view FollowUpForm(item: Item, on.close) {
   live choices = Choice.all.filter(it => it.step.suits(item.matter.subject))
   var choice = @choices[0]
-  var date: Date? = some(books.today)
+  var date: Date? = some(calendar.today)
   var amount = ""
   var note = ""
   var problem: Refusal? = none
@@ -31,7 +32,7 @@ pub view FollowUpForm(item: Item, on.close) {
       @choice.step
     }
 
-    books.follow_up([item.matter], @date else fail Refusal.no_date, step, @note.trim())
+    changes.follow_up([item.matter], @date else fail Refusal.no_date, step, @note.trim())
     toasts.show("The follow-up is recorded.", kind: :success)
     on.close()
   }

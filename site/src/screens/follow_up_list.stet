@@ -7,6 +7,7 @@ import extra/data_table
 import widgets/dialog
 import widgets/toasts
 import ../books
+import ../changes
 import ../parts/stamps
 import ../rules/follow_ups { Filed, FollowUp }
 import ../rules/records { FollowUpId }
@@ -110,5 +111,5 @@ fn remove(filed: Filed) {
     return
   }
 
-  books.remove_follow_up(filed) catch refusal { toasts.show(refusal.message, kind: :error) }
+  changes.remove_follow_up(filed) catch refusal { toasts.show(refusal.message, kind: :error) }
 }

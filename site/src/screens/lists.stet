@@ -2,6 +2,7 @@
 import icons { Icon }
 import locale
 import ../books
+import ../changes
 import ../parts/forms { EditButton, Editing, FormDialog }
 import ../rules/records { DecoyId, ListId, MailingList }
 import ../rules/refusal { Refusal }
@@ -89,7 +90,11 @@ pub view ListForm(id: ListId?, on.close) {
   var problem: Refusal? = none
 
   fn save() {
-    books.save_list(MailingList { name: @draft.name.trim(), owner: @draft.owner.trim() }, id, @was)
+    changes.save_list(
+      MailingList { name: @draft.name.trim(), owner: @draft.owner.trim() },
+      id,
+      @was,
+    )
     on.close()
   }
 

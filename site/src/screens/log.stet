@@ -4,6 +4,8 @@ import router
 import time { Date }
 import widgets/toasts
 import ../books
+import ../calendar
+import ../changes
 import ../parts/envelope { Envelope }
 import ../parts/forms { Problem, SuggestingField }
 import ../rules/records { DecoyId, Mailing, MailingId, Piece }
@@ -37,7 +39,7 @@ view LogForm(like: MailingId?) {
   var addressee = ""
   var sender = mailing_at(like)?.sender else ""
   var title = mailing_at(like)?.title else ""
-  var arrived: Date? = books.today
+  var arrived: Date? = calendar.today
   var postmark: Date? = none
   var problem: Refusal? = none
   var grouping: Grouping = if like is some(id) { :part_of(id) } else { :by_date }
@@ -55,7 +57,7 @@ view LogForm(like: MailingId?) {
   fn save() {
     if @decoy is none { fail Refusal.unknown_decoy }
     entered = @intake else fail Refusal.no_arrival
-    id = books.log(entered, @grouping)
+    id = changes.log(entered, @grouping)
 
     // The next screen may take a moment, and a second press mustn't log the piece again.
     @addressee = ""

@@ -1,6 +1,7 @@
 // The staff's mailboxes, each with the names that its keeper has to watch for.
 import icons { Icon }
 import ../books
+import ../changes
 import ../parts/forms { EditButton, Editing, FormDialog }
 import ../rules/records { Mailbox, MailboxId, decoys_per_rental }
 import ../rules/refusal { Refusal }
@@ -70,7 +71,7 @@ pub view MailboxForm(id: MailboxId?, on.close) {
       town: @draft.town.trim(),
     }
 
-    books.save_mailbox(mailbox, id, @was)
+    changes.save_mailbox(mailbox, id, @was)
     on.close()
   }
 

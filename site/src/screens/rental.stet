@@ -4,6 +4,8 @@ import locale
 import widgets/dialog
 import widgets/toasts
 import ../books
+import ../calendar
+import ../changes
 import ../exports
 import ../parts/envelope { Address }
 import ../parts/forms { Problem }
@@ -50,13 +52,13 @@ view RentalFile(id: RentalId) {
         <button id="archiving" on.click={set_archived(id, false)}>
           <Icon name={icons.archive_restore}/>"Bring back"
         </button>
-      } else if agreement.is_over(books.today) {
+      } else if agreement.is_over(calendar.today) {
         <button id="archiving" on.click={set_archived(id, true)}>
           <Icon name={icons.archive}/>"Archive"
         </button>
       }
       <button on.click={@is_amending = true}><Icon name={icons.pencil}/>"Amend"</button>
-      if not unsettled_breaches(books.docket, id, books.today).is_empty() {
+      if not unsettled_breaches(books.docket, id, calendar.today).is_empty() {
         <button class="primary" on.click={@is_writing = true}>
           <Icon name={icons.pen_line}/>"Draft a letter"
         </button>
@@ -95,7 +97,7 @@ view RentalFile(id: RentalId) {
 
 // Each way has its own button, so that a double click can't undo itself. The focus has to follow.
 fn set_archived(id: RentalId, is_archived: Bool) {
-  (if is_archived { books.archive(id) } else { books.bring_back(id) }) catch refusal {
+  (if is_archived { changes.archive(id) } else { changes.bring_back(id) }) catch refusal {
     return toasts.show(refusal.message, kind: :error)
   }
 
@@ -146,12 +148,12 @@ view AccountLine(id: RentalId, entry: Entry) {
 
 view Letter(id: RentalId, on.close) {
   // More can come up while the draft is open, and isn't in it.
-  var cited = unsettled_breaches(books.docket, id, books.today)
+  var cited = unsettled_breaches(books.docket, id, calendar.today)
   var text = exports.letter(id, @cited)
   var problem: Refusal? = none
 
   fn record_as_sent() {
-    books.follow_up(@cited, books.today, :written_to, "")
+    changes.follow_up(@cited, calendar.today, :written_to, "")
     toasts.show("The letter is recorded as sent.", kind: :success)
     on.close()
   }

@@ -5,6 +5,8 @@ import router
 import time { Date }
 import widgets/toasts
 import ../books
+import ../calendar
+import ../changes
 import ../parts/forms { FormDialog }
 import ../rules/choices { Chosen }
 import ../rules/records { Agreement, Rental, RentalId, RenterId }
@@ -25,11 +27,11 @@ pub view RentalForm(id: RentalId?, on.close) {
     name: wording.renter_of(saved),
   })
 
-  var starts: Date? = some(@was?.agreement.starts else books.today)
+  var starts: Date? = some(@was?.agreement.starts else calendar.today)
   var ends: Date? = if @was?.agreement is some(terms) {
     terms.ends
   } else {
-    books.today.plus_days(usual_term_days)
+    calendar.today.plus_days(usual_term_days)
   }
 
   var mail_dates = first_rows(@was)
@@ -41,14 +43,14 @@ pub view RentalForm(id: RentalId?, on.close) {
     party = @renter else fail Refusal.no_parties
     if id is some(saved) {
       agreement = agreement_from(party.id, @starts, @ends, @mail_dates)
-      books.amend(saved, agreement, party.name, @was, agreed) catch :not_agreed {
+      changes.amend(saved, agreement, party.name, @was, agreed) catch :not_agreed {
         @question = Question(saved, agreement, is_asked_again: not agreed.is_empty())
         return
       }
     } else {
       chosen = @list else fail Refusal.no_parties
       agreement = agreement_from(party.id, @starts, @ends, @mail_dates)
-      added = books.add_rental(chosen, agreement, party.name)
+      added = changes.add_rental(chosen, agreement, party.name)
       toasts.show("{wording.rental_code(added)} has its decoys.", kind: :success)
       router.push(wording.rental_address(added))
     }

@@ -2,6 +2,7 @@ import fields
 import icons { Icon }
 import extra/data_table { DataTable }
 import ../books
+import ../changes
 import ../parts/forms { EditButton, Editing, FormDialog }
 import ../rules/follow_ups { Filed, Usd, total_billed }
 import ../rules/records { Renter, RenterId }
@@ -85,7 +86,7 @@ pub view RenterForm(id: RenterId?, on.close) {
 
   fn save() {
     renter = Renter { name: @draft.name.trim(), contact: @draft.contact.trim() }
-    books.save_renter(renter, id, @was)
+    changes.save_renter(renter, id, @was)
     on.close()
   }
 
