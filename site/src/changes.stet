@@ -1,83 +1,54 @@
 // What each form may change, and what it has to find as it was. The rules themselves are the
 // register's, and saving.stet saves the result.
-import browser
 import time { Date }
 import ./calendar
-import ./rules/choices { Chosen, ChosenMailing }
+import ./rules/choices { Chosen, ChosenMailing, Terms }
 import ./rules/docket { Matter }
 import ./rules/follow_ups { Filed, Step }
 import ./rules/records {
-  Agreement, ListId, Mailbox, MailboxId, Mailing, MailingId, MailingList, Piece, Rental, RentalId,
-  Renter, RenterId,
+  ListId, Mailbox, MailboxId, Mailing, MailingId, MailingList, Piece, Rental, RentalId, Renter,
+  RenterId,
 }
 import ./rules/refusal { Refusal }
-import ./rules/register { Grouping, Intake, Register, Shift }
+import ./rules/register { Grouping, Intake, Shift }
 import ./saving
 
-// A form saves all of its fields, which would undo anything that another tab has done to them. So
-// each edit says what its record `was` when the form opened. The register reports one that's gone.
-fn check_unchanged<T: Equal>(now: T?, was: T?) {
-  if now is not none and now != was { fail Refusal.changed_elsewhere }
-}
-
-// The agreement has the renter's id, and `name` is the one that the person chose.
-fn check_renter(register: Register, agreement: Agreement, name: Str) {
-  renter = Chosen { id: agreement.renter, name }
-  if not renter.is_among(register.renters.map(it => it.name)) { fail Refusal.not_found }
+pub fn save_list(list: MailingList, id: ListId?, was: MailingList?) {
+  saving.change(it => it.save_list(list, id: checked_id(it.lists, id, was)))
 }
 
 pub fn save_renter(renter: Renter, id: RenterId?, was: Renter?) {
-  saving.change(it => {
-    if id is some(saved) { check_unchanged(it.renters.get(saved), was) }
-    it.save_renter(renter, id: id)
-  })
+  saving.change(it => it.save_renter(renter, id: checked_id(it.renters, id, was)))
 }
 
 pub fn save_mailbox(mailbox: Mailbox, id: MailboxId?, was: Mailbox?) {
-  saving.change(it => {
-    if id is some(saved) { check_unchanged(it.mailboxes.get(saved), was) }
-    it.save_mailbox(mailbox, id: id)
-  })
-}
-
-pub fn log(intake: Intake, grouping: Grouping) -> MailingId {
-  date = calendar.today
-  saving.change(it => it.log(intake, date, grouping: grouping))
-}
-
-pub fn save_list(list: MailingList, id: ListId?, was: MailingList?) {
-  saving.change(it => {
-    if id is some(saved) { check_unchanged(it.lists.get(saved), was) }
-    it.save_list(list, id: id)
-  })
+  saving.change(it => it.save_mailbox(mailbox, id: checked_id(it.mailboxes, id, was)))
 }
 
 // Another tab could give out an unsaved rental's decoys again, so one that can't be saved is
 // refused.
-pub fn add_rental(list: Chosen, agreement: Agreement, renter_name: Str) -> RentalId {
+pub fn add_rental(list: Chosen, terms: Terms) -> RentalId {
   claim if succeeds { Storage.set_if_unchanged returned true }
 
   (date, seed) = (calendar.today, u32(Random.below(1 << 32)))
   added = saving.change_if_saved(it => {
-    if not list.is_among(it.lists.map(each => each.name)) { fail Refusal.not_found }
-    check_renter(it, agreement, renter_name)
-    it.add_rental(list.id, agreement, date, seed)
+    check_chosen(list, it.lists.map(each => each.name))
+    check_chosen(terms.renter, it.renters.map(each => each.name))
+    it.add_rental(list.id, terms.agreement(), date, seed)
   })
 
   added else fail Refusal.rental_not_saved
 }
 
-pub fn amend(id: RentalId, agreement: Agreement, renter_name: Str, was: Rental?, agreed: [Shift]) {
+pub fn amend(id: RentalId, terms: Terms, was: Rental?, agreed: [Shift]) {
   date = calendar.today
   saving.change(it => {
     // The form doesn't save whether the rental is archived, so it can't undo that.
     check_unchanged(it.rentals.get(id).map(unarchived), was.map(unarchived))
-    check_renter(it, agreement, renter_name)
-    it.amend(id, agreement, date, agreed: agreed)
+    check_chosen(terms.renter, it.renters.map(each => each.name))
+    it.amend(id, terms.agreement(), date, agreed: agreed)
   })
 }
-
-fn unarchived(rental: Rental) -> Rental { Rental { ..rental, is_archived: false } }
 
 pub fn archive(id: RentalId) {
   date = calendar.today
@@ -85,6 +56,11 @@ pub fn archive(id: RentalId) {
 }
 
 pub fn bring_back(id: RentalId) { saving.change(it => it.bring_back(id)) }
+
+pub fn log(intake: Intake, grouping: Grouping) -> MailingId {
+  date = calendar.today
+  saving.change(it => it.log(intake, date, grouping: grouping))
+}
 
 pub fn reword(id: MailingId, sender: Str, title: Str, was: Mailing) {
   saving.change(it => {
@@ -114,3 +90,21 @@ pub fn follow_up(seen: [Matter], date: Date, step: Step, note: Str) {
 }
 
 pub fn remove_follow_up(filed: Filed) { saving.change(it => it.remove_follow_up(filed)) }
+
+// A form saves all of its fields, which would undo anything that another tab has done to them. So
+// each edit says what its record `was` when the form opened. The register reports one that's gone.
+fn check_unchanged<T: Equal>(now: T?, was: T?) {
+  if now is not none and now != was { fail Refusal.changed_elsewhere }
+}
+
+// Returns the id of the record that's being edited, if that's unchanged, and none for a new one.
+fn checked_id<T: Equal + Copy>(records: [T], id: Size?, was: T?) -> Size? {
+  check_unchanged(records.get(try id), was)
+  id
+}
+
+fn check_chosen(chosen: Chosen, names: [Text]) {
+  if not chosen.is_among(names) { fail Refusal.not_found }
+}
+
+fn unarchived(rental: Rental) -> Rental { Rental { ..rental, is_archived: false } }

@@ -8,8 +8,8 @@ import ../books
 import ../calendar
 import ../changes
 import ../parts/forms { FormDialog }
-import ../rules/choices { Chosen }
-import ../rules/records { Agreement, Rental, RentalId, RenterId }
+import ../rules/choices { Chosen, Terms }
+import ../rules/records { Rental, RentalId }
 import ../rules/refusal { Refusal }
 import ../rules/register { Shift }
 import ../wording
@@ -28,8 +28,8 @@ pub view RentalForm(id: RentalId?, on.close) {
   })
 
   var starts: Date? = some(@was?.agreement.starts else calendar.today)
-  var ends: Date? = if @was?.agreement is some(terms) {
-    terms.ends
+  var ends: Date? = if @was?.agreement is some(agreement) {
+    agreement.ends
   } else {
     calendar.today.plus_days(usual_term_days)
   }
@@ -40,17 +40,15 @@ pub view RentalForm(id: RentalId?, on.close) {
 
   fn save(agreed: [Shift]) {
     (@problem, @question) = (none, none)
-    party = @renter else fail Refusal.no_parties
     if id is some(saved) {
-      agreement = agreement_from(party.id, @starts, @ends, @mail_dates)
-      changes.amend(saved, agreement, party.name, @was, agreed) catch :not_agreed {
-        @question = Question(saved, agreement, is_asked_again: not agreed.is_empty())
+      terms = terms_from(@renter, @starts, @ends, @mail_dates)
+      changes.amend(saved, terms, @was, agreed) catch :not_agreed {
+        @question = Question(saved, terms.agreement(), is_asked_again: not agreed.is_empty())
         return
       }
     } else {
       chosen = @list else fail Refusal.no_parties
-      agreement = agreement_from(party.id, @starts, @ends, @mail_dates)
-      added = changes.add_rental(chosen, agreement, party.name)
+      added = changes.add_rental(chosen, terms_from(@renter, @starts, @ends, @mail_dates))
       toasts.show("{wording.rental_code(added)} has its decoys.", kind: :success)
       router.push(wording.rental_address(added))
     }
@@ -158,13 +156,13 @@ view MailDates(edit rows: List<MailDate>, can_be_empty: Bool) {
 }
 
 fn first_rows(rental: Rental?) -> List<MailDate> {
-  terms = rental?.agreement else return [MailDate { row: 0, date: none }]
-  List.filled_by(terms.mail_dates.size, row => MailDate { row, date: terms.mail_dates[row] })
+  dates = rental?.agreement.mail_dates else return [MailDate { row: 0, date: none }]
+  List.filled_by(dates.size, row => MailDate { row, date: dates[row] })
 }
 
-fn agreement_from(renter: RenterId, starts: Date?, ends: Date?, rows: [MailDate]) -> Agreement {
-  Agreement {
-    renter,
+fn terms_from(renter: Chosen?, starts: Date?, ends: Date?, rows: [MailDate]) -> Terms {
+  Terms {
+    renter: renter else fail Refusal.no_parties,
     starts: starts else fail Refusal.no_term,
     ends: ends else fail Refusal.no_term,
     mail_dates: rows.map(row => row.date else fail Refusal.no_mail_date).sorted(),

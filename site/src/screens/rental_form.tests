@@ -1,5 +1,6 @@
 import test_tabs { BrowserTab, css, open_tab, wait }
 import ../rules/helpers { day, piece }
+import ../rules/records { Agreement }
 import ../rules/register { Register }
 import ../rules/registers { autumn, log, rented, three_rentals, with_anglers }
 import ./fixture { amend, enter_rental, log_piece, open_with, saved_text }
