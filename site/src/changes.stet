@@ -3,7 +3,7 @@
 import time { Date }
 import ./calendar
 import ./rules/choices { Chosen, ChosenMailing, Terms }
-import ./rules/docket { Matter }
+import ./rules/docket { Finding }
 import ./rules/follow_ups { Filed, Step }
 import ./rules/records {
   ListId, Mailbox, MailboxId, Mailing, MailingId, MailingList, Piece, Rental, RentalId, Renter,
@@ -84,7 +84,7 @@ pub fn split_off(id: MailingId, piece: Piece) -> MailingId {
 
 pub fn remove_piece(id: MailingId, piece: Piece) { saving.change(it => it.remove_piece(id, piece)) }
 
-pub fn follow_up(seen: [Matter], date: Date, step: Step, note: Str) {
+pub fn follow_up(seen: [Finding], date: Date, step: Step, note: Str) {
   now = calendar.today
   saving.change(it => it.follow_up(seen, date, step, note, now))
 }

@@ -6,7 +6,7 @@ import ./books
 import ./calendar
 import ./parts/stamps
 import ./report
-import ./rules/docket { Matter }
+import ./rules/docket { Finding }
 import ./rules/follow_ups { last_written, total_billed }
 import ./rules/records { RentalId }
 import ./rules/redaction { Redactor }
@@ -28,15 +28,15 @@ pub fn decoys_file(id: RentalId) -> File {
 pub fn findings_file() -> File {
   var sheet = csv.Writer.for_people(',')
   sheet.write_row(["Date", "Finding", "List", "About", "Detail", "Status", "Billed"])
-  for item in report.items {
+  for worded in report.findings {
     sheet.write_row([
-      "{item.matter.date}",
-      item.mark.label,
-      item.list,
-      item.headline,
-      item.detail,
-      item.status.label,
-      total_billed(item.matter.history)?.text() else "",
+      "{worded.finding.date}",
+      worded.mark.label,
+      worded.list,
+      worded.headline,
+      worded.detail,
+      worded.status.label,
+      total_billed(worded.finding.history)?.text() else "",
     ])
   }
 
@@ -45,7 +45,7 @@ pub fn findings_file() -> File {
 }
 
 // The letter has no decoy's name, or the renter could strike that from their copy.
-pub fn letter(id: RentalId, breaches: [Matter]) -> Text {
+pub fn letter(id: RentalId, breaches: [Finding]) -> Text {
   agreement = books.register.rentals[id].agreement
   renter = books.register.renters[agreement.renter]
   addressee = if renter.contact.is_empty() { renter.name } else { renter.contact }
@@ -67,7 +67,7 @@ pub fn letter(id: RentalId, breaches: [Matter]) -> Text {
     """
 }
 
-fn cite(breach: Matter, redactor: Redactor) -> Text {
+fn cite(breach: Finding, redactor: Redactor) -> Text {
   mailing = books.register.mailings[breach.subject.mailing() else panic("a use has a mailing")]
   (title, sender) = (redactor.redact(mailing.title), redactor.redact(mailing.sender))
   reminder = if last_written(breach.history) is some(date) {

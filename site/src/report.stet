@@ -2,7 +2,7 @@
 import ./books
 import ./calendar
 import ./parts/stamps { Mark, Tone }
-import ./rules/docket { Matter }
+import ./rules/docket { Finding }
 import ./rules/follow_ups { Status }
 import ./rules/records { RentalId }
 import ./rules/subject { Subject, Use }
@@ -22,8 +22,9 @@ table topic_of(subject: Subject) -> Topic {
   :unconfirmed(_) or :other_sender(_, _) or :bill(_, _) => :to_check
 }
 
-pub data Item {
-  matter: Matter,
+// A finding as its card and its row of the download give it.
+pub data WordedFinding {
+  finding: Finding,
   status: Status,
   topic: Topic,
   mark: Mark,
@@ -34,46 +35,46 @@ pub data Item {
 }
 
 // The newest is first.
-pub live items = books.docket.map(matter => item_for(matter))
+pub live findings = books.docket.map(finding => in_words(finding))
 
-fn item_for(matter: Matter) -> Item {
-  subject = matter.subject
+fn in_words(finding: Finding) -> WordedFinding {
+  subject = finding.subject
   (headline, list) = if subject.party() is some((rental, renter)) {
     (wording.party(rental, renter), wording.list_of(rental))
   } else {
     mailing = books.register.mailings[subject.mailing() else panic("untraced mail has a mailing")]
-    ("“{matter.title}”", books.register.lists[books.register.list_of(mailing)].name)
+    ("“{finding.title}”", books.register.lists[books.register.list_of(mailing)].name)
   }
 
-  Item {
-    matter,
-    status: matter.status(calendar.today),
+  WordedFinding {
+    finding,
+    status: finding.status(calendar.today),
     topic: topic_of(subject),
     mark: stamps.of_subject(subject),
     headline,
     list,
-    detail: detail_of(matter),
+    detail: detail_of(finding),
     address: address_of(subject),
   }
 }
 
-fn detail_of(matter: Matter) -> Text {
-  match matter.subject {
+fn detail_of(finding: Finding) -> Text {
+  match finding.subject {
     :late(use) | :extra(use) | :late_and_extra(use) =>
-      "Mailed “{matter.title}”. {explain(use.rental, matter)}{other_sender(use)}"
-    :missing(gap) | :unconfirmed(gap) => explain(gap.rental, matter)
+      "Mailed “{finding.title}”. {explain(use.rental, finding)}{other_sender(use)}"
+    :missing(gap) | :unconfirmed(gap) => explain(gap.rental, finding)
     :other_sender(_, sender) =>
-      "“{matter.title}” is within the agreement, but its sender is {sender}."
+      "“{finding.title}” is within the agreement, but its sender is {sender}."
     :untraced(_, candidates) => "{wording.any_of(candidates)} could explain it."
     :bill(_, id) => {
       amount = books.register.follow_ups[id]?.amount() else panic("a bill that's checked is there")
-      "Billed {wording.money(amount)} for “{matter.title}”, which is no longer an extra or late use of theirs."
+      "Billed {wording.money(amount)} for “{finding.title}”, which is no longer an extra or late use of theirs."
     }
   }
 }
 
-fn explain(rental: RentalId, matter: Matter) -> Text {
-  wording.explain(rental, matter.entry else panic("it's about a line of the account"))
+fn explain(rental: RentalId, finding: Finding) -> Text {
+  wording.explain(rental, finding.entry else panic("it's about a line of the account"))
 }
 
 // A stranger's name is the sign that a list was passed on, so a breach mustn't hide it.

@@ -4,13 +4,13 @@ import ./audit { Entry, Standing }
 import ./follow_ups { Filed, FollowUp, Status, Step, status_of }
 import ./records { FollowUpId, RentalId }
 import ./register { Register }
-import ./review { Case, Finding, Review, review_register }
+import ./review { Case, RentalEntry, Review, review_register }
 import ./subject { Gap, Subject, Use }
 import ./tracing
 
 // A finding of any kind. `title` describes its mailing, and is empty if it has none. `entry` is its
 // line in a rental's account, if it's about one, and `history` has its follow-ups.
-pub data Matter {
+pub data Finding {
   subject: Subject,
   title: Text,
   date: Date,
@@ -18,48 +18,48 @@ pub data Matter {
   history: List<Filed> = [],
 }
 
-pub fn Matter.status(self, today: Date) -> Status { status_of(@history, today) }
+pub fn Finding.status(self, today: Date) -> Status { status_of(@history, today) }
 
-pub fn Matter.follow_up(self, date: Date, step: Step, note: Str) -> FollowUp {
+pub fn Finding.follow_up(self, date: Date, step: Step, note: Str) -> FollowUp {
   FollowUp { subject: @subject, title: @title, date, step, note }
 }
 
 // Its date and its line of the account can move without making it another finding.
-pub fn Matter.is_as_seen(self, seen: Matter) -> Bool {
+pub fn Finding.is_as_seen(self, seen: Finding) -> Bool {
   @subject == seen.subject and @title == seen.title and @history == seen.history
 }
 
 // The newest is first.
-pub fn docket_of(register: Register, review: Review) -> List<Matter> {
+pub fn docket_of(register: Register, review: Review) -> List<Finding> {
   // A finding has all of the follow-ups that were given to it, and no others.
-  claim every matter in result {
-    matter.history
-      == register.filed().filter(it => it.follow_up.subject.key() == matter.subject.key())
+  claim every finding in result {
+    finding.history
+      == register.filed().filter(it => it.follow_up.subject.key() == finding.subject.key())
   }
 
   claim checks_just_the_fallen_bills(result, register, review)
   claim if review.is_grounded_in(register) {
-    every matter in result { register.accounts_for(matter) }
+    every finding in result { register.accounts_for(finding) }
   }
 
   histories = by_subject(register.filed())
   (about_mail(register, review) + about_bills(register, review))
-    .map(matter => Matter { ..matter, history: histories.get(matter.subject.key()) else [] })
-    .sorted_by(matter => -matter.date.day_number())
+    .map(finding => Finding { ..finding, history: histories.get(finding.subject.key()) else [] })
+    .sorted_by(finding => -finding.date.day_number())
 }
 
 // A bill is to be checked just if it no longer stands.
 spec fn checks_just_the_fallen_bills(
-  matters: [Matter],
+  findings: [Finding],
   register: Register,
   review: Review,
 ) -> Bool {
   every id, place in register.follow_ups {
     if place is some(bill) and bill.billed_use() is some(use) {
       if stands(use, register, review) {
-        every matter in matters { matter.subject != :bill(use, id) }
+        every finding in findings { finding.subject != :bill(use, id) }
       } else {
-        any matter in matters { matter.is_check_of(id, use, bill) }
+        any finding in findings { finding.is_check_of(id, use, bill) }
       }
     }
   }
@@ -76,7 +76,7 @@ spec fn stands(use: Use, register: Register, review: Review) -> Bool {
     })
 }
 
-spec fn Matter.is_check_of(self, id: FollowUpId, use: Use, bill: FollowUp) -> Bool {
+spec fn Finding.is_check_of(self, id: FollowUpId, use: Use, bill: FollowUp) -> Bool {
   @subject == :bill(use, id) and @title == bill.title and @date == bill.date
 }
 
@@ -84,11 +84,11 @@ spec fn Matter.is_check_of(self, id: FollowUpId, use: Use, bill: FollowUp) -> Bo
 pub proof fn no_wrong_bill_goes_unnoticed(register: Register, id: FollowUpId, today: Date) {
   require id < register.follow_ups.size
   claim if review_register(register, today) returns review {
-    if docket_of(register, review) returns matters {
+    if docket_of(register, review) returns findings {
       if register.follow_ups[id]?.billed_use() is some(use) {
         (register.is_traced(use.mailing, use.rental)
             and register.rentals[use.rental].agreement.renter == use.renter)
-          or (any matter in matters { matter.subject == :bill(use, id) })
+          or (any finding in findings { finding.subject == :bill(use, id) })
       }
     }
   }
@@ -100,23 +100,23 @@ pub proof fn only_its_own_follow_up_quiets_a_finding(
   review: Review,
   today: Date,
 ) {
-  claim every matter in docket_of(register, review) {
-    matter.status(today) == :open
+  claim every finding in docket_of(register, review) {
+    finding.status(today) == :open
       or (any place in register.follow_ups {
         place is some(it)
-          and it.subject.key() == matter.subject.key()
-          and (it.step == :written_to) == (matter.status(today) == :waiting)
+          and it.subject.key() == finding.subject.key()
+          and (it.step == :written_to) == (finding.status(today) == :waiting)
       })
   }
 }
 
 // Returns what a letter about the rental cites, with the oldest first.
-pub fn unsettled_breaches(docket: [Matter], rental: RentalId, today: Date) -> List<Matter> {
-  claim every matter: Matter {
-    result.has(matter)
-      == (docket.has(matter)
-        and matter.subject.breach()?.rental == rental
-        and matter.status(today) != :settled)
+pub fn unsettled_breaches(docket: [Finding], rental: RentalId, today: Date) -> List<Finding> {
+  claim every finding: Finding {
+    result.has(finding)
+      == (docket.has(finding)
+        and finding.subject.breach()?.rental == rental
+        and finding.status(today) != :settled)
   }
 
   docket
@@ -137,27 +137,27 @@ fn by_subject(filed: [Filed]) -> Map<Subject, List<Filed>> {
   histories
 }
 
-fn about_mail(register: Register, review: Review) -> List<Matter> {
-  claim every matter in result { matter.subject is not :bill(_, _) }
+fn about_mail(register: Register, review: Review) -> List<Finding> {
+  claim every finding in result { finding.subject is not :bill(_, _) }
   claim if review.is_grounded_in(register) {
-    every matter in result { register.accounts_for(matter) }
+    every finding in result { register.accounts_for(finding) }
   }
 
   about_uses(register, review, [:extra, :late, :late_and_extra])
-    + about_gaps(register, review.findings([:missing]))
+    + about_gaps(register, review.entries_with([:missing]))
     + about_cases(register, review)
-    + about_gaps(register, review.findings([:unconfirmed]))
+    + about_gaps(register, review.entries_with([:unconfirmed]))
     + about_uses(register, review, [:allowed])
 }
 
-fn about_uses(register: Register, review: Review, standings: [Standing]) -> List<Matter> {
-  claim every matter in result { matter.subject is not :bill(_, _) }
+fn about_uses(register: Register, review: Review, standings: [Standing]) -> List<Finding> {
+  claim every finding in result { finding.subject is not :bill(_, _) }
   claim if review.is_grounded_in(register) {
-    every matter in result { register.accounts_for(matter) }
+    every finding in result { register.accounts_for(finding) }
   }
 
-  findings = review.findings(standings)
-  prove every it in findings {
+  entries = review.entries_with(standings)
+  prove every it in entries {
     if review.is_grounded_in(register)
         and it.entry.standing.is_use
         and it.entry.sighting is some(seen) {
@@ -165,24 +165,24 @@ fn about_uses(register: Register, review: Review, standings: [Standing]) -> List
     }
   }
 
-  findings.filter_map(it => about_use(register, it))
+  entries.filter_map(it => about_use(register, it))
 }
 
 // A use that's within the agreement may still be someone else's, if the list was passed on.
-fn about_use(register: Register, finding: Finding) -> Matter? {
-  claim if result is some(matter) {
-    matter.subject is not :bill(_, _)
-      and finding.entry.standing.is_use
-      and finding.entry.sighting is not none
+fn about_use(register: Register, listed: RentalEntry) -> Finding? {
+  claim if result is some(finding) {
+    finding.subject is not :bill(_, _)
+      and listed.entry.standing.is_use
+      and listed.entry.sighting is not none
   }
 
-  claim if result is some(matter)
-      and finding.entry.sighting is some(seen)
-      and register.is_traced(seen.mailing, finding.rental) {
-    register.accounts_for(matter)
+  claim if result is some(finding)
+      and listed.entry.sighting is some(seen)
+      and register.is_traced(seen.mailing, listed.rental) {
+    register.accounts_for(finding)
   }
 
-  Finding { rental, entry } = finding
+  RentalEntry { rental, entry } = listed
   id = entry.sighting?.mailing else panic("a use has a mailing")
   mailing = register.mailings[id]
   use = Use { rental, renter: register.rentals[rental].agreement.renter, mailing: id }
@@ -195,26 +195,26 @@ fn about_use(register: Register, finding: Finding) -> Matter? {
     else => return none
   }
 
-  Matter { subject, title: mailing.title, date: entry.date(), entry }
+  Finding { subject, title: mailing.title, date: entry.date(), entry }
 }
 
-// The findings are either all missing or all unconfirmed.
-fn about_gaps(register: Register, findings: [Finding]) -> List<Matter> {
-  claim result.size == findings.size
+// The entries are either all missing or all unconfirmed.
+fn about_gaps(register: Register, entries: [RentalEntry]) -> List<Finding> {
+  claim result.size == entries.size
 
   // A follow-up to one of two findings for the same date mustn't cover the other.
   claim every later in 0..result.size {
     every earlier in 0..later { result[earlier].subject != result[later].subject }
   }
 
-  claim every matter in result {
-    matter.subject is :missing(_) | :unconfirmed(_) and register.accounts_for(matter)
+  claim every finding in result {
+    finding.subject is :missing(_) | :unconfirmed(_) and register.accounts_for(finding)
   }
 
-  var matters = List<Matter>(), twins = Map<(RentalId, Date), Size>()
-  for Finding { rental, entry } in findings {
-    invariant every matter in matters {
-      matter.subject is :missing(gap) | :unconfirmed(gap)
+  var findings = List<Finding>(), twins = Map<(RentalId, Date), Size>()
+  for RentalEntry { rental, entry } in entries {
+    invariant every finding in findings {
+      finding.subject is :missing(gap) | :unconfirmed(gap)
         and gap.twin < (twins.get((gap.rental, gap.agreed)) else 0)
     }
 
@@ -223,22 +223,22 @@ fn about_gaps(register: Register, findings: [Finding]) -> List<Matter> {
     twins[(rental, agreed)] = twin + 1
     gap = Gap { rental, renter: register.rentals[rental].agreement.renter, agreed, twin }
     subject: Subject = if entry.standing == :missing { :missing(gap) } else { :unconfirmed(gap) }
-    matters.push(Matter { subject, title: "", date: agreed, entry })
+    findings.push(Finding { subject, title: "", date: agreed, entry })
   }
 
-  matters
+  findings
 }
 
-fn about_cases(register: Register, review: Review) -> List<Matter> {
-  claim every matter in result { matter.subject is :untraced(_, _) }
+fn about_cases(register: Register, review: Review) -> List<Finding> {
+  claim every finding in result { finding.subject is :untraced(_, _) }
   claim if review.is_grounded_in(register) {
-    every matter in result { register.accounts_for(matter) }
+    every finding in result { register.accounts_for(finding) }
   }
 
   review.untraced().map(case => about_case(case))
 }
 
-fn about_case(case: Case) -> Matter {
+fn about_case(case: Case) -> Finding {
   claim result.subject is :untraced(_, _)
   claim every register: Register {
     if register.mailings.get(case.id) == case.mailing
@@ -248,16 +248,16 @@ fn about_case(case: Case) -> Matter {
     }
   }
 
-  Matter {
+  Finding {
     subject: :untraced(case.id, case.verdict.candidates()),
     title: case.mailing.title,
     date: case.mailing.sent_by(),
   }
 }
 
-fn about_bills(register: Register, review: Review) -> List<Matter> {
+fn about_bills(register: Register, review: Review) -> List<Finding> {
   claim checks_just_the_fallen_bills(result, register, review)
-  claim every matter in result { register.accounts_for(matter) }
+  claim every finding in result { register.accounts_for(finding) }
 
   filed = register.filed()
   prove every id, place in register.follow_ups {
@@ -268,19 +268,21 @@ fn about_bills(register: Register, review: Review) -> List<Matter> {
 }
 
 // Returns the "Check the bill" for a follow-up, if that's a bill which no longer stands.
-fn about_bill(register: Register, review: Review, filed: Filed) -> Matter? {
+fn about_bill(register: Register, review: Review, filed: Filed) -> Finding? {
   claim if filed.follow_up.billed_use() is some(use) and not stands(use, register, review) {
-    result is some(matter) and matter.is_check_of(filed.id, use, filed.follow_up)
+    result is some(finding) and finding.is_check_of(filed.id, use, filed.follow_up)
   } else {
     result is none
   }
 
-  claim if result is some(matter) and register.filed().has(filed) { register.accounts_for(matter) }
+  claim if result is some(finding) and register.filed().has(filed) {
+    register.accounts_for(finding)
+  }
 
   Filed { id, follow_up } = filed
   use = try follow_up.billed_use()
   if is_breach(use, register, review) { return none }
-  Matter { subject: :bill(use, id), title: follow_up.title, date: follow_up.date }
+  Finding { subject: :bill(use, id), title: follow_up.title, date: follow_up.date }
 }
 
 // Whether the mailing is an extra or late use of that rental and renter, under whichever label.

@@ -4,10 +4,10 @@ import ./follow_ups { Usd }
 import ./helpers { agreement, day, piece }
 import ./records { Agreement, Piece, Renter }
 import ./refusal { Refusal }
-import ./registers { autumn, follow_up, log, matters, rented, today, usual_start }
+import ./registers { autumn, follow_up, log, findings_of, rented, today, usual_start }
 import ./review { review_register }
 
-fn subjects(register: Register) -> List<Subject> { matters(register).map(it => it.subject) }
+fn subjects(register: Register) -> List<Subject> { findings_of(register).map(it => it.subject) }
 
 test "each kind of finding has its subject, and the newest is first" {
   var register = rented([autumn, autumn, autumn])
@@ -39,7 +39,9 @@ test "twins are counted for each rental, date and label" {
   ]
 }
 
-fn statuses(register: Register) -> List<Status> { matters(register).map(it => it.status(today)) }
+fn statuses(register: Register) -> List<Status> {
+  findings_of(register).map(it => it.status(today))
+}
 
 test "another piece, a new description or a corrected name leaves a finding as it was" {
   var register = usual_start()
@@ -95,7 +97,7 @@ test "a mailing that takes in another doesn't take its follow-ups" {
 test "if one of several findings has changed, none is followed up" {
   var register = usual_start()
   log(edit register, "Acme", "Coupon", piece(2, "2026-12-20"))
-  seen = matters(register)
+  seen = findings_of(register)
   match each(0..3) {
     0 => follow_up(edit register, 1, :written_to)
     1 => register.reword(2, "Acme", "Winter letter")
@@ -120,8 +122,8 @@ test "a follow-up is only removed once, and doesn't take a later one with it" {
 
 const letter = Use { rental: 0, renter: 0, mailing: 2 }
 
-fn bills_to_check(register: Register) -> List<Matter> {
-  matters(register).filter(it => it.subject is :bill(_, _))
+fn bills_to_check(register: Register) -> List<Finding> {
+  findings_of(register).filter(it => it.subject is :bill(_, _))
 }
 
 test "each bill is to be checked, however its mailing ceases to be that renter's breach" {
@@ -143,8 +145,8 @@ test "each bill is to be checked, however its mailing ceases to be that renter's
   }
 
   expect bills_to_check(register) == [
-    Matter { subject: :bill(letter, 1), title: "Letter", date: day("2027-02-05") },
-    Matter { subject: :bill(letter, 0), title: "Letter", date: day("2027-01-05") },
+    Finding { subject: :bill(letter, 1), title: "Letter", date: day("2027-02-05") },
+    Finding { subject: :bill(letter, 0), title: "Letter", date: day("2027-01-05") },
   ]
 }
 
@@ -281,15 +283,16 @@ test "whatever is changed, the findings and their statuses are those of a plain 
   set_time_limit(120s)
   var rng = random.new(seed), register = rented([autumn, autumn, autumn]), given = List<Given>()
   for _ in 0..40 {
-    (was, found, filed) = (review_register(register, today), matters(register), register.filed())
+    (was, found, filed) =
+      (review_register(register, today), findings_of(register), register.filed())
     kind = rng.below(8)
     if kind < 3 and not found.is_empty() {
-      matter = found[rng.below(found.size)]
+      finding = found[rng.below(found.size)]
       steps: List<Step> = [:written_to, :billed(Usd.units(1 + rng.below(999))), :closed]
-      offered = steps.filter(it => it.suits(matter.subject))
+      offered = steps.filter(it => it.suits(finding.subject))
       (step, days) = (offered[rng.below(offered.size)], 29 + rng.below(4))
-      register.follow_up([matter], days_ago(days), step, "Note", today)
-      given.push(Given { finding: sentence(matter.subject), days_ago: days, step })
+      register.follow_up([finding], days_ago(days), step, "Note", today)
+      given.push(Given { finding: sentence(finding.subject), days_ago: days, step })
       expect review_register(register, today) == was
     } else if kind == 3 and not filed.is_empty() {
       removed = filed[rng.below(filed.size)]
@@ -299,7 +302,7 @@ test "whatever is changed, the findings and their statuses are those of a plain 
       change_at_random(edit register, edit rng)
     }
 
-    expect matters(register).map(it => (sentence(it.subject), it.status(today).name)).sorted()
+    expect findings_of(register).map(it => (sentence(it.subject), it.status(today).name)).sorted()
       == plain_findings(register, given).map(it => (it, plain_status(it, given).name)).sorted()
   }
 

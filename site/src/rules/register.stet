@@ -3,7 +3,7 @@
 import json { Json }
 import time { Date }
 import unicode
-import ./docket { Matter, docket_of }
+import ./docket { Finding, docket_of }
 import ./follow_ups { Filed, FollowUp, Step }
 import ./records {
   Agreement, Decoy, DecoyId, ListId, Mailbox, MailboxId, Mailing, MailingId, MailingList, Piece,

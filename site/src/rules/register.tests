@@ -1,6 +1,6 @@
 import random
 import ./helpers { agreement, day, piece }
-import ./registers { follow_up, log, matters, rented, with_anglers }
+import ./registers { follow_up, log, findings_of, rented, with_anglers }
 
 const today = day("2026-03-01")
 const spring = agreement("2026-02-01", "2026-06-30", ["2026-03-10"])
@@ -437,5 +437,5 @@ test "archiving any of the rentals changes no verdict, account, finding or follo
   }
 
   expect review_register(register, registers.today) == review_register(was, registers.today)
-  expect matters(register) == matters(was)
+  expect findings_of(register) == findings_of(was)
 }

@@ -19,7 +19,7 @@ pub fn Register.filed(self) -> List<Filed> {
 // Gives the same follow-up to each of the findings, as the person saw them, or else to none.
 pub fn Register.follow_up(
   edit self,
-  seen: [Matter],
+  seen: [Finding],
   date: Date,
   step: Step,
   note: Str,
@@ -28,24 +28,24 @@ pub fn Register.follow_up(
   spec docket = docket_of(old self, review_register(old self, today))
   claim succeeds
     == (date <= today
-      and (every matter in seen {
-        matter.follow_up(date, step, note).fault() is none
-          and (any now in docket { now.is_as_seen(matter) })
+      and (every finding in seen {
+        finding.follow_up(date, step, note).fault() is none
+          and (any now in docket { now.is_as_seen(finding) })
       }))
 
   claim identical(self, Register { ..old self, follow_ups: @follow_ups })
   claim if succeeds {
-    @follow_ups == old @follow_ups + seen.map(matter => some(matter.follow_up(date, step, note)))
+    @follow_ups == old @follow_ups + seen.map(finding => some(finding.follow_up(date, step, note)))
   }
 
   if date > today { fail Refusal.dated_in_future }
-  matters = docket_of(self, review_register(self, today))
-  for matter in seen {
-    if not matters.any(now => now.is_as_seen(matter)) { fail Refusal.finding_changed }
-    if matter.follow_up(date, step, note).fault() is some(refusal) { fail refusal }
+  findings = docket_of(self, review_register(self, today))
+  for finding in seen {
+    if not findings.any(now => now.is_as_seen(finding)) { fail Refusal.finding_changed }
+    if finding.follow_up(date, step, note).fault() is some(refusal) { fail refusal }
   }
 
-  @follow_ups.append(seen.map(matter => some(matter.follow_up(date, step, note))))
+  @follow_ups.append(seen.map(finding => some(finding.follow_up(date, step, note))))
 }
 
 // It takes the whole follow-up, since another tab may have restored one that has the same id.
@@ -64,8 +64,8 @@ pub fn Register.remove_follow_up(edit self, filed: Filed) {
 }
 
 // Whether a follow-up to the finding would leave the register readable, and as sound as it was.
-pub spec fn Register.accounts_for(self, matter: Matter) -> Bool {
+pub spec fn Register.accounts_for(self, finding: Finding) -> Bool {
   opaque
-  matter.subject.is_among(@rentals.size, @renters.size, @next_mailing, @follow_ups.size)
-    and (if @is_sound() { @is_possible(matter.subject, matter.title) })
+  finding.subject.is_among(@rentals.size, @renters.size, @next_mailing, @follow_ups.size)
+    and (if @is_sound() { @is_possible(finding.subject, finding.title) })
 }

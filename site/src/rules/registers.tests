@@ -1,5 +1,5 @@
 // The registers that tests begin from, and short ways to add to one.
-import ./docket { Matter, docket_of }
+import ./docket { Finding, docket_of }
 import ./follow_ups { Step }
 import ./helpers { agreement, day, piece }
 import ./records { Agreement, Mailbox, MailingList, Piece, Renter }
@@ -88,7 +88,7 @@ pub fn log_pair(
   }
 }
 
-pub fn matters(register: Register) -> List<Matter> {
+pub fn findings_of(register: Register) -> List<Finding> {
   docket_of(register, review_register(register, today))
 }
 
@@ -100,5 +100,5 @@ pub fn follow_up(
   date: Str = "2027-03-01",
   note: Str = "As agreed",
 ) {
-  register.follow_up([matters(register)[position]], day(date), step, note, today)
+  register.follow_up([findings_of(register)[position]], day(date), step, note, today)
 }

@@ -320,46 +320,47 @@ pub fn Review.entry_of(self, case: Case) -> Entry? {
   @accounts[rental].first_where(entry => entry.sighting?.mailing == case.id)
 }
 
-pub data Finding { rental: RentalId, entry: Entry }
+// A line of any account, along with whose it is.
+pub data RentalEntry { rental: RentalId, entry: Entry }
 
 // Returns the entries of every account that have one of these standings, with the newest first.
-pub fn Review.findings(self, standings: [Standing]) -> List<Finding> {
+pub fn Review.entries_with(self, standings: [Standing]) -> List<RentalEntry> {
   // No line is dropped, repeated or put under another rental.
-  claim every finding: Finding {
-    result.count_of(finding) == times_listed(finding, @accounts, standings)
+  claim every listed: RentalEntry {
+    result.count_of(listed) == times_listed(listed, @accounts, standings)
   }
 
-  claim every finding in result {
-    standings.has(finding.entry.standing)
-      and finding.rental < @accounts.size
-      and @accounts[finding.rental].has(finding.entry)
+  claim every listed in result {
+    standings.has(listed.entry.standing)
+      and listed.rental < @accounts.size
+      and @accounts[listed.rental].has(listed.entry)
   }
 
-  var found = List<Finding>()
+  var found = List<RentalEntry>()
   for rental, entries in @accounts {
     spec earlier = found
     for at, entry in entries {
-      invariant every finding: Finding {
-        found.count_of(finding)
-          == earlier.count_of(finding)
-            + if finding.rental == rental and standings.has(finding.entry.standing) {
-              entries[..at].count_of(finding.entry)
+      invariant every listed: RentalEntry {
+        found.count_of(listed)
+          == earlier.count_of(listed)
+            + if listed.rental == rental and standings.has(listed.entry.standing) {
+              entries[..at].count_of(listed.entry)
             } else {
               0
             }
       }
 
-      if standings.has(entry.standing) { found.push(Finding { rental, entry }) }
+      if standings.has(entry.standing) { found.push(RentalEntry { rental, entry }) }
     }
   }
 
-  found.sort_by(finding => -finding.entry.date().day_number())
+  found.sort_by(listed => -listed.entry.date().day_number())
   found
 }
 
-spec fn times_listed(finding: Finding, accounts: [List<Entry>], standings: [Standing]) -> Int {
-  if finding.rental >= accounts.size or not standings.has(finding.entry.standing) { return 0 }
-  accounts[finding.rental].count_of(finding.entry)
+spec fn times_listed(listed: RentalEntry, accounts: [List<Entry>], standings: [Standing]) -> Int {
+  if listed.rental >= accounts.size or not standings.has(listed.entry.standing) { return 0 }
+  accounts[listed.rental].count_of(listed.entry)
 }
 
 pub fn Review.untraced(self) -> List<Case> {

@@ -7,7 +7,7 @@ import ../calendar
 import ../exports
 import ../parts/stamps { Mark, Stamp, Tag, Tone }
 import ../parts/timeline { Timeline }
-import ../report { Item, Topic }
+import ../report { WordedFinding, Topic }
 import ../rules/follow_ups { Status, latest }
 import ../rules/records { RentalId }
 import ../rules/span { Span }
@@ -16,7 +16,7 @@ import ./follow_up_form { FollowUpForm }
 import ./layout { Layout }
 import ./welcome { Welcome }
 
-const items_at_first = 9
+const cards_at_first = 9
 const max_lanes = 20
 
 pub view Findings() at "/" in Layout {
@@ -56,7 +56,7 @@ view Report() {
     on.select={@status = value}
   >
     view label(each) {
-      "{each.label} {report.items.count(item => item.status == each)}"
+      "{each.label} {report.findings.count(worded => worded.status == each)}"
     }
   </tabs.Tabs>
   <tabs.Panel id="statuses" class="stack"><Cards status={@status}/></tabs.Panel>
@@ -71,14 +71,14 @@ table when_empty(status: Status) -> Str {
 view Cards(status: Status) {
   var topic: Topic? = none
   var shows_all = false
-  var following: Item? = none
-  live of_status = report.items.filter(item => item.status == status)
-  live items = @of_status.filter(item => @topic is none or @topic == item.topic)
-  live shown = if @shows_all { @items.size } else { min(@items.size, items_at_first) }
+  var following: WordedFinding? = none
+  live of_status = report.findings.filter(worded => worded.status == status)
+  live listed = @of_status.filter(worded => @topic is none or @topic == worded.topic)
+  live shown = if @shows_all { @listed.size } else { min(@listed.size, cards_at_first) }
 
   <div class="topics" role="group" aria-label="Show only">
     for each in Topic.all {
-      count = @of_status.count(item => item.topic == each)
+      count = @of_status.count(worded => worded.topic == each)
       <button
         class="plain sheet"
         data-tone={if count == 0 { Tone.quiet } else { each.tone }}
@@ -90,44 +90,48 @@ view Cards(status: Status) {
       </button>
     }
   </div>
-  if @items.is_empty() {
+  if @listed.is_empty() {
     <p class="sheet all-clear">
       <Icon name={icons.circle_check}/>
       if @topic is none { {when_empty(status)} } else { "There's nothing of this kind." }
     </p>
   } else {
     <ul class="cards">
-      for position, item in @items key position {
-        <Card item={item} is_folded={position >= @shown} on.follow_up={@following = item}/>
+      for position, worded in @listed key position {
+        <Card worded={worded} is_folded={position >= @shown} on.follow_up={@following = worded}/>
       }
     </ul>
   }
-  if @shown < @items.size {
-    <div><button class="more" on.click={@shows_all = true}>"Show all {@items.size}"</button></div>
+  if @shown < @listed.size {
+    <div><button class="more" on.click={@shows_all = true}>"Show all {@listed.size}"</button></div>
   }
-  if @following is some(item) { <FollowUpForm item={item} on.close={@following = none}/> }
+  if @following is some(worded) {
+    <FollowUpForm worded={worded} on.close={@following = none}/>
+  }
 }
 
 // One that's folded away is still printed, since paper has no button to show it.
-view Card(item: Item, is_folded: Bool, on.follow_up) {
+view Card(worded: WordedFinding, is_folded: Bool, on.follow_up) {
   <li class="sheet finding" class.folded={is_folded}>
-    <div class="top"><Stamp mark={item.mark}/><small>{locale.date(item.matter.date)}</small></div>
-    <h2><a href={item.address}>{item.headline}</a></h2>
-    <p>{item.detail}</p>
+    <div class="top">
+      <Stamp mark={worded.mark}/><small>{locale.date(worded.finding.date)}</small>
+    </div>
+    <h2><a href={worded.address}>{worded.headline}</a></h2>
+    <p>{worded.detail}</p>
     <div class="foot">
-      <small>{item.list}</small>
+      <small>{worded.list}</small>
       <button
         class="small"
-        aria-label="Follow up: {item.mark.label}, {item.headline}, {locale.date(item.matter.date)}"
+        aria-label="Follow up: {worded.mark.label}, {worded.headline}, {locale.date(worded.finding.date)}"
         on.click={on.follow_up()}
       >
         "Follow up"
       </button>
     </div>
-    if latest(item.matter.history)?.follow_up is some(last) {
+    if latest(worded.finding.history)?.follow_up is some(last) {
       <div class="latest">
         <b>"{wording.step(last.step)} on {locale.date(last.date)}"</b>
-        if item.status == :open { <Tag mark={Mark { label: "No reply", tone: :warning }}/> }
+        if worded.status == :open { <Tag mark={Mark { label: "No reply", tone: :warning }}/> }
         if not last.note.is_empty() { <span class="note">{last.note}</span> }
       </div>
     }

@@ -5,7 +5,7 @@ import ../calendar
 import ../changes
 import ../parts/forms { FormDialog }
 import ../parts/stamps { Tag }
-import ../report { Item }
+import ../report { WordedFinding }
 import ../rules/follow_ups { Step, read_amount }
 import ../rules/refusal { Refusal }
 
@@ -16,9 +16,9 @@ table Choice | label: Str   | step: Step {
   closed     | "Closed"     | :closed
 }
 
-// `item` is the finding as it was when the form opened, since another tab may change it.
-pub view FollowUpForm(item: Item, on.close) {
-  live choices = Choice.all.filter(it => it.step.suits(item.matter.subject))
+// `worded` is the finding as it was when the form opened, since another tab may change it.
+pub view FollowUpForm(worded: WordedFinding, on.close) {
+  live choices = Choice.all.filter(it => it.step.suits(worded.finding.subject))
   var choice = @choices[0]
   var date: Date? = some(calendar.today)
   var amount = ""
@@ -32,7 +32,7 @@ pub view FollowUpForm(item: Item, on.close) {
       @choice.step
     }
 
-    changes.follow_up([item.matter], @date else fail Refusal.no_date, step, @note.trim())
+    changes.follow_up([worded.finding], @date else fail Refusal.no_date, step, @note.trim())
     toasts.show("The follow-up is recorded.", kind: :success)
     on.close()
   }
@@ -43,7 +43,7 @@ pub view FollowUpForm(item: Item, on.close) {
     on.save={save() catch refusal { @problem = refusal }}
     on.close={on.close()}
   >
-    <p><Tag mark={item.mark}/> " " <b>{item.headline}</b><br/>{item.detail}</p>
+    <p><Tag mark={worded.mark}/> " " <b>{worded.headline}</b><br/>{worded.detail}</p>
     <div class="pair">
       <label>
         "Step"

@@ -35,7 +35,7 @@ pub view FollowUpList(filed: [Filed]) {
 }
 
 view FollowUpTable(filed: [Filed]) {
-  live counting = Set.of(books.docket.flat_map(matter => matter.history.map(it => it.id)))
+  live counting = Set.of(books.docket.flat_map(finding => finding.history.map(it => it.id)))
   live rows = filed
     .sorted_by(it => (it.follow_up.date, it.id))
     .reversed()
