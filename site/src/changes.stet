@@ -72,8 +72,8 @@ pub fn reword(id: MailingId, sender: Str, title: Str, was: Mailing) {
 
 pub fn merge(from: ChosenMailing, into: ChosenMailing) {
   saving.change(it => {
-    if not into.is_among(it.mailings) { fail Refusal.not_found }
-    if not from.is_among(it.mailings) { fail Refusal.changed_elsewhere }
+    if not into.is_still_in(it.mailings) { fail Refusal.not_found }
+    if not from.is_still_in(it.mailings) { fail Refusal.changed_elsewhere }
     it.merge(from.id, into.id)
   })
 }
@@ -104,7 +104,7 @@ fn checked_id<T: Equal + Copy>(records: [T], id: Size?, was: T?) -> Size? {
 }
 
 fn check_chosen(chosen: Chosen, names: [Text]) {
-  if not chosen.is_among(names) { fail Refusal.not_found }
+  if not chosen.is_still_in(names) { fail Refusal.not_found }
 }
 
 fn unarchived(rental: Rental) -> Rental { Rental { ..rental, is_archived: false } }

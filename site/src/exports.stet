@@ -57,7 +57,7 @@ pub fn letter(id: RentalId, breaches: [Finding]) -> Text {
   """
     Dear {addressee},
 
-    On {starts} we supplied the list {wording.list_of(id)} to {renter.name}, as rental {wording.rental_code(id)}. The agreement is for {uses}, by {ends}.
+    On {starts} we supplied the list {wording.list_name(id)} to {renter.name}, as rental {wording.rental_code(id)}. The agreement is for {uses}, by {ends}.
 
     The following mail falls outside that agreement, and no other rental in our records accounts for it:
 

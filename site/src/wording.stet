@@ -11,11 +11,13 @@ import ./rules/tracing { Verdict }
 
 pub fn rental_code(id: RentalId) -> Text { "R-{(id + 1).zero_pad(3)}" }
 
-pub fn renter_of(id: RentalId) -> Text {
+pub fn renter_name(id: RentalId) -> Text {
   books.register.renters[books.register.rentals[id].agreement.renter].name
 }
 
-pub fn list_of(id: RentalId) -> Text { books.register.lists[books.register.rentals[id].list].name }
+pub fn list_name(id: RentalId) -> Text {
+  books.register.lists[books.register.rentals[id].list].name
+}
 
 pub fn rental_address(id: RentalId) -> Href { "/rentals/{id + 1}" }
 

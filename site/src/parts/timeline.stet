@@ -53,8 +53,8 @@ view Lane(id: RentalId, shown: Span) {
 
   <div class="lane">
     <div class="two-lines">
-      <a href={wording.rental_address(id)}>{wording.renter_of(id)}</a>
-      <small>"{wording.rental_code(id)} · {wording.list_of(id)}"</small>
+      <a href={wording.rental_address(id)}>{wording.renter_name(id)}</a>
+      <small>"{wording.rental_code(id)} · {wording.list_name(id)}"</small>
     </div>
     <div class="track">
       for tick in shown.ticks() key tick {

@@ -60,7 +60,7 @@ pub fn is_overdue(agreed: Date, today: Date) -> Bool {
 }
 
 // The mailings that bear on one rental. The doubtful ones may be its own, but aren't traced to it.
-pub data Evidence { on_time: List<Sighting>, late: List<Sighting>, doubtful: List<Sighting> }
+pub data RentalMail { on_time: List<Sighting>, late: List<Sighting>, doubtful: List<Sighting> }
 
 pub fn tally(entries: [Entry], standing: Standing) -> Int {
   entries.count(entry => entry.standing == standing)
@@ -75,15 +75,15 @@ pub spec fn citations(entries: [Entry], standing: Standing, id: MailingId) -> In
 }
 
 // Whether the extra uses are those that the records give, with no regard to the day.
-pub spec fn has_the_extras_of(entries: [Entry], mail_dates: [Date], evidence: Evidence) -> Bool {
-  if evidence.on_time.size + evidence.late.size <= mail_dates.size {
+pub spec fn has_the_extras_of(entries: [Entry], mail_dates: [Date], mail: RentalMail) -> Bool {
+  if mail.on_time.size + mail.late.size <= mail_dates.size {
     return every id: MailingId {
       citations(entries, :extra, id) == 0 and citations(entries, :late_and_extra, id) == 0
     }
   }
 
-  first = pairing.pair_up(mail_dates, evidence.on_time)
-  second = pairing.pair_up(first.spare_dates, evidence.late)
+  first = pairing.pair_up(mail_dates, mail.on_time)
+  second = pairing.pair_up(first.spare_dates, mail.late)
   every id: MailingId {
     citations(entries, :extra, id) == sightings_of(first.spare_sightings, id)
       and citations(entries, :late_and_extra, id) == sightings_of(second.spare_sightings, id)
@@ -92,15 +92,15 @@ pub spec fn has_the_extras_of(entries: [Entry], mail_dates: [Date], evidence: Ev
 
 // The agreed dates go first to the uses that were in time, and then to the late ones. A doubtful
 // mailing is never counted as a use, but it keeps one date from being reported as missing.
-pub fn settle(mail_dates: [Date], evidence: Evidence, today: Date) -> List<Entry> {
-  spec uses = evidence.on_time.size + evidence.late.size
+pub fn settle(mail_dates: [Date], mail: RentalMail, today: Date) -> List<Entry> {
+  spec uses = mail.on_time.size + mail.late.size
   spec unused = max(0, mail_dates.size - uses)
 
   // Each mailing is one use, and the extra ones are just those past the agreed number.
-  claim tally(result, :allowed) + tally(result, :extra) == evidence.on_time.size
-  claim tally(result, :late) + tally(result, :late_and_extra) == evidence.late.size
+  claim tally(result, :allowed) + tally(result, :extra) == mail.on_time.size
+  claim tally(result, :late) + tally(result, :late_and_extra) == mail.late.size
   claim tally(result, :extra) + tally(result, :late_and_extra) == max(0, uses - mail_dates.size)
-  claim tally(result, :allowed) == min(evidence.on_time.size, mail_dates.size)
+  claim tally(result, :allowed) == min(mail.on_time.size, mail_dates.size)
 
   // Every agreed mailing that's left is listed, and it's awaited just until it's overdue.
   claim tally(result, :missing) + tally(result, :unconfirmed) + tally(result, :awaited) == unused
@@ -111,36 +111,36 @@ pub fn settle(mail_dates: [Date], evidence: Evidence, today: Date) -> List<Entry
 
   claim every id: MailingId {
     citations(result, :allowed, id) + citations(result, :extra, id)
-      == sightings_of(evidence.on_time, id)
+      == sightings_of(mail.on_time, id)
   }
 
   claim every id: MailingId {
     citations(result, :late, id) + citations(result, :late_and_extra, id)
-      == sightings_of(evidence.late, id)
+      == sightings_of(mail.late, id)
   }
 
   claim every id: MailingId {
-    citations(result, :unconfirmed, id) <= sightings_of(evidence.doubtful, id)
+    citations(result, :unconfirmed, id) <= sightings_of(mail.doubtful, id)
   }
 
   // Nothing is said never to have arrived while there's a doubtful mailing left that could be it.
-  claim tally(result, :missing) == 0 or tally(result, :unconfirmed) == evidence.doubtful.size
-  claim tally(result, :unconfirmed) <= evidence.doubtful.size
+  claim tally(result, :missing) == 0 or tally(result, :unconfirmed) == mail.doubtful.size
+  claim tally(result, :unconfirmed) <= mail.doubtful.size
 
-  claim has_the_extras_of(result, mail_dates, evidence)
+  claim has_the_extras_of(result, mail_dates, mail)
 
   // The day can only decide which dates go unfilled, and if there's an extra use, none does.
-  first = if evidence.on_time.size + evidence.late.size > mail_dates.size {
-    pairing.pair_up(mail_dates, evidence.on_time)
+  first = if mail.on_time.size + mail.late.size > mail_dates.size {
+    pairing.pair_up(mail_dates, mail.on_time)
   } else {
     all_overdue = mail_dates.filter(date => is_overdue(date, today))
-    pairing.pair_up(mail_dates, evidence.on_time, overdue: all_overdue)
+    pairing.pair_up(mail_dates, mail.on_time, overdue: all_overdue)
   }
 
-  second = pairing.pair_up(first.spare_dates, evidence.late)
+  second = pairing.pair_up(first.spare_dates, mail.late)
   overdue = second.spare_dates.filter(date => is_overdue(date, today))
   awaited = second.spare_dates.filter(date => not is_overdue(date, today))
-  third = pairing.pair_up(overdue, evidence.doubtful)
+  third = pairing.pair_up(overdue, mail.doubtful)
   proof permutation_partition(
     second.spare_dates,
     date => is_overdue(date, today),

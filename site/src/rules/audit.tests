@@ -28,13 +28,13 @@ fn account_on(
   late: [Str] = [],
   doubtful: [Str] = [],
 ) -> List<Text> {
-  evidence = Evidence {
+  mail = RentalMail {
     on_time: sightings(on_time),
     late: sightings(late),
     doubtful: sightings(doubtful),
   }
 
-  settle([day("2026-03-01"), day("2026-06-01")], evidence, day(today))
+  settle([day("2026-03-01"), day("2026-06-01")], mail, day(today))
     .sorted_by(entry => entry.date())
     .map(entry => "{entry.date()} {entry.standing.name}")
 }
@@ -97,9 +97,9 @@ test "on any day, the dates and the mail that are left over leave the most on sc
     })
 
     today = may(rng.below(100))
-    traced = settle(dates, Evidence { on_time: seen, late: [], doubtful: [] }, today)
+    traced = settle(dates, RentalMail { on_time: seen, late: [], doubtful: [] }, today)
     expect most_among(traced, :allowed) == most_by_trial(dates, seen)
-    untraced = settle(dates, Evidence { on_time: [], late: [], doubtful: seen }, today)
+    untraced = settle(dates, RentalMail { on_time: [], late: [], doubtful: seen }, today)
     expect most_among(untraced, :unconfirmed)
       == most_by_trial(dates.filter(date => is_overdue(date, today)), seen)
   }

@@ -8,7 +8,7 @@ import ./register { wording_key }
 // A list or a renter, which is known by its name.
 pub data Chosen { id: Size, name: Text }
 
-pub fn Chosen.is_among(self, names: [Text]) -> Bool {
+pub fn Chosen.is_still_in(self, names: [Text]) -> Bool {
   names.get(@id) is some(name) and unicode.name_key(name) == unicode.name_key(@name)
 }
 
@@ -22,7 +22,7 @@ pub fn Terms.agreement(self) -> Agreement {
 // A mailing gains and loses pieces, so it's known by its wording and any one of those that it had.
 pub data ChosenMailing { id: MailingId, was: Mailing }
 
-pub fn ChosenMailing.is_among(self, mailings: Map<MailingId, Mailing>) -> Bool {
+pub fn ChosenMailing.is_still_in(self, mailings: Map<MailingId, Mailing>) -> Bool {
   mailings.get(@id) is some(now)
     and wording_key(now.sender) == wording_key(@was.sender)
     and wording_key(now.title) == wording_key(@was.title)

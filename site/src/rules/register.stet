@@ -51,7 +51,7 @@ pub type Register {
   // A follow-up's mailing or bill may have gone, but can't be one that's still to come.
   claim every id, place in @follow_ups {
     if place is some(it) {
-      it.subject.is_among(@rentals.size, @renters.size, @next_mailing, id)
+      it.subject.has_ids_below(@rentals.size, @renters.size, @next_mailing, id)
     }
   }
   // A copy of a list stays in the world, so no change forgets a rental or alters its decoys.

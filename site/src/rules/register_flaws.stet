@@ -38,7 +38,7 @@ pub spec fn Register.is_sound(self) -> Bool {
         and not mailing.sender.is_blank()
         and not mailing.title.is_blank()
         and (every piece in mailing.pieces {
-          piece.is_in_order() and @decoys[piece.decoy].list == @list_of(mailing)
+          piece.is_in_order() and @decoys[piece.decoy].list == @list_id_of(mailing)
         })
     })
     and (every place in @follow_ups {
@@ -60,7 +60,7 @@ pub spec fn Register.is_possible(self, subject: Subject, title: Str) -> Bool {
         and @mailings.get(id) is some(mailing)
         and subject.first_rental() is some(rental)
         and rental < @rentals.size {
-          @rentals[rental].list == @list_of(mailing)
+          @rentals[rental].list == @list_id_of(mailing)
         })
 }
 
@@ -99,7 +99,7 @@ pub fn Register.flaw(self) -> Flaw? {
   for id, mailing in @mailings {
     if id < 1 { return :misnumbered }
     for piece in mailing.pieces {
-      if @decoys[piece.decoy].list != @list_of(mailing) { return :mixed_lists }
+      if @decoys[piece.decoy].list != @list_id_of(mailing) { return :mixed_lists }
       if not piece.is_in_order() { return :postmark_after_arrival }
     }
   }
@@ -114,14 +114,14 @@ pub fn Register.flaw(self) -> Flaw? {
 }
 
 fn Register.could_have_found(self, subject: Subject, title: Str) -> Bool {
-  require subject.is_among(@rentals.size, @renters.size, @next_mailing, @follow_ups.size)
+  require subject.has_ids_below(@rentals.size, @renters.size, @next_mailing, @follow_ups.size)
   claim result == @is_possible(subject, title)
 
   id = subject.mailing() else return title.is_empty()
   if id < 1 or title.is_blank() { return false }
   if @mailings.get(id) is some(mailing)
       and subject.first_rental() is some(rental)
-      and @rentals[rental].list != @list_of(mailing) {
+      and @rentals[rental].list != @list_id_of(mailing) {
     return false
   }
 

@@ -66,6 +66,6 @@ pub fn Register.remove_follow_up(edit self, filed: Filed) {
 // Whether a follow-up to the finding would leave the register readable, and as sound as it was.
 pub spec fn Register.accounts_for(self, finding: Finding) -> Bool {
   opaque
-  finding.subject.is_among(@rentals.size, @renters.size, @next_mailing, @follow_ups.size)
+  finding.subject.has_ids_below(@rentals.size, @renters.size, @next_mailing, @follow_ups.size)
     and (if @is_sound() { @is_possible(finding.subject, finding.title) })
 }

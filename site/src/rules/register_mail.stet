@@ -16,14 +16,16 @@ pub data Intake { sender: Text, title: Text, piece: Piece }
 // seen the pieces says otherwise.
 pub type Grouping = by_date | part_of(MailingId) | apart_from(MailingId)
 
-pub fn Register.list_of(self, mailing: Mailing) -> ListId { @decoys[mailing.pieces[0].decoy].list }
+pub fn Register.list_id_of(self, mailing: Mailing) -> ListId {
+  @decoys[mailing.pieces[0].decoy].list
+}
 
 // Senders and titles are compared by this, since neither case nor spacing tells two pieces apart.
 pub fn wording_key(text: Str) -> Text { unicode.name_key(unicode.words(text).join(" ")) }
 
 // A mailing that goes to several rented lists is a use of each, so it's logged once for each.
 fn Register.looks_like(self, mailing: Mailing, intake: Intake) -> Bool {
-  @list_of(mailing) == @decoys[intake.piece.decoy].list
+  @list_id_of(mailing) == @decoys[intake.piece.decoy].list
     and wording_key(mailing.sender) == wording_key(intake.sender)
     and wording_key(mailing.title) == wording_key(intake.title)
 }
@@ -341,7 +343,7 @@ pub fn Register.merge(edit self, from: MailingId, into: MailingId) {
     == (from != into
       and was.mailings.get(from) is some(source)
       and was.mailings.get(into) is some(target)
-      and was.list_of(source) == was.list_of(target))
+      and was.list_id_of(source) == was.list_id_of(target))
 
   claim @changes_only(was, [from, into])
   claim if succeeds {
@@ -355,7 +357,7 @@ pub fn Register.merge(edit self, from: MailingId, into: MailingId) {
   claim if succeeds { @mailings.size == old @mailings.size - 1 }
 
   if from == into or not @mailings.has(from) or not @mailings.has(into) { fail Refusal.not_found }
-  if @list_of(@mailings[from]) != @list_of(@mailings[into]) { fail Refusal.different_lists }
+  if @list_id_of(@mailings[from]) != @list_id_of(@mailings[into]) { fail Refusal.different_lists }
   merged = @mailings.swap_remove(from) else panic("it was just there")
   @mailings[into].pieces.extend(merged.pieces)
 }

@@ -1,7 +1,7 @@
 // Traces all of a register's mail, and draws up an account for each rental. None of this is saved,
 // so a verdict always rests on everything that has been recorded.
 import time { Date }
-import ./audit { Entry, Evidence, Standing, citations, lines_for, tally }
+import ./audit { Entry, RentalMail, Standing, citations, lines_for, tally }
 import ./pairing { Sighting, sightings_of }
 import ./records { Mailing, MailingId, Rental, RentalId }
 import ./register { Register }
@@ -165,7 +165,7 @@ fn account(id: RentalId, rental: Rental, cases: [Case], today: Date) -> List<Ent
       <= cases.count(case => case.id == mailing and case.raises_doubt(id, rental))
   }
 
-  claim audit.has_the_extras_of(result, rental.agreement.mail_dates, evidence_on(id, rental, cases))
+  claim audit.has_the_extras_of(result, rental.agreement.mail_dates, mail_of(id, rental, cases))
 
   // Each agreed date has one line, and no line has a date that wasn't agreed.
   claim every date: Date {
@@ -188,7 +188,7 @@ fn account(id: RentalId, rental: Rental, cases: [Case], today: Date) -> List<Ent
     tally(result, :late) + tally(result, :extra) + tally(result, :late_and_extra) == 0
   }
 
-  oldest_first(audit.settle(rental.agreement.mail_dates, evidence_on(id, rental, cases), today))
+  oldest_first(audit.settle(rental.agreement.mail_dates, mail_of(id, rental, cases), today))
 }
 
 fn oldest_first(entries: [Entry]) -> List<Entry> {
@@ -239,7 +239,7 @@ spec fn kept_to_the_term(id: RentalId, rental: Rental, cases: [Case]) -> Bool {
   }
 }
 
-fn evidence_on(id: RentalId, rental: Rental, cases: [Case]) -> Evidence {
+fn mail_of(id: RentalId, rental: Rental, cases: [Case]) -> RentalMail {
   claim result.on_time.size + result.late.size == cases.count(case => case.is_traced_to(id))
   claim result.late.size == cases.count(
     case => case.is_traced_to(id) and audit.is_late(case.mailing, rental.agreement.ends)
@@ -258,20 +258,20 @@ fn evidence_on(id: RentalId, rental: Rental, cases: [Case]) -> Evidence {
       == cases.count(case => case.id == mailing and case.raises_doubt(id, rental))
   }
 
-  var evidence = Evidence { on_time: [], late: [], doubtful: [] }
+  var mail = RentalMail { on_time: [], late: [], doubtful: [] }
   for case in cases {
     is_traced = case.is_traced_to(id)
     if not is_traced and not case.may_be_from(id, rental) { continue }
     sighting = pairing.sighting_of(case.id, case.mailing)
     match (is_traced, audit.is_late(case.mailing, rental.agreement.ends)) {
-      (true, false) => evidence.on_time.push(sighting)
-      (true, true) => evidence.late.push(sighting)
-      (false, false) => evidence.doubtful.push(sighting)
+      (true, false) => mail.on_time.push(sighting)
+      (true, true) => mail.late.push(sighting)
+      (false, false) => mail.doubtful.push(sighting)
       (false, true) => {}
     }
   }
 
-  evidence
+  mail
 }
 
 pub fn Case.is_traced_to(self, id: RentalId) -> Bool {

@@ -168,15 +168,15 @@ fn reusable(
   }
 
   var chosen = List<DecoyId>()
-  queue = offers(list, decoys, mailboxes, rentals, barred)
-  for at, offer in queue {
+  queue = free_decoys(list, decoys, mailboxes, rentals, barred)
+  for at, free in queue {
     invariant every other in chosen {
       any earlier in queue[..at] { earlier.decoy == other }
     }
 
     invariant every earlier in queue[..at] { had_its_turn(earlier.decoy, chosen, decoys, rentals) }
 
-    id = offer.decoy
+    id = free.decoy
     if chosen.size == decoys_per_rental { return chosen }
     if chosen.any(other => decoys[other].mailbox == decoys[id].mailbox) { continue }
     if chosen.any(other => rentals.any(rental => rental.has_both(id, other))) { continue }
@@ -186,27 +186,27 @@ fn reusable(
   chosen
 }
 
-data Offer { decoy: DecoyId, places_taken: Int, copies: Int }
+data FreeDecoy { decoy: DecoyId, places_taken: Int, copies: Int }
 
 // Returns the decoys that have a place free, with the fewest places taken first. On a tie it's the
 // one in the fewest copies, since a piece for that says the most. It has also been with the fewest
 // others, whereas one that kept coming first would need two new names beside it each time.
-fn offers(
+fn free_decoys(
   list: ListId,
   decoys: [Decoy],
   mailboxes: [Mailbox],
   rentals: [Rental],
   barred: Set<DecoyId>,
-) -> List<Offer> {
-  claim every offer in result {
-    is_free(offer.decoy, list, decoys, mailboxes, rentals)
-      and not barred.has(offer.decoy)
-      and offer.places_taken == places_taken(rentals, offer.decoy)
+) -> List<FreeDecoy> {
+  claim every free in result {
+    is_free(free.decoy, list, decoys, mailboxes, rentals)
+      and not barred.has(free.decoy)
+      and free.places_taken == places_taken(rentals, free.decoy)
   }
 
   claim every id in 0..decoys.size {
     if is_free(id, list, decoys, mailboxes, rentals) and not barred.has(id) {
-      any offer in result { offer.decoy == id }
+      any free in result { free.decoy == id }
     }
   }
 
@@ -214,16 +214,16 @@ fn offers(
     every earlier in 0..later { result[earlier].places_taken <= result[later].places_taken }
   }
 
-  var found = List<Offer>()
+  var found = List<FreeDecoy>()
   for id in 0..decoys.size {
     if not is_usable(id, list, decoys, mailboxes) or barred.has(id) { continue }
     taken = rentals.count(rental => rental.decoys.has(id) and not rental.is_archived)
     if taken >= places_per_decoy { continue }
     copies = rentals.count(rental => rental.decoys.has(id))
-    found.push(Offer { decoy: id, places_taken: taken, copies })
+    found.push(FreeDecoy { decoy: id, places_taken: taken, copies })
   }
 
-  found.sorted_by(offer => (offer.places_taken, offer.copies))
+  found.sorted_by(free => (free.places_taken, free.copies))
 }
 
 // Returns the open mailbox that has the fewest of the chosen decoys, and then the fewest of any.

@@ -74,7 +74,7 @@ pub fn Subject.first_rental(self) -> RentalId? {
 }
 
 // Whether each id that it has is below the count for its kind.
-pub fn Subject.is_among(
+pub fn Subject.has_ids_below(
   self,
   rentals: Size,
   renters: Size,

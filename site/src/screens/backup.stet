@@ -12,10 +12,10 @@ import ../saving { Saved }
 import ../wording
 import ./layout { Layout }
 
-data Offer { saved: Saved, question: Text, is_backup: Bool }
+data Replacement { saved: Saved, question: Text, is_backup: Bool }
 
 // A register that will replace this one, if the person agrees.
-var offered: Offer? = none
+var replacement: Replacement? = none
 
 pub view Backup() at "/backup" in Layout {
   <title>"Backup · Decoy Register"</title>
@@ -55,7 +55,7 @@ pub view Backup() at "/backup" in Layout {
       <p>"Erase all that's here, and begin with nothing or with the sample."</p>
       <div class="row">
         <button on.click={start_empty()}>"Start empty"</button>
-        <button on.click={offer(saving.first_visit(), "Load the sample?")}>
+        <button on.click={ask_to_replace(saving.first_visit(), "Load the sample?")}>
           "Load the sample"
         </button>
       </div>
@@ -119,37 +119,37 @@ action restore(file: File) {
     return toasts.show("{flaw.reason}, so nothing was changed.", kind: :error)
   }
 
-  offer(saved, "Restore {contents(saved.register)}?", is_backup: true)
+  ask_to_replace(saved, "Restore {contents(saved.register)}?", is_backup: true)
 }
 
 fn start_empty() {
-  offer(Saved { register: Register() }, "Start an empty register?")
+  ask_to_replace(Saved { register: Register() }, "Start an empty register?")
 }
 
-fn offer(saved: Saved, question: Str, is_backup: Bool = false) {
+fn ask_to_replace(saved: Saved, question: Str, is_backup: Bool = false) {
   saving.catch_up()
-  @offered = Offer { saved, question, is_backup }
+  @replacement = Replacement { saved, question, is_backup }
 }
 
 // `dialog.confirm` withdraws a question that follows the choice of a file, so this asks in its
 // place.
 pub view ReplaceDialog() {
-  Offer { saved, question, is_backup } = @offered else return
+  Replacement { saved, question, is_backup } = @replacement else return
   erased = saving.last_saved()
 
-  <dialog.AlertDialog class="confirm" aria-label={question} on.close={@offered = none}>
+  <dialog.AlertDialog class="confirm" aria-label={question} on.close={@replacement = none}>
     <h2>{question}</h2>
     <p>"This erases everything that's here now, including {contents(erased.register)}."</p>
     if is_backup {
       <LackingRentals erased={erased} backup={saved.register}/>
     }
     <div class="confirm-buttons">
-      <button autofocus on.click={@offered = none}>"Cancel"</button>
+      <button autofocus on.click={@replacement = none}>"Cancel"</button>
       <button
         class="danger"
         on.click={
           saving.replace_all(saved)
-          @offered = none
+          @replacement = none
           router.push("/")
         }
       >

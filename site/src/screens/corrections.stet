@@ -57,14 +57,14 @@ view MergeForm(case: Case, on.close) {
   var from = ChosenMailing { id: case.id, was: case.mailing }
   var into: ChosenMailing? = none
   var problem: Refusal? = none
-  live list = books.register.list_of(case.mailing)
+  live list = books.register.list_id_of(case.mailing)
   live others = books.review.cases.filter(
-    other => other.id != case.id and books.register.list_of(other.mailing) == @list
+    other => other.id != case.id and books.register.list_id_of(other.mailing) == @list
   )
 
   task drop_a_choice_that_has_gone {
     run while @into is some(it)
-      and not (it.is_among(books.register.mailings) and @others.any(other => other.id == it.id))
+      and not (it.is_still_in(books.register.mailings) and @others.any(other => other.id == it.id))
 
     @into = none
   }

@@ -10,26 +10,26 @@ import ../rules/follow_ups { Step, read_amount }
 import ../rules/refusal { Refusal }
 
 // The amount has a field of its own, so the one in `step` only stands in for it.
-table Choice | label: Str   | step: Step {
-  written_to | "Written to" | :written_to
-  billed     | "Billed"     | :billed(0)
-  closed     | "Closed"     | :closed
+table StepOption | label: Str   | step: Step {
+  written_to     | "Written to" | :written_to
+  billed         | "Billed"     | :billed(0)
+  closed         | "Closed"     | :closed
 }
 
 // `worded` is the finding as it was when the form opened, since another tab may change it.
 pub view FollowUpForm(worded: WordedFinding, on.close) {
-  live choices = Choice.all.filter(it => it.step.suits(worded.finding.subject))
-  var choice = @choices[0]
+  live options = StepOption.all.filter(it => it.step.suits(worded.finding.subject))
+  var selected = @options[0]
   var date: Date? = some(calendar.today)
   var amount = ""
   var note = ""
   var problem: Refusal? = none
 
   fn save() {
-    step: Step = if @choice == :billed {
+    step: Step = if @selected == :billed {
       :billed(read_amount(@amount) else fail Refusal.bad_amount)
     } else {
-      @choice.step
+      @selected.step
     }
 
     changes.follow_up([worded.finding], @date else fail Refusal.no_date, step, @note.trim())
@@ -47,13 +47,13 @@ pub view FollowUpForm(worded: WordedFinding, on.close) {
     <div class="pair">
       <label>
         "Step"
-        <select value={edit @choice}>
-          for each in @choices { <option value={each.name}>{each.label}</option> }
+        <select value={edit @selected}>
+          for each in @options { <option value={each.name}>{each.label}</option> }
         </select>
       </label>
       <label>"Date" <input type="date" value={edit @date}/></label>
     </div>
-    if @choice == :billed {
+    if @selected == :billed {
       <label>"Amount, in dollars" <input inputmode="decimal" value={edit @amount}/></label>
     }
     <label>"Note" <textarea value={edit @note}></textarea></label>

@@ -119,7 +119,7 @@ view LogForm(like: MailingId?) {
 
 view RecentMailings(decoy: DecoyId, on.pick: Mailing) {
   live cases = books.review.cases.filter(case => {
-    books.register.list_of(case.mailing) == books.register.decoys[decoy].list
+    books.register.list_id_of(case.mailing) == books.register.decoys[decoy].list
   })
 
   if not @cases.is_empty() {
@@ -195,7 +195,7 @@ fn intake_from(
 
 // Another piece of a known mailing can only be for a decoy of the same list.
 fn names_to_offer(like: MailingId?) -> List<Text> {
-  list = mailing_at(like).map(mailing => books.register.list_of(mailing))
+  list = mailing_at(like).map(mailing => books.register.list_id_of(mailing))
   books.register.decoys
     .filter(decoy => list is none or list == decoy.list)
     .map(decoy => decoy.name)

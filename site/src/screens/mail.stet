@@ -67,7 +67,7 @@ fn row_for(case: Case) -> MailRow {
     id: case.id,
     title: case.mailing.title,
     sender: case.mailing.sender,
-    list: books.register.lists[books.register.list_of(case.mailing)].name,
+    list: books.register.lists[books.register.list_id_of(case.mailing)].name,
     arrived: case.mailing.first_arrival(),
     pieces: case.mailing.pieces.size,
     source: wording.source(case.verdict),

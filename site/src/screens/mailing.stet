@@ -24,7 +24,7 @@ pub view MailingScreen(id: Int) at "/mail/{id}" in Layout {
 
 view CaseFile(case: Case) {
   mailing = case.mailing
-  list = books.register.lists[books.register.list_of(mailing)]
+  list = books.register.lists[books.register.list_id_of(mailing)]
 
   <title>"{mailing.title} · Decoy Register"</title>
   <header>

@@ -41,9 +41,9 @@ view RentalFile(id: RentalId) {
   <title>"{wording.name_and_code(id)} · Decoy Register"</title>
   <header>
     <hgroup>
-      <h1>{wording.renter_of(id)}</h1>
+      <h1>{wording.renter_name(id)}</h1>
       <p>
-        "Rental {wording.rental_code(id)} of {wording.list_of(id)}"
+        "Rental {wording.rental_code(id)} of {wording.list_name(id)}"
         if is_archived { " " <Tag mark={stamps.archived}/> }
       </p>
     </hgroup>

@@ -24,7 +24,7 @@ pub view RentalForm(id: RentalId?, on.close) {
   var list: Chosen? = none
   var renter: Chosen? = id.map(saved => Chosen {
     id: books.register.rentals[saved].agreement.renter,
-    name: wording.renter_of(saved),
+    name: wording.renter_name(saved),
   })
 
   var starts: Date? = some(@was?.agreement.starts else calendar.today)
@@ -65,11 +65,15 @@ pub view RentalForm(id: RentalId?, on.close) {
   >
     <div class="pair">
       if id is some(saved) {
-        <label>"List" <select disabled><option>{wording.list_of(saved)}</option></select></label>
+        <label>"List" <select disabled><option>{wording.list_name(saved)}</option></select></label>
       } else {
-        <Choice label="List" names={books.register.lists.map(it => it.name)} chosen={edit @list}/>
+        <NameSelect
+          label="List"
+          names={books.register.lists.map(it => it.name)}
+          chosen={edit @list}
+        />
       }
-      <Choice
+      <NameSelect
         label="Renter"
         names={books.register.renters.map(it => it.name)}
         chosen={edit @renter}
@@ -95,12 +99,12 @@ pub view RentalForm(id: RentalId?, on.close) {
   }
 }
 
-view Choice(label: Str, names: [Text], edit chosen: Chosen?) {
+view NameSelect(label: Str, names: [Text], edit chosen: Chosen?) {
   live order = locale.ranks(names)
 
   // Another tab can replace the register with one that has other records.
   task drop_a_choice_that_has_gone {
-    run while @chosen is some(it) and not it.is_among(names)
+    run while @chosen is some(it) and not it.is_still_in(names)
 
     @chosen = none
   }

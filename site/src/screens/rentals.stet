@@ -107,8 +107,8 @@ fn row_for(id: RentalId) -> RentalRow {
   RentalRow {
     id,
     code: wording.rental_code(id),
-    renter: wording.renter_of(id),
-    list: wording.list_of(id),
+    renter: wording.renter_name(id),
+    list: wording.list_name(id),
     starts: agreement.starts,
     ends: agreement.ends,
     used: use_count(books.review.accounts[id]),

@@ -6,14 +6,14 @@ import ./mailboxes { MailboxForm }
 import ./rental_form { RentalForm }
 import ./renters { RenterForm }
 
-table Step | button: Str       | hint: Str {
-  mailbox  | "Add a mailbox"   | "An address where staff collect the decoys' mail. Three or more is best."
-  list     | "Add a list"      | "A mailing list that you rent out for its owner."
-  renter   | "Add a renter"    | "A business that pays to mail it."
-  rental   | "Record a rental" | "The page invents three decoys for you to plant in the renter's copy."
+table SetupStep | button: Str       | hint: Str {
+  mailbox       | "Add a mailbox"   | "An address where staff collect the decoys' mail. Three or more is best."
+  list          | "Add a list"      | "A mailing list that you rent out for its owner."
+  renter        | "Add a renter"    | "A business that pays to mail it."
+  rental        | "Record a rental" | "The page invents three decoys for you to plant in the renter's copy."
 }
 
-fn Step.count(self) -> Size {
+fn SetupStep.count(self) -> Size {
   match self {
     :mailbox => books.register.mailboxes.size
     :list => books.register.lists.size
@@ -23,8 +23,8 @@ fn Step.count(self) -> Size {
 }
 
 pub view Welcome() {
-  var open: Step? = none
-  live next = Step.all.first_where(step => step.count() == 0)
+  var open: SetupStep? = none
+  live next = SetupStep.all.first_where(step => step.count() == 0)
 
   <header>
     <hgroup>
@@ -33,7 +33,7 @@ pub view Welcome() {
     </hgroup>
   </header>
   <ol class="steps">
-    for step in Step.all {
+    for step in SetupStep.all {
       <li class="sheet" data-tone={if step.count() > 0 { "good" } else { "quiet" }}>
         <span class="number">
           if step.count() > 0 { <Icon name={icons.check}/> } else { "{Int(step) + 1}" }
