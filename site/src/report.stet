@@ -40,7 +40,7 @@ pub live findings = books.docket.map(finding => in_words(finding))
 fn in_words(finding: Finding) -> WordedFinding {
   subject = finding.subject
   (headline, list) = if subject.party() is some((rental, renter)) {
-    (wording.party(rental, renter), wording.list_name(rental))
+    (wording.name_and_code(books.register, rental, renter: renter), wording.list_name(rental))
   } else {
     mailing = books.register.mailings[subject.mailing() else panic("untraced mail has a mailing")]
     ("“{finding.title}”", books.register.lists[books.register.list_id_of(mailing)].name)

@@ -23,17 +23,11 @@ pub fn rental_address(id: RentalId) -> Href { "/rentals/{id + 1}" }
 
 pub fn mailing_address(id: MailingId) -> Href { "/mail/{id}" }
 
-pub fn name_and_code(id: RentalId) -> Text {
-  party(id, books.register.rentals[id].agreement.renter)
-}
-
-// The rental may since have been amended to be another renter's.
-pub fn party(rental: RentalId, renter: RenterId) -> Text {
-  party_in(books.register, rental, renter)
-}
-
-pub fn party_in(register: Register, rental: RentalId, renter: RenterId) -> Text {
-  "{register.renters[renter].name} ({rental_code(rental)})"
+// Returns "Acme (R-001)". An amendment can change a rental's renter, so pass `renter` to give the
+// one that it had or would have.
+pub fn name_and_code(register: Register, id: RentalId, renter: RenterId? = none) -> Text {
+  named = renter else register.rentals[id].agreement.renter
+  "{register.renters[named].name} ({rental_code(id)})"
 }
 
 // Says why an entry of a rental's account stands as it does.
@@ -67,7 +61,7 @@ pub fn source(verdict: Verdict) -> Text { any_of(verdict.candidates()) }
 
 pub fn any_of(candidates: [RentalId]) -> Text {
   if candidates.is_empty() { return "No recorded rental" }
-  locale.list(candidates.map(id => name_and_code(id)), list_type: :disjunction)
+  locale.list(candidates.map(id => name_and_code(books.register, id)), list_type: :disjunction)
 }
 
 // An entry leads to its mailing, if one came, and otherwise to its rental.

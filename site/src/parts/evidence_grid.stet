@@ -34,7 +34,9 @@ pub view EvidenceGrid(case: Case) {
       } else if field == "fit" {
         <Tag mark={mark_for(suspect.fit)}/>
       } else {
-        <a href={wording.rental_address(suspect.rental)}>{wording.name_and_code(suspect.rental)}</a>
+        <a href={wording.rental_address(suspect.rental)}>
+          {wording.name_and_code(books.register, suspect.rental)}
+        </a>
       }
     }
   </data_table.Table>

@@ -28,7 +28,10 @@ pub view VerdictSheet(case: Case) {
 }
 
 view Traced(case: Case, rental: RentalId) {
-  <h2>"Traced to " <a href={wording.rental_address(rental)}>{wording.name_and_code(rental)}</a></h2>
+  <h2>
+    "Traced to "
+    <a href={wording.rental_address(rental)}>{wording.name_and_code(books.register, rental)}</a>
+  </h2>
   if books.review.entry_of(case) is some(entry) {
     <p>"No other recorded rental explains it. {wording.explain(rental, entry)}"</p>
   }
@@ -49,7 +52,7 @@ view Candidates(case: Case, candidates: [RentalId]) {
       names =
         locale.list(others.map(decoy => books.register.decoys[decoy].name), list_type: :disjunction)
       <li>
-        <a href={wording.rental_address(rental)}>{wording.name_and_code(rental)}</a>
+        <a href={wording.rental_address(rental)}>{wording.name_and_code(books.register, rental)}</a>
         ", if it also comes for {names}"
       </li>
     }

@@ -26,9 +26,10 @@ pub fn Question.new(id: RentalId, agreement: Agreement, is_asked_again: Bool) ->
 // The amendment may change the rental's renter too.
 fn verdict_text(verdict: Verdict, amended: RentalId, renter: RenterId) -> Text {
   if verdict is :unexplained { return "Unexplained" }
-  own = "{books.register.renters[renter].name} ({wording.rental_code(amended)})"
-  names =
-    verdict.candidates().map(id => if id == amended { own } else { wording.name_and_code(id) })
+  names = verdict.candidates().map(id => {
+    wording.name_and_code(books.register, id, renter: if id == amended { renter } else { none })
+  })
+
   locale.list(names, list_type: :disjunction)
 }
 

@@ -168,9 +168,7 @@ view LackingRentals(erased: Saved, backup: Register) {
     </p>
     <ul class="lacking">
       for id in @lacking {
-        <li>
-          {wording.party_in(erased.register, id, erased.register.rentals[id].agreement.renter)}
-        </li>
+        <li>{wording.name_and_code(erased.register, id)}</li>
       }
     </ul>
   }

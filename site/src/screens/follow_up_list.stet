@@ -97,7 +97,7 @@ fn about(follow_up: FollowUp) -> Text {
 
   (rental, renter) =
     follow_up.subject.party() else return "{what} · {wording.any_of(follow_up.subject.rentals())}"
-  "{what} · {wording.party(rental, renter)}"
+  "{what} · {wording.name_and_code(books.register, rental, renter: renter)}"
 }
 
 fn remove(filed: Filed) {

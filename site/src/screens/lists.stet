@@ -52,7 +52,7 @@ view ListSheet(id: ListId, list: MailingList, on.edit) {
     </div>
     for rental in @rentals[..@shown] {
       <div class="copy">
-        <a href={wording.rental_address(rental)}>{wording.name_and_code(rental)}</a>
+        <a href={wording.rental_address(rental)}>{wording.name_and_code(books.register, rental)}</a>
         for decoy in books.register.rentals[rental].decoys {
           <button
             class="plain decoy"

@@ -38,7 +38,7 @@ view RentalFile(id: RentalId) {
   is_archived = books.register.rentals[id].is_archived
   account = books.review.accounts[id]
 
-  <title>"{wording.name_and_code(id)} · Decoy Register"</title>
+  <title>"{wording.name_and_code(books.register, id)} · Decoy Register"</title>
   <header>
     <hgroup>
       <h1>{wording.renter_name(id)}</h1>
