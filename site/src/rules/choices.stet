@@ -2,8 +2,7 @@
 // the person saw.
 import time { Date }
 import unicode
-import ./records { Agreement, Mailing, MailingId }
-import ./register { wording_key }
+import ./records { Agreement, Mailing, MailingId, wording_key }
 
 // A list or a renter, which is known by its name.
 pub data Chosen { id: Size, name: Text }

@@ -1,6 +1,7 @@
 // The things that a mail house writes down.
 import json { Json }
 import time { Date }
+import unicode
 
 // Lists, renters, mailboxes, decoys and rentals are never removed from the register, since a copy
 // of a list stays in the world for good. So each is known by its position there.
@@ -55,6 +56,9 @@ pub type Pieces = List<Piece> where it.size > 0
 // The pieces that one sender sent to one list in one go. `sender` is only what's printed on them,
 // which anyone can make up, so it's never taken as evidence.
 pub data Mailing is Json { sender: Text, title: Text, pieces: Pieces }
+
+// Senders and titles are compared by this, since neither case nor spacing tells two pieces apart.
+pub fn wording_key(text: Str) -> Text { unicode.name_key(unicode.words(text).join(" ")) }
 
 pub fn Agreement.is_in_order(self) -> Bool {
   @starts <= @ends and @mail_dates.all(date => @starts <= date <= @ends)

@@ -4,7 +4,7 @@ part of register
 
 // The pieces of one mailing are expected within this many days of the first, unless a postmark
 // shows that they belong.
-pub const mailing_spread_days = 21
+const mailing_spread_days = 21
 
 // Two pieces for one decoy that are within this many days of each other are duplicates.
 const duplicate_days = 3
@@ -16,27 +16,11 @@ pub data Intake { sender: Text, title: Text, piece: Piece }
 // seen the pieces says otherwise.
 pub type Grouping = by_date | part_of(MailingId) | apart_from(MailingId)
 
-pub fn Register.list_id_of(self, mailing: Mailing) -> ListId {
-  @decoys[mailing.pieces[0].decoy].list
-}
-
-// Senders and titles are compared by this, since neither case nor spacing tells two pieces apart.
-pub fn wording_key(text: Str) -> Text { unicode.name_key(unicode.words(text).join(" ")) }
-
 // A mailing that goes to several rented lists is a use of each, so it's logged once for each.
 fn Register.looks_like(self, mailing: Mailing, intake: Intake) -> Bool {
   @list_id_of(mailing) == @decoys[intake.piece.decoy].list
     and wording_key(mailing.sender) == wording_key(intake.sender)
     and wording_key(mailing.title) == wording_key(intake.title)
-}
-
-pub fn Register.is_in_renters_name(self, mailing: Mailing, rental: RentalId) -> Bool {
-  renter = @renters[@rentals[rental].agreement.renter]
-  wording_key(mailing.sender) == wording_key(renter.name)
-}
-
-pub spec fn Register.is_traced(self, id: MailingId, rental: RentalId) -> Bool {
-  @mailings.get(id) is some(mailing) and tracing.trace_mailing(@rentals, mailing) == :traced(rental)
 }
 
 fn days_apart(mailing: Mailing, piece: Piece) -> Int {
@@ -313,7 +297,7 @@ fn Register.begin_mailing(edit self, intake: Intake) -> MailingId {
   id
 }
 
-pub fn check_piece(piece: Piece, today: Date) {
+fn check_piece(piece: Piece, today: Date) {
   if piece.arrived > today { fail Refusal.arrives_in_future }
   if piece.postmark is some(day) and day > piece.arrived { fail Refusal.postmark_after_arrival }
 }

@@ -282,7 +282,7 @@ pub fn Case.is_traced_to(self, id: RentalId) -> Bool {
 
 // A mailing that no rental explains may be two copies pooled, so it may be partly from any rental
 // whose decoys it reached.
-pub fn Case.may_be_from(self, id: RentalId, rental: Rental) -> Bool {
+fn Case.may_be_from(self, id: RentalId, rental: Rental) -> Bool {
   match @verdict {
     :traced(_) => false
     :ambiguous(candidates) => candidates.has(id)

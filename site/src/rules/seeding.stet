@@ -11,7 +11,7 @@ import ./records {
 import ./refusal { Refusal }
 
 // Each rental that has a decoy takes one of its places, until it's archived.
-pub const places_per_decoy = 3
+const places_per_decoy = 3
 
 // `decoys` are all those of the register, with any new ones at the end.
 pub data Seeding { decoys: List<Decoy>, combination: Combination }

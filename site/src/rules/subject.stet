@@ -2,8 +2,7 @@
 // and counts whenever a finding has that subject.
 import json { Json }
 import time { Date }
-import ./records { FollowUpId, MailingId, RentalId, RenterId }
-import ./register { wording_key }
+import ./records { FollowUpId, MailingId, RentalId, RenterId, wording_key }
 
 // A mailing that's traced to a rental, while that rental is this renter's.
 pub data Use is Json { rental: RentalId, renter: RenterId, mailing: MailingId }

@@ -8,9 +8,9 @@ import ../calendar
 import ../changes
 import ../parts/envelope { Envelope }
 import ../parts/forms { Problem, SuggestingField }
-import ../rules/records { DecoyId, Mailing, MailingId, Piece }
+import ../rules/records { DecoyId, Mailing, MailingId, Piece, wording_key }
 import ../rules/refusal { Refusal }
-import ../rules/register { Grouping, Intake, is_kept_out_as_repeat, wording_key }
+import ../rules/register { Grouping, Intake, is_kept_out_as_repeat }
 import ../rules/tracing
 import ../wording
 import ./layout { Layout }

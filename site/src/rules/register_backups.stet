@@ -1,9 +1,42 @@
 part of register
 
-// Checks a backup for what the forms never make.
-//
-// These aren't claims of the type, since a register that's already saved in the browser has to go
-// on opening, even if it came from a backup before they were checked.
+// Restores a backup, and checks it for the flaws that the forms never make.
+
+// Returns the register that a backup of this one is restored as.
+pub fn Register.restored(self) -> Register {
+  claim identical(result, Register { ..self, decoys: result.decoys })
+  claim result.decoys.size == @decoys.size
+  claim every id, decoy in @decoys { result.decoys[id] == Decoy { ..decoy, is_restored: true } }
+  claim if @is_sound() { result.is_sound() }
+
+  Register { ..self, decoys: @decoys.map(decoy => Decoy { ..decoy, is_restored: true }) }
+}
+
+// Returns the rentals that restoring the backup would forget. A rental is known by its decoys'
+// names, since a code can stand for another rental after an earlier restore.
+pub fn Register.rentals_lacking_from(self, backup: Register) -> List<RentalId> {
+  claim every id: RentalId {
+    result.has(id)
+      == (id < @rentals.size
+        and (every other in backup.rentals {
+          not are_same_names(@name_keys(@rentals[id]), backup.name_keys(other))
+        }))
+  }
+
+  kept = backup.rentals.map(rental => backup.name_keys(rental))
+  @rental_ids().filter(id => {
+    names = @name_keys(@rentals[id])
+    not kept.any(others => are_same_names(names, others))
+  })
+}
+
+fn Register.name_keys(self, rental: Rental) -> List<Text> {
+  rental.decoys.map(id => unicode.name_key(@decoys[id].name))
+}
+
+fn are_same_names(a: [Text], b: [Text]) -> Bool {
+  a.all(name => b.has(name)) and b.all(name => a.has(name))
+}
 
 // Why a backup is refused, in words for the person who chose it.
 pub table Flaw           | reason: Str {
@@ -20,6 +53,9 @@ pub table Flaw           | reason: Str {
   impossible_finding     | "That backup has a follow-up to a finding that there can't have been"
 }
 
+// Whether it has none of those flaws. This isn't a claim of the type, since a register that's
+// already saved in the browser has to go on opening, even if it came from a backup before they were
+// checked.
 pub spec fn Register.is_sound(self) -> Bool {
   (every list in @lists { not list.name.is_blank() and not list.owner.is_blank() })
     and (every renter in @renters { not renter.name.is_blank() })
