@@ -82,11 +82,11 @@ pub spec fn has_the_extras_of(entries: [Entry], mail_dates: [Date], mail: Rental
     }
   }
 
-  first = pairing.pair_up(mail_dates, mail.on_time)
-  second = pairing.pair_up(first.spare_dates, mail.late)
+  on_time_pairs = pairing.pair_up(mail_dates, mail.on_time)
+  late_pairs = pairing.pair_up(on_time_pairs.spare_dates, mail.late)
   every id: MailingId {
-    citations(entries, :extra, id) == sightings_of(first.spare_sightings, id)
-      and citations(entries, :late_and_extra, id) == sightings_of(second.spare_sightings, id)
+    citations(entries, :extra, id) == sightings_of(on_time_pairs.spare_sightings, id)
+      and citations(entries, :late_and_extra, id) == sightings_of(late_pairs.spare_sightings, id)
   }
 }
 
@@ -130,30 +130,30 @@ pub fn settle(mail_dates: [Date], mail: RentalMail, today: Date) -> List<Entry> 
   claim has_the_extras_of(result, mail_dates, mail)
 
   // The day can only decide which dates go unfilled, and if there's an extra use, none does.
-  first = if mail.on_time.size + mail.late.size > mail_dates.size {
+  on_time_pairs = if mail.on_time.size + mail.late.size > mail_dates.size {
     pairing.pair_up(mail_dates, mail.on_time)
   } else {
     all_overdue = mail_dates.filter(date => is_overdue(date, today))
     pairing.pair_up(mail_dates, mail.on_time, overdue: all_overdue)
   }
 
-  second = pairing.pair_up(first.spare_dates, mail.late)
-  overdue = second.spare_dates.filter(date => is_overdue(date, today))
-  awaited = second.spare_dates.filter(date => not is_overdue(date, today))
-  third = pairing.pair_up(overdue, mail.doubtful)
+  late_pairs = pairing.pair_up(on_time_pairs.spare_dates, mail.late)
+  overdue = late_pairs.spare_dates.filter(date => is_overdue(date, today))
+  awaited = late_pairs.spare_dates.filter(date => not is_overdue(date, today))
+  doubtful_pairs = pairing.pair_up(overdue, mail.doubtful)
   proof permutation_partition(
-    second.spare_dates,
+    late_pairs.spare_dates,
     date => is_overdue(date, today),
     date => not is_overdue(date, today),
   )
 
   var entries = List<Entry>()
-  add(edit entries, :allowed, first.dates, first.sightings)
-  add(edit entries, :extra, [], first.spare_sightings)
-  add(edit entries, :late, second.dates, second.sightings)
-  add(edit entries, :late_and_extra, [], second.spare_sightings)
-  add(edit entries, :unconfirmed, third.dates, third.sightings)
-  add(edit entries, :missing, third.spare_dates, [])
+  add(edit entries, :allowed, on_time_pairs.dates, on_time_pairs.sightings)
+  add(edit entries, :extra, [], on_time_pairs.spare_sightings)
+  add(edit entries, :late, late_pairs.dates, late_pairs.sightings)
+  add(edit entries, :late_and_extra, [], late_pairs.spare_sightings)
+  add(edit entries, :unconfirmed, doubtful_pairs.dates, doubtful_pairs.sightings)
+  add(edit entries, :missing, doubtful_pairs.spare_dates, [])
   add(edit entries, :awaited, awaited, [])
   entries
 }

@@ -1,4 +1,16 @@
 // Decides which of the mailings that came stands for which agreed mail date.
+//
+// A rental is for a number of uses, whenever they're made, so there are as many pairs as there can
+// be. All that there is to choose is which dates or mailings are left over. Three measures choose
+// them, in this order, and each only has a say where those before it leave a choice:
+//
+// 1. Schedule: as many dates as possible can each have a mailing that's on schedule.
+// 2. Dues: a date that's overdue keeps the mail that may be its own.
+// 3. Misfit: the closest go together.
+//
+// A postmark gives the very day that a mailing went out, while an arrival only shows that it went
+// out at some time in the three weeks before. The measures ask different questions about that day,
+// so each says below what it makes of a postmark.
 import time { Date }
 import ./records { Mailing, MailingId, days_in_the_mail }
 
@@ -14,30 +26,6 @@ pub fn sighting_of(id: MailingId, mailing: Mailing) -> Sighting {
   Sighting { mailing: id, sent_by, is_postmarked }
 }
 
-fn Sighting.may_have_gone_out_on(self, date: Date) -> Bool {
-  0 <= time.days_between(date, @sent_by) <= if @is_postmarked { 0 } else { days_in_the_mail }
-}
-
-// The mailing is on schedule for these two days, by their numbers, and for those between.
-fn Sighting.schedule(self) -> (Int, Int) {
-  day = @sent_by.day_number()
-  (day - days_in_the_mail, if @is_postmarked { day + days_of_leeway } else { day })
-}
-
-// Returns how many of the dates can each have a mailing of its own that's on schedule.
-fn most_on_schedule(dates: [Date], sightings: [Sighting]) -> Int {
-  var free = dates.map(date => date.day_number()).sorted()
-
-  // The mailing whose days end first chooses first, and takes the date that's least use to the
-  // rest.
-  for (first, last) in sightings.map(it => it.schedule()).sorted_by(days => days.1) {
-    at = free.partition_point(day => day < first)
-    if at < free.size and free[at] <= last { _ = free.remove(at) }
-  }
-
-  dates.size - free.size
-}
-
 // Each of `dates` goes with the sighting at the same position.
 pub data Pairing {
   dates: List<Date>,
@@ -50,10 +38,8 @@ pub spec fn sightings_of(sightings: [Sighting], id: MailingId) -> Int {
   sightings.count(seen => seen.mailing == id)
 }
 
-// Makes as many pairs as there can be, since a rental is for a number of uses whenever they're
-// made. The dates only decide what's left over, which is chosen so that the most can be on
-// schedule. Where that leaves a choice, the closest go together, and dates that are `overdue` keep
-// the mail that may be theirs, since the others' may be on its way.
+// Takes the date and the mailing that fit best, again and again. They're kept if the schedule
+// allows that, or if nothing can be spared. Otherwise the one from the longer list is left over.
 pub fn pair_up(dates: [Date], sightings: [Sighting], overdue: [Date] = []) -> Pairing {
   claim result.dates.size == min(dates.size, sightings.size)
   claim is_permutation(result.dates + result.spare_dates, dates)
@@ -69,8 +55,8 @@ pub fn pair_up(dates: [Date], sightings: [Sighting], overdue: [Date] = []) -> Pa
       and result.sightings[i - 1].sent_by <= result.sightings[i].sent_by
   }
 
+  schedule = Schedule { dates, sightings, misses: fewest_misses(dates, sightings) }
   dues = dues_of(overdue, sightings)
-  most = most_on_schedule(dates, sightings)
   var open_dates: List<Date> = dates, open_sightings: List<Sighting> = sightings
   var paired_dates = List<Date>(), paired_sightings = List<Sighting>()
   var spare_dates = List<Date>(), spare_sightings = List<Sighting>()
@@ -88,20 +74,20 @@ pub fn pair_up(dates: [Date], sightings: [Sighting], overdue: [Date] = []) -> Pa
       == min(dates.size, sightings.size)
 
     (date_at, sighting_at) = closest_pair(open_dates, open_sightings, dues)
+    surplus_dates = open_dates.size - open_sightings.size
+    is_kept = surplus_dates == 0
+      or schedule.allows(
+        copy paired_dates + [open_dates[date_at]],
+        copy paired_sightings + [open_sightings[sighting_at]],
+      )
 
-    // Each later pair can put one more on schedule, so this many have to be by now. Only the side
-    // that has some to spare has a choice, and one that falls short now always would.
-    needed = most - (min(open_dates.size, open_sightings.size) - 1)
-    if open_dates.size > open_sightings.size
-        and most_on_schedule(copy paired_dates + [open_dates[date_at]], sightings) < needed {
-      spare_dates.push(open_dates.remove(date_at))
-    } else if open_sightings.size > open_dates.size
-        and most_on_schedule(dates, copy paired_sightings + [open_sightings[sighting_at]])
-          < needed {
-      spare_sightings.push(open_sightings.remove(sighting_at))
-    } else {
+    if is_kept {
       paired_dates.push(open_dates.remove(date_at))
       paired_sightings.push(open_sightings.remove(sighting_at))
+    } else if surplus_dates > 0 {
+      spare_dates.push(open_dates.remove(date_at))
+    } else {
+      spare_sightings.push(open_sightings.remove(sighting_at))
     }
   }
 
@@ -114,7 +100,46 @@ pub fn pair_up(dates: [Date], sightings: [Sighting], overdue: [Date] = []) -> Pa
   Pairing { dates: paired_dates, sightings: paired_sightings, spare_dates, spare_sightings }
 }
 
-// The dates that are overdue, and the mailings that it takes to account for as many as can be.
+// The first measure. A miss is a pair that isn't on schedule, and `misses` is how many can't be
+// helped, whatever is left over.
+data Schedule { dates: [Date], sightings: [Sighting], misses: Int }
+
+// Whether these can all be kept without adding a miss. The whole of the shorter list is kept in the
+// end, so only what's kept of the longer one makes a difference. Keeping more never takes a miss
+// away, so what's refused now would be later too.
+fn Schedule.allows(self, kept_dates: [Date], kept_sightings: [Sighting]) -> Bool {
+  if @dates.size > @sightings.size {
+    fewest_misses(kept_dates, @sightings) <= @misses
+  } else {
+    fewest_misses(@dates, kept_sightings) <= @misses
+  }
+}
+
+// Returns how many pairs have to be off schedule, once there are as many as there can be.
+fn fewest_misses(dates: [Date], sightings: [Sighting]) -> Int {
+  var free = dates.map(date => date.day_number()).sorted()
+
+  // The mailing whose days end first chooses first, and takes the date that's least use to the
+  // rest.
+  for (first, last) in sightings.map(it => it.days_on_schedule()).sorted_by(days => days.1) {
+    at = free.partition_point(day => day < first)
+    if at < free.size and free[at] <= last { _ = free.remove(at) }
+  }
+
+  on_schedule = dates.size - free.size
+  min(dates.size, sightings.size) - on_schedule
+}
+
+// Returns the first and last dates, by their numbers, for which the mailing is on schedule. This
+// asks whether its timing is ordinary, so any mailing may be three weeks behind. Only a postmark
+// can show that one was just a little early, so only a postmark gets the leeway.
+fn Sighting.days_on_schedule(self) -> (Int, Int) {
+  day = @sent_by.day_number()
+  (day - days_in_the_mail, if @is_postmarked { day + days_of_leeway } else { day })
+}
+
+// The second measure: the dates that are overdue, and the mailings that it takes to account for as
+// many as can be. Those aren't given to another date, whose own mail may still be on its way.
 data Dues { dates: Set<Date>, mailings: Set<MailingId> }
 
 fn dues_of(overdue: [Date], sightings: [Sighting]) -> Dues {
@@ -129,31 +154,43 @@ fn dues_of(overdue: [Date], sightings: [Sighting]) -> Dues {
   Dues { dates: Set.of(overdue), mailings }
 }
 
+// This overrules a closer fit, so it asks whether the mailing can have gone out on that very day.
+// A postmark for any other day shows that it didn't.
+fn Sighting.may_have_gone_out_on(self, date: Date) -> Bool {
+  0 <= time.days_between(date, @sent_by) <= if @is_postmarked { 0 } else { days_in_the_mail }
+}
+
+// How badly a mailing fits a date. The fields are compared in order, so the first, which comes from
+// the Dues, outranks the two that make the third measure.
+data Misfit { is_due_elsewhere: Bool, is_well_early: Bool, days_off: Int }
+
+Misfit is Ordered
+
+// Mailings often slip and are seldom brought forward, so any delay fits better than being well
+// early. A postmark says how early one was. Without it, one that had already come by the date may
+// have gone out three weeks sooner still, and is taken to have.
+fn Misfit.new(date: Date, sighting: Sighting, dues: Dues) -> Misfit {
+  delay = time.days_between(date, sighting.sent_by)
+  unseen_days = if delay < 0 and not sighting.is_postmarked { days_in_the_mail } else { 0 }
+  Misfit {
+    is_due_elsewhere: dues.mailings.has(sighting.mailing) and not dues.dates.has(date),
+    is_well_early: delay < -days_of_leeway,
+    days_off: delay.abs() + unseen_days,
+  }
+}
+
+// Returns the positions of the date and the sighting that have the least Misfit.
 fn closest_pair(dates: [Date], sightings: [Sighting], dues: Dues) -> (Size, Size) {
   require not dates.is_empty() and not sightings.is_empty()
   claim result.0 < dates.size and result.1 < sightings.size
 
-  var best: (Size, Size) = (0, 0), least = misfit(dates[0], sightings[0], dues)
+  var best: (Size, Size) = (0, 0), least = Misfit(dates[0], sightings[0], dues)
   for i, date in dates {
     for j, sighting in sightings {
-      fit = misfit(date, sighting, dues)
-      if fit < least { (best, least) = ((i, j), fit) }
+      misfit = Misfit(date, sighting, dues)
+      if misfit < least { (best, least) = ((i, j), misfit) }
     }
   }
 
   best
-}
-
-// Mailings often slip and are seldom brought forward, so any delay fits better than being well
-// early. One that had already come by the date may have gone out weeks ahead of it.
-fn misfit(date: Date, sighting: Sighting, dues: Dues) -> (Bool, Bool, Int) {
-  delay = time.days_between(date, sighting.sent_by)
-  is_needed_elsewhere = dues.mailings.has(sighting.mailing) and not dues.dates.has(date)
-  distance = if delay < 0 and not sighting.is_postmarked {
-    days_in_the_mail - delay
-  } else {
-    delay.abs()
-  }
-
-  (is_needed_elsewhere, delay < -days_of_leeway, distance)
 }
