@@ -13,16 +13,13 @@ pub data Case { key id: MailingId, mailing: Mailing, verdict: Verdict }
 pub data Review { cases: List<Case>, accounts: List<List<Entry>> }
 
 pub fn review_register(register: Register, today: Date) -> Review {
-  claim result.cases.size == register.mailings.size
-    and result.accounts.size == register.rentals.size
-  claim every case in result.cases {
-    register.mailings.get(case.id) == case.mailing
-      and case.verdict == tracing.trace_mailing(register.rentals, case.mailing)
-  }
-
+  // Each mailing has one case, with its own verdict, and each use is traced to its rental.
   claim is_permutation(result.cases.map(case => case.id), register.mailings.keys())
+  claim result.is_grounded_in(register)
+
+  // A rental has one use for each mailing that's traced to it, however many pieces that has.
   claim every id in 0..register.rentals.size {
-    result.accounts[id] == account(id, register.rentals[id], result.cases, today)
+    use_count(result.accounts[id]) == result.cases.count(case => case.is_traced_to(id))
   }
 
   // An agreed mailing is awaited for 21 days, as of today, and no longer.
@@ -30,13 +27,12 @@ pub fn review_register(register: Register, today: Date) -> Review {
     every entry in entries { entry.suits(today) }
   }
 
-  // A rental has one use for each mailing that's traced to it, however many pieces that has.
-  claim every id in 0..register.rentals.size {
-    use_count(result.accounts[id]) == result.cases.count(case => case.is_traced_to(id))
-  }
-
+  // These two aren't rules. They only say where the parts come from, so that the claims of
+  // `open_cases` and `account` hold of them, and the proofs below can compare two reviews.
   claim result.cases == open_cases(register.rentals, register.mailings)
-  claim result.is_grounded_in(register)
+  claim every id in 0..register.rentals.size {
+    result.accounts[id] == account(id, register.rentals[id], result.cases, today)
+  }
 
   cases = open_cases(register.rentals, register.mailings)
   var accounts = List<List<Entry>>()
