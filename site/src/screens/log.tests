@@ -15,6 +15,18 @@ fn with_one_catalog() -> Register {
 const joins = "Part of the mailing that first came on Jan 18, 2027"
 const already_reached = "That mailing has already reached this decoy, so this may be a repeat."
 
+test "the README's example gives its verdict" {
+  tab = open_tab("/")
+  tab.click("“Showroom invitation”")
+  expect tab.texts(css(".stamp")) == ["Undecided"]
+  tab.click("Log another piece")
+  tab.type("Addressed to", "Lenore Fairbrook")
+  tab.click("Log it")
+  expect tab.texts(css(".verdict :is(h2, .stamp)"))
+    == ["Traced to Tri-County Gutter Guard (R-003)", "Extra use"]
+  expect tab.has_text(css(".verdict"), "The agreement is for 1 use, and the mail shows 3.")
+}
+
 test "a second piece settles a mailing, and the two are one use" {
   tab = open_with(three_rentals(), "/log")
   enter_piece(tab, "ADELE ABERNACK", "2027-01-18", sender: "Bolt", title: "Catalog")
