@@ -166,7 +166,7 @@ test "an extra or late use ends with its sender, if that isn't the renter" {
     ("ACME", "Letter", "2026-12-01"),
     ("Zed Loans", "Coupon", "2027-02-10"),
   ] {
-    for decoy in 0..2 { log(edit register, sender, title, piece(decoy, arrived)) }
+    log_pair(edit register, sender, title, arrived)
   }
 
   excess = "The agreement is for 1 use, and the mail shows 4."

@@ -3,7 +3,7 @@ import test_tabs { css, open_tab, role }
 import ../rules/helpers { piece }
 import ../rules/records { Renter }
 import ../rules/registers {
-  autumn, follow_up, log, rented, three_rentals, usual_start, with_anglers,
+  autumn, follow_up, log, log_pair, rented, three_rentals, usual_start, with_anglers,
 }
 import ./fixture {
   ask_to_restore, choose_backup, count_in, counts, log_piece, open_old, open_with, press_all,
@@ -192,10 +192,7 @@ test "the sample's rentals aren't listed as lacking, but one that was added to t
 
 test "with no mailing number left, a new mailing is refused, but a piece can still join one" {
   var register = rented([autumn])
-  for decoy in 0..2 {
-    log(edit register, "Acme", "Card", piece(decoy, "2026-10-19"))
-  }
-
+  log_pair(edit register, "Acme", "Card", "2026-10-19")
   tab = open_tab("/")
   backup = saved_text(register).replace(`"next_mailing":2`, `"next_mailing":9223372036854775807`)
   restore_backup(tab, backup)

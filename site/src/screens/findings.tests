@@ -3,7 +3,7 @@ import test_tabs { BrowserTab, css, open_tab, wait }
 import ../rules/helpers { agreement, day, piece }
 import ../rules/records { Agreement }
 import ../rules/registers {
-  autumn, follow_up, log, one_over, rented, three_rentals, today, usual_start,
+  autumn, follow_up, log, log_pair, one_over, rented, three_rentals, today, usual_start,
 }
 import ./fixture { counts, give, open_with, press_on_rental, switch_to }
 
@@ -204,7 +204,7 @@ test "a bill for an extra use stands as the days pass"
   for (title, arrived) in [
     ("Flyer", "2026-10-12"), ("Card", "2026-10-31"), ("Catalog", "2026-11-15"),
   ] {
-    for decoy in 0..2 { log(edit register, "Acme", title, piece(decoy, arrived)) }
+    log_pair(edit register, "Acme", title, arrived)
   }
 
   tab = open_with(register, "/")

@@ -92,10 +92,7 @@ test "a letter is only offered while a breach isn't settled" {
 test "a letter is recorded for just what its draft cited, and the next says when that was" {
   var register = usual_start()
   follow_up(edit register, 0, :billed(250))
-  for decoy in 0..2 {
-    log(edit register, "Acme", "Coupon", piece(decoy, "2026-12-20"))
-  }
-
+  log_pair(edit register, "Acme", "Coupon", "2026-12-20")
   (tab, other) = (open_with(register, "/"), open_tab("/"))
   expect draft(tab) == [coupon]
   tab.click("Copy the letter")
